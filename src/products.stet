@@ -1,0 +1,35 @@
+// The routes for the catalog of products.
+import error
+import json { Json }
+import server/http { Request, Response, SignedIn, Staff }
+import server/verbs { Verbs }
+import ./catalog { Kind, Name, Product }
+import ./state { database }
+
+pub fn add_routes(edit router: http.Router<Text>) {
+  router.read("GET /products", list)
+  router.write("PUT /products/:product", put)
+}
+
+data ProductView is Json { product: Text, kind: Kind }
+data Products is Json { products: List<ProductView> }
+
+fn list(_: SignedIn<Text>, request: Request) -> Products {
+  database.read(request, state => Products {
+    products: state.products.all()
+      .map(row => ProductView { product: row.key(), kind: row.value().kind }),
+  })
+}
+
+data NewProduct is Json { kind: Kind }
+
+fn put(operator: Staff<Text>, request: Request, product: Name, new: NewProduct) -> Response {
+  database.write(request, operator, (state, _) => {
+    if state.products.get(product)?.kind == some(:severe_warning) and new.kind != :severe_warning {
+      fail error.conflict("A severe weather warning stays open to every key.", code: "always_open")
+    }
+
+    state.products.put(product, Product { kind: new.kind })
+    http.json_of(200, ProductView { product, kind: new.kind })
+  })
+}
