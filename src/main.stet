@@ -9,10 +9,12 @@ import server/http
 import server/saved_state
 import ./access
 import ./products
+import ./api_keys
 import ./state { database }
 
 fn add_routes(edit router: http.Router<Text>) {
   products.add_routes(edit router)
+  api_keys.add_routes(edit router)
   router.health("/healthz", () => true)
 }
 
@@ -24,7 +26,7 @@ fn main() {
   http_config = http.Config {
     max_body: 65_536,
     staff_role: access.operator_role,
-    logged_params: ["product"],
+    logged_params: ["key", "product"],
   }
 
   // Check the settings first, since opening the data may upgrade it, and that can't be undone.

@@ -28,6 +28,13 @@ fn add_products() {
   }
 }
 
+// Returns the new key's holder.
+fn register(key: Str) -> TestClient {
+  reply =
+    operator().post("/keys", json.object().put("key", key).put("holder", "{key} Ltd").finish())
+  bearer(key, reply.text_at("secret"))
+}
+
 test "the catalog survives a crash, and isn't shown to strangers" {
   with_server(() => {
     add_products()
@@ -45,5 +52,27 @@ test "any product's kind can be changed, except a severe weather warning's" {
     expect operator().put("/products/city", `{"kind":"standard"}`).status() == 200
     expect operator().put("/products/alerts", `{"kind":"standard"}`).text_at("error")
       == "always_open"
+  })
+}
+
+test "a holder sees their own key and no other, and can't act as an operator" {
+  with_server(() => {
+    (ann, olga) = (register("ann"), register("olga"))  // The operator is called olga too.
+    expect ann.get("/keys/ann").text_at("holder") == "ann Ltd"
+    expect olga.get("/keys/ann").status() == 404
+    expect olga.get("/keys").status() == 403
+    expect olga.post("/keys/ann/secret", "").status() == 403
+    expect operator().get("/keys").int_at("keys.size") == 2
+    expect operator().post("/keys", `{"key":"ann","holder":"Another"}`).status() == 409
+    expect operator().post("/keys", `{"key":"Ann","holder":"Another"}`).status() == 400
+  })
+}
+
+test "a replaced secret stops working" {
+  with_server(() => {
+    ann = register("ann")
+    renewed = bearer("ann", operator().post("/keys/ann/secret", "").text_at("secret"))
+    expect ann.get("/keys/ann").status() == 401
+    expect renewed.get("/keys/ann").status() == 200
   })
 }
