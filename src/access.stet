@@ -1,9 +1,10 @@
-// Who is calling, and which keys they may look at.
+// Who is calling, and which keys and products are open to them.
 import codec
 import error
 import server/auth
 import server/config
-import server/http { MaybeStaff }
+import server/http { MaybeStaff, SignedIn }
+import ./standing
 import ./state { ApiKey, State, database }
 
 const holder_role = 0
@@ -29,4 +30,25 @@ pub fn sign_in(operators: config.Tokens, request: http.SignInRequest) -> auth.Si
 pub fn visible_key(state: State, caller: MaybeStaff<Text>, name: Str) -> ApiKey {
   if caller.staff is none and caller.caller.id != "{holder_prefix}{name}" { fail error.not_found() }
   state.keys.get(name) else fail error.not_found()
+}
+
+pub fn own_key(caller: SignedIn<Text>) -> Text {
+  if caller.role != holder_role {
+    fail error.forbidden("This takes a key's secret.", code: "not_a_key")
+  }
+
+  caller.id.strip_prefix(holder_prefix) else panic("sign_in gives every holder the prefix")
+}
+
+pub fn check_may_fetch(state: State, key: Str, product: Str) {
+  // Severe weather warnings stay open to every registered key.
+  claim if state.keys.row(key) is not none
+      and state.products.row(product)?.kind == some(:severe_warning) {
+    succeeds
+  }
+
+  level = error.found(state.keys.get(key)).standing.level()
+  if not standing.may_fetch(level, error.found(state.products.get(product)).kind) {
+    fail error.forbidden("This key is {level}. Its notices say why.", code: "{level}")
+  }
 }

@@ -7,6 +7,7 @@ import server/http { MaybeStaff, Request, Response, Staff }
 import server/verbs { Verbs }
 import ./access
 import ./catalog { Name }
+import ./standing { Level }
 import ./state { ApiKey, Holder, database }
 
 pub fn add_routes(edit router: http.Router<Text>) {
@@ -16,9 +17,11 @@ pub fn add_routes(edit router: http.Router<Text>) {
   router.write("POST /keys/:key/secret", replace_secret)
 }
 
-data KeyView is Json { key: Text, holder: Text }
+data KeyView is Json { key: Text, holder: Text, level: Level }
 
-fn view(name: Str, key: ApiKey) -> KeyView { KeyView { key: name, holder: key.holder } }
+fn view(name: Str, key: ApiKey) -> KeyView {
+  KeyView { key: name, holder: key.holder, level: key.standing.level() }
+}
 
 pub type PageSize = Int where 1 <= it <= 200
 pub data Paging is http.Query { from: Text = "", limit: PageSize = 50 }

@@ -1,7 +1,8 @@
 // These tests run the real server on a simulated network, disk and clock. Each begins on
 // 2027-03-01, just after 09:00 UTC.
 import json
-import server/scenarios { TestClient, anonymous, as_user, kill, start }
+import time
+import server/scenarios { Reply, TestClient, anonymous, as_user, kill, start }
 
 with scenarios
 
@@ -33,6 +34,17 @@ fn register(key: Str) -> TestClient {
   reply =
     operator().post("/keys", json.object().put("key", key).put("holder", "{key} Ltd").finish())
   bearer(key, reply.text_at("secret"))
+}
+
+// Midnight on a day that's counted from the one when the tests begin.
+fn day(number: Int) -> Moment {
+  (time.parse("2027-03-01T00:00:00Z") else panic("that's a time")) + 24h * number
+}
+
+data Published is json.Json { product: Text, at: Moment, version: Text, content: Text? = none }
+
+fn publish(published: List<Published>) -> Reply {
+  operator().post("/publications", json.object().put("publications", published).finish())
 }
 
 test "the catalog survives a crash, and isn't shown to strangers" {
@@ -74,5 +86,43 @@ test "a replaced secret stops working" {
     renewed = bearer("ann", operator().post("/keys/ann/secret", "").text_at("secret"))
     expect ann.get("/keys/ann").status() == 401
     expect renewed.get("/keys/ann").status() == 200
+  })
+}
+
+test "the feed has the latest publication, in whatever order they were loaded" {
+  with_server(() => {
+    add_products()
+    ann = register("ann")
+    expect ann.get("/feed/city").status() == 404
+
+    rain = Published { product: "city", at: day(0) + 6h, version: "b", content: "Rain" }
+    sun = Published { product: "city", at: day(0), version: "a", content: "Sun" }
+    expect publish([rain]).status() == 200
+    expect publish([rain, sun]).body == `{"added":1,"already_loaded":1}`
+
+    reply = ann.get("/feed/city")
+    expect reply.text_at("content") == "Rain"
+    expect ann.with_header("if-none-match", reply.header("etag")).get("/feed/city").status() == 304
+    expect anonymous().get("/feed/city").status() == 401
+    expect operator().get("/feed/city").text_at("error") == "not_a_key"
+  })
+}
+
+test "one bad publication refuses its whole batch, and is named" {
+  with_server(() => {
+    add_products()
+    good = Published { product: "city", at: day(0), version: "a", content: "Sun" }
+    for (bad, status, field) in [
+      (Published { ..good, product: "tides" }, 400, "product"),
+      (Published { ..good, at: day(1) }, 400, "at"),
+      (Published { ..good, version: "b" }, 409, "version"),
+      (Published { ..good, at: day(0) + 1h, content: "Rain" }, 409, "content"),
+    ] {
+      reply = publish([good, bad])
+      expect reply.status() == status
+      expect reply.text_at("field") == "publications[1].{field}"
+    }
+
+    expect publish([good]).int_at("added") == 1
   })
 }

@@ -3,9 +3,11 @@ import error
 import server/saved_state { Tx }
 import server/store
 import ./catalog { Product }
+import ./records { Version }
+import ./standing { Standing }
 
 pub type Holder = Text where 1 <= it.size <= 200
-pub data ApiKey { holder: Holder, secret_hash: Text }
+pub data ApiKey { holder: Holder, secret_hash: Text, standing: Standing = Standing {} }
 pub data KeyIndexes { secret_hash: store.Index<Text> }
 
 KeyIndexes is store.Indexes<Text, ApiKey> {
@@ -15,6 +17,12 @@ KeyIndexes is store.Indexes<Text, ApiKey> {
 pub type State {
   pub products: store.Table<Text, Product> = store.Table(),                         // by name
   pub keys: store.Table<Text, ApiKey, store.InMemory, KeyIndexes> = store.Table(),  // by name
+
+  // The tables that keep growing are on disk.
+  // by product
+  pub publications: store.Table<(Text, Moment), Version, store.OnDisk> = store.Table(),
+  // by product, version
+  pub contents: store.Table<(Text, Text), Text, store.OnDisk> = store.Table(),
 }
 
 pub State is store.Tables
@@ -31,7 +39,7 @@ pub State is saved_state.Stored {
 
   fn rules(before: State, after: State, edit tx: Tx) {
     // A new table won't compile until it's listed here. Give it a rule, or write `name: _`.
-    State { products, keys: _ } = after
+    State { products, keys: _, publications, contents } = after
 
     // Otherwise, changing a product's kind would close warnings to suspended keys.
     still_warnings = products.all_changes(before.products, (_, was, now) => {
@@ -40,5 +48,10 @@ pub State is saved_state.Stored {
 
     kept_warnings = tx.keeps_rule("a severe weather warning stays one", still_warnings)
     proved require kept_warnings
+
+    records_stay = publications.all_old_rows(before.publications, _ => false)
+      and contents.all_old_rows(before.contents, _ => false)
+
+    tx.guard_rule("what was loaded is never changed or removed", records_stay)
   }
 }

@@ -1,0 +1,84 @@
+// Loading what the agency published, and serving the latest of it to keys.
+import error
+import json { Json }
+import time { Timestamp }
+import server/http { Request, Response, SignedIn, Staff }
+import server/verbs { Verbs }
+import ./access
+import ./catalog { Name }
+import ./records { Loaded, Version }
+import ./state { State, database }
+
+pub fn add_routes(edit router: http.Router<Text>) {
+  router.read("GET /feed/:product", feed)
+  router.with(http.Options { max_body: records.max_batch_bytes, time_limit: 2m }, group => {
+    group.write("POST /publications", load)
+  })
+}
+
+data Publication is Json { product: Name, at: Timestamp, version: Version, content: Text? }
+
+type Publications = List<Publication> where it.size <= records.max_batch
+data Batch is Json { publications: Publications }
+
+fn load(operator: Staff<Text>, request: Request, batch: Batch) -> Response {
+  database.write(request, operator, (state, tx) => {
+    var added = 0
+    for index, publication in batch.publications {
+      if add(edit state, publication, "publications[{index}]", tx.now) { added += 1 }
+    }
+
+    http.json_of(200, Loaded { added, already_loaded: batch.publications.size - added })
+  })
+}
+
+// Returns whether the publication is new. `field` says where it is in the request.
+fn add(edit state: State, new: Publication, field: Str, now: Moment) -> Bool {
+  at = new.at.moment()
+  if not state.products.has(new.product) {
+    fail records.invalid("{field}.product", "isn't in the catalog")
+  }
+
+  if records.is_in_future(at, now) { fail records.invalid("{field}.at", "is in the future") }
+
+  // New content under an old version would hide a change, and make requests for it look like waste.
+  if new.content is some(content) {
+    match state.contents.get((new.product, new.version)) {
+      some(known) => if known != content { fail records.contradiction("{field}.content") }
+      none => state.contents.insert((new.product, new.version), content)
+    }
+  }
+
+  if state.publications.get((new.product, at)) is some(known) {
+    if known != new.version { fail records.contradiction("{field}.version") }
+    return false
+  }
+
+  state.publications.insert((new.product, at), new.version)
+  true
+}
+
+fn feed(caller: SignedIn<Text>, request: Request, product: Name) -> Response {
+  key = access.own_key(caller)
+  publication = database.read(request, state => {
+    access.check_may_fetch(state, key, product)
+    latest(state, product) else fail error.not_found("Nothing has been published yet.")
+  })
+
+  // The tag is weak, since a reissue of the same version has another time.
+  current = http.Version { tag: publication.version, weak: true }
+  condition = request.check_preconditions(current)
+  if condition is not :full { return condition.empty_response(current) }
+  http.json_of(200, publication).header("etag", current.etag())
+}
+
+fn latest(state: State, product: Name) -> Publication? {
+  ((_, at), version) =
+    try state.publications.all().under(product).reversed().limit(1).to_list().first()
+  Publication {
+    product,
+    at: Timestamp.of(at),
+    version,
+    content: state.contents.get((product, version)),
+  }
+}

@@ -1,0 +1,32 @@
+// What operators load. Records are only ever added, so loading one twice does no harm.
+import error
+import json { Json }
+
+// Names a forecast's content, as a checksum does. It's sent as the feed's ETag.
+pub type Version = Text where is_token(it), "must be 1 to 128 letters, digits or any of -_.:+/="
+
+fn is_token(text: Str) -> Bool {
+  1 <= text.size <= 128 and text.bytes.all(c => c.is_letter() or c.is_digit() or "-_.:+/=".has(c))
+}
+
+// Other writers wait while a batch is saved.
+pub const max_batch = 10_000
+pub const max_batch_bytes = 8 << 20
+
+pub data Loaded is Json { added: Int, already_loaded: Int }
+
+// How far ahead of this server's clock the agency's other clocks may be.
+const max_clock_skew = 5m
+
+pub fn is_in_future(at: Moment, now: Moment) -> Bool { at > now + max_clock_skew }
+
+pub fn invalid(field: Str, take reason: error.Sentence) -> error.Error {
+  error.with_field(error.bad_request(reason, code: "invalid"), field)
+}
+
+pub fn contradiction(field: Str) -> error.Error {
+  error.with_field(
+    error.conflict("differs from what was loaded before", code: "contradiction"),
+    field,
+  )
+}
