@@ -12,12 +12,14 @@ import ./access
 import ./products
 import ./api_keys
 import ./publications
+import ./request_logs
 import ./state { database }
 
 fn add_routes(edit router: http.Router<Text>) {
   products.add_routes(edit router)
   api_keys.add_routes(edit router)
   publications.add_routes(edit router)
+  request_logs.add_routes(edit router)
   router.health("/healthz", () => true)
 }
 

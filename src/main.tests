@@ -47,6 +47,25 @@ fn publish(published: List<Published>) -> Reply {
   operator().post("/publications", json.object().put("publications", published).finish())
 }
 
+data Logged is json.Json { id: Text, key: Text, product: Text, at: Moment, status: Int, bytes: Int }
+
+// A key's requests for a product, at an even pace.
+fn polls(
+  key: Str,
+  product: Str,
+  first: Moment,
+  count: Int,
+  gap: Duration = 1m,
+  status: Int = 200,
+) -> List<Logged> {
+  bytes = if status == 200 { 1000 } else { 0 }
+  List.filled_by(count, i => Logged { id: "{i}", key, product, at: first + gap * i, status, bytes })
+}
+
+fn log(lines: List<Logged>) -> Reply {
+  operator().post("/requests", json.object().put("requests", lines).finish())
+}
+
 test "the catalog survives a crash, and isn't shown to strangers" {
   with_server(() => {
     add_products()
@@ -124,5 +143,36 @@ test "one bad publication refuses its whole batch, and is named" {
     }
 
     expect publish([good]).int_at("added") == 1
+  })
+}
+
+test "logs that overlap add each request once, even within one second" {
+  with_server(() => {
+    add_products()
+    _ = register("ann")
+    expect log(polls("ann", "city", day(0), 3, gap: 0s)).body == `{"added":3,"already_loaded":0}`
+    expect log(polls("ann", "city", day(0), 5, gap: 0s)).body == `{"added":2,"already_loaded":3}`
+  })
+}
+
+test "one bad log line refuses its whole batch, and is named" {
+  with_server(() => {
+    add_products()
+    _ = register("ann")
+    good = polls("ann", "city", day(0), 1)[0]
+    for (bad, status, field) in [
+      (Logged { ..good, key: "bo" }, 400, ".key"),
+      (Logged { ..good, product: "tides" }, 400, ".product"),
+      (Logged { ..good, at: day(1) }, 400, ".at"),
+      (Logged { ..good, status: 600 }, 400, ".status"),
+      (Logged { ..good, bytes: -1 }, 400, ".bytes"),
+      (Logged { ..good, status: 503 }, 409, ""),
+    ] {
+      reply = log([good, bad])
+      expect reply.status() == status
+      expect reply.text_at("field") == "requests[1]{field}"
+    }
+
+    expect log([good]).int_at("added") == 1
   })
 }

@@ -4,10 +4,17 @@ import json { Json }
 
 // Names a forecast's content, as a checksum does. It's sent as the feed's ETag.
 pub type Version = Text where is_token(it), "must be 1 to 128 letters, digits or any of -_.:+/="
+pub type RequestId = Text where is_token(it), "must be 1 to 128 letters, digits or any of -_.:+/="
 
 fn is_token(text: Str) -> Bool {
   1 <= text.size <= 128 and text.bytes.all(c => c.is_letter() or c.is_digit() or "-_.:+/=".has(c))
 }
+
+pub type Status = Int where 100 <= it <= 599
+pub type ByteCount = Int where 0 <= it <= 100_000_000_000
+
+// How the agency answered a request.
+pub data Answer { status: Status, bytes: ByteCount }
 
 // Other writers wait while a batch is saved.
 pub const max_batch = 10_000

@@ -3,7 +3,7 @@ import error
 import server/saved_state { Tx }
 import server/store
 import ./catalog { Product }
-import ./records { Version }
+import ./records { Answer, Version }
 import ./standing { Standing }
 
 pub type Holder = Text where 1 <= it.size <= 200
@@ -18,11 +18,14 @@ pub type State {
   pub products: store.Table<Text, Product> = store.Table(),                         // by name
   pub keys: store.Table<Text, ApiKey, store.InMemory, KeyIndexes> = store.Table(),  // by name
 
-  // The tables that keep growing are on disk.
-  // by product
+  // By product and time.
   pub publications: store.Table<(Text, Moment), Version, store.OnDisk> = store.Table(),
-  // by product, version
+
+  // By product and version.
   pub contents: store.Table<(Text, Text), Text, store.OnDisk> = store.Table(),
+
+  // By key, time, product and request id.
+  pub requests: store.Table<(Text, Moment, Text, Text), Answer, store.OnDisk> = store.Table(),
 }
 
 pub State is store.Tables
@@ -39,7 +42,7 @@ pub State is saved_state.Stored {
 
   fn rules(before: State, after: State, edit tx: Tx) {
     // A new table won't compile until it's listed here. Give it a rule, or write `name: _`.
-    State { products, keys: _, publications, contents } = after
+    State { products, keys: _, publications, contents, requests } = after
 
     // Otherwise, changing a product's kind would close warnings to suspended keys.
     still_warnings = products.all_changes(before.products, (_, was, now) => {
@@ -51,6 +54,7 @@ pub State is saved_state.Stored {
 
     records_stay = publications.all_old_rows(before.publications, _ => false)
       and contents.all_old_rows(before.contents, _ => false)
+      and requests.all_old_rows(before.requests, _ => false)
 
     tx.guard_rule("what was loaded is never changed or removed", records_stay)
   }

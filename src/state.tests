@@ -17,3 +17,14 @@ test "a severe weather warning stays one" {
   expect not allows(before, state => state.products.put("alerts", Product { kind: :standard }))
   expect not allows(before, state => state.products.remove("alerts"))
 }
+
+test "what was loaded is never changed or removed" {
+  var before = State {}
+  before.publications.put(("city", now), "a")
+  before.contents.put(("city", "a"), "Sun")
+  before.requests.put(("ann", now, "city", "1"), Answer { status: 503, bytes: 0 })
+  expect allows(before, state => state.publications.put(("radar", now), "a"))
+  expect not allows(before, state => state.publications.put(("city", now), "b"))
+  expect not allows(before, state => state.contents.put(("city", "a"), "Rain"))
+  expect not allows(before, state => state.requests.remove(("ann", now, "city", "1")))
+}
