@@ -1,0 +1,127 @@
+// Which requests were waste. A request is waste only when the records show that the key already had
+// the current forecast, so a tie or a gap in them goes in the key's favor.
+import json { Json }
+import ./catalog { Kind }
+import ./records { ByteCount, Status }
+
+// One request for a product.
+pub data Attempt { id: Text, at: Moment, status: Status, bytes: ByteCount }
+
+pub type Outcome = downloaded | not_modified | refused | agency_failed | inconclusive
+
+table outcome_of(status: Status) -> Outcome {
+  200       => :downloaded
+  304       => :not_modified
+  400..=499 => :refused
+  500..=599 => :agency_failed
+  else      => :inconclusive  // such as a redirect, or one range of a large file
+}
+
+pub fn Attempt.outcome(self) -> Outcome { outcome_of(@status) }
+
+pub table Verdict     | is_waste: Bool {
+  severe_warning      | false
+  first_fetch         | false
+  changed             | false
+  agency_failure      | false
+  retry_after_failure | false
+  unjudged            | false
+  repeated_download   | true
+  needless_check      | true
+  needless_retry      | true
+}
+
+pub Verdict is Json
+
+// `held_since` is the last time before this attempt that the key got or confirmed the forecast.
+pub data Judged { attempt: Attempt, verdict: Verdict, held_since: Moment? }
+
+// Judges one key's attempts at one product, which are in the order of their times. `changes` is
+// when the product really changed.
+pub fn judge(kind: Kind, changes: [Moment], attempts: [Attempt]) -> List<Judged> {
+  claim result.size == attempts.size
+  claim every i in 0..result.size { result[i].attempt == attempts[i] }
+  claim every judged in result { is_fair(judged, kind, changes, attempts) }
+
+  change_times = changes.sorted()
+  failure_times =
+    attempts.filter(each => each.outcome() == :agency_failed).map(each => each.at).sorted()
+  prove every change in changes { change_times.has(change) }
+  prove every other in attempts {
+    if other.status >= 500 { failure_times.has(other.at) }
+  }
+
+  var all = List<Judged>(), held_since: Moment? = none
+  for attempt in attempts {
+    invariant every judged in all { is_fair(judged, kind, changes, attempts) }
+    invariant if held_since is some(held) { was_delivered(attempts, held) }
+
+    last_change = latest(change_times, attempt.at)
+    last_failure = latest(failure_times, attempt.at)
+    verdict = verdict_for(kind, attempt, held_since, last_change, last_failure)
+    prove is_fair(Judged { attempt, verdict, held_since }, kind, changes, attempts)
+    all.push(Judged { attempt, verdict, held_since })
+    if attempt.outcome() is :downloaded | :not_modified { held_since = attempt.at }
+  }
+
+  all
+}
+
+// What a holder is promised. For a request to be waste, it isn't for a severe weather warning, the
+// key had the forecast, and since then the forecast hasn't changed and the agency hasn't failed.
+spec fn is_fair(judged: Judged, kind: Kind, changes: [Moment], attempts: [Attempt]) -> Bool {
+  if judged.verdict.is_waste {
+    kind != :severe_warning
+      and judged.held_since is some(held)
+      and was_delivered(attempts, held)
+      and (every change in changes { not (held <= change <= judged.attempt.at) })
+      and (every other in attempts {
+        not (other.status >= 500 and held <= other.at <= judged.attempt.at)
+      })
+  } else {
+    true
+  }
+}
+
+spec fn was_delivered(attempts: [Attempt], at: Moment) -> Bool {
+  any got in attempts { got.at == at and (got.status == 200 or got.status == 304) }
+}
+
+// A client's workers may each retry, so a failure excuses more than the first retry that succeeds.
+pub const retry_grace = 5m
+
+fn verdict_for(
+  kind: Kind,
+  attempt: Attempt,
+  held_since: Moment?,
+  last_change: Moment?,
+  last_failure: Moment?,
+) -> Verdict {
+  if kind == :severe_warning { return :severe_warning }
+  if_unexcused: Verdict = match attempt.outcome() {
+    :agency_failed => return :agency_failure
+    :inconclusive => return :unjudged
+    :downloaded => :repeated_download
+    :not_modified => :needless_check
+    :refused => :needless_retry
+  }
+
+  if last_failure is some(failed) {
+    has_recovered = held_since is some(got) and got > failed
+    if not has_recovered or attempt.at - failed <= retry_grace { return :retry_after_failure }
+  }
+
+  held = held_since else return :first_fetch
+  change = last_change else return :unjudged  // No publication has been loaded to compare it with.
+  if change >= held { :changed } else { if_unexcused }
+}
+
+// Returns the latest of `times` that isn't after `limit`.
+fn latest(times: [Moment], limit: Moment) -> Moment? {
+  proved require times.is_sorted()
+  claim every each in times {
+    if each <= limit { result is some(found) and each <= found }
+  }
+
+  times.get(times.partition_point(each => each <= limit) - 1)
+}
