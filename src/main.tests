@@ -176,3 +176,23 @@ test "one bad log line refuses its whole batch, and is named" {
     expect log([good]).int_at("added") == 1
   })
 }
+
+test "a schedule follows the last two weeks' real changes" {
+  with_server(() => {
+    add_products()
+    ann = register("ann")
+    _ = publish([
+      Published { product: "city", at: day(-15) + 3h, version: "too-old" },
+      Published { product: "city", at: day(-14) + 9h, version: "too-old" },
+      Published { product: "city", at: day(-2) + 6h + 10m, version: "a" },
+      Published { product: "city", at: day(-2) + 12h, version: "a" },
+      Published { product: "city", at: day(-1) + 6h, version: "b" },
+      Published { product: "radar", at: day(-1) + 20h, version: "c" },
+    ])
+
+    expect ann.get("/products/city/schedule").json_at("poll_at") == `["06:11:00"]`
+    expect ann.get("/products/city/schedule?day=2027-02-20").json_at("poll_at") == `["03:01:00"]`
+    expect ann.get("/products/alerts/schedule").text_at("error") == "always_open"
+    expect ann.get("/products/tides/schedule").status() == 404
+  })
+}

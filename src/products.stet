@@ -1,13 +1,16 @@
 // The routes for the catalog of products.
 import error
 import json { Json }
+import time { Date, TimeOfDay }
 import server/http { Request, Response, SignedIn, Staff }
 import server/verbs { Verbs }
 import ./catalog { Kind, Name, Product }
+import ./evidence
 import ./state { database }
 
 pub fn add_routes(edit router: http.Router<Text>) {
   router.read("GET /products", list)
+  router.read("GET /products/:product/schedule", show_schedule)
   router.write("PUT /products/:product", put)
 }
 
@@ -32,4 +35,27 @@ fn put(operator: Staff<Text>, request: Request, product: Name, new: NewProduct) 
     state.products.put(product, Product { kind: new.kind })
     http.json_of(200, ProductView { product, kind: new.kind })
   })
+}
+
+data WantedDay is http.Query { day: Date? }
+data ScheduleView is Json { product: Text, day: Date, poll_at: List<TimeOfDay> }
+
+fn show_schedule(
+  _: SignedIn<Text>,
+  request: Request,
+  product: Name,
+  wanted: WantedDay,
+) -> ScheduleView {
+  day = wanted.day else time.date(Clock.now())
+  found = error.found(database.read(request, state => evidence.product_day(state, product, day)))
+
+  // Past warnings say nothing of when the next will come, so a schedule would be dangerous advice.
+  if found.kind == :severe_warning {
+    fail error.conflict(
+      "Poll for severe weather warnings as often as you need.",
+      code: "always_open",
+    )
+  }
+
+  ScheduleView { product, day, poll_at: found.schedule }
 }
