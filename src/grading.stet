@@ -1,0 +1,42 @@
+// Grades one key's day.
+import time { TimeOfDay }
+import ./standing { Grade }
+import ./waste { Judged }
+
+// How many requests a day may have beyond its products' allowances, as for debugging or a restart.
+const tolerance = 50
+
+// A key's requests for a product on one day, and the schedule that was suggested for that day.
+pub data Usage { product: Text, schedule: List<TimeOfDay>, requests: List<Judged> }
+
+// A key that follows the schedule finds nothing new when the agency is late or skips a run. So it
+// may waste as many requests as the schedule has polls.
+pub fn Usage.allowance(self) -> Int { @schedule.size }
+
+pub fn Usage.wasted(self) -> Int { @requests.count(judged => judged.verdict.is_waste) }
+
+pub fn Usage.excess_waste(self) -> Int { max(@wasted() - @allowance(), 0) }
+
+fn Usage.excess_noise(self) -> Int {
+  max(@requests.count(judged => is_noise(judged)) - @allowance(), 0)
+}
+
+// A refused request for a forecast that the key lacks isn't waste. But if it didn't count here, a
+// suspended key would earn its access back without changing anything.
+fn is_noise(judged: Judged) -> Bool {
+  judged.verdict.is_waste
+    or (judged.verdict is :first_fetch | :changed and judged.attempt.outcome() == :refused)
+}
+
+pub fn grade(usages: [Usage]) -> Grade {
+  // Polling no more often than suggested is clean, whatever the agency published or answered.
+  claim if every usage in usages { usage.requests.size <= usage.schedule.size } { result == :clean }
+
+  // Only waste makes a day wasteful, and it takes more than 50 requests.
+  claim if result == :wasteful {
+    usages.sum(usage => usage.requests.count(judged => judged.verdict.is_waste)) > 50
+  }
+
+  if usages.sum(usage => usage.excess_waste()) > tolerance { return :wasteful }
+  if usages.sum(usage => usage.excess_noise()) > tolerance { :noisy } else { :clean }
+}
