@@ -1,8 +1,57 @@
 // Reads the loaded records that bear on one day. Days are in UTC.
 import time { Date, TimeOfDay }
 import ./catalog { Kind }
+import ./grading { Usage }
 import ./schedule
 import ./state { State }
+import ./waste { Attempt }
+
+// One key's requests for a day are judged in memory.
+pub const memory_for_a_day = 4 << 30
+
+// Reads keys' requests on one day, and each product's publications just once for all of them. Give
+// it the same state each time.
+pub type DayReader { day: Date, products: Map<Text, ProductDay> = Map() }
+
+pub fn DayReader.new(day: Date) -> DayReader { DayReader { day } }
+
+pub fn DayReader.usages(edit self, state: State, key: Str) -> List<Usage> {
+  // A failure just before midnight excuses the retries just after it.
+  start = @day.start_of_day()
+  by_product = attempts_between(state, key, start - waste.retry_grace, start + 24h)
+
+  var usages = List<Usage>()
+  for product, attempts in by_product {
+    known = @products.get_or_insert_by(product, () => {
+      product_day(state, product, @day) else panic("a logged product is in the catalog")
+    })
+
+    var requests = waste.judge(known.kind, known.changes, attempts)
+    requests.retain(judged => judged.attempt.at >= start)
+    if not requests.is_empty() {
+      usages.push(Usage { product, schedule: known.schedule, requests })
+    }
+  }
+
+  usages
+}
+
+fn attempts_between(
+  state: State,
+  key: Str,
+  start: Moment,
+  end: Moment,
+) -> Map<Text, List<Attempt>> {
+  var by_product = Map<Text, List<Attempt>>()
+  for row in state.requests.all().from((key, start)).before((key, end)) {
+    (_, at, product, id) = row.key()
+    answer = row.value()
+    attempt = Attempt { id, at: to_second(at), status: answer.status, bytes: answer.bytes }
+    by_product.get_or_insert(product, []).push(attempt)
+  }
+
+  by_product
+}
 
 // What requests for a product are compared with on one day.
 pub data ProductDay { kind: Kind, changes: List<Moment>, schedule: List<TimeOfDay> }

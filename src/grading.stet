@@ -13,9 +13,9 @@ pub data Usage { product: Text, schedule: List<TimeOfDay>, requests: List<Judged
 // may waste as many requests as the schedule has polls.
 pub fn Usage.allowance(self) -> Int { @schedule.size }
 
-pub fn Usage.wasted(self) -> Int { @requests.count(judged => judged.verdict.is_waste) }
+fn Usage.wasted(self) -> Int { @requests.count(judged => judged.verdict.is_waste) }
 
-pub fn Usage.excess_waste(self) -> Int { max(@wasted() - @allowance(), 0) }
+fn Usage.excess_waste(self) -> Int { max(@wasted() - @allowance(), 0) }
 
 fn Usage.excess_noise(self) -> Int {
   max(@requests.count(judged => is_noise(judged)) - @allowance(), 0)

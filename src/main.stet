@@ -13,6 +13,7 @@ import ./products
 import ./api_keys
 import ./publications
 import ./request_logs
+import ./reports
 import ./state { database }
 
 fn add_routes(edit router: http.Router<Text>) {
@@ -20,6 +21,7 @@ fn add_routes(edit router: http.Router<Text>) {
   api_keys.add_routes(edit router)
   publications.add_routes(edit router)
   request_logs.add_routes(edit router)
+  reports.add_routes(edit router)
   router.health("/healthz", () => true)
 }
 

@@ -66,6 +66,15 @@ fn log(lines: List<Logged>) -> Reply {
   operator().post("/requests", json.object().put("requests", lines).finish())
 }
 
+// Adds the products, each published once, a month ago, and returns the holder of the key "ann".
+fn set_up() -> TestClient {
+  add_products()
+  first =
+    ["alerts", "city", "radar"].map(product => Published { product, at: day(-30), version: "old" })
+  expect publish(first).status() == 200
+  register("ann")
+}
+
 test "the catalog survives a crash, and isn't shown to strangers" {
   with_server(() => {
     add_products()
@@ -194,5 +203,67 @@ test "a schedule follows the last two weeks' real changes" {
     expect ann.get("/products/city/schedule?day=2027-02-20").json_at("poll_at") == `["03:01:00"]`
     expect ann.get("/products/alerts/schedule").text_at("error") == "always_open"
     expect ann.get("/products/tides/schedule").status() == 404
+  })
+}
+
+test "a report compares a day's requests with its real changes" {
+  with_server(() => {
+    ann = set_up()
+    _ = publish([
+      Published { product: "city", at: day(-2) + 1h, version: "a" },
+      Published { product: "city", at: day(-1) + 1h + 30s, version: "b" },
+      Published { product: "city", at: day(-1) + 90m + 30s, version: "b" },
+    ])
+
+    _ = log(polls("ann", "alerts", day(-1), 100) + polls("ann", "city", day(-1), 120))
+    report = ann.get("/keys/ann/days/2027-02-28")
+    expect report.text_at("grade") == "wasteful"
+    expect report.json_at("findings.0.verdicts")
+      == `{"first_fetch":1,"repeated_download":118,"changed":1}`
+    expect report.int_at("findings.0.wasted_bytes") == 118_000
+    expect report.json_at("findings.0.rhythm") == `{"median_gap_seconds":60,"is_steady":true}`
+    expect [0, 1, 2].map(i => report.text_at("findings.0.examples.{i}.id")) == ["1", "60", "119"]
+    expect report.json_at("findings.0.poll_at") == `["01:01:00"]`
+    expect report.json_at("findings.1.verdicts") == `{"severe_warning":100}`
+
+    for other in ["2027-02-27", "2027-03-01", "0000-01-01", "9999-12-31"] {
+      expect ann.get("/keys/ann/days/{other}").int_at("findings.size") == 0
+    }
+
+    expect register("bo").get("/keys/ann/days/2027-02-28").status() == 404
+  })
+}
+
+test "a failure just before midnight excuses retries on the next day" {
+  with_server(() => {
+    ann = set_up()
+    _ = log(
+      polls("ann", "city", day(-1) - 1s, 1, status: 503)
+        + polls("ann", "city", day(-1), 99, gap: 1s)
+    )
+    expect ann.get("/keys/ann/days/2027-02-28").json_at("findings.0.verdicts")
+      == `{"retry_after_failure":99}`
+  })
+}
+
+test "a change counts even if it brings back an old version, or the log has rounded its time" {
+  with_server(() => {
+    ann = set_up()
+    _ = publish([
+      Published { product: "city", at: day(-1) + 30s, version: "new" },
+      Published { product: "city", at: day(-1) + 2m + 500ms, version: "old" },
+    ])
+
+    _ = log(polls("ann", "city", day(-1), 3))
+    expect ann.get("/keys/ann/days/2027-02-28").int_at("findings.0.verdicts.changed") == 2
+  })
+}
+
+test "a holder who has run out of reports can still fetch warnings" {
+  with_server(() => {
+    ann = set_up()
+    for _ in 0..120 { expect ann.get("/keys/ann/days/2027-02-28").status() == 200 }
+    expect ann.get("/keys/ann/days/2027-02-28").status() == 429
+    expect ann.get("/feed/alerts").status() == 200
   })
 }

@@ -1,0 +1,72 @@
+// What a holder is told about a day's requests for a product.
+import json { Json }
+import time { TimeOfDay, Timestamp }
+import ./grading { Usage }
+import ./habits { Rhythm, Storm }
+import ./waste { Judged, Verdict }
+
+const storms_shown = 5
+
+pub data Finding is Json {
+  product: Text,
+  requests: Int,
+  wasted: Int,
+  wasted_bytes: Int,
+  allowance: Int,
+  verdicts: Map<Text, Int>,
+  rhythm: Rhythm?,
+  storms: Int,
+  largest_storms: List<Storm>,
+  examples: List<Example>,
+  poll_at: List<TimeOfDay>,
+}
+
+pub data Example is Json { id: Text, at: Timestamp, status: Int, verdict: Verdict, why: Text }
+
+// The products that did most to make the day wasteful come first.
+pub fn worst_first(usages: [Usage]) -> List<Finding> {
+  var all = usages.map(usage => finding(usage))
+  all.sort_by(each => (each.wasted == 0, each.allowance - each.wasted))
+  all
+}
+
+fn finding(usage: Usage) -> Finding {
+  var verdicts = Map<Text, Int>()
+  for judged in usage.requests { verdicts.increment(judged.verdict.name) }
+
+  wasted = usage.requests.filter(judged => judged.verdict.is_waste)
+  var storms = habits.storms(usage.requests)
+  storms.sort_by(storm => -storm.requests)
+  Finding {
+    product: usage.product,
+    requests: usage.requests.size,
+    wasted: wasted.size,
+    wasted_bytes: wasted.sum(judged => judged.attempt.bytes),
+    allowance: usage.allowance(),
+    verdicts,
+    rhythm: habits.rhythm(usage.requests),
+    storms: storms.size,
+    largest_storms: storms.first_items(storms_shown),
+    examples: examples(wasted),
+    poll_at: usage.schedule,
+  }
+}
+
+// The first, the middle and the last show whether it was one burst or went on all day.
+fn examples(wasted: [Judged]) -> List<Example> {
+  if wasted.is_empty() { return [] }
+  var positions: List<Int> = [0, wasted.size / 2, wasted.size - 1]
+  positions.dedup()
+  positions.map(position => example(wasted[position]))
+}
+
+fn example(judged: Judged) -> Example {
+  held = judged.held_since else panic("a request is waste only if the key had the forecast")
+  Example {
+    id: judged.attempt.id,
+    at: Timestamp.of(judged.attempt.at),
+    status: judged.attempt.status,
+    verdict: judged.verdict,
+    why: "The key already had this forecast at {Timestamp.of(held)}, and it hadn't changed since.",
+  }
+}

@@ -1,0 +1,34 @@
+// The route for a key's daily report, which is worked out afresh from the records loaded so far.
+import json { Json }
+import time { Date }
+import server/http { MaybeStaff, Request }
+import server/rate
+import server/verbs { Verbs }
+import ./access
+import ./catalog { Name }
+import ./evidence
+import ./findings { Finding }
+import ./grading
+import ./standing { Grade }
+import ./state { database }
+
+pub fn add_routes(edit router: http.Router<Text>) {
+  router.with(http.Options { time_limit: 5m, memory: evidence.memory_for_a_day }, group => {
+    group.read("GET /keys/:key/days/:day", show)
+  })
+}
+
+// A report reads a whole day's log, and the holders with the longest are those who poll in a loop.
+const holders_rate = rate.Rate { name: "reports", n: 120, per: 1h }
+
+data Report is Json { key: Text, day: Date, grade: Grade, findings: List<Finding> }
+
+fn show(caller: MaybeStaff<Text>, request: Request, key: Name, day: Date) -> Report {
+  if caller.staff is none { rate.enforce(holders_rate, caller.caller.id) }
+  database.read(request, state => {
+    _ = access.visible_key(state, caller, key)
+    var reader = evidence.DayReader.new(day)
+    usages = reader.usages(state, key)
+    Report { key, day, grade: grading.grade(usages), findings: findings.worst_first(usages) }
+  })
+}
