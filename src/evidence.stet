@@ -29,7 +29,12 @@ pub fn DayReader.usages(edit self, state: State, key: Str) -> List<Usage> {
     var requests = waste.judge(known.kind, known.changes, attempts)
     requests.retain(judged => judged.attempt.at >= start)
     if not requests.is_empty() {
-      usages.push(Usage { product, schedule: known.schedule, requests })
+      usages.push(Usage {
+        product,
+        schedule: known.schedule,
+        next_schedule: known.next_schedule,
+        requests,
+      })
     }
   }
 
@@ -54,14 +59,23 @@ fn attempts_between(
 }
 
 // What requests for a product are compared with on one day.
-pub data ProductDay { kind: Kind, changes: List<Moment>, schedule: List<TimeOfDay> }
+pub data ProductDay {
+  kind: Kind,
+  changes: List<Moment>,
+  schedule: List<TimeOfDay>,
+  next_schedule: List<TimeOfDay>,
+}
 
 pub fn product_day(state: State, product: Str, day: Date) -> ProductDay? {
   kind = (try state.products.get(product)).kind
   start = day.start_of_day()
-  since = start - schedule.history
-  changes = changes_between(state, product, since, start + 24h)
-  ProductDay { kind, changes, schedule: schedule.fit(changes.filter(at => since <= at < start)) }
+  changes = changes_between(state, product, start - schedule.history, start + 24h)
+  ProductDay {
+    kind,
+    changes,
+    schedule: schedule.for_day(kind, changes, start),
+    next_schedule: schedule.for_day(kind, changes, start + 24h),
+  }
 }
 
 // Returns when a product changed, after the time of the publication that was current at `start`.

@@ -18,7 +18,7 @@ pub data Finding is Json {
   storms: Int,
   largest_storms: List<Storm>,
   examples: List<Example>,
-  poll_at: List<TimeOfDay>,
+  poll_at: List<TimeOfDay>,  // the schedule for the next day
 }
 
 pub data Example is Json { id: Text, at: Timestamp, status: Int, verdict: Verdict, why: Text }
@@ -48,7 +48,7 @@ fn finding(usage: Usage) -> Finding {
     storms: storms.size,
     largest_storms: storms.first_items(storms_shown),
     examples: examples(wasted),
-    poll_at: usage.schedule,
+    poll_at: usage.next_schedule,
   }
 }
 

@@ -6,8 +6,13 @@ import ./waste { Judged }
 // How many requests a day may have beyond its products' allowances, as for debugging or a restart.
 const tolerance = 50
 
-// A key's requests for a product on one day, and the schedule that was suggested for that day.
-pub data Usage { product: Text, schedule: List<TimeOfDay>, requests: List<Judged> }
+// A key's requests for a product on one day, and its schedules for that day and the next.
+pub data Usage {
+  product: Text,
+  schedule: List<TimeOfDay>,
+  next_schedule: List<TimeOfDay>,
+  requests: List<Judged>,
+}
 
 // A key that follows the schedule finds nothing new when the agency is late or skips a run. So it
 // may waste as many requests as the schedule has polls.

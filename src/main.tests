@@ -213,6 +213,7 @@ test "a report compares a day's requests with its real changes" {
       Published { product: "city", at: day(-2) + 1h, version: "a" },
       Published { product: "city", at: day(-1) + 1h + 30s, version: "b" },
       Published { product: "city", at: day(-1) + 90m + 30s, version: "b" },
+      Published { product: "city", at: day(-1) + 20h, version: "c" },
     ])
 
     _ = log(polls("ann", "alerts", day(-1), 100) + polls("ann", "city", day(-1), 120))
@@ -223,7 +224,9 @@ test "a report compares a day's requests with its real changes" {
     expect report.int_at("findings.0.wasted_bytes") == 118_000
     expect report.json_at("findings.0.rhythm") == `{"median_gap_seconds":60,"is_steady":true}`
     expect [0, 1, 2].map(i => report.text_at("findings.0.examples.{i}.id")) == ["1", "60", "119"]
-    expect report.json_at("findings.0.poll_at") == `["01:01:00"]`
+    expect report.json_at("findings.0.poll_at") == `["01:01:00","20:01:00"]`
+    expect report.int_at("findings.0.allowance") == 1
+    expect report.json_at("findings.1.poll_at") == "[]"
     expect report.json_at("findings.1.verdicts") == `{"severe_warning":100}`
 
     for other in ["2027-02-27", "2027-03-01", "0000-01-01", "9999-12-31"] {

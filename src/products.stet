@@ -48,8 +48,6 @@ fn show_schedule(
 ) -> ScheduleView {
   day = wanted.day else time.date(Clock.now())
   found = error.found(database.read(request, state => evidence.product_day(state, product, day)))
-
-  // Past warnings say nothing of when the next will come, so a schedule would be dangerous advice.
   if found.kind == :severe_warning {
     fail error.conflict(
       "Poll for severe weather warnings as often as you need.",

@@ -1,5 +1,6 @@
 // Fits a daily polling schedule to the times when a product really changed.
 import time { TimeOfDay }
+import ./catalog { Kind }
 
 // A day's schedule is fitted to the changes in this time before it.
 pub const history = 24h * 14
@@ -7,10 +8,17 @@ pub const history = 24h * 14
 const max_wait_minutes = 30
 const minutes_per_day = 1440
 
+// Returns the schedule for the day that begins at `start`. Severe weather warnings have none, since
+// past ones say nothing of when the next will come.
+pub fn for_day(kind: Kind, changes: [Moment], start: Moment) -> List<TimeOfDay> {
+  if kind == :severe_warning { return [] }
+  fit(changes.filter(at => start - history <= at < start))
+}
+
 // Returns the times of day to poll at, in UTC and in order. Changes at about the same time on
 // different days share one poll, which follows the latest of them. A product that hasn't changed
 // gets one poll a day.
-pub fn fit(changes: [Moment]) -> List<TimeOfDay> {
+fn fit(changes: [Moment]) -> List<TimeOfDay> {
   if changes.is_empty() { return [time_at(0)] }
 
   // Days are counted from the end of the longest lull, so that midnight splits no group.
