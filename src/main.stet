@@ -14,6 +14,7 @@ import ./api_keys
 import ./publications
 import ./request_logs
 import ./reports
+import ./reviews
 import ./state { database }
 
 fn add_routes(edit router: http.Router<Text>) {
@@ -22,6 +23,7 @@ fn add_routes(edit router: http.Router<Text>) {
   publications.add_routes(edit router)
   request_logs.add_routes(edit router)
   reports.add_routes(edit router)
+  reviews.add_routes(edit router)
   router.health("/healthz", () => true)
 }
 

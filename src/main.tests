@@ -75,6 +75,23 @@ fn set_up() -> TestClient {
   register("ann")
 }
 
+fn review(number: Int) -> Reply {
+  operator().post("/reviews", json.object().put("day", "{time.date(day(number))}").finish())
+}
+
+// Moves the clock to just after a day, on which Ann polled this many times, and reviews the day.
+fn live_through(number: Int, requests: Int) -> Reply {
+  scenarios.move_clock(day(number + 1) + 10h - Clock.now())
+  expect log(polls("ann", "city", day(number), requests)).status() == 200
+  review(number)
+}
+
+fn open_products(holder: TestClient) -> Text {
+  ["alerts", "city", "radar"]
+    .filter(product => holder.get("/feed/{product}").status() == 200)
+    .join(" ")
+}
+
 test "the catalog survives a crash, and isn't shown to strangers" {
   with_server(() => {
     add_products()
@@ -268,5 +285,61 @@ test "a holder who has run out of reports can still fetch warnings" {
     for _ in 0..120 { expect ann.get("/keys/ann/days/2027-02-28").status() == 200 }
     expect ann.get("/keys/ann/days/2027-02-28").status() == 429
     expect ann.get("/feed/alerts").status() == 200
+  })
+}
+
+test "a wasteful key is narrowed step by step, and earns each step back" {
+  with_server(() => {
+    (ann, bo) = (set_up(), register("bo"))
+    var story = List<Text>()
+    for number in 0..45 {
+      reply = live_through(number, requests: if number < 28 { 60 } else { 1 })
+      if reply.int_at("steps.size") > 0 {
+        story.push("{number} {reply.text_at("steps.0.level")}: {open_products(ann)}")
+        expect open_products(bo) == "alerts city radar"
+      }
+    }
+
+    expect story == [
+      "0 warned: alerts city radar",
+      "9 confined: alerts city",
+      "18 suspended: alerts",
+      "32 confined: alerts city",
+      "37 warned: alerts city radar",
+      "42 good: alerts city radar",
+    ]
+  })
+}
+
+test "a backlog of wasteful weeks costs one step" {
+  with_server(() => {
+    ann = set_up()
+    for number in [-30, -20, -10, -1] {
+      _ = log(polls("ann", "city", day(number), 60))
+      expect review(number).int_at("wasteful") == 1
+    }
+
+    expect ann.get("/keys/ann").text_at("level") == "warned"
+  })
+}
+
+test "a day can't be reviewed before it ends, and reviewing it again earns nothing" {
+  with_server(() => {
+    _ = set_up()
+    expect review(0).text_at("error") == "day_not_over"
+    _ = live_through(0, requests: 60)
+    _ = live_through(1, requests: 0)
+    for _ in 0..5 { expect review(1).int_at("steps.size") == 0 }
+    for number in -6..0 { expect review(number).int_at("steps.size") == 0 }
+  })
+}
+
+test "a review reaches the keys past its first batch" {
+  with_server(() => {
+    _ = set_up()
+    for number in 0..100 { _ = register("a{number}") }
+    reply = live_through(0, requests: 60)
+    expect reply.int_at("keys") == 101
+    expect reply.json_at("steps") == `[{"key":"ann","step":"dropped","level":"warned"}]`
   })
 }

@@ -47,6 +47,10 @@ pub fn Standing.level(self) -> Level {
 
 pub fn Standing.is_on_notice(self, at: Moment) -> Bool { @notice_ends is some(ends) and at < ends }
 
+pub fn Standing.is_protected_until(self, at: Moment) -> Bool {
+  @notice_ends is some(ends) and at <= ends
+}
+
 // Counts the clean days in a row that haven't earned a step yet. `recent` is newest first.
 pub fn Standing.clean_days(self, recent: [GradedDay]) -> Int {
   recent.find_where(graded => not @earns_credit(graded)) else recent.size

@@ -1,10 +1,12 @@
 // The stored data, and the rules that every change to it has to follow.
 import error
+import time { Date }
 import server/saved_state { Tx }
 import server/store
 import ./catalog { Product }
+import ./notices { Notice }
 import ./records { Answer, Version }
-import ./standing { Standing }
+import ./standing { Grade, GradedDay, Standing }
 
 pub type Holder = Text where 1 <= it.size <= 200
 pub data ApiKey { holder: Holder, secret_hash: Text, standing: Standing = Standing {} }
@@ -26,11 +28,23 @@ pub type State {
 
   // By key, time, product and request id.
   pub requests: store.Table<(Text, Moment, Text, Text), Answer, store.OnDisk> = store.Table(),
+
+  // By key and reviewed day.
+  pub grades: store.Table<(Text, Date), Grade, store.OnDisk> = store.Table(),
+
+  // By key, and numbered from 0 for each.
+  pub notices: store.Table<(Text, Int), Notice, store.OnDisk> = store.Table(),
 }
 
 pub State is store.Tables
 
 pub const database = saved_state.Database<State>.new()
+
+// Returns as many of a key's latest graded days as it takes to earn a step, newest first.
+pub fn State.recent_days(self, key: Str) -> List<GradedDay> {
+  latest = @grades.all().under(key).reversed().limit(standing.clean_days_per_step)
+  latest.map(row => GradedDay { day: row.key().1, grade: row.value() })
+}
 
 pub State is saved_state.Stored {
   fn check_caller(self, user: saved_state.AppUser, _now: Moment) {
@@ -42,7 +56,7 @@ pub State is saved_state.Stored {
 
   fn rules(before: State, after: State, edit tx: Tx) {
     // A new table won't compile until it's listed here. Give it a rule, or write `name: _`.
-    State { products, keys: _, publications, contents, requests } = after
+    State { products, keys, publications, contents, requests, grades: _, notices: issued } = after
 
     // Otherwise, changing a product's kind would close warnings to suspended keys.
     still_warnings = products.all_changes(before.products, (_, was, now) => {
@@ -57,5 +71,39 @@ pub State is saved_state.Stored {
       and requests.all_old_rows(before.requests, _ => false)
 
     tx.guard_rule("what was loaded is never changed or removed", records_stay)
+
+    fair_drops = keys.all_changes(before.keys, (_, was, now) => {
+      key = now else return false
+      is_fair_move(was?.standing else Standing {}, key.standing, tx.now)
+    })
+
+    kept_fair_drops =
+      tx.keeps_rule("a key stays, and drops at most a step per notice period", fair_drops)
+    proved require kept_fair_drops
+
+    steps_announced = keys.all_changes(before.keys, (name, was, now) => {
+      (was?.standing.level() else :good) == now?.standing.level()
+        or issued.count_under(name) > before.notices.count_under(name)
+    })
+
+    tx.guard_rule("every step has a notice", steps_announced)
+
+    notices_explain = issued.all_changes(before.notices, (_, was, now) => {
+      was is none
+        and now is some(notice)
+        and (notice.step != :dropped or notice.has_examples_and_schedules())
+    })
+
+    tx.guard_rule("a notice explains its drop, and is never changed", notices_explain)
   }
+}
+
+// A drop is one step, comes after the last notice period and starts another. Nothing shortens one.
+fn is_fair_move(from: Standing, to: Standing, now: Moment) -> Bool {
+  if from.notice_ends is some(ends) and not to.is_protected_until(ends) { return false }
+  steps_down = Int(to.level()) - Int(from.level())
+  if steps_down <= 0 { return true }
+  steps_down == 1
+    and not from.is_on_notice(now)
+    and to.is_protected_until(now + standing.notice_period)
 }

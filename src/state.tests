@@ -28,3 +28,42 @@ test "what was loaded is never changed or removed" {
   expect not allows(before, state => state.contents.put(("city", "a"), "Rain"))
   expect not allows(before, state => state.requests.remove(("ann", now, "city", "1")))
 }
+
+// Returns whether a key may go from one standing to another, in a change that adds these notices.
+fn may_move(from: Standing, to: Standing, steps: [standing.Step] = [:restored]) -> Bool {
+  var before = State {}
+  key = ApiKey { holder: "Ann", secret_hash: "hash", standing: from }
+  before.keys.put("ann", key)
+  allows(before, state => {
+    state.keys.put("ann", ApiKey { ..key, standing: to })
+    for number, step in steps {
+      state.notices.put(("ann", number), Notice {
+        issued_at: time.Timestamp.of(now),
+        day: time.date(now),
+        step,
+        level: to.level(),
+        message: "",
+        findings: [],
+        clean_days: [],
+      })
+    }
+  })
+}
+
+fn down(steps: Int, notice_left: Duration) -> Standing {
+  Standing { strikes: List.filled(steps, time.date(now)), notice_ends: now + notice_left }
+}
+
+test "a key drops at most one step per notice period" {
+  expect may_move(down(1, 0s), down(2, 168h))
+  expect not may_move(down(1, 0s), down(3, 168h))
+  expect not may_move(down(1, 1s), down(2, 168h))
+  expect not may_move(down(1, 0s), down(2, 167h))
+  expect not may_move(down(1, 1h), down(0, 0s))
+}
+
+test "a step needs a notice, and a drop's notice needs examples" {
+  expect may_move(down(1, 0s), down(0, 0s))
+  expect not may_move(down(1, 0s), down(0, 0s), [])
+  expect not may_move(down(1, 0s), down(2, 168h), [:dropped])
+}

@@ -1,0 +1,37 @@
+// What a holder is told at each step. A notice is saved as it was issued.
+import json { Json }
+import time { Date, Timestamp }
+import ./findings { Finding }
+import ./standing { Level, Step }
+
+pub data Notice is Json {
+  issued_at: Timestamp,
+  day: Date,  // whose review led to the step
+  step: Step,
+  level: Level,
+  message: Text,
+  findings: List<Finding>,  // the products behind a drop
+  clean_days: List<Date>,   // the days behind a restoration
+}
+
+pub fn Notice.has_examples_and_schedules(self) -> Bool {
+  not @findings.is_empty()
+    and @findings.all(finding => not finding.examples.is_empty() and not finding.poll_at.is_empty())
+}
+
+pub fn message(step: Step, day: Date, new_level: Level) -> Text {
+  access = access_at(new_level)
+  match step {
+    :dropped => "This key wasted too many requests on {day}. {access} Poll at the suggested times:"
+      + " every {standing.clean_days_per_step} clean days in a row earn a step back."
+    :restored => "This key had {standing.clean_days_per_step} clean days in a row. {access}"
+    :withdrawn => "Records that were loaded late show that {day} wasn't wasteful. {access}"
+  }
+}
+
+table access_at(level: Level) -> Str {
+  :good      => "It's in good standing."
+  :warned    => "It's warned, and may fetch every product."
+  :confined  => "It's confined to essential products and severe weather warnings."
+  :suspended => "It's suspended, and may fetch only severe weather warnings."
+}

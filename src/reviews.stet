@@ -1,0 +1,90 @@
+// The daily review, which grades every key's day and takes the steps that follow.
+import error
+import json { Json }
+import time { Date, Timestamp }
+import server/http { Request, Staff }
+import server/verbs { Verbs }
+import ./evidence
+import ./findings { Finding }
+import ./grading
+import ./notices { Notice }
+import ./standing { Grade, GradedDay, Level, Step }
+import ./state { State, database }
+
+pub fn add_routes(edit router: http.Router<Text>) {
+  router.with(http.Options { time_limit: 2h, memory: evidence.memory_for_a_day }, group => {
+    group.write("POST /reviews", review)
+  })
+}
+
+const keys_per_batch = 100
+const findings_per_notice = 10
+
+data Wanted is Json { day: Date }
+data Moved is Json { key: Text, step: Step, level: Level }
+data Summary is Json { day: Date, keys: Int = 0, wasteful: Int = 0, steps: List<Moved> = [] }
+
+// The logs are read outside any change, so that a long review can't hold up a new warning. If it's
+// cut short, the same request finishes it, and the keys that were done don't move again.
+fn review(operator: Staff<Text>, request: Request, wanted: Wanted) -> Summary {
+  day = wanted.day
+  if day >= time.date(Clock.now()) {
+    fail error.conflict("That day hasn't ended.", code: "day_not_over")
+  }
+
+  var summary = Summary { day }, last_key: Text? = none
+  loop {
+    batch = database.read(request, state => assess_batch(state, day, last_key))
+    last_key = (batch.last() else break).key
+    summary.keys += batch.size
+    summary.wasteful += batch.count(assessment => assessment.grade == :wasteful)
+    summary.steps += database.change(operator, (state, tx) => {
+      var steps = List<Moved>()
+      for assessment in batch {
+        if apply(edit state, assessment, tx.now) is some(moved) { steps.push(moved) }
+      }
+
+      steps
+    })
+  }
+
+  summary
+}
+
+data Assessment { key: Text, day: Date, grade: Grade, findings: List<Finding> }
+
+fn assess_batch(state: State, day: Date, after_key: Text?) -> List<Assessment> {
+  var reader = evidence.DayReader.new(day), batch = List<Assessment>()
+  for key in state.keys.all().after(after_key).limit(keys_per_batch).keys() {
+    usages = reader.usages(state, key)
+    grade = grading.grade(usages)
+    var found: List<Finding> = if grade == :wasteful { findings.worst_first(usages) } else { [] }
+    found.retain(finding => finding.wasted > finding.allowance)
+    found.truncate(findings_per_notice)
+    batch.push(Assessment { key, day, grade, findings: found })
+  }
+
+  batch
+}
+
+fn apply(edit state: State, assessment: Assessment, now: Moment) -> Moved? {
+  Assessment { key, day, grade, .. } = assessment
+  state.grades.put((key, day), grade)
+
+  var row = state.keys.get(key) else panic("a key is never removed")
+  recent = state.recent_days(key)
+  step = try row.standing.review(GradedDay { day, grade }, recent, now)
+  level = row.standing.level()
+  state.notices.insert((key, state.notices.count_under(key)), Notice {
+    issued_at: Timestamp.of(now),
+    day,
+    step,
+    level,
+    message: notices.message(step, day, level),
+    findings: assessment.findings,
+    clean_days: if step == :restored { recent.map(graded => graded.day) } else { [] },
+  })
+
+  state.keys.put(key, row)
+  Moved { key, step, level }
+}
