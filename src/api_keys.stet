@@ -2,42 +2,82 @@
 import codec
 import error
 import json { Json }
+import time { Timestamp }
 import server/auth
 import server/http { MaybeStaff, Request, Response, Staff }
 import server/verbs { Verbs }
 import ./access
-import ./catalog { Name }
+import ./catalog { Kind, Name }
+import ./notices { Notice }
 import ./standing { Level }
-import ./state { ApiKey, Holder, database }
+import ./state { ApiKey, Holder, State, database }
 
 pub fn add_routes(edit router: http.Router<Text>) {
   router.read("GET /keys", list)
   router.read("GET /keys/:key", show)
+  router.read("GET /keys/:key/notices", list_notices)
   router.write("POST /keys", register)
   router.write("POST /keys/:key/secret", replace_secret)
 }
 
-data KeyView is Json { key: Text, holder: Text, level: Level }
-
-fn view(name: Str, key: ApiKey) -> KeyView {
-  KeyView { key: name, holder: key.holder, level: key.standing.level() }
+data KeyView is Json {
+  key: Text,
+  holder: Text,
+  level: Level,
+  may_fetch: List<Kind>,
+  notice_ends: Timestamp?,
+  clean_days_needed: Int?,
 }
 
-pub type PageSize = Int where 1 <= it <= 200
-pub data Paging is http.Query { from: Text = "", limit: PageSize = 50 }
+fn view(state: State, name: Str, key: ApiKey) -> KeyView {
+  level = key.standing.level()
+  KeyView {
+    key: name,
+    holder: key.holder,
+    level,
+    may_fetch: Kind.all.filter(kind => standing.may_fetch(level, kind)),
+    notice_ends: key.standing.notice_ends.map(ends => Timestamp.of(ends)),
+    clean_days_needed: if level == :good {
+      none
+    } else {
+      standing.clean_days_per_step - key.standing.clean_days(state.recent_days(name))
+    },
+  }
+}
+
+type PageSize = Int where 1 <= it <= 200
+data Paging is http.Query { from: Text = "", limit: PageSize = 50 }
 
 data KeyPage { keys: List<KeyView>, next: Text? }
 KeyPage is Json { writes_null = true }
 
 fn list(_: Staff<Text>, request: Request, paging: Paging) -> KeyPage {
   database.read(request, state => {
-    page = state.keys.all().page(paging.from, paging.limit, (name, key) => some(view(name, key)))
+    page =
+      state.keys.all().page(paging.from, paging.limit, (name, key) => some(view(state, name, key)))
     KeyPage { keys: page.items, next: page.next }
   })
 }
 
 fn show(caller: MaybeStaff<Text>, request: Request, key: Name) -> KeyView {
-  database.read(request, state => view(key, access.visible_key(state, caller, key)))
+  database.read(request, state => view(state, key, access.visible_key(state, caller, key)))
+}
+
+data NoticePage { notices: List<Notice>, next: Text? }
+NoticePage is Json { writes_null = true }
+
+fn list_notices(
+  caller: MaybeStaff<Text>,
+  request: Request,
+  key: Name,
+  paging: Paging,
+) -> NoticePage {
+  database.read(request, state => {
+    _ = access.visible_key(state, caller, key)
+    newest_first = state.notices.all().under(key).reversed()
+    page = newest_first.page(paging.from, paging.limit, (_, notice) => some(copy notice))
+    NoticePage { notices: page.items, next: page.next }
+  })
 }
 
 data NewKey is Json { key: Name, holder: Holder }
@@ -51,7 +91,7 @@ fn register(operator: Staff<Text>, request: Request, new: NewKey) -> Response {
 
     key = ApiKey { holder: new.holder, secret_hash: codec.hex(secret.hash) }
     state.keys.insert(new.key, key)
-    http.json_of(201, view(new.key, key)).with_token("secret", secret)
+    http.json_of(201, view(state, new.key, key)).with_token("secret", secret)
   })
 }
 
@@ -62,6 +102,6 @@ fn replace_secret(operator: Staff<Text>, request: Request, key: Name) -> Respons
     var row = error.found(state.keys.get(key))
     row.secret_hash = codec.hex(secret.hash)
     state.keys.put(key, row)
-    http.json_of(200, view(key, row)).with_token("secret", secret)
+    http.json_of(200, view(state, key, row)).with_token("secret", secret)
   })
 }

@@ -343,3 +343,27 @@ test "a review reaches the keys past its first batch" {
     expect reply.json_at("steps") == `[{"key":"ann","step":"dropped","level":"warned"}]`
   })
 }
+
+test "a holder is shown why they were warned, how to get back, and when they have" {
+  with_server(() => {
+    ann = set_up()
+    _ = publish([Published { product: "city", at: day(0) + 6h, version: "a" }])
+    _ = live_through(0, requests: 60)
+    warning = ann.get("/keys/ann/notices")
+    expect warning.json_at("notices.0.findings.0.poll_at") == `["06:01:00"]`
+    expect warning.text_at("notices.0.findings.0.examples.0.at") == "2027-03-01T00:01:00Z"
+    expect warning.text_at("notices.0.findings.0.examples.0.why").contains("2027-03-01T00:00:00Z")
+    expect ann.get("/keys/ann").text_at("notice_ends").starts_with("2027-03-09T10:00")
+
+    for number in 1..=5 {
+      expect ann.get("/keys/ann").int_at("clean_days_needed") == 6 - number
+      _ = live_through(number, requests: 1)
+    }
+
+    newest = ann.get("/keys/ann/notices?limit=1")
+    expect newest.text_at("notices.0.step") == "restored"
+    expect newest.int_at("notices.0.clean_days.size") == 5
+    expect ann.get("/keys/ann/notices?from={newest.text_at("next")}").body == warning.body
+    expect register("bo").get("/keys/ann/notices").status() == 404
+  })
+}
