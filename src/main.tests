@@ -1,6 +1,7 @@
 // These tests run the real server on a simulated network, disk and clock. Each begins on
 // 2027-03-01, just after 09:00 UTC.
 import json
+import tasks
 import time
 import server/scenarios { Reply, TestClient, anonymous, as_user, kill, start }
 
@@ -365,5 +366,51 @@ test "a holder is shown why they were warned, how to get back, and when they hav
     expect newest.int_at("notices.0.clean_days.size") == 5
     expect ann.get("/keys/ann/notices?from={newest.text_at("next")}").body == warning.body
     expect register("bo").get("/keys/ann/notices").status() == 404
+  })
+}
+
+// These changes explain all of the requests that `live_through(0, requests: 60)` logs.
+fn publish_every_minute() -> Reply {
+  publish(List.filled_by(60, i => Published {
+    product: "city",
+    at: day(0) + 1m * i + 30s,
+    version: "{i}",
+  }))
+}
+
+test "a warning is withdrawn when late publications show that the forecast had changed" {
+  with_server(() => {
+    ann = set_up()
+    expect live_through(0, requests: 60).text_at("steps.0.level") == "warned"
+    expect publish_every_minute().status() == 200
+    expect review(0).text_at("steps.0.step") == "withdrawn"
+    expect ann.get("/keys/ann").text_at("level") == "good"
+  })
+}
+
+test "a slow review doesn't overrule one that saw more records" {
+  with_server(() => {
+    ann = set_up()
+    _ = log(polls("ann", "city", day(0), 60))
+    scenarios.move_clock(24h)
+    statuses = simulate(only: [], () => tasks.map_index(2, i => {
+      if i == 0 { _ = publish_every_minute() }
+      review(0).status()
+    }))
+
+    expect statuses == [200, 200]
+    expect ann.get("/keys/ann").text_at("level") == "good"
+  })
+}
+
+test "whatever fails, two reviews at once and a retry warn a key just once" {
+  set_time_limit(5m)
+  with_server(() => {
+    ann = set_up()
+    _ = log(polls("ann", "city", day(-1), 60))
+    _ = simulate(() => tasks.map_index(2, _ => review(-1)))
+    expect review(-1).status() == 200
+    expect ann.get("/keys/ann").text_at("level") == "warned"
+    expect ann.get("/keys/ann/notices").int_at("notices.size") == 1
   })
 }

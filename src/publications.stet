@@ -28,6 +28,7 @@ fn load(operator: Staff<Text>, request: Request, batch: Batch) -> Response {
       if add(edit state, publication, "publications[{index}]", tx.now) { added += 1 }
     }
 
+    state.loads += 1
     http.json_of(200, Loaded { added, already_loaded: batch.publications.size - added })
   })
 }

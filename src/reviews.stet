@@ -9,7 +9,7 @@ import ./findings { Finding }
 import ./grading
 import ./notices { Notice }
 import ./standing { Grade, GradedDay, Level, Step }
-import ./state { State, database }
+import ./state { Review, State, database }
 
 pub fn add_routes(edit router: http.Router<Text>) {
   router.with(http.Options { time_limit: 2h, memory: evidence.memory_for_a_day }, group => {
@@ -51,7 +51,7 @@ fn review(operator: Staff<Text>, request: Request, wanted: Wanted) -> Summary {
   summary
 }
 
-data Assessment { key: Text, day: Date, grade: Grade, findings: List<Finding> }
+data Assessment { key: Text, day: Date, grade: Grade, loads: Int, findings: List<Finding> }
 
 fn assess_batch(state: State, day: Date, after_key: Text?) -> List<Assessment> {
   var reader = evidence.DayReader.new(day), batch = List<Assessment>()
@@ -61,15 +61,18 @@ fn assess_batch(state: State, day: Date, after_key: Text?) -> List<Assessment> {
     var found: List<Finding> = if grade == :wasteful { findings.worst_first(usages) } else { [] }
     found.retain(finding => finding.wasted > finding.allowance)
     found.truncate(findings_per_notice)
-    batch.push(Assessment { key, day, grade, findings: found })
+    batch.push(Assessment { key, day, grade, loads: state.loads, findings: found })
   }
 
   batch
 }
 
 fn apply(edit state: State, assessment: Assessment, now: Moment) -> Moved? {
-  Assessment { key, day, grade, .. } = assessment
-  state.grades.put((key, day), grade)
+  Assessment { key, day, grade, loads, .. } = assessment
+
+  // Another review of this day may have overtaken this one, with records that it didn't see.
+  if state.reviews.get((key, day)) is some(other) and other.loads > loads { return none }
+  state.reviews.put((key, day), Review { grade, loads })
 
   var row = state.keys.get(key) else panic("a key is never removed")
   recent = state.recent_days(key)

@@ -16,6 +16,9 @@ KeyIndexes is store.Indexes<Text, ApiKey> {
   fn add_keys(edit self, _name: Text, key: ApiKey) { @secret_hash.add_unique(key.secret_hash) }
 }
 
+// `loads` is the State's count when the day was assessed.
+pub data Review { grade: Grade, loads: Int }
+
 pub type State {
   pub products: store.Table<Text, Product> = store.Table(),                         // by name
   pub keys: store.Table<Text, ApiKey, store.InMemory, KeyIndexes> = store.Table(),  // by name
@@ -29,8 +32,11 @@ pub type State {
   // By key, time, product and request id.
   pub requests: store.Table<(Text, Moment, Text, Text), Answer, store.OnDisk> = store.Table(),
 
+  // How many batches of publications and requests have been loaded.
+  pub loads: Int = 0,
+
   // By key and reviewed day.
-  pub grades: store.Table<(Text, Date), Grade, store.OnDisk> = store.Table(),
+  pub reviews: store.Table<(Text, Date), Review, store.OnDisk> = store.Table(),
 
   // By key, and numbered from 0 for each.
   pub notices: store.Table<(Text, Int), Notice, store.OnDisk> = store.Table(),
@@ -42,8 +48,8 @@ pub const database = saved_state.Database<State>.new()
 
 // Returns as many of a key's latest graded days as it takes to earn a step, newest first.
 pub fn State.recent_days(self, key: Str) -> List<GradedDay> {
-  latest = @grades.all().under(key).reversed().limit(standing.clean_days_per_step)
-  latest.map(row => GradedDay { day: row.key().1, grade: row.value() })
+  latest = @reviews.all().under(key).reversed().limit(standing.clean_days_per_step)
+  latest.map(row => GradedDay { day: row.key().1, grade: row.value().grade })
 }
 
 pub State is saved_state.Stored {
@@ -56,7 +62,16 @@ pub State is saved_state.Stored {
 
   fn rules(before: State, after: State, edit tx: Tx) {
     // A new table won't compile until it's listed here. Give it a rule, or write `name: _`.
-    State { products, keys, publications, contents, requests, grades: _, notices: issued } = after
+    State {
+      products,
+      keys,
+      publications,
+      contents,
+      requests,
+      loads: _,
+      reviews: _,
+      notices: issued,
+    } = after
 
     // Otherwise, changing a product's kind would close warnings to suspended keys.
     still_warnings = products.all_changes(before.products, (_, was, now) => {
