@@ -3,6 +3,8 @@
 import json
 import tasks
 import time
+import server/access_test { Customer }
+import server/request_search
 import server/scenarios { Reply, TestClient, anonymous, as_user, kill, start }
 
 with scenarios
@@ -413,4 +415,39 @@ test "whatever fails, two reviews at once and a retry warn a key just once" {
     expect ann.get("/keys/ann").text_at("level") == "warned"
     expect ann.get("/keys/ann/notices").int_at("notices.size") == 1
   })
+}
+
+// A holder whose key has been warned. The next two tests find each route by themselves.
+fn set_up_customer(name: Str) -> Customer {
+  add_products()
+  _ = publish([Published { product: "city", at: day(-2), version: "a" }])
+  holder = register(name)
+  _ = log(polls(name, "city", day(-1), 60).map(line => Logged { ..line, id: "{name}-{line.id}" }))
+  _ = review(-1)
+  for path in ["/keys/{name}/days/2027-02-28", "/feed/city", "/products/city/schedule"] {
+    expect holder.get(path).status() == 200
+  }
+
+  Customer {
+    people: [holder],
+    staff: [operator()],
+    staff_only: [
+      "GET /keys",
+      "POST /keys",
+      "POST /keys/:key/secret",
+      "PUT /products/:product",
+      "POST /publications",
+      "POST /requests",
+      "POST /reviews",
+    ],
+  }
+}
+
+test "each route keeps holders apart" {
+  set_time_limit(5m)
+  access_test.run(with_server, set_up_customer)
+}
+
+test "no sequence of requests breaks a rule" (seed: request_search.Seed) {
+  request_search.run(with_server, seed, set_up_customer)
 }

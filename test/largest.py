@@ -1,0 +1,115 @@
+#!/usr/bin/env python3
+"""Sends the built server its largest batches, reviews them, and checks what survives a kill.
+
+BATCHES sets how many batches of 10,000 requests one key makes in the day.
+"""
+import json
+import os
+import secrets
+import subprocess
+import time
+import urllib.error
+import urllib.request
+from contextlib import contextmanager
+from datetime import datetime, timedelta, timezone
+
+BATCH = 10_000
+BATCHES = int(os.environ.get("BATCHES", 20))
+OPERATOR = secrets.token_hex(16)
+KEY, PRODUCT = "k" * 64, "p" * 64
+START = datetime(2025, 6, 1, tzinfo=timezone.utc)
+DAY = START.date().isoformat()
+WARNING = "w" * ((8 << 20) - 200)
+
+
+def call(method, path, body=None, token=OPERATOR, status=200):
+    request = urllib.request.Request(
+        os.environ["URL"] + path,
+        method=method,
+        data=None if body is None else json.dumps(body).encode(),
+        headers={"authorization": f"Bearer {token}", "content-type": "application/json"},
+    )
+    try:
+        reply = urllib.request.urlopen(request, timeout=300)
+    except urllib.error.HTTPError as refusal:
+        reply = refusal
+    text = reply.read()
+    assert reply.status == status, (method, path, reply.status, text[:300])
+    return json.loads(text)
+
+
+@contextmanager
+def server():
+    settings = {**os.environ, "OPERATOR_TOKENS": f"olga:{OPERATOR}"}
+    process = subprocess.Popen([os.environ["PROGRAM"]], env=settings)
+    try:
+        for _ in range(600):
+            try:
+                call("GET", "/products")
+                break
+            except urllib.error.URLError:
+                time.sleep(0.1)
+        yield
+    finally:
+        process.kill()
+        process.wait()
+
+
+@contextmanager
+def timed(label):
+    began = time.monotonic()
+    yield
+    print(f"{label}: {time.monotonic() - began:.1f} s")
+
+
+def at(seconds):
+    return (START + timedelta(seconds=seconds)).isoformat()
+
+
+def log_lines(first, count):
+    return [
+        {
+            "id": f"{number:0128}",
+            "key": KEY,
+            "product": PRODUCT,
+            "at": at(number * 86_400 // (BATCH * BATCHES)),
+            "status": 200,
+            "bytes": 100_000_000_000,
+        }
+        for number in range(first, first + count)
+    ]
+
+
+with server():
+    call("PUT", f"/products/{PRODUCT}", {"kind": "standard"})
+    call("PUT", "/products/alerts", {"kind": "severe_warning"})
+    secret = call("POST", "/keys", {"key": KEY, "holder": "h" * 200}, status=201)["secret"]
+
+    with timed("loading publications"):
+        warning = {"product": "alerts", "at": at(0), "version": "1", "content": WARNING}
+        call("POST", "/publications", {"publications": [warning]})
+        every_two_minutes = [
+            {"product": PRODUCT, "at": at(-120 * n), "version": f"{n:0128}", "content": "c" * 500}
+            for n in range(1, BATCH + 1)
+        ]
+        call("POST", "/publications", {"publications": every_two_minutes})
+
+    with timed("loading requests"):
+        for batch in range(BATCHES):
+            reply = call("POST", "/requests", {"requests": log_lines(batch * BATCH, BATCH)})
+            assert reply["added"] == BATCH
+
+    assert call("POST", "/requests", {"requests": log_lines(0, BATCH)})["added"] == 0
+    call("POST", "/requests", {"requests": log_lines(0, BATCH + 1)}, status=400)
+
+    with timed("review"):
+        assert call("POST", "/reviews", {"day": DAY})["steps"][0]["level"] == "warned"
+
+with server():
+    with timed("report"):
+        findings = call("GET", f"/keys/{KEY}/days/{DAY}", token=secret)["findings"]
+
+    assert findings[0]["wasted"] == BATCH * BATCHES - 1
+    assert len(findings[0]["poll_at"]) == 720
+    assert call("GET", f"/keys/{KEY}/notices", token=secret)["notices"][0]["findings"] == findings
+    assert call("GET", "/feed/alerts", token=secret)["content"] == WARNING
