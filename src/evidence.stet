@@ -6,19 +6,23 @@ import ./schedule
 import ./state { State }
 import ./waste { Attempt }
 
-// One key's requests for a day are judged in memory.
-pub const memory_for_a_day = 4 << 30
+// A key's day is judged in memory. Only this many of its requests are read, so that a flood from
+// one key can't stop the review of all the others, or its own.
+const max_requests_judged = 1_000_000
+pub const memory_for_a_day = 1 << 30
 
 // Reads keys' requests on one day, and each product's publications just once for all of them. Give
 // it the same state each time.
-pub type DayReader { day: Date, products: Map<Text, ProductDay> = Map() }
+pub type DayReader { day: Date, max_requests: Int, products: Map<Text, ProductDay> = Map() }
 
-pub fn DayReader.new(day: Date) -> DayReader { DayReader { day } }
+pub fn DayReader.new(day: Date) -> DayReader {
+  DayReader { day, max_requests: max_requests_judged }
+}
 
 pub fn DayReader.usages(edit self, state: State, key: Str) -> List<Usage> {
-  // A failure just before midnight excuses the retries just after it.
   start = @day.start_of_day()
-  by_product = attempts_between(state, key, start - waste.retry_grace, start + 24h)
+  (by_product, cut_off_at) = @attempts(state, key)
+  end = cut_off_at else (start + 24h)
 
   var usages = List<Usage>()
   for product, attempts in by_product {
@@ -27,35 +31,37 @@ pub fn DayReader.usages(edit self, state: State, key: Str) -> List<Usage> {
     })
 
     var requests = waste.judge(known.kind, known.changes, attempts)
-    requests.retain(judged => judged.attempt.at >= start)
-    if not requests.is_empty() {
-      usages.push(Usage {
-        product,
-        schedule: known.schedule,
-        next_schedule: known.next_schedule,
-        requests,
-      })
-    }
+    requests.retain(judged => start <= judged.attempt.at < end)
+    if requests.is_empty() { continue }
+    usages.push(Usage {
+      product,
+      schedule: known.schedule,
+      next_schedule: known.next_schedule,
+      requests,
+      cut_off_at,
+    })
   }
 
   usages
 }
 
-fn attempts_between(
-  state: State,
-  key: Str,
-  start: Moment,
-  end: Moment,
-) -> Map<Text, List<Attempt>> {
-  var by_product = Map<Text, List<Attempt>>()
-  for row in state.requests.all().from((key, start)).before((key, end)) {
+// Returns a key's attempts by product and, if there were too many, the first second that wasn't
+// read in full. They begin before midnight, since a failure then excuses the retries just after it.
+fn DayReader.attempts(self, state: State, key: Str) -> (Map<Text, List<Attempt>>, Moment?) {
+  start = @day.start_of_day()
+  rows = state.requests.all().from((key, start - waste.retry_grace)).before((key, start + 24h))
+  var by_product = Map<Text, List<Attempt>>(), count = 0
+  for row in rows {
     (_, at, product, id) = row.key()
+    if count == @max_requests { return (by_product, to_second(at)) }
+    count += 1
+
     answer = row.value()
     attempt = Attempt { id, at: to_second(at), status: answer.status, bytes: answer.bytes }
     by_product.get_or_insert(product, []).push(attempt)
   }
 
-  by_product
+  (by_product, none)
 }
 
 // What requests for a product are compared with on one day.
@@ -78,7 +84,7 @@ pub fn product_day(state: State, product: Str, day: Date) -> ProductDay? {
   }
 }
 
-// Returns when a product changed, after the time of the publication that was current at `start`.
+// Returns when a product changed. The list begins with the publication that was current at `start`.
 // Publishing the same version again isn't a change.
 fn changes_between(state: State, product: Str, start: Moment, end: Moment) -> List<Moment> {
   earlier =

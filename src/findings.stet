@@ -10,6 +10,7 @@ const storms_shown = 5
 pub data Finding is Json {
   product: Text,
   requests: Int,
+  cut_off_at: Timestamp?,
   wasted: Int,
   wasted_bytes: Int,
   allowance: Int,
@@ -40,6 +41,7 @@ fn finding(usage: Usage) -> Finding {
   Finding {
     product: usage.product,
     requests: usage.requests.size,
+    cut_off_at: usage.cut_off_at.map(at => Timestamp.of(at)),
     wasted: wasted.size,
     wasted_bytes: wasted.sum(judged => judged.attempt.bytes),
     allowance: usage.allowance(),

@@ -12,6 +12,7 @@ pub data Usage {
   schedule: List<TimeOfDay>,
   next_schedule: List<TimeOfDay>,
   requests: List<Judged>,
+  cut_off_at: Moment? = none,  // where judging stopped, on a day with too many requests
 }
 
 // A key that follows the schedule finds nothing new when the agency is late or skips a run. So it

@@ -66,13 +66,22 @@ def at(seconds):
     return (START + timedelta(seconds=seconds)).isoformat()
 
 
+def second_of(number):
+    return number * 86_400 // (BATCH * BATCHES)
+
+
+def judged_requests():
+    """Counts those before the second in which the key passes a million."""
+    return sum(second_of(number) < second_of(1_000_000) for number in range(BATCH * BATCHES))
+
+
 def log_lines(first, count):
     return [
         {
             "id": f"{number:0128}",
             "key": KEY,
             "product": PRODUCT,
-            "at": at(number * 86_400 // (BATCH * BATCHES)),
+            "at": at(second_of(number)),
             "status": 200,
             "bytes": 100_000_000_000,
         }
@@ -109,7 +118,8 @@ with server():
     with timed("report"):
         findings = call("GET", f"/keys/{KEY}/days/{DAY}", token=secret)["findings"]
 
-    assert findings[0]["wasted"] == BATCH * BATCHES - 1
+    assert findings[0]["wasted"] == findings[0]["requests"] - 1
+    assert findings[0]["requests"] == judged_requests()
     assert len(findings[0]["poll_at"]) == 720
     assert call("GET", f"/keys/{KEY}/notices", token=secret)["notices"][0]["findings"] == findings
     assert call("GET", "/feed/alerts", token=secret)["content"] == WARNING
