@@ -36,9 +36,9 @@ pub Verdict is Json
 // `held_since` is the last time before this attempt that the key got or confirmed the forecast.
 pub data Judged { attempt: Attempt, verdict: Verdict, held_since: Moment? }
 
-// Judges one key's attempts at one product, which are in the order of their times. `changes` is
-// when the product really changed.
+// Judges one key's attempts at one product. `changes` is when the product really changed.
 pub fn judge(kind: Kind, changes: [Moment], attempts: [Attempt]) -> List<Judged> {
+  require every i in 1..attempts.size { attempts[i - 1].at <= attempts[i].at }
   claim result.size == attempts.size
   claim every i in 0..result.size { result[i].attempt == attempts[i] }
   claim every judged in result { is_fair(judged, kind, changes, attempts) }
@@ -52,9 +52,11 @@ pub fn judge(kind: Kind, changes: [Moment], attempts: [Attempt]) -> List<Judged>
   }
 
   var all = List<Judged>(), held_since: Moment? = none
-  for attempt in attempts {
+  for done, attempt in attempts {
     invariant every judged in all { is_fair(judged, kind, changes, attempts) }
-    invariant if held_since is some(held) { was_delivered(attempts, held) }
+    invariant if held_since is some(held) {
+      was_delivered(attempts, held) and done > 0 and held <= attempts[done - 1].at
+    }
 
     last_change = latest(change_times, attempt.at)
     last_failure = latest(failure_times, attempt.at)
@@ -73,6 +75,7 @@ spec fn is_fair(judged: Judged, kind: Kind, changes: [Moment], attempts: [Attemp
   if judged.verdict.is_waste {
     kind != :severe_warning
       and judged.held_since is some(held)
+      and held <= judged.attempt.at
       and was_delivered(attempts, held)
       and (every change in changes { not (held <= change <= judged.attempt.at) })
       and (every other in attempts {
