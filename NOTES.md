@@ -4,6 +4,7 @@
 - **Is a refused request for a changed forecast waste?** The spec says that a request for a changed forecast never is, so it isn't, however often it's repeated. A confined key that hammers a closed product therefore isn't suspended for that. But such a day isn't clean either, so the key earns nothing back until it stops.
 - **Can polling for severe weather warnings be waste?** Taken as no: nobody should hesitate to check for one.
 - **Is a 304 waste?** Taken as yes, when the forecast hadn't changed. It's counted apart from repeated downloads.
+- **Who says that a day's records are complete?** An operator, by asking for its review. Until then no key moves, up or down. Only loaded logs are judged, so calls to this server's own feed count when a front server logs them.
 - **The spec gives no numbers.** The notice period is 7 days, 5 clean days earn a step back, and a day may have 50 wasted requests beyond its allowances.
 
 ## Rules that must always hold
@@ -14,3 +15,19 @@
 5. I'm told of every step, and a step down comes with examples and a schedule.
 6. If I poll no more often than the suggested schedule, my day is clean, and clean days earn my access back.
 7. No other key's holder can see my traffic or my standing.
+
+## Other rules
+- A day with no requests is clean. One that's never reviewed neither counts nor breaks a run of clean days.
+- A wasteful day costs no step if a later day has already been reviewed.
+- A notice period runs from the review, and goes on after a restoration or a withdrawal. A restoration is never taken back.
+- Each day is judged by itself, along with the five minutes before it. So a key's first fetch of a product in that time is never waste.
+- Times are compared in whole seconds, and a tie goes in the key's favor.
+- A request isn't judged if its status isn't 200, 304, 4xx or 5xx, or if no earlier publication of its product is loaded.
+- Only a key's first million requests in a day are judged. Its findings then have `cut_off_at`.
+- A retry storm is 10 or more requests, each within 30 s of an error on the one before. Storms against the agency's failures are reported, and cost nothing.
+- A rhythm takes three requests, and is steady if four gaps in five are within a tenth of the median, or a second.
+- A drop's notice has up to ten products that passed their allowance, each with up to three examples and five storms.
+- A product that hasn't changed in 14 days gets one poll a day, at midnight. Severe weather warnings have no schedule.
+- A name is 1 to 64 of a-z, 0-9, - and _.
+- A batch is refused if it names an unknown key or product, has a time over five minutes ahead, or contradicts a loaded record. Records are kept for good, and may be older than their key's registration.
+- A holder may read 120 daily reports an hour. The feed has no such limit.
