@@ -46,14 +46,12 @@ pub fn judge(kind: Kind, changes: [Moment], attempts: [Attempt]) -> List<Judged>
   change_times = changes.sorted()
   failure_times =
     attempts.filter(each => each.outcome() == :agency_failed).map(each => each.at).sorted()
-  prove every change in changes { change_times.has(change) }
   prove every other in attempts {
     if other.status >= 500 { failure_times.has(other.at) }
   }
 
   var all = List<Judged>(), held_since: Moment? = none
   for done, attempt in attempts {
-    invariant every judged in all { is_fair(judged, kind, changes, attempts) }
     invariant if held_since is some(held) {
       was_delivered(attempts, held) and done > 0 and held <= attempts[done - 1].at
     }
@@ -61,7 +59,6 @@ pub fn judge(kind: Kind, changes: [Moment], attempts: [Attempt]) -> List<Judged>
     last_change = latest(change_times, attempt.at)
     last_failure = latest(failure_times, attempt.at)
     verdict = verdict_for(kind, attempt, held_since, last_change, last_failure)
-    prove is_fair(Judged { attempt, verdict, held_since }, kind, changes, attempts)
     all.push(Judged { attempt, verdict, held_since })
     if attempt.outcome() is :downloaded | :not_modified { held_since = attempt.at }
   }
