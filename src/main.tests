@@ -417,6 +417,89 @@ test "whatever fails, two reviews at once and a retry warn a key just once" {
   })
 }
 
+// The number that `day` and `review` take for a date in January 2027. December 31 is its 0th.
+fn january(date: Int) -> Int { date - 60 }
+
+fn report_on(key: Str, number: Int) -> Reply {
+  operator().get("/keys/{key}/days/{time.date(day(number))}")
+}
+
+// A day's grade, and its first product's waste and allowance.
+fn graded(key: Str, number: Int) -> (Text, Int, Int) {
+  report = report_on(key, number)
+  (
+    report.text_at("grade"),
+    report.int_at("findings.0.wasted"),
+    report.int_at("findings.0.allowance"),
+  )
+}
+
+// Publishes new versions of a standard product, at an even pace.
+fn publish_run(product: Str, first: Moment, count: Int, gap: Duration) {
+  expect operator().put("/products/{product}", `{"kind":"standard"}`).status() == 200
+  times = List.filled_by(count, i => first + gap * i)
+  expect publish(times.map(at => Published { product, at, version: "{at}" })).status() == 200
+}
+
+// "sea" changes four times a day, but every ten minutes on December 22. Ann is warned for January
+// 1, while that storm still shapes the schedule. Returns the notice's times, since midnight.
+fn warn_after_a_storm() -> List<Duration> {
+  publish_run("sea", day(january(-18)), 26 * 4, 6h)
+  publish_run("sea", day(january(-9)), 144, 10m)
+  ann = register("ann")
+  _ = log(polls("ann", "sea", day(january(1)), 1440))
+  expect review(january(1)).text_at("steps.0.level") == "warned"
+  suggested = ann.get("/keys/ann/notices").json_at("notices.0.findings.0.poll_at")
+  json.decode<List<time.TimeOfDay>>(suggested).map(at => Duration.from_ms(at.ms_since_midnight()))
+}
+
+fn fetch_sea_at(key: Str, number: Int, times: [Duration]) {
+  expect log(times.flat_map(since => polls(key, "sea", day(number) + since, 1))).status() == 200
+}
+
+test "a key that obeys its notice is restored, and keeps that allowance" {
+  (requests, grade) = each((192, "clean"), (193, "wasteful"))
+  with_server(() => {
+    suggested = warn_after_a_storm()
+    expect suggested.size == 141
+    for date in 2..=6 {
+      fetch_sea_at("ann", january(date), suggested)
+      expect review(january(date)).int_at("wasteful") == 0
+      expect report_on("ann", january(date)).text_at("grade") == "clean"
+    }
+
+    expect operator().get("/keys/ann").text_at("level") == "good"
+    expect report_on("ann", january(5)).int_at("findings.0.allowance") == 144
+    expect graded("ann", january(6)) == ("clean", 137, 141)
+    expect report_on("ann", january(6)).int_at("findings.0.poll_at.size") == 4
+
+    _ = log(polls("ann", "sea", day(january(7)) + 1m, requests))
+    expect graded("ann", january(7)) == (grade, requests - 1, 141)
+  })
+}
+
+test "a notice does nothing for another key" {
+  with_server(() => {
+    suggested = warn_after_a_storm()
+    _ = register("bo")
+    fetch_sea_at("bo", january(6), suggested)
+    expect graded("bo", january(6)) == ("wasteful", 137, 4)
+    expect review(january(6)).json_at("steps") == `[{"key":"bo","step":"dropped","level":"warned"}]`
+  })
+}
+
+test "a notice doesn't excuse the day that it's about" {
+  with_server(() => {
+    publish_run("bay", day(january(1)), 144, 10m)
+    cy = register("cy")
+    _ = log(polls("cy", "bay", day(january(1)) + 1m, 60, gap: 1s))
+    expect review(january(1)).text_at("steps.0.level") == "warned"
+    expect cy.get("/keys/cy/notices").int_at("notices.0.findings.0.poll_at.size") == 144
+    expect review(january(1)).int_at("steps.size") == 0
+    expect graded("cy", january(1)) == ("wasteful", 59, 1)
+  })
+}
+
 // A holder whose key has been warned. The next two tests find each route by themselves.
 fn set_up_customer(name: Str) -> Customer {
   add_products()
