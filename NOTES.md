@@ -13,8 +13,9 @@
 3. My retry after the agency's own failure never counts as waste.
 4. My key drops one step at a time, and at most once in a notice period.
 5. I'm told of every step, and a step down comes with examples and a schedule.
-6. If I poll no more often than the suggested schedule, my day is clean, and clean days earn my access back.
+6. If I poll no more often than a day's schedule, that day is clean, and clean days earn my access back.
 7. No other key's holder can see my traffic or my standing.
+8. If I poll no more often than a notice of mine suggested, my later days are clean, whatever the agency publishes.
 
 ## Other rules
 - A day with no requests is clean. One that's never reviewed neither counts nor breaks a run of clean days.

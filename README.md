@@ -49,7 +49,11 @@ A batch has at most 10,000 records and 8 MiB, and is saved whole or not at all. 
 ## How a key is judged
 A request is **waste** if the key had already got the current forecast that day. It's then a `repeated_download` (200), a `needless_check` (304) or a `needless_retry` (4xx). Publishing the same version again isn't a change. After a 5xx, nothing for that product is waste until the key has got it again and five minutes have passed.
 
-A product's **schedule** is fitted to its last 14 days of changes, so that each would have been fetched within 30 minutes. Its number of polls is the product's daily **allowance** of waste, so a late forecast costs nothing.
+A product's **schedule** is fitted to its last 14 days of changes, so that each would have been fetched within 30 minutes.
+
+A key's daily **allowance** of waste for a product is the number of polls in that day's schedule, so a late forecast costs nothing. If any of the key's notices about an earlier day suggested more polls for that product, it's the largest such number.
+
+So **a notice's schedule stays safe to follow** for good, even after a restoration, a withdrawal or a later notice. A schedule from a report or the schedule route is for its one day.
 
 A day is **wasteful** if waste passes the allowances by more than 50 in all. It's **noisy** if it does so only when the other refused requests are added, and otherwise it's **clean**.
 

@@ -1,7 +1,8 @@
-// Reads the loaded records that bear on one day. Days are in UTC.
+// Reads the loaded records and the notices that bear on one day. Days are in UTC.
 import time { Date, TimeOfDay }
 import ./catalog { Kind }
 import ./grading { Usage }
+import ./notices
 import ./schedule
 import ./state { State }
 import ./waste { Attempt }
@@ -23,6 +24,7 @@ pub fn DayReader.usages(edit self, state: State, key: Str) -> List<Usage> {
   start = @day.start_of_day()
   (by_product, cut_off_at) = @attempts(state, key)
   end = cut_off_at else (start + 24h)
+  issued = state.notices.all().under(key).values()
 
   var usages = List<Usage>()
   for product, attempts in by_product {
@@ -37,6 +39,7 @@ pub fn DayReader.usages(edit self, state: State, key: Str) -> List<Usage> {
       product,
       schedule: known.schedule,
       next_schedule: known.next_schedule,
+      notice_polls: notices.most_polls_suggested(issued, product, @day),
       requests,
       cut_off_at,
     })

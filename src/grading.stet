@@ -11,13 +11,14 @@ pub data Usage {
   product: Text,
   schedule: List<TimeOfDay>,
   next_schedule: List<TimeOfDay>,
+  notice_polls: Int,  // the most that the key's notices about earlier days suggested
   requests: List<Judged>,
   cut_off_at: Moment? = none,  // where judging stopped, on a day with too many requests
 }
 
-// A key that follows the schedule finds nothing new when the agency is late or skips a run. So it
-// may waste as many requests as the schedule has polls.
-pub fn Usage.allowance(self) -> Int { @schedule.size }
+// A key that follows a schedule finds nothing new when the agency is late or publishes less. So it
+// may waste as many requests as the day's schedule has polls, or as a notice told it to make.
+pub fn Usage.allowance(self) -> Int { max(@schedule.size, @notice_polls) }
 
 fn Usage.wasted(self) -> Int { @requests.count(judged => judged.verdict.is_waste) }
 
@@ -36,7 +37,11 @@ fn is_noise(judged: Judged) -> Bool {
 
 pub fn grade(usages: [Usage]) -> Grade {
   // Polling no more often than suggested is clean, whatever the agency published or answered.
-  claim if every usage in usages { usage.requests.size <= usage.schedule.size } { result == :clean }
+  claim if every usage in usages {
+    usage.requests.size <= usage.schedule.size or usage.requests.size <= usage.notice_polls
+  } {
+    result == :clean
+  }
 
   // Only waste makes a day wasteful, and it takes more than 50 requests.
   claim if result == :wasteful {

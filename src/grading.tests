@@ -14,6 +14,7 @@ fn usage(count: Int, status: Int, kind: Kind = :standard) -> Usage {
     product: "city",
     schedule: List.filled_by(4, i => TimeOfDay.from_ms_since_midnight((6h * i).ms())),
     next_schedule: [],
+    notice_polls: 0,
     requests: waste.judge(kind, [Moment.epoch()], attempts),
   }
 }

@@ -19,6 +19,32 @@ pub fn Notice.has_examples_and_schedules(self) -> Bool {
     and @findings.all(finding => not finding.examples.is_empty() and not finding.poll_at.is_empty())
 }
 
+// Returns the most polls that any of a key's notices about a day before `day` suggested for a
+// product, or 0 if none did. A holder sets their timer once, so nothing later takes that back.
+pub fn most_polls_suggested(issued: [Notice], product: Str, day: Date) -> Int {
+  claim every notice in issued {
+    every finding in notice.findings {
+      if notice.day < day and finding.product == product { finding.poll_at.size <= result }
+    }
+  }
+
+  claim result == 0 or any notice in issued {
+    notice.day < day and any finding in notice.findings {
+      finding.product == product and finding.poll_at.size == result
+    }
+  }
+
+  var most = 0
+  for notice in issued {
+    if notice.day >= day { continue }
+    for finding in notice.findings {
+      if finding.product == product { most = max(most, finding.poll_at.size) }
+    }
+  }
+
+  most
+}
+
 pub fn message(step: Step, day: Date, new_level: Level) -> Text {
   access = access_at(new_level)
   match step {

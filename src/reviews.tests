@@ -60,6 +60,7 @@ fn Told.notice(self) -> Notice {
       count,
       i => time.TimeOfDay.from_ms_since_midnight((10m * i).ms()),
     ),
+    notice_polls: 0,
     requests: [],
   })
 
