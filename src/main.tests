@@ -500,6 +500,24 @@ test "a notice doesn't excuse the day that it's about" {
   })
 }
 
+test "a review counts a notice that's issued while it runs" {
+  with_server(() => {
+    publish_run("bay", day(january(1)), 144, 10m)
+    cy = register("cy")
+    _ = log(polls("cy", "bay", day(january(1)) + 1m, 60, gap: 1s))
+    _ = log(polls("cy", "bay", day(january(20)), 60))
+    statuses =
+      simulate(only: [], () => tasks.map_index(2, i => review(january([1, 20][i])).status()))
+    expect statuses == [200, 200]
+
+    // Whichever review is saved first warns the key. A notice about the 1st makes the 20th clean.
+    is_excused = cy.get("/keys/cy/notices").text_at("notices.0.day") == "2027-01-01"
+    expect graded("cy", january(20))
+      == if is_excused { ("clean", 59, 144) } else { ("wasteful", 59, 1) }
+    expect cy.get("/keys/cy").int_at("clean_days_needed") == if is_excused { 4 } else { 5 }
+  })
+}
+
 // A holder whose key has been warned. The next two tests find each route by themselves.
 fn set_up_customer(name: Str) -> Customer {
   add_products()
