@@ -518,6 +518,27 @@ test "a review counts a notice that's issued while it runs" {
   })
 }
 
+type Week = Int where 0 <= it < 3
+
+test "however reviews overlap, a key is credited with the days that its reports call clean" (
+  weeks: [Week; 2],
+) {
+  set_time_limit(120s)
+  with_server(() => {
+    publish_run("bay", day(january(1)), 60, 10m)
+    cy = register("cy")
+    numbers: List<Int> = [january(1)] + weeks.map(week => january(20) + 7 * week)
+    for number in numbers { _ = log(polls("cy", "bay", day(number) + 1m, 60, gap: 1s)) }
+    statuses = simulate(only: [], () => tasks.map(numbers, number => review(number).status()))
+    expect statuses == [200, 200, 200]
+
+    var newest_first = numbers.sorted().reversed()
+    newest_first.dedup()
+    clean_days = newest_first.find_where(number => graded("cy", number).0 != "clean")
+    expect clean_days == some(5 - cy.get("/keys/cy").int_at("clean_days_needed"))
+  })
+}
+
 // A holder whose key has been warned. The next two tests find each route by themselves.
 fn set_up_customer(name: Str) -> Customer {
   add_products()
