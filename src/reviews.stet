@@ -35,23 +35,27 @@ fn review(operator: Staff<Text>, request: Request, wanted: Wanted) -> Summary {
   var summary = Summary { day }, last_key: Text? = none
   loop {
     batch = database.read(request, state => assess_batch(state, day, last_key))
-    last_key = (batch.last() else break).key
+    last = batch.last() else break
+    steps = database.change(operator, (state, tx) => apply_batch(edit state, batch, tx.now))
+      else continue  // The same keys are assessed again.
+    last_key = last.key
     summary.keys += batch.size
     summary.wasteful += batch.count(assessment => assessment.grade == :wasteful)
-    summary.steps += database.change(operator, (state, tx) => {
-      var steps = List<Moved>()
-      for assessment in batch {
-        if apply(edit state, assessment, tx.now) is some(moved) { steps.push(moved) }
-      }
-
-      steps
-    })
+    summary.steps += steps
   }
 
   summary
 }
 
-data Assessment { key: Text, day: Date, grade: Grade, loads: Int, findings: List<Finding> }
+// `loads` and `notice_count` say which records and which of the key's notices it saw.
+data Assessment {
+  key: Text,
+  day: Date,
+  grade: Grade,
+  loads: Int,
+  notice_count: Int,
+  findings: List<Finding>,
+}
 
 fn assess_batch(state: State, day: Date, after_key: Text?) -> List<Assessment> {
   var reader = evidence.DayReader.new(day), batch = List<Assessment>()
@@ -61,10 +65,30 @@ fn assess_batch(state: State, day: Date, after_key: Text?) -> List<Assessment> {
     var found: List<Finding> = if grade == :wasteful { findings.worst_first(usages) } else { [] }
     found.retain(finding => finding.wasted > finding.allowance)
     found.truncate(findings_per_notice)
-    batch.push(Assessment { key, day, grade, loads: state.loads, findings: found })
+    batch.push(Assessment {
+      key,
+      day,
+      grade,
+      loads: state.loads,
+      notice_count: state.notices.count_under(key),
+      findings: found,
+    })
   }
 
   batch
+}
+
+// Saves nothing and returns none if another review has sent one of these keys a notice since it was
+// assessed, because that may have raised its allowance.
+fn apply_batch(edit state: State, batch: [Assessment], now: Moment) -> List<Moved>? {
+  if batch.any(each => each.notice_count != state.notices.count_under(each.key)) { return none }
+
+  var steps = List<Moved>()
+  for assessment in batch {
+    if apply(edit state, assessment, now) is some(moved) { steps.push(moved) }
+  }
+
+  steps
 }
 
 fn apply(edit state: State, assessment: Assessment, now: Moment) -> Moved? {
