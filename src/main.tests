@@ -539,6 +539,72 @@ test "however reviews overlap, a key is credited with the days that its reports 
   })
 }
 
+// "city" changes at 00:00 and 02:00 on January 7. Loads a key's requests for it, each of which is
+// an id, a time since midnight and a status, and returns the report's count of each verdict.
+fn city_verdicts(key: Str, requests: [(Text, Duration, Int)]) -> Map<Text, Int> {
+  midnight = day(january(7))
+  publish_run("city", midnight, 2, 2h)
+  _ = register(key)
+  lines = requests.map(((id, since, status)) => Logged {
+    id,
+    key,
+    product: "city",
+    at: midnight + since,
+    status,
+    bytes: 0,
+  })
+
+  expect log(lines).status() == 200
+  json.decode<Map<Text, Int>>(report_on(key, january(7)).json_at("findings.0.verdicts"))
+}
+
+test "a download doesn't make waste of the refusals in its second, whatever their ids" {
+  (id, status) = (each("a", "z"), each(200, 304))
+  with_server(() => {
+    var requests: List<(Text, Duration, Int)> = [("first", 1h, 200), (id, 150m, status)]
+    for i in 0..60 { requests.push(("b{i}", 150m, 429)) }
+    expect city_verdicts("di", requests) == Map.of_pairs([("first_fetch", 1), ("changed", 61)])
+    expect graded("di", january(7)) == ("noisy", 0, 1)
+    expect review(january(7)).int_at("steps.size") == 0
+  })
+}
+
+test "a refused retry is excused in the second that the key recovers, and not in the next" {
+  with_server(() => {
+    verdicts = city_verdicts("ed", [
+      ("7", 3h, 200),
+      ("8", 4h, 503),
+      ("9", 5h, 429),
+      ("10", 5h, 200),
+      ("11", 5h + 1s, 429),
+    ])
+    expect verdicts == Map.of_pairs([
+      ("first_fetch", 1),
+      ("agency_failure", 1),
+      ("retry_after_failure", 2),
+      ("needless_retry", 1),
+    ])
+  })
+}
+
+test "sharing a second excuses neither a second download nor a refusal of what was already held" {
+  with_server(() => {
+    verdicts = city_verdicts("flo", [
+      ("6", 1h, 200),
+      ("7", 150m, 200),
+      ("8", 150m, 200),
+      ("9", 3h, 429),
+      ("10", 3h, 200),
+    ])
+    expect verdicts == Map.of_pairs([
+      ("first_fetch", 1),
+      ("changed", 1),
+      ("repeated_download", 2),
+      ("needless_retry", 1),
+    ])
+  })
+}
+
 // A holder whose key has been warned. The next two tests find each route by themselves.
 fn set_up_customer(name: Str) -> Customer {
   add_products()
