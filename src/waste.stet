@@ -41,7 +41,7 @@ pub fn judge(kind: Kind, changes: [Moment], attempts: [Attempt]) -> List<Judged>
   require every i in 1..attempts.size { attempts[i - 1].at <= attempts[i].at }
   claim result.size == attempts.size
   claim every i in 0..result.size { result[i].attempt == attempts[i] }
-  claim every judged in result { is_fair(judged, kind, changes, attempts) }
+  claim every i in 0..result.size { is_fair(result[i], i, kind, changes, attempts) }
 
   change_times = changes.sorted()
   failure_times =
@@ -53,7 +53,7 @@ pub fn judge(kind: Kind, changes: [Moment], attempts: [Attempt]) -> List<Judged>
   var all = List<Judged>(), held_since: Moment? = none
   for done, attempt in attempts {
     invariant if held_since is some(held) {
-      was_delivered(attempts, held) and done > 0 and held <= attempts[done - 1].at
+      was_delivered(attempts, done, held) and done > 0 and held <= attempts[done - 1].at
     }
 
     last_change = latest(change_times, attempt.at)
@@ -68,12 +68,20 @@ pub fn judge(kind: Kind, changes: [Moment], attempts: [Attempt]) -> List<Judged>
 
 // What a holder is promised. For a request to be waste, it isn't for a severe weather warning, the
 // key had the forecast, and since then the forecast hasn't changed and the agency hasn't failed.
-spec fn is_fair(judged: Judged, kind: Kind, changes: [Moment], attempts: [Attempt]) -> Bool {
+// A refusal may have come before a delivery with the same time, so it takes an earlier one.
+spec fn is_fair(
+  judged: Judged,
+  position: Int,
+  kind: Kind,
+  changes: [Moment],
+  attempts: [Attempt],
+) -> Bool {
   if judged.verdict.is_waste {
     kind != :severe_warning
       and judged.held_since is some(held)
       and held <= judged.attempt.at
-      and was_delivered(attempts, held)
+      and (if 400 <= judged.attempt.status <= 499 { held < judged.attempt.at })
+      and was_delivered(attempts, position, held)
       and (every change in changes { not (held <= change <= judged.attempt.at) })
       and (every other in attempts {
         not (other.status >= 500 and held <= other.at <= judged.attempt.at)
@@ -83,8 +91,11 @@ spec fn is_fair(judged: Judged, kind: Kind, changes: [Moment], attempts: [Attemp
   }
 }
 
-spec fn was_delivered(attempts: [Attempt], at: Moment) -> Bool {
-  any got in attempts { got.at == at and (got.status == 200 or got.status == 304) }
+// Whether one of the first `count` attempts got or confirmed the forecast at this time.
+spec fn was_delivered(attempts: [Attempt], count: Int, at: Moment) -> Bool {
+  any i, got in attempts {
+    i < count and got.at == at and (got.status == 200 or got.status == 304)
+  }
 }
 
 // A client's workers may each retry, so a failure excuses more than the first retry that succeeds.

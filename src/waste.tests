@@ -68,7 +68,9 @@ test "matches a search of the whole log" (change_ticks: List<Tick>, picks: List<
       requests.filter(request => request.1 == 503 and request.0 <= now).map(request => request.0)
     known = changes.filter(change => change <= now)
     has_current = requests[..i].any(((got, answer)) => {
-      answer is 200 | 304 and (known + failures).all(event => event < got)
+      answer is 200 | 304
+        and (status != 429 or got < now)
+        and (known + failures).all(event => event < got)
     })
 
     is_excused =
