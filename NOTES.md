@@ -16,6 +16,7 @@
 6. If I poll no more often than a day's schedule, that day is clean, and clean days earn my access back.
 7. No other key's holder can see my traffic or my standing.
 8. If I poll no more often than a notice of mine suggested, my later days are clean, whatever the agency publishes.
+9. The ids in the log never change how many of my requests are waste.
 
 ## Other rules
 - A day with no requests is clean. One that's never reviewed neither counts nor breaks a run of clean days.

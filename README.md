@@ -47,7 +47,7 @@ Callers send a bearer token, which is an operator's token or a key's secret.
 A batch has at most 10,000 records and 8 MiB, and is saved whole or not at all. It's safe to repeat a load or a review. Keys and notices come in pages: pass a reply's `next` as `?from=`.
 
 ## How a key is judged
-A request is **waste** if the key had already got the current forecast that day. It's then a `repeated_download` (200), a `needless_check` (304) or a `needless_retry` (4xx). Publishing the same version again isn't a change. After a 5xx, nothing for that product is waste until the key has got it again and five minutes have passed.
+A request is **waste** if the key had already got the current forecast that day. It's then a `repeated_download` (200), a `needless_check` (304) or a `needless_retry` (4xx). Publishing the same version again isn't a change. After a 5xx, nothing for that product is waste until the key has got it again and five minutes have passed. A refusal (4xx) is judged by what the key held before that whole second, so a download or a 304 in the same second can't make it waste. A second download in one second is still a repeat.
 
 A product's **schedule** is fitted to its last 14 days of changes, so that each would have been fetched within 30 minutes.
 

@@ -4,7 +4,7 @@ import json { Json }
 import ./catalog { Kind }
 import ./records { ByteCount, Status }
 
-// One request for a product.
+// One request for a product. Its time is in whole seconds.
 pub data Attempt { id: Text, at: Moment, status: Status, bytes: ByteCount }
 
 pub type Outcome = downloaded | not_modified | refused | agency_failed | inconclusive
@@ -33,7 +33,8 @@ pub table Verdict     | is_waste: Bool {
 
 pub Verdict is Json
 
-// `held_since` is the last time before this attempt that the key got or confirmed the forecast.
+// `held_since` is the last time before this attempt that the key got or confirmed the forecast. For
+// a refusal, it's in an earlier second.
 pub data Judged { attempt: Attempt, verdict: Verdict, held_since: Moment? }
 
 // Judges one key's attempts at one product. `changes` is when the product really changed.
@@ -50,17 +51,26 @@ pub fn judge(kind: Kind, changes: [Moment], attempts: [Attempt]) -> List<Judged>
     if other.status >= 500 { failure_times.has(other.at) }
   }
 
-  var all = List<Judged>(), held_since: Moment? = none
+  var all = List<Judged>(), last_delivery: Moment? = none, earlier_delivery: Moment? = none
   for done, attempt in attempts {
-    invariant if held_since is some(held) {
+    invariant if last_delivery is some(held) {
       was_delivered(attempts, done, held) and done > 0 and held <= attempts[done - 1].at
     }
+
+    invariant if earlier_delivery is some(held) {
+      was_delivered(attempts, done, held) and done > 0 and held < attempts[done - 1].at
+    }
+
+    // Attempts in one second may be listed in any order, so a refusal is judged by what the key
+    // held before that second.
+    if last_delivery != some(attempt.at) { earlier_delivery = last_delivery }
+    held_since = if attempt.outcome() == :refused { earlier_delivery } else { last_delivery }
 
     last_change = latest(change_times, attempt.at)
     last_failure = latest(failure_times, attempt.at)
     verdict = verdict_for(kind, attempt, held_since, last_change, last_failure)
     all.push(Judged { attempt, verdict, held_since })
-    if attempt.outcome() is :downloaded | :not_modified { held_since = attempt.at }
+    if attempt.outcome() is :downloaded | :not_modified { last_delivery = attempt.at }
   }
 
   all
