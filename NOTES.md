@@ -1,11 +1,7 @@
 # Notes
 
 ## Open questions
-- **Is a refused request for a changed forecast waste?** The spec says that a request for a changed forecast never is, so it isn't, however often it's repeated. A confined key that hammers a closed product therefore isn't suspended for that. But such a day isn't clean either, so the key earns nothing back until it stops.
-- **Can polling for severe weather warnings be waste?** Taken as no: nobody should hesitate to check for one.
-- **Is a 304 waste?** Taken as yes, when the forecast hadn't changed. It's counted apart from repeated downloads.
-- **Who says that a day's records are complete?** An operator, by asking for its review. Until then no key moves, up or down. Only loaded logs are judged, so calls to this server's own feed count when a front server logs them.
-- **The spec gives no numbers.** The notice period is 7 days, 5 clean days earn a step back, and a day may have 50 wasted requests beyond its allowances.
+None.
 
 ## Rules that must always hold
 1. I can always fetch severe weather warnings with my key, even when it's suspended.
@@ -19,6 +15,11 @@
 9. The ids in the log never change how many of my requests are waste.
 
 ## Other rules
+- The notice period is 7 days, 5 clean days earn a step back, and a day may have 50 wasted requests beyond its allowances.
+- A refused request for a changed forecast isn't waste, however often it's repeated. So a confined key that hammers a closed product isn't suspended for that. But such a day isn't clean either, and the key earns nothing back until it stops.
+- Polling for severe weather warnings is never waste.
+- A 304 is waste when the forecast hadn't changed. It's counted apart from repeated downloads.
+- An operator says that a day's records are complete by asking for its review. Until then no key moves, up or down. Only loaded logs are judged, so calls to this server's own feed count when a front server logs them.
 - A day with no requests is clean. One that's never reviewed neither counts nor breaks a run of clean days.
 - A wasteful day costs no step if a later day has already been reviewed.
 - A notice period runs from the review, and goes on after a restoration or a withdrawal. A restoration is never taken back.
