@@ -29,7 +29,7 @@ None.
 - Only a key's first million requests in a day are judged. Its findings then have `cut_off_at`.
 - A retry storm is 10 or more requests, each within 30 s of an error on the one before. Storms against the agency's failures are reported, and cost nothing.
 - A rhythm takes three requests, and is steady if four gaps in five are within a tenth of the median, or a second.
-- A drop's notice has up to ten products that passed their allowance, each with up to three examples and five storms.
+- A drop's notice has up to ten products that passed their allowance, each with up to three examples and five storms. It raises later allowances for just those products.
 - A product that hasn't changed in 14 days gets one poll a day, at midnight. Severe weather warnings have no schedule.
 - A name is 1 to 64 of a-z, 0-9, - and _.
 - A batch is refused if it names an unknown key or product, has a time over five minutes ahead, or contradicts a loaded record. Records are kept for good, and may be older than their key's registration.

@@ -68,10 +68,11 @@ A wasteful day drops a key one step, and starts a notice period of 7 days. Only 
 ## What's proved, and what's tested
 Proved:
 - The feed's access check lets every registered key have severe weather warnings. No route removes a key, or makes a warning product another kind. Signing in and sending the reply are only tested.
-- A request is judged waste only if the key had already got the forecast, and since then it hasn't changed and the agency hasn't failed that key's request for it. A request for a warning never is. Finding the changes and requests in the stored records is only tested.
+- A request is judged waste only if the key had already got the forecast (for a refusal, in an earlier second), and since then it hasn't changed and the agency hasn't failed that key's request for it. A request for a warning never is. Finding the changes and requests in the stored records, and rounding their times to seconds, is only tested.
 - No route drops a key more than one step at once, drops it within its notice period, or shortens that period.
-- A drop takes a wasteful day, which takes more than 50 wasted requests. A day with no more requests for each product than its schedule has polls is clean. Five clean days that haven't yet earned a step lift a narrowed key. The review that joins these up is only tested.
+- A drop takes a wasteful day, which takes more than 50 wasted requests. Five clean days that haven't yet earned a step lift a narrowed key. The review that joins these up is only tested.
+- A day is clean if each product has no more requests than that day's schedule has polls, or than one of the key's notices about an earlier day suggested for it. Reading the key's stored notices and passing their number on to the grading is only tested.
 
 Checked at every change to the data: each step has a notice, each drop's notice has examples and a schedule, and no notice or loaded record is altered.
 
-Only tested: that waste is found and does narrow a key, the schedules, rhythms and storms, withdrawals, that holders can't see each other's data, and reviews that overlap or meet crashes and disk faults.
+Only tested: that waste is found and does narrow a key, that a log's ids don't change how much is waste, the schedules, rhythms and storms, withdrawals, that holders can't see each other's data, and reviews that overlap or meet crashes and disk faults.
