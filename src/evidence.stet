@@ -23,6 +23,7 @@ pub fn DayReader.new(day: Date) -> DayReader {
 pub fn DayReader.usages(edit self, state: State, key: Str) -> List<Usage> {
   start = @day.start_of_day()
   (by_product, cut_off_at) = @attempts(state, key)
+  if by_product.is_empty() { return [] }
   end = cut_off_at else (start + 24h)
   issued = state.notices.all().under(key).values()
 
