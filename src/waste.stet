@@ -44,11 +44,24 @@ pub fn judge(kind: Kind, changes: [Moment], attempts: [Attempt]) -> List<Judged>
   claim every i in 0..result.size { result[i].attempt == attempts[i] }
   claim every i in 0..result.size { is_fair(result[i], i, kind, changes, attempts) }
 
+  // Every plain repeat is found.
+  claim every i in 0..result.size {
+    every got in 0..i {
+      if is_repeat(attempts[i], attempts[got], kind, changes, attempts) {
+        result[i].verdict.is_waste
+      }
+    }
+  }
+
   change_times = changes.sorted()
   failure_times =
     attempts.filter(each => each.outcome() == :agency_failed).map(each => each.at).sorted()
   prove every other in attempts {
     if other.status >= 500 { failure_times.has(other.at) }
+  }
+
+  prove every failed in failure_times {
+    any other in attempts { other.status >= 500 and other.at == failed }
   }
 
   var all = List<Judged>(), last_delivery: Moment? = none, earlier_delivery: Moment? = none
@@ -59,6 +72,16 @@ pub fn judge(kind: Kind, changes: [Moment], attempts: [Attempt]) -> List<Judged>
 
     invariant if earlier_delivery is some(held) {
       was_delivered(attempts, done, held) and done > 0 and held < attempts[done - 1].at
+    }
+
+    invariant every got in 0..done {
+      if attempts[got].status is 200 | 304 {
+        last_delivery is some(held)
+          and attempts[got].at <= held
+          and if attempts[got].at < held {
+            earlier_delivery is some(earlier) and attempts[got].at <= earlier
+          }
+      }
     }
 
     // Attempts in one second may be listed in any order, so a refusal is judged by what the key
@@ -78,7 +101,8 @@ pub fn judge(kind: Kind, changes: [Moment], attempts: [Attempt]) -> List<Judged>
 
 // What a holder is promised. For a request to be waste, it isn't for a severe weather warning, the
 // key had the forecast, and since then the forecast hasn't changed and the agency hasn't failed.
-// A refusal may have come before a delivery with the same time, so it takes an earlier one.
+// Nor has it failed in the last five minutes. A refusal may have come before a delivery with the
+// same time, so it takes an earlier one.
 spec fn is_fair(
   judged: Judged,
   position: Int,
@@ -96,9 +120,33 @@ spec fn is_fair(
       and (every other in attempts {
         not (other.status >= 500 and held <= other.at <= judged.attempt.at)
       })
+      and (every other in attempts {
+        not (other.status >= 500 and 0s <= judged.attempt.at - other.at <= 5m)
+      })
   } else {
     true
   }
+}
+
+// What the agency is promised. Whether `again` asks for the published forecast that `got`
+// delivered, with no change or failure to excuse it.
+spec fn is_repeat(
+  again: Attempt,
+  got: Attempt,
+  kind: Kind,
+  changes: [Moment],
+  attempts: [Attempt],
+) -> Bool {
+  kind != :severe_warning
+    and got.status is 200 | 304
+    and (again.status is 200 | 304 or (again.status is 400..=499 and got.at < again.at))
+    and (any change in changes { change < got.at })
+    and (every change in changes { not (got.at <= change <= again.at) })
+    and (every other in attempts {
+      if other.status >= 500 and other.at <= again.at {
+        other.at < got.at and again.at - other.at > 5m
+      }
+    })
 }
 
 // Whether one of the first `count` attempts got or confirmed the forecast at this time.
@@ -143,6 +191,8 @@ fn latest(times: [Moment], limit: Moment) -> Moment? {
   claim every each in times {
     if each <= limit { result is some(found) and each <= found }
   }
+
+  claim if result is some(found) { found <= limit and times.has(found) }
 
   times.get(times.partition_point(each => each <= limit) - 1)
 }
