@@ -48,6 +48,30 @@ pub fn grade(usages: [Usage]) -> Grade {
     usages.sum(usage => usage.requests.count(judged => judged.verdict.is_waste)) > 50
   }
 
+  // Waste that passes the allowances by more than 50 in all is always wasteful, and less never is.
+  claim (result == :wasteful) == (usages.sum(usage => beyond_polls(usage, waste_in(usage))) > 50)
+
+  // Refused requests for what the key lacks are all that can keep another day from being clean.
+  claim (result == :clean)
+    == (usages.sum(usage => beyond_polls(usage, waste_in(usage) + other_refusals_in(usage))) <= 50)
+
   if usages.sum(usage => usage.excess_waste()) > tolerance { return :wasteful }
   if usages.sum(usage => usage.excess_noise()) > tolerance { :noisy } else { :clean }
+}
+
+// The claims count for themselves, so that they don't share a slip with the code above.
+spec fn beyond_polls(usage: Usage, count: Int) -> Int {
+  max(min(count - usage.schedule.size, count - usage.notice_polls), 0)
+}
+
+spec fn waste_in(usage: Usage) -> Int {
+  usage.requests.count(judged => {
+    judged.verdict is :repeated_download | :needless_check | :needless_retry
+  })
+}
+
+spec fn other_refusals_in(usage: Usage) -> Int {
+  usage.requests.count(judged => {
+    judged.verdict is :first_fetch | :changed and 400 <= judged.attempt.status <= 499
+  })
 }
