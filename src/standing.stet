@@ -78,6 +78,20 @@ pub fn Standing.review(edit self, reviewed: GradedDay, recent: [GradedDay], now:
     @notice_ends == old @notice_ends
   }
 
+  // It always does, unless the key is suspended already or a later day has been graded.
+  claim if reviewed.grade == :wasteful {
+    (result == some(:dropped))
+      == ((old @strikes).size < 3
+        and (every graded in recent { graded.day <= reviewed.day })
+        and if old @notice_ends is some(ends) {
+          ends <= now and ends <= reviewed.day.start_of_day()
+        })
+  }
+
+  // A drop is withdrawn just when its own day gets a better grade.
+  claim (result == some(:withdrawn))
+    == (reviewed.grade != :wasteful and (old @strikes).has(reviewed.day))
+
   // Five clean days that haven't earned a step yet always lift a narrowed key, and fewer don't.
   spec has_earned = recent.size >= 5 and every i in 0..5 {
     recent[i].grade == :clean and if old @restored_through is some(spent) { recent[i].day > spent }
