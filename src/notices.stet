@@ -2,7 +2,7 @@
 import json { Json }
 import time { Date, Timestamp }
 import ./findings { Finding }
-import ./standing { Level, Step }
+import ./standing { Level, Standing, Step }
 
 pub data Notice is Json {
   issued_at: Timestamp,
@@ -17,6 +17,21 @@ pub data Notice is Json {
 pub fn Notice.has_examples_and_schedules(self) -> Bool {
   not @findings.is_empty()
     and @findings.all(finding => not finding.examples.is_empty() and not finding.poll_at.is_empty())
+}
+
+// Whether it names the one step between two standings, the day behind that and the new level.
+pub fn Notice.tells_step(self, from: Standing, to: Standing) -> Bool {
+  @level == to.level() and match @step {
+    :dropped => to.strikes == from.strikes + [@day] and to.restored_through == from.restored_through
+    :withdrawn => from.strikes.find(@day) is some(at)
+      and to.strikes == from.strikes[..at] + from.strikes[at + 1..]
+      and to.restored_through == from.restored_through
+      and to.notice_ends == from.notice_ends
+    :restored => not from.strikes.is_empty()
+      and to.strikes == from.strikes[..from.strikes.size - 1]
+      and to.restored_through == @clean_days.first()
+      and to.notice_ends == from.notice_ends
+  }
 }
 
 // Returns the most polls that any of a key's notices about a day before `day` suggested for a

@@ -81,10 +81,24 @@ fn assess_batch(state: State, day: Date, after_key: Text?) -> List<Assessment> {
 // Saves nothing and returns none if another review has sent one of these keys a notice since it was
 // assessed, because that may have raised its allowance.
 fn apply_batch(edit state: State, batch: [Assessment], now: Moment) -> List<Moved>? {
+  claim every key: Text {
+    every number: Int { is_kept_or_told(old state, state, key, number) }
+  }
+
   if batch.any(each => each.notice_count != state.notices.count_under(each.key)) { return none }
 
   var steps = List<Moved>()
   for assessment in batch {
+    invariant every key: Text { notices_of(state, key) >= notices_of(old state, key) }
+    invariant every key: Text {
+      notices_of(state, key) > notices_of(old state, key)
+        or state.standing_of(key) == (old state).standing_of(key)
+    }
+
+    invariant every key: Text {
+      every number: Int { is_kept_or_told(old state, state, key, number) }
+    }
+
     if apply(edit state, assessment, now) is some(moved) { steps.push(moved) }
   }
 
@@ -92,7 +106,8 @@ fn apply_batch(edit state: State, batch: [Assessment], now: Moment) -> List<Move
 }
 
 fn apply(edit state: State, assessment: Assessment, now: Moment) -> Moved? {
-  Assessment { key, day, grade, loads, .. } = assessment
+  Assessment { key, day, grade, loads, notice_count, .. } = assessment
+  if state.notices.count_under(key) != notice_count { panic("a batch has each key once") }
 
   // Another review of this day may have overtaken this one, with records that it didn't see.
   if state.reviews.get((key, day)) is some(other) and other.loads > loads { return none }
@@ -102,7 +117,7 @@ fn apply(edit state: State, assessment: Assessment, now: Moment) -> Moved? {
   recent = state.recent_days(key)
   step = try row.standing.review(GradedDay { day, grade }, recent, now)
   level = row.standing.level()
-  state.notices.insert((key, state.notices.count_under(key)), Notice {
+  state.notices.insert((key, notice_count), Notice {
     issued_at: Timestamp.of(now),
     day,
     step,
@@ -114,4 +129,18 @@ fn apply(edit state: State, assessment: Assessment, now: Moment) -> Moved? {
 
   state.keys.put(key, row)
   Moved { key, step, level }
+}
+
+spec fn notices_of(state: State, key: Str) -> Int { state.notices.count_in(:under(key)) }
+
+// Whether a notice is as it was, or else is its key's next one and tells the step that it took.
+spec fn is_kept_or_told(before: State, after: State, key: Str, number: Int) -> Bool {
+  was = before.notices.row((key, number))
+  now = after.notices.row((key, number))
+  if identical(was, now) { return true }
+  was is none
+    and number == notices_of(before, key)
+    and number < notices_of(after, key)
+    and now is some(notice)
+    and notice.tells_step(before.standing_of(key), after.standing_of(key))
 }

@@ -96,22 +96,38 @@ pub State is saved_state.Stored {
       tx.keeps_rule("a key stays, and drops at most a step per notice period", fair_drops)
     proved require kept_fair_drops
 
-    steps_announced = keys.all_changes(before.keys, (name, was, now) => {
-      (was?.standing.level() else :good) == now?.standing.level()
+    steps_announced = keys.all_changes(before.keys, (name, _, _) => {
+      after.standing_of(name) == before.standing_of(name)
         or issued.count_under(name) > before.notices.count_under(name)
     })
 
-    tx.guard_rule("every step has a notice", steps_announced)
+    kept_steps_announced = tx.keeps_rule("every step has a notice", steps_announced)
+    proved require kept_steps_announced
 
-    notices_explain = issued.all_changes(before.notices, (_, was, now) => {
+    notices_tell = issued.all_changes(before.notices, ((name, number), was, now) => {
       was is none
+        and number == before.notices.count_under(name)
         and now is some(notice)
-        and (notice.step != :dropped or notice.has_examples_and_schedules())
+        and notice.tells_step(before.standing_of(name), after.standing_of(name))
     })
 
-    tx.guard_rule("a notice explains its drop, and is never changed", notices_explain)
+    kept_notices_tell =
+      tx.keeps_rule("a notice tells the step that was taken, and is never changed", notices_tell)
+    proved require kept_notices_tell
+
+    drops_explained = issued.all_changes(before.notices, (_, _, now) => {
+      if now is some(notice) and notice.step == :dropped {
+        notice.has_examples_and_schedules()
+      } else {
+        true
+      }
+    })
+
+    tx.guard_rule("a drop's notice has examples and a schedule", drops_explained)
   }
 }
+
+pub fn State.standing_of(self, key: Str) -> Standing { @keys.get(key)?.standing else Standing {} }
 
 // A drop is one step, comes after the last notice period and starts another. Nothing shortens one.
 fn is_fair_move(from: Standing, to: Standing, now: Moment) -> Bool {

@@ -1,14 +1,20 @@
 // Each test breaks a rule in `State.rules` on purpose, so that it's noticed if the rule is
 // weakened.
+import time { Timestamp }
+import ./findings { Example, Finding }
+import ./standing { Step }
 
 const now = Moment.from_seconds(1_800_000_000)
 
-fn allows(before: State, change: fn(edit State)) -> Bool {
+// Returns the name of the first rule that a change breaks, or "" if it's allowed.
+fn broken_rule(before: State, change: fn(edit State)) -> Text {
   var after = copy before, tx = saved_state.fake_tx("", now)
   change(edit after)
   saved_state.run_rules(before, after, edit tx)
-  tx.broken_rule is none
+  tx.broken_rule.map(broken => "{broken.text()}") else ""
 }
+
+fn allows(before: State, change: fn(edit State)) -> Bool { broken_rule(before, change) == "" }
 
 test "a severe weather warning stays one" {
   var before = State {}
@@ -29,41 +35,129 @@ test "what was loaded is never changed or removed" {
   expect not allows(before, state => state.requests.remove(("ann", now, "city", "1")))
 }
 
-// Returns whether a key may go from one standing to another, in a change that adds these notices.
-fn may_move(from: Standing, to: Standing, steps: [standing.Step] = [:restored]) -> Bool {
-  var before = State {}
-  key = ApiKey { holder: "Ann", secret_hash: "hash", standing: from }
+fn days_ago(count: Int) -> Date { time.date(now - 24h * count) }
+
+fn finding() -> Finding {
+  example = Example {
+    id: "1",
+    at: Timestamp.of(now),
+    status: 200,
+    verdict: :repeated_download,
+    why: "",
+  }
+
+  Finding {
+    product: "city",
+    requests: 60,
+    cut_off_at: none,
+    wasted: 59,
+    wasted_bytes: 0,
+    allowance: 1,
+    verdicts: Map(),
+    rhythm: none,
+    storms: 0,
+    largest_storms: [],
+    examples: [example],
+    poll_at: [time.TimeOfDay.from_ms_since_midnight(0)],
+  }
+}
+
+// A change that takes Ann's key from one standing to another, and adds these notices.
+data Move { from: Standing, to: Standing, notices: List<Notice> }
+
+// A lawful step for a key that was confined 30 days ago, and whose notice period ends just now.
+fn lawful(step: Step) -> Move {
+  from = Standing { strikes: [days_ago(40), days_ago(30)], notice_ends: now }
+  (day, to) = match step {
+    :dropped =>
+      (days_ago(1), Standing { strikes: from.strikes + [days_ago(1)], notice_ends: now + 168h })
+    :withdrawn => (days_ago(40), Standing { ..from, strikes: [days_ago(30)] })
+    :restored =>
+      (days_ago(1), Standing { ..from, strikes: [days_ago(40)], restored_through: days_ago(1) })
+  }
+
+  notice = Notice {
+    issued_at: Timestamp.of(now),
+    day,
+    step,
+    level: to.level(),
+    message: "",
+    findings: if step == :dropped { [finding()] } else { [] },
+    clean_days: if step == :restored { List.filled_by(5, i => days_ago(i + 1)) } else { [] },
+  }
+
+  Move { from, to, notices: [notice] }
+}
+
+// Returns the rule that a lawful step breaks once it's been spoiled, or "" if it breaks none.
+fn broken_by(step: Step, spoil: fn(edit Move)) -> Text {
+  var move = lawful(step), before = State {}
+  spoil(edit move)
+  key = ApiKey { holder: "Ann", secret_hash: "hash", standing: move.from }
   before.keys.put("ann", key)
-  allows(before, state => {
-    state.keys.put("ann", ApiKey { ..key, standing: to })
-    for number, step in steps {
-      state.notices.put(("ann", number), Notice {
-        issued_at: time.Timestamp.of(now),
-        day: time.date(now),
-        step,
-        level: to.level(),
-        message: "",
-        findings: [],
-        clean_days: [],
-      })
-    }
+  broken_rule(before, state => {
+    state.keys.put("ann", ApiKey { ..key, standing: move.to })
+    for number, notice in move.notices { state.notices.put(("ann", number), notice) }
   })
 }
 
-fn down(steps: Int, notice_left: Duration) -> Standing {
-  Standing { strikes: List.filled(steps, time.date(now)), notice_ends: now + notice_left }
+test "each kind of step may be taken" {
+  expect broken_by(each(Step.all), _ => {}) == ""
 }
 
 test "a key drops at most one step per notice period" {
-  expect may_move(down(1, 0s), down(2, 168h))
-  expect not may_move(down(1, 0s), down(3, 168h))
-  expect not may_move(down(1, 1s), down(2, 168h))
-  expect not may_move(down(1, 0s), down(2, 167h))
-  expect not may_move(down(1, 1h), down(0, 0s))
+  rule = "a key stays, and drops at most a step per notice period"
+  expect broken_by(:dropped, move => move.from.strikes = [days_ago(40)]) == rule
+  expect broken_by(:dropped, move => move.from.notice_ends = now + 1s) == rule
+  expect broken_by(:dropped, move => move.to.notice_ends = now + 167h) == rule
+  expect broken_by(:restored, move => move.from.notice_ends = now + 1h) == rule
 }
 
-test "a step needs a notice, and a drop's notice needs examples" {
-  expect may_move(down(1, 0s), down(0, 0s))
-  expect not may_move(down(1, 0s), down(0, 0s), [])
-  expect not may_move(down(1, 0s), down(2, 168h), [:dropped])
+test "a step needs a notice" {
+  expect broken_by(each(Step.all), move => move.notices = []) == "every step has a notice"
+}
+
+const tells_the_step = "a notice tells the step that was taken, and is never changed"
+
+test "a notice can't name another step or level" {
+  (taken, step, level) = (each(Step.all), each(Step.all), each(standing.Level.all))
+  rule = broken_by(taken, move => {
+    move.notices[0].step = step
+    move.notices[0].level = level
+  })
+
+  expect rule
+    == if step == taken and level == lawful(taken).to.level() { "" } else { tells_the_step }
+}
+
+test "a notice can't name another day" {
+  step = each(Step.dropped, Step.withdrawn)
+  expect broken_by(step, move => move.notices[0].day = days_ago(30)) == tells_the_step
+}
+
+test "a notice can't be sent twice, or without a step" {
+  step = each(Step.all)
+  expect broken_by(step, move => move.notices += lawful(step).notices) == tells_the_step
+  expect broken_by(step, move => move.to = move.from) == tells_the_step
+}
+
+test "a restoration is one step, and uses up its clean days" {
+  expect broken_by(:restored, move => move.from.strikes.push(days_ago(20))) == tells_the_step
+  expect broken_by(:restored, move => move.to.restored_through = none) == tells_the_step
+}
+
+test "a notice is never changed or removed" {
+  var before = State {}
+  notice = lawful(:dropped).notices[0]
+  before.notices.put(("ann", 0), notice)
+  reworded = Notice { ..notice, message: "Never mind." }
+  expect broken_rule(before, state => state.notices.put(("ann", 0), reworded)) == tells_the_step
+  expect broken_rule(before, state => state.notices.remove(("ann", 0))) == tells_the_step
+}
+
+test "a drop's notice needs examples and a schedule for each product" {
+  bare = each(Finding { ..finding(), examples: [] }, Finding { ..finding(), poll_at: [] })
+  rule = "a drop's notice has examples and a schedule"
+  expect broken_by(:dropped, move => move.notices[0].findings = []) == rule
+  expect broken_by(:dropped, move => move.notices[0].findings.push(bare)) == rule
 }
