@@ -85,6 +85,8 @@ fn apply_batch(edit state: State, batch: [Assessment], now: Moment) -> List<Move
     every number: Int { is_kept_or_told(old state, state, key, number) }
   }
 
+  claim every place: (Text, Date) { is_kept_or_fresher(old state, state, place) }
+
   if batch.any(each => each.notice_count != state.notices.count_under(each.key)) { return none }
 
   var steps = List<Moved>()
@@ -99,6 +101,8 @@ fn apply_batch(edit state: State, batch: [Assessment], now: Moment) -> List<Move
       every number: Int { is_kept_or_told(old state, state, key, number) }
     }
 
+    invariant every place: (Text, Date) { is_kept_or_fresher(old state, state, place) }
+
     if apply(edit state, assessment, now) is some(moved) { steps.push(moved) }
   }
 
@@ -106,6 +110,14 @@ fn apply_batch(edit state: State, batch: [Assessment], now: Moment) -> List<Move
 }
 
 fn apply(edit state: State, assessment: Assessment, now: Moment) -> Moved? {
+  spec name = assessment.key
+  spec from = (old state).standing_of(name)
+  claim if result is not none {
+    state.notices.row((name, assessment.notice_count)) is some(notice)
+      and notice.tells_step(from, state.standing_of(name))
+      and state.calls_for(name, notice, from)
+  }
+
   Assessment { key, day, grade, loads, notice_count, .. } = assessment
   if state.notices.count_under(key) != notice_count { panic("a batch has each key once") }
 
@@ -143,4 +155,11 @@ spec fn is_kept_or_told(before: State, after: State, key: Str, number: Int) -> B
     and number < notices_of(after, key)
     and now is some(notice)
     and notice.tells_step(before.standing_of(key), after.standing_of(key))
+    and after.calls_for(key, notice, before.standing_of(key))
+}
+
+spec fn is_kept_or_fresher(before: State, after: State, place: (Text, Date)) -> Bool {
+  if before.reviews.row(place) is some(was) {
+    after.reviews.row(place) is some(now) and now.loads >= was.loads
+  }
 }

@@ -48,9 +48,24 @@ pub const database = saved_state.Database<State>.new()
 
 // Returns as many of a key's latest graded days as it takes to earn a step, newest first.
 pub fn State.recent_days(self, key: Str) -> List<GradedDay> {
-  latest = @reviews.all().under(key).reversed().limit(standing.clean_days_per_step)
-  latest.map(row => GradedDay { day: row.key().1, grade: row.value().grade })
+  claim result.size <= 5
+  claim every graded in result { @grade_of(key, graded.day) == some(graded.grade) }
+  claim every i in 1..result.size { result[i].day < result[i - 1].day }
+
+  // A graded day is left out only if five later ones are in.
+  claim every day: Date {
+    if @grade_of(key, day) is not none {
+      (any graded in result { graded.day == day }) or (result.size == 5 and day < result[4].day)
+    }
+  }
+
+  latest = @reviews.all().under(key).reversed().limit(standing.clean_days_per_step).to_list()
+  prove every i in 0..latest.size { latest[i].0.0 == key }
+  prove every i in 1..latest.size { latest[i].0 < latest[i - 1].0 }
+  latest.map((((_, day), review)) => GradedDay { day, grade: review.grade })
 }
+
+pub spec fn State.grade_of(self, key: Str, day: Date) -> Grade? { @reviews.row((key, day))?.grade }
 
 pub State is saved_state.Stored {
   fn check_caller(self, user: saved_state.AppUser, _now: Moment) {
@@ -62,16 +77,8 @@ pub State is saved_state.Stored {
 
   fn rules(before: State, after: State, edit tx: Tx) {
     // A new table won't compile until it's listed here. Give it a rule, or write `name: _`.
-    State {
-      products,
-      keys,
-      publications,
-      contents,
-      requests,
-      loads: _,
-      reviews: _,
-      notices: issued,
-    } = after
+    State { products, keys, publications, contents, requests, loads, reviews, notices: issued } =
+      after
 
     // Otherwise, changing a product's kind would close warnings to suspended keys.
     still_warnings = products.all_changes(before.products, (_, was, now) => {
@@ -86,6 +93,25 @@ pub State is saved_state.Stored {
       and requests.all_old_rows(before.requests, _ => false)
 
     tx.guard_rule("what was loaded is never changed or removed", records_stay)
+
+    // A review tells from this count whether another one saw more records.
+    has_same_records = publications.all_changes(before.publications, (_, _, _) => false)
+      and requests.all_changes(before.requests, (_, _, _) => false)
+
+    loads_counted = loads > before.loads or (loads == before.loads and has_same_records)
+    kept_loads_counted = tx.keeps_rule("every load is counted", loads_counted)
+    proved require kept_loads_counted
+
+    grades_stay = reviews.all_changes(before.reviews, (_, was, now) => {
+      now is some(review) and not (was is some(earlier) and review.loads < earlier.loads)
+    })
+
+    kept_grades =
+      tx.keeps_rule("a grade stays, until one that saw as many records replaces it", grades_stay)
+    proved require kept_grades
+
+    days_ended = reviews.all_changes(before.reviews, ((_, day), _, _) => day < time.date(tx.now))
+    tx.guard_rule("only a day that has ended is graded", days_ended)
 
     fair_drops = keys.all_changes(before.keys, (_, was, now) => {
       key = now else return false
@@ -115,6 +141,13 @@ pub State is saved_state.Stored {
       tx.keeps_rule("a notice tells the step that was taken, and is never changed", notices_tell)
     proved require kept_notices_tell
 
+    steps_earned = issued.all_changes(before.notices, ((name, _), _, now) => {
+      now is some(notice) and after.has_grades_for(name, notice, before.standing_of(name))
+    })
+
+    kept_steps_earned = tx.keeps_rule("a step rests on the key's saved grades", steps_earned)
+    proved require kept_steps_earned
+
     drops_explained = issued.all_changes(before.notices, (_, _, now) => {
       if now is some(notice) and notice.step == :dropped {
         notice.has_examples_and_schedules()
@@ -128,6 +161,53 @@ pub State is saved_state.Stored {
 }
 
 pub fn State.standing_of(self, key: Str) -> Standing { @keys.get(key)?.standing else Standing {} }
+
+// Whether the key's grades call for the step in a notice. `from` is its standing before that step.
+fn State.has_grades_for(self, key: Str, notice: Notice, from: Standing) -> Bool {
+  claim result == @calls_for(key, notice, from)
+
+  grade = @reviews.get((key, notice.day))?.grade
+  match notice.step {
+    :dropped => grade == some(:wasteful)
+    :withdrawn => grade is some(:clean) | some(:noisy)
+    :restored => @has_clean_run(key, notice.clean_days, from)
+  }
+}
+
+fn State.has_clean_run(self, key: Str, days: [Date], from: Standing) -> Bool {
+  claim result == @is_clean_run(key, days, from)
+
+  recent = @recent_days(key)
+  prove if @is_clean_run(key, days, from) {
+    every i in 0..5 { i < recent.size and recent[i].day == days[i] }
+  }
+
+  recent.size == 5
+    and days.size == 5
+    and (every i in 0..5 { recent[i].day == days[i] and recent[i].grade == :clean })
+    and not (from.restored_through is some(spent) and days[4] <= spent)
+}
+
+// The same, for claims.
+pub spec fn State.calls_for(self, key: Str, notice: Notice, from: Standing) -> Bool {
+  match notice.step {
+    :dropped => @grade_of(key, notice.day) == some(:wasteful)
+    :withdrawn => @grade_of(key, notice.day) is some(:clean) | some(:noisy)
+    :restored => @is_clean_run(key, notice.clean_days, from)
+  }
+}
+
+// Whether these are the key's five latest graded days, newest first, and all are clean and have yet
+// to earn a step.
+pub spec fn State.is_clean_run(self, key: Str, days: [Date], from: Standing) -> Bool {
+  days.size == 5
+    and (every i in 1..5 { days[i] < days[i - 1] })
+    and not (from.restored_through is some(spent) and days[4] <= spent)
+    and (every day in days { @grade_of(key, day) == some(:clean) })
+    and every day: Date {
+      if @grade_of(key, day) is not none and day >= days[4] { days.has(day) }
+    }
+}
 
 // A drop is one step, comes after the last notice period and starts another. Nothing shortens one.
 fn is_fair_move(from: Standing, to: Standing, now: Moment) -> Bool {

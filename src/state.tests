@@ -29,10 +29,36 @@ test "what was loaded is never changed or removed" {
   before.publications.put(("city", now), "a")
   before.contents.put(("city", "a"), "Sun")
   before.requests.put(("ann", now, "city", "1"), Answer { status: 503, bytes: 0 })
-  expect allows(before, state => state.publications.put(("radar", now), "a"))
-  expect not allows(before, state => state.publications.put(("city", now), "b"))
-  expect not allows(before, state => state.contents.put(("city", "a"), "Rain"))
-  expect not allows(before, state => state.requests.remove(("ann", now, "city", "1")))
+  expect allows_load(before, state => state.publications.put(("radar", now), "a"))
+  expect not allows_load(before, state => state.publications.put(("city", now), "b"))
+  expect not allows_load(before, state => state.contents.put(("city", "a"), "Rain"))
+  expect not allows_load(before, state => state.requests.remove(("ann", now, "city", "1")))
+}
+
+fn allows_load(before: State, load: fn(edit State)) -> Bool {
+  allows(before, state => {
+    load(edit state)
+    state.loads += 1
+  })
+}
+
+test "every load is counted" {
+  before = State { loads: 1 }
+  answer = Answer { status: 200, bytes: 0 }
+  expect not allows(before, state => state.publications.put(("city", now), "a"))
+  expect not allows(before, state => state.requests.put(("ann", now, "city", "1"), answer))
+  expect not allows(before, state => state.loads = 0)
+}
+
+test "a grade is for a day that has ended, and is only replaced by one that saw as many records" {
+  var before = State {}
+  place = ("ann", days_ago(1))
+  review = Review { grade: :clean, loads: 2 }
+  before.reviews.put(place, review)
+  expect allows(before, state => state.reviews.put(place, Review { ..review, grade: :noisy }))
+  expect not allows(before, state => state.reviews.put(place, Review { ..review, loads: 1 }))
+  expect not allows(before, state => state.reviews.remove(place))
+  expect not allows(before, state => state.reviews.put(("ann", days_ago(0)), review))
 }
 
 fn days_ago(count: Int) -> Date { time.date(now - 24h * count) }
@@ -62,8 +88,8 @@ fn finding() -> Finding {
   }
 }
 
-// A change that takes Ann's key from one standing to another, and adds these notices.
-data Move { from: Standing, to: Standing, notices: List<Notice> }
+// A change that takes Ann's key from one standing to another, and saves these notices and grades.
+data Move { from: Standing, to: Standing, notices: List<Notice>, grades: Map<Date, Grade> }
 
 // A lawful step for a key that was confined 30 days ago, and whose notice period ends just now.
 fn lawful(step: Step) -> Move {
@@ -86,7 +112,9 @@ fn lawful(step: Step) -> Move {
     clean_days: if step == :restored { List.filled_by(5, i => days_ago(i + 1)) } else { [] },
   }
 
-  Move { from, to, notices: [notice] }
+  var grades = Map.of(notice.clean_days, clean_day => (clean_day, Grade.clean))
+  grades[day] = if step == :dropped { :wasteful } else { :clean }
+  Move { from, to, notices: [notice], grades }
 }
 
 // Returns the rule that a lawful step breaks once it's been spoiled, or "" if it breaks none.
@@ -98,6 +126,7 @@ fn broken_by(step: Step, spoil: fn(edit Move)) -> Text {
   broken_rule(before, state => {
     state.keys.put("ann", ApiKey { ..key, standing: move.to })
     for number, notice in move.notices { state.notices.put(("ann", number), notice) }
+    for day, grade in move.grades { state.reviews.put(("ann", day), Review { grade, loads: 0 }) }
   })
 }
 
@@ -160,4 +189,39 @@ test "a drop's notice needs examples and a schedule for each product" {
   rule = "a drop's notice has examples and a schedule"
   expect broken_by(:dropped, move => move.notices[0].findings = []) == rule
   expect broken_by(:dropped, move => move.notices[0].findings.push(bare)) == rule
+}
+
+const rests_on_grades = "a step rests on the key's saved grades"
+
+test "a drop takes a wasteful day, and a withdrawal takes a better grade for that day" {
+  step = each(Step.dropped, Step.withdrawn)
+  grade = each(Grade.all)
+  day = lawful(step).notices[0].day
+  expect broken_by(step, move => move.grades[day] = grade)
+    == if (grade == :wasteful) == (step == :dropped) { "" } else { rests_on_grades }
+  expect broken_by(step, move => move.grades = Map.of_pairs([(days_ago(2), grade)]))
+    == rests_on_grades
+}
+
+test "a restoration takes five clean days that haven't earned a step" {
+  day = days_ago(each(1..=5))
+  grade = each(Grade.noisy, Grade.wasteful)
+  expect broken_by(:restored, move => move.grades[day] = grade) == rests_on_grades
+  expect broken_by(:restored, move => move.grades.retain((graded, _) => graded != day))
+    == rests_on_grades
+  expect broken_by(:restored, move => move.from.restored_through = day) == rests_on_grades
+  expect broken_by(:restored, move => move.from.restored_through = days_ago(6)) == ""
+  expect broken_by(:restored, move => move.notices[0].clean_days.truncate(4)) == rests_on_grades
+}
+
+test "a day that was never reviewed doesn't break a run of clean days, but a noisy one does" {
+  grade = each(none, some(Grade.noisy))
+  rule = broken_by(:restored, move => {
+    move.notices[0].clean_days[4] = days_ago(6)
+    move.grades[days_ago(6)] = :clean
+    _ = move.grades.swap_remove(days_ago(5))
+    if grade is some(between) { move.grades[days_ago(5)] = between }
+  })
+
+  expect rule == if grade is none { "" } else { rests_on_grades }
 }
