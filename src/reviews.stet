@@ -118,6 +118,37 @@ fn apply(edit state: State, assessment: Assessment, now: Moment) -> Moved? {
       and state.calls_for(name, notice, from)
   }
 
+  // The rules allow a review that does nothing. These say what it has to do.
+  spec is_fresh = not ((old state).reviews.row((name, assessment.day)) is some(saved)
+    and saved.loads > assessment.loads)
+  claim if is_fresh {
+    state.grade_of(name, assessment.day) == some(assessment.grade)
+  }
+
+  // A key's latest day narrows it, if that's wasteful and began after its notice period.
+  spec is_latest = every day: Date {
+    day <= assessment.day or (old state).grade_of(name, day) is none
+  }
+
+  spec has_had_notice =
+    not (from.notice_ends is some(ends) and (now < ends or assessment.day.start_of_day() < ends))
+  claim if is_fresh and assessment.grade == :wasteful and is_latest and has_had_notice {
+    state.standing_of(name).strikes.size == min(from.strikes.size + 1, 3)
+  }
+
+  // A better grade withdraws its day's drop.
+  claim if is_fresh and assessment.grade != :wasteful and from.strikes.has(assessment.day) {
+    result?.step == some(:withdrawn)
+      and state.standing_of(name).strikes.size == from.strikes.size - 1
+  }
+
+  // A clean day that completes a run of five lifts a narrowed key.
+  claim every days: List<Date> {
+    if is_fresh and assessment.grade == :clean and state.is_clean_run(name, days, from) {
+      state.standing_of(name).strikes.size == max(from.strikes.size - 1, 0)
+    }
+  }
+
   Assessment { key, day, grade, loads, notice_count, .. } = assessment
   if state.notices.count_under(key) != notice_count { panic("a batch has each key once") }
 
