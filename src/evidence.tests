@@ -64,3 +64,138 @@ test "a log's ids change neither how much is waste nor how its refusals are judg
 ) {
   expect judge_log(changes, log, line => line.id) == judge_log(changes, log, line => line.other_id)
 }
+
+// Names that begin with another name are next to it in the tables.
+type KeyName = ann | anna
+type ProductName = sea | seas | alerts
+type Release = a | b
+
+// Times since midnight, on both sides of each edge: the schedule's history, the five minutes before
+// the day, the day itself, a whole second and the five minutes after a failure.
+const edges: List<Duration> = [
+  24h * -15,
+  24h * -14,
+  -5m - 1ms,
+  -5m,
+  -1ms,
+  0s,
+  1s,
+  1h,
+  1h + 900ms,
+  1h + 1s,
+  1h + 5m + 999ms,
+  1h + 5m + 1s,
+  24h - 1ms,
+  24h,
+]
+
+type Edge = Int where 0 <= it < 14
+data Published { product: ProductName, edge: Edge, version: Release }
+data Logged { key: KeyName, product: ProductName, edge: Edge, pick: Pick }
+
+const judged_day = Date.from_day_number(20_000)
+
+fn second_of(edge: Edge) -> Int { edges[edge].ms().floor_div(1000) }
+
+fn store_records(published: [Published], log: [Logged]) -> State {
+  start = judged_day.start_of_day()
+  var state = State {}
+  for product in ProductName.all {
+    kind: Kind = if product == :alerts { :severe_warning } else { :standard }
+    state.products.put(product.name, Product { kind })
+  }
+
+  for each in published {
+    state.publications.put((each.product.name, start + edges[each.edge]), each.version.name)
+  }
+
+  for i, line in log {
+    place = (line.key.name, start + edges[line.edge], line.product.name, i.zero_pad(4))
+    state.requests.put(place, Answer { status: statuses[line.pick], bytes: 0 })
+  }
+
+  state
+}
+
+// The seconds in which a product got a version other than the one before.
+fn plain_changes(published: [Published], product: ProductName) -> List<Int> {
+  var seconds = List<Int>(), current: Release? = none
+  for edge in 0..edges.size {
+    each = published.last_where(each => each.product == product and each.edge == edge) else continue
+    if current != some(each.version) { seconds.push(second_of(edge)) }
+    current = each.version
+  }
+
+  seconds
+}
+
+// Whether a line of the log is waste, by README.md's words and a search of all the records.
+fn is_plain_waste(position: Int, published: [Published], log: [Logged]) -> Bool {
+  line = log[position]
+  (now, status) = (second_of(line.edge), statuses[line.pick])
+  if line.product == :alerts or status is 206 | 503 { return false }
+
+  changes = plain_changes(published, line.product).filter(second => second <= now)
+  var deliveries = List<Int>(), failures = List<Int>()
+  for i, other in log {
+    second = second_of(other.edge)
+    if other.key != line.key or other.product != line.product or second > now { continue }
+    is_earlier = if status >= 400 { second < now } else { (other.edge, i) < (line.edge, position) }
+    if statuses[other.pick] is 200 | 304 and is_earlier and second >= -300 {
+      deliveries.push(second)
+    }
+
+    if statuses[other.pick] == 503 { failures.push(second) }
+  }
+
+  not changes.is_empty()
+    and deliveries.any(got => (changes + failures).all(second => second < got))
+    and failures.all(second => now - second > 300)
+}
+
+// Every request of the day is judged once, for its own key and product, as a plain search would.
+fn expect_plain_verdicts(published: [Published], log: [Logged]) {
+  state = store_records(published, log)
+  var reader = DayReader.new(judged_day), found = List<(Text, Text, Text, Bool)>()
+  for key in KeyName.all {
+    for usage in reader.usages(state, key.name) {
+      for judged in usage.requests {
+        found.push((judged.attempt.id, key.name, usage.product, judged.verdict.is_waste))
+      }
+    }
+  }
+
+  var expected = List<(Text, Text, Text, Bool)>()
+  for i, line in log {
+    if not (0 <= second_of(line.edge) < 86_400) { continue }
+    is_waste = is_plain_waste(i, published, log)
+    expected.push((i.zero_pad(4), line.key.name, line.product.name, is_waste))
+  }
+
+  expect found.sorted() == expected
+}
+
+test "the stored records are judged as a search of all of them would" (
+  published: List<Published>,
+  log: List<Logged>,
+) {
+  expect_plain_verdicts(published, log)
+}
+
+// Drawn logs are seldom busy enough for one record to decide a verdict. Here both keys download at
+// every edge, and there's one publication and one failure, each at any edge.
+test "no change or failure is lost or made up, at any edge" {
+  downloads = KeyName.all.flat_map(key => {
+    List.filled_by(edges.size, edge => Logged { key, product: :sea, edge, pick: 0 })
+  })
+
+  first = Published { product: :sea, edge: 0, version: :a }
+  version = each(Release.all)
+  for published_at in 1..edges.size {
+    for failed_at in 0..edges.size {
+      failure = Logged { key: :ann, product: :sea, edge: failed_at, pick: 6 }
+      published = [first, Published { product: :sea, edge: published_at, version }]
+      expect_plain_verdicts(published, downloads + [failure])
+    }
+  }
+}
