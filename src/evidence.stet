@@ -1,11 +1,15 @@
 // Reads the loaded records and the notices that bear on one day. Days are in UTC.
+part evidence_terms
+
 import time { Date, TimeOfDay }
+import server/store
 import ./catalog { Kind }
 import ./grading { Usage }
 import ./notices
+import ./records { Version }
 import ./schedule
 import ./state { State }
-import ./waste { Attempt }
+import ./waste { Attempt, Judged }
 
 // A key's day is judged in memory. Only this many of its requests are read, so that a flood from
 // one key can't stop the review of all the others, or its own.
@@ -21,6 +25,11 @@ pub fn DayReader.new(day: Date) -> DayReader {
 }
 
 pub fn DayReader.usages(edit self, state: State, key: Str) -> List<Usage> {
+  proved require @agrees_with(state)
+  claim @agrees_with(state) and @day == old @day
+  claim every usage in result { is_fair_usage(state, key, usage) }
+  claim every usage in result { honors_notices(state, key, @day, usage) }
+
   start = @day.start_of_day()
   (by_product, cut_off_at) = @attempts(state, key)
   if by_product.is_empty() { return [] }
@@ -29,12 +38,47 @@ pub fn DayReader.usages(edit self, state: State, key: Str) -> List<Usage> {
 
   var usages = List<Usage>()
   for product, attempts in by_product {
+    invariant @agrees_with(state)
+    invariant every usage in usages { is_fair_usage(state, key, usage) }
+    invariant every usage in usages { honors_notices(state, key, @day, usage) }
+
     known = @products.get_or_insert_by(product, () => {
       product_day(state, product, @day) else panic("a logged product is in the catalog")
     })
 
     var requests = waste.judge(known.kind, known.changes, attempts)
     requests.retain(judged => start <= judged.attempt.at < end)
+    prove known.agrees_with(state, product, @day)
+    prove every at: Moment {
+      if start - 5m <= to_second(at) < end { start - 5m <= at < end }
+    } by {
+      whole_bound(at, start - 5m)
+      whole_bound(at, end)
+    }
+
+    prove every at: Moment {
+      if start - 5m <= to_second(at) < end and is_change(state, product, at) {
+        known.changes.has(to_second(at))
+      }
+    }
+
+    prove every place: Place {
+      if place.0 == key
+          and place.2 == product
+          and is_failure(state, place)
+          and start - 5m <= to_second(place.1) < end {
+        any other in attempts { other.status >= 500 and other.at == to_second(place.1) }
+      }
+    }
+
+    prove every judged in requests {
+      if judged.verdict.is_waste { judged.held_since is some(held) and start - 5m <= held }
+    }
+
+    prove every judged in requests {
+      if judged.verdict.is_waste { is_borne_out(state, key, product, judged) }
+    }
+
     if requests.is_empty() { continue }
     usages.push(Usage {
       product,
@@ -52,10 +96,49 @@ pub fn DayReader.usages(edit self, state: State, key: Str) -> List<Usage> {
 // Returns a key's attempts by product and, if there were too many, the first second that wasn't
 // read in full. They begin before midnight, since a failure then excuses the retries just after it.
 fn DayReader.attempts(self, state: State, key: Str) -> (Map<Text, List<Attempt>>, Moment?) {
+  spec first = @day.start_of_day() - 5m
+  spec end = @day.start_of_day() + 24h
+  claim if result.1 is some(cut_off_at) {
+    cut_off_at <= end and cut_off_at == to_second(cut_off_at)
+  }
+
+  // Nothing is made up, and nothing before the cut is lost.
+  claim are_logged(state, key, first, result.0)
+  claim every place: Place {
+    if place.0 == key and first <= place.1 < (result.1 else end) { is_read(state, place, result.0) }
+  }
+
   start = @day.start_of_day()
-  rows = state.requests.all().from((key, start - waste.retry_grace)).before((key, start + 24h))
+  prove every place: Place {
+    if place.0 == key {
+      starts_after((key, first), place) == (place.1 < first)
+        and starts_after((key, end), place) == (place.1 < end)
+    }
+  } by {
+    bounds_by_time(key, first, place)
+    bounds_by_time(key, end, place)
+  }
+
+  rows = state.requests.all()
+    .under(key)
+    .from((key, start - waste.retry_grace))
+    .before((key, start + 24h))
   var by_product = Map<Text, List<Attempt>>(), count = 0
+  prove every place: Place {
+    identical(
+      rows.plan.rows.get(place),
+      if place.0 == key and first <= place.1 < end { state.requests.row(place) } else { none },
+    )
+  }
+
   for row in rows {
+    invariant are_logged(state, key, first, by_product)
+    invariant every place: Place {
+      if place.0 == key and first <= place.1 < end and _rest.rows_left().get(place) is none {
+        is_read(state, place, by_product)
+      }
+    }
+
     (_, at, product, id) = row.key()
     if count == @max_requests { return (by_product, to_second(at)) }
     count += 1
@@ -77,6 +160,8 @@ pub data ProductDay {
 }
 
 pub fn product_day(state: State, product: Str, day: Date) -> ProductDay? {
+  claim if result is some(found) { found.agrees_with(state, product, day) }
+
   kind = (try state.products.get(product)).kind
   start = day.start_of_day()
   changes = changes_between(state, product, start - schedule.history, start + 24h)
@@ -91,11 +176,18 @@ pub fn product_day(state: State, product: Str, day: Date) -> ProductDay? {
 // Returns when a product changed. The list begins with the publication that was current at `start`.
 // Publishing the same version again isn't a change.
 fn changes_between(state: State, product: Str, start: Moment, end: Moment) -> List<Moment> {
-  earlier =
-    state.publications.all().under(product).before((product, start)).reversed().limit(1).to_list()
-  within = state.publications.all().from((product, start)).before((product, end)).to_list()
+  claim every at: Moment {
+    if start <= at < end and is_change(state, product, at) { result.has(to_second(at)) }
+  }
+
+  all = published(state, product, start, end)
   var changes = List<Moment>(), current: Text? = none
-  for ((_, at), version) in earlier + within {
+  for done, ((_, at), version) in all {
+    invariant current == if done == 0 { none } else { some(all[done - 1].1) }
+    invariant every i in 0..done {
+      if is_change(state, product, all[i].0.1) { changes.has(to_second(all[i].0.1)) }
+    }
+
     if current != some(version) { changes.push(to_second(at)) }
     current = version
   }
@@ -103,6 +195,75 @@ fn changes_between(state: State, product: Str, start: Moment, end: Moment) -> Li
   changes
 }
 
+// Returns a product's publications in a span of time, after the one that was current at its start.
+fn published(
+  state: State,
+  product: Str,
+  start: Moment,
+  end: Moment,
+) -> List<((Text, Moment), Version)> {
+  claim every ((_, at), version) in result {
+    state.publications.row((product, at)) == some(version)
+  }
+
+  claim every i in 1..result.size {
+    is_previous(state, product, result[i - 1].0.1, result[i].0.1)
+  }
+
+  claim every at: Moment {
+    if start <= at < end and state.publications.row((product, at)) is not none {
+      any i in 0..result.size { result[i].0.1 == at }
+    }
+  }
+
+  earlier =
+    state.publications.all().under(product).before((product, start)).reversed().limit(1).to_list()
+  prove earlier.size <= 1
+  prove every row in earlier { row.0.0 == product and row.0.1 < start }
+  prove every at: Moment {
+    if at < start and state.publications.row((product, at)) is not none {
+      earlier.size == 1 and at <= earlier[0].0.1
+    }
+  }
+
+  within = state.publications.all().from((product, start)).before((product, end)).to_list()
+  prove every row in within { row.0.0 == product and start <= row.0.1 < end }
+  prove every j in 0..within.size {
+    every i in 0..j { within[i].0 < within[j].0 }
+  }
+
+  prove every j in 0..within.size {
+    every i in 0..j { within[i].0.1 < within[j].0.1 }
+  }
+
+  prove every at: Moment {
+    if start <= at < end and state.publications.row((product, at)) is not none {
+      within.map(row => row.0).has((product, at))
+    }
+  }
+
+  prove every at: Moment {
+    if start <= at < end and state.publications.row((product, at)) is not none {
+      any i in 0..within.size { within[i].0.1 == at }
+    }
+  }
+
+  prove every i in 1..within.size {
+    is_previous(state, product, within[i - 1].0.1, within[i].0.1)
+  }
+
+  prove if earlier.size == 1 and within.size > 0 {
+    is_previous(state, product, earlier[0].0.1, within[0].0.1)
+  }
+
+  earlier + within
+}
+
 // Many logs keep only whole seconds. With anything finer, a request just after a change could seem
 // to have come just before it.
-fn to_second(at: Moment) -> Moment { at.round_down(1s) }
+fn to_second(at: Moment) -> Moment {
+  claim 0s <= at - result < 1s
+  claim if at >= Moment.epoch() { result.micros() % 1_000_000 == 0 }
+
+  at.round_down(1s)
+}

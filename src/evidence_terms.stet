@@ -1,0 +1,130 @@
+// The terms that evidence.stet's claims use. They describe the stored rows themselves, so those
+// claims cover finding the records as well as judging them. None of this runs.
+part of evidence
+
+// Where a request is stored: its key, time, product and id.
+type Place = (Text, Moment, Text, Text)
+
+// ## What a holder is promised
+
+pub spec fn is_fair_usage(state: State, key: Str, usage: Usage) -> Bool {
+  every judged in usage.requests {
+    if judged.verdict.is_waste { is_borne_out(state, key, usage.product, judged) }
+  }
+}
+
+// For a request to be waste, the records have to show that the key made it and already had the
+// forecast. They can have no change since then, and no failure since then or in the last five
+// minutes.
+spec fn is_borne_out(state: State, key: Str, product: Str, judged: Judged) -> Bool {
+  held = judged.held_since else return false
+  asked = judged.attempt.at
+  state.products.row(product)?.kind != some(:severe_warning)
+    and is_logged(state, key, product, judged.attempt)
+    and (if judged.attempt.status >= 400 { held < asked } else { held <= asked })
+    and was_delivered(state, key, product, held)
+    and (every at: Moment {
+      not (is_change(state, product, at) and held <= to_second(at) <= asked)
+    })
+    and every place: Place {
+      if place.0 == key and place.2 == product and is_failure(state, place) {
+        not (min(held, asked - 5m) <= to_second(place.1) <= asked)
+      }
+    }
+}
+
+// The key is allowed as many polls as any of its stored notices about an earlier day suggested.
+spec fn honors_notices(state: State, key: Str, day: Date, usage: Usage) -> Bool {
+  every number: Int {
+    if state.notices.row((key, number)) is some(notice) and notice.day < day {
+      every finding in notice.findings {
+        if finding.product == usage.product { finding.poll_at.size <= usage.notice_polls }
+      }
+    }
+  }
+}
+
+// ## Publications
+
+// Whether something was published at this time, other than the version just before it.
+spec fn is_change(state: State, product: Str, at: Moment) -> Bool {
+  state.publications.row((product, at)) is some(version) and every earlier: Moment {
+    if is_previous(state, product, earlier, at) {
+      state.publications.row((product, earlier)) != some(version)
+    }
+  }
+}
+
+spec fn is_previous(state: State, product: Str, earlier: Moment, at: Moment) -> Bool {
+  earlier < at and every between: Moment {
+    if earlier < between < at { state.publications.row((product, between)) is none }
+  }
+}
+
+// Whether what a reader has kept of the products is true of this state.
+pub spec fn DayReader.agrees_with(self, state: State) -> Bool {
+  every product, known in @products { known.agrees_with(state, product, @day) }
+}
+
+spec fn ProductDay.agrees_with(self, state: State, product: Str, day: Date) -> Bool {
+  state.products.row(product)?.kind == some(@kind) and every at: Moment {
+    if day.start_of_day() - 5m <= at < day.start_of_day() + 24h and is_change(state, product, at) {
+      @changes.has(to_second(at))
+    }
+  }
+}
+
+// ## Requests
+
+spec fn is_logged(state: State, key: Str, product: Str, attempt: Attempt) -> Bool {
+  any at: Moment {
+    to_second(at) == attempt.at
+      and state.requests.row((key, at, product, attempt.id))?.status == some(attempt.status)
+  }
+}
+
+spec fn are_logged(
+  state: State,
+  key: Str,
+  first: Moment,
+  by_product: Map<Text, List<Attempt>>,
+) -> Bool {
+  every product, attempts in by_product {
+    every attempt in attempts {
+      first <= attempt.at and is_logged(state, key, product, attempt)
+    }
+  }
+}
+
+spec fn was_delivered(state: State, key: Str, product: Str, second: Moment) -> Bool {
+  any got: Attempt {
+    got.at == second and got.status is 200 | 304 and is_logged(state, key, product, got)
+  }
+}
+
+spec fn is_failure(state: State, place: Place) -> Bool {
+  state.requests.row(place) is some(answer) and answer.status >= 500
+}
+
+// Whether the request that's stored here, if there is one, is among its product's attempts.
+spec fn is_read(state: State, place: Place, by_product: Map<Text, List<Attempt>>) -> Bool {
+  if state.requests.row(place) is some(answer) {
+    by_product.get(place.2) is some(attempts) and any attempt in attempts {
+      attempt.at == to_second(place.1) and attempt.status == answer.status
+    }
+  }
+}
+
+// ## Lemmas
+
+spec fn starts_after(bound: store.Prefix<Place>, place: Place) -> Bool { bound.follows(place) }
+
+// Among one key's requests, a walk's bound is a bound on their times.
+proof fn bounds_by_time(key: Text, at: Moment, place: Place) {
+  claim if place.0 == key { starts_after((key, at), place) == (place.1 < at) }
+}
+
+// Rounding doesn't move a time across a whole second.
+proof fn whole_bound(at: Moment, bound: Moment) {
+  claim if bound == to_second(bound) { (to_second(at) < bound) == (at < bound) }
+}
