@@ -28,6 +28,7 @@ pub fn DayReader.usages(edit self, state: State, key: Str) -> List<Usage> {
   proved require @agrees_with(state)
   claim @agrees_with(state) and @day == old @day
   claim every usage in result { is_fair_usage(state, key, usage) }
+  claim every usage in result { usage.has_schedule_for_waste() }
   claim every usage in result { honors_notices(state, key, @day, usage) }
 
   start = @day.start_of_day()
@@ -40,6 +41,7 @@ pub fn DayReader.usages(edit self, state: State, key: Str) -> List<Usage> {
   for product, attempts in by_product {
     invariant @agrees_with(state)
     invariant every usage in usages { is_fair_usage(state, key, usage) }
+    invariant every usage in usages { usage.has_schedule_for_waste() }
     invariant every usage in usages { honors_notices(state, key, @day, usage) }
 
     known = @products.get_or_insert_by(product, () => {

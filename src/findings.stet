@@ -6,6 +6,7 @@ import ./habits { Rhythm, Storm }
 import ./waste { Judged, Verdict }
 
 const storms_shown = 5
+const findings_per_notice = 10
 
 pub data Finding is Json {
   product: Text,
@@ -31,7 +32,23 @@ pub fn worst_first(usages: [Usage]) -> List<Finding> {
   all
 }
 
+// Returns the worst of the products whose waste passed their allowance, for a drop's notice.
+pub fn behind_a_drop(usages: [Usage]) -> List<Finding> {
+  proved require every usage in usages { usage.has_schedule_for_waste() }
+  claim if any usage in usages { usage.wasted() > usage.allowance() } { not result.is_empty() }
+  claim every each in result { not each.examples.is_empty() and not each.poll_at.is_empty() }
+
+  var found = worst_first(usages)
+  found.retain(each => each.wasted > each.allowance)
+  found.truncate(findings_per_notice)
+  found
+}
+
 fn finding(usage: Usage) -> Finding {
+  claim result.wasted == usage.wasted() and result.allowance == usage.allowance()
+  claim result.examples.is_empty() == (result.wasted == 0)
+  claim result.poll_at == usage.next_schedule
+
   var verdicts = Map<Text, Int>()
   for judged in usage.requests { verdicts.increment(judged.verdict.name) }
 
@@ -56,6 +73,8 @@ fn finding(usage: Usage) -> Finding {
 
 // The first, the middle and the last show whether it was one burst or went on all day.
 fn examples(wasted: [Judged]) -> List<Example> {
+  claim result.is_empty() == wasted.is_empty()
+
   if wasted.is_empty() { return [] }
   var positions: List<Int> = [0, wasted.size / 2, wasted.size - 1]
   positions.dedup()

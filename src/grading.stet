@@ -20,7 +20,13 @@ pub data Usage {
 // may waste as many requests as the day's schedule has polls, or as a notice told it to make.
 pub fn Usage.allowance(self) -> Int { max(@schedule.size, @notice_polls) }
 
-fn Usage.wasted(self) -> Int { @requests.count(judged => judged.verdict.is_waste) }
+pub spec fn Usage.has_schedule_for_waste(self) -> Bool {
+  every judged in @requests {
+    if judged.verdict.is_waste { not @next_schedule.is_empty() }
+  }
+}
+
+pub fn Usage.wasted(self) -> Int { @requests.count(judged => judged.verdict.is_waste) }
 
 fn Usage.excess_waste(self) -> Int { max(@wasted() - @allowance(), 0) }
 
@@ -50,6 +56,10 @@ pub fn grade(usages: [Usage]) -> Grade {
 
   // Waste that passes the allowances by more than 50 in all is always wasteful, and less never is.
   claim (result == :wasteful) == (usages.sum(usage => beyond_polls(usage, waste_in(usage))) > 50)
+
+  claim if result == :wasteful {
+    any usage in usages { usage.wasted() > usage.allowance() }
+  }
 
   // Refused requests for what the key lacks are all that can keep another day from being clean.
   claim (result == :clean)

@@ -18,7 +18,6 @@ pub fn add_routes(edit router: http.Router<Text>) {
 }
 
 const keys_per_batch = 100
-const findings_per_notice = 10
 
 data Wanted is Json { day: Date }
 data Moved is Json { key: Text, step: Step, level: Level }
@@ -48,7 +47,7 @@ fn review(operator: Staff<Text>, request: Request, wanted: Wanted) -> Summary {
 }
 
 // `loads` and `notice_count` say which records and which of the key's notices it saw.
-data Assessment {
+type Assessment {
   key: Text,
   day: Date,
   grade: Grade,
@@ -56,22 +55,22 @@ data Assessment {
   notice_count: Int,
   findings: List<Finding>,
 }
+  // So a drop can always be explained.
+  claim if @grade == :wasteful { not @findings.is_empty() }
+  claim every each in @findings { not each.examples.is_empty() and not each.poll_at.is_empty() }
 
 fn assess_batch(state: State, day: Date, after_key: Text?) -> List<Assessment> {
   var reader = evidence.DayReader.new(day), batch = List<Assessment>()
   for key in state.keys.all().after(after_key).limit(keys_per_batch).keys() {
     usages = reader.usages(state, key)
     grade = grading.grade(usages)
-    var found: List<Finding> = if grade == :wasteful { findings.worst_first(usages) } else { [] }
-    found.retain(finding => finding.wasted > finding.allowance)
-    found.truncate(findings_per_notice)
     batch.push(Assessment {
       key,
       day,
       grade,
       loads: state.loads,
       notice_count: state.notices.count_under(key),
-      findings: found,
+      findings: if grade == :wasteful { findings.behind_a_drop(usages) } else { [] },
     })
   }
 
@@ -116,6 +115,7 @@ fn apply(edit state: State, assessment: Assessment, now: Moment) -> Moved? {
     state.notices.row((name, assessment.notice_count)) is some(notice)
       and notice.tells_step(from, state.standing_of(name))
       and state.calls_for(name, notice, from)
+      and (notice.step != :dropped or notice.has_examples_and_schedules())
   }
 
   // The rules allow a review that does nothing. These say what it has to do.
@@ -187,6 +187,7 @@ spec fn is_kept_or_told(before: State, after: State, key: Str, number: Int) -> B
     and now is some(notice)
     and notice.tells_step(before.standing_of(key), after.standing_of(key))
     and after.calls_for(key, notice, before.standing_of(key))
+    and (notice.step != :dropped or notice.has_examples_and_schedules())
 }
 
 spec fn is_kept_or_fresher(before: State, after: State, place: (Text, Date)) -> Bool {

@@ -11,6 +11,8 @@ const minutes_per_day = 1440
 // Returns the schedule for the day that begins at `start`. Severe weather warnings have none, since
 // past ones say nothing of when the next will come.
 pub fn for_day(kind: Kind, changes: [Moment], start: Moment) -> List<TimeOfDay> {
+  claim result.is_empty() == (kind == :severe_warning)
+
   if kind == :severe_warning { return [] }
   fit(changes.filter(at => start - history <= at < start))
 }
@@ -19,6 +21,8 @@ pub fn for_day(kind: Kind, changes: [Moment], start: Moment) -> List<TimeOfDay> 
 // different days share one poll, which follows the latest of them. A product that hasn't changed
 // gets one poll a day.
 fn fit(changes: [Moment]) -> List<TimeOfDay> {
+  claim not result.is_empty()
+
   if changes.is_empty() { return [time_at(0)] }
 
   // Days are counted from the end of the longest lull, so that midnight splits no group.
@@ -39,6 +43,8 @@ fn fit(changes: [Moment]) -> List<TimeOfDay> {
 // Takes (minute, day) pairs in order, and returns the last minute of each group. A group has at
 // most one change from each day, so a product that changes every few minutes gets a poll for each.
 fn group_ends(dues: [(Int, Int)]) -> List<Int> {
+  claim result.is_empty() == dues.is_empty()
+
   var ends = List<Int>(), group_start = 0, group_days = Set<Int>()
   for (minute, day) in dues {
     if ends.is_empty() or minute - group_start >= max_wait_minutes or group_days.has(day) {

@@ -149,14 +149,12 @@ pub State is saved_state.Stored {
     proved require kept_steps_earned
 
     drops_explained = issued.all_changes(before.notices, (_, _, now) => {
-      if now is some(notice) and notice.step == :dropped {
-        notice.has_examples_and_schedules()
-      } else {
-        true
-      }
+      now is some(notice) and (notice.step != :dropped or notice.has_examples_and_schedules())
     })
 
-    tx.guard_rule("a drop's notice has examples and a schedule", drops_explained)
+    kept_drops_explained =
+      tx.keeps_rule("a drop's notice has examples and a schedule", drops_explained)
+    proved require kept_drops_explained
   }
 }
 
