@@ -47,6 +47,15 @@ pub fn check_may_fetch(state: State, key: Str, product: Str) {
     succeeds
   }
 
+  // A narrowed key gets no more than its level allows, and no less.
+  claim if state.keys.row(key) is some(row) and state.products.row(product) is some(wanted) {
+    succeeds == match wanted.kind {
+      :severe_warning => true
+      :essential => row.standing.strikes.size <= 2
+      :standard => row.standing.strikes.size <= 1
+    }
+  }
+
   level = error.found(state.keys.get(key)).standing.level()
   if not standing.may_fetch(level, error.found(state.products.get(product)).kind) {
     fail error.forbidden("This key is {level}. Its notices say why.", code: "{level}")

@@ -16,7 +16,7 @@ pub fn add_routes(edit router: http.Router<Text>) {
   })
 }
 
-data Publication is Json { product: Name, at: Timestamp, version: Version, content: Text? }
+pub data Publication is Json { product: Name, at: Timestamp, version: Version, content: Text? }
 
 type Publications = List<Publication> where it.size <= records.max_batch
 data Batch is Json { publications: Publications }
@@ -61,10 +61,7 @@ fn add(edit state: State, new: Publication, field: Str, now: Moment) -> Bool {
 
 fn feed(caller: SignedIn<Text>, request: Request, product: Name) -> Response {
   key = access.own_key(caller)
-  publication = database.read(request, state => {
-    access.check_may_fetch(state, key, product)
-    latest(state, product) else fail error.not_found("Nothing has been published yet.")
-  })
+  publication = database.read(request, state => fetch(state, key, product))
 
   // The tag is weak, since a reissue of the same version has another time.
   current = http.Version { tag: publication.version, weak: true }
@@ -73,13 +70,44 @@ fn feed(caller: SignedIn<Text>, request: Request, product: Name) -> Response {
   http.json_of(200, publication).header("etag", current.etag())
 }
 
-fn latest(state: State, product: Name) -> Publication? {
-  ((_, at), version) =
-    try state.publications.all().under(product).reversed().limit(1).to_list().first()
+pub fn fetch(state: State, key: Str, product: Name) -> Publication {
+  // Every registered key gets the latest severe weather warning, whatever its standing.
+  claim every at: Moment {
+    if state.keys.row(key) is not none
+        and state.products.row(product)?.kind == some(:severe_warning)
+        and is_latest(state, product, at) {
+      succeeds
+        and result.at == Timestamp.of(at)
+        and state.publications.row((product, at)) == some(result.version)
+        and result.content == state.contents.row((product, result.version))
+    }
+  }
+
+  access.check_may_fetch(state, key, product)
+  (at, version) =
+    latest(state, product) else fail error.not_found("Nothing has been published yet.")
   Publication {
     product,
     at: Timestamp.of(at),
     version,
     content: state.contents.get((product, version)),
+  }
+}
+
+fn latest(state: State, product: Str) -> (Moment, Version)? {
+  claim match result {
+    some((at, version)) =>
+      is_latest(state, product, at) and state.publications.row((product, at)) == some(version)
+    none => every at: Moment { state.publications.row((product, at)) is none }
+  }
+
+  ((_, at), version) =
+    try state.publications.all().under(product).reversed().limit(1).to_list().first()
+  (at, version)
+}
+
+spec fn is_latest(state: State, product: Str, at: Moment) -> Bool {
+  state.publications.row((product, at)) is not none and every later: Moment {
+    if later > at { state.publications.row((product, later)) is none }
   }
 }
