@@ -20,7 +20,7 @@ pub fn add_routes(edit router: http.Router<Text>) {
   router.write("POST /keys/:key/secret", replace_secret)
 }
 
-data KeyView is Json {
+pub data KeyView is Json {
   key: Text,
   holder: Text,
   level: Level,
@@ -45,8 +45,8 @@ fn view(state: State, name: Str, key: ApiKey) -> KeyView {
   }
 }
 
-type PageSize = Int where 1 <= it <= 200
-data Paging is http.Query { from: Text = "", limit: PageSize = 50 }
+pub type PageSize = Int where 1 <= it <= 200
+pub data Paging is http.Query { from: Text = "", limit: PageSize = 50 }
 
 data KeyPage { keys: List<KeyView>, next: Text? }
 KeyPage is Json { writes_null = true }
@@ -60,10 +60,14 @@ fn list(_: Staff<Text>, request: Request, paging: Paging) -> KeyPage {
 }
 
 fn show(caller: MaybeStaff<Text>, request: Request, key: Name) -> KeyView {
-  database.read(request, state => view(state, key, access.visible_key(state, caller, key)))
+  database.read(request, state => key_reply(state, caller, key))
 }
 
-data NoticePage { notices: List<Notice>, next: Text? }
+pub fn key_reply(state: State, caller: MaybeStaff<Text>, key: Str) -> KeyView {
+  view(state, key, access.visible_key(state, caller, key))
+}
+
+pub data NoticePage { notices: List<Notice>, next: Text? }
 NoticePage is Json { writes_null = true }
 
 fn list_notices(
@@ -72,12 +76,30 @@ fn list_notices(
   key: Name,
   paging: Paging,
 ) -> NoticePage {
-  database.read(request, state => {
-    _ = access.visible_key(state, caller, key)
-    newest_first = state.notices.all().under(key).reversed()
-    page = newest_first.page(paging.from, paging.limit, (_, notice) => some(copy notice))
-    NoticePage { notices: page.items, next: page.next }
-  })
+  database.read(request, state => notices_reply(state, caller, key, paging))
+}
+
+pub fn notices_reply(
+  state: State,
+  caller: MaybeStaff<Text>,
+  key: Str,
+  paging: Paging,
+) -> NoticePage {
+  // Whatever the cursor says, a page has only this key's notices.
+  claim if succeeds {
+    every notice in result.notices { state.has_notice(key, notice) }
+  }
+
+  _ = access.visible_key(state, caller, key)
+  newest_first = state.notices.all().under(key).reversed()
+  prove every place: (Text, Int) {
+    if newest_first.plan.rows.get(place) is some(notice) {
+      place.0 == key and identical(state.notices.row((key, place.1)), some(notice))
+    }
+  }
+
+  page = newest_first.page(paging.from, paging.limit, (_, notice) => some(copy notice))
+  NoticePage { notices: page.items, next: page.next }
 }
 
 data NewKey is Json { key: Name, holder: Holder }

@@ -5,7 +5,7 @@ import time { Date, TimeOfDay }
 import server/store
 import ./catalog { Kind }
 import ./grading { Usage }
-import ./notices
+import ./notices { Notice }
 import ./records { Version }
 import ./schedule
 import ./state { State }
@@ -29,19 +29,21 @@ pub fn DayReader.usages(edit self, state: State, key: Str) -> List<Usage> {
   claim @agrees_with(state) and @day == old @day
   claim every usage in result { is_fair_usage(state, key, usage) }
   claim every usage in result { usage.has_schedule_for_waste() }
+  claim every usage in result { is_own_usage(state, key, usage) }
   claim every usage in result { honors_notices(state, key, @day, usage) }
 
   start = @day.start_of_day()
   (by_product, cut_off_at) = @attempts(state, key)
   if by_product.is_empty() { return [] }
   end = cut_off_at else (start + 24h)
-  issued = state.notices.all().under(key).values()
+  issued = notices_to(state, key)
 
   var usages = List<Usage>()
   for product, attempts in by_product {
     invariant @agrees_with(state)
     invariant every usage in usages { is_fair_usage(state, key, usage) }
     invariant every usage in usages { usage.has_schedule_for_waste() }
+    invariant every usage in usages { is_own_usage(state, key, usage) }
     invariant every usage in usages { honors_notices(state, key, @day, usage) }
 
     known = @products.get_or_insert_by(product, () => {
@@ -49,50 +51,41 @@ pub fn DayReader.usages(edit self, state: State, key: Str) -> List<Usage> {
     })
 
     var requests = waste.judge(known.kind, known.changes, attempts)
+    proof verdicts_are_borne_out(state, key, product, @day, known, by_product, end, requests)
     requests.retain(judged => start <= judged.attempt.at < end)
-    prove known.agrees_with(state, product, @day)
-    prove every at: Moment {
-      if start - 5m <= to_second(at) < end { start - 5m <= at < end }
-    } by {
-      whole_bound(at, start - 5m)
-      whole_bound(at, end)
-    }
-
-    prove every at: Moment {
-      if start - 5m <= to_second(at) < end and is_change(state, product, at) {
-        known.changes.has(to_second(at))
-      }
-    }
-
-    prove every place: Place {
-      if place.0 == key
-          and place.2 == product
-          and is_failure(state, place)
-          and start - 5m <= to_second(place.1) < end {
-        any other in attempts { other.status >= 500 and other.at == to_second(place.1) }
-      }
-    }
-
-    prove every judged in requests {
-      if judged.verdict.is_waste { judged.held_since is some(held) and start - 5m <= held }
-    }
-
-    prove every judged in requests {
-      if judged.verdict.is_waste { is_borne_out(state, key, product, judged) }
-    }
-
     if requests.is_empty() { continue }
-    usages.push(Usage {
+    usage = Usage {
       product,
       schedule: known.schedule,
       next_schedule: known.next_schedule,
       notice_polls: notices.most_polls_suggested(issued, product, @day),
       requests,
       cut_off_at,
-    })
+    }
+
+    prove is_fair_usage(state, key, usage)
+    prove is_own_usage(state, key, usage)
+    prove honors_notices(state, key, @day, usage)
+    usages.push(usage)
   }
 
   usages
+}
+
+fn notices_to(state: State, key: Str) -> List<Notice> {
+  claim every notice in result { state.has_notice(key, notice) }
+  claim every number: Int {
+    if state.notices.row((key, number)) is some(stored) {
+      any notice in result { identical(notice, stored) }
+    }
+  }
+
+  rows = state.notices.all().under(key).to_list()
+  prove every row in rows {
+    row.0.0 == key and identical(state.notices.row((key, row.0.1)), some(row.1))
+  }
+
+  rows.map(row => row.1)
 }
 
 // Returns a key's attempts by product and, if there were too many, the first second that wasn't

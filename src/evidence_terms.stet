@@ -44,6 +44,16 @@ spec fn honors_notices(state: State, key: Str, day: Date, usage: Usage) -> Bool 
   }
 }
 
+// The requests are in the key's own log, and only a notice of its own raises its allowance.
+pub spec fn is_own_usage(state: State, key: Str, usage: Usage) -> Bool {
+  (every judged in usage.requests { is_logged(state, key, usage.product, judged.attempt) })
+    and (usage.notice_polls == 0 or any number: Int {
+      state.notices.row((key, number)) is some(notice) and any finding in notice.findings {
+        finding.product == usage.product and finding.poll_at.size == usage.notice_polls
+      }
+    })
+}
+
 // ## Publications
 
 // Whether something was published at this time, other than the version just before it.
@@ -130,4 +140,70 @@ proof fn bounds_by_time(key: Text, at: Moment, place: Place) {
 // Rounding doesn't move a time across a whole second.
 proof fn whole_bound(at: Moment, bound: Moment) {
   claim if bound == to_second(bound) { (to_second(at) < bound) == (at < bound) }
+}
+
+// What `waste.judge` promises of a product's attempts is true of the stored records too.
+proof fn verdicts_are_borne_out(
+  state: State,
+  key: Str,
+  product: Str,
+  day: Date,
+  known: ProductDay,
+  by_product: Map<Text, List<Attempt>>,
+  end: Moment,
+  all: [Judged],
+) {
+  spec first = day.start_of_day() - 5m
+  spec attempts = by_product.get(product) else []
+
+  require known.agrees_with(state, product, day)
+  require end == to_second(end) and end <= day.start_of_day() + 24h
+  require are_logged(state, key, first, by_product)
+  require every place: Place {
+    if place.0 == key and first <= place.1 < end { is_read(state, place, by_product) }
+  }
+
+  require all.size == attempts.size
+  require every i in 0..all.size {
+    all[i].attempt == attempts[i] and waste.is_fair(all[i], i, known.kind, known.changes, attempts)
+  }
+
+  claim every judged in all {
+    is_logged(state, key, product, judged.attempt)
+      and if judged.verdict.is_waste and day.start_of_day() <= judged.attempt.at < end {
+        is_borne_out(state, key, product, judged)
+      }
+  }
+
+  prove every at: Moment {
+    if first <= to_second(at) < end { first <= at < end }
+  } by {
+    whole_bound(at, first)
+    whole_bound(at, end)
+  }
+
+  prove every at: Moment {
+    if first <= to_second(at) < end and is_change(state, product, at) {
+      known.changes.has(to_second(at))
+    }
+  }
+
+  prove every place: Place {
+    if place.0 == key
+        and place.2 == product
+        and is_failure(state, place)
+        and first <= to_second(place.1) < end {
+      any other in attempts { other.status >= 500 and other.at == to_second(place.1) }
+    }
+  }
+
+  prove every attempt in attempts {
+    first <= attempt.at and is_logged(state, key, product, attempt)
+  }
+
+  prove every judged in all {
+    if judged.verdict.is_waste {
+      judged.held_since is some(held) and first <= held and was_delivered(state, key, product, held)
+    }
+  }
 }

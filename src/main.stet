@@ -9,6 +9,7 @@ import server/http
 import server/saved_state
 import server/saved_state_disk
 import ./access
+import ./privacy
 import ./products
 import ./api_keys
 import ./publications

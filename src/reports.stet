@@ -8,9 +8,9 @@ import ./access
 import ./catalog { Name }
 import ./evidence
 import ./findings { Finding }
-import ./grading
+import ./grading { Usage }
 import ./standing { Grade }
-import ./state { database }
+import ./state { State, database }
 
 pub fn add_routes(edit router: http.Router<Text>) {
   router.with(http.Options { time_limit: 5m, memory: evidence.memory_for_a_day }, group => {
@@ -21,14 +21,25 @@ pub fn add_routes(edit router: http.Router<Text>) {
 // A report reads a whole day's log, and the holders with the longest are those who poll in a loop.
 const holders_rate = rate.Rate { name: "reports", n: 120, per: 1h }
 
-data Report is Json { key: Text, day: Date, grade: Grade, findings: List<Finding> }
+pub data Report is Json { key: Text, day: Date, grade: Grade, findings: List<Finding> }
 
 fn show(caller: MaybeStaff<Text>, request: Request, key: Name, day: Date) -> Report {
   if caller.staff is none { rate.enforce(holders_rate, caller.caller.id) }
-  database.read(request, state => {
-    _ = access.visible_key(state, caller, key)
-    var reader = evidence.DayReader.new(day)
-    usages = reader.usages(state, key)
-    Report { key, day, grade: grading.grade(usages), findings: findings.worst_first(usages) }
-  })
+  database.read(request, state => report_reply(state, caller, key, day))
+}
+
+pub fn report_reply(state: State, caller: MaybeStaff<Text>, key: Str, day: Date) -> Report {
+  // A report is made from this key's own requests and notices.
+  claim if succeeds {
+    any usages: List<Usage> {
+      (every usage in usages { evidence.is_own_usage(state, key, usage) })
+        and result.grade == grading.grade(usages)
+        and identical(result.findings, findings.worst_first(usages))
+    }
+  }
+
+  _ = access.visible_key(state, caller, key)
+  var reader = evidence.DayReader.new(day)
+  usages = reader.usages(state, key)
+  Report { key, day, grade: grading.grade(usages), findings: findings.worst_first(usages) }
 }

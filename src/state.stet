@@ -48,16 +48,7 @@ pub const database = saved_state.Database<State>.new()
 
 // Returns as many of a key's latest graded days as it takes to earn a step, newest first.
 pub fn State.recent_days(self, key: Str) -> List<GradedDay> {
-  claim result.size <= 5
-  claim every graded in result { @grade_of(key, graded.day) == some(graded.grade) }
-  claim every i in 1..result.size { result[i].day < result[i - 1].day }
-
-  // A graded day is left out only if five later ones are in.
-  claim every day: Date {
-    if @grade_of(key, day) is not none {
-      (any graded in result { graded.day == day }) or (result.size == 5 and day < result[4].day)
-    }
-  }
+  claim @are_recent_days(key, result)
 
   latest = @reviews.all().under(key).reversed().limit(standing.clean_days_per_step).to_list()
   prove every i in 0..latest.size { latest[i].0.0 == key }
@@ -65,7 +56,23 @@ pub fn State.recent_days(self, key: Str) -> List<GradedDay> {
   latest.map((((_, day), review)) => GradedDay { day, grade: review.grade })
 }
 
+pub spec fn State.are_recent_days(self, key: Str, days: [GradedDay]) -> Bool {
+  days.size <= 5
+    and (every graded in days { @grade_of(key, graded.day) == some(graded.grade) })
+    and (every i in 1..days.size { days[i].day < days[i - 1].day })
+    // A graded day is left out only if five later ones are in.
+    and every day: Date {
+      if @grade_of(key, day) is not none {
+        (any graded in days { graded.day == day }) or (days.size == 5 and day < days[4].day)
+      }
+    }
+}
+
 pub spec fn State.grade_of(self, key: Str, day: Date) -> Grade? { @reviews.row((key, day))?.grade }
+
+pub spec fn State.has_notice(self, key: Str, notice: Notice) -> Bool {
+  any number: Int { identical(@notices.row((key, number)), some(notice)) }
+}
 
 pub State is saved_state.Stored {
   fn check_caller(self, user: saved_state.AppUser, _now: Moment) {

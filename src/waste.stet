@@ -103,7 +103,7 @@ pub fn judge(kind: Kind, changes: [Moment], attempts: [Attempt]) -> List<Judged>
 // key had the forecast, and since then the forecast hasn't changed and the agency hasn't failed.
 // Nor has it failed in the last five minutes. A refusal may have come before a delivery with the
 // same time, so it takes an earlier one.
-spec fn is_fair(
+pub spec fn is_fair(
   judged: Judged,
   position: Int,
   kind: Kind,

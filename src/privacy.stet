@@ -1,0 +1,97 @@
+// Proves that what a holder is sent doesn't depend on other keys. Nothing calls this code. Add any
+// new route that shows a key's data to a holder.
+import error
+import time { Date }
+import server/http { MaybeStaff }
+import ./api_keys { Paging }
+import ./catalog { Name }
+import ./publications
+import ./reports
+import ./standing { GradedDay }
+import ./state { State }
+
+type Outcome<T> = replied(T) | refused(error.Error)
+
+fn outcome<T>(reply: fn() -> T fails error.Error) -> Outcome<T> {
+  :replied(reply() catch refusal { return :refused(refusal) })
+}
+
+// This doesn't use access.stet, or a mistake there would change the rule along with the code.
+fn is_holder_of(caller: MaybeStaff<Text>, key: Str) -> Bool {
+  caller.staff is none and caller.caller.id == "holder:{key}"
+}
+
+spec fn is_not_found<T>(got: Outcome<T>) -> Bool {
+  got is :refused(refusal) and identical(refusal, error.not_found())
+}
+
+// A holder who asks about any other name gets the same 404, whatever is stored.
+pub fn other_keys_are_not_found(
+  state: State,
+  caller: MaybeStaff<Text>,
+  own: Str,
+  other: Str,
+  paging: Paging,
+  day: Date,
+) -> ProofOnly<Bool> fails nothing {
+  claim result
+
+  if not is_holder_of(caller, own) or other == own { return proof_only(true) }
+  shown = outcome(() => api_keys.key_reply(state, caller, other))
+  notices = outcome(() => api_keys.notices_reply(state, caller, other, paging))
+  report = outcome(() => reports.report_reply(state, caller, other, day))
+  proof_only(is_not_found(shown) and is_not_found(notices) and is_not_found(report))
+}
+
+// Whether two states have the same catalog and publications, and the same row and grades for this
+// key. They may differ in any way in their other keys, and in all requests and notices.
+spec fn agree_on(one: State, other: State, key: Str) -> Bool {
+  identical(one.products, other.products)
+    and identical(one.publications, other.publications)
+    and identical(one.contents, other.contents)
+    and identical(one.keys.row(key), other.keys.row(key))
+    and every day: Date { one.grade_of(key, day) == other.grade_of(key, day) }
+}
+
+pub fn own_standing_ignores_other_keys(
+  one: State,
+  other: State,
+  caller: MaybeStaff<Text>,
+  key: Str,
+) -> ProofOnly<Bool> fails nothing {
+  claim result
+
+  first = outcome(() => api_keys.key_reply(one, caller, key))
+  second = outcome(() => api_keys.key_reply(other, caller, key))
+  proof_only(not agree_on(one, other, key) or identical(first, second))
+}
+
+proof fn same_recent_days(
+  one: State,
+  other: State,
+  key: Str,
+  ours: [GradedDay],
+  theirs: [GradedDay],
+) {
+  about agree_on(one, other, key),
+    one.are_recent_days(key, ours),
+    other.are_recent_days(key, theirs)
+
+  require agree_on(one, other, key)
+  require one.are_recent_days(key, ours), other.are_recent_days(key, theirs)
+
+  claim ours == theirs
+
+  prove every i in 0..5 {
+    (i < ours.size) == (i < theirs.size) and if i < ours.size { ours[i] == theirs[i] }
+  }
+}
+
+pub fn feed_ignores_other_keys(one: State, other: State, key: Str, product: Name) -> ProofOnly<Bool>
+    fails nothing {
+  claim result
+
+  first = outcome(() => publications.fetch(one, key, product))
+  second = outcome(() => publications.fetch(other, key, product))
+  proof_only(not agree_on(one, other, key) or identical(first, second))
+}
