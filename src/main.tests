@@ -6,6 +6,7 @@ import time
 import server/access_test { Customer }
 import server/request_search
 import server/scenarios { Reply, TestClient, anonymous, as_user, kill, start }
+import server/two_worlds
 
 with scenarios
 
@@ -282,12 +283,13 @@ test "a change counts even if it brings back an old version, or the log has roun
   })
 }
 
-test "a holder who has run out of reports can still fetch warnings" {
+test "a holder who has run out of reports can still fetch warnings, and others are unaffected" {
   with_server(() => {
     ann = set_up()
     for _ in 0..120 { expect ann.get("/keys/ann/days/2027-02-28").status() == 200 }
     expect ann.get("/keys/ann/days/2027-02-28").status() == 429
     expect ann.get("/feed/alerts").status() == 200
+    expect register("bo").get("/keys/bo/days/2027-02-28").status() == 200
   })
 }
 
@@ -634,6 +636,35 @@ fn set_up_customer(name: Str) -> Customer {
 test "each route keeps holders apart" {
   set_time_limit(5m)
   access_test.run(with_server, set_up_customer)
+}
+
+// This leaves out a holder's tries at loading logs, since varying each field of these batches takes
+// gigabytes. The test above checks that holders are refused there.
+test "a holder can't tell that another key made requests and was warned" {
+  set_time_limit(5m)
+  two_worlds.run(with_server, except: ["POST /requests"], scene: worlds => {
+    (ann, anna) = (set_up(), register("anna"))
+    expect log(polls("anna", "city", day(-1), 60)).status() == 200
+    _ = worlds.secretly(owner: ann, outsiders: [anna, anonymous()], () => {
+      log(polls("ann", "city", day(-1), 60) + polls("ann", "radar", day(-1), 1, status: 503))
+    })
+
+    expect review(-1).status() == 200
+    worlds.also_get(["/keys/ann/days/2027-02-28", "/keys/anna/days/2027-02-28"])
+  })
+}
+
+test "another key's cursor doesn't lead to its notices" {
+  name = each("an", "anna", "bo")  // These are on either side of "ann" in the tables.
+  with_server(() => {
+    ann = set_up()
+    other = register(name)
+    _ = live_through(0, requests: 60)
+    _ = publish_every_minute()
+    _ = review(0)
+    cursor = ann.get("/keys/ann/notices?limit=1").text_at("next")
+    expect other.get("/keys/{name}/notices?from={cursor}").body == `{"notices":[],"next":null}`
+  })
 }
 
 test "no sequence of requests breaks a rule" (seed: request_search.Seed) {
