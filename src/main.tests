@@ -419,6 +419,88 @@ test "whatever fails, two reviews at once and a retry warn a key just once" {
   })
 }
 
+// `excused` loads failures that explain the waste of the latest wasteful day, and reviews it again.
+type Event = wasteful_day | noisy_day | clean_day | four_clean_days | unreviewed_week | excused
+type Events = List<Event> where it.size <= 10
+
+// A key's standing by README.md's words. Days are numbered as `day` numbers them.
+data PlainKey {
+  drops: List<Int> = [],
+  safe_through: Int = -1,
+  grades: Map<Int, Text> = Map(),  // of the days that haven't earned a step, oldest first
+  notices: List<Text> = [],        // newest first
+}
+
+fn PlainKey.level(self) -> Text { ["good", "warned", "confined", "suspended"][@drops.size] }
+
+// Every review is on the morning of `today`, so a notice period ends during the seventh day after.
+fn PlainKey.review(edit self, number: Int, grade: Text, today: Int) {
+  @grades[number] = grade
+  latest = @grades.values().last_items(5)
+  step = if grade == "wasteful" {
+    if number <= @safe_through or @drops.size == 3 { return }
+    @drops.push(number)
+    @safe_through = today + 7
+    "dropped"
+  } else if @drops.has(number) {
+    @drops.retain(other => other != number)
+    "withdrawn"
+  } else {
+    if @drops.is_empty() or latest.count(each => each == "clean") < 5 { return }
+    _ = @drops.pop()
+    for _, edit each in @grades { each = "spent" }
+    "restored"
+  }
+
+  @notices.insert(0, "{time.date(day(number))} {step} {@level()}")
+}
+
+test "a key's standing, notices and feed agree with a plain model" (events: Events) {
+  set_time_limit(120s)
+  with_server(() => {
+    ann = set_up()
+    var model = PlainKey {}, today = 0
+    for event in events {
+      days: List<(Text, Int, Int)> = match event {
+        :wasteful_day => [("wasteful", 53, 200)]
+        :noisy_day => [("noisy", 53, 403)]
+        :clean_day => [("clean", 52, 200)]
+        :four_clean_days => List.filled(4, ("clean", 0, 200))
+        :unreviewed_week | :excused => []
+      }
+
+      if event == :unreviewed_week { today += 8 }
+      for (grade, count, status) in days {
+        today += 1
+        scenarios.move_clock(day(today) + 10h - Clock.now())
+        expect log(polls("ann", "city", day(today - 1), count, status: status)).status() == 200
+        expect review(today - 1).status() == 200
+        model.review(today - 1, grade, today)
+      }
+
+      if event == :excused
+          and model.grades.keys().last_where(each => model.grades[each] == "wasteful")
+            is some(number) {
+        expect log(polls("ann", "city", day(number) + 30s, 1, status: 503)).status() == 200
+        expect review(number).status() == 200
+        model.review(number, "clean", today)
+      }
+
+      expect ann.get("/keys/ann").text_at("level") == model.level()
+      expect open_products(ann)
+        == ["alerts", "city", "radar"].first_items(min(4 - model.drops.size, 3)).join(" ")
+    }
+
+    reply = ann.get("/keys/ann/notices")
+    told = List.filled_by(reply.int_at("notices.size"), i => {
+      expect reply.text_at("notices.{i}.message").contains(reply.text_at("notices.{i}.level"))
+      ["day", "step", "level"].map(field => reply.text_at("notices.{i}.{field}")).join(" ")
+    })
+
+    expect told == model.notices
+  })
+}
+
 // The number that `day` and `review` take for a date in January 2027. December 31 is its 0th.
 fn january(date: Int) -> Int { date - 60 }
 
