@@ -3,15 +3,16 @@ import ./records { Answer }
 import ./state { ApiKey }
 
 test "an assessment that saw fewer records than the saved one is dropped" {
-  var state = State {}
-  state.keys.insert("ann", ApiKey { holder: "Ann", secret_hash: "hash" })
-  day = Date.from_day_number(20_000)
+  var state = with_keys_and_products()
+  day = nth_day(0)
   now = day.start_of_day() + 25h
-  fresh = Assessment { key: "ann", day, grade: :clean, loads: 2, notice_count: 0, findings: [] }
+  publish(edit state, :sea, day, 1)
+  fetch(edit state, :ann, :sea, day, 60)
+  wasteful = assess_batch(state, day, none)[0]
+  fresh = Assessment { ..wasteful, grade: :clean, loads: 2, findings: [] }
   expect apply(edit state, fresh, now) is none
-  expect apply(edit state, Assessment { ..fresh, grade: :wasteful, loads: 1 }, now) is none
-  expect apply(edit state, Assessment { ..fresh, grade: :wasteful, loads: 3 }, now)?.level
-    == some(:warned)
+  expect apply(edit state, Assessment { ..wasteful, loads: 1 }, now) is none
+  expect apply(edit state, Assessment { ..wasteful, loads: 3 }, now)?.level == some(:warned)
 }
 
 type KeyName = ann | bo
