@@ -199,3 +199,30 @@ test "no change or failure is lost or made up, at any edge" {
     }
   }
 }
+
+// Hours since midnight, from 16 days before the judged day to the end of the next one.
+type Hour = Int where -384 <= it < 48
+
+test "the schedule that a holder is given for a day is the one that the day is graded by" (
+  published: List<(Hour, Release)>,
+) {
+  start = judged_day.start_of_day()
+  next_day = time.date(start + 24h)
+  download = Answer { status: 200, bytes: 0 }
+  var state = store_records([], [])
+  for at in [start, start + 24h] { state.requests.put(("ann", at, "sea", "1"), download) }
+
+  // This is all that has been published when the next day begins.
+  var at_midnight = copy state
+  for (hour, version) in published {
+    state.publications.put(("sea", start + 1h * hour), version.name)
+    if hour < 24 {
+      at_midnight.publications.put(("sea", start + 1h * hour), version.name)
+    }
+  }
+
+  var first = DayReader.new(judged_day), second = DayReader.new(next_day)
+  graded_by = second.usages(state, "ann")[0].schedule
+  expect first.usages(at_midnight, "ann")[0].next_schedule == graded_by
+  expect product_day(at_midnight, "sea", next_day)?.schedule == some(graded_by)
+}

@@ -129,6 +129,17 @@ test "a holder sees their own key and no other, and can't act as an operator" {
   })
 }
 
+test "a key keeps its standing when its secret is replaced, or its name is registered again" {
+  with_server(() => {
+    _ = set_up()
+    _ = live_through(0, requests: 60)
+    before = operator().get("/keys/ann").body
+    expect operator().post("/keys/ann/secret", "").status() == 200
+    expect operator().post("/keys", `{"key":"ann","holder":"Another"}`).status() == 409
+    expect operator().get("/keys/ann").body == before
+  })
+}
+
 test "a replaced secret stops working" {
   with_server(() => {
     ann = register("ann")
@@ -204,6 +215,17 @@ test "one bad log line refuses its whole batch, and is named" {
     }
 
     expect log([good]).int_at("added") == 1
+  })
+}
+
+test "a record may be five minutes ahead of the server's clock, and no more" {
+  (ahead, status) = each((5m, 200), (5m + 1s, 400))
+  with_server(() => {
+    _ = set_up()
+    at = Clock.now().round_down(1ms) + ahead  // The server reads its clock in whole milliseconds.
+    expect log(polls("ann", "city", at, 1)).status() == status
+    published = Published { product: "city", at, version: "a" }
+    expect publish([published]).status() == status
   })
 }
 
@@ -336,6 +358,8 @@ test "a day can't be reviewed before it ends, and reviewing it again earns nothi
     _ = live_through(1, requests: 0)
     for _ in 0..5 { expect review(1).int_at("steps.size") == 0 }
     for number in -6..0 { expect review(number).int_at("steps.size") == 0 }
+    expect operator().post("/reviews", `{"day":"0000-01-01"}`).int_at("steps.size") == 0
+    expect operator().post("/reviews", `{"day":"9999-12-31"}`).text_at("error") == "day_not_over"
   })
 }
 
@@ -345,6 +369,8 @@ test "a review reaches the keys past its first batch" {
     for number in 0..100 { _ = register("a{number}") }
     reply = live_through(0, requests: 60)
     expect reply.int_at("keys") == 101
+    next = operator().get("/keys?limit=100").text_at("next")
+    expect operator().get("/keys?from={next}").text_at("keys.0.level") == "warned"
     expect reply.json_at("steps") == `[{"key":"ann","step":"dropped","level":"warned"}]`
   })
 }

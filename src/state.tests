@@ -142,6 +142,12 @@ test "a key drops at most one step per notice period" {
   expect broken_by(:restored, move => move.from.notice_ends = now + 1h) == rule
 }
 
+test "a key is never removed" {
+  var before = State {}
+  before.keys.put("ann", ApiKey { holder: "Ann", secret_hash: "hash" })
+  expect not allows(before, state => state.keys.remove("ann"))
+}
+
 test "a step needs a notice" {
   expect broken_by(each(Step.all), move => move.notices = []) == "every step has a notice"
 }
