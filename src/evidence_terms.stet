@@ -137,11 +137,6 @@ proof fn bounds_by_time(key: Text, at: Moment, place: Place) {
   claim if place.0 == key { starts_after((key, at), place) == (place.1 < at) }
 }
 
-// Rounding doesn't move a time across a whole second.
-proof fn whole_bound(at: Moment, bound: Moment) {
-  claim if bound == to_second(bound) { (to_second(at) < bound) == (at < bound) }
-}
-
 // What `waste.judge` promises of a product's attempts is true of the stored records too.
 proof fn verdicts_are_borne_out(
   state: State,
@@ -173,37 +168,5 @@ proof fn verdicts_are_borne_out(
       and if judged.verdict.is_waste and day.start_of_day() <= judged.attempt.at < end {
         is_borne_out(state, key, product, judged)
       }
-  }
-
-  prove every at: Moment {
-    if first <= to_second(at) < end { first <= at < end }
-  } by {
-    whole_bound(at, first)
-    whole_bound(at, end)
-  }
-
-  prove every at: Moment {
-    if first <= to_second(at) < end and is_change(state, product, at) {
-      known.changes.has(to_second(at))
-    }
-  }
-
-  prove every place: Place {
-    if place.0 == key
-        and place.2 == product
-        and is_failure(state, place)
-        and first <= to_second(place.1) < end {
-      any other in attempts { other.status >= 500 and other.at == to_second(place.1) }
-    }
-  }
-
-  prove every attempt in attempts {
-    first <= attempt.at and is_logged(state, key, product, attempt)
-  }
-
-  prove every judged in all {
-    if judged.verdict.is_waste {
-      judged.held_since is some(held) and first <= held and was_delivered(state, key, product, held)
-    }
   }
 }
