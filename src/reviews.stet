@@ -102,7 +102,18 @@ fn apply_batch(edit state: State, batch: [Assessment], now: Moment) -> List<Move
 
     invariant every place: (Text, Date) { is_kept_or_fresher(old state, state, place) }
 
+    spec earlier = state
     if apply(edit state, assessment, now) is some(moved) { steps.push(moved) }
+
+    // A key has one notice at most, and the other keys' steps can't make that untrue.
+    prove every number: Int { is_kept_or_told(old state, state, assessment.key, number) }
+    prove every key: Text {
+      every number: Int {
+        key == assessment.key or is_kept_or_told(old state, state, key, number)
+      }
+    } by {
+      stays_told(old state, earlier, state, key)
+    }
   }
 
   steps
@@ -111,12 +122,11 @@ fn apply_batch(edit state: State, batch: [Assessment], now: Moment) -> List<Move
 fn apply(edit state: State, assessment: Assessment, now: Moment) -> Moved? {
   spec name = assessment.key
   spec from = (old state).standing_of(name)
-  claim if result is not none {
-    state.notices.row((name, assessment.notice_count)) is some(notice)
-      and notice.tells_step(from, state.standing_of(name))
-      and state.calls_for(name, notice, from)
-      and (notice.step != :dropped or notice.has_examples_and_schedules())
-  }
+  claim notices_of(old state, name) == assessment.notice_count
+  claim notices_of(state, name) == assessment.notice_count + Int(result is not none)
+  claim result is not none or state.standing_of(name) == from
+  claim every number: Int { is_kept_or_told(old state, state, name, number) }
+  claim every other: Text { other == name or is_untouched(old state, state, other) }
 
   // The rules allow a review that does nothing. These say what it has to do.
   spec is_fresh = not ((old state).reviews.row((name, assessment.day)) is some(saved)
@@ -174,6 +184,8 @@ fn apply(edit state: State, assessment: Assessment, now: Moment) -> Moved? {
   Moved { key, step, level }
 }
 
+// ## Terms for the claims
+
 spec fn notices_of(state: State, key: Str) -> Int { state.notices.count_in(:under(key)) }
 
 // Whether a notice is as it was, or else is its key's next one and tells the step that it took.
@@ -193,5 +205,22 @@ spec fn is_kept_or_told(before: State, after: State, key: Str, number: Int) -> B
 spec fn is_kept_or_fresher(before: State, after: State, place: (Text, Date)) -> Bool {
   if before.reviews.row(place) is some(was) {
     after.reviews.row(place) is some(now) and now.loads >= was.loads
+  }
+}
+
+spec fn is_untouched(before: State, after: State, key: Str) -> Bool {
+  after.standing_of(key) == before.standing_of(key)
+    and notices_of(after, key) == notices_of(before, key)
+    and (every day: Date { after.grade_of(key, day) == before.grade_of(key, day) })
+    and every number: Int {
+      identical(after.notices.row((key, number)), before.notices.row((key, number)))
+    }
+}
+
+proof fn stays_told(first: State, earlier: State, later: State, key: Str) {
+  claim every number: Int {
+    if is_untouched(earlier, later, key) and is_kept_or_told(first, earlier, key, number) {
+      is_kept_or_told(first, later, key, number)
+    }
   }
 }
