@@ -1,18 +1,19 @@
 # Notes
 
 ## Open questions
-None.
+- Should late records that disprove a drop still help a key that has already earned that step back? Today they don't. A key that was confined and then restored to warned stays warned, and its five clean days stay spent, even if the confinement turns out to be wrong.
 
 ## Rules that must always hold
 1. I can always fetch severe weather warnings with my key, even when it's suspended.
 2. My request for a forecast that changed since I last got it never counts as waste.
 3. My retry after the agency's own failure never counts as waste.
 4. My key drops one step at a time, and at most once in a notice period.
-5. I'm told of every step, and a step down comes with examples and a schedule.
+5. I'm told of every step as it was taken, and a step down comes with examples and a schedule.
 6. If I poll no more often than a day's schedule, that day is clean, and clean days earn my access back.
 7. No other key's holder can see my traffic or my standing.
 8. If I poll no more often than a notice of mine suggested, my later days are clean, whatever the agency publishes.
 9. The ids in the log never change how many of my requests are waste.
+10. My key drops only for a day that was graded wasteful, and climbs only for five clean days or a corrected grade.
 
 ## Other rules
 - The notice period is 7 days, 5 clean days earn a step back, and a day may have 50 wasted requests beyond its allowances.

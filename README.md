@@ -66,13 +66,40 @@ A day is **wasteful** if waste passes the allowances by more than 50 in all. It'
 A wasteful day drops a key one step, and starts a notice period of 7 days. Only a day that begins after that period can cost another. Every 5 clean days in a row earn one step back. If records come late, load them and review the day again: a drop that they disprove is withdrawn.
 
 ## What's proved, and what's tested
-Proved:
-- The feed's access check lets every registered key have severe weather warnings. No route removes a key, or makes a warning product another kind. Signing in and sending the reply are only tested.
-- A request is judged waste only if the key had already got the forecast (for a refusal, in an earlier second), and since then it hasn't changed and the agency hasn't failed that key's request for it. A request for a warning never is. Finding the changes and requests in the stored records, and rounding their times to seconds, is only tested.
-- No route drops a key more than one step at once, drops it within its notice period, or shortens that period.
-- A drop takes a wasteful day, which takes more than 50 wasted requests. Five clean days that haven't yet earned a step lift a narrowed key. The review that joins these up is only tested.
-- A day is clean if each product has no more requests than that day's schedule has polls, or than one of the key's notices about an earlier day suggested for it. Reading the key's stored notices and passing their number on to the grading is only tested.
+The proofs take the store's word for what its tables do, and cover the calls that return.
 
-Checked at every change to the data: each step has a notice, each drop's notice has examples and a schedule, and no notice or loaded record is altered.
+### Proved
+**The feed**
+- Every registered key gets the latest severe weather warning. Other products are open just as the table of levels says. No route removes a key, or makes a warning product another kind. Signing in and sending the reply are only tested.
 
-Only tested: that waste is found and does narrow a key, that a log's ids don't change how much is waste, the schedules, rhythms and storms, withdrawals, that holders can't see each other's data, and reviews that overlap or meet crashes and disk faults.
+**Waste**
+- A request is judged waste only if the stored records show that the key made it, and had already got the forecast (for a refusal, in an earlier second). They have no change since then, and no failure of that key's request for the product since then or in the last five minutes. A request for a warning is never waste.
+- Among the requests and changes that were read, every repeat of a published forecast that has none of those excuses is judged waste. That reading adds no false change, and that each of a day's requests is judged just once, are only tested.
+- A day is wasteful exactly when its waste passes the allowances by more than 50 in all, and clean exactly when it doesn't even with the other refusals added.
+- A day is clean if no product has more judged requests than its schedule has polls, or than one of the key's stored notices about an earlier day suggested for it. That this is the schedule which the holder was given is only tested.
+
+**Steps, on every route**
+- A key drops at most one step at once, and never within its notice period. Nothing shortens that period.
+- Each step has exactly one notice, which has that step and the new level, and for a drop or a withdrawal, its day. No notice is sent without a step, changed or removed. The wording of its message is only tested.
+- A drop's notice names at least one product, and has examples and a schedule for each.
+- A drop takes a saved grade of wasteful for its day, and a withdrawal takes a better one. A restoration takes the key's five latest graded days, all clean and none used before.
+- No grade is removed, or replaced by one that saw fewer loads, and every load is counted.
+
+**Steps, when a review saves a key's grade**
+- The key does drop, unless it's suspended already, if that's its latest day, is wasteful, and began after its notice period.
+- A better grade does withdraw its day's drop, and a clean day that leaves five unused ones in a row does lift the key.
+- That a review reaches every key, and saves the grade that its records call for, is only tested.
+
+**Privacy**
+- A holder who asks for another name's standing, notices or report gets the same 404, whatever is stored.
+- A key's own standing and feed don't depend on any other key's data.
+- A page of notices has only that key's. A report has only requests from that key's log, and only its own notices raise an allowance.
+- These cover the functions that make those replies. That nothing else in a report, a cursor, a schedule or the catalog depends on another key is only tested, and so is signing in. Nothing checks how long a reply takes.
+
+### Checked as it runs
+No loaded record is altered or removed, only a day that has ended is graded, and a batch of a review doesn't grade a key again after its step. A change that breaks one of these saves nothing.
+
+### Only tested
+Besides what's named above: that a log's ids don't change how much is waste, the times in a schedule, rhythms and storms, which products and examples a notice picks, the limits on loads and reports, and reviews that overlap or meet crashes and disk faults.
+
+Verdicts on stored records, and whole histories of reviews, are compared with plain models. For privacy, a holder's replies are compared with and without another key's traffic and warning.
