@@ -105,8 +105,11 @@ fn apply_batch(edit state: State, batch: [Assessment], now: Moment) -> List<Move
     spec earlier = state
     if apply(edit state, assessment, now) is some(moved) { steps.push(moved) }
 
-    // A key has one notice at most, and the other keys' steps can't make that untrue.
-    prove every number: Int { is_kept_or_told(old state, state, assessment.key, number) }
+    // This key had no notice earlier in the batch, and its step can't make another key's untrue.
+    prove every number: Int { is_kept_or_told(old state, state, assessment.key, number) } by {
+      is_first_step(old state, earlier, state, assessment.key, number)
+    }
+
     prove every key: Text {
       every number: Int {
         key == assessment.key or is_kept_or_told(old state, state, key, number)
@@ -223,4 +226,11 @@ proof fn stays_told(first: State, earlier: State, later: State, key: Str) {
       is_kept_or_told(first, later, key, number)
     }
   }
+}
+
+proof fn is_first_step(first: State, earlier: State, later: State, key: Str, number: Int) {
+  require notices_of(earlier, key) == notices_of(first, key)
+  require earlier.standing_of(key) == first.standing_of(key)
+  require is_kept_or_told(first, earlier, key, number), is_kept_or_told(earlier, later, key, number)
+  claim is_kept_or_told(first, later, key, number)
 }
