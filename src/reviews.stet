@@ -9,7 +9,7 @@ import ./findings { Finding }
 import ./grading
 import ./notices { Notice }
 import ./standing { Grade, GradedDay, Level, Step }
-import ./state { Review, State, database }
+import ./state { Review, State, database, is_fair_move }
 
 pub fn add_routes(edit router: http.Router<Text>) {
   router.with(http.Options { time_limit: 2h, memory: evidence.memory_for_a_day }, group => {
@@ -80,6 +80,7 @@ fn assess_batch(state: State, day: Date, after_key: Text?) -> List<Assessment> {
 // Saves nothing and returns none if another review has sent one of these keys a notice since it was
 // assessed, because that may have raised its allowance.
 fn apply_batch(edit state: State, batch: [Assessment], now: Moment) -> List<Moved>? {
+  claim every key: Text { is_kept_or_moved(old state, state, key, now) }
   claim every key: Text {
     every number: Int { is_kept_or_told(old state, state, key, number) }
   }
@@ -90,12 +91,7 @@ fn apply_batch(edit state: State, batch: [Assessment], now: Moment) -> List<Move
 
   var steps = List<Moved>()
   for assessment in batch {
-    invariant every key: Text { notices_of(state, key) >= notices_of(old state, key) }
-    invariant every key: Text {
-      notices_of(state, key) > notices_of(old state, key)
-        or state.standing_of(key) == (old state).standing_of(key)
-    }
-
+    invariant every key: Text { is_kept_or_moved(old state, state, key, now) }
     invariant every key: Text {
       every number: Int { is_kept_or_told(old state, state, key, number) }
     }
@@ -105,7 +101,11 @@ fn apply_batch(edit state: State, batch: [Assessment], now: Moment) -> List<Move
     spec earlier = state
     if apply(edit state, assessment, now) is some(moved) { steps.push(moved) }
 
-    // This key had no notice earlier in the batch, and its step can't make another key's untrue.
+    // This key had no notice earlier in the batch.
+    prove notices_of(earlier, assessment.key) == notices_of(old state, assessment.key)
+
+    // So it still had the standing that the batch began with.
+    prove earlier.standing_of(assessment.key) == (old state).standing_of(assessment.key)
     prove every number: Int { is_kept_or_told(old state, state, assessment.key, number) } by {
       is_first_step(old state, earlier, state, assessment.key, number)
     }
@@ -126,8 +126,7 @@ fn apply(edit state: State, assessment: Assessment, now: Moment) -> Moved? {
   spec name = assessment.key
   spec from = (old state).standing_of(name)
   claim notices_of(old state, name) == assessment.notice_count
-  claim notices_of(state, name) == assessment.notice_count + Int(result is not none)
-  claim result is not none or state.standing_of(name) == from
+  claim is_kept_or_moved(old state, state, name, now)
   claim every number: Int { is_kept_or_told(old state, state, name, number) }
   claim every other: Text { other == name or is_untouched(old state, state, other) }
 
@@ -191,6 +190,17 @@ fn apply(edit state: State, assessment: Assessment, now: Moment) -> Moved? {
 
 spec fn notices_of(state: State, key: Str) -> Int { state.notices.count_in(:under(key)) }
 
+// Whether a key stays, and either keeps its standing or has a new notice and has moved fairly.
+spec fn is_kept_or_moved(before: State, after: State, key: Str, now: Moment) -> Bool {
+  (from, to) = (before.standing_of(key), after.standing_of(key))
+  (after.keys.row(key) is none) == (before.keys.row(key) is none)
+    and if notices_of(after, key) == notices_of(before, key) {
+      to == from
+    } else {
+      notices_of(after, key) > notices_of(before, key) and is_fair_move(from, to, now)
+    }
+}
+
 // Whether a notice is as it was, or else is its key's next one and tells the step that it took.
 spec fn is_kept_or_told(before: State, after: State, key: Str, number: Int) -> Bool {
   was = before.notices.row((key, number))
@@ -212,7 +222,7 @@ spec fn is_kept_or_fresher(before: State, after: State, place: (Text, Date)) -> 
 }
 
 spec fn is_untouched(before: State, after: State, key: Str) -> Bool {
-  after.standing_of(key) == before.standing_of(key)
+  identical(after.keys.row(key), before.keys.row(key))
     and notices_of(after, key) == notices_of(before, key)
     and (every day: Date { after.grade_of(key, day) == before.grade_of(key, day) })
     and every number: Int {

@@ -215,7 +215,7 @@ pub spec fn State.is_clean_run(self, key: Str, days: [Date], from: Standing) -> 
 }
 
 // A drop is one step, comes after the last notice period and starts another. Nothing shortens one.
-fn is_fair_move(from: Standing, to: Standing, now: Moment) -> Bool {
+pub fn is_fair_move(from: Standing, to: Standing, now: Moment) -> Bool {
   if from.notice_ends is some(ends) and not to.is_protected_until(ends) { return false }
   steps_down = Int(to.level()) - Int(from.level())
   if steps_down <= 0 { return true }
