@@ -168,6 +168,18 @@ test "the feed has the latest publication, in whatever order they were loaded" {
   })
 }
 
+test "a warning's text reaches a holder who fetched it before the text was loaded" {
+  with_server(() => {
+    ann = set_up()
+    etag = ann.get("/feed/alerts").header("etag")
+    with_text = Published { product: "alerts", at: day(-30), version: "old", content: "Tornado" }
+    expect publish([with_text]).status() == 200
+    reply = ann.with_header("if-none-match", etag).get("/feed/alerts")
+    expect reply.status() == 200
+    expect reply.text_at("content") == "Tornado"
+  })
+}
+
 test "one bad publication refuses its whole batch, and is named" {
   with_server(() => {
     add_products()
