@@ -180,6 +180,37 @@ test "a warning's text reaches a holder who fetched it before the text was loade
   })
 }
 
+type Release = a | b
+type Releases = List<(Release, Bool)> where it.size <= 8
+
+// Each load is the latest publication, and comes with its content or without.
+test "a holder gets a 304 just when they have the current version and content" (loads: Releases) {
+  with_server(() => {
+    ann = set_up()
+    var held = ann.get("/feed/alerts")
+    for i, (release, has_content) in loads {
+      expect publish([
+        Published {
+          product: "alerts",
+          at: day(0) + 1m * i,
+          version: release.name,
+          content: if has_content { some("Storm {release}") } else { none },
+        },
+      ]).status() == 200
+
+      reply = ann.with_header("if-none-match", held.header("etag")).get("/feed/alerts")
+      is_current = forecast_in(held) == forecast_in(ann.get("/feed/alerts"))
+      expect reply.status() == if is_current { 304 } else { 200 }
+      if not is_current { held = reply }
+    }
+  })
+}
+
+fn forecast_in(reply: Reply) -> (Text, Text?) {
+  published = json.decode<Published>(reply.body)
+  (published.version, published.content)
+}
+
 test "one bad publication refuses its whole batch, and is named" {
   with_server(() => {
     add_products()
