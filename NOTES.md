@@ -32,6 +32,7 @@
 - A rhythm takes three requests, and is steady if four gaps in five are within a tenth of the median, or a second.
 - A drop's notice has up to ten products that passed their allowance, each with up to three examples and five storms. It raises later allowances for just those products.
 - A product that hasn't changed in 14 days gets one poll a day, at midnight. Severe weather warnings have no schedule.
+- A version's content may be loaded after the version. The feed's ETag then changes, so those who fetched it earlier get the content too.
 - A name is 1 to 64 of a-z, 0-9, - and _.
 - A batch is refused if it names an unknown key or product, has a time over five minutes ahead, or contradicts a loaded record. Records are kept for good, and may be older than their key's registration.
 - A holder may read 120 daily reports an hour. The feed has no such limit.

@@ -64,10 +64,16 @@ fn feed(caller: SignedIn<Text>, request: Request, product: Name) -> Response {
   publication = database.read(request, state => fetch(state, key, product))
 
   // The tag is weak, since a reissue of the same version has another time.
-  current = http.Version { tag: publication.version, weak: true }
+  current = http.Version { tag: publication.tag(), weak: true }
   condition = request.check_preconditions(current)
   if condition is not :full { return condition.empty_response(current) }
   http.json_of(200, publication).header("etag", current.etag())
+}
+
+// A version's content may be loaded later, and those who fetched it before then need it too. No
+// version has a ~ in it.
+fn Publication.tag(self) -> Text {
+  if @content is none { "{@version}~" } else { @version }
 }
 
 pub fn fetch(state: State, key: Str, product: Name) -> Publication {

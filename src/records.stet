@@ -2,7 +2,7 @@
 import error
 import json { Json }
 
-// Names a forecast's content, as a checksum does. It's sent as the feed's ETag.
+// Names a forecast's content, as a checksum does. The feed's ETag is made from it.
 pub type Version = Text where is_token(it), "must be 1 to 128 letters, digits or any of -_.:+/="
 pub type RequestId = Text where is_token(it), "must be 1 to 128 letters, digits or any of -_.:+/="
 
