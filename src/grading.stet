@@ -65,6 +65,11 @@ pub fn grade(usages: [Usage]) -> Grade {
   claim (result == :clean)
     == (usages.sum(usage => beyond_polls(usage, waste_in(usage) + other_refusals_in(usage))) <= 50)
 
+  // Nothing that the agency does makes a clean day of hammering a closed product.
+  claim if result == :clean {
+    usages.sum(usage => beyond_polls(usage, closed_in(usage))) <= 50
+  }
+
   if usages.sum(usage => usage.excess_waste()) > tolerance { return :wasteful }
   if usages.sum(usage => usage.excess_noise()) > tolerance { :noisy } else { :clean }
 }
@@ -84,4 +89,8 @@ spec fn other_refusals_in(usage: Usage) -> Int {
   usage.requests.count(judged => {
     judged.verdict is :first_fetch | :changed and 400 <= judged.attempt.status <= 499
   })
+}
+
+spec fn closed_in(usage: Usage) -> Int {
+  usage.requests.count(judged => judged.attempt.status == 403 and judged.verdict != :severe_warning)
 }
