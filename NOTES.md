@@ -17,7 +17,7 @@
 
 ## Other rules
 - The notice period is 7 days, 5 clean days earn a step back, and a day may have 50 wasted requests beyond its allowances.
-- A refused request for a changed forecast isn't waste, however often it's repeated. So a confined key that hammers a closed product isn't suspended for that. But such a day isn't clean either, and the key earns nothing back until it stops.
+- A refused request for a changed forecast isn't waste, however often it's repeated. So a confined key that hammers a closed product isn't suspended for that. But such a day isn't clean either, and the key earns nothing back until it stops. That holds for a 403 even after the agency's failure.
 - Polling for severe weather warnings is never waste.
 - A 304 is waste when the forecast hadn't changed. It's counted apart from repeated downloads.
 - An operator says that a day's records are complete by asking for its review. Until then no key moves, up or down. Only loaded logs are judged, so calls to this server's own feed count when a front server logs them.
@@ -26,7 +26,7 @@
 - A notice period runs from the review, and goes on after a restoration or a withdrawal. A restoration is never taken back.
 - Each day is judged by itself, along with the five minutes before it. So a key's first fetch of a product in that time is never waste.
 - Times are compared in whole seconds, and a tie goes in the key's favor.
-- A request isn't judged if its status isn't 200, 304, 4xx or 5xx, or if no earlier publication of its product is loaded.
+- A request isn't waste if its status isn't 200, 304 or 4xx, or if no earlier publication of its product is loaded. Refusals of a product that has never been published can still make a day noisy.
 - Only a key's first million requests in a day are judged. Its findings then have `cut_off_at`.
 - A retry storm is 10 or more requests, each within 30 s of an error on the one before. Storms against the agency's failures are reported, and cost nothing.
 - A rhythm takes three requests, and is steady if four gaps in five are within a tenth of the median, or a second.

@@ -55,7 +55,7 @@ A key's daily **allowance** of waste for a product is the number of polls in tha
 
 So **a notice's schedule stays safe to follow** for good, even after a restoration, a withdrawal or a later notice. A schedule from a report or the schedule route is for its one day.
 
-A day is **wasteful** if waste passes the allowances by more than 50 in all. It's **noisy** if it does so only when the other refused requests are added, and otherwise it's **clean**.
+A day is **wasteful** if waste passes the allowances by more than 50 in all. It's **noisy** if it does so only when the other refusals are added, and otherwise it's **clean**. Those are every 403, which says that a product is closed, and any other 4xx for a `first_fetch` or a `changed` forecast. A request for a warning is never one of them.
 
 | Level | May fetch |
 |-|-|

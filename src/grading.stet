@@ -35,9 +35,11 @@ fn Usage.excess_noise(self) -> Int {
 }
 
 // A refused request for a forecast that the key lacks isn't waste. But if it didn't count here, a
-// suspended key would earn its access back without changing anything.
+// suspended key would earn its access back without changing anything. A failure excuses other
+// refusals until the key gets the forecast, but it will never get a closed one.
 fn is_noise(judged: Judged) -> Bool {
   judged.verdict.is_waste
+    or (judged.attempt.found_product_closed() and judged.verdict != :severe_warning)
     or (judged.verdict is :first_fetch | :changed and judged.attempt.outcome() == :refused)
 }
 
@@ -87,7 +89,11 @@ spec fn waste_in(usage: Usage) -> Int {
 
 spec fn other_refusals_in(usage: Usage) -> Int {
   usage.requests.count(judged => {
-    judged.verdict is :first_fetch | :changed and 400 <= judged.attempt.status <= 499
+    match judged.verdict {
+      :first_fetch | :changed => 400 <= judged.attempt.status <= 499
+      :retry_after_failure | :agency_failure | :unjudged => judged.attempt.status == 403
+      else => false
+    }
   })
 }
 

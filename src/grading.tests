@@ -39,5 +39,5 @@ test "knocking on a closed product is noisy" {
 test "silence, an outage and any amount of polling for warnings are clean" {
   expect grade([]) == :clean
   expect grade([usage(1000, 503)]) == :clean
-  expect grade([usage(1000, each(200, 429), :severe_warning)]) == :clean
+  expect grade([usage(1000, each(200, 403, 429), :severe_warning)]) == :clean
 }

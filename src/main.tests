@@ -346,6 +346,17 @@ test "one failure doesn't make a clean day of hammering a closed product" {
   })
 }
 
+test "retries that are throttled after a failure cost nothing" {
+  with_server(() => {
+    _ = set_up()
+    _ = log(
+      polls("ann", "radar", day(-1), 1, status: 503)
+        + polls("ann", "radar", day(-1) + 1m, 1400, status: 429)
+    )
+    expect graded("ann", -1) == ("clean", 0, 1)
+  })
+}
+
 test "a change counts even if it brings back an old version, or the log has rounded its time" {
   with_server(() => {
     ann = set_up()

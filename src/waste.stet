@@ -19,6 +19,8 @@ table outcome_of(status: Status) -> Outcome {
 
 pub fn Attempt.outcome(self) -> Outcome { outcome_of(@status) }
 
+pub fn Attempt.found_product_closed(self) -> Bool { @status == 403 }
+
 pub table Verdict     | is_waste: Bool {
   severe_warning      | false
   first_fetch         | false
