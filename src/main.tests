@@ -483,6 +483,24 @@ test "a warning is withdrawn when late publications show that the forecast had c
   })
 }
 
+// Loads a failure that explains the waste in `live_through(number, requests: 53)`.
+fn excuse(number: Int) {
+  expect log(polls("ann", "city", day(number) + 30s, 1, status: 503)).status() == 200
+}
+
+test "a corrected day that's the fifth clean one both withdraws its drop and earns a step" {
+  with_server(() => {
+    ann = set_up()
+    for number in [0, 9] { _ = live_through(number, requests: 53) }
+    for number in 10..14 { _ = live_through(number, requests: 1) }
+    excuse(9)
+    reply = review(9)
+    expect ann.get("/keys/ann").text_at("level") == "good"
+    expect [0, 1].map(i => reply.text_at("steps.{i}.step")) == ["withdrawn", "restored"]
+    expect reply.int_at("keys") == 1
+  })
+}
+
 test "a slow review doesn't overrule one that saw more records" {
   with_server(() => {
     ann = set_up()
@@ -572,7 +590,7 @@ test "a key's standing, notices and feed agree with a plain model" (events: Even
       if event == :excused
           and model.grades.keys().last_where(each => model.grades[each] == "wasteful")
             is some(number) {
-        expect log(polls("ann", "city", day(number) + 30s, 1, status: 503)).status() == 200
+        excuse(number)
         expect review(number).status() == 200
         model.review(number, "clean", today)
       }
