@@ -545,27 +545,52 @@ fn PlainKey.level(self) -> Text { ["good", "warned", "confined", "suspended"][@d
 // Every review is on the morning of `today`, so a notice period ends during the seventh day after.
 fn PlainKey.review(edit self, number: Int, grade: Text, today: Int) {
   @grades[number] = grade
-  latest = @grades.values().last_items(5)
-  step = if grade == "wasteful" {
+  if grade == "wasteful" {
     if number <= @safe_through or @drops.size == 3 { return }
     @drops.push(number)
     @safe_through = today + 7
-    "dropped"
-  } else if @drops.has(number) {
-    @drops.retain(other => other != number)
-    "withdrawn"
-  } else {
-    if @drops.is_empty() or latest.count(each => each == "clean") < 5 { return }
-    _ = @drops.pop()
-    for _, edit each in @grades { each = "spent" }
-    "restored"
+    return @tell(number, "dropped")
   }
 
+  if @drops.has(number) {
+    @drops.retain(other => other != number)
+    @tell(number, "withdrawn")
+  }
+
+  if not @drops.is_empty() and @grades.values().last_items(5).count(each => each == "clean") == 5 {
+    _ = @drops.pop()
+    for _, edit each in @grades { each = "spent" }
+    @tell(number, "restored")
+  }
+}
+
+fn PlainKey.tell(edit self, number: Int, step: Text) {
   @notices.insert(0, "{time.date(day(number))} {step} {@level()}")
+}
+
+// A review leaves no step for a repeat of it to take.
+fn review_twice(number: Int) {
+  expect review(number).status() == 200
+  expect review(number).json_at("steps") == "[]"
 }
 
 test "a key's standing, notices and feed agree with a plain model" (events: Events) {
   set_time_limit(120s)
+  expect_plain_history(events)
+}
+
+// Drawn histories seldom correct the drop of a key that has had others.
+test "a drop is corrected as in the model, at any level and between any clean days" {
+  set_time_limit(120s)
+  (earlier_drops, (before, after)) = (each(0..3), each((0, 3), (0, 4), (2, 2), (4, 0), (4, 4)))
+  var events = List<Event>()
+  for _ in 0..earlier_drops { events += [:wasteful_day, :unreviewed_week] }
+  events += List.filled(before, Event.clean_day) + [:wasteful_day]
+  events += List.filled(after, Event.clean_day) + [:excused, :noisy_day]
+  expect_plain_history(events)
+}
+
+fn expect_plain_history(events: [Event]) {
   with_server(() => {
     ann = set_up()
     var model = PlainKey {}, today = 0
@@ -583,7 +608,7 @@ test "a key's standing, notices and feed agree with a plain model" (events: Even
         today += 1
         scenarios.move_clock(day(today) + 10h - Clock.now())
         expect log(polls("ann", "city", day(today - 1), count, status: status)).status() == 200
-        expect review(today - 1).status() == 200
+        review_twice(today - 1)
         model.review(today - 1, grade, today)
       }
 
@@ -591,7 +616,7 @@ test "a key's standing, notices and feed agree with a plain model" (events: Even
           and model.grades.keys().last_where(each => model.grades[each] == "wasteful")
             is some(number) {
         excuse(number)
-        expect review(number).status() == 200
+        review_twice(number)
         model.review(number, "clean", today)
       }
 
