@@ -23,6 +23,7 @@
 - An operator says that a day's records are complete by asking for its review. Until then no key moves, up or down. Only loaded logs are judged, so calls to this server's own feed count when a front server logs them.
 - A day with no requests is clean. One that's never reviewed neither counts nor breaks a run of clean days.
 - A wasteful day costs no step if a later day has already been reviewed.
+- A corrected day may both withdraw its drop and be the fifth clean day. One review then takes both steps, each with its notice.
 - A notice period runs from the review, and goes on after a restoration or a withdrawal. A restoration is never taken back.
 - Each day is judged by itself, along with the five minutes before it. So a key's first fetch of a product in that time is never waste.
 - Times are compared in whole seconds, and a tie goes in the key's favor.

@@ -37,10 +37,14 @@ fn review(operator: Staff<Text>, request: Request, wanted: Wanted) -> Summary {
     last = batch.last() else break
     steps = database.change(operator, (state, tx) => apply_batch(edit state, batch, tx.now))
       else continue  // The same keys are assessed again.
+    summary.steps += steps
+
+    // A change takes a key one step at most, and a corrected day may also be its fifth clean one.
+    if steps.any(moved => moved.step == :withdrawn) { continue }
+
     last_key = last.key
     summary.keys += batch.size
     summary.wasteful += batch.count(assessment => assessment.grade == :wasteful)
-    summary.steps += steps
   }
 
   summary
