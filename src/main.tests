@@ -516,6 +516,23 @@ test "a slow review doesn't overrule one that saw more records" {
   })
 }
 
+test "a slow review doesn't overrule one that saw a product become a warning" {
+  with_server(() => {
+    ann = set_up()
+    _ = log(polls("ann", "city", day(-1), 60))
+    statuses = simulate(only: [], () => tasks.map_index(2, i => {
+      if i == 0 {
+        _ = operator().put("/products/city", `{"kind":"severe_warning"}`)
+      }
+
+      review(-1).status()
+    }))
+
+    expect statuses == [200, 200]
+    expect ann.get("/keys/ann").text_at("level") == "good"
+  })
+}
+
 test "whatever fails, two reviews at once and a retry warn a key just once" {
   set_time_limit(5m)
   with_server(() => {
