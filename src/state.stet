@@ -102,7 +102,8 @@ pub State is saved_state.Stored {
     tx.guard_rule("what was loaded is never changed or removed", records_stay)
 
     // A review tells from this count whether another one saw more records.
-    has_same_records = publications.all_changes(before.publications, (_, _, _) => false)
+    has_same_records = products.all_changes(before.products, (_, _, _) => false)
+      and publications.all_changes(before.publications, (_, _, _) => false)
       and requests.all_changes(before.requests, (_, _, _) => false)
 
     loads_counted = loads > before.loads or (loads == before.loads and has_same_records)

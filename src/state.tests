@@ -19,9 +19,9 @@ fn allows(before: State, change: fn(edit State)) -> Bool { broken_rule(before, c
 test "a severe weather warning stays one" {
   var before = State {}
   before.products.put("alerts", Product { kind: :severe_warning })
-  expect allows(before, state => state.products.put("city", Product { kind: :standard }))
-  expect not allows(before, state => state.products.put("alerts", Product { kind: :standard }))
-  expect not allows(before, state => state.products.remove("alerts"))
+  expect allows_load(before, state => state.products.put("city", Product { kind: :standard }))
+  expect not allows_load(before, state => state.products.put("alerts", Product { kind: :standard }))
+  expect not allows_load(before, state => state.products.remove("alerts"))
 }
 
 test "what was loaded is never changed or removed" {
@@ -47,6 +47,7 @@ test "every load is counted" {
   answer = Answer { status: 200, bytes: 0 }
   expect not allows(before, state => state.publications.put(("city", now), "a"))
   expect not allows(before, state => state.requests.put(("ann", now, "city", "1"), answer))
+  expect not allows(before, state => state.products.put("city", Product { kind: :standard }))
   expect not allows(before, state => state.loads = 0)
 }
 
