@@ -33,6 +33,7 @@ fn put(operator: Staff<Text>, request: Request, product: Name, new: NewProduct) 
     }
 
     state.products.put(product, Product { kind: new.kind })
+    state.loads += 1
     http.json_of(200, ProductView { product, kind: new.kind })
   })
 }

@@ -32,7 +32,7 @@ pub type State {
   // By key, time, product and request id.
   pub requests: store.Table<(Text, Moment, Text, Text), Answer, store.OnDisk> = store.Table(),
 
-  // How many batches of publications and requests have been loaded.
+  // How many batches of publications and requests have been loaded, and products saved.
   pub loads: Int = 0,
 
   // By key and reviewed day.
