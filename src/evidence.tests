@@ -20,6 +20,34 @@ test "a flood is judged up to a whole second, so that no retry is parted from it
   expect whole.requests.size == 4 and whole.cut_off_at is none
 }
 
+// Ann makes three requests for a product, a second apart, and downloads "sea" twice at noon.
+// Returns the verdicts on "sea" from a reader that judges three requests at most.
+fn verdicts_after_flood(product: Str, since_midnight: Duration) -> List<waste.Verdict> {
+  start = judged_day.start_of_day()
+  download = Answer { status: 200, bytes: 0 }
+  var state = store_records([Published { product: :sea, edge: 0, version: :a }], [])
+  for i in 0..3 {
+    state.requests.put(("ann", start + since_midnight + 1s * i, product, "1"), download)
+  }
+
+  for id in ["1", "2"] {
+    state.requests.put(("ann", start + 12h, "sea", id), download)
+  }
+
+  var reader = DayReader { day: judged_day, max_requests: 3 }
+  reader.usages(state, "ann")
+    .filter(usage => usage.product == "sea")
+    .flat_map(usage => usage.requests.map(judged => judged.verdict))
+}
+
+test "a flood just before midnight doesn't hide the day's waste" {
+  expect verdicts_after_flood("seas", -1m) == [:first_fetch, :repeated_download]
+}
+
+test "a flood of requests for warnings doesn't hide the day's waste" {
+  expect verdicts_after_flood("alerts", 1h) == [:first_fetch, :repeated_download]
+}
+
 // Two of these share a whole second, and another is in the next.
 const offsets: List<Duration> = [0s, 1h, 1h + 900ms, 1h + 1s, 2h]
 const statuses: List<Int> = [200, 200, 304, 206, 403, 429, 503]
