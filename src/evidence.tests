@@ -184,8 +184,12 @@ fn is_plain_waste(position: Int, published: [Published], log: [Logged]) -> Bool 
 // Every request of the day is judged once, for its own key and product, as a plain search would.
 fn expect_plain_verdicts(published: [Published], log: [Logged]) {
   state = store_records(published, log)
-  var reader = DayReader.new(judged_day), found = List<(Text, Text, Text, Bool)>()
+  var found = List<(Text, Text, Text, Bool)>()
   for key in KeyName.all {
+    // The limit is just enough for the day's requests for forecasts, and for those for warnings.
+    own = log.filter(line => line.key == key and 0 <= second_of(line.edge) < 86_400)
+    warnings = own.count(line => line.product == :alerts)
+    var reader = DayReader { day: judged_day, max_requests: max(own.size - warnings, warnings) }
     for usage in reader.usages(state, key.name) {
       for judged in usage.requests {
         found.push((judged.attempt.id, key.name, usage.product, judged.verdict.is_waste))
