@@ -28,7 +28,7 @@
 - Each day is judged by itself, along with the five minutes before it. So a key's first fetch of a product in that time is never waste.
 - Times are compared in whole seconds, and a tie goes in the key's favor.
 - A request isn't waste if its status isn't 200, 304 or 4xx, or if no earlier publication of its product is loaded. Refusals of a product that has never been published can still make a day noisy.
-- Only a key's first million requests in a day are judged. Its findings then have `cut_off_at`.
+- A key's day is judged up to its millionth request for a forecast. Requests for warnings don't count toward that, and a report shows 100,000 of those at most. Findings that stop early have `cut_off_at`.
 - A retry storm is 10 or more requests, each within 30 s of an error on the one before. Storms against the agency's failures are reported, and cost nothing.
 - A rhythm takes three requests, and is steady if four gaps in five are within a tenth of the median, or a second.
 - A drop's notice has up to ten products that passed their allowance, each with up to three examples and five storms. It raises later allowances for just those products.

@@ -12,13 +12,20 @@ import ./state { State }
 import ./waste { Attempt, Judged }
 
 // A key's day is judged in memory. Only this many of its requests are read, so that a flood from
-// one key can't stop the review of all the others, or its own.
+// one key can't stop the review of all the others, or its own. Those for warnings are never waste,
+// so they're counted apart, and can't crowd out the rest.
 const max_requests_judged = 1_000_000
+const max_warnings_shown = 100_000
 pub const memory_for_a_day = 1 << 30
 
 // Reads keys' requests on one day, and each product's publications just once for all of them. Give
 // it the same state each time.
-pub type DayReader { day: Date, max_requests: Int, products: Map<Text, ProductDay> = Map() }
+pub type DayReader {
+  day: Date,
+  max_requests: Int,
+  max_warnings: Int = max_warnings_shown,
+  products: Map<Text, ProductDay> = Map(),
+}
 
 pub fn DayReader.new(day: Date) -> DayReader {
   DayReader { day, max_requests: max_requests_judged }
@@ -33,9 +40,8 @@ pub fn DayReader.usages(edit self, state: State, key: Str) -> List<Usage> {
   claim every usage in result { honors_notices(state, key, @day, usage) }
 
   start = @day.start_of_day()
-  (by_product, cut_off_at) = @attempts(state, key)
+  DayLog { by_product, forecasts_cut_at, warnings_cut_at } = @read_log(state, key)
   if by_product.is_empty() { return [] }
-  end = cut_off_at else (start + 24h)
   issued = notices_to(state, key)
 
   var usages = List<Usage>()
@@ -50,6 +56,8 @@ pub fn DayReader.usages(edit self, state: State, key: Str) -> List<Usage> {
       product_day(state, product, @day) else panic("a logged product is in the catalog")
     })
 
+    cut_off_at = if known.kind == :severe_warning { warnings_cut_at } else { forecasts_cut_at }
+    end = cut_off_at else (start + 24h)
     var requests = waste.judge(known.kind, known.changes, attempts)
     proof verdicts_are_borne_out(state, key, product, @day, known, by_product, end, requests)
     requests.retain(judged => start <= judged.attempt.at < end)
@@ -88,19 +96,25 @@ fn notices_to(state: State, key: Str) -> List<Notice> {
   rows.map(row => row.1)
 }
 
-// Returns a key's attempts by product and, if there were too many, the first second that wasn't
-// read in full. They begin before midnight, since a failure then excuses the retries just after it.
-fn DayReader.attempts(self, state: State, key: Str) -> (Map<Text, List<Attempt>>, Moment?) {
+// A key's attempts and, if there were too many, the first second that wasn't read in full.
+data DayLog {
+  by_product: Map<Text, List<Attempt>>,
+  forecasts_cut_at: Moment?,
+  warnings_cut_at: Moment?,
+}
+
+// The log begins before midnight, since a failure then excuses the retries just after it.
+fn DayReader.read_log(self, state: State, key: Str) -> DayLog {
   spec first = @day.start_of_day() - 5m
   spec end = @day.start_of_day() + 24h
-  claim if result.1 is some(cut_off_at) {
-    cut_off_at <= end and cut_off_at == to_second(cut_off_at)
-  }
+  claim if result.forecasts_cut_at is some(cut) { cut <= end and cut == to_second(cut) }
 
-  // Nothing is made up, and nothing before the cut is lost.
-  claim are_logged(state, key, first, result.0)
+  // Nothing is made up, and no request for a forecast is lost before the cut.
+  claim are_logged(state, key, first, result.by_product)
   claim every place: Place {
-    if place.0 == key and first <= place.1 < (result.1 else end) { is_read(state, place, result.0) }
+    if place.0 == key and first <= place.1 < (result.forecasts_cut_at else end) {
+      is_read(state, place, result.by_product)
+    }
   }
 
   start = @day.start_of_day()
@@ -118,7 +132,8 @@ fn DayReader.attempts(self, state: State, key: Str) -> (Map<Text, List<Attempt>>
     .under(key)
     .from((key, start - waste.retry_grace))
     .before((key, start + 24h))
-  var by_product = Map<Text, List<Attempt>>(), count = 0
+  var by_product = Map<Text, List<Attempt>>()
+  var forecasts = 0, warnings = 0, warnings_cut_at: Moment? = none
   prove every place: Place {
     identical(
       rows.plan.rows.get(place),
@@ -135,15 +150,48 @@ fn DayReader.attempts(self, state: State, key: Str) -> (Map<Text, List<Attempt>>
     }
 
     (_, at, product, id) = row.key()
-    if count == @max_requests { return (by_product, to_second(at)) }
-    count += 1
-
     answer = row.value()
     attempt = Attempt { id, at: to_second(at), status: answer.status, bytes: answer.bytes }
+    if at < start {
+      // These don't count toward a limit. One of each status in a second says all that matters.
+      if by_product.get(product) is some(earlier) and has_twin(earlier, attempt) { continue }
+    } else if state.products.get(product)?.kind == some(:severe_warning) {
+      if warnings == @max_warnings {
+        warnings_cut_at = warnings_cut_at else attempt.at
+        continue
+      }
+
+      warnings += 1
+    } else {
+      if forecasts == @max_requests {
+        return DayLog {
+          by_product,
+          forecasts_cut_at: attempt.at,
+          warnings_cut_at: warnings_cut_at else attempt.at,
+        }
+      }
+
+      forecasts += 1
+    }
+
     by_product.get_or_insert(product, []).push(attempt)
   }
 
-  (by_product, none)
+  DayLog { by_product, forecasts_cut_at: none, warnings_cut_at }
+}
+
+// Whether one of the attempts just before this one has the same second and status.
+fn has_twin(earlier: [Attempt], attempt: Attempt) -> Bool {
+  claim if result {
+    any twin in earlier { twin.at == attempt.at and twin.status == attempt.status }
+  }
+
+  for other in reverse earlier {
+    if other.at != attempt.at { break }
+    if other.status == attempt.status { return true }
+  }
+
+  false
 }
 
 // What requests for a product are compared with on one day.

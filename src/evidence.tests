@@ -48,6 +48,21 @@ test "a flood of requests for warnings doesn't hide the day's waste" {
   expect verdicts_after_flood("alerts", 1h) == [:first_fetch, :repeated_download]
 }
 
+test "requests for warnings have a limit too, and so do those before midnight" {
+  start = judged_day.start_of_day()
+  var state = store_records([], [])
+  for i in 0..10 {
+    state.requests.put(("ann", start + 1s * i, "alerts", "1"), Answer { status: 200, bytes: 0 })
+    status = if i % 2 == 0 { 200 } else { 503 }
+    state.requests.put(("ann", start - 1s, "sea", "{i}"), Answer { status, bytes: 0 })
+  }
+
+  var reader = DayReader { day: judged_day, max_requests: 1, max_warnings: 3 }
+  expect reader.read_log(state, "ann").by_product["sea"].map(each => each.status) == [200, 503]
+  expect reader.usages(state, "ann").map(usage => (usage.requests.size, usage.cut_off_at))
+    == [(3, some(start + 3s))]
+}
+
 // Two of these share a whole second, and another is in the next.
 const offsets: List<Duration> = [0s, 1h, 1h + 900ms, 1h + 1s, 2h]
 const statuses: List<Int> = [200, 200, 304, 206, 403, 429, 503]
@@ -189,7 +204,12 @@ fn expect_plain_verdicts(published: [Published], log: [Logged]) {
     // The limit is just enough for the day's requests for forecasts, and for those for warnings.
     own = log.filter(line => line.key == key and 0 <= second_of(line.edge) < 86_400)
     warnings = own.count(line => line.product == :alerts)
-    var reader = DayReader { day: judged_day, max_requests: max(own.size - warnings, warnings) }
+    var reader = DayReader {
+      day: judged_day,
+      max_requests: own.size - warnings,
+      max_warnings: warnings,
+    }
+
     for usage in reader.usages(state, key.name) {
       for judged in usage.requests {
         found.push((judged.attempt.id, key.name, usage.product, judged.verdict.is_waste))

@@ -119,9 +119,11 @@ spec fn is_failure(state: State, place: Place) -> Bool {
   state.requests.row(place) is some(answer) and answer.status >= 500
 }
 
-// Whether the request that's stored here, if there is one, is among its product's attempts.
+// Whether the request for a forecast that's stored here, if there is one, is among its product's
+// attempts.
 spec fn is_read(state: State, place: Place, by_product: Map<Text, List<Attempt>>) -> Bool {
-  if state.requests.row(place) is some(answer) {
+  if state.requests.row(place) is some(answer)
+      and state.products.row(place.2)?.kind != some(:severe_warning) {
     by_product.get(place.2) is some(attempts) and any attempt in attempts {
       attempt.at == to_second(place.1) and attempt.status == answer.status
     }
@@ -152,10 +154,11 @@ proof fn verdicts_are_borne_out(
   spec attempts = by_product.get(product) else []
 
   require known.agrees_with(state, product, day)
-  require end == to_second(end) and end <= day.start_of_day() + 24h
   require are_logged(state, key, first, by_product)
-  require every place: Place {
-    if place.0 == key and first <= place.1 < end { is_read(state, place, by_product) }
+  require if known.kind != :severe_warning {
+    end == to_second(end) and end <= day.start_of_day() + 24h and every place: Place {
+      if place.0 == key and first <= place.1 < end { is_read(state, place, by_product) }
+    }
   }
 
   require all.size == attempts.size
