@@ -10,6 +10,7 @@ import subprocess
 import time
 import urllib.error
 import urllib.request
+from concurrent.futures import ThreadPoolExecutor
 from contextlib import contextmanager
 from datetime import datetime, timedelta, timezone
 
@@ -39,8 +40,8 @@ def call(method, path, body=None, token=OPERATOR, status=200):
 
 
 @contextmanager
-def server():
-    settings = {**os.environ, "OPERATOR_TOKENS": f"olga:{OPERATOR}"}
+def server(**more):
+    settings = {**os.environ, **more, "OPERATOR_TOKENS": f"olga:{OPERATOR}"}
     process = subprocess.Popen([os.environ["PROGRAM"]], env=settings)
     try:
         for _ in range(600):
@@ -123,3 +124,13 @@ with server():
     assert len(findings[0]["poll_at"]) == 720
     assert call("GET", f"/keys/{KEY}/notices", token=secret)["notices"][0]["findings"] == findings
     assert call("GET", "/feed/alerts", token=secret)["content"] == WARNING
+
+# This is room for a review and a report or two.
+with server(STET_MEMORY=f"{max(512, 12 * BATCHES)}M"), ThreadPoolExecutor(30) as pool:
+    with timed("30 reports at once, and reviews"):
+        path = f"/keys/{KEY}/days/{DAY}"
+        reports = [pool.submit(call, "GET", path, token=secret) for _ in range(30)]
+        while not all(report.done() for report in reports):
+            assert call("POST", "/reviews", {"day": DAY})["wasteful"] == 1
+
+    assert all(report.result()["findings"] == findings for report in reports)
