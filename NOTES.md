@@ -36,4 +36,4 @@
 - A version's content may be loaded after the version. The feed's ETag then changes, so those who fetched it earlier get the content too.
 - A name is 1 to 64 of a-z, 0-9, - and _.
 - A batch is refused if it names an unknown key or product, has a time over five minutes ahead, or contradicts a loaded record. Records are kept for good, and may be older than their key's registration.
-- A holder may read 120 daily reports an hour. The feed has no such limit.
+- A holder may read 120 daily reports an hour. The feed has no such limit. A caller's reports are made one at a time, and one that has waited four minutes gets 429.

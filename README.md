@@ -7,7 +7,7 @@ A weather feed service that compares each key's requests with when forecasts rea
     export OPERATOR=$(python3 -c 'import secrets; print(secrets.token_hex(16))')
     OPERATOR_TOKENS=olga:$OPERATOR tmp/main &
 
-`OPERATOR_TOKENS` is a list of `name:token` pairs, with commas between. `HOST`, `PORT` and `DATA` default to 127.0.0.1, 8080 and the folder data/.
+`OPERATOR_TOKENS` is a list of `name:token` pairs, with commas between. `HOST`, `PORT` and `DATA` default to 127.0.0.1, 8080 and the folder data/. Give it 2 GB of memory, and 500 MB more for each further key with a million requests a day whose report may be read at the same time.
 
 Once it's listening, this has a key download one forecast 60 times in an hour, and shows its holder the warning:
 

@@ -1,8 +1,10 @@
 // The route for a key's daily report, which is worked out afresh from the records loaded so far.
+import error
 import json { Json }
 import time { Date }
 import server/http { MaybeStaff, Request }
 import server/rate
+import server/slots
 import server/verbs { Verbs }
 import ./access
 import ./catalog { Name }
@@ -25,7 +27,11 @@ pub data Report is Json { key: Text, day: Date, grade: Grade, findings: List<Fin
 
 fn show(caller: MaybeStaff<Text>, request: Request, key: Name, day: Date) -> Report {
   if caller.staff is none { rate.enforce(holders_rate, caller.caller.id) }
-  database.read(request, state => report_reply(state, caller, key, day))
+
+  // Each report holds its day in memory, so a caller's reports take turns.
+  slots.run_when_free(caller.caller.id, () => 1, 4m, () => {
+    database.read(request, state => report_reply(state, caller, key, day))
+  }) else fail error.new(429, "Your earlier reports are still being made.", code: "busy")
 }
 
 pub fn report_reply(state: State, caller: MaybeStaff<Text>, key: Str, day: Date) -> Report {

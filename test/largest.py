@@ -126,7 +126,7 @@ with server():
     assert call("GET", "/feed/alerts", token=secret)["content"] == WARNING
 
 # This is room for a review and a report or two.
-with server(STET_MEMORY=f"{max(512, 12 * BATCHES)}M"), ThreadPoolExecutor(30) as pool:
+with server(STET_MEMORY=f"{max(512, 20 * BATCHES)}M"), ThreadPoolExecutor(30) as pool:
     with timed("30 reports at once, and reviews"):
         path = f"/keys/{KEY}/days/{DAY}"
         reports = [pool.submit(call, "GET", path, token=secret) for _ in range(30)]
