@@ -83,7 +83,8 @@ The proofs take the store's word for what its tables do, and cover the calls tha
 - Each step has exactly one notice, which has that step and the new level, and for a drop or a withdrawal, its day. No notice is sent without a step, changed or removed. The wording of its message is only tested.
 - A drop's notice names at least one product, and has examples and a schedule for each.
 - A drop takes a saved grade of wasteful for its day, and a withdrawal takes a better one. A restoration takes the key's five latest graded days, all clean and none used before.
-- No grade is removed, or replaced by one that saw fewer loads, and every load is counted.
+- No grade is removed, or replaced by one that saw fewer loads, and every load or change to the catalog is counted.
+- No loaded record is altered or removed.
 
 **Steps, when a review saves a key's grade**
 - The key does drop, unless it's suspended already, if that's its latest day, is wasteful, and began after its notice period.
@@ -97,7 +98,7 @@ The proofs take the store's word for what its tables do, and cover the calls tha
 - These cover the functions that make those replies. That nothing else in a report, a cursor, a schedule or the catalog depends on another key is only tested, and so is signing in. Nothing checks how long a reply takes.
 
 ### Checked as it runs
-No loaded record is altered or removed, only a day that has ended is graded, and a batch of a review doesn't grade a key again after its step. A change that breaks one of these saves nothing.
+Only a day that has ended is graded, and a batch of a review doesn't grade a key again after its step. A change that breaks one of these saves nothing.
 
 ### Only tested
 Besides what's named above: that a log's ids don't change how much is waste, the times in a schedule, rhythms and storms, which products and examples a notice picks, the limits on loads and reports, and reviews that overlap or meet crashes and disk faults.

@@ -23,8 +23,11 @@ data Batch is Json { publications: Publications }
 
 fn load(operator: Staff<Text>, request: Request, batch: Batch) -> Response {
   database.write(request, operator, (state, tx) => {
+    spec before = state
     var added = 0
     for index, publication in batch.publications {
+      invariant state.has_records_of(before)
+
       if add(edit state, publication, "publications[{index}]", tx.now) { added += 1 }
     }
 
@@ -35,6 +38,8 @@ fn load(operator: Staff<Text>, request: Request, batch: Batch) -> Response {
 
 // Returns whether the publication is new. `field` says where it is in the request.
 fn add(edit state: State, new: Publication, field: Str, now: Moment) -> Bool {
+  claim state.has_records_of(old state)
+
   at = new.at.moment()
   if not state.products.has(new.product) {
     fail records.invalid("{field}.product", "isn't in the catalog")

@@ -28,8 +28,11 @@ data Batch is Json { requests: Lines }
 
 fn load(operator: Staff<Text>, request: Request, batch: Batch) -> Response {
   database.write(request, operator, (state, tx) => {
+    spec before = state
     var added = 0
     for index, line in batch.requests {
+      invariant state.has_records_of(before)
+
       if add(edit state, line, "requests[{index}]", tx.now) { added += 1 }
     }
 
@@ -40,6 +43,8 @@ fn load(operator: Staff<Text>, request: Request, batch: Batch) -> Response {
 
 // Returns whether the line is new. `field` says where it is in the request.
 fn add(edit state: State, line: Line, field: Str, now: Moment) -> Bool {
+  claim state.has_records_of(old state)
+
   at = line.at.moment()
   if not state.keys.has(line.key) { fail records.invalid("{field}.key", "isn't registered") }
   if not state.products.has(line.product) {

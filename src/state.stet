@@ -68,6 +68,21 @@ pub spec fn State.are_recent_days(self, key: Str, days: [GradedDay]) -> Bool {
     }
 }
 
+// Whether all that was loaded in an earlier state is still here, as it was.
+pub spec fn State.has_records_of(self, earlier: State) -> Bool {
+  (every place: (Text, Moment) {
+    if earlier.publications.row(place) is some(was) {
+      identical(@publications.row(place), some(was))
+    }
+  })
+    and (every place: (Text, Text) {
+      if earlier.contents.row(place) is some(was) { identical(@contents.row(place), some(was)) }
+    })
+    and every place: (Text, Moment, Text, Text) {
+      if earlier.requests.row(place) is some(was) { identical(@requests.row(place), some(was)) }
+    }
+}
+
 pub spec fn State.grade_of(self, key: Str, day: Date) -> Grade? { @reviews.row((key, day))?.grade }
 
 pub spec fn State.has_notice(self, key: Str, notice: Notice) -> Bool {
@@ -99,7 +114,8 @@ pub State is saved_state.Stored {
       and contents.all_old_rows(before.contents, _ => false)
       and requests.all_old_rows(before.requests, _ => false)
 
-    tx.guard_rule("what was loaded is never changed or removed", records_stay)
+    kept_records = tx.keeps_rule("what was loaded is never changed or removed", records_stay)
+    proved require kept_records
 
     // A review tells from this count whether another one saw more records.
     has_same_records = products.all_changes(before.products, (_, _, _) => false)
