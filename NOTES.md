@@ -1,7 +1,10 @@
 # Notes
 
 ## Open questions
-- Should late records that disprove a drop still help a key that has already earned that step back? Today they don't. A key that was confined and then restored to warned stays warned, and its five clean days stay spent, even if the confinement turns out to be wrong.
+- Should late records that disprove a drop still help a key that has already earned that step back? Today they don't. A key that was confined and then restored to warned stays warned, and its five clean days stay spent, even if the confinement turns out to be wrong. The alternative is to withdraw the drop anyway, and let those days count toward the warning.
+- Should a corrected grade give back the clean days before it? Today a restoration spends every clean day so far. If the fifth of nine days is corrected to clean, the key gets one step, and needs five more days for the next, where timely records would have needed one. The alternative is to spend only the oldest five.
+- Should the size of a download matter? Today the log's `bytes` aren't used in judging. A 200 that the agency cut short counts as received, so its retry is waste, and a 206 is never waste, so a client that always sends `Range` to a front server is never narrowed. The alternative is to load each publication's size, and compare.
+- Is it right that a day which was cut off can be clean? A million forecast requests that are neither waste nor refused, such as 206s or the agency's failures, still hide whatever the key does later that day. The alternative is to call such a day noisy, which would also break the clean run of a key that only retried through an outage.
 
 ## Rules that must always hold
 1. I can always fetch severe weather warnings with my key, even when it's suspended.

@@ -63,19 +63,19 @@ A day is **wasteful** if waste passes the allowances by more than 50 in all. It'
 | `confined` | essential products and severe weather warnings |
 | `suspended` | severe weather warnings |
 
-A wasteful day drops a key one step, and starts a notice period of 7 days. Only a day that begins after that period can cost another. Every 5 clean days in a row earn one step back. If records come late, load them and review the day again: a drop that they disprove is withdrawn.
+A wasteful day drops a key one step, and starts a notice period of 7 days. Only a day that begins after that period can cost another. Every 5 clean days in a row earn one step back. If records come late, load them and review the day again: a drop that they disprove is withdrawn, unless the key has already earned that step back.
 
 ## What's proved, and what's tested
 The proofs take the store's word for what its tables do, and cover the calls that return.
 
 ### Proved
 **The feed**
-- Every registered key gets the latest severe weather warning. Other products are open just as the table of levels says. No route removes a key, or makes a warning product another kind. Signing in and sending the reply are only tested.
+- Every registered key gets the latest severe weather warning. Other products are open just as the table of levels says. No route removes a key, or makes a warning product another kind. Signing in and sending the reply, including when it's a 304, are only tested.
 
 **Waste**
 - A request is judged waste only if the stored records show that the key made it, and had already got the forecast (for a refusal, in an earlier second). They have no change since then, and no failure of that key's request for the product since then or in the last five minutes. A request for a warning is never waste.
 - Among the requests and changes that were read, every repeat of a published forecast that has none of those excuses is judged waste. That reading adds no false change, and that each of a day's requests is judged just once, are only tested.
-- A day is wasteful exactly when its waste passes the allowances by more than 50 in all, and clean exactly when it doesn't even with the other refusals added.
+- A day is wasteful exactly when its waste passes the allowances by more than 50 in all, and clean exactly when it doesn't even with the other refusals added. That counts only the requests that were judged, and where judging stops in a flood is only tested.
 - A day is clean if no product has more judged requests than its schedule has polls, or than one of the key's stored notices about an earlier day suggested for it. That this is the schedule which the holder was given is only tested.
 
 **Steps, on every route**
@@ -88,7 +88,7 @@ The proofs take the store's word for what its tables do, and cover the calls tha
 
 **Steps, when a review saves a key's grade**
 - The key does drop, unless it's suspended already, if that's its latest day, is wasteful, and began after its notice period.
-- A better grade does withdraw its day's drop, and a clean day that leaves five unused ones in a row does lift the key.
+- A better grade does withdraw its day's drop, if that's still in force, and a clean day that leaves five unused ones in a row does lift the key. That a day which does both gets both steps is only tested.
 - That a review reaches every key, and saves the grade that its records call for, is only tested.
 
 **Privacy**
