@@ -501,6 +501,95 @@ test "a corrected day that's the fifth clean one both withdraws its drop and ear
   })
 }
 
+// The number that `day` and `review` take for a date in March 2027.
+fn march(date: Int) -> Int { date - 1 }
+
+// Lives through March from a date on, with a letter for each day: `w` is wasteful, `c` is clean and
+// `-` is never reviewed.
+fn live_from(date: Int, days: Str) {
+  for i, letter in days.bytes {
+    if letter == '-' { continue }
+    expect live_through(march(date + i), requests: if letter == 'w' { 53 } else { 0 }).status()
+      == 200
+  }
+}
+
+// Reviews a date in March, and returns each step with the level that it led to.
+fn steps_on(date: Int) -> List<Text> {
+  reply = review(march(date))
+  List.filled_by(reply.int_at("steps.size"), i => {
+    "{reply.text_at("steps.{i}.step")} {reply.text_at("steps.{i}.level")}"
+  })
+}
+
+fn correct(date: Int) -> List<Text> {
+  excuse(march(date))
+  steps_on(date)
+}
+
+// Ann's level, and the clean days that she needs.
+fn narrowed() -> (Text, Int) {
+  reply = operator().get("/keys/ann")
+  (reply.text_at("level"), reply.int_at("clean_days_needed"))
+}
+
+// The dates in March that Ann's newest notice lists.
+fn listed_dates() -> List<Int> {
+  listed = operator().get("/keys/ann/notices").json_at("notices.0.clean_days")
+  json.decode<List<time.Date>>(listed).map(date => number_of(date) + 1)
+}
+
+fn number_of(date: time.Date) -> Int { (date.start_of_day() - day(0)).seconds() / 86_400 }
+
+test "a correction that completes five clean days earns a step, whatever came after them" {
+  with_server(() => {
+    _ = set_up()
+    live_from(1, "wccwccw")
+    expect narrowed() == ("warned", 5)
+    expect correct(4) == ["restored good"]
+    expect listed_dates() == [6, 5, 4, 3, 2]
+  })
+}
+
+test "clean days earn back an earlier drop, and leave a later one in force" {
+  with_server(() => {
+    ann = set_up()
+    live_from(1, "wccwcc---w")
+    expect narrowed() == ("confined", 5)
+    notice_ends = ann.get("/keys/ann").text_at("notice_ends")
+    expect correct(4) == ["restored warned"]
+    expect narrowed() == ("warned", 5)
+    expect ann.get("/keys/ann").text_at("notice_ends") == notice_ends
+    expect correct(1) == []
+    expect correct(10) == ["withdrawn good"]
+  })
+}
+
+test "a correction that makes nine clean days spends the oldest five, and keeps the rest" {
+  with_server(() => {
+    _ = set_up()
+    live_from(1, "w--------wccccwcccc")
+    expect narrowed() == ("confined", 1)
+    expect correct(15) == ["restored warned"]
+    expect narrowed() == ("warned", 1)
+    expect listed_dates() == [15, 14, 13, 12, 11]
+    expect live_through(march(20), requests: 0).text_at("steps.0.level") == "good"
+    expect listed_dates() == [20, 19, 18, 17, 16]
+  })
+}
+
+test "spent days neither count nor break a run" {
+  with_server(() => {
+    _ = set_up()
+    live_from(1, "w--------w--------wccwccccccc")
+    expect narrowed() == ("confined", 3)
+    expect listed_dates() == [27, 26, 25, 24, 23]
+    expect correct(22) == ["restored warned"]
+    expect listed_dates() == [29, 28, 22, 21, 20]
+    expect narrowed() == ("warned", 5)
+  })
+}
+
 test "a slow review doesn't overrule one that saw more records" {
   with_server(() => {
     ann = set_up()
