@@ -7,6 +7,7 @@ import server/access_test { Customer }
 import server/request_search
 import server/scenarios { Reply, TestClient, anonymous, as_user, kill, start }
 import server/two_worlds
+import ./plain_key { PlainKey, Told }
 
 with scenarios
 
@@ -539,7 +540,7 @@ fn listed_dates() -> List<Int> {
   json.decode<List<time.Date>>(listed).map(date => number_of(date) + 1)
 }
 
-fn number_of(date: time.Date) -> Int { (date.start_of_day() - day(0)).seconds() / 86_400 }
+fn number_of(date: time.Date) -> Int { date.day_number() - time.date(day(0)).day_number() }
 
 test "a correction that completes five clean days earns a step, whatever came after them" {
   with_server(() => {
@@ -635,44 +636,17 @@ test "whatever fails, two reviews at once and a retry warn a key just once" {
 }
 
 // `excused` loads failures that explain the waste of the latest wasteful day, and reviews it again.
-type Event = wasteful_day | noisy_day | clean_day | four_clean_days | unreviewed_week | excused
+// `first_excused` does that for the oldest.
+type Event =
+  | wasteful_day
+  | noisy_day
+  | clean_day
+  | four_clean_days
+  | unreviewed_week
+  | excused
+  | first_excused
+
 type Events = List<Event> where it.size <= 10
-
-// A key's standing by README.md's words. Days are numbered as `day` numbers them.
-data PlainKey {
-  drops: List<Int> = [],
-  safe_through: Int = -1,
-  grades: Map<Int, Text> = Map(),  // of the days that haven't earned a step, oldest first
-  notices: List<Text> = [],        // newest first
-}
-
-fn PlainKey.level(self) -> Text { ["good", "warned", "confined", "suspended"][@drops.size] }
-
-// Every review is on the morning of `today`, so a notice period ends during the seventh day after.
-fn PlainKey.review(edit self, number: Int, grade: Text, today: Int) {
-  @grades[number] = grade
-  if grade == "wasteful" {
-    if number <= @safe_through or @drops.size == 3 { return }
-    @drops.push(number)
-    @safe_through = today + 7
-    return @tell(number, "dropped")
-  }
-
-  if @drops.has(number) {
-    @drops.retain(other => other != number)
-    @tell(number, "withdrawn")
-  }
-
-  if not @drops.is_empty() and @grades.values().last_items(5).count(each => each == "clean") == 5 {
-    _ = @drops.pop()
-    for _, edit each in @grades { each = "spent" }
-    @tell(number, "restored")
-  }
-}
-
-fn PlainKey.tell(edit self, number: Int, step: Text) {
-  @notices.insert(0, "{time.date(day(number))} {step} {@level()}")
-}
 
 // A review leaves no step for a repeat of it to take.
 fn review_twice(number: Int) {
@@ -706,7 +680,7 @@ fn expect_plain_history(events: [Event]) {
         :noisy_day => [("noisy", 53, 403)]
         :clean_day => [("clean", 52, 200)]
         :four_clean_days => List.filled(4, ("clean", 0, 200))
-        :unreviewed_week | :excused => []
+        :unreviewed_week | :excused | :first_excused => []
       }
 
       if event == :unreviewed_week { today += 8 }
@@ -718,15 +692,20 @@ fn expect_plain_history(events: [Event]) {
         model.review(today - 1, grade, today)
       }
 
-      if event == :excused
-          and model.grades.keys().last_where(each => model.grades[each] == "wasteful")
-            is some(number) {
+      corrected = match event {
+        :excused => model.wasteful_days().max()
+        :first_excused => model.wasteful_days().min()
+        else => none
+      }
+
+      if corrected is some(number) {
         excuse(number)
         review_twice(number)
         model.review(number, "clean", today)
       }
 
       expect ann.get("/keys/ann").text_at("level") == model.level()
+      if not model.drops.is_empty() { expect narrowed().1 == model.clean_days_needed() }
       expect open_products(ann)
         == ["alerts", "city", "radar"].first_items(min(4 - model.drops.size, 3)).join(" ")
     }
@@ -734,7 +713,13 @@ fn expect_plain_history(events: [Event]) {
     reply = ann.get("/keys/ann/notices")
     told = List.filled_by(reply.int_at("notices.size"), i => {
       expect reply.text_at("notices.{i}.message").contains(reply.text_at("notices.{i}.level"))
-      ["day", "step", "level"].map(field => reply.text_at("notices.{i}.{field}")).join(" ")
+      clean_days = json.decode<List<time.Date>>(reply.json_at("notices.{i}.clean_days"))
+      Told {
+        day: number_of(json.decode<time.Date>(reply.json_at("notices.{i}.day"))),
+        step: reply.text_at("notices.{i}.step"),
+        level: reply.text_at("notices.{i}.level"),
+        clean_days: clean_days.map(date => number_of(date)),
+      }
     })
 
     expect told == model.notices

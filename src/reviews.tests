@@ -1,4 +1,7 @@
+import random
+import server/saved_state
 import ./catalog { Product }
+import ./plain_key { PlainKey }
 import ./records { Answer }
 import ./state { ApiKey }
 
@@ -112,4 +115,79 @@ test "whatever is published, a key may poll as often as any of its earlier notic
   }
 
   expect shown == allowances
+}
+
+const first_day = 20_000
+
+fn date(number: Int) -> Date { Date.from_day_number(first_day + number) }
+
+// The findings behind a drop.
+fn some_findings() -> List<Finding> {
+  var state = with_keys_and_products()
+  publish(edit state, :sea, date(0), 1)
+  fetch(edit state, :ann, :sea, date(0), 60)
+  assess_batch(state, date(0), none)[0].findings
+}
+
+// Saves Ann's grade on the morning of `today`, again and again until she stays where she is. Each
+// change has to pass the rules.
+fn settle(edit state: State, day: Int, grade: Grade, today: Int, evidence: List<Finding>) {
+  now = date(today).start_of_day() + 10h
+  loop {
+    var before = copy state, tx = saved_state.fake_tx("", now)
+    moved = apply(
+      edit state,
+      Assessment {
+        key: "ann",
+        day: date(day),
+        grade,
+        loads: 0,
+        notice_count: before.notices.count_under("ann"),
+        findings: if grade == :wasteful { evidence } else { [] },
+      },
+      now,
+    )
+
+    saved_state.run_rules(before, state, edit tx)
+    expect tx.broken_rule is none
+    if moved is none { return }
+  }
+}
+
+fn told_to_ann(state: State) -> List<plain_key.Told> {
+  state.notices.all().under("ann").reversed().values().map(notice => plain_key.Told {
+    day: notice.day.day_number() - first_day,
+    step: notice.step.name,
+    level: notice.level.name,
+    clean_days: notice.clean_days.map(day => day.day_number() - first_day),
+  })
+}
+
+// These histories are longer than the ones that go through the server, and any past day may get any
+// grade, whether or not it was reviewed or spent.
+test "whenever its days are graded, a key moves as the plain model does" (seed: u64) {
+  var rng = random.new(seed), state = with_keys_and_products(), model = PlainKey {}, today = 1
+  (evidence, clean_in_ten) = (some_findings(), 4 + rng.below(5))
+  for _ in 0..100 {
+    grade: Grade = match rng.below(10) {
+      roll if roll < clean_in_ten => :clean
+      9 => :noisy
+      else => :wasteful
+    }
+
+    day = match rng.below(10) {
+      0 => rng.choice(model.wasteful_days()) else continue
+      1 => rng.choice(model.notices.map(told => told.day)) else continue
+      2 => rng.below(today)
+      roll => {
+        today += if roll == 3 { 8 } else { 1 }
+        today - 1
+      }
+    }
+
+    settle(edit state, day, grade, today, evidence)
+    model.review(day, grade.name, today)
+    expect told_to_ann(state) == model.notices
+    expect state.standing_of("ann").strikes == model.drops.map(drop => date(drop))
+  }
 }

@@ -1,0 +1,65 @@
+// A key's standing by README.md's words, for tests to compare with. Days are numbered.
+
+pub data Told { day: Int, step: Text, level: Text, clean_days: List<Int> }
+
+pub data PlainKey {
+  drops: List<Int> = [],  // in force
+  safe_through: Int = -1,
+  grades: Map<Int, Text> = Map(),
+  notices: List<Told> = [],  // newest first
+}
+
+pub fn PlainKey.level(self) -> Text { ["good", "warned", "confined", "suspended"][@drops.size] }
+
+pub fn PlainKey.clean_days_needed(self) -> Int { 5 - (@runs().last() else panic("no run")).size }
+
+pub fn PlainKey.wasteful_days(self) -> List<Int> {
+  @grades.keys().sorted().filter(day => @grades[day] == "wasteful")
+}
+
+// Every review is on the morning of `today`, so a notice period ends during the seventh day after.
+pub fn PlainKey.review(edit self, day: Int, grade: Text, today: Int) {
+  @grades[day] = grade
+  if grade != "wasteful" and @drops.has(day) {
+    @drops.retain(other => other != day)
+    @tell(day, "withdrawn", [])
+  }
+
+  while @runs().first_where(run => run.size >= 5 and @drops.any(drop => drop < run[0]))
+      is some(run) {
+    five = copy run[..5]
+    _ = @lift_latest_before(five[0])
+    @tell(day, "restored", five.reversed())
+  }
+
+  is_latest = @grades.keys().max() == some(day)
+  if grade == "wasteful" and is_latest and day > @safe_through and @drops.size < 3 {
+    @drops.push(day)
+    @safe_through = today + 7
+    @tell(day, "dropped", [])
+  }
+}
+
+// The unspent days of each run, in date order. The last run reaches the latest reviewed day.
+fn PlainKey.runs(self) -> List<List<Int>> {
+  var runs: List<List<Int>> = [[]]
+  for day in @grades.keys().sorted() {
+    if @grades[day] != "clean" {
+      runs.push([])
+    } else if not @notices.any(told => told.clean_days.has(day)) {
+      runs[runs.size - 1].push(day)
+    }
+  }
+
+  runs
+}
+
+fn PlainKey.lift_latest_before(edit self, day: Int) -> Int? {
+  latest = try @drops.filter(drop => drop < day).max()
+  @drops.retain(drop => drop != latest)
+  latest
+}
+
+fn PlainKey.tell(edit self, day: Int, step: Text, clean_days: List<Int>) {
+  @notices.insert(0, Told { day, step, level: @level(), clean_days })
+}
