@@ -37,11 +37,7 @@ fn view(state: State, name: Str, key: ApiKey) -> KeyView {
     level,
     may_fetch: Kind.all.filter(kind => standing.may_fetch(level, kind)),
     notice_ends: key.standing.notice_ends.map(ends => Timestamp.of(ends)),
-    clean_days_needed: if level == :good {
-      none
-    } else {
-      standing.clean_days_per_step - key.standing.clean_days(state.recent_days(name))
-    },
+    clean_days_needed: if level == :good { none } else { state.clean_days_needed(name) },
   }
 }
 

@@ -5,7 +5,7 @@ import time { Date, TimeOfDay }
 import server/store
 import ./catalog { Kind }
 import ./grading { Usage }
-import ./notices { Notice }
+import ./notices
 import ./records { Version }
 import ./schedule
 import ./state { State }
@@ -42,7 +42,7 @@ pub fn DayReader.usages(edit self, state: State, key: Str) -> List<Usage> {
   start = @day.start_of_day()
   DayLog { by_product, forecasts_cut_at, warnings_cut_at } = @read_log(state, key)
   if by_product.is_empty() { return [] }
-  issued = notices_to(state, key)
+  issued = state.notices_to(key)
 
   var usages = List<Usage>()
   for product, attempts in by_product {
@@ -78,22 +78,6 @@ pub fn DayReader.usages(edit self, state: State, key: Str) -> List<Usage> {
   }
 
   usages
-}
-
-fn notices_to(state: State, key: Str) -> List<Notice> {
-  claim every notice in result { state.has_notice(key, notice) }
-  claim every number: Int {
-    if state.notices.row((key, number)) is some(stored) {
-      any notice in result { identical(notice, stored) }
-    }
-  }
-
-  rows = state.notices.all().under(key).to_list()
-  prove every row in rows {
-    row.0.0 == key and identical(state.notices.row((key, row.0.1)), some(row.1))
-  }
-
-  rows.map(row => row.1)
 }
 
 // A key's attempts and, if there were too many, the first second that wasn't read in full.

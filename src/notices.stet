@@ -11,7 +11,7 @@ pub data Notice is Json {
   level: Level,
   message: Text,
   findings: List<Finding>,  // the products behind a drop
-  clean_days: List<Date>,   // the days behind a restoration
+  clean_days: List<Date>,   // the days that a restoration spent, newest first
 }
 
 pub fn Notice.has_examples_and_schedules(self) -> Bool {
@@ -22,16 +22,19 @@ pub fn Notice.has_examples_and_schedules(self) -> Bool {
 // Whether it names the one step between two standings, the day behind that and the new level.
 pub fn Notice.tells_step(self, from: Standing, to: Standing) -> Bool {
   @level == to.level() and match @step {
-    :dropped => to.strikes == from.strikes + [@day] and to.restored_through == from.restored_through
-    :withdrawn => from.strikes.find(@day) is some(at)
-      and to.strikes == from.strikes[..at] + from.strikes[at + 1..]
-      and to.restored_through == from.restored_through
-      and to.notice_ends == from.notice_ends
-    :restored => not from.strikes.is_empty()
-      and to.strikes == from.strikes[..from.strikes.size - 1]
-      and to.restored_through == @clean_days.first()
-      and to.notice_ends == from.notice_ends
+    :dropped => to.strikes == from.strikes + [@day]
+    :withdrawn => is_lifted(@day, from, to)
+    :restored => @clean_days.last() is some(oldest)
+      and from.drop_before(oldest) is some(drop)
+      and is_lifted(drop, from, to)
   }
+}
+
+// Whether two standings differ by just this drop, which is in force in the first.
+fn is_lifted(drop: Date, from: Standing, to: Standing) -> Bool {
+  from.strikes.find(drop) is some(at)
+    and to.strikes == from.strikes[..at] + from.strikes[at + 1..]
+    and to.notice_ends == from.notice_ends
 }
 
 // Returns the most polls that any of a key's notices about a day before `day` suggested for a

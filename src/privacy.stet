@@ -7,7 +7,6 @@ import ./api_keys { Paging }
 import ./catalog { Name }
 import ./publications
 import ./reports
-import ./standing { GradedDay }
 import ./state { State }
 
 type Outcome<T> = replied(T) | refused(error.Error)
@@ -63,28 +62,15 @@ pub fn own_standing_ignores_other_keys(
 
   first = outcome(() => api_keys.key_reply(one, caller, key))
   second = outcome(() => api_keys.key_reply(other, caller, key))
-  proof_only(not agree_on(one, other, key) or identical(first, second))
+  proof_only(
+    not (agree_on(one, other, key) and agree_on_spent_days(one, other, key))
+      or identical(first, second)
+  )
 }
 
-proof fn same_recent_days(
-  one: State,
-  other: State,
-  key: Str,
-  ours: [GradedDay],
-  theirs: [GradedDay],
-) {
-  about agree_on(one, other, key),
-    one.are_recent_days(key, ours),
-    other.are_recent_days(key, theirs)
-
-  require agree_on(one, other, key)
-  require one.are_recent_days(key, ours), other.are_recent_days(key, theirs)
-
-  claim ours == theirs
-
-  prove every i in 0..5 {
-    (i < ours.size) == (i < theirs.size) and if i < ours.size { ours[i] == theirs[i] }
-  }
+// Only a key's own notices say which of its days are spent.
+spec fn agree_on_spent_days(one: State, other: State, key: Str) -> Bool {
+  every day: Date { one.is_spent(key, day) == other.is_spent(key, day) }
 }
 
 pub fn feed_ignores_other_keys(one: State, other: State, key: Str, product: Name) -> ProofOnly<Bool>

@@ -8,7 +8,7 @@ import ./evidence
 import ./findings { Finding }
 import ./grading
 import ./notices { Notice }
-import ./standing { Grade, GradedDay, Level, Step }
+import ./standing { Grade, GradedDay, Level, Step, StepTaken }
 import ./state { Review, State, database, is_fair_move }
 
 pub fn add_routes(edit router: http.Router<Text>) {
@@ -35,19 +35,33 @@ fn review(operator: Staff<Text>, request: Request, wanted: Wanted) -> Summary {
   loop {
     batch = database.read(request, state => assess_batch(state, day, last_key))
     last = batch.last() else break
-    steps = database.change(operator, (state, tx) => apply_batch(edit state, batch, tx.now))
-      else continue  // The same keys are assessed again.
-    summary.steps += steps
 
-    // A change takes a key one step at most, and a corrected day may also be its fifth clean one.
-    if steps.any(moved => moved.step == :withdrawn) { continue }
-
+    // If this gives way, the same keys are assessed again.
+    if not take_steps(operator, batch, edit summary.steps) { continue }
     last_key = last.key
     summary.keys += batch.size
     summary.wasteful += batch.count(assessment => assessment.grade == :wasteful)
   }
 
   summary
+}
+
+// Saves a batch's grades, and takes every step that's due. Returns false if it had to give way to
+// another review.
+fn take_steps(operator: Staff<Text>, batch: [Assessment], edit steps: List<Moved>) -> Bool {
+  var unsettled = copy batch
+  while not unsettled.is_empty() {
+    taken = database.change(operator, (state, tx) => apply_batch(edit state, unsettled, tx.now))
+      else return false
+
+    // A change takes a key one step at most, and another may be due after a step back. That step's
+    // notice raises no allowance, so the assessment still stands.
+    unsettled.retain(each => taken.any(moved => moved.key == each.key and moved.step != :dropped))
+    for edit each in unsettled { each.notice_count += 1 }
+    steps += taken
+  }
+
+  true
 }
 
 // `loads` and `notice_count` say which records and which of the key's notices it saw.
@@ -148,7 +162,11 @@ fn apply(edit state: State, assessment: Assessment, now: Moment) -> Moved? {
 
   spec has_had_notice =
     not (from.notice_ends is some(ends) and (now < ends or assessment.day.start_of_day() < ends))
-  claim if is_fresh and assessment.grade == :wasteful and is_latest and has_had_notice {
+  claim if is_fresh
+      and assessment.grade == :wasteful
+      and is_latest
+      and has_had_notice
+      and result?.step != some(:restored) {
     state.standing_of(name).strikes.size == min(from.strikes.size + 1, 3)
   }
 
@@ -158,10 +176,12 @@ fn apply(edit state: State, assessment: Assessment, now: Moment) -> Moved? {
       and state.standing_of(name).strikes.size == from.strikes.size - 1
   }
 
-  // A clean day that completes a run of five lifts a narrowed key.
+  // Five unspent clean days in a row lift a key that has a drop before them, whatever came after.
   claim every days: List<Date> {
-    if is_fresh and assessment.grade == :clean and state.is_clean_run(name, days, from) {
-      state.standing_of(name).strikes.size == max(from.strikes.size - 1, 0)
+    if is_fresh
+        and state.is_clean_run(name, days, old state)
+        and from.strikes.any(strike => strike < days[4]) {
+      state.standing_of(name).strikes.size == from.strikes.size - 1
     }
   }
 
@@ -173,8 +193,8 @@ fn apply(edit state: State, assessment: Assessment, now: Moment) -> Moved? {
   state.reviews.put((key, day), Review { grade, loads })
 
   var row = state.keys.get(key) else panic("a key is never removed")
-  recent = state.recent_days(key)
-  step = try row.standing.review(GradedDay { day, grade }, recent, now)
+  StepTaken { step, clean_days, .. } =
+    try row.standing.review(GradedDay { day, grade }, state.history(key, day), now)
   level = row.standing.level()
   state.notices.insert((key, notice_count), Notice {
     issued_at: Timestamp.of(now),
@@ -182,8 +202,8 @@ fn apply(edit state: State, assessment: Assessment, now: Moment) -> Moved? {
     step,
     level,
     message: notices.message(step, day, level),
-    findings: assessment.findings,
-    clean_days: if step == :restored { recent.map(graded => graded.day) } else { [] },
+    findings: if step == :dropped { assessment.findings } else { [] },
+    clean_days,
   })
 
   state.keys.put(key, row)
@@ -215,7 +235,7 @@ spec fn is_kept_or_told(before: State, after: State, key: Str, number: Int) -> B
     and number < notices_of(after, key)
     and now is some(notice)
     and notice.tells_step(before.standing_of(key), after.standing_of(key))
-    and after.calls_for(key, notice, before.standing_of(key))
+    and after.calls_for(key, notice, before)
     and (notice.step != :dropped or notice.has_examples_and_schedules())
 }
 

@@ -163,6 +163,26 @@ fn told_to_ann(state: State) -> List<plain_key.Told> {
   })
 }
 
+// Earlier releases left keys with clean days that had earned nothing, and so can a review that's
+// cut short.
+test "a key that's owed steps gets them all at its next review, before any drop" {
+  grade = each(Grade.all)
+  var state = with_keys_and_products()
+  for day in [0, 9, 18] { settle(edit state, day, :wasteful, day + 1, some_findings()) }
+  for day in 19..30 {
+    state.reviews.put(("ann", date(day)), Review { grade: :clean, loads: 0 })
+  }
+
+  expect state.clean_days_needed("ann") == 0
+
+  settle(edit state, 30, grade, 31, some_findings())
+  issued = state.notices_to("ann")
+  expect issued[3..5].map(notice => notice.clean_days[0]) == [date(23), date(28)]
+  expect issued[3..5].all(notice => notice.step == :restored and notice.findings.is_empty())
+  expect issued[5..].map(notice => notice.step.name).join(" ")
+    == if grade == :wasteful { "dropped" } else { "" }
+}
+
 // These histories are longer than the ones that go through the server, and any past day may get any
 // grade, whether or not it was reviewed or spent.
 test "whenever its days are graded, a key moves as the plain model does" (seed: u64) {
@@ -189,5 +209,8 @@ test "whenever its days are graded, a key moves as the plain model does" (seed: 
     model.review(day, grade.name, today)
     expect told_to_ann(state) == model.notices
     expect state.standing_of("ann").strikes == model.drops.map(drop => date(drop))
+    if not model.drops.is_empty() {
+      expect state.clean_days_needed("ann") == model.clean_days_needed()
+    }
   }
 }

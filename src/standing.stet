@@ -1,6 +1,7 @@
 // The steps that a key goes down and up, and what it may fetch on each.
 import json { Json }
 import time { Date }
+import server/store
 import ./catalog { Kind }
 
 pub const notice_period = 24h * 7
@@ -31,8 +32,9 @@ pub Step is Json
 pub data Standing {
   strikes: List<Date> = [],  // the wasteful day behind each drop that's in force, oldest first
   notice_ends: Moment? = none,
-  restored_through: Date? = none,  // Clean days up to this one have already earned their step.
 } where strikes.size <= 3
+
+pub Standing is store.Row { removed = ["restored_through"] }
 
 pub fn Standing.level(self) -> Level {
   claim Int(result) == @strikes.size
@@ -51,26 +53,41 @@ pub fn Standing.is_protected_until(self, at: Moment) -> Bool {
   @notice_ends is some(ends) and at <= ends
 }
 
-// Counts the clean days in a row that haven't earned a step yet. `recent` is newest first.
-pub fn Standing.clean_days(self, recent: [GradedDay]) -> Int {
-  recent.find_where(graded => not @earns_credit(graded)) else recent.size
+// The latest drop in force for a day before this one.
+pub fn Standing.drop_before(self, day: Date) -> Date? {
+  @strikes.filter(strike => strike < day).max()
 }
 
-fn Standing.earns_credit(self, graded: GradedDay) -> Bool {
-  graded.grade == :clean and not (@restored_through is some(spent) and graded.day <= spent)
+// What a key's saved grades and notices say, now that the reviewed day has its grade.
+pub data History {
+  counted: List<GradedDay>,  // its graded days, oldest first, without the clean ones that are spent
+  has_later_grade: Bool,     // than the reviewed day's
 }
 
-// Takes the step, if any, that a day's review calls for. `recent` is the key's latest graded days,
-// newest first, now that this one has its grade.
-pub fn Standing.review(edit self, reviewed: GradedDay, recent: [GradedDay], now: Moment) -> Step? {
-  claim Int(@level()) - Int((old self).level()) == match result {
+// Counts the clean days in a row at the end of a History's `counted`.
+pub fn latest_run(counted: [GradedDay]) -> Int {
+  counted.size - 1 - (counted.find_last_where(graded => graded.grade != :clean) else -1)
+}
+
+// `drop` is the day of the drop that the step makes or lifts. `clean_days` are the ones that it
+// spends, newest first.
+pub data StepTaken { step: Step, drop: Date, clean_days: List<Date> = [] }
+
+// Takes the next step, if any, that a day's review calls for. Steps back come first.
+pub fn Standing.review(
+  edit self,
+  reviewed: GradedDay,
+  history: History,
+  now: Moment,
+) -> StepTaken? {
+  claim Int(@level()) - Int((old self).level()) == match result?.step {
     some(:dropped) => 1
     some(:restored) | some(:withdrawn) => -1
     none => 0
   }
 
   // Only waste after the notice period costs a step, and the drop starts a new period.
-  claim if result == some(:dropped) {
+  claim if result?.step == some(:dropped) {
     reviewed.grade == :wasteful
       and @notice_ends == some(now + 168h)
       and if old @notice_ends is some(ends) { ends <= now and ends <= reviewed.day.start_of_day() }
@@ -78,54 +95,73 @@ pub fn Standing.review(edit self, reviewed: GradedDay, recent: [GradedDay], now:
     @notice_ends == old @notice_ends
   }
 
-  // It always does, unless the key is suspended already or a later day has been graded.
-  claim if reviewed.grade == :wasteful {
-    (result == some(:dropped))
+  // It always does once no step back is due, unless the key is suspended already or a later day has
+  // been graded.
+  spec has_earned = any i in 0..history.counted.size { earns_step(old self, history.counted, i) }
+  claim if reviewed.grade == :wasteful and not has_earned {
+    (result?.step == some(:dropped))
       == ((old @strikes).size < 3
-        and (every graded in recent { graded.day <= reviewed.day })
+        and not history.has_later_grade
         and if old @notice_ends is some(ends) {
           ends <= now and ends <= reviewed.day.start_of_day()
         })
   }
 
   // A drop is withdrawn just when its own day gets a better grade.
-  claim (result == some(:withdrawn))
-    == (reviewed.grade != :wasteful and (old @strikes).has(reviewed.day))
+  spec is_disproved = reviewed.grade != :wasteful and (old @strikes).has(reviewed.day)
+  claim (result?.step == some(:withdrawn)) == is_disproved
 
-  // Five clean days that haven't earned a step yet always lift a narrowed key, and fewer don't.
-  spec has_earned = recent.size >= 5 and every i in 0..5 {
-    recent[i].grade == :clean and if old @restored_through is some(spent) { recent[i].day > spent }
+  // After that, five clean days always earn back a drop that came before them, and fewer don't.
+  claim (result?.step == some(:restored)) == (has_earned and not is_disproved)
+
+  if reviewed.grade != :wasteful and @strikes.has(reviewed.day) {
+    @lift(reviewed.day)
+    return StepTaken { step: :withdrawn, drop: reviewed.day }
   }
 
-  claim if has_earned and reviewed.grade == :clean and (old self).level() != :good {
-    Int(@level()) < Int((old self).level())
+  if @restoration(history.counted) is some(earned) {
+    @lift(earned.drop)
+    return earned
   }
 
-  claim if result == some(:restored) { has_earned and @restored_through == some(recent[0].day) }
+  if reviewed.grade != :wasteful or not @may_drop_for(reviewed.day, history, now) { return none }
+  @strikes.push(reviewed.day)
+  @notice_ends = now + notice_period
+  StepTaken { step: :dropped, drop: reviewed.day }
+}
 
-  if reviewed.grade == :wasteful {
-    if not @may_drop_for(reviewed.day, recent, now) { return none }
-    @strikes.push(reviewed.day)
-    @notice_ends = now + notice_period
-    return :dropped
+// Whether five clean days in a row begin at this position, after a drop that's in force.
+pub spec fn earns_step(standing: Standing, counted: [GradedDay], first: Int) -> Bool {
+  0 <= first <= counted.size - 5
+    and (every i in first..first + 5 { counted[i].grade == :clean })
+    and any strike in standing.strikes { strike < counted[first].day }
+}
+
+// The step that's earned by the oldest five clean days in a row that have a drop before them.
+fn Standing.restoration(self, counted: [GradedDay]) -> StepTaken? {
+  for first in 0..=counted.size - clean_days_per_step {
+    run = counted[first..first + clean_days_per_step]
+    if run.all(graded => graded.grade == :clean) and @drop_before(run[0].day) is some(drop) {
+      return StepTaken {
+        step: :restored,
+        drop,
+        clean_days: run.map(graded => graded.day).reversed(),
+      }
+    }
   }
 
-  if @strikes.find(reviewed.day) is some(position) {
-    _ = @strikes.remove(position)
-    return :withdrawn
-  }
+  none
+}
 
-  if @strikes.is_empty() or @clean_days(recent) < clean_days_per_step { return none }
-  _ = @strikes.pop()
-  @restored_through = recent[0].day
-  :restored
+fn Standing.lift(edit self, drop: Date) {
+  _ = @strikes.remove(@strikes.find(drop) else panic("that drop is in force"))
 }
 
 // The holder gets the whole notice period to mend their ways, so a day that began within it costs
 // nothing, however late it's reviewed. Nor does one that's older than the latest graded day.
-fn Standing.may_drop_for(self, day: Date, recent: [GradedDay], now: Moment) -> Bool {
+fn Standing.may_drop_for(self, day: Date, history: History, now: Moment) -> Bool {
   @level() != :suspended
     and not @is_on_notice(now)
     and not @is_on_notice(day.start_of_day())
-    and recent.all(graded => graded.day <= day)
+    and not history.has_later_grade
 }

@@ -1,14 +1,17 @@
 fn date(day: Int) -> Date { Date.from_day_number(20_000 + day) }
 
+fn up_to_date(counted: List<GradedDay>) -> History { History { counted, has_later_grade: false } }
+
 // Reviews a day at a time, each an hour after it ends. A grade is its first letter, and the result
 // has the first letter of the key's level after each day.
 fn levels_after(grades: Str) -> Text {
-  var standing = Standing {}, recent = List<GradedDay>(), levels = ""
+  var standing = Standing {}, counted = List<GradedDay>(), levels = ""
   for day, letter in grades.bytes {
     grade = Grade.all.first_where(each => each.name[0] == letter) else panic("not a grade")
     graded = GradedDay { day: date(day), grade }
-    recent.insert(0, graded)
-    _ = standing.review(graded, recent, graded.day.start_of_day() + 25h)
+    counted.push(graded)
+    taken = standing.review(graded, up_to_date(counted), graded.day.start_of_day() + 25h)
+    if taken is some(step) { counted.retain(each => not step.clean_days.has(each.day)) }
     levels.add(standing.level().name.first_bytes(1))
   }
 
@@ -38,7 +41,7 @@ test "a backlog of wasteful days costs one step, even if its review takes weeks"
   var standing = Standing {}
   for day in 0..30 {
     graded = GradedDay { day: date(day), grade: :wasteful }
-    _ = standing.review(graded, [graded], date(30 + day).start_of_day())
+    _ = standing.review(graded, up_to_date([graded]), date(30 + day).start_of_day())
   }
 
   expect standing.level() == :warned
@@ -47,16 +50,24 @@ test "a backlog of wasteful days costs one step, even if its review takes weeks"
 test "an old wasteful day costs nothing once a later one has been graded" {
   var standing = Standing {}
   stale = GradedDay { day: date(0), grade: :wasteful }
-  recent = [GradedDay { day: date(1), grade: :clean }, stale]
-  expect standing.review(stale, recent, date(2).start_of_day()) is none
+  history = History {
+    counted: [stale, GradedDay { day: date(1), grade: :clean }],
+    has_later_grade: true,
+  }
+
+  expect standing.review(stale, history, date(2).start_of_day()) is none
 }
 
 test "a drop is withdrawn once, when its day gets a better grade" {
   var standing = Standing { strikes: [date(0), date(8)] }
   regraded = GradedDay { day: date(0), grade: each(Grade.clean, Grade.noisy) }
-  recent = [GradedDay { day: date(8), grade: :wasteful }, regraded]
-  expect standing.review(regraded, recent, date(9).start_of_day()) == some(:withdrawn)
-  expect standing.review(regraded, recent, date(9).start_of_day()) is none
+  history = History {
+    counted: [regraded, GradedDay { day: date(8), grade: :wasteful }],
+    has_later_grade: true,
+  }
+
+  expect standing.review(regraded, history, date(9).start_of_day())?.step == some(:withdrawn)
+  expect standing.review(regraded, history, date(9).start_of_day()) is none
   expect standing.strikes == [date(8)]
 }
 

@@ -6,7 +6,7 @@ import server/store
 import ./catalog { Product }
 import ./notices { Notice }
 import ./records { Answer, Version }
-import ./standing { Grade, GradedDay, Standing }
+import ./standing { Grade, GradedDay, History, Standing }
 
 pub type Holder = Text where 1 <= it.size <= 200
 pub data ApiKey { holder: Holder, secret_hash: Text, standing: Standing = Standing {} }
@@ -46,26 +46,69 @@ pub State is store.Tables
 
 pub const database = saved_state.Database<State>.new()
 
-// Returns as many of a key's latest graded days as it takes to earn a step, newest first.
-pub fn State.recent_days(self, key: Str) -> List<GradedDay> {
-  claim @are_recent_days(key, result)
+pub fn State.notices_to(self, key: Str) -> List<Notice> {
+  claim every notice in result { @has_notice(key, notice) }
+  claim every number: Int {
+    if @notices.row((key, number)) is some(stored) {
+      any notice in result { identical(notice, stored) }
+    }
+  }
 
-  latest = @reviews.all().under(key).reversed().limit(standing.clean_days_per_step).to_list()
-  prove every i in 0..latest.size { latest[i].0.0 == key }
-  prove every i in 1..latest.size { latest[i].0 < latest[i - 1].0 }
-  latest.map((((_, day), review)) => GradedDay { day, grade: review.grade })
+  rows = @notices.all().under(key).to_list()
+  prove every row in rows {
+    row.0.0 == key and identical(@notices.row((key, row.0.1)), some(row.1))
+  }
+
+  rows.map(row => row.1)
 }
 
-pub spec fn State.are_recent_days(self, key: Str, days: [GradedDay]) -> Bool {
-  days.size <= 5
-    and (every graded in days { @grade_of(key, graded.day) == some(graded.grade) })
-    and (every i in 1..days.size { days[i].day < days[i - 1].day })
-    // A graded day is left out only if five later ones are in.
-    and every day: Date {
-      if @grade_of(key, day) is not none {
-        (any graded in days { graded.day == day }) or (days.size == 5 and day < days[4].day)
-      }
-    }
+fn State.spent_days(self, key: Str) -> Set<Date> {
+  claim every day: Date { result.has(day) == @is_spent(key, day) }
+
+  Set.of(
+    @notices_to(key)
+      .filter(notice => notice.step == :restored)
+      .flat_map(notice => notice.clean_days)
+  )
+}
+
+pub spec fn State.is_spent(self, key: Str, day: Date) -> Bool {
+  any number: Int {
+    @notices.row((key, number)) is some(notice)
+      and notice.step == :restored
+      and notice.clean_days.has(day)
+  }
+}
+
+// A key's graded days from `first` on, oldest first.
+fn State.graded_days(self, key: Str, first: Date) -> List<GradedDay> {
+  rows = @reviews.all().under(key).from((key, first)).to_list()
+  rows.map((((_, day), review)) => GradedDay { day, grade: review.grade })
+}
+
+// The days that count toward a run of clean days or break one, oldest first. Those before the key's
+// oldest drop in force can earn nothing, so they aren't read.
+fn State.counted_days(self, key: Str) -> List<GradedDay> {
+  first = @standing_of(key).strikes.min() else return []
+  spent = @spent_days(key)
+  @graded_days(key, first).filter(graded => graded.grade != :clean or not spent.has(graded.day))
+}
+
+// It's 0 for a key that's owed a step, until a review takes it.
+pub fn State.clean_days_needed(self, key: Str) -> Int {
+  max(standing.clean_days_per_step - standing.latest_run(@counted_days(key)), 0)
+}
+
+pub fn State.history(self, key: Str, reviewed: Date) -> History {
+  History {
+    counted: @counted_days(key),
+    has_later_grade: not @reviews.all()
+      .under(key)
+      .after((key, reviewed))
+      .limit(1)
+      .keys()
+      .is_empty(),
+  }
 }
 
 // Whether all that was loaded in an earlier state is still here, as it was.
@@ -166,7 +209,7 @@ pub State is saved_state.Stored {
     proved require kept_notices_tell
 
     steps_earned = issued.all_changes(before.notices, ((name, _), _, now) => {
-      now is some(notice) and after.has_grades_for(name, notice, before.standing_of(name))
+      now is some(notice) and after.has_grades_for(name, notice, before)
     })
 
     kept_steps_earned = tx.keeps_rule("a step rests on the key's saved grades", steps_earned)
@@ -184,50 +227,52 @@ pub State is saved_state.Stored {
 
 pub fn State.standing_of(self, key: Str) -> Standing { @keys.get(key)?.standing else Standing {} }
 
-// Whether the key's grades call for the step in a notice. `from` is its standing before that step.
-fn State.has_grades_for(self, key: Str, notice: Notice, from: Standing) -> Bool {
-  claim result == @calls_for(key, notice, from)
+// Whether the key's grades call for the step in a notice. `before` is the state before that step.
+fn State.has_grades_for(self, key: Str, notice: Notice, before: State) -> Bool {
+  claim result == @calls_for(key, notice, before)
 
   grade = @reviews.get((key, notice.day))?.grade
   match notice.step {
     :dropped => grade == some(:wasteful)
     :withdrawn => grade is some(:clean) | some(:noisy)
-    :restored => @has_clean_run(key, notice.clean_days, from)
+    :restored => @has_clean_run(key, notice.clean_days, before)
   }
 }
 
-fn State.has_clean_run(self, key: Str, days: [Date], from: Standing) -> Bool {
-  claim result == @is_clean_run(key, days, from)
+fn State.has_clean_run(self, key: Str, days: [Date], before: State) -> Bool {
+  claim result == @is_clean_run(key, days, before)
 
-  recent = @recent_days(key)
-  prove if @is_clean_run(key, days, from) {
-    every i in 0..5 { i < recent.size and recent[i].day == days[i] }
-  }
-
-  recent.size == 5
-    and days.size == 5
-    and (every i in 0..5 { recent[i].day == days[i] and recent[i].grade == :clean })
-    and not (from.restored_through is some(spent) and days[4] <= spent)
+  spent = before.spent_days(key)
+  days.size == 5
+    and (every i in 1..5 { days[i] < days[i - 1] })
+    and days.all(day => @reviews.get((key, day))?.grade == some(:clean) and not spent.has(day))
+    and @graded_days(key, days[4]).all(graded => {
+      graded.day > days[0]
+        or (graded.grade == :clean and (days.has(graded.day) or spent.has(graded.day)))
+    })
 }
 
 // The same, for claims.
-pub spec fn State.calls_for(self, key: Str, notice: Notice, from: Standing) -> Bool {
+pub spec fn State.calls_for(self, key: Str, notice: Notice, before: State) -> Bool {
   match notice.step {
     :dropped => @grade_of(key, notice.day) == some(:wasteful)
     :withdrawn => @grade_of(key, notice.day) is some(:clean) | some(:noisy)
-    :restored => @is_clean_run(key, notice.clean_days, from)
+    :restored => @is_clean_run(key, notice.clean_days, before)
   }
 }
 
-// Whether these are the key's five latest graded days, newest first, and all are clean and have yet
-// to earn a step.
-pub spec fn State.is_clean_run(self, key: Str, days: [Date], from: Standing) -> Bool {
+// Whether these are five clean days, newest first, that weren't spent `before`, and any other
+// graded day among them is clean and was spent.
+pub spec fn State.is_clean_run(self, key: Str, days: [Date], before: State) -> Bool {
   days.size == 5
     and (every i in 1..5 { days[i] < days[i - 1] })
-    and not (from.restored_through is some(spent) and days[4] <= spent)
-    and (every day in days { @grade_of(key, day) == some(:clean) })
+    and (every day in days {
+      @grade_of(key, day) == some(:clean) and not before.is_spent(key, day)
+    })
     and every day: Date {
-      if @grade_of(key, day) is not none and day >= days[4] { days.has(day) }
+      if days[4] <= day <= days[0] and @grade_of(key, day) is some(grade) {
+        grade == :clean and (days.has(day) or before.is_spent(key, day))
+      }
     }
 }
 

@@ -90,7 +90,14 @@ fn finding() -> Finding {
 }
 
 // A change that takes Ann's key from one standing to another, and saves these notices and grades.
-data Move { from: Standing, to: Standing, notices: List<Notice>, grades: Map<Date, Grade> }
+// She already had the `earlier` notices.
+data Move {
+  from: Standing,
+  to: Standing,
+  notices: List<Notice>,
+  grades: Map<Date, Grade>,
+  earlier: List<Notice> = [],
+}
 
 // A lawful step for a key that was confined 30 days ago, and whose notice period ends just now.
 fn lawful(step: Step) -> Move {
@@ -99,8 +106,7 @@ fn lawful(step: Step) -> Move {
     :dropped =>
       (days_ago(1), Standing { strikes: from.strikes + [days_ago(1)], notice_ends: now + 168h })
     :withdrawn => (days_ago(40), Standing { ..from, strikes: [days_ago(30)] })
-    :restored =>
-      (days_ago(1), Standing { ..from, strikes: [days_ago(40)], restored_through: days_ago(1) })
+    :restored => (days_ago(1), Standing { ..from, strikes: [days_ago(40)] })
   }
 
   notice = Notice {
@@ -124,9 +130,13 @@ fn broken_by(step: Step, spoil: fn(edit Move)) -> Text {
   spoil(edit move)
   key = ApiKey { holder: "Ann", secret_hash: "hash", standing: move.from }
   before.keys.put("ann", key)
+  for number, notice in move.earlier { before.notices.put(("ann", number), notice) }
   broken_rule(before, state => {
     state.keys.put("ann", ApiKey { ..key, standing: move.to })
-    for number, notice in move.notices { state.notices.put(("ann", number), notice) }
+    for number, notice in move.notices {
+      state.notices.put(("ann", move.earlier.size + number), notice)
+    }
+
     for day, grade in move.grades { state.reviews.put(("ann", day), Review { grade, loads: 0 }) }
   })
 }
@@ -177,9 +187,17 @@ test "a notice can't be sent twice, or without a step" {
   expect broken_by(step, move => move.to = move.from) == tells_the_step
 }
 
-test "a restoration is one step, and uses up its clean days" {
+test "a restoration is one step, and lifts the latest drop before its clean days" {
   expect broken_by(:restored, move => move.from.strikes.push(days_ago(20))) == tells_the_step
-  expect broken_by(:restored, move => move.to.restored_through = none) == tells_the_step
+  expect broken_by(:restored, move => move.to.strikes = [days_ago(30)]) == tells_the_step
+
+  lifted = each(30, 0)
+  rule = broken_by(:restored, move => {
+    move.from.strikes = [days_ago(30), days_ago(0)]
+    move.to.strikes = move.from.strikes.filter(strike => strike != days_ago(lifted))
+  })
+
+  expect rule == if lifted == 30 { "" } else { tells_the_step }
 }
 
 test "a notice is never changed or removed" {
@@ -210,25 +228,29 @@ test "a drop takes a wasteful day, and a withdrawal takes a better grade for tha
     == rests_on_grades
 }
 
+fn spending(day: Date) -> Notice { Notice { ..lawful(:restored).notices[0], clean_days: [day] } }
+
 test "a restoration takes five clean days that haven't earned a step" {
   day = days_ago(each(1..=5))
   grade = each(Grade.noisy, Grade.wasteful)
   expect broken_by(:restored, move => move.grades[day] = grade) == rests_on_grades
   expect broken_by(:restored, move => move.grades.retain((graded, _) => graded != day))
     == rests_on_grades
-  expect broken_by(:restored, move => move.from.restored_through = day) == rests_on_grades
-  expect broken_by(:restored, move => move.from.restored_through = days_ago(6)) == ""
+  expect broken_by(:restored, move => move.earlier = [spending(day)]) == rests_on_grades
+  expect broken_by(:restored, move => move.earlier = [spending(days_ago(6))]) == ""
   expect broken_by(:restored, move => move.notices[0].clean_days.truncate(4)) == rests_on_grades
 }
 
-test "a day that was never reviewed doesn't break a run of clean days, but a noisy one does" {
-  grade = each(none, some(Grade.noisy))
+test "a run of clean days may skip one that was never reviewed, or is clean and spent" {
+  (grade, is_spent) = (each(none, some(Grade.clean), some(Grade.noisy)), each(false, true))
   rule = broken_by(:restored, move => {
     move.notices[0].clean_days[4] = days_ago(6)
     move.grades[days_ago(6)] = :clean
     _ = move.grades.swap_remove(days_ago(5))
     if grade is some(between) { move.grades[days_ago(5)] = between }
+    if is_spent { move.earlier = [spending(days_ago(5))] }
   })
 
-  expect rule == if grade is none { "" } else { rests_on_grades }
+  expect rule
+    == if grade is none or (grade == some(:clean) and is_spent) { "" } else { rests_on_grades }
 }
