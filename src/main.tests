@@ -591,6 +591,53 @@ test "spent days neither count nor break a run" {
   })
 }
 
+test "a disproved drop that was earned back lifts the earlier one, once" {
+  with_server(() => {
+    ann = set_up()
+    live_from(1, "w--------wccccc")
+    expect narrowed() == ("warned", 5)
+    expect correct(10) == ["withdrawn good"]
+    newest = ann.get("/keys/ann/notices")
+    expect newest.text_at("notices.0.day") == "2027-03-10"
+    expect newest.text_at("notices.0.message")
+      .contains("now count against the earlier drop, for 2027-03-01")
+    expect steps_on(10) == []
+  })
+}
+
+test "a day earns one withdrawal, however often its grade changes" {
+  with_server(() => {
+    _ = set_up()
+    live_from(1, "w--------w--------wccccc")
+    expect narrowed() == ("confined", 5)
+    expect correct(19) == ["withdrawn warned"]
+    expect narrowed() == ("warned", 4)
+
+    noon = day(march(19)) + 12h
+    expect log(polls("ann", "city", noon, 5)).status() == 200
+    expect steps_on(19) == []
+    expect narrowed() == ("warned", 5)
+
+    expect log(polls("ann", "city", noon + 30s, 1, status: 503)).status() == 200
+    expect steps_on(19) == []
+    expect narrowed() == ("warned", 4)
+
+    // Its drop was lifted in place of the 19th's, so it counts as earned back.
+    expect correct(10) == ["withdrawn good"]
+  })
+}
+
+test "a disproved drop that was earned back doesn't lift a later one" {
+  with_server(() => {
+    ann = set_up()
+    live_from(1, "wccccc---w")
+    before = ann.get("/keys/ann/notices").body
+    expect correct(1) == []
+    expect ann.get("/keys/ann/notices").body == before
+    expect narrowed() == ("warned", 5)
+  })
+}
+
 test "a slow review doesn't overrule one that saw more records" {
   with_server(() => {
     ann = set_up()
