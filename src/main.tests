@@ -709,7 +709,8 @@ test "a key's standing, notices and feed agree with a plain model" (events: Even
 // Drawn histories seldom correct the drop of a key that has had others.
 test "a drop is corrected as in the model, at any level and between any clean days" {
   set_time_limit(120s)
-  (earlier_drops, (before, after)) = (each(0..3), each((0, 3), (0, 4), (2, 2), (4, 0), (4, 4)))
+  (earlier_drops, (before, after)) =
+    (each(0..3), each((0, 3), (0, 4), (0, 5), (2, 2), (4, 0), (4, 4), (4, 9)))
   var events = List<Event>()
   for _ in 0..earlier_drops { events += [:wasteful_day, :unreviewed_week] }
   events += List.filled(before, Event.clean_day) + [:wasteful_day]

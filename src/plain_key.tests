@@ -3,7 +3,8 @@
 pub data Told { day: Int, step: Text, level: Text, clean_days: List<Int> }
 
 pub data PlainKey {
-  drops: List<Int> = [],  // in force
+  drops: List<Int> = [],        // in force
+  earned_back: List<Int> = [],  // and not disproved since
   safe_through: Int = -1,
   grades: Map<Int, Text> = Map(),
   notices: List<Told> = [],  // newest first
@@ -25,10 +26,15 @@ pub fn PlainKey.review(edit self, day: Int, grade: Text, today: Int) {
     @tell(day, "withdrawn", [])
   }
 
+  if grade != "wasteful" and @earned_back.has(day) {
+    @earned_back.retain(other => other != day)
+    if @earn_back_before(day) { @tell(day, "withdrawn", []) }
+  }
+
   while @runs().first_where(run => run.size >= 5 and @drops.any(drop => drop < run[0]))
       is some(run) {
     five = copy run[..5]
-    _ = @lift_latest_before(five[0])
+    _ = @earn_back_before(five[0])
     @tell(day, "restored", five.reversed())
   }
 
@@ -54,10 +60,12 @@ fn PlainKey.runs(self) -> List<List<Int>> {
   runs
 }
 
-fn PlainKey.lift_latest_before(edit self, day: Int) -> Int? {
-  latest = try @drops.filter(drop => drop < day).max()
+// Returns false if no drop for an earlier day is in force.
+fn PlainKey.earn_back_before(edit self, day: Int) -> Bool {
+  latest = @drops.filter(drop => drop < day).max() else return false
   @drops.retain(drop => drop != latest)
-  latest
+  @earned_back.push(latest)
+  true
 }
 
 fn PlainKey.tell(edit self, day: Int, step: Text, clean_days: List<Int>) {

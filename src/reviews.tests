@@ -183,34 +183,41 @@ test "a key that's owed steps gets them all at its next review, before any drop"
     == if grade == :wasteful { "dropped" } else { "" }
 }
 
-// These histories are longer than the ones that go through the server, and any past day may get any
+// Draws the next few reviews, and moves the calendar on past their days. Any past day may get any
 // grade, whether or not it was reviewed or spent.
+fn draw_reviews(edit rng: random.Rng, model: PlainKey, edit today: Int) -> List<(Int, Grade)> {
+  any_grade = Grade.all[rng.below(3)]
+  drop_days = model.notices.filter(told => told.step == "dropped").map(told => told.day)
+  match rng.below(10) {
+    0..=2 => {
+      today += 9
+      [(today - 1, :wasteful)]
+    }
+    3..=5 => {
+      count = 1 + rng.below(6)
+      today += count + 1
+      List.filled_by(count, i => (today - 1 - count + i, Grade.clean)) + [(today - 1, any_grade)]
+    }
+    6 => [(rng.choice(model.wasteful_days().last_items(4)) else return [], :clean)]
+    7 | 8 => [(rng.choice(drop_days.first_items(4)) else return [], any_grade)]
+    else => [(today - 1 - rng.below(min(today, 30)), any_grade)]
+  }
+}
+
+// These histories are longer than the ones that go through the server.
 test "whenever its days are graded, a key moves as the plain model does" (seed: u64) {
   var rng = random.new(seed), state = with_keys_and_products(), model = PlainKey {}, today = 1
-  (evidence, clean_in_ten) = (some_findings(), 4 + rng.below(5))
-  for _ in 0..100 {
-    grade: Grade = match rng.below(10) {
-      roll if roll < clean_in_ten => :clean
-      9 => :noisy
-      else => :wasteful
-    }
-
-    day = match rng.below(10) {
-      0 => rng.choice(model.wasteful_days()) else continue
-      1 => rng.choice(model.notices.map(told => told.day)) else continue
-      2 => rng.below(today)
-      roll => {
-        today += if roll == 3 { 8 } else { 1 }
-        today - 1
+  evidence = some_findings()
+  for _ in 0..50 {
+    for (day, grade) in draw_reviews(edit rng, model, edit today) {
+      settle(edit state, day, grade, today, evidence)
+      model.review(day, grade.name, today)
+      if not model.drops.is_empty() {
+        expect state.clean_days_needed("ann") == model.clean_days_needed()
       }
     }
 
-    settle(edit state, day, grade, today, evidence)
-    model.review(day, grade.name, today)
     expect told_to_ann(state) == model.notices
     expect state.standing_of("ann").strikes == model.drops.map(drop => date(drop))
-    if not model.drops.is_empty() {
-      expect state.clean_days_needed("ann") == model.clean_days_needed()
-    }
   }
 }
