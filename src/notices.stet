@@ -2,7 +2,7 @@
 import json { Json }
 import time { Date, Timestamp }
 import ./findings { Finding }
-import ./standing { Level, Standing, Step }
+import ./standing { Level, Standing, Step, StepTaken }
 
 pub data Notice is Json {
   issued_at: Timestamp,
@@ -23,7 +23,7 @@ pub fn Notice.has_examples_and_schedules(self) -> Bool {
 pub fn Notice.tells_step(self, from: Standing, to: Standing) -> Bool {
   @level == to.level() and match @step {
     :dropped => to.strikes == from.strikes + [@day]
-    :withdrawn => is_lifted(@day, from, to)
+    :withdrawn => from.drop_withdrawn_for(@day) is some(drop) and is_lifted(drop, from, to)
     :restored => @clean_days.last() is some(oldest)
       and from.drop_before(oldest) is some(drop)
       and is_lifted(drop, from, to)
@@ -63,13 +63,17 @@ pub fn most_polls_suggested(issued: [Notice], product: Str, day: Date) -> Int {
   most
 }
 
-pub fn message(step: Step, day: Date, new_level: Level) -> Text {
+pub fn message(taken: StepTaken, day: Date, new_level: Level) -> Text {
   access = access_at(new_level)
-  match step {
+  match taken.step {
     :dropped => "This key wasted too many requests on {day}. {access} Poll at the suggested times:"
       + " every {standing.clean_days_per_step} clean days in a row earn a step back."
     :restored => "This key had {standing.clean_days_per_step} clean days in a row. {access}"
-    :withdrawn => "Records that were loaded late show that {day} wasn't wasteful. {access}"
+    :withdrawn if taken.drop == day =>
+      "Records that were loaded late show that {day} wasn't wasteful. {access}"
+    :withdrawn => "Records that were loaded late show that {day} wasn't wasteful. That step was"
+      + " already earned back, so the clean days now count against the earlier drop, for"
+      + " {taken.drop}. {access}"
   }
 }
 

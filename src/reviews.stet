@@ -170,8 +170,13 @@ fn apply(edit state: State, assessment: Assessment, now: Moment) -> Moved? {
     state.standing_of(name).strikes.size == min(from.strikes.size + 1, 3)
   }
 
-  // A better grade withdraws its day's drop.
-  claim if is_fresh and assessment.grade != :wasteful and from.strikes.has(assessment.day) {
+  // A better grade withdraws its day's drop, or an earlier one if that was earned back. A day earns
+  // that once.
+  spec is_owed = not (old state).was_told(name, :withdrawn, assessment.day)
+    and (from.strikes.has(assessment.day)
+      or ((old state).was_told(name, :dropped, assessment.day)
+        and any strike in from.strikes { strike < assessment.day }))
+  claim if is_fresh and assessment.grade != :wasteful and is_owed {
     result?.step == some(:withdrawn)
       and state.standing_of(name).strikes.size == from.strikes.size - 1
   }
@@ -193,15 +198,15 @@ fn apply(edit state: State, assessment: Assessment, now: Moment) -> Moved? {
   state.reviews.put((key, day), Review { grade, loads })
 
   var row = state.keys.get(key) else panic("a key is never removed")
-  StepTaken { step, clean_days, .. } =
-    try row.standing.review(GradedDay { day, grade }, state.history(key, day), now)
+  taken = try row.standing.review(GradedDay { day, grade }, state.history(key, day), now)
+  StepTaken { step, clean_days, .. } = taken
   level = row.standing.level()
   state.notices.insert((key, notice_count), Notice {
     issued_at: Timestamp.of(now),
     day,
     step,
     level,
-    message: notices.message(step, day, level),
+    message: notices.message(taken, day, level),
     findings: if step == :dropped { assessment.findings } else { [] },
     clean_days,
   })

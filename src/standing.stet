@@ -58,10 +58,17 @@ pub fn Standing.drop_before(self, day: Date) -> Date? {
   @strikes.filter(strike => strike < day).max()
 }
 
+// The drop that's lifted when this day's is disproved. If that was earned back, its clean days
+// count against an earlier one.
+pub fn Standing.drop_withdrawn_for(self, day: Date) -> Date? {
+  if @strikes.has(day) { day } else { @drop_before(day) }
+}
+
 // What a key's saved grades and notices say, now that the reviewed day has its grade.
 pub data History {
   counted: List<GradedDay>,  // its graded days, oldest first, without the clean ones that are spent
-  has_later_grade: Bool,     // than the reviewed day's
+  has_later_grade: Bool,  // than the reviewed day's
+  steps_for_day: List<Step> = [],  // that the reviewed day has led to
 }
 
 // Counts the clean days in a row at the end of a History's `counted`.
@@ -107,27 +114,36 @@ pub fn Standing.review(
         })
   }
 
-  // A drop is withdrawn just when its own day gets a better grade.
-  spec is_disproved = reviewed.grade != :wasteful and (old @strikes).has(reviewed.day)
+  // A better grade earns a day that cost a step one withdrawal, while that drop or an earlier one
+  // is in force.
+  spec is_disproved = reviewed.grade != :wasteful
+    and not history.steps_for_day.has(:withdrawn)
+    and ((old @strikes).has(reviewed.day)
+      or (history.steps_for_day.has(:dropped)
+        and any strike in old @strikes { strike < reviewed.day }))
   claim (result?.step == some(:withdrawn)) == is_disproved
 
   // After that, five clean days always earn back a drop that came before them, and fewer don't.
   claim (result?.step == some(:restored)) == (has_earned and not is_disproved)
 
-  if reviewed.grade != :wasteful and @strikes.has(reviewed.day) {
-    @lift(reviewed.day)
-    return StepTaken { step: :withdrawn, drop: reviewed.day }
-  }
-
-  if @restoration(history.counted) is some(earned) {
-    @lift(earned.drop)
-    return earned
+  if (@withdrawal(reviewed, history) else @restoration(history.counted)) is some(step_back) {
+    _ = @strikes.remove(@strikes.find(step_back.drop) else panic("that drop is in force"))
+    return step_back
   }
 
   if reviewed.grade != :wasteful or not @may_drop_for(reviewed.day, history, now) { return none }
   @strikes.push(reviewed.day)
   @notice_ends = now + notice_period
   StepTaken { step: :dropped, drop: reviewed.day }
+}
+
+fn Standing.withdrawal(self, reviewed: GradedDay, history: History) -> StepTaken? {
+  cost_a_step = @strikes.has(reviewed.day) or history.steps_for_day.has(:dropped)
+  if reviewed.grade == :wasteful or not cost_a_step or history.steps_for_day.has(:withdrawn) {
+    return none
+  }
+
+  StepTaken { step: :withdrawn, drop: try @drop_withdrawn_for(reviewed.day) }
 }
 
 // Whether five clean days in a row begin at this position, after a drop that's in force.
@@ -151,10 +167,6 @@ fn Standing.restoration(self, counted: [GradedDay]) -> StepTaken? {
   }
 
   none
-}
-
-fn Standing.lift(edit self, drop: Date) {
-  _ = @strikes.remove(@strikes.find(drop) else panic("that drop is in force"))
 }
 
 // The holder gets the whole notice period to mend their ways, so a day that began within it costs

@@ -6,7 +6,7 @@ import server/store
 import ./catalog { Product }
 import ./notices { Notice }
 import ./records { Answer, Version }
-import ./standing { Grade, GradedDay, History, Standing }
+import ./standing { Grade, GradedDay, History, Standing, Step }
 
 pub type Holder = Text where 1 <= it.size <= 200
 pub data ApiKey { holder: Holder, secret_hash: Text, standing: Standing = Standing {} }
@@ -80,6 +80,19 @@ pub spec fn State.is_spent(self, key: Str, day: Date) -> Bool {
   }
 }
 
+// The steps that a day's reviews have led to.
+fn State.steps_for(self, key: Str, day: Date) -> List<Step> {
+  claim every step: Step { result.has(step) == @was_told(key, step, day) }
+
+  @notices_to(key).filter(notice => notice.day == day).map(notice => notice.step)
+}
+
+pub spec fn State.was_told(self, key: Str, step: Step, day: Date) -> Bool {
+  any number: Int {
+    @notices.row((key, number)) is some(notice) and notice.step == step and notice.day == day
+  }
+}
+
 // A key's graded days from `first` on, oldest first.
 fn State.graded_days(self, key: Str, first: Date) -> List<GradedDay> {
   rows = @reviews.all().under(key).from((key, first)).to_list()
@@ -102,6 +115,11 @@ pub fn State.clean_days_needed(self, key: Str) -> Int {
 pub fn State.history(self, key: Str, reviewed: Date) -> History {
   History {
     counted: @counted_days(key),
+    steps_for_day: if @standing_of(key).strikes.is_empty() {
+      []
+    } else {
+      @steps_for(key, reviewed)
+    },
     has_later_grade: not @reviews.all()
       .under(key)
       .after((key, reviewed))
@@ -234,7 +252,12 @@ fn State.has_grades_for(self, key: Str, notice: Notice, before: State) -> Bool {
   grade = @reviews.get((key, notice.day))?.grade
   match notice.step {
     :dropped => grade == some(:wasteful)
-    :withdrawn => grade is some(:clean) | some(:noisy)
+    :withdrawn => {
+      steps = before.steps_for(key, notice.day)
+      grade is some(:clean) | some(:noisy)
+        and (before.standing_of(key).strikes.has(notice.day) or steps.has(:dropped))
+        and not steps.has(:withdrawn)
+    }
     :restored => @has_clean_run(key, notice.clean_days, before)
   }
 }
@@ -257,6 +280,9 @@ pub spec fn State.calls_for(self, key: Str, notice: Notice, before: State) -> Bo
   match notice.step {
     :dropped => @grade_of(key, notice.day) == some(:wasteful)
     :withdrawn => @grade_of(key, notice.day) is some(:clean) | some(:noisy)
+      and (before.standing_of(key).strikes.has(notice.day)
+        or before.was_told(key, :dropped, notice.day))
+      and not before.was_told(key, :withdrawn, notice.day)
     :restored => @is_clean_run(key, notice.clean_days, before)
   }
 }

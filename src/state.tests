@@ -172,8 +172,12 @@ test "a notice can't name another step or level" {
     move.notices[0].level = level
   })
 
-  expect rule
-    == if step == taken and level == lawful(taken).to.level() { "" } else { tells_the_step }
+  // A withdrawal may lift an earlier drop, as a restoration does, but this day never cost a step.
+  expect rule == match (taken, step) {
+    _ if level != lawful(taken).to.level() => tells_the_step
+    (:restored, :withdrawn) => rests_on_grades
+    else => if step == taken { "" } else { tells_the_step }
+  }
 }
 
 test "a notice can't name another day" {
@@ -226,6 +230,23 @@ test "a drop takes a wasteful day, and a withdrawal takes a better grade for tha
     == if (grade == :wasteful) == (step == :dropped) { "" } else { rests_on_grades }
   expect broken_by(step, move => move.grades = Map.of_pairs([(days_ago(2), grade)]))
     == rests_on_grades
+}
+
+test "a drop that was earned back lifts the latest earlier one, and only once" {
+  cases: List<(List<Step>, Int, Text)> = [
+    ([:dropped], 60, ""),
+    ([:dropped], 50, tells_the_step),
+    ([], 60, rests_on_grades),
+    ([:dropped, :withdrawn], 60, rests_on_grades),
+  ]
+
+  (steps_for_day, kept, rule) = each(cases)
+  expect rule == broken_by(:withdrawn, move => {
+    move.from.strikes = [days_ago(60), days_ago(50), days_ago(30)]
+    move.to.strikes = [days_ago(kept), days_ago(30)]
+    move.notices[0].level = :confined
+    move.earlier = steps_for_day.map(step => Notice { ..move.notices[0], step })
+  })
 }
 
 fn spending(day: Date) -> Notice { Notice { ..lawful(:restored).notices[0], clean_days: [day] } }
