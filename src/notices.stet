@@ -37,6 +37,25 @@ fn is_lifted(drop: Date, from: Standing, to: Standing) -> Bool {
     and to.notice_ends == from.notice_ends
 }
 
+pub fn Notice.spends(self, day: Date) -> Bool { @step == :restored and @clean_days.has(day) }
+
+pub fn spent_days(issued: [Notice]) -> Set<Date> {
+  claim every day: Date {
+    result.has(day) == any notice in issued { notice.spends(day) }
+  }
+
+  Set.of(issued.filter(notice => notice.step == :restored).flat_map(notice => notice.clean_days))
+}
+
+// The steps that a day's reviews have led to.
+pub fn steps_for(issued: [Notice], day: Date) -> List<Step> {
+  claim every step: Step {
+    result.has(step) == any notice in issued { notice.step == step and notice.day == day }
+  }
+
+  issued.filter(notice => notice.day == day).map(notice => notice.step)
+}
+
 // Returns the most polls that any of a key's notices about a day before `day` suggested for a
 // product, or 0 if none did. A holder sets their timer once, so nothing later takes that back.
 pub fn most_polls_suggested(issued: [Notice], product: Str, day: Date) -> Int {

@@ -19,6 +19,10 @@ pub fn add_routes(edit router: http.Router<Text>) {
 
 const keys_per_batch = 100
 
+// A narrowed key's notices are read while other writers wait, so a batch ends once it has this
+// many.
+const notices_per_batch = 500
+
 data Wanted is Json { day: Date }
 data Moved is Json { key: Text, step: Step, level: Level }
 data Summary is Json { day: Date, keys: Int = 0, wasteful: Int = 0, steps: List<Moved> = [] }
@@ -78,18 +82,22 @@ type Assessment {
   claim every each in @findings { not each.examples.is_empty() and not each.poll_at.is_empty() }
 
 fn assess_batch(state: State, day: Date, after_key: Text?) -> List<Assessment> {
-  var reader = evidence.DayReader.new(day), batch = List<Assessment>()
+  var reader = evidence.DayReader.new(day), batch = List<Assessment>(), notices_to_read = 0
   for key in state.keys.all().after(after_key).limit(keys_per_batch).keys() {
     usages = reader.usages(state, key)
     grade = grading.grade(usages)
+    notice_count = state.notices.count_under(key)
     batch.push(Assessment {
       key,
       day,
       grade,
       loads: state.loads,
-      notice_count: state.notices.count_under(key),
+      notice_count,
       findings: if grade == :wasteful { findings.behind_a_drop(usages) } else { [] },
     })
+
+    if state.standing_of(key).level() != :good { notices_to_read += notice_count }
+    if notices_to_read >= notices_per_batch { break }
   }
 
   batch

@@ -183,6 +183,17 @@ test "a key that's owed steps gets them all at its next review, before any drop"
     == if grade == :wasteful { "dropped" } else { "" }
 }
 
+test "a narrowed key with a long history ends its batch, and the next batch goes on from it" {
+  var state = with_keys_and_products()
+  settle(edit state, 0, :wasteful, 1, some_findings())
+  expect assess_batch(state, date(1), none).size == 2
+
+  notice = state.notices_to("ann")[0]
+  for number in 1..notices_per_batch { state.notices.insert(("ann", number), notice) }
+  expect assess_batch(state, date(1), none).map(each => each.key) == ["ann"]
+  expect assess_batch(state, date(1), "ann").map(each => each.key) == ["bo"]
+}
+
 // Draws the next few reviews, and moves the calendar on past their days. Any past day may get any
 // grade, whether or not it was reviewed or spent.
 fn draw_reviews(edit rng: random.Rng, model: PlainKey, edit today: Int) -> List<(Int, Grade)> {

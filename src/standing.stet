@@ -66,14 +66,9 @@ pub fn Standing.drop_withdrawn_for(self, day: Date) -> Date? {
 
 // What a key's saved grades and notices say, now that the reviewed day has its grade.
 pub data History {
-  counted: List<GradedDay>,  // its graded days, oldest first, without the clean ones that are spent
-  has_later_grade: Bool,  // than the reviewed day's
+  counted: List<GradedDay> = [],   // graded days, oldest first, less the clean ones that are spent
   steps_for_day: List<Step> = [],  // that the reviewed day has led to
-}
-
-// Counts the clean days in a row at the end of a History's `counted`.
-pub fn latest_run(counted: [GradedDay]) -> Int {
-  counted.size - 1 - (counted.find_last_where(graded => graded.grade != :clean) else -1)
+  has_later_grade: Bool,           // than the reviewed day's
 }
 
 // `drop` is the day of the drop that the step makes or lifts. `clean_days` are the ones that it

@@ -62,29 +62,10 @@ pub fn State.notices_to(self, key: Str) -> List<Notice> {
   rows.map(row => row.1)
 }
 
-fn State.spent_days(self, key: Str) -> Set<Date> {
-  claim every day: Date { result.has(day) == @is_spent(key, day) }
-
-  Set.of(
-    @notices_to(key)
-      .filter(notice => notice.step == :restored)
-      .flat_map(notice => notice.clean_days)
-  )
-}
-
 pub spec fn State.is_spent(self, key: Str, day: Date) -> Bool {
   any number: Int {
-    @notices.row((key, number)) is some(notice)
-      and notice.step == :restored
-      and notice.clean_days.has(day)
+    @notices.row((key, number)) is some(notice) and notice.spends(day)
   }
-}
-
-// The steps that a day's reviews have led to.
-fn State.steps_for(self, key: Str, day: Date) -> List<Step> {
-  claim every step: Step { result.has(step) == @was_told(key, step, day) }
-
-  @notices_to(key).filter(notice => notice.day == day).map(notice => notice.step)
 }
 
 pub spec fn State.was_told(self, key: Str, step: Step, day: Date) -> Bool {
@@ -99,34 +80,51 @@ fn State.graded_days(self, key: Str, first: Date) -> List<GradedDay> {
   rows.map((((_, day), review)) => GradedDay { day, grade: review.grade })
 }
 
-// The days that count toward a run of clean days or break one, oldest first. Those before the key's
-// oldest drop in force can earn nothing, so they aren't read.
-fn State.counted_days(self, key: Str) -> List<GradedDay> {
-  first = @standing_of(key).strikes.min() else return []
-  spent = @spent_days(key)
-  @graded_days(key, first).filter(graded => graded.grade != :clean or not spent.has(graded.day))
+// Only a drop in force can be lifted, so this leaves out the days before the oldest one, and reads
+// no notices if there's none.
+pub fn State.history(self, key: Str, reviewed: Date) -> History {
+  has_later_grade = not @reviews.all().under(key).after((key, reviewed)).limit(1).keys().is_empty()
+  first = @standing_of(key).strikes.min() else return History { has_later_grade }
+  issued = @notices_to(key)
+  spent = notices.spent_days(issued)
+  History {
+    counted: @graded_days(key, first)
+      .filter(graded => graded.grade != :clean or not spent.has(graded.day)),
+    steps_for_day: notices.steps_for(issued, reviewed),
+    has_later_grade,
+  }
 }
 
 // It's 0 for a key that's owed a step, until a review takes it.
 pub fn State.clean_days_needed(self, key: Str) -> Int {
-  max(standing.clean_days_per_step - standing.latest_run(@counted_days(key)), 0)
+  run = @latest_run(key)
+  first = run.last() else return standing.clean_days_per_step
+  spent = notices.spent_days(@notices_since_drop_before(key, first))
+  max(standing.clean_days_per_step - run.count(day => not spent.has(day)), 0)
 }
 
-pub fn State.history(self, key: Str, reviewed: Date) -> History {
-  History {
-    counted: @counted_days(key),
-    steps_for_day: if @standing_of(key).strikes.is_empty() {
-      []
-    } else {
-      @steps_for(key, reviewed)
-    },
-    has_later_grade: not @reviews.all()
-      .under(key)
-      .after((key, reviewed))
-      .limit(1)
-      .keys()
-      .is_empty(),
+// The clean days in a row that reach the key's latest graded day, spent or not, newest first.
+fn State.latest_run(self, key: Str) -> List<Date> {
+  var run = List<Date>()
+  for row in @reviews.all().under(key).reversed() {
+    if row.value().grade != :clean { break }
+    run.push(row.key().1)
   }
+
+  run
+}
+
+// A key drops only for its latest graded day, so these are the only notices that can have spent
+// `day` or a later one.
+fn State.notices_since_drop_before(self, key: Str, day: Date) -> List<Notice> {
+  var since = List<Notice>()
+  for row in @notices.all().under(key).reversed() {
+    notice = row.value()
+    if notice.step == :dropped and notice.day < day { break }
+    since.push(notice)
+  }
+
+  since
 }
 
 // Whether all that was loaded in an earlier state is still here, as it was.
@@ -253,7 +251,7 @@ fn State.has_grades_for(self, key: Str, notice: Notice, before: State) -> Bool {
   match notice.step {
     :dropped => grade == some(:wasteful)
     :withdrawn => {
-      steps = before.steps_for(key, notice.day)
+      steps = notices.steps_for(before.notices_to(key), notice.day)
       grade is some(:clean) | some(:noisy)
         and (before.standing_of(key).strikes.has(notice.day) or steps.has(:dropped))
         and not steps.has(:withdrawn)
@@ -265,7 +263,7 @@ fn State.has_grades_for(self, key: Str, notice: Notice, before: State) -> Bool {
 fn State.has_clean_run(self, key: Str, days: [Date], before: State) -> Bool {
   claim result == @is_clean_run(key, days, before)
 
-  spent = before.spent_days(key)
+  spent = notices.spent_days(before.notices_to(key))
   days.size == 5
     and (every i in 1..5 { days[i] < days[i - 1] })
     and days.all(day => @reviews.get((key, day))?.grade == some(:clean) and not spent.has(day))
