@@ -63,14 +63,40 @@ pub fn own_standing_ignores_other_keys(
   first = outcome(() => api_keys.key_reply(one, caller, key))
   second = outcome(() => api_keys.key_reply(other, caller, key))
   proof_only(
-    not (agree_on(one, other, key) and agree_on_spent_days(one, other, key))
+    not (agree_on(one, other, key) and agree_on_notices(one, other, key))
       or identical(first, second)
   )
 }
 
-// Only a key's own notices say which of its days are spent.
-spec fn agree_on_spent_days(one: State, other: State, key: Str) -> Bool {
-  every day: Date { one.is_spent(key, day) == other.is_spent(key, day) }
+// A key's own notices say which of its days are spent.
+spec fn agree_on_notices(one: State, other: State, key: Str) -> Bool {
+  every number: Int {
+    identical(one.notices.row((key, number)), other.notices.row((key, number)))
+  }
+}
+
+proof fn same_unspent_run(one: State, other: State, key: Str, ours: Set<Date>, theirs: Set<Date>) {
+  about agree_on(one, other, key), one.is_unspent_run(key, ours), other.is_unspent_run(key, theirs)
+
+  require agree_on(one, other, key), agree_on_notices(one, other, key)
+  require one.is_unspent_run(key, ours), other.is_unspent_run(key, theirs)
+
+  claim ours.size == theirs.size
+
+  prove every day: Date {
+    one.is_in_latest_run(key, day) == other.is_in_latest_run(key, day)
+  }
+
+  prove every number: Int {
+    one.is_drop_before_run(key, number) == other.is_drop_before_run(key, number)
+  }
+
+  prove every number: Int {
+    one.is_since_run_began(key, number) == other.is_since_run_began(key, number)
+  }
+
+  prove every day: Date { ours.has(day) == theirs.has(day) }
+  prove ours == theirs
 }
 
 pub fn feed_ignores_other_keys(one: State, other: State, key: Str, product: Name) -> ProofOnly<Bool>

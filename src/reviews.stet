@@ -9,7 +9,7 @@ import ./findings { Finding }
 import ./grading
 import ./notices { Notice }
 import ./standing { Grade, GradedDay, Level, Step, StepTaken }
-import ./state { Review, State, database, is_fair_move }
+import ./state { Review, State, database, is_fair_move, run_is_counted }
 
 pub fn add_routes(edit router: http.Router<Text>) {
   router.with(http.Options { time_limit: 2h, memory: evidence.memory_for_a_day }, group => {
@@ -198,6 +198,17 @@ fn apply(edit state: State, assessment: Assessment, now: Moment) -> Moved? {
     }
   }
 
+  // The oldest five go first.
+  claim every days: List<Date> {
+    if result?.step == some(:restored)
+        and state.is_clean_run(name, days, old state)
+        and from.strikes.any(strike => strike < days[4]) {
+      state.notices.row((name, assessment.notice_count)) is some(notice)
+        and notice.clean_days.last() is some(oldest)
+        and oldest <= days[4]
+    }
+  }
+
   Assessment { key, day, grade, loads, notice_count, .. } = assessment
   if state.notices.count_under(key) != notice_count { panic("a batch has each key once") }
 
@@ -206,7 +217,20 @@ fn apply(edit state: State, assessment: Assessment, now: Moment) -> Moved? {
   state.reviews.put((key, day), Review { grade, loads })
 
   var row = state.keys.get(key) else panic("a key is never removed")
-  taken = try row.standing.review(GradedDay { day, grade }, state.history(key, day), now)
+  spec graded = state
+  history = state.history(key, day)
+  prove every days: List<Date> {
+    if graded.is_clean_run(name, days, old state) and from.strikes.any(strike => strike < days[4]) {
+      any i in 0..history.counted.size {
+        standing.earns_step(from, history.counted, i) and history.counted[i].day == days[4]
+      }
+    }
+  } by {
+    prove graded.is_clean_run(name, days, graded)
+    run_is_counted(graded, name, from.strikes.min() else days[4], history.counted, days)
+  }
+
+  taken = try row.standing.review(GradedDay { day, grade }, history, now)
   StepTaken { step, clean_days, .. } = taken
   level = row.standing.level()
   state.notices.insert((key, notice_count), Notice {
@@ -278,6 +302,18 @@ proof fn stays_told(first: State, earlier: State, later: State, key: Str) {
 proof fn is_first_step(first: State, earlier: State, later: State, key: Str, number: Int) {
   require notices_of(earlier, key) == notices_of(first, key)
   require earlier.standing_of(key) == first.standing_of(key)
-  require is_kept_or_told(first, earlier, key, number), is_kept_or_told(earlier, later, key, number)
+  require every other: Int { is_kept_or_told(first, earlier, key, other) }
+  require is_kept_or_told(earlier, later, key, number)
   claim is_kept_or_told(first, later, key, number)
+
+  prove every other: Int {
+    identical(earlier.notices.row((key, other)), first.notices.row((key, other)))
+  }
+
+  prove every day: Date { earlier.is_spent(key, day) == first.is_spent(key, day) }
+  prove every step: Step {
+    every day: Date {
+      earlier.was_told(key, step, day) == first.was_told(key, step, day)
+    }
+  }
 }

@@ -55,6 +55,11 @@ pub fn Standing.is_protected_until(self, at: Moment) -> Bool {
 
 // The latest drop in force for a day before this one.
 pub fn Standing.drop_before(self, day: Date) -> Date? {
+  claim if result is some(drop) { drop < day and @strikes.has(drop) }
+  claim every strike in @strikes {
+    if strike < day { result is some(drop) and strike <= drop }
+  }
+
   @strikes.filter(strike => strike < day).max()
 }
 
@@ -121,6 +126,11 @@ pub fn Standing.review(
   // After that, five clean days always earn back a drop that came before them, and fewer don't.
   claim (result?.step == some(:restored)) == (has_earned and not is_disproved)
 
+  // The oldest five go first.
+  claim if result is some(taken) and taken.step == :restored {
+    is_restoration(old self, history.counted, taken)
+  }
+
   if (@withdrawal(reviewed, history) else @restoration(history.counted)) is some(step_back) {
     _ = @strikes.remove(@strikes.find(step_back.drop) else panic("that drop is in force"))
     return step_back
@@ -148,9 +158,26 @@ pub spec fn earns_step(standing: Standing, counted: [GradedDay], first: Int) -> 
     and any strike in standing.strikes { strike < counted[first].day }
 }
 
+pub spec fn is_restoration(standing: Standing, counted: [GradedDay], taken: StepTaken) -> Bool {
+  any first in 0..counted.size {
+    earns_step(standing, counted, first)
+      and (every earlier in 0..first { not earns_step(standing, counted, earlier) })
+      and taken.clean_days.size == 5
+      and (every i in 0..5 { taken.clean_days[i] == counted[first + 4 - i].day })
+      and standing.drop_before(counted[first].day) == some(taken.drop)
+  }
+}
+
 // The step that's earned by the oldest five clean days in a row that have a drop before them.
 fn Standing.restoration(self, counted: [GradedDay]) -> StepTaken? {
-  for first in 0..=counted.size - clean_days_per_step {
+  claim (result is not none) == any i in 0..counted.size { earns_step(self, counted, i) }
+  claim if result is some(taken) {
+    taken.step == :restored and is_restoration(self, counted, taken)
+  }
+
+  for first in 0..counted.size - clean_days_per_step + 1 {
+    invariant every earlier in 0..first { not earns_step(self, counted, earlier) }
+
     run = counted[first..first + clean_days_per_step]
     if run.all(graded => graded.grade == :clean) and @drop_before(run[0].day) is some(drop) {
       return StepTaken {

@@ -1,4 +1,6 @@
 // The stored data, and the rules that every change to it has to follow.
+part state_history
+
 import error
 import time { Date }
 import server/saved_state { Tx }
@@ -45,87 +47,6 @@ pub type State {
 pub State is store.Tables
 
 pub const database = saved_state.Database<State>.new()
-
-pub fn State.notices_to(self, key: Str) -> List<Notice> {
-  claim every notice in result { @has_notice(key, notice) }
-  claim every number: Int {
-    if @notices.row((key, number)) is some(stored) {
-      any notice in result { identical(notice, stored) }
-    }
-  }
-
-  rows = @notices.all().under(key).to_list()
-  prove every row in rows {
-    row.0.0 == key and identical(@notices.row((key, row.0.1)), some(row.1))
-  }
-
-  rows.map(row => row.1)
-}
-
-pub spec fn State.is_spent(self, key: Str, day: Date) -> Bool {
-  any number: Int {
-    @notices.row((key, number)) is some(notice) and notice.spends(day)
-  }
-}
-
-pub spec fn State.was_told(self, key: Str, step: Step, day: Date) -> Bool {
-  any number: Int {
-    @notices.row((key, number)) is some(notice) and notice.step == step and notice.day == day
-  }
-}
-
-// A key's graded days from `first` on, oldest first.
-fn State.graded_days(self, key: Str, first: Date) -> List<GradedDay> {
-  rows = @reviews.all().under(key).from((key, first)).to_list()
-  rows.map((((_, day), review)) => GradedDay { day, grade: review.grade })
-}
-
-// Only a drop in force can be lifted, so this leaves out the days before the oldest one, and reads
-// no notices if there's none.
-pub fn State.history(self, key: Str, reviewed: Date) -> History {
-  has_later_grade = not @reviews.all().under(key).after((key, reviewed)).limit(1).keys().is_empty()
-  first = @standing_of(key).strikes.min() else return History { has_later_grade }
-  issued = @notices_to(key)
-  spent = notices.spent_days(issued)
-  History {
-    counted: @graded_days(key, first)
-      .filter(graded => graded.grade != :clean or not spent.has(graded.day)),
-    steps_for_day: notices.steps_for(issued, reviewed),
-    has_later_grade,
-  }
-}
-
-// It's 0 for a key that's owed a step, until a review takes it.
-pub fn State.clean_days_needed(self, key: Str) -> Int {
-  run = @latest_run(key)
-  first = run.last() else return standing.clean_days_per_step
-  spent = notices.spent_days(@notices_since_drop_before(key, first))
-  max(standing.clean_days_per_step - run.count(day => not spent.has(day)), 0)
-}
-
-// The clean days in a row that reach the key's latest graded day, spent or not, newest first.
-fn State.latest_run(self, key: Str) -> List<Date> {
-  var run = List<Date>()
-  for row in @reviews.all().under(key).reversed() {
-    if row.value().grade != :clean { break }
-    run.push(row.key().1)
-  }
-
-  run
-}
-
-// A key drops only for its latest graded day, so these are the only notices that can have spent
-// `day` or a later one.
-fn State.notices_since_drop_before(self, key: Str, day: Date) -> List<Notice> {
-  var since = List<Notice>()
-  for row in @notices.all().under(key).reversed() {
-    notice = row.value()
-    if notice.step == :dropped and notice.day < day { break }
-    since.push(notice)
-  }
-
-  since
-}
 
 // Whether all that was loaded in an earlier state is still here, as it was.
 pub spec fn State.has_records_of(self, earlier: State) -> Bool {
