@@ -5,9 +5,11 @@ import tasks
 import time
 import server/access_test { Customer }
 import server/request_search
+import server/rules
 import server/scenarios { Reply, TestClient, anonymous, as_user, kill, start }
 import server/two_worlds
 import ./plain_key { PlainKey, Told }
+import ./state { Review }
 
 with scenarios
 
@@ -635,6 +637,79 @@ test "a disproved drop that was earned back doesn't lift a later one" {
     expect correct(1) == []
     expect ann.get("/keys/ann/notices").body == before
     expect narrowed() == ("warned", 5)
+  })
+}
+
+// Ann's steps back, newest first.
+fn steps_back() -> List<Text> {
+  reply = operator().get("/keys/ann/notices")
+  List
+    .filled_by(reply.int_at("notices.size"), i => reply.text_at("notices.{i}.step"))
+    .filter(step => step != "dropped")
+}
+
+test "whatever fails, two reviews of a correction at once and a retry take each step once" {
+  set_time_limit(5m)
+  with_server(() => {
+    _ = set_up()
+    live_from(1, "w--------w--------wcccc")
+    excuse(march(19))
+    _ = simulate(() => tasks.map_index(2, _ => review(march(19))))
+    expect review(march(19)).status() == 200
+    expect steps_back() == ["restored", "withdrawn"]
+    expect listed_dates() == [23, 22, 21, 20, 19]
+    expect narrowed() == ("warned", 5)
+  })
+}
+
+test "two corrections that are reviewed at once complete one run between them" {
+  with_server(() => {
+    _ = set_up()
+    live_from(1, "w--------wcwcwcw")
+    dates = [12, 14]
+    for date in dates { excuse(march(date)) }
+    statuses = simulate(only: [], () => tasks.map(dates, date => review(march(date)).status()))
+    expect statuses == [200, 200]
+    expect steps_back() == ["restored"]
+    expect listed_dates() == [15, 14, 13, 12, 11]
+  })
+}
+
+// Saves clean grades for March 20 to 30, and takes no step for them. Earlier releases left keys
+// with such days.
+fn save_owed_days() {
+  with saved_state.Store = saved_state_disk.open(database) {
+    database.change(rules.no_caller(), (saved, _) => {
+      for date in 20..=30 {
+        saved.reviews.put(("ann", time.date(day(march(date)))), Review {
+          grade: :clean,
+          loads: saved.loads,
+        })
+      }
+    })
+  }
+}
+
+fn main_with_owed_steps() -> u8 {
+  if Env.get("OWED") is not none {
+    save_owed_days() catch _ { return 1 }
+  }
+
+  main()
+}
+
+test "one review takes every step that a key is owed, and repeating it moves nobody" {
+  scenarios.run(main_with_owed_steps, settings: ["OPERATOR_TOKENS=olga:{operator_token}"], () => {
+    _ = set_up()
+    live_from(1, "w--------w--------w")
+    scenarios.move_clock(day(march(32)) + 10h - Clock.now())
+    kill()
+    start(["OWED=1"])
+    expect narrowed() == ("suspended", 0)
+
+    expect log(polls("ann", "city", day(march(31)), 53)).status() == 200
+    expect steps_on(31) == ["restored confined", "restored warned", "dropped confined"]
+    expect steps_on(31) == []
   })
 }
 
