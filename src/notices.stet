@@ -23,7 +23,8 @@ pub fn Notice.has_examples_and_schedules(self) -> Bool {
 pub fn Notice.tells_step(self, from: Standing, to: Standing) -> Bool {
   @level == to.level() and match @step {
     :dropped => to.strikes == from.strikes + [@day]
-    :withdrawn => from.drop_withdrawn_for(@day) is some(drop) and is_lifted(drop, from, to)
+    :withdrawn if from.strikes.has(@day) => is_lifted(@day, from, to)
+    :withdrawn => from.drop_before(@day) is some(drop) and is_lifted(drop, from, to)
     :restored => @clean_days.last() is some(oldest)
       and from.drop_before(oldest) is some(drop)
       and is_lifted(drop, from, to)

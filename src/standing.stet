@@ -25,7 +25,7 @@ pub Grade is Json
 
 pub data GradedDay { day: Date, grade: Grade }
 
-// A drop is withdrawn when records that came late show that its day wasn't wasteful after all.
+// A withdrawal is for a day that cost a step, when late records show that it wasn't wasteful.
 pub type Step = dropped | restored | withdrawn
 pub Step is Json
 
@@ -61,12 +61,6 @@ pub fn Standing.drop_before(self, day: Date) -> Date? {
   }
 
   @strikes.filter(strike => strike < day).max()
-}
-
-// The drop that's lifted when this day's is disproved. If that was earned back, its clean days
-// count against an earlier one.
-pub fn Standing.drop_withdrawn_for(self, day: Date) -> Date? {
-  if @strikes.has(day) { day } else { @drop_before(day) }
 }
 
 // What a key's saved grades and notices say, now that the reviewed day has its grade.
@@ -143,12 +137,12 @@ pub fn Standing.review(
 }
 
 fn Standing.withdrawal(self, reviewed: GradedDay, history: History) -> StepTaken? {
-  cost_a_step = @strikes.has(reviewed.day) or history.steps_for_day.has(:dropped)
-  if reviewed.grade == :wasteful or not cost_a_step or history.steps_for_day.has(:withdrawn) {
-    return none
-  }
+  if reviewed.grade == :wasteful or history.steps_for_day.has(:withdrawn) { return none }
+  if @strikes.has(reviewed.day) { return StepTaken { step: :withdrawn, drop: reviewed.day } }
+  if not history.steps_for_day.has(:dropped) { return none }
 
-  StepTaken { step: :withdrawn, drop: try @drop_withdrawn_for(reviewed.day) }
+  // That drop was earned back, so its clean days count against an earlier one.
+  StepTaken { step: :withdrawn, drop: try @drop_before(reviewed.day) }
 }
 
 // Whether five clean days in a row begin at this position, after a drop that's in force.
