@@ -1,10 +1,7 @@
 # Notes
 
 ## Open questions
-- Should late records that disprove a drop still help a key that has already earned that step back? Today they don't. A key that was confined and then restored to warned stays warned, and its five clean days stay spent, even if the confinement turns out to be wrong. The alternative is to withdraw the drop anyway, and let those days count toward the warning.
-- Should a corrected grade give back the clean days before it? Today a restoration spends every clean day so far. If the fifth of nine days is corrected to clean, the key gets one step, and needs five more days for the next, where timely records would have needed one. The alternative is to spend only the oldest five.
-- Should the size of a download matter? Today the log's `bytes` aren't used in judging. A 200 that the agency cut short counts as received, so its retry is waste, and a 206 is never waste, so a client that always sends `Range` to a front server is never narrowed. The alternative is to load each publication's size, and compare.
-- Is it right that a day which was cut off can be clean? A million forecast requests that are neither waste nor refused, such as 206s or the agency's failures, still hide whatever the key does later that day. The alternative is to call such a day noisy, which would also break the clean run of a key that only retried through an outage.
+None.
 
 ## Rules that must always hold
 1. I can always fetch severe weather warnings with my key, even when it's suspended.
@@ -17,6 +14,8 @@
 8. If I poll no more often than a notice of mine suggested, my later days are clean, whatever the agency publishes.
 9. The ids in the log never change how many of my requests are waste.
 10. My key drops only for a day that was graded wasteful, and climbs only for five clean days or a corrected grade.
+11. Every five clean days in a row earn back a drop that came before them, if I still have one, however late their records arrive. No day is spent twice.
+12. A disproved drop doesn't keep my key lower, even if I had already earned it back.
 
 ## Other rules
 - The notice period is 7 days, 5 clean days earn a step back, and a day may have 50 wasted requests beyond its allowances.
@@ -24,10 +23,14 @@
 - Polling for severe weather warnings is never waste.
 - A 304 is waste when the forecast hadn't changed. It's counted apart from repeated downloads.
 - An operator says that a day's records are complete by asking for its review. Until then no key moves, up or down. Only loaded logs are judged, so calls to this server's own feed count when a front server logs them.
-- A day with no requests is clean. One that's never reviewed neither counts nor breaks a run of clean days.
+- A day with no requests is clean.
 - A wasteful day costs no step if a later day has already been reviewed.
-- A corrected day may both withdraw its drop and be the fifth clean day. One review then takes both steps, each with its notice.
-- A notice period runs from the review, and goes on after a restoration or a withdrawal. A restoration is never taken back.
+- A review takes the steps back that are due before any drop. Five clean days that are owed a step get it at the next review of any day, and until then `clean_days_needed` may be 0. A withdrawal waits for a review of its own day.
+- A wasteful latest day that cost nothing because the key was suspended does cost a step if it's reviewed again after a correction has lifted the key.
+- A restoration's notice has the day whose review gave it, which needn't be one of its five.
+- A notice period runs from the review, and goes on after a restoration or a withdrawal.
+- A download's size isn't judged, since a log can't say who cut it short, and fetching part of a large file is good manners.
+- A day that was cut off is graded on the part that was judged.
 - Each day is judged by itself, along with the five minutes before it. So a key's first fetch of a product in that time is never waste.
 - Times are compared in whole seconds, and a tie goes in the key's favor.
 - A request isn't waste if its status isn't 200, 304 or 4xx, or if no earlier publication of its product is loaded. Refusals of a product that has never been published can still make a day noisy.

@@ -63,7 +63,20 @@ A day is **wasteful** if waste passes the allowances by more than 50 in all. It'
 | `confined` | essential products and severe weather warnings |
 | `suspended` | severe weather warnings |
 
-A wasteful day drops a key one step, and starts a notice period of 7 days. Only a day that begins after that period can cost another. Every 5 clean days in a row earn one step back. If records come late, load them and review the day again: a drop that they disprove is withdrawn, unless the key has already earned that step back.
+A wasteful day drops a key one step, and starts a notice period of 7 days. Only a day that begins after that period can cost another.
+
+## How a key gets back
+**Every 5 clean days in a row earn a step back,** whatever came after them, if a drop for an earlier day is still in force. They earn back the latest such drop, and never a later day's. The oldest five go first. The notice lists them, newest first, and only a day that's listed is **spent**.
+
+A reviewed day that isn't clean breaks a run. A clean day that's spent neither counts nor breaks it, and nor does a day that was never reviewed. `clean_days_needed` goes by the unspent days in the run that reaches the key's latest reviewed day.
+
+**If records come late,** load them and review the day again. A drop that they disprove is withdrawn. If the key had already earned it back, the latest drop in force for an earlier day is lifted in its place, and then counts as earned back itself. The clean days stay spent. If there's no such drop, nothing moves and no notice is sent. A day earns one withdrawal at most.
+
+One review takes every step back that's due, a withdrawal first, each with its own notice. No step back is ever undone. If an earlier release left a key owed a step, review the corrected day again.
+
+## Limits of judging
+- **A download's size isn't judged.** A 200 that was cut short counts as received, so its retry is waste, and a 206 is never waste. So log a transfer that the agency broke as a 5xx, and a 206 that carried the whole forecast as a 200.
+- **A day that was cut off is graded on the part that was judged.** Judging stops at a key's millionth request for a forecast that day, and its findings then have `cut_off_at`. So a million requests that are neither waste nor refused, such as 206s or the agency's failures, hide the rest of the day, which may be graded clean.
 
 ## What's proved, and what's tested
 The proofs take the store's word for what its tables do, and cover the calls that return.
@@ -82,13 +95,17 @@ The proofs take the store's word for what its tables do, and cover the calls tha
 - A key drops at most one step at once, and never within its notice period. Nothing shortens that period.
 - Each step has exactly one notice, which has that step and the new level, and for a drop or a withdrawal, its day. No notice is sent without a step, changed or removed. The wording of its message is only tested.
 - A drop's notice names at least one product, and has examples and a schedule for each.
-- A drop takes a saved grade of wasteful for its day, and a withdrawal takes a better one. A restoration takes the key's five latest graded days, all clean and none used before.
+- A drop takes a saved grade of wasteful for its day.
+- A withdrawal takes a better grade for a day that cost a step and has had no withdrawal. It lifts that day's drop if it's in force, and otherwise the latest earlier one.
+- A restoration takes five clean days in a run, none of them spent before, and lifts the latest drop before them.
 - No grade is removed, or replaced by one that saw fewer loads, and every load or change to the catalog is counted.
 - No loaded record is altered or removed.
 
 **Steps, when a review saves a key's grade**
-- The key does drop, unless it's suspended already, if that's its latest day, is wasteful, and began after its notice period.
-- A better grade does withdraw its day's drop, if that's still in force, and a clean day that leaves five unused ones in a row does lift the key. That a day which does both gets both steps is only tested.
+- The key does drop, unless it's suspended already, if that's its latest day, is wasteful, and began after its notice period. But a restoration that's owed comes first.
+- A better grade does earn a day that cost a step its one withdrawal, while that drop or an earlier one is in force.
+- Five unspent clean days in a run do lift a key that has a drop before them, whatever came after them, and the oldest five go first.
+- Each of those is one step. That a review goes on until none is due, and the number in `clean_days_needed`, are only tested.
 - That a review reaches every key, and saves the grade that its records call for, is only tested.
 
 **Privacy**
