@@ -86,17 +86,6 @@ proof fn same_unspent_run(one: State, other: State, key: Str, ours: Set<Date>, t
   prove every day: Date {
     one.is_in_latest_run(key, day) == other.is_in_latest_run(key, day)
   }
-
-  prove every number: Int {
-    one.is_drop_before_run(key, number) == other.is_drop_before_run(key, number)
-  }
-
-  prove every number: Int {
-    one.is_since_run_began(key, number) == other.is_since_run_began(key, number)
-  }
-
-  prove every day: Date { ours.has(day) == theirs.has(day) }
-  prove ours == theirs
 }
 
 pub fn feed_ignores_other_keys(one: State, other: State, key: Str, product: Name) -> ProofOnly<Bool>

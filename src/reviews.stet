@@ -140,8 +140,6 @@ fn apply_batch(edit state: State, batch: [Assessment], now: Moment) -> List<Move
       every number: Int {
         key == assessment.key or is_kept_or_told(old state, state, key, number)
       }
-    } by {
-      stays_told(old state, earlier, state, key)
     }
   }
 
@@ -291,14 +289,6 @@ spec fn is_untouched(before: State, after: State, key: Str) -> Bool {
     }
 }
 
-proof fn stays_told(first: State, earlier: State, later: State, key: Str) {
-  claim every number: Int {
-    if is_untouched(earlier, later, key) and is_kept_or_told(first, earlier, key, number) {
-      is_kept_or_told(first, later, key, number)
-    }
-  }
-}
-
 proof fn is_first_step(first: State, earlier: State, later: State, key: Str, number: Int) {
   require notices_of(earlier, key) == notices_of(first, key)
   require earlier.standing_of(key) == first.standing_of(key)
@@ -311,9 +301,4 @@ proof fn is_first_step(first: State, earlier: State, later: State, key: Str, num
   }
 
   prove every day: Date { earlier.is_spent(key, day) == first.is_spent(key, day) }
-  prove every step: Step {
-    every day: Date {
-      earlier.was_told(key, step, day) == first.was_told(key, step, day)
-    }
-  }
 }

@@ -245,16 +245,11 @@ pub proof fn run_is_counted(
     counted[at].day == days[4] and every i in at..at + 5 { counted[i].grade == :clean }
   }
 
-  prove every k in 0..5 { state.counts(key, days[k]) and days[k] >= first }
-  prove any graded in counted { graded.day == days[4] }
-
   at = counted.find_where(graded => graded.day == days[4]) else return
   is_next(state, key, first, counted, days, at, 4)
   is_next(state, key, first, counted, days, at + 1, 3)
   is_next(state, key, first, counted, days, at + 2, 2)
   is_next(state, key, first, counted, days, at + 3, 1)
-  prove every i in at..at + 5 { counted[i].day == days[4 - (i - at)] }
-  prove every i in at..at + 5 { counted[i].grade == :clean }
 }
 
 // The run's next day comes right after `days[k]`, which is at `at`.
@@ -274,12 +269,7 @@ proof fn is_next(
   claim at + 1 < counted.size and counted[at + 1].day == days[k - 1]
 
   prove days[4] <= days[k] < days[k - 1] <= days[0]
-  prove state.counts(key, days[k - 1])
-  prove any graded in counted { graded.day == days[k - 1] }
 
-  next = counted.find_where(graded => graded.day == days[k - 1]) else return
-  prove at < next
   prove days[k] < counted[at + 1].day <= days[k - 1]
   prove state.counts(key, counted[at + 1].day)
-  prove days.has(counted[at + 1].day)
 }
