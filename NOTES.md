@@ -16,10 +16,14 @@ None.
 10. My key drops only for a day that was graded wasteful, and climbs only for five clean days or a corrected grade.
 11. Every five clean days in a row earn back a drop that came before them, if I still have one, however late their records arrive. No day is spent twice.
 12. A disproved drop doesn't keep my key lower, even if I had already earned it back.
+13. An outage never takes back a second that has passed, and no later report or review counts a covered request against me.
+14. Declaring an outage never adds to my waste or makes a day's grade worse.
+15. An outage excuses nothing for another product, or before it starts.
+16. A review that didn't see an outage never replaces a grade that did.
 
 ## Other rules
 - The notice period is 7 days, 5 clean days earn a step back, and a day may have 50 wasted requests beyond its allowances.
-- A refused request for a changed forecast isn't waste, however often it's repeated. So a confined key that hammers a closed product isn't suspended for that. But such a day isn't clean either, and the key earns nothing back until it stops. That holds for a 403 even after the agency's failure.
+- A refused request for a changed forecast isn't waste, however often it's repeated. So a confined key that hammers a closed product isn't suspended for that. But such a day isn't clean either, and the key earns nothing back until it stops. That holds for a 403 even after the agency's failure or an outage, but not for one that an outage covers.
 - Polling for severe weather warnings is never waste.
 - A 304 is waste when the forecast hadn't changed. It's counted apart from repeated downloads.
 - An operator says that a day's records are complete by asking for its review. Until then no key moves, up or down. Only loaded logs are judged, so calls to this server's own feed count when a front server logs them.
@@ -43,3 +47,8 @@ None.
 - A name is 1 to 64 of a-z, 0-9, - and _.
 - A batch is refused if it names an unknown key or product, has a time over five minutes ahead, or contradicts a loaded record. Records are kept for good, and may be older than their key's registration.
 - A holder may read 120 daily reports an hour. The feed has no such limit. A caller's reports are made one at a time, and one that has waited four minutes gets 429.
+- If an outage's times or products are set while a day that it reaches is being reviewed, the keys that aren't saved yet are graded afresh. So a PUT's `days_to_review` misses no review that was under way.
+- A storm in an outage is still reported. Its `agency_failures` are just its 5xx answers, and its `wasted` leaves out what the outage excuses.
+- An outage's `products` of null is the same as leaving it out. Their order and repeats aren't a change.
+- A PUT of an outage that's both bad input and a forbidden change gets 400. A path whose name isn't of the usual form gets 404, as a product's does.
+- An outage that has ended may still be lengthened, up to its 7 days.
