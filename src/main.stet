@@ -14,6 +14,7 @@ import ./products
 import ./api_keys
 import ./publications
 import ./request_logs
+import ./outages
 import ./reports
 import ./reviews
 import ./state { database }
@@ -23,6 +24,7 @@ fn add_routes(edit router: http.Router<Text>) {
   api_keys.add_routes(edit router)
   publications.add_routes(edit router)
   request_logs.add_routes(edit router)
+  outages.add_routes(edit router)
   reports.add_routes(edit router)
   reviews.add_routes(edit router)
   router.health("/healthz", () => true)

@@ -1037,6 +1037,141 @@ test "sharing a second excuses neither a second download nor a refusal of what w
   })
 }
 
+// ## Outages
+
+// A time on a date in March 2027.
+fn on(date: Int, since_midnight: Duration) -> Moment { day(march(date)) + since_midnight }
+
+// The clock moves by whole milliseconds, and mustn't stop short.
+fn move_clock_to(at: Moment) { scenarios.move_clock(at - Clock.now().round_down(1ms)) }
+
+// Like `set_up`, with the standard product "sea" too.
+fn set_up_with_sea() -> TestClient {
+  publish_run("sea", day(-30), 1, 0s)
+  set_up()
+}
+
+data Declared is json.Json {
+  starts: Moment,
+  ends: Moment,
+  products: List<Text>? = none,
+  reason: Text = "A broken file was served.",
+}
+
+fn declare(name: Str, outage: Declared) -> Reply {
+  operator().put("/outages/{name}", json.encode(outage))
+}
+
+test "an outage is saved in whole seconds, with its products sorted and each once" {
+  with_server(() => {
+    _ = set_up_with_sea()
+    outage = Declared { starts: on(2, 6h + 900ms), ends: on(2, 6h + 100ms), reason: "Works" }
+    expect declare("all", outage).body
+      == `{"outage":"all","starts":"2027-03-02T06:00:00Z","ends":"2027-03-02T06:00:00Z",`
+        + `"reason":"Works"}`
+    expect declare("two", Declared { ..outage, products: ["sea", "city", "sea"] })
+        .json_at("products")
+      == `["city","sea"]`
+  })
+}
+
+test "an outage lasts from one second to seven days, and a bad one isn't saved" {
+  with_server(() => {
+    ann = set_up()
+    second = Declared { starts: on(2, 6h), ends: on(2, 6h) }
+    for (bad, field) in [
+      (Declared { ..second, ends: on(9, 6h + 1s) }, "ends"),
+      (Declared { ..second, ends: on(2, 6h - 1ms) }, "ends"),
+      (Declared { ..second, products: ["city", "tides"] }, "products[1]"),
+      (Declared { ..second, products: [] }, "products"),
+      (Declared { ..second, reason: "" }, "reason"),
+      (Declared { ..second, reason: "é".repeat(250) + "." }, "reason"),
+    ] {
+      reply = declare("works", bad)
+      expect reply.status() == 400
+      expect reply.text_at("field") == field
+    }
+
+    expect ann.put("/outages/works", json.encode(second)).status() == 403
+    expect operator().delete("/outages/works").status() == 404
+    expect declare("Works", second).status() == 404
+
+    expect declare("works", Declared { ..second, reason: "é".repeat(250) }).status() == 200
+    expect declare("week", Declared { ..second, ends: on(9, 6h + 999ms) }).status() == 200
+    expect ann.delete("/outages/works").status() == 403
+  })
+}
+
+fn is_refused_as_begun(reply: Reply) -> Bool {
+  reply.status() == 409 and reply.text_at("error") == "outage_begun"
+}
+
+test "an outage that has begun may grow or end early, and takes nothing back" {
+  with_server(() => {
+    _ = set_up_with_sea()
+    move_clock_to(on(10, 12h))
+    var works = Declared { starts: on(10, 11h), ends: on(10, 15h), products: ["city", "sea"] }
+    expect declare("works", works).status() == 200
+    for refused in [
+      Declared { ..works, starts: on(10, 11h + 30m) },
+      Declared { ..works, products: ["city"] },
+      Declared { ..works, products: ["city", "radar"] },
+      Declared { ..works, ends: on(10, 12h - 1s) },
+    ] {
+      expect is_refused_as_begun(declare("works", refused))
+    }
+
+    expect is_refused_as_begun(operator().delete("/outages/works"))
+
+    works.ends = on(10, 12h + 30m)
+    expect declare("works", works).status() == 200
+    works.starts = on(10, 10h)
+    expect declare("works", works).status() == 200
+    works.reason = "The works found a fault."
+    expect declare("works", works).status() == 200
+    works.products = ["radar", "sea", "city"]
+    expect declare("works", works).status() == 200
+    works.products = none
+    expect declare("works", works).status() == 200
+    works.products = ["alerts", "city", "radar", "sea"]
+    expect is_refused_as_begun(declare("works", works))
+  })
+}
+
+test "an outage that hasn't begun may be moved, narrowed and deleted" {
+  with_server(() => {
+    _ = set_up()
+    move_clock_to(on(10, 12h))
+    expect declare("plan", Declared { starts: on(11, 6h), ends: on(11, 8h) }).status() == 200
+    moved = Declared { starts: on(12, 6h), ends: on(12, 8h) }
+    expect declare("plan", moved).status() == 200
+    expect declare("plan", Declared { ..moved, products: ["city"] }).status() == 200
+    expect operator().delete("/outages/plan").status() == 204
+    expect operator().delete("/outages/plan").status() == 404
+  })
+}
+
+test "an outage begins with its first second, and may end with the current one" {
+  with_server(() => {
+    works = Declared { starts: on(2, 6h), ends: on(2, 8h) }
+    for name in ["a", "b"] { expect declare(name, works).status() == 200 }
+    move_clock_to(on(2, 6h - 500ms))
+    expect operator().delete("/outages/a").status() == 204
+    move_clock_to(on(2, 6h))
+    expect is_refused_as_begun(operator().delete("/outages/b"))
+
+    move_clock_to(on(2, 7h + 500ms))
+    expect is_refused_as_begun(declare("b", Declared { ..works, ends: on(2, 7h - 1s) }))
+    expect declare("b", Declared { ..works, ends: on(2, 7h) }).status() == 200
+
+    // Once it's over, its end may only stay or move later.
+    move_clock_to(on(3, 0s))
+    expect declare("b", Declared { ..works, ends: on(2, 7h) }).status() == 200
+    expect declare("b", works).status() == 200
+    expect is_refused_as_begun(declare("b", Declared { ..works, ends: on(2, 7h) }))
+  })
+}
+
 // A holder whose key has been warned. The next two tests find each route by themselves.
 fn set_up_customer(name: Str) -> Customer {
   add_products()
@@ -1044,6 +1179,7 @@ fn set_up_customer(name: Str) -> Customer {
   holder = register(name)
   _ = log(polls(name, "city", day(-1), 60).map(line => Logged { ..line, id: "{name}-{line.id}" }))
   _ = review(-1)
+  expect declare("works", Declared { starts: day(1), ends: day(2) }).status() == 200
   for path in ["/keys/{name}/days/2027-02-28", "/feed/city", "/products/city/schedule"] {
     expect holder.get(path).status() == 200
   }
@@ -1059,6 +1195,8 @@ fn set_up_customer(name: Str) -> Customer {
       "POST /publications",
       "POST /requests",
       "POST /reviews",
+      "PUT /outages/:outage",
+      "DELETE /outages/:outage",
     ],
   }
 }

@@ -6,6 +6,7 @@ import time { Date }
 import server/saved_state { Tx }
 import server/store
 import ./catalog { Product }
+import ./downtime { Outage }
 import ./notices { Notice }
 import ./records { Answer, Version }
 import ./standing { Grade, GradedDay, History, Standing, Step }
@@ -33,6 +34,9 @@ pub type State {
 
   // By key, time, product and request id.
   pub requests: store.Table<(Text, Moment, Text, Text), Answer, store.OnDisk> = store.Table(),
+
+  // By name.
+  pub outages: store.Table<Text, Outage> = store.Table(),
 
   // How many batches of publications and requests have been loaded, and products saved.
   pub loads: Int = 0,
@@ -79,8 +83,17 @@ pub State is saved_state.Stored {
 
   fn rules(before: State, after: State, edit tx: Tx) {
     // A new table won't compile until it's listed here. Give it a rule, or write `name: _`.
-    State { products, keys, publications, contents, requests, loads, reviews, notices: issued } =
-      after
+    State {
+      products,
+      keys,
+      publications,
+      contents,
+      requests,
+      outages,
+      loads,
+      reviews,
+      notices: issued,
+    } = after
 
     // Otherwise, changing a product's kind would close warnings to suspended keys.
     still_warnings = products.all_changes(before.products, (_, was, now) => {
@@ -96,6 +109,14 @@ pub State is saved_state.Stored {
 
     kept_records = tx.keeps_rule("what was loaded is never changed or removed", records_stay)
     proved require kept_records
+
+    past_stays = outages.all_changes(before.outages, (_, was, now) => {
+      earlier = was else return true
+      keeps_the_past(earlier, now, tx.now)
+    })
+
+    kept_past = tx.keeps_rule("an outage never takes back a second that has passed", past_stays)
+    proved require kept_past
 
     // A review tells from this count whether another one saw more records.
     has_same_records = products.all_changes(before.products, (_, _, _) => false)
@@ -219,6 +240,18 @@ pub spec fn State.is_clean_run(self, key: Str, days: [Date], before: State) -> B
         grade == :clean and (days.has(day) or before.is_spent(key, day))
       }
     }
+}
+
+// Whether all that an outage covered up to the current second is still covered. `to` is none if it
+// was removed.
+fn keeps_the_past(from: Outage, to: Outage?, now: Moment) -> Bool {
+  last_second = min(from.span.ends, now.round_down(1s))
+  if now < from.span.starts { return true }
+  new = to else return false
+  new.span.starts <= from.span.starts and last_second <= new.span.ends and match new.products {
+    some(kept) => from.products is some(listed) and listed.all(product => kept.has(product))
+    none => true
+  }
 }
 
 // A drop is one step, comes after the last notice period and starts another. Nothing shortens one.

@@ -1,6 +1,7 @@
 // Each test breaks a rule in `State.rules` on purpose, so that it's noticed if the rule is
 // weakened.
 import time { Timestamp }
+import ./downtime { Span }
 import ./findings { Example, Finding }
 import ./standing { Step }
 
@@ -40,6 +41,37 @@ fn allows_load(before: State, load: fn(edit State)) -> Bool {
     load(edit state)
     state.loads += 1
   })
+}
+
+// An outage whose times are given from now.
+fn outage(starts: Duration, ends: Duration, products: List<Text>? = none) -> Outage {
+  Outage {
+    span: Span { starts: now + starts, ends: now + ends },
+    products: products.map(listed => Set.of(listed)),
+    reason: "Works",
+  }
+}
+
+test "an outage never takes back a second that has passed" {
+  cases: List<(Outage, Outage?, Bool)> = [
+    (outage(1s, 1h), none, true),
+    (outage(0s, 1h), none, false),
+    (outage(-1h, 1h), outage(-2h, 0s), true),
+    (outage(-1h, 1h), outage(-1h, -1s), false),
+    (outage(-1h, 1h), outage(-1h + 1s, 1h), false),
+    (outage(-1h, 1h), outage(-1h, 1h, ["city"]), false),
+    (outage(-2h, -1h, ["city"]), outage(-2h, -1h, ["sea", "city"]), true),
+    (outage(-2h, -1h, ["city"]), outage(-2h, -1h, ["sea"]), false),
+  ]
+
+  (from, to, is_allowed) = each(cases)
+  var before = State {}
+  before.outages.put("works", from)
+  rule = broken_rule(before, state => {
+    if to is some(new) { state.outages.put("works", new) } else { state.outages.remove("works") }
+  })
+
+  expect rule == if is_allowed { "" } else { "an outage never takes back a second that has passed" }
 }
 
 test "every load is counted" {

@@ -1,0 +1,35 @@
+// An outage is a time when the agency failed, on an operator's word and whatever the logs say.
+
+const max_length = 24h * 7
+
+// Both ends are whole seconds, and both are covered.
+pub data Span { starts: Moment, ends: Moment } where 0s <= ends - starts <= max_length
+
+pub fn span_of(starts: Moment, ends: Moment) -> Span? {
+  (first, last) = (starts.round_down(1s), ends.round_down(1s))
+  if 0s <= last - first <= max_length { Span { starts: first, ends: last } } else { none }
+}
+
+pub type Reason = Text where 1 <= it.size <= 500
+
+pub data Outage {
+  span: Span,
+  products: Set<Text>?,  // none is every product, including later ones
+  reason: Reason,
+}
+
+pub fn Outage.has_begun(self, now: Moment) -> Bool { now >= @span.starts }
+
+// Holders may have relied on an outage that has begun, so it only gives up seconds still to come.
+pub fn Outage.may_become(self, new: Outage, now: Moment) -> Bool {
+  if not @has_begun(now) { return true }
+  keeps_products = match (@products, new.products) {
+    (_, none) => true
+    (none, some(_)) => false
+    (some(listed), some(wanted)) => wanted.has_all(listed)
+  }
+
+  keeps_products
+    and new.span.starts <= @span.starts
+    and new.span.ends >= min(@span.ends, now.round_down(1s))
+}

@@ -1,0 +1,78 @@
+// The routes that declare outages, change them and list them.
+import error
+import json { Json }
+import time { Timestamp }
+import server/http { Request, Response, Staff }
+import server/verbs { Verbs }
+import ./catalog { Name }
+import ./downtime { Outage, Reason }
+import ./records
+import ./state { State, database }
+
+pub fn add_routes(edit router: http.Router<Text>) {
+  router.write("DELETE /outages/:outage", delete)
+
+  // An outage may list much of a large catalog.
+  router.with(http.Options { max_body: records.max_batch_bytes, time_limit: 2m }, group => {
+    group.write("PUT /outages/:outage", put)
+  })
+}
+
+data OutageView is Json {
+  outage: Text,
+  starts: Timestamp,
+  ends: Timestamp,
+  reason: Text,
+  products: List<Text>?,
+}
+
+fn view(name: Str, outage: Outage) -> OutageView {
+  OutageView {
+    outage: name,
+    starts: Timestamp.of(outage.span.starts),
+    ends: Timestamp.of(outage.span.ends),
+    reason: outage.reason,
+    products: outage.products.map(listed => listed.keys().sorted()),
+  }
+}
+
+type Products = List<Name> where not it.is_empty(), "must name a product, or be left out"
+data NewOutage is Json { starts: Timestamp, ends: Timestamp, products: Products?, reason: Reason }
+
+fn put(operator: Staff<Text>, outage: Name, new: NewOutage) -> OutageView {
+  saved = database.change(operator, (state, tx) => save(edit state, outage, new, tx.now))
+  view(outage, saved)
+}
+
+fn save(edit state: State, name: Str, new: NewOutage, now: Moment) -> Outage {
+  span = downtime.span_of(new.starts.moment(), new.ends.moment())
+    else fail records.invalid("ends", "must be from 0 to 7 days after starts")
+  if new.products?.find_where(product => not state.products.has(product)) is some(index) {
+    fail records.invalid("products[{index}]", "isn't in the catalog")
+  }
+
+  outage = Outage {
+    span,
+    products: new.products.map(listed => Set.of<Text>(listed)),
+    reason: new.reason,
+  }
+
+  if state.outages.get(name) is some(was) and not was.may_become(outage, now) { fail begun() }
+  state.outages.put(name, outage)
+  outage
+}
+
+fn delete(operator: Staff<Text>, request: Request, outage: Name) -> Response {
+  database.write(request, operator, (state, tx) => {
+    if error.found(state.outages.get(outage)).has_begun(tx.now) { fail begun() }
+    state.outages.remove(outage)
+    http.empty(204)
+  })
+}
+
+fn begun() -> error.Error {
+  error.conflict(
+    "This outage has begun, so it keeps its products and the seconds that have passed.",
+    code: "outage_begun",
+  )
+}
