@@ -1,6 +1,8 @@
 // An outage is a time when the agency failed, on an operator's word and whatever the logs say.
+import time { Date }
+import ./waste
 
-const max_length = 24h * 7
+pub const max_length = 24h * 7
 
 // Both ends are whole seconds, and both are covered.
 pub data Span { starts: Moment, ends: Moment } where 0s <= ends - starts <= max_length
@@ -8,6 +10,11 @@ pub data Span { starts: Moment, ends: Moment } where 0s <= ends - starts <= max_
 pub fn span_of(starts: Moment, ends: Moment) -> Span? {
   (first, last) = (starts.round_down(1s), ends.round_down(1s))
   if 0s <= last - first <= max_length { Span { starts: first, ends: last } } else { none }
+}
+
+// An outage that ends just before midnight still excuses the retries after it.
+pub fn Span.reaches(self, day: Date) -> Bool {
+  @starts < day.start_of_day() + 24h and @ends >= day.start_of_day() - waste.retry_grace
 }
 
 pub type Reason = Text where 1 <= it.size <= 500

@@ -1112,6 +1112,7 @@ test "an outage that has begun may grow or end early, and takes nothing back" {
     move_clock_to(on(10, 12h))
     var works = Declared { starts: on(10, 11h), ends: on(10, 15h), products: ["city", "sea"] }
     expect declare("works", works).status() == 200
+    saved = operator().get("/outages").body
     for refused in [
       Declared { ..works, starts: on(10, 11h + 30m) },
       Declared { ..works, products: ["city"] },
@@ -1122,6 +1123,7 @@ test "an outage that has begun may grow or end early, and takes nothing back" {
     }
 
     expect is_refused_as_begun(operator().delete("/outages/works"))
+    expect operator().get("/outages").body == saved
 
     works.ends = on(10, 12h + 30m)
     expect declare("works", works).status() == 200
@@ -1169,6 +1171,59 @@ test "an outage begins with its first second, and may end with the current one" 
     expect declare("b", Declared { ..works, ends: on(2, 7h) }).status() == 200
     expect declare("b", works).status() == 200
     expect is_refused_as_begun(declare("b", Declared { ..works, ends: on(2, 7h) }))
+  })
+}
+
+fn names_in(page: Reply) -> List<Text> {
+  List.filled_by(page.int_at("outages.size"), i => page.text_at("outages.{i}.outage"))
+}
+
+test "outages outlast a restart, and even a suspended key's holder reads them in pages" {
+  with_server(() => {
+    ann = set_up()
+    live_from(1, "w--------w--------w")
+    expect narrowed().0 == "suspended"
+    tied = Declared { starts: on(2, 6h), ends: on(2, 7h), reason: "Works" }
+    expect declare("y", Declared { ..tied, products: ["radar", "city"] }).status() == 200
+    expect declare("z", Declared { starts: on(5, 6h), ends: on(5, 7h) }).status() == 200
+    expect declare("x", tied).status() == 200
+    kill()
+    start([])
+
+    first = ann.get("/outages?limit=2")
+    expect names_in(first) == ["z", "x"]
+    expect first.json_at("outages.1")
+      == `{"outage":"x","starts":"2027-03-02T06:00:00Z","ends":"2027-03-02T07:00:00Z",`
+        + `"reason":"Works"}`
+    expect ann.get("/outages?limit=2&from={first.text_at("next")}").body
+      == `{"outages":[{"outage":"y","starts":"2027-03-02T06:00:00Z","ends":"2027-03-02T07:00:00Z",`
+        + `"reason":"Works","products":["city","radar"]}],"next":null}`
+    expect anonymous().get("/outages").status() == 401
+  })
+}
+
+test "a day's outages are those that cover any of it, or of the five minutes before it" {
+  with_server(() => {
+    for (name, starts, ends) in [
+      ("too-late", on(11, 0s), on(11, 0s)),
+      ("last-second", on(11, -1s), on(12, 0s)),
+      ("too-early", on(10, -1h), on(10, -5m - 1s)),
+      ("week-before", on(3, -5m), on(10, -5m)),
+      ("week-too-early", on(3, -5m - 1s), on(10, -5m - 1s)),
+    ] {
+      expect declare(name, Declared { starts, ends }).status() == 200
+    }
+
+    first = operator().get("/outages?day=2027-03-10&limit=1")
+    expect names_in(first) == ["last-second"]
+    rest = operator().get("/outages?day=2027-03-10&limit=1&from={first.text_at("next")}")
+    expect names_in(rest) == ["week-before"]
+    expect rest.json_at("next") == "null"
+    for other in ["0000-01-01", "9999-12-31"] {
+      expect names_in(operator().get("/outages?day={other}")) == []
+    }
+
+    expect operator().get("/outages?day=soon").status() == 400
   })
 }
 

@@ -1,15 +1,17 @@
 // The routes that declare outages, change them and list them.
 import error
 import json { Json }
-import time { Timestamp }
-import server/http { Request, Response, Staff }
+import time { Date, Timestamp }
+import server/http { Request, Response, SignedIn, Staff }
 import server/verbs { Verbs }
+import ./api_keys { Paging }
 import ./catalog { Name }
 import ./downtime { Outage, Reason }
 import ./records
 import ./state { State, database }
 
 pub fn add_routes(edit router: http.Router<Text>) {
+  router.read("GET /outages", list)
   router.write("DELETE /outages/:outage", delete)
 
   // An outage may list much of a large catalog.
@@ -34,6 +36,26 @@ fn view(name: Str, outage: Outage) -> OutageView {
     reason: outage.reason,
     products: outage.products.map(listed => listed.keys().sorted()),
   }
+}
+
+data WantedDay is http.Query { day: Date? }
+data OutagePage { outages: List<OutageView>, next: Text? }
+OutagePage is Json { writes_null = true }
+
+fn list(_: SignedIn<Text>, request: Request, wanted: WantedDay, paging: Paging) -> OutagePage {
+  database.read(request, state => {
+    rows = match wanted.day {
+      some(day) => state.outages_near(day)
+      none => state.outages.all_by(it => it.latest_first)
+    }
+
+    page = rows.page<OutageView>(paging.from, paging.limit, (name, outage) => {
+      if wanted.day is some(day) and not outage.span.reaches(day) { return none }
+      view(name, outage)
+    })
+
+    OutagePage { outages: page.items, next: page.next }
+  })
 }
 
 type Products = List<Name> where not it.is_empty(), "must name a product, or be left out"

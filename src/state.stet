@@ -10,6 +10,7 @@ import ./downtime { Outage }
 import ./notices { Notice }
 import ./records { Answer, Version }
 import ./standing { Grade, GradedDay, History, Standing, Step }
+import ./waste
 
 pub type Holder = Text where 1 <= it.size <= 200
 pub data ApiKey { holder: Holder, secret_hash: Text, standing: Standing = Standing {} }
@@ -18,6 +19,17 @@ pub data KeyIndexes { secret_hash: store.Index<Text> }
 KeyIndexes is store.Indexes<Text, ApiKey> {
   fn add_keys(edit self, _name: Text, key: ApiKey) { @secret_hash.add_unique(key.secret_hash) }
 }
+
+pub data OutageIndexes { latest_first: store.Index<Int> }
+
+OutageIndexes is store.Indexes<Text, Outage> {
+  fn add_keys(edit self, _name: Text, outage: Outage) {
+    @latest_first.add(rank(outage.span.starts))
+  }
+}
+
+// A later start has a lower rank. Walking an index backward would reverse the names in a tie too.
+fn rank(starts: Moment) -> Int { -starts.micros() }
 
 // `loads` is the State's count when the day was assessed.
 pub data Review { grade: Grade, loads: Int }
@@ -36,7 +48,7 @@ pub type State {
   pub requests: store.Table<(Text, Moment, Text, Text), Answer, store.OnDisk> = store.Table(),
 
   // By name.
-  pub outages: store.Table<Text, Outage> = store.Table(),
+  pub outages: store.Table<Text, Outage, store.InMemory, OutageIndexes> = store.Table(),
 
   // How many batches of publications and requests have been loaded, and products saved.
   pub loads: Int = 0,
@@ -184,6 +196,18 @@ pub State is saved_state.Stored {
 }
 
 pub fn State.standing_of(self, key: Str) -> Standing { @keys.get(key)?.standing else Standing {} }
+
+// The outages that start near enough to a day that they may reach it, the latest first.
+pub fn State.outages_near(
+  self,
+  day: Date,
+) -> store.Iter<Text, Outage, store.InMemory, store.ByIndex<Int>> {
+  start = day.start_of_day()
+  @outages
+    .all_by(it => it.latest_first)
+    .after(rank(start + 24h))
+    .through(rank(start - waste.retry_grace - downtime.max_length))
+}
 
 // Whether the key's grades call for the step in a notice. `before` is the state before that step.
 fn State.has_grades_for(self, key: Str, notice: Notice, before: State) -> Bool {
