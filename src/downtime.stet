@@ -25,6 +25,11 @@ pub data Outage {
   reason: Reason,
 }
 
+pub fn Outage.is_for(self, product: Str) -> Bool {
+  listed = @products else return true
+  listed.has(product)
+}
+
 pub fn Outage.has_begun(self, now: Moment) -> Bool { now >= @span.starts }
 
 // Holders may have relied on an outage that has begun, so it only gives up seconds still to come.

@@ -4,6 +4,7 @@ part evidence_terms
 import time { Date, TimeOfDay }
 import server/store
 import ./catalog { Kind }
+import ./downtime { Span }
 import ./grading { Usage }
 import ./notices
 import ./records { Version }
@@ -58,7 +59,7 @@ pub fn DayReader.usages(edit self, state: State, key: Str) -> List<Usage> {
 
     cut_off_at = if known.kind == :severe_warning { warnings_cut_at } else { forecasts_cut_at }
     end = cut_off_at else (start + 24h)
-    var requests = waste.judge(known.kind, known.changes, attempts)
+    var requests = waste.judge(known.kind, known.changes, attempts, known.outages)
     proof verdicts_are_borne_out(state, key, product, @day, known, by_product, end, requests)
     requests.retain(judged => start <= judged.attempt.at < end)
     if requests.is_empty() { continue }
@@ -182,6 +183,7 @@ fn has_twin(earlier: [Attempt], attempt: Attempt) -> Bool {
 pub data ProductDay {
   kind: Kind,
   changes: List<Moment>,
+  outages: List<Span>,
   schedule: List<TimeOfDay>,
   next_schedule: List<TimeOfDay>,
 }
@@ -195,6 +197,7 @@ pub fn product_day(state: State, product: Str, day: Date) -> ProductDay? {
   ProductDay {
     kind,
     changes,
+    outages: state.outages_on(day).filter(row => row.1.is_for(product)).map(row => row.1.span),
     schedule: schedule.for_day(kind, changes, start),
     next_schedule: schedule.for_day(kind, changes, start + 24h),
   }

@@ -36,10 +36,12 @@ fn Usage.excess_noise(self) -> Int {
 
 // A refused request for a forecast that the key lacks isn't waste. But if it didn't count here, a
 // suspended key would earn its access back without changing anything. A failure excuses other
-// refusals until the key gets the forecast, but it will never get a closed one.
+// refusals until the key gets the forecast, but it will never get a closed one. In an outage,
+// even a 403 may be the agency's mistake.
 fn is_noise(judged: Judged) -> Bool {
+  if judged.verdict is :severe_warning | :during_outage { return false }
   judged.verdict.is_waste
-    or (judged.attempt.found_product_closed() and judged.verdict != :severe_warning)
+    or judged.attempt.found_product_closed()
     or (judged.verdict is :first_fetch | :changed and judged.attempt.outcome() == :refused)
 }
 
@@ -67,7 +69,7 @@ pub fn grade(usages: [Usage]) -> Grade {
   claim (result == :clean)
     == (usages.sum(usage => beyond_polls(usage, waste_in(usage) + other_refusals_in(usage))) <= 50)
 
-  // Nothing that the agency does makes a clean day of hammering a closed product.
+  // Nothing but a declared outage makes a clean day of hammering a closed product.
   claim if result == :clean {
     usages.sum(usage => beyond_polls(usage, closed_in(usage))) <= 50
   }
@@ -98,5 +100,7 @@ spec fn other_refusals_in(usage: Usage) -> Int {
 }
 
 spec fn closed_in(usage: Usage) -> Int {
-  usage.requests.count(judged => judged.attempt.status == 403 and judged.verdict != :severe_warning)
+  usage.requests.count(judged => {
+    judged.attempt.status == 403 and judged.verdict is not :severe_warning | :during_outage
+  })
 }

@@ -1227,6 +1227,99 @@ test "a day's outages are those that cover any of it, or of the five minutes bef
   })
 }
 
+fn bad_file() -> Declared {
+  Declared { starts: on(1, 6h), ends: on(1, 8h), products: ["city"] }
+}
+
+// Each verdict on a key's requests for a product on a date in March, and how many had it.
+fn verdicts_on(date: Int, product: Str, key: Str = "ann") -> Text {
+  report = report_on(key, march(date))
+  for i in 0..report.int_at("findings.size") {
+    if report.text_at("findings.{i}.product") == product {
+      return report.json_at("findings.{i}.verdicts")
+    }
+  }
+
+  panic("the report doesn't have that product")
+}
+
+test "an outage excuses nothing before it starts, and one download after it ends" {
+  with_server(() => {
+    _ = set_up()
+    move_clock_to(on(2, 10h))
+    expect declare("bad-file", bad_file()).status() == 200
+    times = [5h, 6h - 1s, 6h, 9h, 9h + 1m]
+    expect log(times.flat_map(since => polls("ann", "city", on(1, since), 1))).status() == 200
+    expect verdicts_on(1, "city")
+      == `{"first_fetch":1,"repeated_download":2,"during_outage":1,"retry_after_failure":1}`
+    expect [0, 1].map(i => report_on("ann", march(1)).text_at("findings.0.examples.{i}.at"))
+      == ["2027-03-01T05:59:59Z", "2027-03-01T09:01:00Z"]
+  })
+}
+
+test "a 403 isn't noise in an outage, and is after it" {
+  with_server(() => {
+    _ = set_up_with_sea()
+    live_from(1, "w--------wcccc")
+    move_clock_to(on(16, 10h))
+    expect log(polls("ann", "sea", on(15, 10h), 120, status: 403)).status() == 200
+    expect steps_on(15) == []
+    expect graded("ann", march(15)).0 == "noisy"
+
+    var closed = Declared { starts: on(15, 10h), ends: on(15, 11h + 7m) }
+    expect declare("closed", closed).status() == 200
+    expect verdicts_on(15, "sea") == `{"during_outage":68,"retry_after_failure":52}`
+    expect steps_on(15) == []
+    expect narrowed() == ("confined", 5)
+
+    closed.ends = on(15, 11h + 8m)
+    expect declare("closed", closed).status() == 200
+    expect steps_on(15) == ["restored warned"]
+    expect listed_dates() == [15, 14, 13, 12, 11]
+  })
+}
+
+test "an outage reaches the next day if it ends in the five minutes before it" {
+  with_server(() => {
+    ann = set_up()
+    live_from(3, "c")
+    move_clock_to(on(5, 10h))
+    expect log(polls("ann", "city", on(4, 0s), 3, gap: 1s)).status() == 200
+    expect steps_on(4) == []
+
+    var night = Declared { starts: on(3, 23h), ends: on(4, -5m - 1s), products: ["city"] }
+    expect declare("night", night).status() == 200
+    expect verdicts_on(4, "city") == `{"first_fetch":1,"repeated_download":2}`
+    expect names_in(ann.get("/outages?day=2027-03-04")) == []
+
+    night.ends = on(4, -5m)
+    expect declare("night", night).status() == 200
+    expect verdicts_on(4, "city") == `{"retry_after_failure":1,"repeated_download":2}`
+    expect names_in(ann.get("/outages?day=2027-03-04")) == ["night"]
+  })
+}
+
+test "an outage of every product covers later ones, and leaves rhythms, storms and the feed alone" {
+  with_server(() => {
+    ann = set_up()
+    move_clock_to(on(2, 10h))
+    expect log(polls("ann", "city", on(1, 6h), 20, gap: 1s, status: 404)).status() == 200
+    before = report_on("ann", march(1))
+    expect declare("all", Declared { starts: on(1, 0s), ends: on(3, 0s) }).status() == 200
+    expect verdicts_on(1, "city") == `{"during_outage":20}`
+    for field in ["rhythm", "largest_storms", "allowance", "poll_at"] {
+      expect report_on("ann", march(1)).json_at("findings.0.{field}")
+        == before.json_at("findings.0.{field}")
+    }
+
+    expect open_products(ann) == "alerts city radar"
+
+    publish_run("bay", day(-30), 1, 0s)
+    expect log(polls("ann", "bay", on(1, 6h), 60)).status() == 200
+    expect verdicts_on(1, "bay") == `{"during_outage":60}`
+  })
+}
+
 // A holder whose key has been warned. The next two tests find each route by themselves.
 fn set_up_customer(name: Str) -> Customer {
   add_products()

@@ -209,6 +209,11 @@ pub fn State.outages_near(
     .through(rank(start - waste.retry_grace - downtime.max_length))
 }
 
+// The outages that reach a day, with their names.
+pub fn State.outages_on(self, day: Date) -> List<(Text, Outage)> {
+  @outages_near(day).to_list().filter(((_, outage)) => outage.span.reaches(day))
+}
+
 // Whether the key's grades call for the step in a notice. `before` is the state before that step.
 fn State.has_grades_for(self, key: Str, notice: Notice, before: State) -> Bool {
   claim result == @calls_for(key, notice, before)

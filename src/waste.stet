@@ -2,6 +2,7 @@
 // the current forecast, so a tie or a gap in them goes in the key's favor.
 import json { Json }
 import ./catalog { Kind }
+import ./downtime { Span }
 import ./records { ByteCount, Status }
 
 // One request for a product. Its time is in whole seconds.
@@ -31,6 +32,7 @@ pub table Verdict     | is_waste: Bool {
   repeated_download   | true
   needless_check      | true
   needless_retry      | true
+  during_outage       | false
 }
 
 pub Verdict is Json
@@ -39,17 +41,25 @@ pub Verdict is Json
 // a refusal, it's in an earlier second.
 pub data Judged { attempt: Attempt, verdict: Verdict, held_since: Moment? }
 
-// Judges one key's attempts at one product. `changes` is when the product really changed.
-pub fn judge(kind: Kind, changes: [Moment], attempts: [Attempt]) -> List<Judged> {
+// Judges one key's attempts at one product. `changes` is when the product really changed, and
+// `outages` is when operators say that it failed.
+pub fn judge(
+  kind: Kind,
+  changes: [Moment],
+  attempts: [Attempt],
+  outages: [Span] = [],
+) -> List<Judged> {
   require every i in 1..attempts.size { attempts[i - 1].at <= attempts[i].at }
   claim result.size == attempts.size
   claim every i in 0..result.size { result[i].attempt == attempts[i] }
   claim every i in 0..result.size { is_fair(result[i], i, kind, changes, attempts) }
+  claim every judged in result { heeds_outages(judged, kind, outages) }
 
   // Every plain repeat is found.
   claim every i in 0..result.size {
     every got in 0..i {
-      if is_repeat(attempts[i], attempts[got], kind, changes, attempts) {
+      if is_repeat(attempts[i], attempts[got], kind, changes, attempts)
+          and is_clear_of(outages, attempts[got].at, attempts[i].at) {
         result[i].verdict.is_waste
       }
     }
@@ -66,6 +76,7 @@ pub fn judge(kind: Kind, changes: [Moment], attempts: [Attempt]) -> List<Judged>
     any other in attempts { other.status >= 500 and other.at == failed }
   }
 
+  spans = outermost(outages)
   var all = List<Judged>(), last_delivery: Moment? = none, earlier_delivery: Moment? = none
   for done, attempt in attempts {
     invariant if last_delivery is some(held) {
@@ -93,7 +104,8 @@ pub fn judge(kind: Kind, changes: [Moment], attempts: [Attempt]) -> List<Judged>
 
     last_change = latest(change_times, attempt.at)
     last_failure = latest(failure_times, attempt.at)
-    verdict = verdict_for(kind, attempt, held_since, last_change, last_failure)
+    outage_ends = last_to_end(spans, attempt.at)
+    verdict = verdict_for(kind, attempt, held_since, last_change, last_failure, outage_ends)
     all.push(Judged { attempt, verdict, held_since })
     if attempt.outcome() is :downloaded | :not_modified { last_delivery = attempt.at }
   }
@@ -127,6 +139,25 @@ pub spec fn is_fair(
       })
   } else {
     true
+  }
+}
+
+// Just the requests for a forecast that an outage covers have its verdict, and it's never waste to
+// ask again until one that has begun is well over.
+pub spec fn heeds_outages(judged: Judged, kind: Kind, outages: [Span]) -> Bool {
+  asked = judged.attempt.at
+  (judged.verdict == :during_outage)
+      == (kind != :severe_warning and any span in outages { span.starts <= asked <= span.ends })
+    and if judged.verdict.is_waste {
+      judged.held_since is some(held) and is_clear_of(outages, held, asked)
+    }
+}
+
+// Whether each outage that had begun when the key asked had ended before the key got the forecast,
+// and over five minutes before it asked.
+spec fn is_clear_of(outages: [Span], held: Moment, asked: Moment) -> Bool {
+  every span in outages {
+    if span.starts <= asked { span.ends < held and asked - span.ends > 5m }
   }
 }
 
@@ -167,8 +198,10 @@ fn verdict_for(
   held_since: Moment?,
   last_change: Moment?,
   last_failure: Moment?,
+  outage_ends: Moment?,
 ) -> Verdict {
   if kind == :severe_warning { return :severe_warning }
+  if outage_ends is some(ends) and attempt.at <= ends { return :during_outage }
   if_unexcused: Verdict = match attempt.outcome() {
     :agency_failed => return :agency_failure
     :inconclusive => return :unjudged
@@ -177,14 +210,20 @@ fn verdict_for(
     :refused => :needless_retry
   }
 
-  if last_failure is some(failed) {
-    has_recovered = held_since is some(got) and got > failed
-    if not has_recovered or attempt.at - failed <= retry_grace { return :retry_after_failure }
+  // An outage that's over counts as a failure in its last second.
+  if excuses(last_failure, attempt, held_since) or excuses(outage_ends, attempt, held_since) {
+    return :retry_after_failure
   }
 
   held = held_since else return :first_fetch
   change = last_change else return :unjudged  // No publication has been loaded to compare it with.
   if change >= held { :changed } else { if_unexcused }
+}
+
+fn excuses(failure: Moment?, attempt: Attempt, held_since: Moment?) -> Bool {
+  failed = failure else return false
+  has_recovered = held_since is some(got) and got > failed
+  not has_recovered or attempt.at - failed <= retry_grace
 }
 
 // Returns the latest of `times` that isn't after `limit`.
@@ -197,4 +236,44 @@ fn latest(times: [Moment], limit: Moment) -> Moment? {
   claim if result is some(found) { found <= limit and times.has(found) }
 
   times.get(times.partition_point(each => each <= limit) - 1)
+}
+
+// Sorts spans, and leaves out any that's inside an earlier one, so that their ends are in order
+// too.
+fn outermost(spans: [Span]) -> List<Span> {
+  claim are_in_order(result)
+  claim every span in result { spans.has(span) }
+  claim every span in spans {
+    any outer in result { outer.starts <= span.starts and span.ends <= outer.ends }
+  }
+
+  var kept = List<Span>()
+  for span in spans.sorted_by(span => span.starts) {
+    if kept.last() is some(last) and span.ends <= last.ends { continue }
+    kept.push(span)
+  }
+
+  kept
+}
+
+spec fn are_in_order(spans: [Span]) -> Bool {
+  every i in 0..spans.size {
+    every j in 0..i {
+      spans[j].starts <= spans[i].starts and spans[j].ends <= spans[i].ends
+    }
+  }
+}
+
+// Returns the latest end of the spans that have begun by `limit`.
+fn last_to_end(spans: [Span], limit: Moment) -> Moment? {
+  proved require are_in_order(spans)
+  claim every span in spans {
+    if span.starts <= limit { result is some(ends) and span.ends <= ends }
+  }
+
+  claim if result is some(ends) {
+    any span in spans { span.starts <= limit and span.ends == ends }
+  }
+
+  spans.get(spans.partition_point(span => span.starts <= limit) - 1)?.ends
 }

@@ -1,10 +1,16 @@
 fn at(seconds: Int) -> Moment { Moment.from_seconds(seconds) }
 
-// A request is its time in seconds and its status.
-fn verdicts(changes: [Int], requests: [(Int, Int)], kind: Kind = :standard) -> List<Verdict> {
+// A request is its time in seconds and its status, and an outage is its first and last seconds.
+fn verdicts(
+  changes: [Int],
+  requests: [(Int, Int)],
+  kind: Kind = :standard,
+  outages: [(Int, Int)] = [],
+) -> List<Verdict> {
   attempts =
     requests.map(((seconds, status)) => Attempt { id: "", at: at(seconds), status, bytes: 0 })
-  judge(kind, changes.map(seconds => at(seconds)), attempts).map(judged => judged.verdict)
+  spans = outages.map(((first, last)) => Span { starts: at(first), ends: at(last) })
+  judge(kind, changes.map(seconds => at(seconds)), attempts, spans).map(judged => judged.verdict)
 }
 
 test "asking again is waste until the forecast changes" {
@@ -53,6 +59,19 @@ test "warnings, ranges and products with no publications are never waste" {
   expect verdicts([], [(10, 200), (20, 200)])[1] == :unjudged
 }
 
+test "an outage covers both of its ends whatever the status, but not a request for a warning" {
+  status = each(200, 206, 304, 403, 404, 503)
+  requests = [(10, 200), (19, 200), (20, status), (30, status)]
+  expect verdicts([0], requests, outages: [(20, 30)])
+    == [:first_fetch, :repeated_download, :during_outage, :during_outage]
+  expect verdicts([0], requests, :severe_warning, [(20, 30)])[3] == :severe_warning
+}
+
+test "an outage inside a longer one doesn't end it" {
+  expect verdicts([0], [(50, 200), (400, 200), (401, 200)], outages: [(20, 30), (10, 100)])
+    == [:during_outage, :retry_after_failure, :repeated_download]
+}
+
 type Tick = Int where 0 <= it < 20
 type Pick = Int where 0 <= it < 6
 
@@ -77,4 +96,28 @@ test "matches a search of the whole log" (change_ticks: List<Tick>, picks: List<
       status is 206 | 503 or known.is_empty() or failures.any(failed => now - failed <= 300)
     expect verdict.is_waste == (has_current and not is_excused)
   }
+}
+
+// The verdicts on other requests are those that a 5xx at the end of each outage would lead to.
+test "an outage is judged as the failure that it stands for" (
+  change_ticks: List<Tick>,
+  picks: List<(Tick, Pick)>,
+  outage_ticks: List<(Tick, Pick)>,
+) {
+  changes = change_ticks.map(tick => tick * 100)
+  requests = picks
+    .map(((tick, pick)) => (tick * 100, [200, 200, 304, 206, 403, 503][pick]))
+    .sorted_by(request => request.0)
+  outages = outage_ticks.map(((tick, length)) => (tick * 100, (tick + length) * 100))
+  with_failures = (requests + outages.map(((_, last)) => (last, 599))).sorted_by(each => each.0)
+
+  var expected = List<Verdict>()
+  for i, verdict in verdicts(changes, with_failures) {
+    (now, status) = with_failures[i]
+    if status == 599 { continue }
+    is_covered = outages.any(((first, last)) => first <= now <= last)
+    expected.push(if is_covered { :during_outage } else { verdict })
+  }
+
+  expect verdicts(changes, requests, outages: outages) == expected
 }
