@@ -179,6 +179,15 @@ fn has_twin(earlier: [Attempt], attempt: Attempt) -> Bool {
   false
 }
 
+// The names of the outages that reach a day for any of these products, sorted.
+pub fn outage_names(state: State, day: Date, usages: [Usage]) -> List<Text> {
+  if usages.is_empty() { return [] }
+  state.outages_on(day)
+    .filter(((_, outage)) => usages.any(usage => outage.is_for(usage.product)))
+    .map(((name, _)) => name)
+    .sorted()
+}
+
 // What requests for a product are compared with on one day.
 pub data ProductDay {
   kind: Kind,

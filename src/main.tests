@@ -483,6 +483,8 @@ test "a warning is withdrawn when late publications show that the forecast had c
     expect publish_every_minute().status() == 200
     expect review(0).text_at("steps.0.step") == "withdrawn"
     expect ann.get("/keys/ann").text_at("level") == "good"
+    expect ann.get("/keys/ann/notices").text_at("notices.0.message")
+      == "2027-03-01 was graded again and wasn't wasteful. It's in good standing."
   })
 }
 
@@ -1231,9 +1233,9 @@ fn bad_file() -> Declared {
   Declared { starts: on(1, 6h), ends: on(1, 8h), products: ["city"] }
 }
 
-// Each verdict on a key's requests for a product on a date in March, and how many had it.
-fn verdicts_on(date: Int, product: Str, key: Str = "ann") -> Text {
-  report = report_on(key, march(date))
+// Each verdict on Ann's requests for a product on a date in March, and how many had it.
+fn verdicts_on(date: Int, product: Str) -> Text {
+  report = report_on("ann", march(date))
   for i in 0..report.int_at("findings.size") {
     if report.text_at("findings.{i}.product") == product {
       return report.json_at("findings.{i}.verdicts")
@@ -1241,6 +1243,69 @@ fn verdicts_on(date: Int, product: Str, key: Str = "ann") -> Text {
   }
 
   panic("the report doesn't have that product")
+}
+
+test "an outage mends a report at once, and a review then withdraws the warning" {
+  with_server(() => {
+    (ann, cy) = (set_up_with_sea(), register("cy"))
+    move_clock_to(on(2, 10h))
+    expect log(polls("ann", "city", on(1, 6h), 131) + polls("cy", "sea", on(1, 6h), 131)).status()
+      == 200
+    expect steps_on(1) == ["dropped warned", "dropped warned"]
+    expect graded("ann", march(1)) == ("wasteful", 130, 1)
+
+    expect declare("bad-file", bad_file()).status() == 200
+    expect narrowed().0 == "warned"
+    report = ann.get("/keys/ann/days/2027-03-01")
+    expect report.text_at("grade") == "clean"
+    expect report.json_at("outages") == `["bad-file"]`
+    expect verdicts_on(1, "city")
+      == `{"during_outage":121,"retry_after_failure":5,"repeated_download":5}`
+
+    expect review(march(1)).json_at("steps") == `[{"key":"ann","step":"withdrawn","level":"good"}]`
+    expect ann.get("/keys/ann/notices").text_at("notices.0.message")
+      == "2027-03-01 was graded again and wasn't wasteful. Outages that day: bad-file."
+        + " It's in good standing."
+    expect graded("cy", march(1)) == ("wasteful", 130, 1)
+    expect cy.get("/keys/cy/days/2027-03-01").json_at("outages") == "[]"
+  })
+}
+
+test "overlapping outages are both named, and lift an earlier drop if theirs was earned back" {
+  with_server(() => {
+    ann = set_up()
+    live_from(1, "w--------wccccc")
+    expect log(polls("ann", "alerts", on(10, 15m), 1)).status() == 200
+    for (name, outage) in [
+      ("b", Declared { starts: on(10, 0s), ends: on(10, 20m) }),
+      ("a", Declared { starts: on(10, 10m), ends: on(10, 30m), products: ["city"] }),
+      ("c", Declared { starts: on(10, 0s), ends: on(10, 1h), products: ["radar"] }),
+    ] {
+      expect declare(name, outage).status() == 200
+    }
+
+    expect verdicts_on(10, "city")
+      == `{"during_outage":31,"retry_after_failure":5,"repeated_download":17}`
+    expect verdicts_on(10, "alerts") == `{"severe_warning":1}`
+    expect report_on("ann", march(10)).json_at("outages") == `["a","b"]`
+    expect steps_on(10) == ["withdrawn good"]
+    expect ann.get("/keys/ann/notices").text_at("notices.0.message")
+      == "2027-03-10 was graded again and wasn't wasteful. Outages that day: a, b. That step was"
+        + " already earned back, so the clean days now count against the earlier drop, for"
+        + " 2027-03-01. It's in good standing."
+  })
+}
+
+test "a report lists an outage for any product in its findings, even one that it excuses nothing of" {
+  with_server(() => {
+    _ = set_up()
+    expect log(polls("ann", "alerts", day(-1), 1)).status() == 200
+    expect declare("all", Declared { starts: day(-3), ends: day(-1) + 1h }).status() == 200
+    evening = Declared { starts: day(-1) + 20h, ends: day(0), products: ["alerts", "city"] }
+    expect declare("evening", evening).status() == 200
+    expect report_on("ann", -1).json_at("outages") == `["all","evening"]`
+    expect report_on("ann", -2).json_at("outages") == "[]"
+  })
 }
 
 test "an outage excuses nothing before it starts, and one download after it ends" {

@@ -83,18 +83,22 @@ pub fn most_polls_suggested(issued: [Notice], product: Str, day: Date) -> Int {
   most
 }
 
-pub fn message(taken: StepTaken, day: Date, new_level: Level) -> Text {
+pub fn message(taken: StepTaken, day: Date, new_level: Level, outages: [Text]) -> Text {
   access = access_at(new_level)
   match taken.step {
     :dropped => "This key wasted too many requests on {day}. {access} Poll at the suggested times:"
       + " every {standing.clean_days_per_step} clean days in a row earn a step back."
     :restored => "This key had {standing.clean_days_per_step} clean days in a row. {access}"
-    :withdrawn if taken.drop == day =>
-      "Records that were loaded late show that {day} wasn't wasteful. {access}"
-    :withdrawn => "Records that were loaded late show that {day} wasn't wasteful. That step was"
-      + " already earned back, so the clean days now count against the earlier drop, for"
-      + " {taken.drop}. {access}"
+    :withdrawn if taken.drop == day => "{graded_again(day, outages)} {access}"
+    :withdrawn =>
+      "{graded_again(day, outages)} That step was already earned back, so the clean days"
+        + " now count against the earlier drop, for {taken.drop}. {access}"
   }
+}
+
+fn graded_again(day: Date, outages: [Text]) -> Text {
+  verdict = "{day} was graded again and wasn't wasteful."
+  if outages.is_empty() { verdict } else { "{verdict} Outages that day: {outages.join(", ")}." }
 }
 
 table access_at(level: Level) -> Str {

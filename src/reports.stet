@@ -23,7 +23,13 @@ pub fn add_routes(edit router: http.Router<Text>) {
 // A report reads a whole day's log, and the holders with the longest are those who poll in a loop.
 const holders_rate = rate.Rate { name: "reports", n: 120, per: 1h }
 
-pub data Report is Json { key: Text, day: Date, grade: Grade, findings: List<Finding> }
+pub data Report is Json {
+  key: Text,
+  day: Date,
+  grade: Grade,
+  findings: List<Finding>,
+  outages: List<Text>,
+}
 
 fn show(caller: MaybeStaff<Text>, request: Request, key: Name, day: Date) -> Report {
   if caller.staff is none { rate.enforce(holders_rate, caller.caller.id) }
@@ -47,5 +53,11 @@ pub fn report_reply(state: State, caller: MaybeStaff<Text>, key: Str, day: Date)
   _ = access.visible_key(state, caller, key)
   var reader = evidence.DayReader.new(day)
   usages = reader.usages(state, key)
-  Report { key, day, grade: grading.grade(usages), findings: findings.worst_first(usages) }
+  Report {
+    key,
+    day,
+    grade: grading.grade(usages),
+    findings: findings.worst_first(usages),
+    outages: evidence.outage_names(state, day, usages),
+  }
 }

@@ -76,6 +76,7 @@ type Assessment {
   loads: Int,
   notice_count: Int,
   findings: List<Finding>,
+  outages: List<Text> = [],  // that the day's report lists, if the key has a drop to withdraw
 }
   // So a drop can always be explained.
   claim if @grade == :wasteful { not @findings.is_empty() }
@@ -87,6 +88,7 @@ fn assess_batch(state: State, day: Date, after_key: Text?) -> List<Assessment> {
     usages = reader.usages(state, key)
     grade = grading.grade(usages)
     notice_count = state.notices.count_under(key)
+    is_narrowed = state.standing_of(key).level() != :good
     batch.push(Assessment {
       key,
       day,
@@ -94,9 +96,10 @@ fn assess_batch(state: State, day: Date, after_key: Text?) -> List<Assessment> {
       loads: state.loads,
       notice_count,
       findings: if grade == :wasteful { findings.behind_a_drop(usages) } else { [] },
+      outages: if is_narrowed { evidence.outage_names(state, day, usages) } else { [] },
     })
 
-    if state.standing_of(key).level() != :good { notices_to_read += notice_count }
+    if is_narrowed { notices_to_read += notice_count }
     if notices_to_read >= notices_per_batch { break }
   }
 
@@ -236,7 +239,7 @@ fn apply(edit state: State, assessment: Assessment, now: Moment) -> Moved? {
     day,
     step,
     level,
-    message: notices.message(taken, day, level),
+    message: notices.message(taken, day, level, assessment.outages),
     findings: if step == :dropped { assessment.findings } else { [] },
     clean_days,
   })
