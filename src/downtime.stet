@@ -17,12 +17,18 @@ pub fn Span.reaches(self, day: Date) -> Bool {
   @starts < day.start_of_day() + 24h and @ends >= day.start_of_day() - waste.retry_grace
 }
 
+// The days that it reaches, oldest first.
+pub fn Span.days(self) -> List<Date> {
+  time.date(@starts).through(time.date(@ends + waste.retry_grace))
+}
+
 pub type Reason = Text where 1 <= it.size <= 500
 
 pub data Outage {
   span: Span,
   products: Set<Text>?,  // none is every product, including later ones
   reason: Reason,
+  loads: Int,  // the State's count when its times or products were last set
 }
 
 pub fn Outage.is_for(self, product: Str) -> Bool {

@@ -1064,13 +1064,20 @@ fn declare(name: Str, outage: Declared) -> Reply {
   operator().put("/outages/{name}", json.encode(outage))
 }
 
+// Declares an outage, and returns the dates in March that are to be reviewed.
+fn to_review(name: Str, outage: Declared) -> List<Int> { dates_to_review(declare(name, outage)) }
+
+fn dates_to_review(reply: Reply) -> List<Int> {
+  json.decode<List<time.Date>>(reply.json_at("days_to_review")).map(date => number_of(date) + 1)
+}
+
 test "an outage is saved in whole seconds, with its products sorted and each once" {
   with_server(() => {
     _ = set_up_with_sea()
     outage = Declared { starts: on(2, 6h + 900ms), ends: on(2, 6h + 100ms), reason: "Works" }
     expect declare("all", outage).body
       == `{"outage":"all","starts":"2027-03-02T06:00:00Z","ends":"2027-03-02T06:00:00Z",`
-        + `"reason":"Works"}`
+        + `"reason":"Works","days_to_review":[]}`
     expect declare("two", Declared { ..outage, products: ["sea", "city", "sea"] })
         .json_at("products")
       == `["city","sea"]`
@@ -1254,7 +1261,7 @@ test "an outage mends a report at once, and a review then withdraws the warning"
     expect steps_on(1) == ["dropped warned", "dropped warned"]
     expect graded("ann", march(1)) == ("wasteful", 130, 1)
 
-    expect declare("bad-file", bad_file()).status() == 200
+    expect to_review("bad-file", bad_file()) == [1]
     expect narrowed().0 == "warned"
     report = ann.get("/keys/ann/days/2027-03-01")
     expect report.text_at("grade") == "clean"
@@ -1268,6 +1275,7 @@ test "an outage mends a report at once, and a review then withdraws the warning"
         + " It's in good standing."
     expect graded("cy", march(1)) == ("wasteful", 130, 1)
     expect cy.get("/keys/cy/days/2027-03-01").json_at("outages") == "[]"
+    expect to_review("bad-file", bad_file()) == []
   })
 }
 
@@ -1332,13 +1340,13 @@ test "a 403 isn't noise in an outage, and is after it" {
     expect graded("ann", march(15)).0 == "noisy"
 
     var closed = Declared { starts: on(15, 10h), ends: on(15, 11h + 7m) }
-    expect declare("closed", closed).status() == 200
+    expect to_review("closed", closed) == [15]
     expect verdicts_on(15, "sea") == `{"during_outage":68,"retry_after_failure":52}`
     expect steps_on(15) == []
     expect narrowed() == ("confined", 5)
 
     closed.ends = on(15, 11h + 8m)
-    expect declare("closed", closed).status() == 200
+    expect to_review("closed", closed) == [15]
     expect steps_on(15) == ["restored warned"]
     expect listed_dates() == [15, 14, 13, 12, 11]
   })
@@ -1353,12 +1361,12 @@ test "an outage reaches the next day if it ends in the five minutes before it" {
     expect steps_on(4) == []
 
     var night = Declared { starts: on(3, 23h), ends: on(4, -5m - 1s), products: ["city"] }
-    expect declare("night", night).status() == 200
+    expect to_review("night", night) == [3]
     expect verdicts_on(4, "city") == `{"first_fetch":1,"repeated_download":2}`
     expect names_in(ann.get("/outages?day=2027-03-04")) == []
 
     night.ends = on(4, -5m)
-    expect declare("night", night).status() == 200
+    expect to_review("night", night) == [3, 4]
     expect verdicts_on(4, "city") == `{"retry_after_failure":1,"repeated_download":2}`
     expect names_in(ann.get("/outages?day=2027-03-04")) == ["night"]
   })
@@ -1382,6 +1390,42 @@ test "an outage of every product covers later ones, and leaves rhythms, storms a
     publish_run("bay", day(-30), 1, 0s)
     expect log(polls("ann", "bay", on(1, 6h), 60)).status() == 200
     expect verdicts_on(1, "bay") == `{"during_outage":60}`
+  })
+}
+
+test "a repeated PUT shows the days that are left, and only new times or products add to them" {
+  with_server(() => {
+    _ = set_up()
+    live_from(1, "cc-cc")
+    var long = Declared { starts: on(2, 0s), ends: on(8, 0s), products: ["city", "radar"] }
+    expect to_review("long", long) == [2, 4, 5]
+    _ = review(march(4))
+    _ = register("bo")  // Bo has no grades, so none of them is out of date.
+    expect log(polls("ann", "city", on(4, 0s), 1)).status() == 200
+    expect to_review("other", Declared { starts: on(4, 1h), ends: on(4, 1h) }) == [4]
+    kill()
+    start([])
+
+    long.starts += 500ms
+    long.products = ["radar", "city", "radar"]
+    long.reason = "It was the disks."
+    expect to_review("long", long) == [2, 5]
+    expect operator().get("/outages").text_at("outages.1.reason") == "It was the disks."
+    long.products = none
+    expect to_review("long", long) == [2, 4, 5]
+  })
+}
+
+test "an outage may be at either end of the calendar" {
+  (date, clock) =
+    each(("0000-01-01", "00:00:00"), ("1969-12-31", "23:59:59"), ("9999-12-31", "23:59:59"))
+  with_server(() => {
+    at = "{date}T{clock}.9999999Z"
+    body = json.object().put("starts", at).put("ends", at).put("reason", "Works").finish()
+    reply = operator().put("/outages/works", body)
+    expect reply.text_at("ends") == "{date}T{clock}Z"
+    expect dates_to_review(reply) == []
+    expect names_in(operator().get("/outages?day={date}")) == ["works"]
   })
 }
 

@@ -1,5 +1,6 @@
 // The routes that declare outages, change them and list them.
 import error
+import format
 import json { Json }
 import time { Date, Timestamp }
 import server/http { Request, Response, SignedIn, Staff }
@@ -61,9 +62,15 @@ fn list(_: SignedIn<Text>, request: Request, wanted: WantedDay, paging: Paging) 
 type Products = List<Name> where not it.is_empty(), "must name a product, or be left out"
 data NewOutage is Json { starts: Timestamp, ends: Timestamp, products: Products?, reason: Reason }
 
-fn put(operator: Staff<Text>, outage: Name, new: NewOutage) -> OutageView {
+data Saved is Json { outage: format.Flat<OutageView>, days_to_review: List<Date> }
+
+// Every key's grades are read outside the change, so that they can't hold up a new warning.
+fn put(operator: Staff<Text>, request: Request, outage: Name, new: NewOutage) -> Saved {
   saved = database.change(operator, (state, tx) => save(edit state, outage, new, tx.now))
-  view(outage, saved)
+  Saved {
+    outage: format.Flat { value: view(outage, saved) },
+    days_to_review: database.read(request, state => days_to_review(state, saved)),
+  }
 }
 
 fn save(edit state: State, name: Str, new: NewOutage, now: Moment) -> Outage {
@@ -73,15 +80,29 @@ fn save(edit state: State, name: Str, new: NewOutage, now: Moment) -> Outage {
     fail records.invalid("products[{index}]", "isn't in the catalog")
   }
 
-  outage = Outage {
+  var outage = Outage {
     span,
     products: new.products.map(listed => Set.of<Text>(listed)),
     reason: new.reason,
+    loads: state.loads + 1,
   }
 
-  if state.outages.get(name) is some(was) and not was.may_become(outage, now) { fail begun() }
+  if state.outages.get(name) is some(was) {
+    if not was.may_become(outage, now) { fail begun() }
+    if was.span == outage.span and was.products == outage.products { outage.loads = was.loads }
+  }
+
+  state.loads = max(state.loads, outage.loads)
   state.outages.put(name, outage)
   outage
+}
+
+// The days that an outage reaches on which some key's saved grade didn't see it as it is now.
+fn days_to_review(state: State, outage: Outage) -> List<Date> {
+  keys = state.keys.all().keys()
+  outage.span.days().filter(day => {
+    keys.any(key => state.reviews.get((key, day)) is some(review) and review.loads < outage.loads)
+  })
 }
 
 fn delete(operator: Staff<Text>, request: Request, outage: Name) -> Response {

@@ -50,7 +50,8 @@ pub type State {
   // By name.
   pub outages: store.Table<Text, Outage, store.InMemory, OutageIndexes> = store.Table(),
 
-  // How many batches of publications and requests have been loaded, and products saved.
+  // How many batches of publications and requests have been loaded, products saved, and outages
+  // given new times or products.
   pub loads: Int = 0,
 
   // By key and reviewed day.
@@ -138,6 +139,16 @@ pub State is saved_state.Stored {
     loads_counted = loads > before.loads or (loads == before.loads and has_same_records)
     kept_loads_counted = tx.keeps_rule("every load is counted", loads_counted)
     proved require kept_loads_counted
+
+    outages_counted = outages.all_changes(before.outages, (_, was, now) => {
+      outage = now else return true
+      (was is some(earlier) and outage == Outage { ..earlier, reason: outage.reason })
+        or before.loads < outage.loads <= loads
+    })
+
+    kept_outages_counted =
+      tx.keeps_rule("an outage's new times or products count as a load", outages_counted)
+    proved require kept_outages_counted
 
     grades_stay = reviews.all_changes(before.reviews, (_, was, now) => {
       now is some(review) and not (was is some(earlier) and review.loads < earlier.loads)

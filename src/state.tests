@@ -49,6 +49,7 @@ fn outage(starts: Duration, ends: Duration, products: List<Text>? = none) -> Out
     span: Span { starts: now + starts, ends: now + ends },
     products: products.map(listed => Set.of(listed)),
     reason: "Works",
+    loads: 0,
   }
 }
 
@@ -68,10 +69,26 @@ test "an outage never takes back a second that has passed" {
   var before = State {}
   before.outages.put("works", from)
   rule = broken_rule(before, state => {
-    if to is some(new) { state.outages.put("works", new) } else { state.outages.remove("works") }
+    state.loads = 1
+    match to {
+      some(new) => state.outages.put("works", Outage { ..new, loads: 1 })
+      none => state.outages.remove("works")
+    }
   })
 
   expect rule == if is_allowed { "" } else { "an outage never takes back a second that has passed" }
+}
+
+test "an outage's new times or products count as a load, and a new reason needn't" {
+  var before = State {}
+  works = outage(0s, 1h, ["city"])
+  before.outages.put("works", works)
+  expect allows(before, state => state.outages.put("works", Outage { ..works, reason: "Other" }))
+
+  (name, new) = each(("new", works), ("works", outage(0s, 2h, ["city"])), ("works", outage(0s, 1h)))
+  expect allows_load(before, state => state.outages.put(name, Outage { ..new, loads: 1 }))
+  expect not allows_load(before, state => state.outages.put(name, new))
+  expect not allows(before, state => state.outages.put(name, Outage { ..new, loads: 1 }))
 }
 
 test "every load is counted" {
