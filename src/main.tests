@@ -1416,6 +1416,54 @@ test "a repeated PUT shows the days that are left, and only new times or product
   })
 }
 
+test "a review that's under way when an outage is declared is heeded or listed" {
+  with_server(() => {
+    ann = set_up()
+    _ = log(polls("ann", "city", day(-1), 60))
+    outage = Declared { starts: day(-1), ends: day(-1) + 1h }
+    replies = simulate(only: [], () => tasks.map_index(2, i => {
+      if i == 0 { declare("works", outage) } else { review(-1) }
+    }))
+
+    is_warned = ann.get("/keys/ann").text_at("level") == "warned"
+    expect replies[1].int_at("wasteful") == if is_warned { 1 } else { 0 }
+    expect replies[0].json_at("days_to_review") == if is_warned { `["2027-02-28"]` } else { "[]" }
+  })
+}
+
+test "whatever fails, a slow review doesn't overrule one that saw an outage" {
+  set_time_limit(5m)
+  with_server(() => {
+    ann = set_up()
+    _ = log(polls("ann", "city", day(-1), 60))
+    outage = Declared { starts: day(-1), ends: day(-1) + 1h }
+    _ = simulate(() => tasks.map_index(2, i => {
+      if i == 0 { _ = declare("works", outage) }
+      review(-1)
+    }))
+
+    if not to_review("works", outage).is_empty() { expect review(-1).status() == 200 }
+    expect to_review("works", outage) == []
+    expect ann.get("/keys/ann").text_at("level") == "good"
+  })
+}
+
+test "of two operators who widen an outage at once, neither undoes the other" {
+  with_server(() => {
+    _ = set_up()
+    works = Declared { starts: day(-1), ends: day(1), products: ["city"] }
+    expect declare("works", works).status() == 200
+    lists: List<List<Text>> = [["alerts", "city"], ["city", "radar"]]
+    statuses = simulate(only: [], () => tasks.map(lists, products => {
+      declare("works", Declared { ..works, products }).status()
+    }))
+
+    expect statuses.sorted() == [200, 409]
+    expect operator().get("/outages").json_at("outages.0.products")
+      == json.encode(lists[if statuses[0] == 200 { 0 } else { 1 }])
+  })
+}
+
 test "an outage may be at either end of the calendar" {
   (date, clock) =
     each(("0000-01-01", "00:00:00"), ("1969-12-31", "23:59:59"), ("9999-12-31", "23:59:59"))

@@ -51,7 +51,7 @@ fn review(operator: Staff<Text>, request: Request, wanted: Wanted) -> Summary {
 }
 
 // Saves a batch's grades, and takes every step that's due. Returns false if it had to give way to
-// another review.
+// another review, or to an outage.
 fn take_steps(operator: Staff<Text>, batch: [Assessment], edit steps: List<Moved>) -> Bool {
   var unsettled = copy batch
   while not unsettled.is_empty() {
@@ -107,7 +107,8 @@ fn assess_batch(state: State, day: Date, after_key: Text?) -> List<Assessment> {
 }
 
 // Saves nothing and returns none if another review has sent one of these keys a notice since it was
-// assessed, because that may have raised its allowance.
+// assessed, because that may have raised its allowance. It does the same if an outage has been set
+// for the day since, which may cover the requests that they'd be dropped for.
 fn apply_batch(edit state: State, batch: [Assessment], now: Moment) -> List<Moved>? {
   claim every key: Text { is_kept_or_moved(old state, state, key, now) }
   claim every key: Text {
@@ -117,6 +118,7 @@ fn apply_batch(edit state: State, batch: [Assessment], now: Moment) -> List<Move
   claim every place: (Text, Date) { is_kept_or_fresher(old state, state, place) }
 
   if batch.any(each => each.notice_count != state.notices.count_under(each.key)) { return none }
+  if batch.any(each => state.has_outage_since(each.day, each.loads)) { return none }
 
   var steps = List<Moved>()
   for assessment in batch {

@@ -1,6 +1,7 @@
 import random
 import server/saved_state
 import ./catalog { Product }
+import ./downtime { Outage, Span }
 import ./plain_key { PlainKey }
 import ./records { Answer }
 import ./state { ApiKey }
@@ -16,6 +17,24 @@ test "an assessment that saw fewer records than the saved one is dropped" {
   expect apply(edit state, fresh, now) is none
   expect apply(edit state, Assessment { ..wasteful, loads: 1 }, now) is none
   expect apply(edit state, Assessment { ..wasteful, loads: 3 }, now)?.level == some(:warned)
+}
+
+test "a batch gives way to a newer outage, if that reaches its day" {
+  (since_midnight, gives_way) = each((-5m - 1s, false), (-5m, true), (24h - 1s, true), (24h, false))
+  var state = with_keys_and_products()
+  day = nth_day(0)
+  now = day.start_of_day() + 25h
+  publish(edit state, :sea, day, 1)
+  fetch(edit state, :ann, :sea, day, 60)
+  batch = assess_batch(state, day, none)
+
+  at = day.start_of_day() + since_midnight
+  span = Span { starts: at, ends: at }
+  state.loads += 1
+  state.outages.put("works", Outage { span, products: none, reason: "Works", loads: state.loads })
+  expect (apply_batch(edit state, batch, now) is none) == gives_way
+  expect (state.reviews.size() == 0) == gives_way
+  expect apply_batch(edit state, assess_batch(state, day, none), now) is not none
 }
 
 type KeyName = ann | bo

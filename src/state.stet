@@ -225,6 +225,15 @@ pub fn State.outages_on(self, day: Date) -> List<(Text, Outage)> {
   @outages_near(day).to_list().filter(((_, outage)) => outage.span.reaches(day))
 }
 
+// Whether an outage that reaches a day got its times or products after this many loads.
+pub fn State.has_outage_since(self, day: Date, loads: Int) -> Bool {
+  for row in @outages_near(day) {
+    if row.value().loads > loads and row.value().span.reaches(day) { return true }
+  }
+
+  false
+}
+
 // Whether the key's grades call for the step in a notice. `before` is the state before that step.
 fn State.has_grades_for(self, key: Str, notice: Notice, before: State) -> Bool {
   claim result == @calls_for(key, notice, before)
