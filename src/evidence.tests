@@ -1,4 +1,5 @@
 import ./catalog { Product }
+import ./downtime { Outage }
 import ./records { Answer }
 
 test "a flood is judged up to a whole second, so that no retry is parted from its failure" {
@@ -136,11 +137,27 @@ type Edge = Int where 0 <= it < 14
 data Published { product: ProductName, edge: Edge, version: Release }
 data Logged { key: KeyName, product: ProductName, edge: Edge, pick: Pick }
 
+// An outage between two edges near the day, of one product or of all.
+type NearEdge = Int where 2 <= it < 14
+data Declared { one_end: NearEdge, other_end: NearEdge, product: ProductName? }
+
+// Its first and last seconds.
+fn Declared.seconds(self) -> (Int, Int) {
+  (second_of(min(@one_end, @other_end)), second_of(max(@one_end, @other_end)))
+}
+
+fn Declared.is_for(self, product: ProductName) -> Bool { (@product else product) == product }
+
+fn Declared.covers(self, line: Logged) -> Bool {
+  (first, last) = @seconds()
+  @is_for(line.product) and first <= second_of(line.edge) <= last
+}
+
 const judged_day = Date.from_day_number(20_000)
 
 fn second_of(edge: Edge) -> Int { edges[edge].ms().floor_div(1000) }
 
-fn store_records(published: [Published], log: [Logged]) -> State {
+fn store_records(published: [Published], log: [Logged], outages: [Declared] = []) -> State {
   start = judged_day.start_of_day()
   var state = State {}
   for product in ProductName.all {
@@ -155,6 +172,16 @@ fn store_records(published: [Published], log: [Logged]) -> State {
   for i, line in log {
     place = (line.key.name, start + edges[line.edge], line.product.name, i.zero_pad(4))
     state.requests.put(place, Answer { status: statuses[line.pick], bytes: 0 })
+  }
+
+  for i, outage in outages {
+    (first, last) = outage.seconds()
+    state.outages.put("{i}", Outage {
+      span: Span { starts: start + 1s * first, ends: start + 1s * last },
+      products: outage.product.map(product => Set.of<Text>([product.name])),
+      reason: "Works",
+      loads: 0,
+    })
   }
 
   state
@@ -173,10 +200,16 @@ fn plain_changes(published: [Published], product: ProductName) -> List<Int> {
 }
 
 // Whether a line of the log is waste, by README.md's words and a search of all the records.
-fn is_plain_waste(position: Int, published: [Published], log: [Logged]) -> Bool {
+fn is_plain_waste(
+  position: Int,
+  published: [Published],
+  log: [Logged],
+  outages: [Declared],
+) -> Bool {
   line = log[position]
   (now, status) = (second_of(line.edge), statuses[line.pick])
   if line.product == :alerts or status is 206 | 503 { return false }
+  if outages.any(outage => outage.covers(line)) { return false }
 
   changes = plain_changes(published, line.product).filter(second => second <= now)
   var deliveries = List<Int>(), failures = List<Int>()
@@ -191,15 +224,20 @@ fn is_plain_waste(position: Int, published: [Published], log: [Logged]) -> Bool 
     if statuses[other.pick] == 503 { failures.push(second) }
   }
 
+  for outage in outages {
+    (_, last) = outage.seconds()
+    if outage.is_for(line.product) and -300 <= last < now { failures.push(last) }
+  }
+
   not changes.is_empty()
     and deliveries.any(got => (changes + failures).all(second => second < got))
     and failures.all(second => now - second > 300)
 }
 
 // Every request of the day is judged once, for its own key and product, as a plain search would.
-fn expect_plain_verdicts(published: [Published], log: [Logged]) {
-  state = store_records(published, log)
-  var found = List<(Text, Text, Text, Bool)>()
+fn expect_plain_verdicts(published: [Published], log: [Logged], outages: [Declared] = []) {
+  state = store_records(published, log, outages)
+  var found = List<(Text, Text, Text, Bool, Bool)>()
   for key in KeyName.all {
     // The limit is just enough for the day's requests for forecasts, and for those for warnings.
     own = log.filter(line => line.key == key and 0 <= second_of(line.edge) < 86_400)
@@ -212,16 +250,18 @@ fn expect_plain_verdicts(published: [Published], log: [Logged]) {
 
     for usage in reader.usages(state, key.name) {
       for judged in usage.requests {
-        found.push((judged.attempt.id, key.name, usage.product, judged.verdict.is_waste))
+        (is_waste, is_covered) = (judged.verdict.is_waste, judged.verdict == :during_outage)
+        found.push((judged.attempt.id, key.name, usage.product, is_waste, is_covered))
       }
     }
   }
 
-  var expected = List<(Text, Text, Text, Bool)>()
+  var expected = List<(Text, Text, Text, Bool, Bool)>()
   for i, line in log {
     if not (0 <= second_of(line.edge) < 86_400) { continue }
-    is_waste = is_plain_waste(i, published, log)
-    expected.push((i.zero_pad(4), line.key.name, line.product.name, is_waste))
+    is_waste = is_plain_waste(i, published, log, outages)
+    is_covered = line.product != :alerts and outages.any(outage => outage.covers(line))
+    expected.push((i.zero_pad(4), line.key.name, line.product.name, is_waste, is_covered))
   }
 
   expect found.sorted() == expected
@@ -230,8 +270,10 @@ fn expect_plain_verdicts(published: [Published], log: [Logged]) {
 test "the stored records are judged as a search of all of them would" (
   published: List<Published>,
   log: List<Logged>,
+  outages: List<Declared>,
 ) {
   expect_plain_verdicts(published, log)
+  expect_plain_verdicts(published, log, outages)
 }
 
 // Drawn logs are seldom busy enough for one record to decide a verdict. Here both keys download at
@@ -249,6 +291,50 @@ test "no change or failure is lost or made up, at any edge" {
       published = [first, Published { product: :sea, edge: published_at, version }]
       expect_plain_verdicts(published, downloads + [failure])
     }
+  }
+}
+
+test "an outage between any two edges excuses just what it should, of just its products" {
+  downloads = ProductName.all.flat_map(product => {
+    List.filled_by(edges.size, edge => Logged { key: :ann, product, edge, pick: 0 })
+  })
+
+  published = ProductName.all.map(product => Published { product, edge: 0, version: :a })
+  product = each(none, some(ProductName.sea))
+  for one_end in 2..edges.size {
+    for other_end in one_end..edges.size {
+      expect_plain_verdicts(published, downloads, [Declared { one_end, other_end, product }])
+    }
+  }
+}
+
+// Ann's grade, as a number that's higher when it's worse, and her waste of each product.
+fn harm(state: State) -> List<Int> {
+  var reader = DayReader.new(judged_day)
+  usages = reader.usages(state, "ann")
+  usages.map(usage => usage.wasted()) + [Int(grading.grade(usages))]
+}
+
+type Bursts = List<(ProductName, NearEdge, Pick)> where it.size <= 10
+type Outages = List<Declared> where it.size <= 4
+
+// Lengthening or widening an outage is like declaring another that holds it.
+test "another outage never adds to a key's waste or makes its grade worse" (
+  changes: List<Published>,
+  bursts: Bursts,
+  outages: Outages,
+) {
+  published = ProductName.all.map(product => Published { product, edge: 0, version: :a }) + changes
+  log = bursts.flat_map(((product, edge, pick)) => {
+    List.filled(30, Logged { key: :ann, product, edge, pick })
+  })
+
+  var before = harm(store_records(published, log))
+  for count in 1..=outages.size {
+    after = harm(store_records(published, log, outages[..count]))
+    expect after.size == before.size
+    for i, amount in after { expect amount <= before[i] }
+    before = after
   }
 }
 

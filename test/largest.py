@@ -134,3 +134,30 @@ with server(STET_MEMORY=f"{max(512, 20 * BATCHES)}M"), ThreadPoolExecutor(30) as
             assert call("POST", "/reviews", {"day": DAY})["wasteful"] == 1
 
     assert all(report.result()["findings"] == findings for report in reports)
+
+# These outages each cover one second of the morning. One more has the longest span and body.
+OUTAGES = 2_000
+with server(), ThreadPoolExecutor(8) as pool:
+    def declare(number, **more):
+        second = {"starts": at(20 * number), "ends": at(20 * number), "reason": "r" * 500}
+        return call("PUT", f"/outages/{number:064}", {**second, **more})["days_to_review"]
+
+    with timed("declaring outages"):
+        assert all(days == [DAY] for days in pool.map(declare, range(OUTAGES)))
+
+    with timed("report with outages"):
+        report = call("GET", f"/keys/{KEY}/days/{DAY}", token=secret)
+
+    seconds = [second_of(number) for number in range(judged_requests())]
+    covered = sum(second % 20 == 0 and second < 20 * OUTAGES for second in seconds)
+    assert report["findings"][0]["verdicts"]["during_outage"] == covered
+    assert report["findings"][0]["wasted"] == sum(s > 20 * (OUTAGES - 1) + 300 for s in seconds)
+    assert report["outages"] == [f"{number:064}" for number in range(OUTAGES)]
+
+    with timed("the largest outage, and its review"):
+        week = {"starts": at(0), "ends": at(7 * 86_400), "products": [PRODUCT] * 120_000}
+        assert declare(OUTAGES, **week) == [DAY]
+        assert call("POST", "/reviews", {"day": DAY})["steps"][0]["level"] == "good"
+        assert declare(OUTAGES, **week) == []
+
+    assert len(call("GET", f"/outages?day={DAY}&limit=200", token=secret)["outages"]) == 200
