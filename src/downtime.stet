@@ -36,6 +36,11 @@ pub fn Outage.is_for(self, product: Str) -> Bool {
   listed.has(product)
 }
 
+// For claims. `second` is a whole one.
+pub spec fn Outage.covers(self, product: Str, second: Moment) -> Bool {
+  @span.starts <= second <= @span.ends and if @products is some(listed) { listed.has(product) }
+}
+
 pub fn Outage.has_begun(self, now: Moment) -> Bool { now >= @span.starts }
 
 // Holders may have relied on an outage that has begun, so it only gives up seconds still to come.

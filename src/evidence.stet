@@ -9,7 +9,7 @@ import ./grading { Usage }
 import ./notices
 import ./records { Version }
 import ./schedule
-import ./state { State }
+import ./state { State, is_in_reach }
 import ./waste { Attempt, Judged }
 
 // A key's day is judged in memory. Only this many of its requests are read, so that a flood from
@@ -39,6 +39,7 @@ pub fn DayReader.usages(edit self, state: State, key: Str) -> List<Usage> {
   claim every usage in result { usage.has_schedule_for_waste() }
   claim every usage in result { is_own_usage(state, key, usage) }
   claim every usage in result { honors_notices(state, key, @day, usage) }
+  claim every usage in result { honors_outages(state, usage) }
 
   start = @day.start_of_day()
   DayLog { by_product, forecasts_cut_at, warnings_cut_at } = @read_log(state, key)
@@ -52,6 +53,7 @@ pub fn DayReader.usages(edit self, state: State, key: Str) -> List<Usage> {
     invariant every usage in usages { usage.has_schedule_for_waste() }
     invariant every usage in usages { is_own_usage(state, key, usage) }
     invariant every usage in usages { honors_notices(state, key, @day, usage) }
+    invariant every usage in usages { honors_outages(state, usage) }
 
     known = @products.get_or_insert_by(product, () => {
       product_day(state, product, @day) else panic("a logged product is in the catalog")
@@ -61,6 +63,7 @@ pub fn DayReader.usages(edit self, state: State, key: Str) -> List<Usage> {
     end = cut_off_at else (start + 24h)
     var requests = waste.judge(known.kind, known.changes, attempts, known.outages)
     proof verdicts_are_borne_out(state, key, product, @day, known, by_product, end, requests)
+    proof outages_are_heeded(state, product, @day, known, requests)
     requests.retain(judged => start <= judged.attempt.at < end)
     if requests.is_empty() { continue }
     usage = Usage {
@@ -75,6 +78,7 @@ pub fn DayReader.usages(edit self, state: State, key: Str) -> List<Usage> {
     prove is_fair_usage(state, key, usage)
     prove is_own_usage(state, key, usage)
     prove honors_notices(state, key, @day, usage)
+    prove honors_outages(state, usage)
     usages.push(usage)
   }
 
@@ -93,6 +97,7 @@ fn DayReader.read_log(self, state: State, key: Str) -> DayLog {
   spec first = @day.start_of_day() - 5m
   spec end = @day.start_of_day() + 24h
   claim if result.forecasts_cut_at is some(cut) { cut <= end and cut == to_second(cut) }
+  claim if result.warnings_cut_at is some(cut) { cut <= end }
 
   // Nothing is made up, and no request for a forecast is lost before the cut.
   claim are_logged(state, key, first, result.by_product)
@@ -206,10 +211,16 @@ pub fn product_day(state: State, product: Str, day: Date) -> ProductDay? {
   ProductDay {
     kind,
     changes,
-    outages: state.outages_on(day).filter(row => row.1.is_for(product)).map(row => row.1.span),
+    outages: outages_of(state, product, day),
     schedule: schedule.for_day(kind, changes, start),
     next_schedule: schedule.for_day(kind, changes, start + 24h),
   }
+}
+
+fn outages_of(state: State, product: Str, day: Date) -> List<Span> {
+  claim are_outages_of(state, product, day, result)
+
+  state.outages_on(day).filter(row => row.1.is_for(product)).map(row => row.1.span)
 }
 
 // Returns when a product changed. The list begins with the publication that was current at `start`.

@@ -33,6 +33,30 @@ spec fn is_borne_out(state: State, key: Str, product: Str, judged: Judged) -> Bo
     }
 }
 
+pub spec fn honors_outages(state: State, usage: Usage) -> Bool {
+  every judged in usage.requests { is_judged_by_outages(state, usage.product, judged) }
+}
+
+// A request for a forecast has an outage's verdict exactly when a stored one covers it. And it's
+// only waste if no outage covers a moment since the key got the forecast, or in the last five
+// minutes.
+spec fn is_judged_by_outages(state: State, product: Str, judged: Judged) -> Bool {
+  asked = judged.attempt.at
+  (judged.verdict == :during_outage)
+      == (state.products.row(product)?.kind != some(:severe_warning) and any name: Text {
+        state.outages.row(name) is some(outage) and outage.covers(product, asked)
+      })
+    and if judged.verdict.is_waste {
+      judged.held_since is some(held) and every name: Text {
+        every at: Moment {
+          if state.outages.row(name) is some(outage) and outage.covers(product, at) {
+            not (min(held, asked - 5m) <= at <= asked)
+          }
+        }
+      }
+    }
+}
+
 // The key is allowed as many polls as any of its stored notices about an earlier day suggested.
 spec fn honors_notices(state: State, key: Str, day: Date, usage: Usage) -> Bool {
   every number: Int {
@@ -83,6 +107,25 @@ spec fn ProductDay.agrees_with(self, state: State, product: Str, day: Date) -> B
       if day.start_of_day() - 5m <= at < day.start_of_day() + 24h
           and is_change(state, product, at) {
         @changes.has(to_second(at))
+      }
+    }
+    and are_outages_of(state, product, day, @outages)
+}
+
+// Whether these are times of the product's stored outages, with all that reach the day.
+spec fn are_outages_of(state: State, product: Str, day: Date, spans: [Span]) -> Bool {
+  (every span in spans {
+    any name: Text {
+      state.outages.row(name) is some(outage)
+        and outage.span == span
+        and outage.covers(product, span.starts)
+    }
+  })
+    and every name: Text {
+      if state.outages.row(name) is some(outage)
+          and outage.covers(product, outage.span.starts)
+          and is_in_reach(outage, day) {
+        spans.has(outage.span)
       }
     }
 }
@@ -171,5 +214,28 @@ proof fn verdicts_are_borne_out(
       and if judged.verdict.is_waste and day.start_of_day() <= judged.attempt.at < end {
         is_borne_out(state, key, product, judged)
       }
+  }
+}
+
+// What `waste.judge` promises of a product's outages is true of the stored ones too.
+proof fn outages_are_heeded(
+  state: State,
+  product: Str,
+  day: Date,
+  known: ProductDay,
+  all: [Judged],
+) {
+  require known.agrees_with(state, product, day)
+  require every judged in all { waste.heeds_outages(judged, known.kind, known.outages) }
+  require every judged in all {
+    if judged.verdict.is_waste {
+      judged.held_since is some(held) and day.start_of_day() - 5m <= held
+    }
+  }
+
+  claim every judged in all {
+    if day.start_of_day() <= judged.attempt.at < day.start_of_day() + 24h {
+      is_judged_by_outages(state, product, judged)
+    }
   }
 }

@@ -41,10 +41,11 @@ fn show(caller: MaybeStaff<Text>, request: Request, key: Name, day: Date) -> Rep
 }
 
 pub fn report_reply(state: State, caller: MaybeStaff<Text>, key: Str, day: Date) -> Report {
-  // A report is made from this key's own requests and notices.
+  // A report is made from this key's own requests and notices, and every stored outage.
   claim if succeeds {
     any usages: List<Usage> {
       (every usage in usages { evidence.is_own_usage(state, key, usage) })
+        and (every usage in usages { evidence.honors_outages(state, usage) })
         and result.grade == grading.grade(usages)
         and identical(result.findings, findings.worst_first(usages))
     }

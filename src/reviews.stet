@@ -117,6 +117,10 @@ fn apply_batch(edit state: State, batch: [Assessment], now: Moment) -> List<Move
 
   claim every place: (Text, Date) { is_kept_or_fresher(old state, state, place) }
 
+  // No grade is saved that missed an outage on its day.
+  claim (every each in batch { (old state).has_seen_outages(each.day, each.loads) })
+    or (result is none and identical(state, old state))
+
   if batch.any(each => each.notice_count != state.notices.count_under(each.key)) { return none }
   if batch.any(each => state.has_outage_since(each.day, each.loads)) { return none }
 

@@ -222,16 +222,37 @@ pub fn State.outages_near(
 
 // The outages that reach a day, with their names.
 pub fn State.outages_on(self, day: Date) -> List<(Text, Outage)> {
+  claim every (name, outage) in result { identical(@outages.row(name), some(outage)) }
+  claim every name: Text {
+    if @outages.row(name) is some(outage) and is_in_reach(outage, day) {
+      any row in result { identical(row.1, outage) }
+    }
+  }
+
   @outages_near(day).to_list().filter(((_, outage)) => outage.span.reaches(day))
 }
 
 // Whether an outage that reaches a day got its times or products after this many loads.
 pub fn State.has_outage_since(self, day: Date, loads: Int) -> Bool {
+  claim result or @has_seen_outages(day, loads)
+
   for row in @outages_near(day) {
     if row.value().loads > loads and row.value().span.reaches(day) { return true }
   }
 
   false
+}
+
+pub spec fn State.has_seen_outages(self, day: Date, loads: Int) -> Bool {
+  every name: Text {
+    if @outages.row(name) is some(outage) and is_in_reach(outage, day) { outage.loads <= loads }
+  }
+}
+
+// Whether an outage covers any of a day, or of the five minutes before it.
+pub spec fn is_in_reach(outage: Outage, day: Date) -> Bool {
+  max(outage.span.starts, day.start_of_day() - 5m) <= outage.span.ends
+    and outage.span.starts < day.start_of_day() + 24h
 }
 
 // Whether the key's grades call for the step in a notice. `before` is the state before that step.
@@ -294,6 +315,14 @@ pub spec fn State.is_clean_run(self, key: Str, days: [Date], before: State) -> B
 // Whether all that an outage covered up to the current second is still covered. `to` is none if it
 // was removed.
 fn keeps_the_past(from: Outage, to: Outage?, now: Moment) -> Bool {
+  claim every product: Text {
+    every second: Moment {
+      if result and second <= now.round_down(1s) and from.covers(product, second) {
+        to is some(new) and new.covers(product, second)
+      }
+    }
+  }
+
   last_second = min(from.span.ends, now.round_down(1s))
   if now < from.span.starts { return true }
   new = to else return false

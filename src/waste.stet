@@ -113,6 +113,26 @@ pub fn judge(
   all
 }
 
+// Declaring an outage, or lengthening one, makes no request waste that wasn't. Nothing calls this.
+pub fn outages_add_no_waste(
+  kind: Kind,
+  changes: [Moment],
+  attempts: [Attempt],
+  before: [Span],
+  after: [Span],
+) -> ProofOnly<Bool> {
+  require every i in 1..attempts.size { attempts[i - 1].at <= attempts[i].at }
+  require every span in before {
+    any outer in after { outer.starts <= span.starts and span.ends <= outer.ends }
+  }
+
+  claim result
+
+  was = judge(kind, changes, attempts, before)
+  now = judge(kind, changes, attempts, after)
+  proof_only(every i in 0..now.size { not now[i].verdict.is_waste or was[i].verdict.is_waste })
+}
+
 // What a holder is promised. For a request to be waste, it isn't for a severe weather warning, the
 // key had the forecast, and since then the forecast hasn't changed and the agency hasn't failed.
 // Nor has it failed in the last five minutes. A refusal may have come before a delivery with the
@@ -130,6 +150,8 @@ pub spec fn is_fair(
       and held <= judged.attempt.at
       and (if 400 <= judged.attempt.status <= 499 { held < judged.attempt.at })
       and was_delivered(attempts, position, held)
+      and (any change in changes { change < held })
+      and judged.attempt.status is 200 | 304 | 400..=499
       and (every change in changes { not (held <= change <= judged.attempt.at) })
       and (every other in attempts {
         not (other.status >= 500 and held <= other.at <= judged.attempt.at)
@@ -247,8 +269,20 @@ fn outermost(spans: [Span]) -> List<Span> {
     any outer in result { outer.starts <= span.starts and span.ends <= outer.ends }
   }
 
+  sorted = spans.sorted_by(span => span.starts)
   var kept = List<Span>()
-  for span in spans.sorted_by(span => span.starts) {
+  for done, span in sorted {
+    invariant are_in_order(kept)
+    invariant every outer in kept {
+      any i in 0..done { sorted[i] == outer }
+    }
+
+    invariant every i in 0..done {
+      any outer in kept {
+        outer.starts <= sorted[i].starts and sorted[i].ends <= outer.ends
+      }
+    }
+
     if kept.last() is some(last) and span.ends <= last.ends { continue }
     kept.push(span)
   }
