@@ -187,10 +187,7 @@ fn has_twin(earlier: [Attempt], attempt: Attempt) -> Bool {
 // The names of the outages that reach a day for any of these products, sorted.
 pub fn outage_names(state: State, day: Date, usages: [Usage]) -> List<Text> {
   if usages.is_empty() { return [] }
-  state.outages_on(day)
-    .filter(((_, outage)) => usages.any(usage => outage.is_for(usage.product)))
-    .map(((name, _)) => name)
-    .sorted()
+  state.outages_on(day, usages.map(usage => usage.product)).map(((name, _)) => name).sorted()
 }
 
 // What requests for a product are compared with on one day.
@@ -220,7 +217,7 @@ pub fn product_day(state: State, product: Str, day: Date) -> ProductDay? {
 fn outages_of(state: State, product: Str, day: Date) -> List<Span> {
   claim are_outages_of(state, product, day, result)
 
-  state.outages_on(day).filter(row => row.1.is_for(product)).map(row => row.1.span)
+  state.outages_on(day, [product]).map(((_, span)) => span)
 }
 
 // Returns when a product changed. The list begins with the publication that was current at `start`.

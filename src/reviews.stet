@@ -122,7 +122,8 @@ fn apply_batch(edit state: State, batch: [Assessment], now: Moment) -> List<Move
     or (result is none and identical(state, old state))
 
   if batch.any(each => each.notice_count != state.notices.count_under(each.key)) { return none }
-  if batch.any(each => state.has_outage_since(each.day, each.loads)) { return none }
+  seen = Set.of(batch.map(each => (each.day, each.loads)))  // so that a batch looks just once
+  if seen.any(((day, loads)) => state.has_outage_since(day, loads)) { return none }
 
   var steps = List<Moved>()
   for assessment in batch {

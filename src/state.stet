@@ -6,7 +6,7 @@ import time { Date }
 import server/saved_state { Tx }
 import server/store
 import ./catalog { Product }
-import ./downtime { Outage }
+import ./downtime { Outage, Span }
 import ./notices { Notice }
 import ./records { Answer, Version }
 import ./standing { Grade, GradedDay, History, Standing, Step }
@@ -220,16 +220,40 @@ pub fn State.outages_near(
     .through(rank(start - waste.retry_grace - downtime.max_length))
 }
 
-// The outages that reach a day, with their names.
-pub fn State.outages_on(self, day: Date) -> List<(Text, Outage)> {
-  claim every (name, outage) in result { identical(@outages.row(name), some(outage)) }
+// The names and times of the outages that reach a day for any of these products. Rows are read in
+// place, since one may list thousands of products.
+pub fn State.outages_on(self, day: Date, products: [Text]) -> List<(Text, Span)> {
+  claim every (name, span) in result {
+    @outages.row(name) is some(outage) and outage.span == span and is_wanted(outage, day, products)
+  }
+
   claim every name: Text {
-    if @outages.row(name) is some(outage) and is_in_reach(outage, day) {
-      any row in result { identical(row.1, outage) }
+    if @outages.row(name) is some(outage) and is_wanted(outage, day, products) {
+      result.has((name, outage.span))
     }
   }
 
-  @outages_near(day).to_list().filter(((_, outage)) => outage.span.reaches(day))
+  var found = List<(Text, Span)>()
+  for row in @outages_near(day) {
+    invariant every name: Text {
+      if @outages.row(name) is some(outage)
+          and is_wanted(outage, day, products)
+          and _rest.rows_left().get(name) is none {
+        found.has((name, outage.span))
+      }
+    }
+
+    (span, is_for_any) =
+      row.read(outage => (outage.span, products.any(product => outage.is_for(product))))
+    if is_for_any and span.reaches(day) { found.push((row.key(), span)) }
+  }
+
+  found
+}
+
+spec fn is_wanted(outage: Outage, day: Date, products: [Text]) -> Bool {
+  is_in_reach(outage, day)
+    and any product in products { outage.covers(product, outage.span.starts) }
 }
 
 // Whether an outage that reaches a day got its times or products after this many loads.
@@ -237,7 +261,7 @@ pub fn State.has_outage_since(self, day: Date, loads: Int) -> Bool {
   claim result or @has_seen_outages(day, loads)
 
   for row in @outages_near(day) {
-    if row.value().loads > loads and row.value().span.reaches(day) { return true }
+    if row.read(outage => outage.loads > loads and outage.span.reaches(day)) { return true }
   }
 
   false

@@ -1,7 +1,6 @@
 // Each test breaks a rule in `State.rules` on purpose, so that it's noticed if the rule is
 // weakened.
 import time { Timestamp }
-import ./downtime { Span }
 import ./findings { Example, Finding }
 import ./standing { Step }
 

@@ -161,3 +161,17 @@ with server(), ThreadPoolExecutor(8) as pool:
         assert declare(OUTAGES, **week) == []
 
     assert len(call("GET", f"/outages?day={DAY}&limit=200", token=secret)["outages"]) == 200
+
+    # Looking up each product's outages mustn't copy their lists.
+    catalog = [f"place-{number}" for number in range(2_000)]
+    list(pool.map(lambda name: call("PUT", f"/products/{name}", {"kind": "standard"}), catalog))
+    call("POST", "/keys", {"key": "wide", "holder": "Wide"}, status=201)
+    line = {"id": "1", "key": "wide", "at": at(-3600), "status": 404}
+    call("POST", "/requests", {"requests": [{**line, "product": name} for name in catalog]})
+    hour = {"starts": at(-3600), "ends": at(-1), "products": catalog}
+    list(pool.map(lambda number: declare(OUTAGES + 1 + number, **hour), range(300)))
+    with timed("report on a large catalog, with outages that list all of it"):
+        report = call("GET", f"/keys/wide/days/{at(-3600)[:10]}")
+
+    assert [each["verdicts"] for each in report["findings"]] == [{"during_outage": 1}] * 2_000
+    assert len(report["outages"]) == 300
