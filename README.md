@@ -35,16 +35,19 @@ Callers send a bearer token, which is an operator's token or a key's secret.
 | `POST /publications` | operators | Loads `publications`. `version` names the content, as a checksum does, and `content` is optional |
 | `POST /requests` | operators | Loads log lines. `at` is when the request arrived, and `id` tells apart those with the same time |
 | `POST /reviews` | operators | Grades a `day` for every key, and takes the steps that follow |
+| `PUT /outages/:outage` | operators | Declares or changes an outage, and lists the `days_to_review` |
+| `DELETE /outages/:outage` | operators | Removes an outage that hasn't begun |
 | `GET /keys` | operators | Every key's standing |
 | `GET /keys/:key` | operators, its holder | Its level, what it may fetch, and the clean days that it needs |
 | `GET /keys/:key/notices` | operators, its holder | Each step and why, newest first |
-| `GET /keys/:key/days/:day` | operators, its holder | By product: verdicts, rhythm, retry storms, examples and the next day's schedule |
+| `GET /keys/:key/days/:day` | operators, its holder | By product: verdicts, rhythm, retry storms, examples and the next day's schedule. Also the day's `outages` for those products |
 | `GET /products` | operators, holders | The catalog |
 | `GET /products/:product/schedule` | operators, holders | When to poll today, or on `?day=` |
+| `GET /outages` | operators, holders | Every outage, the latest `starts` first, or those that reach `?day=` |
 | `GET /feed/:product` | holders | The latest publication, with an ETag, or 403 if it's closed to the key |
 | `GET /healthz` | anyone | Whether it's up |
 
-A batch has at most 10,000 records and 8 MiB, and is saved whole or not at all. It's safe to repeat a load or a review. Keys and notices come in pages: pass a reply's `next` as `?from=`.
+A batch has at most 10,000 records and 8 MiB, and is saved whole or not at all. It's safe to repeat a load or a review. Keys, notices and outages come in pages: pass a reply's `next` as `?from=`.
 
 ## How a key is judged
 A request is **waste** if the key had already got the current forecast that day. It's then a `repeated_download` (200), a `needless_check` (304) or a `needless_retry` (4xx). Publishing the same version again isn't a change. After a 5xx, nothing for that product is waste until the key has got it again and five minutes have passed. A refusal (4xx) is judged by what the key held before that whole second, so a download or a 304 in the same second can't make it waste. A second download in one second is still a repeat.
@@ -55,7 +58,7 @@ A key's daily **allowance** of waste for a product is the number of polls in tha
 
 So **a notice's schedule stays safe to follow** for good, even after a restoration, a withdrawal or a later notice. A schedule from a report or the schedule route is for its one day.
 
-A day is **wasteful** if waste passes the allowances by more than 50 in all. It's **noisy** if it does so only when the other refusals are added, and otherwise it's **clean**. Those are every 403, which says that a product is closed, and any other 4xx for a `first_fetch` or a `changed` forecast. A request for a warning is never one of them.
+A day is **wasteful** if waste passes the allowances by more than 50 in all. It's **noisy** if it does so only when the other refusals are added, and otherwise it's **clean**. Those are every 403, which says that a product is closed, and any other 4xx for a `first_fetch` or a `changed` forecast. A request for a warning is never one of them, and nor is one that an outage covers.
 
 | Level | May fetch |
 |-|-|
@@ -74,6 +77,21 @@ A reviewed day that isn't clean breaks a run. A clean day that's spent neither c
 
 One review takes every step back that's due, a withdrawal first, each with its own notice. No step back is ever undone. If an earlier release left a key owed a step, review the corrected day again.
 
+## Outages
+When the agency fails without a 5xx, as by serving a broken file or wrong 404s, declare an outage. This one excuses the hour above:
+
+    operator /outages/bad-file -X PUT --json '{"starts": "2027-01-04T07:00:00Z",
+      "ends": "2027-01-04T08:00:00Z", "products": ["city"], "reason": "A broken file was served."}'
+    operator /reviews --json '{"day": "2027-01-04"}'
+
+It **covers** `starts`, `ends` and the whole seconds between, past or future, and `ends` is at most 7 days after `starts`. Without `products` it's for every product, including later ones. Holders may read its `reason`, of 1 to 500 bytes. Outages may overlap. One **reaches** a day if it covers any of that day or of the five minutes before it.
+
+A covered request is `during_outage` whatever its status, unless it's for a warning, and counts for nothing against the key. On the days that the outage reaches, later requests for its products are judged as if every key had got a 5xx at `ends`.
+
+Reports show an outage at once, but **only a review moves a key.** So review each of the reply's `days_to_review`, which are the days it reaches where some key's grade is older than its times or products. Repeat the PUT to see which are left. A withdrawal's notice names the outages in that day's report.
+
+Until `starts`, an outage may be changed in any way or deleted. From then on its reason may change, it may start earlier or gain products, and `ends` may move later, or back as far as the current second. Anything else gets 409 `outage_begun`, so **check an outage of the past before you declare it.**
+
 ## Limits of judging
 - **A download's size isn't judged.** A 200 that was cut short counts as received, so its retry is waste, and a 206 is never waste. So log a transfer that the agency broke as a 5xx, and a 206 that carried the whole forecast as a 200.
 - **A day that was cut off is graded on the part that was judged.** Judging stops at a key's millionth request for a forecast that day, and its findings then have `cut_off_at`. So a million requests that are neither waste nor refused, such as 206s or the agency's failures, hide the rest of the day, which may be graded clean.
@@ -87,9 +105,18 @@ The proofs take the store's word for what its tables do, and cover the calls tha
 
 **Waste**
 - A request is judged waste only if the stored records show that the key made it, and had already got the forecast (for a refusal, in an earlier second). They have no change since then, and no failure of that key's request for the product since then or in the last five minutes. A request for a warning is never waste.
-- Among the requests and changes that were read, every repeat of a published forecast that has none of those excuses is judged waste. That reading adds no false change, and that each of a day's requests is judged just once, are only tested.
+- Among the requests and changes that were read, every repeat of a published forecast that has none of those excuses, and none from an outage, is judged waste. That reading adds no false change, and that each of a day's requests is judged just once, are only tested.
 - A day is wasteful exactly when its waste passes the allowances by more than 50 in all, and clean exactly when it doesn't even with the other refusals added. That counts only the requests that were judged, and where judging stops in a flood is only tested.
 - A day is clean if no product has more judged requests than its schedule has polls, or than one of the key's stored notices about an earlier day suggested for it. That this is the schedule which the holder was given is only tested.
+
+**Outages**
+- No route takes back a second that has passed from an outage, for any of its products.
+- A judged request for a forecast is `during_outage` exactly when a stored outage covers its product and its second. That verdict is neither waste nor a refusal that counts against a day.
+- A request isn't waste if an outage covered its product since the key last got the forecast, or in the last five minutes.
+- Judging reads only the stored outages of the request's own product, and one that hasn't started excuses no repeat.
+- Given the same requests and changes, more or longer outages make no request waste that wasn't. That they make no grade worse is only tested.
+- New times or products count as a load, and a review saves no grade whose count is older than an outage that reaches its day.
+- Which PUTs are accepted, `days_to_review`, the list of outages, and their names in reports and notices are only tested.
 
 **Steps, on every route**
 - A key drops at most one step at once, and never within its notice period. Nothing shortens that period.
@@ -118,6 +145,6 @@ The proofs take the store's word for what its tables do, and cover the calls tha
 Only a day that has ended is graded, and a batch of a review doesn't grade a key again after its step. A change that breaks one of these saves nothing.
 
 ### Only tested
-Besides what's named above: that a log's ids don't change how much is waste, the times in a schedule, rhythms and storms, which products and examples a notice picks, the limits on loads and reports, and reviews that overlap or meet crashes and disk faults.
+Besides what's named above: that a log's ids don't change how much is waste, the times in a schedule, rhythms and storms, which products and examples a notice picks, the limits on loads and reports, and reviews that overlap each other or a new outage, or meet crashes and disk faults.
 
-Verdicts on stored records, and whole histories of reviews, are compared with plain models. For privacy, a holder's replies are compared with and without another key's traffic and warning.
+Verdicts on stored records and outages, and whole histories of reviews, are compared with plain models. For privacy, a holder's replies are compared with and without another key's traffic and warning.
