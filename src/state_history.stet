@@ -271,5 +271,4 @@ proof fn is_next(
   prove days[4] <= days[k] < days[k - 1] <= days[0]
 
   prove days[k] < counted[at + 1].day <= days[k - 1]
-  prove state.counts(key, counted[at + 1].day)
 }
