@@ -115,7 +115,7 @@ The proofs take the store's word for what its tables do, and cover the calls tha
 - A request isn't waste if an outage covered its product since the key last got the forecast, or in the last five minutes.
 - Judging reads only the stored outages of the request's own product, and one that hasn't started excuses no repeat.
 - Given the same requests and changes, more or longer outages make no request waste that wasn't. That they make no grade worse is only tested.
-- New times or products count as a load, and a review saves no grade whose count is older than an outage that reaches its day.
+- New times or products count as a load, and a batch of a review saves nothing if it was graded before those of an outage that reaches its day were set.
 - Which PUTs are accepted, `days_to_review`, the list of outages, and their names in reports and notices are only tested.
 
 **Steps, on every route**
