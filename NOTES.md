@@ -1,7 +1,7 @@
 # Notes
 
 ## Open questions
-None.
+- **Should rechecks raise every key's allowance?** The ticket that added them doesn't mention allowances, which count only polls. So a key that rechecked as it was told could be dropped when the agency is late, against rules 6 and 8. For now `allowance` is as it was, and a product costs a day nothing while its waste is within its polls and rechecks together. One wasted request more, and all of its waste beyond the polls counts. Adding rechecks to the allowance would remove that jump, but would up to triple what every key may waste.
 
 ## Rules that must always hold
 1. I can always fetch severe weather warnings with my key, even when it's suspended.
@@ -9,9 +9,9 @@ None.
 3. My retry after the agency's own failure never counts as waste.
 4. My key drops one step at a time, and at most once in a notice period.
 5. I'm told of every step as it was taken, and a step down comes with examples and a schedule.
-6. If I poll no more often than a day's schedule, that day is clean, and clean days earn my access back.
+6. If I poll no more often than a day's schedule, with its rechecks, that day is clean, and clean days earn my access back.
 7. No other key's holder can see my traffic or my standing.
-8. If I poll no more often than a notice of mine suggested, my later days are clean, whatever the agency publishes.
+8. If I poll no more often than a notice of mine suggested, with its rechecks, my later days are clean, whatever the agency publishes.
 9. The ids in the log never change how many of my requests are waste.
 10. My key drops only for a day that was graded wasteful, and climbs only for five clean days or a corrected grade.
 11. Every five clean days in a row earn back a drop that came before them, if I still have one, however late their records arrive. No day is spent twice.
@@ -20,6 +20,8 @@ None.
 14. Declaring an outage never adds to my waste or makes a day's grade worse.
 15. An outage excuses nothing for another product, or before it starts.
 16. A review that didn't see an outage never replaces a grade that did.
+17. A recheck never falls on a poll, and no time is listed twice.
+18. A notice that I was sent never changes.
 
 ## Other rules
 - The notice period is 7 days, 5 clean days earn a step back, and a day may have 50 wasted requests beyond its allowances.
@@ -41,8 +43,10 @@ None.
 - A key's day is judged up to its millionth request for a forecast. Requests for warnings don't count toward that, and a report shows 100,000 of those at most. Findings that stop early have `cut_off_at`.
 - A retry storm is 10 or more requests, each within 30 s of an error on the one before. Storms against the agency's failures are reported, and cost nothing.
 - A rhythm takes three requests, and is steady if four gaps in five are within a tenth of the median, or a second.
-- A drop's notice has up to ten products that passed their allowance, each with up to three examples and five storms. It raises later allowances for just those products.
-- A product that hasn't changed in 14 days gets one poll a day, at midnight. Severe weather warnings have no schedule.
+- A drop's notice has up to ten products whose waste counted against the day, each with up to three examples and five storms. It raises later allowances for just those products.
+- A product that hasn't changed in 14 days gets one poll a day, at midnight, and no rechecks. Severe weather warnings have no schedule.
+- A drop's message mentions the recheck times even if its products have none.
+- A notice from before there were rechecks suggested only its polls. But a day from back then is graded with its schedule's rechecks, if it's reported or reviewed again.
 - A version's content may be loaded after the version. The feed's ETag then changes, so those who fetched it earlier get the content too.
 - A name is 1 to 64 of a-z, 0-9, - and _.
 - A batch is refused if it names an unknown key or product, has a time over five minutes ahead, or contradicts a loaded record. Records are kept for good, and may be older than their key's registration.
