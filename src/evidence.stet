@@ -1,14 +1,14 @@
 // Reads the loaded records and the notices that bear on one day. Days are in UTC.
 part evidence_terms
 
-import time { Date, TimeOfDay }
+import time { Date }
 import server/store
 import ./catalog { Kind }
 import ./downtime { Span }
 import ./grading { Usage }
 import ./notices
 import ./records { Version }
-import ./schedule
+import ./schedule { Schedule }
 import ./state { State, is_in_reach }
 import ./waste { Attempt, Judged }
 
@@ -195,8 +195,8 @@ pub data ProductDay {
   kind: Kind,
   changes: List<Moment>,
   outages: List<Span>,
-  schedule: List<TimeOfDay>,
-  next_schedule: List<TimeOfDay>,
+  schedule: Schedule,
+  next_schedule: Schedule,
 }
 
 pub fn product_day(state: State, product: Str, day: Date) -> ProductDay? {

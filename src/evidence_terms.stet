@@ -102,7 +102,7 @@ pub spec fn DayReader.agrees_with(self, state: State) -> Bool {
 
 spec fn ProductDay.agrees_with(self, state: State, product: Str, day: Date) -> Bool {
   state.products.row(product)?.kind == some(@kind)
-    and (@kind == :severe_warning or not @next_schedule.is_empty())
+    and (@kind == :severe_warning or not @next_schedule.polls.is_empty())
     and every at: Moment {
       if day.start_of_day() - 5m <= at < day.start_of_day() + 24h
           and is_change(state, product, at) {

@@ -47,7 +47,7 @@ pub fn behind_a_drop(usages: [Usage]) -> List<Finding> {
 fn finding(usage: Usage) -> Finding {
   claim result.wasted == usage.wasted() and result.allowance == usage.allowance()
   claim result.examples.is_empty() == (result.wasted == 0)
-  claim result.poll_at == usage.next_schedule
+  claim result.poll_at == usage.next_schedule.polls
 
   var verdicts = Map<Text, Int>()
   for judged in usage.requests { verdicts.increment(judged.verdict.name) }
@@ -67,7 +67,7 @@ fn finding(usage: Usage) -> Finding {
     storms: storms.size,
     largest_storms: storms.first_items(storms_shown),
     examples: examples(wasted),
-    poll_at: usage.next_schedule,
+    poll_at: usage.next_schedule.polls,
   }
 }
 

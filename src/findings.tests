@@ -1,3 +1,4 @@
+import ./schedule { Schedule }
 import ./waste { Attempt }
 
 // One download of a product that doesn't change, and then runs of refusals an hour apart.
@@ -12,8 +13,8 @@ fn usage(product: Str, runs: [Int], allowance: Int = 1) -> Usage {
 
   Usage {
     product,
-    schedule: [],
-    next_schedule: [TimeOfDay.from_ms_since_midnight(0)],
+    schedule: Schedule {},
+    next_schedule: Schedule { polls: [TimeOfDay.from_ms_since_midnight(0)] },
     notice_polls: allowance,
     requests: waste.judge(:standard, [Moment.epoch()], attempts),
   }

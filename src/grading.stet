@@ -1,5 +1,5 @@
 // Grades one key's day.
-import time { TimeOfDay }
+import ./schedule { Schedule }
 import ./standing { Grade }
 import ./waste { Judged }
 
@@ -9,8 +9,8 @@ const tolerance = 50
 // A key's requests for a product on one day, and its schedules for that day and the next.
 pub data Usage {
   product: Text,
-  schedule: List<TimeOfDay>,
-  next_schedule: List<TimeOfDay>,
+  schedule: Schedule,
+  next_schedule: Schedule,
   notice_polls: Int,  // the most that the key's notices about earlier days suggested
   requests: List<Judged>,
   cut_off_at: Moment? = none,  // where judging stopped, on a day with too many requests
@@ -18,11 +18,11 @@ pub data Usage {
 
 // A key that follows a schedule finds nothing new when the agency is late or publishes less. So it
 // may waste as many requests as the day's schedule has polls, or as a notice told it to make.
-pub fn Usage.allowance(self) -> Int { max(@schedule.size, @notice_polls) }
+pub fn Usage.allowance(self) -> Int { max(@schedule.polls.size, @notice_polls) }
 
 pub spec fn Usage.has_schedule_for_waste(self) -> Bool {
   every judged in @requests {
-    if judged.verdict.is_waste { not @next_schedule.is_empty() }
+    if judged.verdict.is_waste { not @next_schedule.polls.is_empty() }
   }
 }
 
@@ -48,7 +48,7 @@ fn is_noise(judged: Judged) -> Bool {
 pub fn grade(usages: [Usage]) -> Grade {
   // Polling no more often than suggested is clean, whatever the agency published or answered.
   claim if every usage in usages {
-    usage.requests.size <= usage.schedule.size or usage.requests.size <= usage.notice_polls
+    usage.requests.size <= usage.schedule.polls.size or usage.requests.size <= usage.notice_polls
   } {
     result == :clean
   }
@@ -80,7 +80,7 @@ pub fn grade(usages: [Usage]) -> Grade {
 
 // The claims count for themselves, so that they don't share a slip with the code above.
 spec fn beyond_polls(usage: Usage, count: Int) -> Int {
-  max(min(count - usage.schedule.size, count - usage.notice_polls), 0)
+  max(min(count - usage.schedule.polls.size, count - usage.notice_polls), 0)
 }
 
 spec fn waste_in(usage: Usage) -> Int {

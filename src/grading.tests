@@ -1,3 +1,4 @@
+import time { TimeOfDay }
 import ./catalog { Kind }
 import ./waste { Attempt }
 
@@ -12,8 +13,10 @@ fn usage(count: Int, status: Int, kind: Kind = :standard) -> Usage {
 
   Usage {
     product: "city",
-    schedule: List.filled_by(4, i => TimeOfDay.from_ms_since_midnight((6h * i).ms())),
-    next_schedule: [],
+    schedule: Schedule {
+      polls: List.filled_by(4, i => TimeOfDay.from_ms_since_midnight((6h * i).ms())),
+    },
+    next_schedule: Schedule {},
     notice_polls: 0,
     requests: waste.judge(kind, [Moment.epoch()], attempts),
   }

@@ -1477,6 +1477,78 @@ test "an outage may be at either end of the calendar" {
   })
 }
 
+// Loads a new version of "city" at each of these times.
+fn change_city(times: [Moment]) {
+  changes = times.map(at => Published { product: "city", at, version: "{at}" })
+  expect publish(changes).status() == 200
+}
+
+// Adds the products, of which only "city" has been published, and returns Ann on March 3.
+fn set_up_city(changes: [Moment]) -> TestClient {
+  add_products()
+  move_clock_to(on(3, 10h))
+  change_city(changes)
+  register("ann")
+}
+
+// The polls and the rechecks under a path in a reply.
+fn times_in(reply: Reply, path: Str = "") -> (Text, Text) {
+  (
+    without_seconds(reply.json_at("{path}poll_at")),
+    without_seconds(reply.json_at("{path}recheck_at")),
+  )
+}
+
+fn without_seconds(times: Str) -> Text {
+  json.decode<List<Text>>(times).map(at => at.trim_suffix(":00")).join(" ")
+}
+
+fn city_schedule(date: Int) -> Reply {
+  operator().get("/products/city/schedule?day={time.date(day(march(date)))}")
+}
+
+test "each poll has a recheck after 15 minutes, and another after 60" {
+  with_server(() => {
+    _ = set_up_city([on(1, 6h), on(1, 18h)])
+    expect city_schedule(2).body
+      == `{"product":"city","day":"2027-03-02","poll_at":["06:01:00","18:01:00"],`
+        + `"recheck_at":["06:16:00","07:01:00","18:16:00","19:01:00"]}`
+  })
+}
+
+test "a recheck comes strictly before the next poll" {
+  with_server(() => {
+    _ = set_up_city([6h, 6h + 15m, 6h + 31m, 7h + 31m, 8h + 32m].map(at => on(1, at)))
+    expect times_in(city_schedule(2))
+      == ("06:01 06:16 06:32 07:32 08:33", "06:31 06:47 07:47 08:32 08:48 09:33")
+  })
+}
+
+test "a recheck wraps around midnight, but doesn't pass the first poll" {
+  with_server(() => {
+    _ = set_up_city([on(1, 23h + 49m)])
+    expect times_in(city_schedule(2)) == ("23:50", "00:05 00:50")
+    change_city([on(1, 19m)])
+    expect times_in(city_schedule(2)) == ("00:20 23:50", "00:05 00:35 01:20")
+  })
+}
+
+test "a poll at midnight has rechecks, unless the product hasn't changed in 14 days" {
+  with_server(() => {
+    _ = set_up_city([on(1, 23h + 59m)])
+    expect times_in(city_schedule(15)) == ("00:00", "00:15 01:00")
+    expect times_in(city_schedule(16)) == ("00:00", "")
+  })
+}
+
+test "a product that changes every five minutes has no room for rechecks" {
+  with_server(() => {
+    _ = set_up_city(List.filled_by(288, i => on(1, 5m * i)))
+    expect city_schedule(2).int_at("poll_at.size") == 288
+    expect city_schedule(2).json_at("recheck_at") == "[]"
+  })
+}
+
 // A holder whose key has been warned. The next two tests find each route by themselves.
 fn set_up_customer(name: Str) -> Customer {
   add_products()

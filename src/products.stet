@@ -39,7 +39,13 @@ fn put(operator: Staff<Text>, request: Request, product: Name, new: NewProduct) 
 }
 
 data WantedDay is http.Query { day: Date? }
-data ScheduleView is Json { product: Text, day: Date, poll_at: List<TimeOfDay> }
+
+data ScheduleView is Json {
+  product: Text,
+  day: Date,
+  poll_at: List<TimeOfDay>,
+  recheck_at: List<TimeOfDay>,
+}
 
 fn show_schedule(
   _: SignedIn<Text>,
@@ -56,5 +62,5 @@ fn show_schedule(
     )
   }
 
-  ScheduleView { product, day, poll_at: found.schedule }
+  ScheduleView { product, day, poll_at: found.schedule.polls, recheck_at: found.schedule.rechecks }
 }

@@ -4,6 +4,7 @@ import ./catalog { Product }
 import ./downtime { Outage, Span }
 import ./plain_key { PlainKey }
 import ./records { Answer }
+import ./schedule { Schedule }
 import ./state { ApiKey }
 
 test "an assessment that saw fewer records than the saved one is dropped" {
@@ -78,11 +79,10 @@ data Told { key: KeyName, day: DayNumber, step: Step, polls: Map<ProductName, Co
 fn Told.notice(self) -> Notice {
   usages = @polls.map((product, count) => grading.Usage {
     product: product.name,
-    schedule: [],
-    next_schedule: List.filled_by(
-      count,
-      i => time.TimeOfDay.from_ms_since_midnight((10m * i).ms()),
-    ),
+    schedule: Schedule {},
+    next_schedule: Schedule {
+      polls: List.filled_by(count, i => time.TimeOfDay.from_ms_since_midnight((10m * i).ms())),
+    },
     notice_polls: 0,
     requests: [],
   })
@@ -118,7 +118,7 @@ test "whatever is published, a key may poll as often as any of its earlier notic
     for product in ProductName.all {
       scheduled = evidence.product_day(state, product.name, day) else panic("it's in the catalog")
       suggested = drops.filter_map(told => told.polls.get(product)).max() else 0
-      allowance = max(scheduled.schedule.size, suggested)
+      allowance = max(scheduled.schedule.polls.size, suggested)
       allowances[(key, product.name)] = allowance
       fetch(edit state, key, product, day, allowance)
     }

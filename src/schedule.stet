@@ -7,15 +7,42 @@ pub const history = 24h * 14
 
 const max_wait_minutes = 30
 const minutes_per_day = 1440
+const recheck_delays = [15m, 60m]
+
+// Times of day, in UTC and in order. A recheck is for a holder whose poll, and any recheck since,
+// found nothing new.
+pub data Schedule { polls: List<TimeOfDay> = [], rechecks: List<TimeOfDay> = [] }
 
 // Returns the schedule for the day that begins at `start`. Severe weather warnings have none, since
 // past ones say nothing of when the next will come.
-pub fn for_day(kind: Kind, changes: [Moment], start: Moment) -> List<TimeOfDay> {
-  claim result.is_empty() == (kind == :severe_warning)
+pub fn for_day(kind: Kind, changes: [Moment], start: Moment) -> Schedule {
+  claim result.polls.is_empty() == (kind == :severe_warning)
 
-  if kind == :severe_warning { return [] }
-  fit(changes.filter(at => start - history <= at < start))
+  if kind == :severe_warning { return Schedule {} }
+  recent = changes.filter(at => start - history <= at < start)
+  polls = fit(recent)
+  Schedule { polls, rechecks: if recent.is_empty() { [] } else { rechecks_after(polls) } }
 }
+
+// Takes the polls in order. A recheck has to come before the next poll, which after the day's last
+// is its first, a day later.
+fn rechecks_after(polls: [TimeOfDay]) -> List<TimeOfDay> {
+  require not polls.is_empty()
+
+  first_tomorrow = since_midnight(polls[0]) + 24h
+  var times = List<TimeOfDay>()
+  for i, poll in polls {
+    next = if i + 1 < polls.size { since_midnight(polls[i + 1]) } else { first_tomorrow }
+    for delay in recheck_delays {
+      if since_midnight(poll) + delay < next { times.push(poll.plus(delay)) }
+    }
+  }
+
+  times.sort()
+  times
+}
+
+fn since_midnight(at: TimeOfDay) -> Duration { Duration.from_ms(at.ms_since_midnight()) }
 
 // Returns the times of day to poll at, in UTC and in order. Changes at about the same time on
 // different days share one poll, which follows the latest of them. A product that hasn't changed

@@ -35,3 +35,27 @@ test "each change is fetched within half an hour, and each poll follows a change
 fn wait_for(poll: TimeOfDay, change: Moment) -> Duration {
   Duration.from_ms((poll.ms_since_midnight() - change.ms()).floor_mod(86_400_000))
 }
+
+// Minutes from one change to the next, on both sides of each recheck.
+const gaps: List<Int> = [0, 1, 14, 15, 16, 45, 59, 60, 61, 600, 1380, 1425]
+type Gap = Int where 0 <= it < 12
+
+test "a recheck is any minute that's 15 or 60 after the latest poll" (
+  first: u16,
+  picks: List<Gap>,
+) {
+  var changes: List<Moment> = [Moment.epoch() + 1m * (first % 1440)]
+  for pick in picks.first_items(12) { changes.push(changes[changes.size - 1] + 1m * gaps[pick]) }
+  found = for_day(:standard, changes, Moment.epoch() + 24h * 14)
+  expect found.polls == fit(changes)
+
+  // This walks the clock twice, so that the second day begins with the first one's last poll.
+  var expected = List<TimeOfDay>(), since_poll = 0
+  for minute in 0..2 * 1440 {
+    now = TimeOfDay.from_ms_since_midnight(minute * 60_000)
+    since_poll = if found.polls.has(now) { 0 } else { since_poll + 1 }
+    if minute >= 1440 and since_poll is 15 | 60 { expected.push(now) }
+  }
+
+  expect found.rechecks == expected
+}
