@@ -20,7 +20,8 @@ pub data Finding is Json {
   storms: Int,
   largest_storms: List<Storm>,
   examples: List<Example>,
-  poll_at: List<TimeOfDay>,  // the schedule for the next day
+  poll_at: List<TimeOfDay>,             // the schedule for the next day
+  recheck_at: List<TimeOfDay>? = none,  // none in a notice from before there were rechecks
 }
 
 pub data Example is Json { id: Text, at: Timestamp, status: Int, verdict: Verdict, why: Text }
@@ -48,6 +49,7 @@ fn finding(usage: Usage) -> Finding {
   claim result.wasted == usage.wasted() and result.allowance == usage.allowance()
   claim result.examples.is_empty() == (result.wasted == 0)
   claim result.poll_at == usage.next_schedule.polls
+  claim result.recheck_at == some(usage.next_schedule.rechecks)
 
   var verdicts = Map<Text, Int>()
   for judged in usage.requests { verdicts.increment(judged.verdict.name) }
@@ -68,6 +70,7 @@ fn finding(usage: Usage) -> Finding {
     largest_storms: storms.first_items(storms_shown),
     examples: examples(wasted),
     poll_at: usage.next_schedule.polls,
+    recheck_at: usage.next_schedule.rechecks,
   }
 }
 

@@ -8,6 +8,7 @@ import server/request_search
 import server/rules
 import server/scenarios { Reply, TestClient, anonymous, as_user, kill, start }
 import server/two_worlds
+import ./notices { Notice }
 import ./plain_key { PlainKey, Told }
 import ./state { Review }
 
@@ -1546,6 +1547,99 @@ test "a product that changes every five minutes has no room for rechecks" {
     _ = set_up_city(List.filled_by(288, i => on(1, 5m * i)))
     expect city_schedule(2).int_at("poll_at.size") == 288
     expect city_schedule(2).json_at("recheck_at") == "[]"
+  })
+}
+
+test "a severe weather warning has no rechecks" {
+  with_server(() => {
+    ann = set_up_city([])
+    expect publish([Published { product: "alerts", at: on(1, 6h), version: "a" }]).status() == 200
+    expect log(polls("ann", "alerts", on(2, 7h), 1)).status() == 200
+    expect times_in(report_on("ann", march(2)), "findings.0.") == ("", "")
+    expect ann.get("/products/alerts/schedule").status() == 409
+  })
+}
+
+test "a report and a drop's notice have the next day's rechecks, and the notice keeps them" {
+  with_server(() => {
+    ann = set_up_city([on(1, 6h), on(2, 6h + 40m)])
+    expect log(polls("ann", "city", on(2, 12h), 120)).status() == 200
+    expect steps_on(2) == ["dropped warned"]
+    suggested = ("06:01 06:41", "06:16 06:56 07:41")
+    expect times_in(report_on("ann", march(2)), "findings.0.") == suggested
+    sent = ann.get("/keys/ann/notices")
+    expect times_in(sent, "notices.0.findings.0.") == suggested
+    expect sent.text_at("notices.0.message")
+      .ends_with("earn a step back. If a poll finds nothing new, try again at the recheck times.")
+
+    kill()
+    start([])
+    expect ann.get("/keys/ann/notices").body == sent.body
+    change_city([on(2, 20h)])
+    expect steps_on(2) == []
+    expect ann.get("/keys/ann/notices").body == sent.body
+    expect times_in(report_on("ann", march(2)), "findings.0.")
+      == ("06:01 06:41 20:01", "06:16 06:56 07:41 20:16 21:01")
+  })
+}
+
+test "a request at a recheck time gets its verdict like any other" {
+  with_server(() => {
+    _ = set_up_city([on(1, 6h), on(2, 6h + 40m)])
+    _ = register("bob")
+    for (at, status) in [(5h, 200), (6h + 1m, 304), (6h + 16m, 304), (7h + 1m, 200)] {
+      expect log(polls("bob", "city", on(2, at), 1, status: status)).status() == 200
+    }
+
+    expect report_on("bob", march(2)).json_at("findings.0.verdicts")
+      == `{"first_fetch":1,"needless_check":2,"changed":1}`
+  })
+}
+
+// As the last release without rechecks sent it.
+const old_notice = `{"issued_at":"2027-01-08T19:41:53.944Z","day":"2027-01-04","step":"dropped",`
+  + `"level":"warned","message":"This key wasted too many requests on 2027-01-04. It's warned, `
+  + `and may fetch every product. Poll at the suggested times: every 5 clean days in a row `
+  + `earn a step back.","findings":[{"product":"city","requests":60,"wasted":59,`
+  + `"wasted_bytes":53100,"allowance":1,"verdicts":{"first_fetch":1,"repeated_download":59},`
+  + `"rhythm":{"median_gap_seconds":60,"is_steady":true},"storms":0,"largest_storms":[],`
+  + `"examples":[{"id":"01","at":"2027-01-04T07:01:00Z","status":200,`
+  + `"verdict":"repeated_download","why":"The key already had this forecast at `
+  + `2027-01-04T07:00:00Z, and it hadn't changed since."},{"id":"30",`
+  + `"at":"2027-01-04T07:30:00Z","status":200,"verdict":"repeated_download","why":"The key `
+  + `already had this forecast at 2027-01-04T07:29:00Z, and it hadn't changed since."},`
+  + `{"id":"59","at":"2027-01-04T07:59:00Z","status":200,"verdict":"repeated_download",`
+  + `"why":"The key already had this forecast at 2027-01-04T07:58:00Z, and it hadn't changed `
+  + `since."}],"poll_at":["06:01:00"]}],"clean_days":[]}`
+
+fn main_with_old_notice() -> u8 {
+  if Env.get("OLD_NOTICE") is not none {
+    save_old_notice() catch _ { return 1 }
+  }
+
+  main()
+}
+
+fn save_old_notice() {
+  notice = json.decode<Notice>(old_notice)
+  with saved_state.Store = saved_state_disk.open(database) {
+    database.change(rules.no_caller(), (saved, tx) => {
+      saved.reviews.put(("ann", notice.day), Review { grade: :wasteful, loads: saved.loads })
+      saved.notices.insert(("ann", 0), notice)
+      _ = saved.keys.update("ann", key => {
+        key.standing.strikes = [notice.day]
+        key.standing.notice_ends = tx.now + 168h
+      })
+    })
+  }
+}
+
+test "a notice from before there were rechecks reads as it did" {
+  scenarios.run(main_with_old_notice, settings: ["OPERATOR_TOKENS=olga:{operator_token}"], () => {
+    ann = set_up_city([day(january(4)) + 6h])
+    kill()
+    start(["OLD_NOTICE=1"])
+    expect ann.get("/keys/ann/notices").body == `{"notices":[` + old_notice + `],"next":null}`
   })
 }
 

@@ -88,6 +88,7 @@ pub fn message(taken: StepTaken, day: Date, new_level: Level, outages: [Text]) -
   match taken.step {
     :dropped => "This key wasted too many requests on {day}. {access} Poll at the suggested times:"
       + " every {standing.clean_days_per_step} clean days in a row earn a step back."
+      + " If a poll finds nothing new, try again at the recheck times."
     :restored => "This key had {standing.clean_days_per_step} clean days in a row. {access}"
     :withdrawn if taken.drop == day => "{graded_again(day, outages)} {access}"
     :withdrawn =>
