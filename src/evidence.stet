@@ -5,6 +5,7 @@ import time { Date }
 import server/store
 import ./catalog { Kind }
 import ./downtime { Span }
+import ./findings { Finding }
 import ./grading { Usage }
 import ./notices
 import ./records { Version }
@@ -70,7 +71,8 @@ pub fn DayReader.usages(edit self, state: State, key: Str) -> List<Usage> {
       product,
       schedule: known.schedule,
       next_schedule: known.next_schedule,
-      notice_polls: notices.most_polls_suggested(issued, product, @day),
+      notice_polls: notices.most_suggested(issued, product, @day, it => it.poll_at.size),
+      notice_requests: notices.most_suggested(issued, product, @day, it => it.polls_and_rechecks()),
       requests,
       cut_off_at,
     }

@@ -24,23 +24,28 @@ pub data Finding is Json {
   recheck_at: List<TimeOfDay>? = none,  // none in a notice from before there were rechecks
 }
 
+pub fn Finding.polls_and_rechecks(self) -> Int { @poll_at.size + (@recheck_at?.size else 0) }
+
 pub data Example is Json { id: Text, at: Timestamp, status: Int, verdict: Verdict, why: Text }
 
-// The products that did most to make the day wasteful come first.
+// The products whose waste passed their allowance by most come first.
 pub fn worst_first(usages: [Usage]) -> List<Finding> {
   var all = usages.map(usage => finding(usage))
-  all.sort_by(each => (each.wasted == 0, each.allowance - each.wasted))
+  all.sort_by(each => rank(each))
   all
 }
 
-// Returns the worst of the products whose waste passed their allowance, for a drop's notice.
+fn rank(found: Finding) -> (Bool, Int) { (found.wasted == 0, found.allowance - found.wasted) }
+
+// Returns the worst of the products whose waste counted against the day, for a drop's notice.
 pub fn behind_a_drop(usages: [Usage]) -> List<Finding> {
   proved require every usage in usages { usage.has_schedule_for_waste() }
-  claim if any usage in usages { usage.wasted() > usage.allowance() } { not result.is_empty() }
+  claim if any usage in usages { usage.excess_waste() > 0 } { not result.is_empty() }
   claim every each in result { not each.examples.is_empty() and not each.poll_at.is_empty() }
 
-  var found = worst_first(usages)
-  found.retain(each => each.wasted > each.allowance)
+  var found =
+    usages.filter_map(usage => if usage.excess_waste() > 0 { finding(usage) } else { none })
+  found.sort_by(each => rank(each))
   found.truncate(findings_per_notice)
   found
 }

@@ -16,6 +16,7 @@ fn usage(product: Str, runs: [Int], allowance: Int = 1) -> Usage {
     schedule: Schedule {},
     next_schedule: Schedule { polls: [TimeOfDay.from_ms_since_midnight(0)] },
     notice_polls: allowance,
+    notice_requests: allowance,
     requests: waste.judge(:standard, [Moment.epoch()], attempts),
   }
 }
@@ -27,6 +28,11 @@ test "a drop names the ten products that passed their allowance by most" {
 
 test "a drop doesn't name a product that kept within its allowance" {
   usages = [usage("within", [99], allowance: 99), usage("over", [2]), usage("once", [])]
+  expect behind_a_drop(usages).map(each => each.product) == ["over"]
+}
+
+test "a drop doesn't name a product that kept within its polls and rechecks" {
+  usages = [Usage { ..usage("within", [9]), notice_requests: 9 }, usage("over", [2])]
   expect behind_a_drop(usages).map(each => each.product) == ["over"]
 }
 

@@ -11,7 +11,8 @@ pub data Usage {
   product: Text,
   schedule: Schedule,
   next_schedule: Schedule,
-  notice_polls: Int,  // the most that the key's notices about earlier days suggested
+  notice_polls: Int,     // the most that the key's notices about earlier days suggested
+  notice_requests: Int,  // the same, for polls and rechecks together
   requests: List<Judged>,
   cut_off_at: Moment? = none,  // where judging stopped, on a day with too many requests
 }
@@ -28,10 +29,15 @@ pub spec fn Usage.has_schedule_for_waste(self) -> Bool {
 
 pub fn Usage.wasted(self) -> Int { @requests.count(judged => judged.verdict.is_waste) }
 
-fn Usage.excess_waste(self) -> Int { max(@wasted() - @allowance(), 0) }
+pub fn Usage.excess_waste(self) -> Int { @excess(@wasted()) }
 
-fn Usage.excess_noise(self) -> Int {
-  max(@requests.count(judged => is_noise(judged)) - @allowance(), 0)
+fn Usage.excess_noise(self) -> Int { @excess(@requests.count(judged => is_noise(judged))) }
+
+// Rechecks don't raise the allowance. But a key that was told to make them must be safe in doing
+// so, and so nothing counts against it while it keeps within its polls and rechecks together.
+fn Usage.excess(self, count: Int) -> Int {
+  suggested = max(@schedule.polls.size + @schedule.rechecks.size, @notice_requests)
+  if count <= suggested { 0 } else { max(count - @allowance(), 0) }
 }
 
 // A refused request for a forecast that the key lacks isn't waste. But if it didn't count here, a
@@ -48,7 +54,9 @@ fn is_noise(judged: Judged) -> Bool {
 pub fn grade(usages: [Usage]) -> Grade {
   // Polling no more often than suggested is clean, whatever the agency published or answered.
   claim if every usage in usages {
-    usage.requests.size <= usage.schedule.polls.size or usage.requests.size <= usage.notice_polls
+    usage.requests.size <= usage.schedule.polls.size + usage.schedule.rechecks.size
+      or usage.requests.size <= usage.notice_polls
+      or usage.requests.size <= usage.notice_requests
   } {
     result == :clean
   }
@@ -59,10 +67,11 @@ pub fn grade(usages: [Usage]) -> Grade {
   }
 
   // Waste that passes the allowances by more than 50 in all is always wasteful, and less never is.
+  // That leaves out the products whose rechecks could explain it.
   claim (result == :wasteful) == (usages.sum(usage => beyond_polls(usage, waste_in(usage))) > 50)
 
   claim if result == :wasteful {
-    any usage in usages { usage.wasted() > usage.allowance() }
+    any usage in usages { usage.excess_waste() > 0 }
   }
 
   // Refused requests for what the key lacks are all that can keep another day from being clean.
@@ -80,6 +89,8 @@ pub fn grade(usages: [Usage]) -> Grade {
 
 // The claims count for themselves, so that they don't share a slip with the code above.
 spec fn beyond_polls(usage: Usage, count: Int) -> Int {
+  if count - usage.schedule.rechecks.size <= usage.schedule.polls.size { return 0 }
+  if count <= usage.notice_requests { return 0 }
   max(min(count - usage.schedule.polls.size, count - usage.notice_polls), 0)
 }
 

@@ -18,6 +18,7 @@ fn usage(count: Int, status: Int, kind: Kind = :standard) -> Usage {
     },
     next_schedule: Schedule {},
     notice_polls: 0,
+    notice_requests: 0,
     requests: waste.judge(kind, [Moment.epoch()], attempts),
   }
 }
@@ -32,6 +33,36 @@ test "products share the tolerance, but not their allowances" {
   expect grade([usage(30, 200), usage(31, 200)]) == :wasteful
   expect grade([usage(56, 200), usage(1, 200)]) == :wasteful
   expect grade(List.filled_by(500, _ => usage(4, 200))) == :clean
+}
+
+// The same, but each of the four polls has two rechecks.
+fn with_rechecks(count: Int, status: Int) -> Usage {
+  var found = usage(count, status)
+  found.schedule.rechecks = found.schedule.polls.flat_map(at => [at.plus(15m), at.plus(60m)])
+  found
+}
+
+test "a product costs nothing within its polls and rechecks, and past them has just its allowance" {
+  expect grade(List.filled(500, with_rechecks(13, 304)) + [usage(55, 200)]) == :clean
+  expect grade([with_rechecks(14, 304), usage(46, 200)]) == :clean
+  expect grade([with_rechecks(14, 304), usage(47, 200)]) == :wasteful
+  expect grade(List.filled(500, with_rechecks(12, 403))) == :clean
+  expect grade(List.filled(6, with_rechecks(13, 403))) == :noisy
+}
+
+// An outage or a late record can excuse a request, and so take a product back within its rechecks.
+test "excusing one more request never makes a grade worse" {
+  status = each(304, 403)
+  var day = List.filled(10, with_rechecks(20, status)), before = grade(day)
+  for position in 0..20 {
+    for product in 0..day.size {
+      day[product].requests[position].verdict = :during_outage
+      expect Int(grade(day)) <= Int(before)
+      before = grade(day)
+    }
+  }
+
+  expect before == :clean
 }
 
 test "knocking on a closed product is noisy" {

@@ -1596,6 +1596,45 @@ test "a request at a recheck time gets its verdict like any other" {
   })
 }
 
+// "sea" changes every 20 minutes on January 1, and never again. Returns how many requests it takes
+// to follow the schedule for January 2 on a day when no poll or recheck finds anything.
+fn set_up_stalled_sea() -> Int {
+  publish_run("sea", day(january(1)), 72, 20m)
+  _ = register("ann")
+  found = operator().get("/products/sea/schedule?day=2027-01-02")
+  found.int_at("poll_at.size") + found.int_at("recheck_at.size")
+}
+
+test "a key that makes every recheck in the day's schedule is clean" {
+  status = each(200, 304, 403)
+  with_server(() => {
+    expect set_up_stalled_sea() == 144
+    expect log(polls("ann", "sea", day(january(2)), 144, status: status)).status() == 200
+    expect report_on("ann", january(2)).text_at("grade") == "clean"
+    expect review(january(2)).int_at("steps.size") == 0
+  })
+}
+
+test "a key that makes every recheck in its notice is restored, though nothing is published" {
+  with_server(() => {
+    suggested = set_up_stalled_sea()
+    expect log(polls("ann", "sea", day(january(1)), 1440)).status() == 200
+    expect review(january(1)).text_at("steps.0.level") == "warned"
+
+    // By now the day's own schedule is one poll, and no recheck.
+    for date in 20..25 {
+      expect log(polls("ann", "sea", day(january(date)), suggested)).status() == 200
+      expect graded("ann", january(date)) == ("clean", 143, 72)
+      expect review(january(date)).int_at("wasteful") == 0
+    }
+
+    expect operator().get("/keys/ann").text_at("level") == "good"
+    _ = register("bo")
+    expect log(polls("bo", "sea", day(january(20)), suggested)).status() == 200
+    expect graded("bo", january(20)) == ("wasteful", 143, 1)
+  })
+}
+
 // As the last release without rechecks sent it.
 const old_notice = `{"issued_at":"2027-01-08T19:41:53.944Z","day":"2027-01-04","step":"dropped",`
   + `"level":"warned","message":"This key wasted too many requests on 2027-01-04. It's warned, `

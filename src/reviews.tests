@@ -84,6 +84,7 @@ fn Told.notice(self) -> Notice {
       polls: List.filled_by(count, i => time.TimeOfDay.from_ms_since_midnight((10m * i).ms())),
     },
     notice_polls: 0,
+    notice_requests: 0,
     requests: [],
   })
 
@@ -134,6 +135,32 @@ test "whatever is published, a key may poll as often as any of its earlier notic
   }
 
   expect shown == allowances
+}
+
+test "a notice's rechecks are safe after its day, and one from before rechecks suggests none" {
+  (rechecks, told_on, grade) = each<(Int?, DayNumber, Grade)>(
+    (some(72), 0, :clean),
+    (some(71), 0, :wasteful),
+    (some(72), 1, :wasteful),
+    (none, 0, :wasteful),
+  )
+
+  var state = with_keys_and_products()
+  state.publications.put(("sea", Moment.epoch()), "a")
+  var notice = Told {
+    key: :ann,
+    day: told_on,
+    step: :dropped,
+    polls: Map.of_pairs([(ProductName.sea, 71)]),
+  }.notice()
+
+  notice.findings[0].recheck_at = rechecks.map(count => {
+    List.filled_by(count, i => time.TimeOfDay.from_ms_since_midnight((10m * i + 5m).ms()))
+  })
+
+  state.notices.insert(("ann", 0), notice)
+  fetch(edit state, :ann, :sea, nth_day(1), 144)
+  expect assess_batch(state, nth_day(1), none)[0].grade == grade
 }
 
 const first_day = 20_000
