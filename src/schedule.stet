@@ -7,7 +7,8 @@ pub const history = 24h * 14
 
 const max_wait_minutes = 30
 const minutes_per_day = 1440
-const recheck_delays = [15m, 60m]
+const first_recheck = 15m
+const second_recheck = 60m
 
 // Times of day, in UTC and in order. A recheck is for a holder whose poll, and any recheck since,
 // found nothing new.
@@ -18,28 +19,57 @@ pub data Schedule { polls: List<TimeOfDay> = [], rechecks: List<TimeOfDay> = [] 
 pub fn for_day(kind: Kind, changes: [Moment], start: Moment) -> Schedule {
   claim result.polls.is_empty() == (kind == :severe_warning)
 
+  // A recheck never falls on a poll, and each list is in order, with no time twice.
+  claim every at in result.rechecks { not result.polls.has(at) }
+  claim is_rising(result.polls) and is_rising(result.rechecks)
+
+  spec has_changed = any at in changes { start - 24h * 14 <= at < start }
+  claim if kind == :severe_warning or not has_changed {
+    result.rechecks.is_empty()
+  } else {
+    every at: TimeOfDay { result.rechecks.has(at) == is_recheck(result.polls, at) }
+  }
+
   if kind == :severe_warning { return Schedule {} }
   recent = changes.filter(at => start - history <= at < start)
   polls = fit(recent)
   Schedule { polls, rechecks: if recent.is_empty() { [] } else { rechecks_after(polls) } }
 }
 
-// Takes the polls in order. A recheck has to come before the next poll, which after the day's last
-// is its first, a day later.
+// A recheck has to come before the next poll.
 fn rechecks_after(polls: [TimeOfDay]) -> List<TimeOfDay> {
-  require not polls.is_empty()
+  proved require is_rising(polls)
+  claim is_rising(result)
+  claim every at: TimeOfDay { result.has(at) == is_recheck(polls, at) }
 
-  first_tomorrow = since_midnight(polls[0]) + 24h
   var times = List<TimeOfDay>()
   for i, poll in polls {
-    next = if i + 1 < polls.size { since_midnight(polls[i + 1]) } else { first_tomorrow }
-    for delay in recheck_delays {
-      if since_midnight(poll) + delay < next { times.push(poll.plus(delay)) }
+    invariant every at: TimeOfDay {
+      times.has(at) == any done in 0..i { is_recheck_of(polls, polls[done], at) }
     }
+
+    gap = gap_after(polls, i)
+    if first_recheck < gap { times.push(poll.plus(first_recheck)) }
+    if second_recheck < gap { times.push(poll.plus(second_recheck)) }
   }
 
   times.sort()
+  times.dedup()
   times
+}
+
+// The time from a poll to the next, which after the day's last is its first, a day later.
+fn gap_after(polls: [TimeOfDay], i: Int) -> Duration {
+  proved require is_rising(polls) and 0 <= i < polls.size
+  claim every at: TimeOfDay {
+    (ms_from(polls[i], at) < result.ms()) == is_latest(polls, polls[i], at)
+  }
+
+  if i + 1 < polls.size {
+    return since_midnight(polls[i + 1]) - since_midnight(polls[i])
+  }
+
+  since_midnight(polls[0]) + 24h - since_midnight(polls[i])
 }
 
 fn since_midnight(at: TimeOfDay) -> Duration { Duration.from_ms(at.ms_since_midnight()) }
@@ -48,7 +78,7 @@ fn since_midnight(at: TimeOfDay) -> Duration { Duration.from_ms(at.ms_since_midn
 // different days share one poll, which follows the latest of them. A product that hasn't changed
 // gets one poll a day.
 fn fit(changes: [Moment]) -> List<TimeOfDay> {
-  claim not result.is_empty()
+  claim not result.is_empty() and is_rising(result)
 
   if changes.is_empty() { return [time_at(0)] }
 
@@ -106,3 +136,30 @@ fn end_of_longest_lull(due_minutes: [Int]) -> Int {
 
 // This wraps around midnight.
 fn time_at(minute: Int) -> TimeOfDay { TimeOfDay.from_ms_since_midnight(minute * 60_000) }
+
+// ## Terms for the claims
+
+spec fn is_rising(times: [TimeOfDay]) -> Bool {
+  every j in 0..times.size {
+    every i in 0..j { times[i] < times[j] }
+  }
+}
+
+// Whether a time is 15 or 60 minutes after the latest poll, going round the clock.
+spec fn is_recheck(polls: [TimeOfDay], at: TimeOfDay) -> Bool {
+  any poll in polls { is_recheck_of(polls, poll, at) }
+}
+
+spec fn is_recheck_of(polls: [TimeOfDay], poll: TimeOfDay, at: TimeOfDay) -> Bool {
+  (ms_from(poll, at) == 15 * 60_000 or ms_from(poll, at) == 60 * 60_000)
+    and is_latest(polls, poll, at)
+}
+
+spec fn is_latest(polls: [TimeOfDay], poll: TimeOfDay, at: TimeOfDay) -> Bool {
+  every other in polls { ms_from(other, at) >= ms_from(poll, at) }
+}
+
+spec fn ms_from(earlier: TimeOfDay, later: TimeOfDay) -> Int {
+  gap = later.ms_since_midnight() - earlier.ms_since_midnight()
+  if gap < 0 { gap + 86_400_000 } else { gap }
+}
