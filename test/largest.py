@@ -122,6 +122,7 @@ with server():
     assert findings[0]["wasted"] == findings[0]["requests"] - 1
     assert findings[0]["requests"] == judged_requests()
     assert len(findings[0]["poll_at"]) == 720
+    assert findings[0]["recheck_at"] == []
     assert call("GET", f"/keys/{KEY}/notices", token=secret)["notices"][0]["findings"] == findings
     assert call("GET", "/feed/alerts", token=secret)["content"] == WARNING
 
@@ -175,3 +176,24 @@ with server(), ThreadPoolExecutor(8) as pool:
 
     assert [each["verdicts"] for each in report["findings"]] == [{"during_outage": 1}] * 2_000
     assert len(report["outages"]) == 300
+
+    # Changes 16 minutes apart give the most rechecks. This key makes them all, and finds nothing.
+    changes = [{"at": at(86_400 + 960 * n), "version": f"{n}"} for n in range(90)]
+    followed = catalog[:100]
+    published = [{**change, "product": name} for name in followed for change in changes]
+    call("POST", "/publications", {"publications": published})
+    day = at(2 * 86_400)[:10]
+    schedule = call("GET", f"/products/{followed[0]}/schedule?day={day}")
+    assert len(schedule["poll_at"]) == len(schedule["recheck_at"]) == 90
+    for times in schedule["poll_at"], schedule["recheck_at"]:
+        checks = [{**line, "at": f"{day}T{clock}Z", "status": 304} for clock in times]
+        lines = [{**check, "product": name} for name in followed for check in checks]
+        call("POST", "/requests", {"requests": lines})
+
+    with timed("report and review of a key that makes every recheck"):
+        report = call("GET", f"/keys/wide/days/{day}")
+        assert call("POST", "/reviews", {"day": day})["wasteful"] == 0
+
+    assert report["grade"] == "clean"
+    assert [each["wasted"] for each in report["findings"]] == [179] * 100
+    assert all(each["recheck_at"] == schedule["recheck_at"] for each in report["findings"])
