@@ -42,7 +42,7 @@ Callers send a bearer token, which is an operator's token or a key's secret.
 | `GET /keys/:key/notices` | operators, its holder | Each step and why, newest first |
 | `GET /keys/:key/days/:day` | operators, its holder | By product: verdicts, rhythm, retry storms, examples and the next day's schedule. Also the day's `outages` for those products |
 | `GET /products` | operators, holders | The catalog |
-| `GET /products/:product/schedule` | operators, holders | When to poll today, or on `?day=` |
+| `GET /products/:product/schedule` | operators, holders | When to poll and recheck today, or on `?day=` |
 | `GET /outages` | operators, holders | Every outage, the latest `starts` first, or those that reach `?day=` |
 | `GET /feed/:product` | holders | The latest publication, with an ETag, or 403 if it's closed to the key |
 | `GET /healthz` | anyone | Whether it's up |
@@ -52,13 +52,17 @@ A batch has at most 10,000 records and 8 MiB, and is saved whole or not at all. 
 ## How a key is judged
 A request is **waste** if the key had already got the current forecast that day. It's then a `repeated_download` (200), a `needless_check` (304) or a `needless_retry` (4xx). Publishing the same version again isn't a change. After a 5xx, nothing for that product is waste until the key has got it again and five minutes have passed. A refusal (4xx) is judged by what the key held before that whole second, so a download or a 304 in the same second can't make it waste. A second download in one second is still a repeat.
 
-A product's **schedule** is fitted to its last 14 days of changes, so that each would have been fetched within 30 minutes.
+A product's **schedule** is fitted to its last 14 days of changes, so that each would have been fetched within 30 minutes. It polls at the times in `poll_at`.
+
+If a poll, and any recheck since, finds nothing new, try again at the next time in `recheck_at`. Each poll has a **recheck** after 15 minutes and another after 60, unless that's at or past the next poll. They wrap around midnight, and are listed by time of day. A product that hasn't changed in 14 days has none, and nor has a severe weather warning. Notices from before there were rechecks have no `recheck_at`.
 
 A key's daily **allowance** of waste for a product is the number of polls in that day's schedule, so a late forecast costs nothing. If any of the key's notices about an earlier day suggested more polls for that product, it's the largest such number.
 
+A request at a recheck time is judged like any other, and rechecks don't raise the allowance. But **a product counts for nothing against a day** while its waste is no more than the polls and rechecks together, in that day's schedule or in one of those notices. Past that, all of its waste beyond the allowance counts.
+
 So **a notice's schedule stays safe to follow** for good, even after a restoration, a withdrawal or a later notice. A schedule from a report or the schedule route is for its one day.
 
-A day is **wasteful** if waste passes the allowances by more than 50 in all. It's **noisy** if it does so only when the other refusals are added, and otherwise it's **clean**. Those are every 403, which says that a product is closed, and any other 4xx for a `first_fetch` or a `changed` forecast. A request for a warning is never one of them, and nor is one that an outage covers.
+A day is **wasteful** if the other products' waste passes their allowances by more than 50 in all. It's **noisy** if it does so only when the other refusals are counted as waste, and otherwise it's **clean**. Those are every 403, which says that a product is closed, and any other 4xx for a `first_fetch` or a `changed` forecast. A request for a warning is never one of them, and nor is one that an outage covers.
 
 | Level | May fetch |
 |-|-|
@@ -106,8 +110,13 @@ The proofs take the store's word for what its tables do, and cover the calls tha
 **Waste**
 - A request is judged waste only if the stored records show that the key made it, and had already got the forecast (for a refusal, in an earlier second). They have no change since then, and no failure of that key's request for the product since then or in the last five minutes. A request for a warning is never waste.
 - Among the requests and changes that were read, every repeat of a published forecast that has none of those excuses, and none from an outage, is judged waste. That reading adds no false change, and that each of a day's requests is judged just once, are only tested.
-- A day is wasteful exactly when its waste passes the allowances by more than 50 in all, and clean exactly when it doesn't even with the other refusals added. That counts only the requests that were judged, and where judging stops in a flood is only tested.
-- A day is clean if no product has more judged requests than its schedule has polls, or than one of the key's stored notices about an earlier day suggested for it. That this is the schedule which the holder was given is only tested.
+- A day is wasteful exactly when its waste passes the allowances by more than 50 in all, and clean exactly when it doesn't even with the other refusals added. Both leave out a product whose count is within its polls and rechecks. That counts only the requests that were judged, and where judging stops in a flood is only tested.
+- A day is clean if no product has more judged requests than its schedule has polls and rechecks, or than one of the key's stored notices about an earlier day suggested for it. That this is the schedule which the holder was given is only tested.
+
+**Rechecks**
+- A schedule's rechecks are just the times that are 15 or 60 minutes after the latest poll, going round the clock. It has none for a warning, or if none of the changes that were read is in the 14 days before it.
+- A recheck never falls on a poll, and both lists are in order, with no time twice.
+- That replies and new notices show the right day's rechecks, and that an older notice reads as it did, are only tested.
 
 **Outages**
 - No route takes back a second that has passed from an outage, for any of its products.
@@ -138,13 +147,13 @@ The proofs take the store's word for what its tables do, and cover the calls tha
 **Privacy**
 - A holder who asks for another name's standing, notices or report gets the same 404, whatever is stored.
 - A key's own standing and feed don't depend on any other key's data.
-- A page of notices has only that key's. A report has only requests from that key's log, and only its own notices raise an allowance.
+- A page of notices has only that key's. A report has only requests from that key's log, and only its own notices raise an allowance or excuse rechecks.
 - These cover the functions that make those replies. That nothing else in a report, a cursor, a schedule or the catalog depends on another key is only tested, and so is signing in. Nothing checks how long a reply takes.
 
 ### Checked as it runs
 Only a day that has ended is graded, and a batch of a review doesn't grade a key again after its step. A change that breaks one of these saves nothing.
 
 ### Only tested
-Besides what's named above: that a log's ids don't change how much is waste, the times in a schedule, rhythms and storms, which products and examples a notice picks, the limits on loads and reports, and reviews that overlap each other or a new outage, or meet crashes and disk faults.
+Besides what's named above: that a log's ids don't change how much is waste, the times of a schedule's polls, rhythms and storms, which products and examples a notice picks, the limits on loads and reports, and reviews that overlap each other or a new outage, or meet crashes and disk faults.
 
 Verdicts on stored records and outages, and whole histories of reviews, are compared with plain models. For privacy, a holder's replies are compared with and without another key's traffic and warning.
