@@ -108,13 +108,17 @@ The proofs take the store's word for what its tables do, and cover the calls tha
 - Every registered key gets the latest severe weather warning. Other products are open just as the table of levels says. No route removes a key, or makes a warning product another kind. Signing in and sending the reply, including when it's a 304, are only tested.
 
 **Waste**
-- A request is judged waste only if the stored records show that the key made it, and had already got the forecast (for a refusal, in an earlier second). They have no change since then, and no failure of that key's request for the product since then or in the last five minutes. A request for a warning is never waste.
+- A request is waste only if the loaded records show that the key made it, had already got the forecast (for a refusal, in an earlier second), and the forecast hadn't changed since. A change counts from its publication's `at`, even if this server's feed began to serve it later (bug 2 in REVIEWS.md).
+- A request isn't waste if the key got a 5xx for that product since it last got the forecast, or in the last five minutes. A request for a warning is never waste.
 - Among the requests and changes that were read, every repeat of a published forecast that has none of those excuses, and none from an outage, is judged waste. That reading adds no false change, and that each of a day's requests is judged just once, are only tested.
-- A day is wasteful exactly when its waste passes the allowances by more than 50 in all, and clean exactly when it doesn't even with the other refusals added. Both leave out a product whose count is within its polls and rechecks. That counts only the requests that were judged, and where judging stops in a flood is only tested.
-- A day is clean if no product has more judged requests than its schedule has polls and rechecks, or than one of the key's stored notices about an earlier day suggested for it. That this is the schedule which the holder was given is only tested.
+- A day is wasteful exactly when its waste passes the allowances by more than 50 in all, and clean exactly when it doesn't even with the other refusals added. Both leave out a product that kept within its polls and rechecks.
+- A day is clean if, for each product, the key made no more requests than the polls and rechecks in the day's schedule, or in one of its notices about an earlier day.
+- Those two rules count only the requests that were judged. Where judging stops in a flood, and that grading uses the right day's schedule, are only tested.
+- **It isn't proved, or always true, that a day is graded by the schedule that the holder read.** Grading fits the schedule afresh, so publications that were loaded in between can shorten it, and a key that followed it can be dropped (bug 1 in REVIEWS.md). A notice's schedule doesn't have this gap.
 
 **Rechecks**
-- A schedule's rechecks are just the times that are 15 or 60 minutes after the latest poll, going round the clock. It has none for a warning, or if none of the changes that were read is in the 14 days before it.
+- A schedule's rechecks are exactly the times 15 and 60 minutes after each poll that come before the next poll, wrapping around midnight.
+- A warning has no rechecks, and nor has a product with no change in the 14 days before. Finding those changes is only tested.
 - A recheck never falls on a poll, and both lists are in order, with no time twice.
 - That replies and new notices show the right day's rechecks, and that an older notice reads as it did, are only tested.
 
@@ -124,21 +128,21 @@ The proofs take the store's word for what its tables do, and cover the calls tha
 - A request isn't waste if an outage covered its product since the key last got the forecast, or in the last five minutes.
 - Judging reads only the stored outages of the request's own product, and one that hasn't started excuses no repeat.
 - Given the same requests and changes, more or longer outages make no request waste that wasn't. That they make no grade worse is only tested.
-- New times or products count as a load, and a batch of a review saves nothing if it was graded before those of an outage that reaches its day were set.
+- If an outage that reaches a day gets new times or products during that day's review, the review saves no more grades that were worked out without them.
 - Which PUTs are accepted, `days_to_review`, the list of outages, and their names in reports and notices are only tested.
 
 **Steps, on every route**
 - A key drops at most one step at once, and never within its notice period. Nothing shortens that period.
 - Each step has exactly one notice, which has that step and the new level, and for a drop or a withdrawal, its day. No notice is sent without a step, changed or removed. The wording of its message is only tested.
 - A drop's notice names at least one product, and has examples and a schedule for each.
-- A drop takes a saved grade of wasteful for its day.
-- A withdrawal takes a better grade for a day that cost a step and has had no withdrawal. It lifts that day's drop if it's in force, and otherwise the latest earlier one.
-- A restoration takes five clean days in a run, none of them spent before, and lifts the latest drop before them.
-- No grade is removed, or replaced by one that saw fewer loads, and every load or change to the catalog is counted.
+- A key drops only for a day whose saved grade is wasteful.
+- A drop is withdrawn only if its day now has a better grade, and only once. That lifts that day's drop if it's in force, and otherwise the latest earlier one.
+- A key is restored only for five unspent clean days in a run. That lifts the latest drop before them.
+- No grade is removed, or replaced by one that was worked out from older publications, logs, outages or kinds of product.
 - No loaded record is altered or removed.
 
 **Steps, when a review saves a key's grade**
-- The key does drop, unless it's suspended already, if that's its latest day, is wasteful, and began after its notice period. But a restoration that's owed comes first.
+- A wasteful day does cost a step if it's the key's latest reviewed day and began after its notice period, unless the key is suspended already. A restoration that's owed comes first.
 - A better grade does earn a day that cost a step its one withdrawal, while that drop or an earlier one is in force.
 - Five unspent clean days in a run do lift a key that has a drop before them, whatever came after them, and the oldest five go first.
 - Each of those is one step. That a review goes on until none is due, and the number in `clean_days_needed`, are only tested.
