@@ -1682,6 +1682,65 @@ test "a notice from before there were rechecks reads as it did" {
   })
 }
 
+// ## Fast clocks and late loads
+
+// A warning with a time on March 1.
+fn warning(text: Str, since_midnight: Duration) -> Published {
+  Published {
+    product: "alerts",
+    at: on(1, since_midnight),
+    version: text.replace(" ", "-"),
+    content: text,
+  }
+}
+
+fn publish_at(since_midnight: Duration, batch: List<Published>) {
+  move_clock_to(on(1, since_midnight))
+  expect publish(batch).status() == 200
+}
+
+test "a warning from a fast clock gives way to a newer one, and doesn't come back" {
+  with_server(() => {
+    add_products()
+    ann = register("ann")
+    watch = warning("Watch", 10h + 4m)
+    publish_at(10h, [watch])
+    has_watch = ann.with_header("if-none-match", ann.get("/feed/alerts").header("etag"))
+    publish_at(10h + 1m, [warning("Take cover", 10h + 1m)])
+    expect ann.get("/feed/alerts").text_at("content") == "Take cover"
+    expect has_watch.get("/feed/alerts").status() == 200
+
+    move_clock_to(on(1, 10h + 5m))
+    expect has_watch.get("/feed/alerts").text_at("content") == "Take cover"
+    kill()
+    start([])
+    expect has_watch.get("/feed/alerts").text_at("content") == "Take cover"
+    expect publish([watch]).int_at("already_loaded") == 1
+    expect has_watch.get("/feed/alerts").text_at("content") == "Take cover"
+
+    publish_at(10h + 6m, [warning("All clear", 10h + 2m)])
+    expect ann.get("/feed/alerts").text_at("content") == "All clear"
+  })
+}
+
+test "a warning from a fast clock stays if the other is from before the second of its load" {
+  (issued, served) = each((10h, "Take cover"), (10h - 1s, "Watch"))
+  with_server(() => {
+    add_products()
+    publish_at(10h, [warning("Watch", 10h + 4m)])
+    publish_at(10h + 1m, [warning("Take cover", issued)])
+    expect register("ann").get("/feed/alerts").text_at("content") == served
+  })
+}
+
+test "of two warnings in one batch, the one with the later time is served" {
+  with_server(() => {
+    add_products()
+    publish_at(10h + 1m, [warning("Watch", 10h + 4m), warning("Take cover", 10h + 1m)])
+    expect register("ann").get("/feed/alerts").text_at("content") == "Watch"
+  })
+}
+
 // A holder whose key has been warned. The next two tests find each route by themselves.
 fn set_up_customer(name: Str) -> Customer {
   add_products()
