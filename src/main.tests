@@ -1741,6 +1741,39 @@ test "of two warnings in one batch, the one with the later time is served" {
   })
 }
 
+// How far a publication's time is ahead of its load. Loads are a minute apart, so some repeat.
+const leads: List<Duration> = [-1h, -2m, -61s, -1m, -1s, 0s, 1s, 1m, 4m, 5m]
+type Lead = Int where 0 <= it < 10
+type Leads = List<Lead> where it.size <= 3
+type Batches = List<Leads> where it.size <= 8
+
+test "no warning is hidden by one loaded before it was issued, and none comes back" (
+  batches: Batches,
+) {
+  with_server(() => {
+    ann = set_up()
+    var load_times = Map.of_pairs([(day(-30), day(0))]), served: List<Moment> = [day(-30)]
+    for i, batch in batches {
+      now = on(1, 10h + 1m * i)
+      times = batch.map(lead => now + leads[lead])
+      publish_at(10h + 1m * i, times.map(at => Published {
+        product: "alerts",
+        at,
+        version: "{at}",
+      }))
+
+      new_times = times.filter(at => not load_times.has(at))
+      for at in new_times { load_times[at] = now }
+
+      shown = json.decode<Published>(ann.get("/feed/alerts").body).at
+      expect load_times[shown] == now or new_times.all(issued => issued < load_times[shown])
+      if served.last() == some(shown) { continue }
+      expect not served.has(shown)
+      served.push(shown)
+    }
+  })
+}
+
 // A holder whose key has been warned. The next two tests find each route by themselves.
 fn set_up_customer(name: Str) -> Customer {
   add_products()
