@@ -22,6 +22,7 @@
 16. A review that didn't see an outage never replaces a grade that did.
 17. A recheck never falls on a poll, and no time is listed twice.
 18. A notice that I was sent never changes.
+19. A warning isn't hidden by one that was loaded before it was issued, and a replaced one doesn't come back.
 
 ## Other rules
 - The notice period is 7 days, 5 clean days earn a step back, and a day may have 50 wasted requests beyond its allowances.

@@ -44,10 +44,20 @@ Callers send a bearer token, which is an operator's token or a key's secret.
 | `GET /products` | operators, holders | The catalog |
 | `GET /products/:product/schedule` | operators, holders | When to poll and recheck today, or on `?day=` |
 | `GET /outages` | operators, holders | Every outage, the latest `starts` first, or those that reach `?day=` |
-| `GET /feed/:product` | holders | The latest publication, with an ETag, or 403 if it's closed to the key |
+| `GET /feed/:product` | holders | The current publication, with an ETag, or 403 if it's closed to the key |
 | `GET /healthz` | anyone | Whether it's up |
 
 A batch has at most 10,000 records and 8 MiB, and is saved whole or not at all. It's safe to repeat a load or a review. Keys, notices and outages come in pages: pass a reply's `next` as `?from=`.
+
+## Which publication is served
+A batch's latest new publication of a product replaces the one being served if its `at` is later. It also does if the one being served was loaded before its own `at`, as from a fast clock, and the new `at` is no earlier than the second of that load. A replaced publication doesn't come back, even if it's loaded again.
+
+**That's a guess at their order,** and clocks that disagree can defeat it:
+- Within one batch the later `at` wins. So load each warning by itself, as soon as it's issued.
+- A newer one stays hidden if its `at` is before the other's `at` and load, as when its own clock is slow, or the other was loaded late.
+- An older one from a fast clock can replace a newer one, if it's loaded after it.
+
+To mend a wrong guess, publish the right one again with the current time. Earlier releases kept no time of load. What they loaded counts as loaded five minutes early while its `at` is still ahead, and as on time after that.
 
 ## How a key is judged
 A request is **waste** if the key had already got the current forecast that day. It's then a `repeated_download` (200), a `needless_check` (304) or a `needless_retry` (4xx). Publishing the same version again isn't a change. After a 5xx, nothing for that product is waste until the key has got it again and five minutes have passed. A refusal (4xx) is judged by what the key held before that whole second, so a download or a 304 in the same second can't make it waste. A second download in one second is still a repeat.

@@ -48,6 +48,7 @@ spec fn agree_on(one: State, other: State, key: Str) -> Bool {
   identical(one.products, other.products)
     and identical(one.publications, other.publications)
     and identical(one.contents, other.contents)
+    and identical(one.served, other.served)
     and identical(one.keys.row(key), other.keys.row(key))
     and every day: Date { one.grade_of(key, day) == other.grade_of(key, day) }
 }

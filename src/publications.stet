@@ -7,6 +7,7 @@ import server/verbs { Verbs }
 import ./access
 import ./catalog { Name }
 import ./records { Loaded, Version }
+import ./serving { Served }
 import ./state { State, database }
 
 pub fn add_routes(edit router: http.Router<Text>) {
@@ -23,17 +24,34 @@ data Batch is Json { publications: Publications }
 
 fn load(operator: Staff<Text>, request: Request, batch: Batch) -> Response {
   database.write(request, operator, (state, tx) => {
-    spec before = state
-    var added = 0
-    for index, publication in batch.publications {
-      invariant state.has_records_of(before)
-
-      if add(edit state, publication, "publications[{index}]", tx.now) { added += 1 }
-    }
-
+    added = add_batch(edit state, batch.publications, tx.now)
     state.loads += 1
     http.json_of(200, Loaded { added, already_loaded: batch.publications.size - added })
   })
+}
+
+// Returns how many of the publications are new.
+fn add_batch(edit state: State, batch: [Publication], now: Moment) -> Int {
+  claim state.has_records_of(old state)
+
+  products = Set.of<Text>(batch.map(publication => publication.product)).keys()
+  was_served = Map.of(products, product => (product, served(state, product)))
+  var added = 0, latest_new = Map<Text, Moment>()
+  for index, publication in batch {
+    invariant state.has_records_of(old state)
+
+    if not add(edit state, publication, "publications[{index}]", now) { continue }
+    added += 1
+    at = publication.at.moment()
+    latest_new[publication.product] = max(at, latest_new.get(publication.product) else at)
+  }
+
+  for product, at in latest_new {
+    if was_served[product] is some(was) and not was.gives_way_to(at, now) { continue }
+    state.served.put(product, Served { at, loaded_at: now })
+  }
+
+  added
 }
 
 // Returns whether the publication is new. `field` says where it is in the request.
@@ -82,11 +100,11 @@ fn Publication.tag(self) -> Text {
 }
 
 pub fn fetch(state: State, key: Str, product: Name) -> Publication {
-  // Every registered key gets the latest severe weather warning, whatever its standing.
+  // Every registered key gets the current severe weather warning, whatever its standing.
   claim every at: Moment {
     if state.keys.row(key) is not none
         and state.products.row(product)?.kind == some(:severe_warning)
-        and is_latest(state, product, at) {
+        and is_served(state, product, at) {
       succeeds
         and result.at == Timestamp.of(at)
         and state.publications.row((product, at)) == some(result.version)
@@ -95,8 +113,12 @@ pub fn fetch(state: State, key: Str, product: Name) -> Publication {
   }
 
   access.check_may_fetch(state, key, product)
-  (at, version) =
-    latest(state, product) else fail error.not_found("Nothing has been published yet.")
+  current(state, product) else fail error.not_found("Nothing has been published yet.")
+}
+
+fn current(state: State, product: Name) -> Publication? {
+  at = (try served(state, product)).at
+  version = state.publications.get((product, at)) else panic("what's served was loaded")
   Publication {
     product,
     at: Timestamp.of(at),
@@ -105,16 +127,25 @@ pub fn fetch(state: State, key: Str, product: Name) -> Publication {
   }
 }
 
-fn latest(state: State, product: Str) -> (Moment, Version)? {
+fn served(state: State, product: Str) -> Served? {
+  state.served.get(product) else Served { at: try latest(state, product), loaded_at: none }
+}
+
+fn latest(state: State, product: Str) -> Moment? {
   claim match result {
-    some((at, version)) =>
-      is_latest(state, product, at) and state.publications.row((product, at)) == some(version)
+    some(at) => is_latest(state, product, at)
     none => every at: Moment { state.publications.row((product, at)) is none }
   }
 
-  ((_, at), version) =
-    try state.publications.all().under(product).reversed().limit(1).to_list().first()
-  (at, version)
+  ((_, at), _) = try state.publications.all().under(product).reversed().limit(1).to_list().first()
+  at
+}
+
+spec fn is_served(state: State, product: Str, at: Moment) -> Bool {
+  match state.served.row(product) {
+    some(row) => row.at == at
+    none => is_latest(state, product, at)
+  }
 }
 
 spec fn is_latest(state: State, product: Str, at: Moment) -> Bool {

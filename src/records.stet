@@ -23,7 +23,7 @@ pub const max_batch_bytes = 8 << 20
 pub data Loaded is Json { added: Int, already_loaded: Int }
 
 // How far ahead of this server's clock the agency's other clocks may be.
-const max_clock_skew = 5m
+pub const max_clock_skew = 5m
 
 pub fn is_in_future(at: Moment, now: Moment) -> Bool { at > now + max_clock_skew }
 

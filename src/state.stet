@@ -9,6 +9,7 @@ import ./catalog { Product }
 import ./downtime { Outage, Span }
 import ./notices { Notice }
 import ./records { Answer, Version }
+import ./serving { Served }
 import ./standing { Grade, GradedDay, History, Standing, Step }
 import ./waste
 
@@ -43,6 +44,9 @@ pub type State {
 
   // By product and version.
   pub contents: store.Table<(Text, Text), Text, store.OnDisk> = store.Table(),
+
+  // By product. Earlier releases didn't keep this, and served the one with the latest time.
+  pub served: store.Table<Text, Served> = store.Table(),
 
   // By key, time, product and request id.
   pub requests: store.Table<(Text, Moment, Text, Text), Answer, store.OnDisk> = store.Table(),
@@ -101,6 +105,7 @@ pub State is saved_state.Stored {
       keys,
       publications,
       contents,
+      served: _,
       requests,
       outages,
       loads,
