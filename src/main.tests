@@ -1774,6 +1774,43 @@ test "no warning is hidden by one loaded before it was issued, and none comes ba
   })
 }
 
+fn forecast(version: Str, since_midnight: Duration, content: Text?) -> Published {
+  Published { product: "city", at: on(1, since_midnight), version, content }
+}
+
+// Ann fetches "city" from the feed at a time on March 1, and that's logged as it happened.
+fn download_at(ann: TestClient, since_midnight: Duration) -> Reply {
+  move_clock_to(on(1, since_midnight))
+  reply = ann.get("/feed/city")
+  expect log(polls("ann", "city", on(1, since_midnight), 1, status: reply.status())).status() == 200
+  reply
+}
+
+test "the first download after a load changes the feed isn't a repeat, and moves no poll" {
+  sun = forecast("a", 8h, "Sun")
+  (first, second, next_polls) = each(
+    (sun, forecast("b", 9h + 59m, "Rain"), "08:01 10:00"),
+    (sun, forecast("b", 10h + 4m, "Rain"), "08:01 10:05"),
+    (forecast("a", 8h, none), sun, "08:01"),
+  )
+
+  with_server(() => {
+    add_products()
+    ann = register("ann")
+    publish_at(8h, [first])
+    _ = download_at(ann, 10h)
+    publish_at(10h + 2s, [second])
+    _ = download_at(ann, 10h + 5s)
+    publish_at(10h + 7s, [second])
+    _ = download_at(ann, 10h + 10s)
+    kill()
+    start([])
+    expect verdicts_on(1, "city") == `{"first_fetch":1,"changed":1,"repeated_download":1}`
+    expect times_in(city_schedule(2)).0 == next_polls
+    expect times_in(report_on("ann", march(1)), "findings.0.").0 == next_polls
+  })
+}
+
 // A holder whose key has been warned. The next two tests find each route by themselves.
 fn set_up_customer(name: Str) -> Customer {
   add_products()
