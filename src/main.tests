@@ -1811,6 +1811,31 @@ test "the first download after a load changes the feed isn't a repeat, and moves
   })
 }
 
+type Forecasts = List<(Lead, Release, Bool)> where it.size <= 3
+type Loads = List<Forecasts> where it.size <= 8
+
+// Ann downloads once after each batch. One that contradicts another is refused, and changes
+// nothing.
+test "a download is never waste if the feed sent something new" (batches: Loads) {
+  with_server(() => {
+    ann = set_up()
+    var held = forecast_in(download_at(ann, 10h - 30s)), wasted = 0
+    for i, batch in batches {
+      now = 10h + 1m * i
+      move_clock_to(on(1, now))
+      _ = publish(batch.map(((lead, release, has_content)) => {
+        forecast(release.name, now + leads[lead], if has_content { some("Rain") } else { none })
+      }))
+
+      got = forecast_in(download_at(ann, now + 30s))
+      wasted_now = graded("ann", march(1)).1
+      if got != held { expect wasted_now == wasted }
+      held = got
+      wasted = wasted_now
+    }
+  })
+}
+
 // A holder whose key has been warned. The next two tests find each route by themselves.
 fn set_up_customer(name: Str) -> Customer {
   add_products()
