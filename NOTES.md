@@ -2,6 +2,7 @@
 
 ## Open questions
 - **Should rechecks raise every key's allowance?** The ticket that added them doesn't mention allowances, which count only polls. So a key that rechecked as it was told could be dropped when the agency is late, against rules 6 and 8. For now `allowance` is as it was, and a product costs a day nothing while its waste is within its polls and rechecks together. One wasted request more, and all of its waste beyond the polls counts. Adding rechecks to the allowance would remove that jump, but would up to triple what every key may waste.
+- **Should requests count once a product's first publication is served, but before its `at`?** A load that changes the ETag is a change, but counting it here would make some days' grades worse than they were, against rule 20. So for now a download of something new in that time is `changed`, and a repeat or a refusal stays `unjudged`.
 
 ## Rules that must always hold
 1. I can always fetch severe weather warnings with my key, even when it's suspended.
@@ -23,6 +24,7 @@
 17. A recheck never falls on a poll, and no time is listed twice.
 18. A notice that I was sent never changes.
 19. A warning isn't hidden by one that was loaded before it was issued, and a replaced one doesn't come back.
+20. Counting a load as a change never adds to my waste or makes a day's grade worse.
 
 ## Other rules
 - The notice period is 7 days, 5 clean days earn a step back, and a day may have 50 wasted requests beyond its allowances.
@@ -40,7 +42,7 @@
 - A day that was cut off is graded on the part that was judged.
 - Each day is judged by itself, along with the five minutes before it. So a key's first fetch of a product in that time is never waste.
 - Times are compared in whole seconds, and a tie goes in the key's favor.
-- A request isn't waste if its status isn't 200, 304 or 4xx, or if no earlier publication of its product is loaded. Refusals of a product that has never been published can still make a day noisy.
+- A request isn't waste if its status isn't 200, 304 or 4xx, or if no publication of its product with an earlier `at` is loaded. Refusals of a product that has never been published can still make a day noisy.
 - A key's day is judged up to its millionth request for a forecast. Requests for warnings don't count toward that, and a report shows 100,000 of those at most. Findings that stop early have `cut_off_at`.
 - A retry storm is 10 or more requests, each within 30 s of an error on the one before. Storms against the agency's failures are reported, and cost nothing.
 - A rhythm takes three requests, and is steady if four gaps in five are within a tenth of the median, or a second.

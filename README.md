@@ -60,7 +60,9 @@ A batch's latest new publication of a product replaces the one being served if i
 To mend a wrong guess, publish the right one again with the current time. Earlier releases kept no time of load. What they loaded counts as loaded five minutes early while its `at` is still ahead, and as on time after that.
 
 ## How a key is judged
-A request is **waste** if the key had already got the current forecast that day. It's then a `repeated_download` (200), a `needless_check` (304) or a `needless_retry` (4xx). Publishing the same version again isn't a change. After a 5xx, nothing for that product is waste until the key has got it again and five minutes have passed. A refusal (4xx) is judged by what the key held before that whole second, so a download or a 304 in the same second can't make it waste. A second download in one second is still a repeat.
+A request is **waste** if the key had already got the current forecast that day. It's then a `repeated_download` (200), a `needless_check` (304) or a `needless_retry` (4xx). After a 5xx, nothing for that product is waste until the key has got it again and five minutes have passed. A refusal (4xx) is judged by what the key held before that whole second, so a download or a 304 in the same second can't make it waste. A second download in one second is still a repeat.
+
+A forecast **changes** at a publication's `at`, unless that's the same version again. For verdicts, but not for schedules, it also changes in the second when a load changes its ETag, as a late or early publication does, or content that follows its version. Earlier releases' loads add no such change.
 
 A product's **schedule** is fitted to its last 14 days of changes, so that each would have been fetched within 30 minutes. It polls at the times in `poll_at`.
 
@@ -107,6 +109,8 @@ Reports show an outage at once, but **only a review moves a key.** So review eac
 Until `starts`, an outage may be changed in any way or deleted. From then on its reason may change, it may start earlier or gain products, and `ends` may move later, or back as far as the current second. Anything else gets 409 `outage_begun`, so **check an outage of the past before you declare it.**
 
 ## Limits of judging
+- **Leave HEAD requests out of the logs.** A log line has no method, so a HEAD's 200 would count as a download, and the GET after it as a repeat.
+- **A load counts from the second in which it began to be saved.** A key that fetches in a later second, but before the load is answered, may get the old forecast and then be charged one repeat.
 - **A download's size isn't judged.** A 200 that was cut short counts as received, so its retry is waste, and a 206 is never waste. So log a transfer that the agency broke as a 5xx, and a 206 that carried the whole forecast as a 200.
 - **A day that was cut off is graded on the part that was judged.** Judging stops at a key's millionth request for a forecast that day, and its findings then have `cut_off_at`. So a million requests that are neither waste nor refused, such as 206s or the agency's failures, hide the rest of the day, which may be graded clean.
 
@@ -118,7 +122,7 @@ The proofs take the store's word for what its tables do, and cover the calls tha
 - Every registered key gets the latest severe weather warning. Other products are open just as the table of levels says. No route removes a key, or makes a warning product another kind. Signing in and sending the reply, including when it's a 304, are only tested.
 
 **Waste**
-- A request is waste only if the loaded records show that the key made it, had already got the forecast (for a refusal, in an earlier second), and the forecast hadn't changed since. A change counts from its publication's `at`, even if this server's feed began to serve it later (bug 2 in REVIEWS.md).
+- A request is waste only if the loaded records show that the key made it, had already got the forecast (for a refusal, in an earlier second), and the forecast hadn't changed since. That goes by the publications' times, and the saved seconds in which loads changed the ETag. That a load saves the right ones is only tested, and so is that they make no grade worse.
 - A request isn't waste if the key got a 5xx for that product since it last got the forecast, or in the last five minutes. A request for a warning is never waste.
 - Among the requests and changes that were read, every repeat of a published forecast that has none of those excuses, and none from an outage, is judged waste. That reading adds no false change, and that each of a day's requests is judged just once, are only tested.
 - A day is wasteful exactly when its waste passes the allowances by more than 50 in all, and clean exactly when it doesn't even with the other refusals added. Both leave out a product that kept within its polls and rechecks.

@@ -62,7 +62,8 @@ pub fn DayReader.usages(edit self, state: State, key: Str) -> List<Usage> {
 
     cut_off_at = if known.kind == :severe_warning { warnings_cut_at } else { forecasts_cut_at }
     end = cut_off_at else (start + 24h)
-    var requests = waste.judge(known.kind, known.changes, attempts, known.outages)
+    var requests =
+      waste.judge(known.kind, known.changes, attempts, known.outages, known.tag_changes)
     proof verdicts_are_borne_out(state, key, product, @day, known, by_product, end, requests)
     proof outages_are_heeded(state, product, @day, known, requests)
     requests.retain(judged => start <= judged.attempt.at < end)
@@ -196,6 +197,7 @@ pub fn outage_names(state: State, day: Date, usages: [Usage]) -> List<Text> {
 pub data ProductDay {
   kind: Kind,
   changes: List<Moment>,
+  tag_changes: List<Moment>,  // These count for verdicts, but not for schedules.
   outages: List<Span>,
   schedule: Schedule,
   next_schedule: Schedule,
@@ -210,6 +212,7 @@ pub fn product_day(state: State, product: Str, day: Date) -> ProductDay? {
   ProductDay {
     kind,
     changes,
+    tag_changes: tag_changes_between(state, product, start - waste.retry_grace, start + 24h),
     outages: outages_of(state, product, day),
     schedule: schedule.for_day(kind, changes, start),
     next_schedule: schedule.for_day(kind, changes, start + 24h),
@@ -220,6 +223,14 @@ fn outages_of(state: State, product: Str, day: Date) -> List<Span> {
   claim are_outages_of(state, product, day, result)
 
   state.outages_on(day, [product]).map(((_, span)) => span)
+}
+
+fn tag_changes_between(state: State, product: Str, start: Moment, end: Moment) -> List<Moment> {
+  claim every at: Moment {
+    result.has(at) == (start <= at < end and state.tag_changes.row((product, at)) is not none)
+  }
+
+  state.tag_changes.all().from((product, start)).before((product, end)).keys().map(((_, at)) => at)
 }
 
 // Returns when a product changed. The list begins with the publication that was current at `start`.

@@ -137,6 +137,9 @@ type Edge = Int where 0 <= it < 14
 data Published { product: ProductName, edge: Edge, version: Release }
 data Logged { key: KeyName, product: ProductName, edge: Edge, pick: Pick }
 
+// A load that changed an ETag.
+data Retagged { product: ProductName, edge: Edge }
+
 // An outage between two edges near the day, of one product or of all.
 type NearEdge = Int where 2 <= it < 14
 data Declared { one_end: NearEdge, other_end: NearEdge, product: ProductName? }
@@ -157,7 +160,12 @@ const judged_day = Date.from_day_number(20_000)
 
 fn second_of(edge: Edge) -> Int { edges[edge].ms().floor_div(1000) }
 
-fn store_records(published: [Published], log: [Logged], outages: [Declared] = []) -> State {
+fn store_records(
+  published: [Published],
+  log: [Logged],
+  outages: [Declared] = [],
+  retagged: [Retagged] = [],
+) -> State {
   start = judged_day.start_of_day()
   var state = State {}
   for product in ProductName.all {
@@ -172,6 +180,10 @@ fn store_records(published: [Published], log: [Logged], outages: [Declared] = []
   for i, line in log {
     place = (line.key.name, start + edges[line.edge], line.product.name, i.zero_pad(4))
     state.requests.put(place, Answer { status: statuses[line.pick], bytes: 0 })
+  }
+
+  for each in retagged {
+    state.tag_changes.put((each.product.name, start + 1s * second_of(each.edge)), ())
   }
 
   for i, outage in outages {
@@ -205,6 +217,7 @@ fn is_plain_waste(
   published: [Published],
   log: [Logged],
   outages: [Declared],
+  retagged: [Retagged],
 ) -> Bool {
   line = log[position]
   (now, status) = (second_of(line.edge), statuses[line.pick])
@@ -229,14 +242,23 @@ fn is_plain_waste(
     if outage.is_for(line.product) and -300 <= last < now { failures.push(last) }
   }
 
+  loads = retagged
+    .filter(each => each.product == line.product)
+    .map(each => second_of(each.edge))
+    .filter(second => second <= now)
   not changes.is_empty()
-    and deliveries.any(got => (changes + failures).all(second => second < got))
+    and deliveries.any(got => (changes + loads + failures).all(second => second < got))
     and failures.all(second => now - second > 300)
 }
 
 // Every request of the day is judged once, for its own key and product, as a plain search would.
-fn expect_plain_verdicts(published: [Published], log: [Logged], outages: [Declared] = []) {
-  state = store_records(published, log, outages)
+fn expect_plain_verdicts(
+  published: [Published],
+  log: [Logged],
+  outages: [Declared] = [],
+  retagged: [Retagged] = [],
+) {
+  state = store_records(published, log, outages, retagged)
   var found = List<(Text, Text, Text, Bool, Bool)>()
   for key in KeyName.all {
     // The limit is just enough for the day's requests for forecasts, and for those for warnings.
@@ -259,7 +281,7 @@ fn expect_plain_verdicts(published: [Published], log: [Logged], outages: [Declar
   var expected = List<(Text, Text, Text, Bool, Bool)>()
   for i, line in log {
     if not (0 <= second_of(line.edge) < 86_400) { continue }
-    is_waste = is_plain_waste(i, published, log, outages)
+    is_waste = is_plain_waste(i, published, log, outages, retagged)
     is_covered = line.product != :alerts and outages.any(outage => outage.covers(line))
     expected.push((i.zero_pad(4), line.key.name, line.product.name, is_waste, is_covered))
   }
@@ -271,9 +293,11 @@ test "the stored records are judged as a search of all of them would" (
   published: List<Published>,
   log: List<Logged>,
   outages: List<Declared>,
+  retagged: List<Retagged>,
 ) {
   expect_plain_verdicts(published, log)
   expect_plain_verdicts(published, log, outages)
+  expect_plain_verdicts(published, log, outages, retagged)
 }
 
 // Drawn logs are seldom busy enough for one record to decide a verdict. Here both keys download at
@@ -308,6 +332,19 @@ test "an outage between any two edges excuses just what it should, of just its p
   }
 }
 
+test "a new ETag at any edge excuses just what it should, of just its product" {
+  downloads = ProductName.all.flat_map(product => {
+    List.filled_by(edges.size, edge => Logged { key: :ann, product, edge, pick: 0 })
+  })
+
+  for first in 0..edges.size {
+    published = ProductName.all.map(product => Published { product, edge: first, version: :a })
+    for edge in 0..edges.size {
+      expect_plain_verdicts(published, downloads, [], [Retagged { product: :sea, edge }])
+    }
+  }
+}
+
 // Ann's grade, as a number that's higher when it's worse, and her waste of each product.
 fn harm(state: State) -> List<Int> {
   var reader = DayReader.new(judged_day)
@@ -336,6 +373,20 @@ test "another outage never adds to a key's waste or makes its grade worse" (
     for i, amount in after { expect amount <= before[i] }
     before = after
   }
+}
+
+test "a load's new ETag never adds to a key's waste or makes its grade worse" (
+  first: Edge,
+  bursts: Bursts,
+  retagged: List<Retagged>,
+) {
+  published = ProductName.all.map(product => Published { product, edge: first, version: :a })
+  log = bursts.flat_map(((product, edge, pick)) => {
+    List.filled(60, Logged { key: :ann, product, edge, pick })
+  })
+
+  before = harm(store_records(published, log))
+  for i, amount in harm(store_records(published, log, [], retagged)) { expect amount <= before[i] }
 }
 
 // Hours since midnight, from 16 days before the judged day to the end of the next one.

@@ -14,8 +14,8 @@ pub spec fn is_fair_usage(state: State, key: Str, usage: Usage) -> Bool {
 }
 
 // For a request to be waste, the records have to show that the key made it and already had the
-// forecast. They can have no change since then, and no failure since then or in the last five
-// minutes.
+// forecast. They can have no change or new ETag since then, and no failure since then or in the
+// last five minutes.
 spec fn is_borne_out(state: State, key: Str, product: Str, judged: Judged) -> Bool {
   held = judged.held_since else return false
   asked = judged.attempt.at
@@ -25,6 +25,9 @@ spec fn is_borne_out(state: State, key: Str, product: Str, judged: Judged) -> Bo
     and was_delivered(state, key, product, held)
     and (every at: Moment {
       not (is_change(state, product, at) and held <= to_second(at) <= asked)
+    })
+    and (every at: Moment {
+      if held <= at <= asked { state.tag_changes.row((product, at)) is none }
     })
     and every place: Place {
       if place.0 == key and place.2 == product and is_failure(state, place) {
@@ -123,6 +126,12 @@ spec fn ProductDay.agrees_with(self, state: State, product: Str, day: Date) -> B
         @changes.has(to_second(at))
       }
     }
+    and every at: Moment {
+      if day.start_of_day() - 5m <= at < day.start_of_day() + 24h
+          and state.tag_changes.row((product, at)) is not none {
+        @tag_changes.has(at)
+      }
+    }
     and are_outages_of(state, product, day, @outages)
 }
 
@@ -218,6 +227,7 @@ proof fn verdicts_are_borne_out(
     }
   }
 
+  require every judged in all { waste.heeds_tag_changes(judged, known.tag_changes) }
   require all.size == attempts.size
   require every i in 0..all.size {
     all[i].attempt == attempts[i] and waste.is_fair(all[i], i, known.kind, known.changes, attempts)

@@ -1319,8 +1319,8 @@ test "a report lists an outage for any product in its findings, even one that it
 
 test "an outage excuses nothing before it starts, and one download after it ends" {
   with_server(() => {
-    _ = set_up()
     move_clock_to(on(2, 10h))
+    _ = set_up()
     expect declare("bad-file", bad_file()).status() == 200
     times = [5h, 6h - 1s, 6h, 9h, 9h + 1m]
     expect log(times.flat_map(since => polls("ann", "city", on(1, since), 1))).status() == 200
@@ -1819,7 +1819,7 @@ type Loads = List<Forecasts> where it.size <= 8
 test "a download is never waste if the feed sent something new" (batches: Loads) {
   with_server(() => {
     ann = set_up()
-    var held = forecast_in(download_at(ann, 10h - 30s)), wasted = 0
+    var held = forecast_in(download_at(ann, 10h - 30s))
     for i, batch in batches {
       now = 10h + 1m * i
       move_clock_to(on(1, now))
@@ -1828,11 +1828,22 @@ test "a download is never waste if the feed sent something new" (batches: Loads)
       }))
 
       got = forecast_in(download_at(ann, now + 30s))
-      wasted_now = graded("ann", march(1)).1
-      if got != held { expect wasted_now == wasted }
+      examples = report_on("ann", march(1)).json_at("findings.0.examples")  // These have the last.
+      if got != held { expect not examples.contains(json.encode(on(1, now + 30s))) }
       held = got
-      wasted = wasted_now
     }
+  })
+}
+
+test "a product's first publication makes no waste before its time, though the feed serves it" {
+  status = each(200, 429)
+  with_server(() => {
+    add_products()
+    ann = register("ann")
+    publish_at(10h, [forecast("a", 10h + 4m, "Sun")])
+    _ = download_at(ann, 10h)
+    expect log(polls("ann", "city", on(1, 10h + 1s), 100, gap: 1s, status: status)).status() == 200
+    expect graded("ann", march(1)) == ("clean", 0, 1)
   })
 }
 

@@ -36,6 +36,7 @@ fn add_batch(edit state: State, batch: [Publication], now: Moment) -> Int {
 
   products = Set.of<Text>(batch.map(publication => publication.product)).keys()
   was_served = Map.of(products, product => (product, served(state, product)))
+  old_tags = Map.of(products, product => (product, current_tag(state, product)))
   var added = 0, latest_new = Map<Text, Moment>()
   for index, publication in batch {
     invariant state.has_records_of(old state)
@@ -49,6 +50,11 @@ fn add_batch(edit state: State, batch: [Publication], now: Moment) -> Int {
   for product, at in latest_new {
     if was_served[product] is some(was) and not was.gives_way_to(at, now) { continue }
     state.served.put(product, Served { at, loaded_at: now })
+  }
+
+  for product, old_tag in old_tags {
+    if current_tag(state, product) == old_tag { continue }
+    state.tag_changes.put((product, now.round_down(1s)), ())
   }
 
   added
@@ -87,7 +93,8 @@ fn feed(caller: SignedIn<Text>, request: Request, product: Name) -> Response {
   publication = database.read(request, state => fetch(state, key, product))
 
   // The tag is weak, since a reissue of the same version has another time.
-  current = http.Version { tag: publication.tag(), weak: true }
+  tag = tag_of(publication.version, publication.content is not none)
+  current = http.Version { tag, weak: true }
   condition = request.check_preconditions(current)
   if condition is not :full { return condition.empty_response(current) }
   http.json_of(200, publication).header("etag", current.etag())
@@ -95,8 +102,13 @@ fn feed(caller: SignedIn<Text>, request: Request, product: Name) -> Response {
 
 // A version's content may be loaded later, and those who fetched it before then need it too. No
 // version has a ~ in it.
-fn Publication.tag(self) -> Text {
-  if @content is none { "{@version}~" } else { @version }
+fn tag_of(version: Version, has_content: Bool) -> Text {
+  if has_content { version } else { "{version}~" }
+}
+
+fn current_tag(state: State, product: Str) -> Text? {
+  (_, version) = try served_version(state, product)
+  tag_of(version, state.contents.has((product, version)))
 }
 
 pub fn fetch(state: State, key: Str, product: Name) -> Publication {
@@ -113,18 +125,19 @@ pub fn fetch(state: State, key: Str, product: Name) -> Publication {
   }
 
   access.check_may_fetch(state, key, product)
-  current(state, product) else fail error.not_found("Nothing has been published yet.")
-}
-
-fn current(state: State, product: Name) -> Publication? {
-  at = (try served(state, product)).at
-  version = state.publications.get((product, at)) else panic("what's served was loaded")
+  (at, version) =
+    served_version(state, product) else fail error.not_found("Nothing has been published yet.")
   Publication {
     product,
     at: Timestamp.of(at),
     version,
     content: state.contents.get((product, version)),
   }
+}
+
+fn served_version(state: State, product: Str) -> (Moment, Version)? {
+  at = (try served(state, product)).at
+  (at, state.publications.get((product, at)) else panic("what's served was loaded"))
 }
 
 fn served(state: State, product: Str) -> Served? {

@@ -1,4 +1,5 @@
 import ./catalog { Product }
+import ./state { ApiKey }
 
 const noon = Moment.from_seconds(1_800_014_400)
 
@@ -11,7 +12,7 @@ test "a publication with no time of load gives way to an earlier one only while 
   state.products.put("alerts", Product { kind: :severe_warning })
   state.publications.put(("alerts", noon - 2h), "older")
   state.publications.put(("alerts", noon + old_at), "old")
-  expect current(state, "alerts")?.version == some("old")
+  expect served_version(state, "alerts")?.1 == some("old")
 
   new = Publication {
     product: "alerts",
@@ -21,5 +22,33 @@ test "a publication with no time of load gives way to an earlier one only while 
   }
 
   expect add_batch(edit state, [new], noon) == 1
-  expect current(state, "alerts")?.version == some(version)
+  expect served_version(state, "alerts")?.1 == some(version)
+}
+
+type Release = a | b
+type Minutes = Int where -3 <= it <= 5
+type Drawn = List<(Minutes, Release, Bool)> where it.size <= 3
+
+test "a second is saved just when its load changes the version or content that's served" (
+  batches: List<Drawn>,
+) {
+  var state = State {}, expected = List<(Text, Moment)>(), last: (Text, Text?)? = none
+  state.products.put("city", Product { kind: :essential })
+  state.keys.put("ann", ApiKey { holder: "Ann", secret_hash: "hash" })
+  for i, drawn in batches {
+    batch = drawn.map(((minutes, release, has_content)) => Publication {
+      product: "city",
+      at: Timestamp.of(noon + 1m * minutes + 1s * -Int(release)),
+      version: release.name,
+      content: if has_content { some("Rain") } else { none },
+    })
+
+    _ = add_batch(edit state, batch, noon + 1s * i + 500ms)
+    if state.publications.size() == 0 { continue }
+    got = fetch(state, "ann", "city")
+    if last != some((got.version, got.content)) { expected.push(("city", noon + 1s * i)) }
+    last = (got.version, got.content)
+  }
+
+  expect state.tag_changes.all().keys() == expected
 }

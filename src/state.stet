@@ -48,6 +48,9 @@ pub type State {
   // By product. Earlier releases didn't keep this, and served the one with the latest time.
   pub served: store.Table<Text, Served> = store.Table(),
 
+  // The whole seconds in which a load changed a product's ETag.
+  pub tag_changes: store.Table<(Text, Moment), (), store.OnDisk> = store.Table(),
+
   // By key, time, product and request id.
   pub requests: store.Table<(Text, Moment, Text, Text), Answer, store.OnDisk> = store.Table(),
 
@@ -79,6 +82,9 @@ pub spec fn State.has_records_of(self, earlier: State) -> Bool {
     and (every place: (Text, Text) {
       if earlier.contents.row(place) is some(was) { identical(@contents.row(place), some(was)) }
     })
+    and (every place: (Text, Moment) {
+      if earlier.tag_changes.row(place) is not none { @tag_changes.row(place) is not none }
+    })
     and every place: (Text, Moment, Text, Text) {
       if earlier.requests.row(place) is some(was) { identical(@requests.row(place), some(was)) }
     }
@@ -106,6 +112,7 @@ pub State is saved_state.Stored {
       publications,
       contents,
       served: _,
+      tag_changes,
       requests,
       outages,
       loads,
@@ -123,6 +130,7 @@ pub State is saved_state.Stored {
 
     records_stay = publications.all_old_rows(before.publications, _ => false)
       and contents.all_old_rows(before.contents, _ => false)
+      and tag_changes.all_old_rows(before.tag_changes, _ => false)
       and requests.all_old_rows(before.requests, _ => false)
 
     kept_records = tx.keeps_rule("what was loaded is never changed or removed", records_stay)
@@ -139,6 +147,7 @@ pub State is saved_state.Stored {
     // A review tells from this count whether another one saw more records.
     has_same_records = products.all_changes(before.products, (_, _, _) => false)
       and publications.all_changes(before.publications, (_, _, _) => false)
+      and tag_changes.all_changes(before.tag_changes, (_, _, _) => false)
       and requests.all_changes(before.requests, (_, _, _) => false)
 
     loads_counted = loads > before.loads or (loads == before.loads and has_same_records)

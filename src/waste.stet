@@ -41,31 +41,36 @@ pub Verdict is Json
 // a refusal, it's in an earlier second.
 pub data Judged { attempt: Attempt, verdict: Verdict, held_since: Moment? }
 
-// Judges one key's attempts at one product. `changes` is when the product really changed, and
-// `outages` is when operators say that it failed.
+// Judges one key's attempts at one product. `changes` is when its publications say that it changed,
+// `outages` is when operators say that it failed, and `tag_changes` is when a load changed its
+// ETag.
 pub fn judge(
   kind: Kind,
   changes: [Moment],
   attempts: [Attempt],
   outages: [Span] = [],
+  tag_changes: [Moment] = [],
 ) -> List<Judged> {
   require every i in 1..attempts.size { attempts[i - 1].at <= attempts[i].at }
   claim result.size == attempts.size
   claim every i in 0..result.size { result[i].attempt == attempts[i] }
   claim every i in 0..result.size { is_fair(result[i], i, kind, changes, attempts) }
   claim every judged in result { heeds_outages(judged, kind, outages) }
+  claim every judged in result { heeds_tag_changes(judged, tag_changes) }
 
   // Every plain repeat is found.
   claim every i in 0..result.size {
     every got in 0..i {
       if is_repeat(attempts[i], attempts[got], kind, changes, attempts)
-          and is_clear_of(outages, attempts[got].at, attempts[i].at) {
+          and is_clear_of(outages, attempts[got].at, attempts[i].at)
+          and has_none_between(tag_changes, attempts[got].at, attempts[i].at) {
         result[i].verdict.is_waste
       }
     }
   }
 
   change_times = changes.sorted()
+  tag_times = tag_changes.sorted()
   failure_times =
     attempts.filter(each => each.outcome() == :agency_failed).map(each => each.at).sorted()
   prove every other in attempts {
@@ -103,9 +108,11 @@ pub fn judge(
     held_since = if attempt.outcome() == :refused { earlier_delivery } else { last_delivery }
 
     last_change = latest(change_times, attempt.at)
+    last_tag = latest(tag_times, attempt.at)
     last_failure = latest(failure_times, attempt.at)
     outage_ends = last_to_end(spans, attempt.at)
-    verdict = verdict_for(kind, attempt, held_since, last_change, last_failure, outage_ends)
+    verdict =
+      verdict_for(kind, attempt, held_since, last_change, last_tag, last_failure, outage_ends)
     all.push(Judged { attempt, verdict, held_since })
     if attempt.outcome() is :downloaded | :not_modified { last_delivery = attempt.at }
   }
@@ -120,6 +127,7 @@ pub fn outages_add_no_waste(
   attempts: [Attempt],
   before: [Span],
   after: [Span],
+  tag_changes: [Moment],
 ) -> ProofOnly<Bool> {
   require every i in 1..attempts.size { attempts[i - 1].at <= attempts[i].at }
   require every span in before {
@@ -128,8 +136,8 @@ pub fn outages_add_no_waste(
 
   claim result
 
-  was = judge(kind, changes, attempts, before)
-  now = judge(kind, changes, attempts, after)
+  was = judge(kind, changes, attempts, before, tag_changes)
+  now = judge(kind, changes, attempts, after, tag_changes)
   proof_only(every i in 0..now.size { not now[i].verdict.is_waste or was[i].verdict.is_waste })
 }
 
@@ -173,6 +181,17 @@ pub spec fn heeds_outages(judged: Judged, kind: Kind, outages: [Span]) -> Bool {
     and if judged.verdict.is_waste {
       judged.held_since is some(held) and is_clear_of(outages, held, asked)
     }
+}
+
+// A request is never waste if a load has changed the ETag since the key got the forecast.
+pub spec fn heeds_tag_changes(judged: Judged, tag_changes: [Moment]) -> Bool {
+  if judged.verdict.is_waste {
+    judged.held_since is some(held) and has_none_between(tag_changes, held, judged.attempt.at)
+  }
+}
+
+spec fn has_none_between(times: [Moment], held: Moment, asked: Moment) -> Bool {
+  every at in times { not (held <= at <= asked) }
 }
 
 // Whether each outage that had begun when the key asked had ended before the key got the forecast,
@@ -219,6 +238,7 @@ fn verdict_for(
   attempt: Attempt,
   held_since: Moment?,
   last_change: Moment?,
+  last_tag: Moment?,
   last_failure: Moment?,
   outage_ends: Moment?,
 ) -> Verdict {
@@ -238,8 +258,13 @@ fn verdict_for(
   }
 
   held = held_since else return :first_fetch
-  change = last_change else return :unjudged  // No publication has been loaded to compare it with.
-  if change >= held { :changed } else { if_unexcused }
+  has_new_tag = last_tag is some(loaded) and loaded >= held
+
+  // With no earlier publication to compare it with, a load mustn't make it count against the key,
+  // as a repeat would, or a refusal of a changed forecast.
+  change = last_change
+    else return if has_new_tag and attempt.outcome() != :refused { :changed } else { :unjudged }
+  if change >= held or has_new_tag { :changed } else { if_unexcused }
 }
 
 fn excuses(failure: Moment?, attempt: Attempt, held_since: Moment?) -> Bool {

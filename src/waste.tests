@@ -6,11 +6,14 @@ fn verdicts(
   requests: [(Int, Int)],
   kind: Kind = :standard,
   outages: [(Int, Int)] = [],
+  tag_changes: [Int] = [],
 ) -> List<Verdict> {
   attempts =
     requests.map(((seconds, status)) => Attempt { id: "", at: at(seconds), status, bytes: 0 })
   spans = outages.map(((first, last)) => Span { starts: at(first), ends: at(last) })
-  judge(kind, changes.map(seconds => at(seconds)), attempts, spans).map(judged => judged.verdict)
+  tag_times = tag_changes.map(seconds => at(seconds))
+  judge(kind, changes.map(seconds => at(seconds)), attempts, spans, tag_times)
+    .map(judged => judged.verdict)
 }
 
 test "asking again is waste until the forecast changes" {
@@ -120,4 +123,20 @@ test "an outage is judged as the failure that it stands for" (
   }
 
   expect verdicts(changes, requests, outages: outages) == expected
+}
+
+test "a new ETag is judged as a change, unless that would count against the key" (
+  change_ticks: List<Tick>,
+  tag_ticks: List<Tick>,
+  picks: List<(Tick, Pick)>,
+) {
+  (changes, tags) = (change_ticks.map(tick => tick * 100), tag_ticks.map(tick => tick * 100))
+  requests = picks
+    .map(((tick, pick)) => (tick * 100, [200, 200, 304, 206, 429, 503][pick]))
+    .sorted_by(request => request.0)
+  (without, as_changes) = (verdicts(changes, requests), verdicts(changes + tags, requests))
+  for i, verdict in verdicts(changes, requests, tag_changes: tags) {
+    would_count = without[i] == :unjudged and (as_changes[i].is_waste or requests[i].1 == 429)
+    expect verdict == if would_count { :unjudged } else { as_changes[i] }
+  }
 }
