@@ -8,6 +8,7 @@ import server/request_search
 import server/rules
 import server/scenarios { Reply, TestClient, anonymous, as_user, kill, start }
 import server/two_worlds
+import ./findings { Finding }
 import ./notices { Notice }
 import ./plain_key { PlainKey, Told }
 import ./state { Review }
@@ -1844,6 +1845,112 @@ test "a product's first publication makes no waste before its time, though the f
     _ = download_at(ann, 10h)
     expect log(polls("ann", "city", on(1, 10h + 1s), 100, gap: 1s, status: status)).status() == 200
     expect graded("ann", march(1)) == ("clean", 0, 1)
+  })
+}
+
+// ## Allowances
+
+// Adds this many essential products, and returns their names.
+fn add_towns(count: Int) -> List<Text> {
+  towns = List.filled_by(count, i => "town-{i.zero_pad(2)}")
+  for town in towns {
+    expect operator().put("/products/{town}", `{"kind":"essential"}`).status() == 200
+  }
+
+  towns
+}
+
+fn change_all(products: [Text], times: [Moment]) {
+  changes =
+    products.flat_map(product => times.map(at => Published { product, at, version: "{at}" }))
+  expect publish(changes).status() == 200
+}
+
+// Every poll and recheck in a product's schedule for a date in March, in order.
+fn read_schedule(holder: TestClient, product: Str, date: Int) -> List<Moment> {
+  reply = holder.get("/products/{product}/schedule?day={time.date(on(date, 0s))}")
+  ["poll_at", "recheck_at"]
+    .flat_map(field => json.decode<List<time.TimeOfDay>>(reply.json_at(field)))
+    .map(at => on(date, Duration.from_ms(at.ms_since_midnight())))
+    .sorted()
+}
+
+// Ann gets a 200 for each product at the first of these times, and a 304 at the rest.
+fn follow(products: [Text], times: [Moment]) {
+  lines = products.flat_map(product => {
+    times.flat_map(
+      at => polls("ann", product, at, 1, status: if at == times[0] { 200 } else { 304 })
+    )
+  })
+
+  expect log(lines).status() == 200
+}
+
+// Each finding's waste and allowance.
+fn waste_in(reply: Reply, path: Str = "findings") -> List<(Int, Int)> {
+  json.decode<List<Finding>>(reply.json_at(path)).map(each => (each.wasted, each.allowance))
+}
+
+test "a key is safe in following a schedule that the day before's publications then shortened" {
+  with_server(() => {
+    (towns, ann) = (add_towns(10), register("ann"))
+    move_clock_to(on(2, 10h))
+    change_all(towns, List.filled_by(24, hour => on(1, 1h * hour + 1m * (hour % 2))))
+    times = read_schedule(ann, towns[0], 3)
+    expect times.size == 60
+
+    move_clock_to(on(6, 10h))
+    change_all(towns, List.filled_by(24, hour => on(2, 1h * hour + 1m)))
+    expect read_schedule(ann, towns[0], 3).size == 48
+    for later in 0..3 { follow(towns, times.map(at => at + 24h * later)) }
+    expect steps_on(3) == []
+    expect report_on("ann", march(3)).text_at("grade") == "clean"
+    for (date, allowance) in [(3, 60), (4, 60), (5, 48)] {
+      expect waste_in(report_on("ann", march(date))) == List.filled(10, (59, allowance))
+    }
+  })
+}
+
+test "a key that follows ten schedules still has 50 requests to spare" {
+  (status, count, more, grade) = each(
+    (200, 14, 0, "clean"),
+    (200, 18, 0, "clean"),
+    (200, 18, 1, "wasteful"),
+    (403, 17, 0, "clean"),
+    (403, 17, 1, "noisy"),
+  )
+
+  with_server(() => {
+    towns = add_towns(10)
+    _ = register("bob")
+    move_clock_to(on(3, 10h))
+    change_all(towns, List.filled_by(4, i => on(1, 6h * i)))
+    expect log(towns.flat_map(town => polls("bob", town, on(2, 0s), count, status: status)))
+        .status()
+      == 200
+    wasted = if status == 200 { count - 1 } else { 0 }
+    expect waste_in(report_on("bob", march(2))) == List.filled(10, (wasted, 12))
+
+    expect log(polls("bob", towns[0], on(2, 12h), more, status: status)).status() == 200
+    expect report_on("bob", march(2)).text_at("grade") == grade
+    expect steps_on(2).is_empty() == (grade != "wasteful")
+  })
+}
+
+test "there's no schedule for a day after tomorrow, and the other refusals come first" {
+  with_server(() => {
+    ann = set_up()
+    move_clock_to(on(3, -1s))
+    expect city_schedule(3).status() == 200
+    for refused in [city_schedule(4), ann.get("/products/city/schedule?day=9999-12-31")] {
+      expect refused.status() == 409
+      expect refused.text_at("error") == "too_far_ahead"
+    }
+
+    move_clock_to(on(3, 0s))
+    expect city_schedule(4).status() == 200
+    expect ann.get("/products/tides/schedule?day=2027-03-20").status() == 404
+    expect ann.get("/products/alerts/schedule?day=2027-03-20").text_at("error") == "always_open"
   })
 }
 
