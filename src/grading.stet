@@ -61,6 +61,13 @@ pub fn grade(usages: [Usage]) -> Grade {
     result == :clean
   }
 
+  // So is making up to 50 more requests than the schedules have, however they're spread.
+  claim if usages.sum(usage => {
+    max(usage.requests.size - usage.schedule.polls.size - usage.schedule.rechecks.size, 0)
+  }) <= 50 {
+    result == :clean
+  }
+
   // Only waste makes a day wasteful, and it takes more than 50 requests.
   claim if result == :wasteful {
     usages.sum(usage => usage.requests.count(judged => judged.verdict.is_waste)) > 50

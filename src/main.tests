@@ -1954,6 +1954,49 @@ test "there's no schedule for a day after tomorrow, and the other refusals come 
   })
 }
 
+// Minutes past an hour of the morning, which are near enough to share a poll or to part one.
+const minutes_past: List<Int> = [0, 1, 14, 29, 45]
+type MinutePick = Int where 0 <= it < 5
+type MorningHour = Int where 0 <= it < 3
+type Morning = List<(MorningHour, MinutePick)> where it.size <= 4
+type Mornings = List<Morning> where it.size <= 4
+
+// Each day's publications are loaded the next morning. Ann may read a day's schedule on that day or
+// the one before, and on either side of that morning's load.
+test "whenever a key read its schedule, it may follow it and make 50 more requests" (
+  mornings: Mornings,
+) {
+  with_server(() => {
+    (towns, ann) = (add_towns(2), register("ann"))
+    change_all(towns, [day(-30)])
+    last = 2 + mornings.size
+    var longest = List<Moment>()
+    for date in 2..=last {
+      move_clock_to(on(date, 10h))
+      for has_loaded in [false, true] {
+        if has_loaded and date > 2 {
+          change_all(
+            towns,
+            mornings[date - 3].map(
+              ((hour, pick)) => on(date - 1, 1h * hour + 1m * minutes_past[pick])
+            ),
+          )
+        }
+
+        if date < last - 1 { continue }
+        times = read_schedule(ann, towns[0], last)
+        if times.size > longest.size { longest = times }
+      }
+    }
+
+    // She had the forecasts before midnight, so every one of these is waste.
+    move_clock_to(on(last + 1, 10h))
+    follow(towns, [on(last, -1m)] + longest)
+    expect log(polls("ann", towns[0], on(last, 12h + 30s), 50)).status() == 200
+    expect report_on("ann", march(last)).text_at("grade") == "clean"
+  })
+}
+
 // A holder whose key has been warned. The next two tests find each route by themselves.
 fn set_up_customer(name: Str) -> Customer {
   add_products()
