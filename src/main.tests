@@ -1829,8 +1829,9 @@ test "a download is never waste if the feed sent something new" (batches: Loads)
       }))
 
       got = forecast_in(download_at(ann, now + 30s))
-      examples = report_on("ann", march(1)).json_at("findings.0.examples")  // These have the last.
-      if got != held { expect not examples.contains(json.encode(on(1, now + 30s))) }
+      found = json.decode<Finding>(report_on("ann", march(1)).json_at("findings.0"))
+      last_waste = found.examples.last().map(example => example.at.moment())
+      if got != held { expect last_waste != some(on(1, now + 30s)) }
       held = got
     }
   })
