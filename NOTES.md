@@ -1,7 +1,6 @@
 # Notes
 
 ## Open questions
-- **Should rechecks raise every key's allowance?** The ticket that added them doesn't mention allowances, which count only polls. So a key that rechecked as it was told could be dropped when the agency is late, against rules 6 and 8. For now `allowance` is as it was, and a product costs a day nothing while its waste is within its polls and rechecks together. One wasted request more, and all of its waste beyond the polls counts. Adding rechecks to the allowance would remove that jump, but would up to triple what every key may waste.
 - **Should requests count once a product's first publication is served, but before its `at`?** A load that changes the ETag is a change, but counting it here would make some days' grades worse than they were, against rule 20. So for now a download of something new in that time is `changed`, and a repeat or a refusal stays `unjudged`.
 
 ## Rules that must always hold
@@ -10,7 +9,7 @@
 3. My retry after the agency's own failure never counts as waste.
 4. My key drops one step at a time, and at most once in a notice period.
 5. I'm told of every step as it was taken, and a step down comes with examples and a schedule.
-6. If I poll no more often than a day's schedule, with its rechecks, that day is clean, and clean days earn my access back.
+6. If I poll no more often than a day's schedule, with its rechecks, that day is clean, even if I read it before the last one or two days' publications were loaded. Clean days earn my access back.
 7. No other key's holder can see my traffic or my standing.
 8. If I poll no more often than a notice of mine suggested, with its rechecks, my later days are clean, whatever the agency publishes.
 9. The ids in the log never change how many of my requests are waste.
@@ -49,7 +48,7 @@
 - A drop's notice has up to ten products whose waste counted against the day, each with up to three examples and five storms. It raises later allowances for just those products.
 - A product that hasn't changed in 14 days gets one poll a day, at midnight, and no rechecks. Severe weather warnings have no schedule.
 - A drop's message mentions the recheck times even if its products have none.
-- A notice from before there were rechecks suggested only its polls. But a day from back then is graded with its schedule's rechecks, if it's reported or reviewed again.
+- A notice from before there were rechecks suggested only its polls. But a day from back then is graded by today's allowances, if it's reported or reviewed again.
 - A version's content may be loaded after the version. The feed's ETag then changes, so those who fetched it earlier get the content too.
 - A name is 1 to 64 of a-z, 0-9, - and _.
 - A batch is refused if it names an unknown key or product, has a time over five minutes ahead, or contradicts a loaded record. Records are kept for good, and may be older than their key's registration.

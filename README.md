@@ -42,7 +42,7 @@ Callers send a bearer token, which is an operator's token or a key's secret.
 | `GET /keys/:key/notices` | operators, its holder | Each step and why, newest first |
 | `GET /keys/:key/days/:day` | operators, its holder | By product: verdicts, rhythm, retry storms, examples and the next day's schedule. Also the day's `outages` for those products |
 | `GET /products` | operators, holders | The catalog |
-| `GET /products/:product/schedule` | operators, holders | When to poll and recheck today, or on `?day=` |
+| `GET /products/:product/schedule` | operators, holders | When to poll and recheck today, or on `?day=`. A day after tomorrow gets 409 `too_far_ahead` |
 | `GET /outages` | operators, holders | Every outage, the latest `starts` first, or those that reach `?day=` |
 | `GET /feed/:product` | holders | The current publication, with an ETag, or 403 if it's closed to the key |
 | `GET /healthz` | anyone | Whether it's up |
@@ -68,13 +68,18 @@ A product's **schedule** is fitted to its last 14 days of changes, so that each 
 
 If a poll, and any recheck since, finds nothing new, try again at the next time in `recheck_at`. Each poll has a **recheck** after 15 minutes and another after 60, unless that's at or past the next poll. They wrap around midnight, and are listed by time of day. A product that hasn't changed in 14 days has none, and nor has a severe weather warning. Notices from before there were rechecks have no `recheck_at`.
 
-A key's daily **allowance** of waste for a product is the number of polls in that day's schedule, so a late forecast costs nothing. If any of the key's notices about an earlier day suggested more polls for that product, it's the largest such number.
+A request at a recheck time is judged like any other. But a key has a daily **allowance** of waste for each product, so that a late forecast costs nothing. It's the most polls and rechecks together in any of these:
+- the day's schedule;
+- that schedule as it would be without the changes of the day before, or of the two days before;
+- one of the key's notices about an earlier day.
 
-A request at a recheck time is judged like any other, and rechecks don't raise the allowance. But **a product counts for nothing against a day** while its waste is no more than the polls and rechecks together, in that day's schedule or in one of those notices. Past that, all of its waste beyond the allowance counts.
+The service can't know which schedule a holder read. **These are safe to follow:**
+- A notice's, for good, even after a restoration, a withdrawal or a later notice.
+- One from a report or the schedule route, for its one day, if it was fitted to all the changes before that day, or lacked just those of the whole last day or the whole last two. So if operators load each day's publications together on the next, today's and tomorrow's schedules are safe.
 
-So **a notice's schedule stays safe to follow** for good, even after a restoration, a withdrawal or a later notice. A schedule from a report or the schedule route is for its one day.
+One that was read with only part of an earlier day loaded, or while older publications were missing, may be longer than the allowance. If publications are loaded as they come, read a day's schedule once that day has begun.
 
-A day is **wasteful** if the other products' waste passes their allowances by more than 50 in all. It's **noisy** if it does so only when the other refusals are counted as waste, and otherwise it's **clean**. Those are every 403, which says that a product is closed, and any other 4xx for a `first_fetch` or a `changed` forecast. A request for a warning is never one of them, and nor is one that an outage covers.
+A day is **wasteful** if its products' waste passes their allowances by more than 50 in all. It's **noisy** if it does so only when the other refusals are counted as waste, and otherwise it's **clean**. Those are every 403, which says that a product is closed, and any other 4xx for a `first_fetch` or a `changed` forecast. A request for a warning is never one of them, and nor is one that an outage covers.
 
 | Level | May fetch |
 |-|-|
@@ -82,7 +87,7 @@ A day is **wasteful** if the other products' waste passes their allowances by mo
 | `confined` | essential products and severe weather warnings |
 | `suspended` | severe weather warnings |
 
-A wasteful day drops a key one step, and starts a notice period of 7 days. Only a day that begins after that period can cost another.
+A saved grade stays until its day is reviewed again. A wasteful day drops a key one step, and starts a notice period of 7 days. Only a day that begins after that period can cost another.
 
 ## How a key gets back
 **Every 5 clean days in a row earn a step back,** whatever came after them, if a drop for an earlier day is still in force. They earn back the latest such drop, and never a later day's. The oldest five go first. The notice lists them, newest first, and only a day that's listed is **spent**.
@@ -125,10 +130,9 @@ The proofs take the store's word for what its tables do, and cover the calls tha
 - A request is waste only if the loaded records show that the key made it, had already got the forecast (for a refusal, in an earlier second), and the forecast hadn't changed since. That goes by the publications' times, and the saved seconds in which loads changed the ETag. That a load saves the right ones is only tested, and so is that they make no grade worse.
 - A request isn't waste if the key got a 5xx for that product since it last got the forecast, or in the last five minutes. A request for a warning is never waste.
 - Among the requests and changes that were read, every repeat of a published forecast that has none of those excuses, and none from an outage, is judged waste. That reading adds no false change, and that each of a day's requests is judged just once, are only tested.
-- A day is wasteful exactly when its waste passes the allowances by more than 50 in all, and clean exactly when it doesn't even with the other refusals added. Both leave out a product that kept within its polls and rechecks.
-- A day is clean if, for each product, the key made no more requests than the polls and rechecks in the day's schedule, or in one of its notices about an earlier day.
-- Those two rules count only the requests that were judged. Where judging stops in a flood, and that grading uses the right day's schedule, are only tested.
-- **It isn't proved, or always true, that a day is graded by the schedule that the holder read.** Grading fits the schedule afresh, so publications that were loaded in between can shorten it, and a key that followed it can be dropped (bug 1 in REVIEWS.md). A notice's schedule doesn't have this gap.
+- A day is wasteful exactly when its waste passes the allowances by more than 50 in all, and clean exactly when it doesn't even with the other refusals added.
+- A day is clean if the key made no more requests for each product than its allowance, which covers the polls and rechecks in each of its notices about an earlier day. It's also clean with up to 50 requests beyond what the schedules allow.
+- Those two rules count only the requests that were judged. Where judging stops in a flood, and that the allowance covers the schedules called safe above, are only tested.
 
 **Rechecks**
 - A schedule's rechecks are exactly the times 15 and 60 minutes after each poll that come before the next poll, wrapping around midnight.
@@ -165,7 +169,7 @@ The proofs take the store's word for what its tables do, and cover the calls tha
 **Privacy**
 - A holder who asks for another name's standing, notices or report gets the same 404, whatever is stored.
 - A key's own standing and feed don't depend on any other key's data.
-- A page of notices has only that key's. A report has only requests from that key's log, and only its own notices raise an allowance or excuse rechecks.
+- A page of notices has only that key's. A report has only requests from that key's log, and only its own notices raise an allowance.
 - These cover the functions that make those replies. That nothing else in a report, a cursor, a schedule or the catalog depends on another key is only tested, and so is signing in. Nothing checks how long a reply takes.
 
 ### Checked as it runs

@@ -70,10 +70,9 @@ pub fn DayReader.usages(edit self, state: State, key: Str) -> List<Usage> {
     if requests.is_empty() { continue }
     usage = Usage {
       product,
-      schedule: known.schedule,
       next_schedule: known.next_schedule,
-      notice_polls: notices.most_suggested(issued, product, @day, it => it.poll_at.size),
-      notice_requests: notices.most_suggested(issued, product, @day, it => it.polls_and_rechecks()),
+      scheduled_requests: known.scheduled_requests,
+      notice_requests: notices.most_suggested(issued, product, @day),
       requests,
       cut_off_at,
     }
@@ -194,16 +193,16 @@ pub fn outage_names(state: State, day: Date, usages: [Usage]) -> List<Text> {
 }
 
 // What requests for a product are compared with on one day.
-pub data ProductDay {
+data ProductDay {
   kind: Kind,
   changes: List<Moment>,
   tag_changes: List<Moment>,  // These count for verdicts, but not for schedules.
   outages: List<Span>,
-  schedule: Schedule,
+  scheduled_requests: Int,
   next_schedule: Schedule,
 }
 
-pub fn product_day(state: State, product: Str, day: Date) -> ProductDay? {
+fn product_day(state: State, product: Str, day: Date) -> ProductDay? {
   claim if result is some(found) { found.agrees_with(state, product, day) }
 
   kind = (try state.products.get(product)).kind
@@ -214,9 +213,14 @@ pub fn product_day(state: State, product: Str, day: Date) -> ProductDay? {
     changes,
     tag_changes: tag_changes_between(state, product, start - waste.retry_grace, start + 24h),
     outages: outages_of(state, product, day),
-    schedule: schedule.for_day(kind, changes, start),
+    scheduled_requests: schedule.most_requests(kind, changes, start),
     next_schedule: schedule.for_day(kind, changes, start + 24h),
   }
+}
+
+pub fn schedule_of(state: State, product: Str, kind: Kind, day: Date) -> Schedule {
+  start = day.start_of_day()
+  schedule.for_day(kind, changes_between(state, product, start - schedule.history, start), start)
 }
 
 fn outages_of(state: State, product: Str, day: Date) -> List<Span> {

@@ -392,7 +392,7 @@ test "a load's new ETag never adds to a key's waste or makes its grade worse" (
 // Hours since midnight, from 16 days before the judged day to the end of the next one.
 type Hour = Int where -384 <= it < 48
 
-test "the schedule that a holder is given for a day is the one that the day is graded by" (
+test "a day's allowance is the longest schedule given at its midnight, or at the two before" (
   published: List<(Hour, Release)>,
 ) {
   start = judged_day.start_of_day()
@@ -401,17 +401,22 @@ test "the schedule that a holder is given for a day is the one that the day is g
   var state = store_records([], [])
   for at in [start, start + 24h] { state.requests.put(("ann", at, "sea", "1"), download) }
 
-  // This is all that has been published when the next day begins.
-  var at_midnight = copy state
+  // These have all that's published when the next day begins, a day before that, and two days
+  // before.
+  var at_midnights = List.filled(3, copy state)
   for (hour, version) in published {
     state.publications.put(("sea", start + 1h * hour), version.name)
-    if hour < 24 {
-      at_midnight.publications.put(("sea", start + 1h * hour), version.name)
+    for days_before, edit earlier in at_midnights {
+      if hour < 24 - 24 * days_before {
+        earlier.publications.put(("sea", start + 1h * hour), version.name)
+      }
     }
   }
 
+  given = at_midnights.map(earlier => schedule_of(earlier, "sea", :standard, next_day))
   var first = DayReader.new(judged_day), second = DayReader.new(next_day)
-  graded_by = second.usages(state, "ann")[0].schedule
-  expect first.usages(at_midnight, "ann")[0].next_schedule == graded_by
-  expect product_day(at_midnight, "sea", next_day)?.schedule == some(graded_by)
+  expect schedule_of(state, "sea", :standard, next_day) == given[0]
+  expect first.usages(at_midnights[0], "ann")[0].next_schedule == given[0]
+  expect given.map(each => each.polls.size + each.rechecks.size).max()
+    == some(second.usages(state, "ann")[0].allowance())
 }

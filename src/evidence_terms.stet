@@ -65,9 +65,7 @@ spec fn honors_notices(state: State, key: Str, day: Date, usage: Usage) -> Bool 
   every number: Int {
     if state.notices.row((key, number)) is some(notice) and notice.day < day {
       every finding in notice.findings {
-        if finding.product == usage.product {
-          finding.poll_at.size <= usage.notice_polls and times_in(finding) <= usage.notice_requests
-        }
+        if finding.product == usage.product { times_in(finding) <= usage.notice_requests }
       }
     }
   }
@@ -83,11 +81,6 @@ spec fn times_in(finding: Finding) -> Int {
 // The requests are in the key's own log, and only a notice of its own lets it make more.
 pub spec fn is_own_usage(state: State, key: Str, usage: Usage) -> Bool {
   (every judged in usage.requests { is_logged(state, key, usage.product, judged.attempt) })
-    and (usage.notice_polls == 0 or any number: Int {
-      state.notices.row((key, number)) is some(notice) and any finding in notice.findings {
-        finding.product == usage.product and finding.poll_at.size == usage.notice_polls
-      }
-    })
     and (usage.notice_requests == 0 or any number: Int {
       state.notices.row((key, number)) is some(notice) and any finding in notice.findings {
         finding.product == usage.product and times_in(finding) == usage.notice_requests

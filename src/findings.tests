@@ -13,10 +13,9 @@ fn usage(product: Str, runs: [Int], allowance: Int = 1) -> Usage {
 
   Usage {
     product,
-    schedule: Schedule {},
     next_schedule: Schedule { polls: [TimeOfDay.from_ms_since_midnight(0)] },
-    notice_polls: allowance,
-    notice_requests: allowance,
+    scheduled_requests: allowance,
+    notice_requests: 0,
     requests: waste.judge(:standard, [Moment.epoch()], attempts),
   }
 }

@@ -1,4 +1,3 @@
-import time { TimeOfDay }
 import ./catalog { Kind }
 import ./waste { Attempt }
 
@@ -13,11 +12,8 @@ fn usage(count: Int, status: Int, kind: Kind = :standard) -> Usage {
 
   Usage {
     product: "city",
-    schedule: Schedule {
-      polls: List.filled_by(4, i => TimeOfDay.from_ms_since_midnight((6h * i).ms())),
-    },
     next_schedule: Schedule {},
-    notice_polls: 0,
+    scheduled_requests: 4,
     notice_requests: 0,
     requests: waste.judge(kind, [Moment.epoch()], attempts),
   }
@@ -37,17 +33,16 @@ test "products share the tolerance, but not their allowances" {
 
 // The same, but each of the four polls has two rechecks.
 fn with_rechecks(count: Int, status: Int) -> Usage {
-  var found = usage(count, status)
-  found.schedule.rechecks = found.schedule.polls.flat_map(at => [at.plus(15m), at.plus(60m)])
-  found
+  Usage { ..usage(count, status), scheduled_requests: 12 }
 }
 
-test "a product costs nothing within its polls and rechecks, and past them has just its allowance" {
+test "a product costs only what passes its polls and rechecks" {
   expect grade(List.filled(500, with_rechecks(13, 304)) + [usage(55, 200)]) == :clean
-  expect grade([with_rechecks(14, 304), usage(46, 200)]) == :clean
-  expect grade([with_rechecks(14, 304), usage(47, 200)]) == :wasteful
+  expect grade([with_rechecks(14, 304), usage(54, 200)]) == :clean
+  expect grade([with_rechecks(14, 304), usage(55, 200)]) == :wasteful
   expect grade(List.filled(500, with_rechecks(12, 403))) == :clean
-  expect grade(List.filled(6, with_rechecks(13, 403))) == :noisy
+  expect grade(List.filled(50, with_rechecks(13, 403))) == :clean
+  expect grade(List.filled(51, with_rechecks(13, 403))) == :noisy
 }
 
 // An outage or a late record can excuse a request, and so take a product back within its rechecks.

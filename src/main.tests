@@ -316,7 +316,7 @@ test "a report compares a day's requests with its real changes" {
     expect report.json_at("findings.0.rhythm") == `{"median_gap_seconds":60,"is_steady":true}`
     expect [0, 1, 2].map(i => report.text_at("findings.0.examples.{i}.id")) == ["1", "60", "119"]
     expect report.json_at("findings.0.poll_at") == `["01:01:00","20:01:00"]`
-    expect report.int_at("findings.0.allowance") == 1
+    expect report.int_at("findings.0.allowance") == 3
     expect report.json_at("findings.1.poll_at") == "[]"
     expect report.json_at("findings.1.verdicts") == `{"severe_warning":100}`
 
@@ -894,10 +894,11 @@ fn fetch_sea_at(key: Str, number: Int, times: [Duration]) {
 }
 
 test "a key that obeys its notice is restored, and keeps that allowance" {
-  (requests, grade) = each((192, "clean"), (193, "wasteful"))
+  (requests, grade) = each((195, "clean"), (196, "wasteful"))
   with_server(() => {
     suggested = warn_after_a_storm()
     expect suggested.size == 141
+    expect operator().get("/keys/ann/notices").int_at("notices.0.findings.0.recheck_at.size") == 3
     for date in 2..=6 {
       fetch_sea_at("ann", january(date), suggested)
       expect review(january(date)).int_at("wasteful") == 0
@@ -906,11 +907,11 @@ test "a key that obeys its notice is restored, and keeps that allowance" {
 
     expect operator().get("/keys/ann").text_at("level") == "good"
     expect report_on("ann", january(5)).int_at("findings.0.allowance") == 144
-    expect graded("ann", january(6)) == ("clean", 137, 141)
+    expect graded("ann", january(6)) == ("clean", 137, 144)
     expect report_on("ann", january(6)).int_at("findings.0.poll_at.size") == 4
 
     _ = log(polls("ann", "sea", day(january(7)) + 1m, requests))
-    expect graded("ann", january(7)) == (grade, requests - 1, 141)
+    expect graded("ann", january(7)) == (grade, requests - 1, 144)
   })
 }
 
@@ -919,7 +920,7 @@ test "a notice does nothing for another key" {
     suggested = warn_after_a_storm()
     _ = register("bo")
     fetch_sea_at("bo", january(6), suggested)
-    expect graded("bo", january(6)) == ("wasteful", 137, 4)
+    expect graded("bo", january(6)) == ("wasteful", 137, 12)
     expect review(january(6)).json_at("steps") == `[{"key":"bo","step":"dropped","level":"warned"}]`
   })
 }
@@ -1538,6 +1539,7 @@ test "a recheck wraps around midnight, but doesn't pass the first poll" {
 test "a poll at midnight has rechecks, unless the product hasn't changed in 14 days" {
   with_server(() => {
     _ = set_up_city([on(1, 23h + 59m)])
+    move_clock_to(on(15, 10h))
     expect times_in(city_schedule(15)) == ("00:00", "00:15 01:00")
     expect times_in(city_schedule(16)) == ("00:00", "")
   })
@@ -1625,7 +1627,7 @@ test "a key that makes every recheck in its notice is restored, though nothing i
     // By now the day's own schedule is one poll, and no recheck.
     for date in 20..25 {
       expect log(polls("ann", "sea", day(january(date)), suggested)).status() == 200
-      expect graded("ann", january(date)) == ("clean", 143, 72)
+      expect graded("ann", january(date)) == ("clean", 143, 144)
       expect review(january(date)).int_at("wasteful") == 0
     }
 

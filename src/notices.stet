@@ -59,23 +59,24 @@ pub fn steps_for(issued: [Notice], day: Date) -> List<Step> {
 
 // Returns the most requests that any of a key's notices about a day before `day` suggested for a
 // product, or 0 if none did. A holder sets their timer once, so nothing later takes that back.
-pub fn most_suggested(issued: [Notice], product: Str, day: Date, count: fn(Finding) -> Int) -> Int {
+pub fn most_suggested(issued: [Notice], product: Str, day: Date) -> Int {
   claim every notice in issued {
     every finding in notice.findings {
-      if notice.day < day and finding.product == product { count(finding) <= result }
+      if notice.day < day and finding.product == product { finding.polls_and_rechecks() <= result }
     }
   }
 
   claim result == 0 or any notice in issued {
-    notice.day < day
-      and any finding in notice.findings { finding.product == product and count(finding) == result }
+    notice.day < day and any finding in notice.findings {
+      finding.product == product and finding.polls_and_rechecks() == result
+    }
   }
 
   var most = 0
   for notice in issued {
     if notice.day >= day { continue }
     for finding in notice.findings {
-      if finding.product == product { most = max(most, count(finding)) }
+      if finding.product == product { most = max(most, finding.polls_and_rechecks()) }
     }
   }
 

@@ -53,14 +53,23 @@ fn show_schedule(
   product: Name,
   wanted: WantedDay,
 ) -> ScheduleView {
-  day = wanted.day else time.date(Clock.now())
-  found = error.found(database.read(request, state => evidence.product_day(state, product, day)))
-  if found.kind == :severe_warning {
-    fail error.conflict(
-      "Poll for severe weather warnings as often as you need.",
-      code: "always_open",
-    )
-  }
+  now = Clock.now()
+  day = wanted.day else time.date(now)
+  database.read(request, state => {
+    kind = error.found(state.products.get(product)).kind
+    if kind == :severe_warning {
+      fail error.conflict(
+        "Poll for severe weather warnings as often as you need.",
+        code: "always_open",
+      )
+    }
 
-  ScheduleView { product, day, poll_at: found.schedule.polls, recheck_at: found.schedule.rechecks }
+    // A later day's would be fitted to too little of its history.
+    if day > time.date(now + 24h) {
+      fail error.conflict("Schedules go no further than tomorrow.", code: "too_far_ahead")
+    }
+
+    found = evidence.schedule_of(state, product, kind, day)
+    ScheduleView { product, day, poll_at: found.polls, recheck_at: found.rechecks }
+  })
 }

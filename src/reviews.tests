@@ -79,11 +79,10 @@ data Told { key: KeyName, day: DayNumber, step: Step, polls: Map<ProductName, Co
 fn Told.notice(self) -> Notice {
   usages = @polls.map((product, count) => grading.Usage {
     product: product.name,
-    schedule: Schedule {},
     next_schedule: Schedule {
       polls: List.filled_by(count, i => time.TimeOfDay.from_ms_since_midnight((10m * i).ms())),
     },
-    notice_polls: 0,
+    scheduled_requests: 0,
     notice_requests: 0,
     requests: [],
   })
@@ -117,9 +116,9 @@ test "whatever is published, a key may poll as often as any of its earlier notic
   for key in KeyName.all {
     drops = history.filter(told => told.key == key and told.day < number and told.step == :dropped)
     for product in ProductName.all {
-      scheduled = evidence.product_day(state, product.name, day) else panic("it's in the catalog")
+      scheduled = evidence.schedule_of(state, product.name, :standard, day)
       suggested = drops.filter_map(told => told.polls.get(product)).max() else 0
-      allowance = max(scheduled.schedule.polls.size, suggested)
+      allowance = max(scheduled.polls.size + scheduled.rechecks.size, suggested)
       allowances[(key, product.name)] = allowance
       fetch(edit state, key, product, day, allowance)
     }
@@ -140,7 +139,8 @@ test "whatever is published, a key may poll as often as any of its earlier notic
 test "a notice's rechecks are safe after its day, and one from before rechecks suggests none" {
   (rechecks, told_on, grade) = each<(Int?, DayNumber, Grade)>(
     (some(72), 0, :clean),
-    (some(71), 0, :wasteful),
+    (some(22), 0, :clean),
+    (some(21), 0, :wasteful),
     (some(72), 1, :wasteful),
     (none, 0, :wasteful),
   )

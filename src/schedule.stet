@@ -36,6 +36,18 @@ pub fn for_day(kind: Kind, changes: [Moment], start: Moment) -> Schedule {
   Schedule { polls, rechecks: if recent.is_empty() { [] } else { rechecks_after(polls) } }
 }
 
+// The most polls and rechecks that a holder may have been given for the day that begins at `start`.
+// They can read that schedule before the last day's changes are loaded, or the last two days'.
+pub fn most_requests(kind: Kind, changes: [Moment], start: Moment) -> Int {
+  var most = 0
+  for days_missing in 0..=2 {
+    given = for_day(kind, changes.filter(at => at < start - 24h * days_missing), start)
+    most = max(most, given.polls.size + given.rechecks.size)
+  }
+
+  most
+}
+
 // A recheck has to come before the next poll.
 fn rechecks_after(polls: [TimeOfDay]) -> List<TimeOfDay> {
   proved require is_rising(polls)
