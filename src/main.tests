@@ -2000,6 +2000,31 @@ test "whenever a key read its schedule, it may follow it and make 50 more reques
   })
 }
 
+test "a notice says how many products it left out" {
+  with_server(() => {
+    (towns, ann, bob) = (add_towns(11), register("ann"), register("bob"))
+    move_clock_to(on(21, 10h))
+    change_all(towns, [on(1, 0s)])
+    for i, town in towns {
+      anns = polls("ann", town, on(2, 0s), 100) + polls("ann", town, on(20, 0s), 1)
+      expect log(anns + polls("bob", town, on(2, 0s), if i < 10 { 100 } else { 4 })).status() == 200
+    }
+
+    expect steps_on(2) == ["dropped warned", "dropped warned"]
+    sent = ann.get("/keys/ann/notices")
+    expect waste_in(sent, "notices.0.findings") == List.filled(10, (99, 3))
+    expect sent.text_at("notices.0.message").ends_with(
+      "recheck times. Products left out of this notice: 1. The report for 2027-03-02 has them all."
+    )
+
+    expect waste_in(report_on("ann", march(2))) == List.filled(11, (99, 3))
+    expect waste_in(report_on("ann", march(20))) == [(0, 1)] + List.filled(10, (0, 3))
+    expect report_on("ann", march(20)).text_at("findings.0.product") == towns[10]
+    expect not sent.contains(towns[10])
+    expect bob.get("/keys/bob/notices").text_at("notices.0.message").ends_with("recheck times.")
+  })
+}
+
 // A holder whose key has been warned. The next two tests find each route by themselves.
 fn set_up_customer(name: Str) -> Customer {
   add_products()
