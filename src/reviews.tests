@@ -163,6 +163,28 @@ test "a notice's rechecks are safe after its day, and one from before rechecks s
   expect assess_batch(state, nth_day(1), none)[0].grade == grade
 }
 
+// Each product is published once, long ago, so its allowance is 1, and a third download passes it.
+test "a drop's notice names or counts every product that passed its allowance" (seed: u64) {
+  var rng = random.new(seed), state = with_keys_and_products()
+  day = nth_day(0)
+  downloads: List<Int> = [60] + List.filled_by(rng.below(30), _ => rng.below(6))
+  for number, count in downloads {
+    state.products.put("{number}", Product { kind: :standard })
+    state.publications.put(("{number}", Moment.epoch()), "a")
+    for i in 0..count {
+      place = ("ann", day.start_of_day() + 1m * i, "{number}", "id")
+      state.requests.put(place, Answer { status: 200, bytes: 0 })
+    }
+  }
+
+  _ = apply_batch(edit state, assess_batch(state, day, none), day.start_of_day() + 25h)
+  notice = state.notices_to("ann")[0]
+  left_out = downloads.count(count => count >= 3) - notice.findings.size
+  expect notice.findings.size == 10 or (notice.findings.size < 10 and left_out == 0)
+  expect notice.message.cut_text("Products left out of this notice: ").1
+    == if left_out == 0 { none } else { some("{left_out}. The report for {day} has them all.") }
+}
+
 const first_day = 20_000
 
 fn date(number: Int) -> Date { Date.from_day_number(first_day + number) }
