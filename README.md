@@ -87,7 +87,7 @@ A day is **wasteful** if its products' waste passes their allowances by more tha
 | `confined` | essential products and severe weather warnings |
 | `suspended` | severe weather warnings |
 
-A saved grade stays until its day is reviewed again. A wasteful day drops a key one step, and starts a notice period of 7 days. Only a day that begins after that period can cost another.
+A saved grade stays until its day is reviewed again. A wasteful day drops a key one step, and starts a notice period of 7 days. Only a day that begins after that period can cost another. Its notice has findings for ten products at most, and its message says how many more passed their allowance. The day's report has them all.
 
 ## How a key gets back
 **Every 5 clean days in a row earn a step back,** whatever came after them, if a drop for an earlier day is still in force. They earn back the latest such drop, and never a later day's. The oldest five go first. The notice lists them, newest first, and only a day that's listed is **spent**.

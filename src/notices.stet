@@ -83,18 +83,30 @@ pub fn most_suggested(issued: [Notice], product: Str, day: Date) -> Int {
   most
 }
 
-pub fn message(taken: StepTaken, day: Date, new_level: Level, outages: [Text]) -> Text {
+pub fn message(
+  taken: StepTaken,
+  day: Date,
+  new_level: Level,
+  outages: [Text],
+  left_out: Int,
+) -> Text {
   access = access_at(new_level)
   match taken.step {
     :dropped => "This key wasted too many requests on {day}. {access} Poll at the suggested times:"
       + " every {standing.clean_days_per_step} clean days in a row earn a step back."
       + " If a poll finds nothing new, try again at the recheck times."
+      + products_left_out(left_out, day)
     :restored => "This key had {standing.clean_days_per_step} clean days in a row. {access}"
     :withdrawn if taken.drop == day => "{graded_again(day, outages)} {access}"
     :withdrawn =>
       "{graded_again(day, outages)} That step was already earned back, so the clean days"
         + " now count against the earlier drop, for {taken.drop}. {access}"
   }
+}
+
+fn products_left_out(count: Int, day: Date) -> Text {
+  if count == 0 { return "" }
+  " Products left out of this notice: {count}. The report for {day} has them all."
 }
 
 fn graded_again(day: Date, outages: [Text]) -> Text {

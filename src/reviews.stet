@@ -76,6 +76,7 @@ type Assessment {
   loads: Int,
   notice_count: Int,
   findings: List<Finding>,
+  left_out: Int = 0,         // how many other products passed their allowance
   outages: List<Text> = [],  // that the day's report lists, if the key has a drop to withdraw
 }
   // So a drop can always be explained.
@@ -89,13 +90,15 @@ fn assess_batch(state: State, day: Date, after_key: Text?) -> List<Assessment> {
     grade = grading.grade(usages)
     notice_count = state.notices.count_under(key)
     is_narrowed = state.standing_of(key).level() != :good
+    named: List<Finding> = if grade == :wasteful { findings.behind_a_drop(usages) } else { [] }
     batch.push(Assessment {
       key,
       day,
       grade,
       loads: state.loads,
       notice_count,
-      findings: if grade == :wasteful { findings.behind_a_drop(usages) } else { [] },
+      findings: named,
+      left_out: usages.count(usage => usage.excess_waste() > 0) - named.size,
       outages: if is_narrowed { evidence.outage_names(state, day, usages) } else { [] },
     })
 
@@ -246,7 +249,7 @@ fn apply(edit state: State, assessment: Assessment, now: Moment) -> Moved? {
     day,
     step,
     level,
-    message: notices.message(taken, day, level, assessment.outages),
+    message: notices.message(taken, day, level, assessment.outages, assessment.left_out),
     findings: if step == :dropped { assessment.findings } else { [] },
     clean_days,
   })
