@@ -300,6 +300,15 @@ test "the stored records are judged as a search of all of them would" (
   expect_plain_verdicts(published, log, outages, retagged)
 }
 
+// So the limits on a day's requests bound the memory that reading it takes.
+test "whatever else is logged, at most three attempts are kept for each of the day's requests" (
+  log: List<Logged>,
+) {
+  kept = DayReader.new(judged_day).read_log(store_records([], log), "ann")
+  in_day = log.count(line => line.key == :ann and 0 <= second_of(line.edge) < 86_400)
+  expect kept.by_product.values().sum(attempts => attempts.size) <= 3 * in_day
+}
+
 // Drawn logs are seldom busy enough for one record to decide a verdict. Here both keys download at
 // every edge, and there's one publication and one failure, each at any edge.
 test "no change or failure is lost or made up, at any edge" {

@@ -44,4 +44,10 @@ with server(), ThreadPoolExecutor(8) as pool, timed("loading"):
     for key in "ann", "zed":
         fetch(key, CATALOG[:1], range(midnight, midnight + 200 * 60, 60))
 
+    # On the first day each allowance is one request, so every product passes it.
+    fetch("mirror", CATALOG, [60, 120, 180])
+    fetch("mirror", CATALOG, [-DAY, 60 - DAY], status=403)
+
+assert review("each product refused", -DAY) == (3, 0, [])
 assert review("each product once", midnight) == (3, 2, [("ann", "warned"), ("zed", "warned")])
+assert review("each product wasted", 0) == (3, 1, [])
