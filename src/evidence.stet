@@ -7,8 +7,8 @@ import ./catalog { Kind }
 import ./downtime { Span }
 import ./findings { Finding }
 import ./grading { Usage }
-import ./notices
-import ./records { Version }
+import ./notices { Notice }
+import ./records { Answer, Version }
 import ./schedule { Schedule }
 import ./state { State, is_in_reach }
 import ./waste { Attempt, Judged }
@@ -20,19 +20,21 @@ const max_requests_judged = 1_000_000
 const max_warnings_shown = 100_000
 pub const memory_for_a_day = 1 << 30
 
-// Reads keys' requests on one day, and each product's publications just once for all of them. Give
-// it the same state each time.
+// Reads keys' requests on one day. While it has room, it keeps what it read of each product for the
+// next key, so give it the same state each time.
 pub type DayReader {
-  day: Date,
+  pub readonly day: Date,
   max_requests: Int,
   max_warnings: Int = max_warnings_shown,
   products: Map<Text, ProductDay> = Map(),
+  room: Int = 0,  // in bytes
 }
 
-pub fn DayReader.new(day: Date) -> DayReader {
-  DayReader { day, max_requests: max_requests_judged }
+pub fn DayReader.new(day: Date, room: Int = 0) -> DayReader {
+  DayReader { day, max_requests: max_requests_judged, room }
 }
 
+// This holds every product's usage at once. For a key of any size, take one `usage` at a time.
 pub fn DayReader.usages(edit self, state: State, key: Str) -> List<Usage> {
   proved require @agrees_with(state)
   claim @agrees_with(state) and @day == old @day
@@ -42,13 +44,9 @@ pub fn DayReader.usages(edit self, state: State, key: Str) -> List<Usage> {
   claim every usage in result { honors_notices(state, key, @day, usage) }
   claim every usage in result { honors_outages(state, usage) }
 
-  start = @day.start_of_day()
-  DayLog { by_product, forecasts_cut_at, warnings_cut_at } = @read_log(state, key)
-  if by_product.is_empty() { return [] }
-  issued = state.notices_to(key)
-
+  log = @read_log(state, key)
   var usages = List<Usage>()
-  for product, attempts in by_product {
+  for product, _ in log.by_product {
     invariant @agrees_with(state)
     invariant every usage in usages { is_fair_usage(state, key, usage) }
     invariant every usage in usages { usage.has_schedule_for_waste() }
@@ -56,50 +54,84 @@ pub fn DayReader.usages(edit self, state: State, key: Str) -> List<Usage> {
     invariant every usage in usages { honors_notices(state, key, @day, usage) }
     invariant every usage in usages { honors_outages(state, usage) }
 
-    known = @products.get_or_insert_by(product, () => {
-      product_day(state, product, @day) else panic("a logged product is in the catalog")
-    })
-
-    cut_off_at = if known.kind == :severe_warning { warnings_cut_at } else { forecasts_cut_at }
-    end = cut_off_at else (start + 24h)
-    var requests =
-      waste.judge(known.kind, known.changes, attempts, known.outages, known.tag_changes)
-    proof verdicts_are_borne_out(state, key, product, @day, known, by_product, end, requests)
-    proof outages_are_heeded(state, product, @day, known, requests)
-    requests.retain(judged => start <= judged.attempt.at < end)
-    if requests.is_empty() { continue }
-    usage = Usage {
-      product,
-      next_schedule: known.next_schedule,
-      scheduled_requests: known.scheduled_requests,
-      notice_requests: notices.most_suggested(issued, product, @day),
-      requests,
-      cut_off_at,
-    }
-
-    prove is_fair_usage(state, key, usage)
-    prove is_own_usage(state, key, usage)
-    prove honors_notices(state, key, @day, usage)
-    prove honors_outages(state, usage)
-    usages.push(usage)
+    if @usage(state, key, log, product) is some(usage) { usages.push(usage) }
   }
 
   usages
 }
 
-// A key's attempts and, if there were too many, the first second that wasn't read in full.
-data DayLog {
-  by_product: Map<Text, List<Attempt>>,
-  forecasts_cut_at: Moment?,
-  warnings_cut_at: Moment?,
+// Judges one of the log's products. Returns none if all of its requests were cut off.
+pub fn DayReader.usage(edit self, state: State, key: Str, log: DayLog, product: Str) -> Usage? {
+  proved require @agrees_with(state) and log.agrees_with(state, key, @day)
+  claim @agrees_with(state) and @day == old @day
+  claim if result is some(usage) { is_fair_usage(state, key, usage) }
+  claim if result is some(usage) { usage.has_schedule_for_waste() }
+  claim if result is some(usage) { is_own_usage(state, key, usage) }
+  claim if result is some(usage) { honors_notices(state, key, @day, usage) }
+  claim if result is some(usage) { honors_outages(state, usage) }
+
+  start = @day.start_of_day()
+  known = @read_product(state, product)
+  cut_off_at = if known.kind == :severe_warning {
+    log.warnings_cut_at
+  } else {
+    log.forecasts_cut_at
+  }
+
+  end = cut_off_at else (start + 24h)
+  attempts = log.by_product[product]
+  var requests = waste.judge(known.kind, known.changes, attempts, known.outages, known.tag_changes)
+  proof verdicts_are_borne_out(state, key, product, @day, known, log.by_product, end, requests)
+  proof outages_are_heeded(state, product, @day, known, requests)
+  requests.retain(judged => start <= judged.attempt.at < end)
+  if requests.is_empty() { return none }
+  Usage {
+    product,
+    next_schedule: known.next_schedule,
+    scheduled_requests: known.scheduled_requests,
+    notice_requests: notices.most_suggested(log.issued, product, @day),
+    requests,
+    cut_off_at,
+  }
 }
 
-// The log begins before midnight, since a failure then excuses the retries just after it.
-fn DayReader.read_log(self, state: State, key: Str) -> DayLog {
-  spec first = @day.start_of_day() - 5m
+fn DayReader.read_product(edit self, state: State, product: Str) -> ProductDay {
+  proved require @agrees_with(state)
+  claim @agrees_with(state) and @day == old @day and result.agrees_with(state, product, @day)
+
+  if @products.get(product) is some(known) { return known }
+  found = product_day(state, product, @day) else panic("a logged product is in the catalog")
+  if found.estimated_bytes() <= @room {
+    @room -= found.estimated_bytes()
+    @products[product] = found
+  }
+
+  found
+}
+
+// A key's attempts and notices and, if there were too many attempts, the first second that wasn't
+// read in full.
+pub type DayLog {
+  pub readonly by_product: Map<Text, List<Attempt>>,
+  forecasts_cut_at: Moment?,
+  warnings_cut_at: Moment?,
+  issued: List<Notice> = [],
+}
+
+pub fn DayReader.read_log(self, state: State, key: Str) -> DayLog {
+  claim result.by_product.is_empty() or result.agrees_with(state, key, @day)
+
+  var log = @read_day(state, key)
+  if log.by_product.is_empty() { return log }
+  add_last_minutes(edit log.by_product, state, key, @day)
+  log.issued = state.notices_to(key)
+  log
+}
+
+fn DayReader.read_day(self, state: State, key: Str) -> DayLog {
+  spec first = @day.start_of_day()
   spec end = @day.start_of_day() + 24h
-  claim if result.forecasts_cut_at is some(cut) { cut <= end and cut == to_second(cut) }
-  claim if result.warnings_cut_at is some(cut) { cut <= end }
+  claim result.is_cut_by(end)
 
   // Nothing is made up, and no request for a forecast is lost before the cut.
   claim are_logged(state, key, first, result.by_product)
@@ -110,30 +142,9 @@ fn DayReader.read_log(self, state: State, key: Str) -> DayLog {
   }
 
   start = @day.start_of_day()
-  prove every place: Place {
-    if place.0 == key {
-      starts_after((key, first), place) == (place.1 < first)
-        and starts_after((key, end), place) == (place.1 < end)
-    }
-  } by {
-    bounds_by_time(key, first, place)
-    bounds_by_time(key, end, place)
-  }
-
-  rows = state.requests.all()
-    .under(key)
-    .from((key, start - waste.retry_grace))
-    .before((key, start + 24h))
   var by_product = Map<Text, List<Attempt>>()
   var forecasts = 0, warnings = 0, warnings_cut_at: Moment? = none
-  prove every place: Place {
-    identical(
-      rows.plan.rows.get(place),
-      if place.0 == key and first <= place.1 < end { state.requests.row(place) } else { none },
-    )
-  }
-
-  for row in rows {
+  for row in requests_between(state, key, start, start + 24h) {
     invariant are_logged(state, key, first, by_product)
     invariant every place: Place {
       if place.0 == key and first <= place.1 < end and _rest.rows_left().get(place) is none {
@@ -144,10 +155,7 @@ fn DayReader.read_log(self, state: State, key: Str) -> DayLog {
     (_, at, product, id) = row.key()
     answer = row.value()
     attempt = Attempt { id, at: to_second(at), status: answer.status, bytes: answer.bytes }
-    if at < start {
-      // These don't count toward a limit. One of each status in a second says all that matters.
-      if by_product.get(product) is some(earlier) and has_twin(earlier, attempt) { continue }
-    } else if state.products.get(product)?.kind == some(:severe_warning) {
+    if state.products.get(product)?.kind == some(:severe_warning) {
       if warnings == @max_warnings {
         warnings_cut_at = warnings_cut_at else attempt.at
         continue
@@ -172,34 +180,87 @@ fn DayReader.read_log(self, state: State, key: Str) -> DayLog {
   DayLog { by_product, forecasts_cut_at: none, warnings_cut_at }
 }
 
-// Whether one of the attempts just before this one has the same second and status.
-fn has_twin(earlier: [Attempt], attempt: Attempt) -> Bool {
-  claim if result {
-    any twin in earlier { twin.at == attempt.at and twin.status == attempt.status }
+// A download or a failure in the five minutes before midnight bears on the day's first requests.
+// These count toward no limit, so this adds just the last of each, for just the day's products.
+fn add_last_minutes(edit by_product: Map<Text, List<Attempt>>, state: State, key: Str, day: Date) {
+  spec first = day.start_of_day() - 5m
+  proved require are_logged(state, key, first, by_product)
+  claim are_logged(state, key, first, by_product) and adds_to(old by_product, by_product)
+  claim every place: Place {
+    if place.0 == key and first <= place.1 < day.start_of_day() {
+      is_stood_for(state, place, day, by_product)
+    }
   }
 
-  for other in reverse earlier {
-    if other.at != attempt.at { break }
-    if other.status == attempt.status { return true }
+  start = day.start_of_day()
+  for row in requests_between(state, key, start - waste.retry_grace, start).reversed() {
+    invariant are_logged(state, key, first, by_product) and adds_to(old by_product, by_product)
+    invariant every place: Place {
+      if place.0 == key and first <= place.1 < start and _rest.rows_left().get(place) is none {
+        is_stood_for(state, place, day, by_product)
+      }
+    }
+
+    (_, at, product, id) = row.key()
+    answer = row.value()
+    attempt = Attempt { id, at: to_second(at), status: answer.status, bytes: answer.bytes }
+    if attempt.outcome() is :refused | :inconclusive { continue }
+    edit attempts = by_product.get(product) else continue
+    has_later = attempts.first_items(2).any(later => {
+      attempt.at <= later.at < start and later.is_failure() == attempt.is_failure()
+    })
+
+    if not has_later { attempts.insert(0, attempt) }
+  }
+}
+
+fn requests_between(
+  state: State,
+  key: Str,
+  first: Moment,
+  end: Moment,
+) -> store.Iter<Place, Answer, store.OnDisk> {
+  claim not result.has_started
+  claim every place: Place {
+    identical(
+      result.plan.rows.get(place),
+      if place.0 == key and first <= place.1 < end { state.requests.row(place) } else { none },
+    )
   }
 
-  false
+  prove every place: Place {
+    if place.0 == key {
+      starts_after((key, first), place) == (place.1 < first)
+        and starts_after((key, end), place) == (place.1 < end)
+    }
+  } by {
+    bounds_by_time(key, first, place)
+    bounds_by_time(key, end, place)
+  }
+
+  state.requests.all().under(key).from((key, first)).before((key, end))
 }
 
 // The names of the outages that reach a day for any of these products, sorted.
-pub fn outage_names(state: State, day: Date, usages: [Usage]) -> List<Text> {
-  if usages.is_empty() { return [] }
-  state.outages_on(day, usages.map(usage => usage.product)).map(((name, _)) => name).sorted()
+pub fn outage_names(state: State, day: Date, products: [Text]) -> List<Text> {
+  if products.is_empty() { return [] }
+  state.outages_on(day, products).map(((name, _)) => name).sorted()
 }
 
 // What requests for a product are compared with on one day.
 data ProductDay {
   kind: Kind,
+  // those that bear on the day, and one to show that there were earlier ones
   changes: List<Moment>,
   tag_changes: List<Moment>,  // These count for verdicts, but not for schedules.
   outages: List<Span>,
   scheduled_requests: Int,
   next_schedule: Schedule,
+}
+
+fn ProductDay.estimated_bytes(self) -> Int {
+  times_of_day = @next_schedule.polls.size + @next_schedule.rechecks.size
+  512 + 8 * (@changes.size + @tag_changes.size) + 16 * @outages.size + 32 * times_of_day
 }
 
 fn product_day(state: State, product: Str, day: Date) -> ProductDay? {
@@ -208,10 +269,11 @@ fn product_day(state: State, product: Str, day: Date) -> ProductDay? {
   kind = (try state.products.get(product)).kind
   start = day.start_of_day()
   changes = changes_between(state, product, start - schedule.history, start + 24h)
+  first = start - waste.retry_grace
   ProductDay {
     kind,
-    changes,
-    tag_changes: tag_changes_between(state, product, start - waste.retry_grace, start + 24h),
+    changes: changes.filter(at => at >= first or at == changes[0]),
+    tag_changes: tag_changes_between(state, product, first, start + 24h),
     outages: outages_of(state, product, day),
     scheduled_requests: schedule.most_requests(kind, changes, start),
     next_schedule: schedule.for_day(kind, changes, start + 24h),

@@ -58,10 +58,11 @@ test "requests for warnings have a limit too, and so do those before midnight" {
     state.requests.put(("ann", start - 1s, "sea", "{i}"), Answer { status, bytes: 0 })
   }
 
+  state.requests.put(("ann", start + 1h, "sea", "1"), Answer { status: 304, bytes: 0 })
   var reader = DayReader { day: judged_day, max_requests: 1, max_warnings: 3 }
-  expect reader.read_log(state, "ann").by_product["sea"].map(each => each.status) == [200, 503]
+  expect reader.read_log(state, "ann").by_product["sea"].map(each => each.status) == [200, 503, 304]
   expect reader.usages(state, "ann").map(usage => (usage.requests.size, usage.cut_off_at))
-    == [(3, some(start + 3s))]
+    == [(3, some(start + 3s)), (1, none)]
 }
 
 // Two of these share a whole second, and another is in the next.
@@ -298,6 +299,22 @@ test "the stored records are judged as a search of all of them would" (
   expect_plain_verdicts(published, log)
   expect_plain_verdicts(published, log, outages)
   expect_plain_verdicts(published, log, outages, retagged)
+}
+
+test "a reader judges alike, however much room it has to keep products" (
+  published: List<Published>,
+  log: List<Logged>,
+  outages: List<Declared>,
+) {
+  state = store_records(published, log, outages)
+  for room in [600, 1 << 20] {
+    var plain = DayReader(judged_day), keeping = DayReader(judged_day, room)
+    for key in KeyName.all {
+      expect keeping.usages(state, key.name) == plain.usages(state, key.name)
+    }
+
+    expect plain.products.is_empty() and keeping.products.size <= room / 512
+  }
 }
 
 // So the limits on a day's requests bound the memory that reading it takes.

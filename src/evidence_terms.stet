@@ -189,6 +189,66 @@ spec fn is_read(state: State, place: Place, by_product: Map<Text, List<Attempt>>
   }
 }
 
+// Whether the failure that's stored here, if there is one, or a later one before the day, is among
+// its product's attempts, if that has any.
+spec fn is_stood_for(
+  state: State,
+  place: Place,
+  day: Date,
+  by_product: Map<Text, List<Attempt>>,
+) -> Bool {
+  if is_failure(state, place) and by_product.get(place.2) is some(attempts) {
+    any attempt in attempts {
+      attempt.status >= 500 and to_second(place.1) <= attempt.at < day.start_of_day()
+    }
+  }
+}
+
+// Whether every attempt in the first is in the second.
+spec fn adds_to(before: Map<Text, List<Attempt>>, after: Map<Text, List<Attempt>>) -> Bool {
+  every product, attempts in before {
+    after.get(product) is some(more) and every attempt in attempts { more.has(attempt) }
+  }
+}
+
+spec fn DayLog.is_cut_by(self, end: Moment) -> Bool {
+  (if @forecasts_cut_at is some(cut) { cut <= end and cut == to_second(cut) })
+    and if @warnings_cut_at is some(cut) { cut <= end }
+}
+
+// Whether nothing is missing that bears on the day's requests for forecasts before `end`.
+spec fn are_all_read(
+  state: State,
+  key: Str,
+  day: Date,
+  end: Moment,
+  by_product: Map<Text, List<Attempt>>,
+) -> Bool {
+  start = day.start_of_day()
+  (every place: Place {
+    if place.0 == key and start <= place.1 < end { is_read(state, place, by_product) }
+  })
+    and every place: Place {
+      if place.0 == key and start - 5m <= place.1 < start {
+        is_stood_for(state, place, day, by_product)
+      }
+    }
+}
+
+// Whether this is a key's log for a day, with just its notices.
+pub spec fn DayLog.agrees_with(self, state: State, key: Str, day: Date) -> Bool {
+  end = day.start_of_day() + 24h
+  @is_cut_by(end)
+    and are_logged(state, key, day.start_of_day() - 5m, @by_product)
+    and are_all_read(state, key, day, @forecasts_cut_at else end, @by_product)
+    and (every notice in @issued { state.has_notice(key, notice) })
+    and every number: Int {
+      if state.notices.row((key, number)) is some(stored) {
+        any notice in @issued { identical(notice, stored) }
+      }
+    }
+}
+
 // ## Lemmas
 
 spec fn starts_after(bound: store.Prefix<Place>, place: Place) -> Bool { bound.follows(place) }
@@ -215,9 +275,9 @@ proof fn verdicts_are_borne_out(
   require known.agrees_with(state, product, day)
   require are_logged(state, key, first, by_product)
   require if known.kind != :severe_warning {
-    end == to_second(end) and end <= day.start_of_day() + 24h and every place: Place {
-      if place.0 == key and first <= place.1 < end { is_read(state, place, by_product) }
-    }
+    end == to_second(end)
+      and end <= day.start_of_day() + 24h
+      and are_all_read(state, key, day, end, by_product)
   }
 
   require every judged in all { waste.heeds_tag_changes(judged, known.tag_changes) }

@@ -37,17 +37,28 @@ pub fn worst_first(usages: [Usage]) -> List<Finding> {
 
 fn rank(found: Finding) -> (Bool, Int) { (found.wasted == 0, found.allowance - found.wasted) }
 
-// Returns the worst of the products whose waste counted against the day, for a drop's notice.
-pub fn behind_a_drop(usages: [Usage]) -> List<Finding> {
-  proved require every usage in usages { usage.has_schedule_for_waste() }
-  claim if any usage in usages { usage.excess_waste() > 0 } { not result.is_empty() }
-  claim every each in result { not each.examples.is_empty() and not each.poll_at.is_empty() }
+// The worst of the products whose waste counted against a day, for a drop's notice, and how many
+// others did.
+pub type Worst { pub readonly findings: List<Finding>, pub readonly left_out: Int }
+  claim every each in @findings { not each.examples.is_empty() and not each.poll_at.is_empty() }
+  claim @findings.size <= 10 and (@left_out == 0 or @findings.size == 10)
 
-  var found =
-    usages.filter_map(usage => if usage.excess_waste() > 0 { finding(usage) } else { none })
-  found.sort_by(each => rank(each))
-  found.truncate(findings_per_notice)
-  found
+pub fn Worst.new() -> Worst { Worst { findings: [], left_out: 0 } }
+
+pub fn Worst.add(edit self, usage: Usage) {
+  proved require usage.has_schedule_for_waste()
+
+  // A product that passed its allowance is either named or counted, and no other is.
+  claim @findings.size + @left_out - (old @findings.size + old @left_out)
+    == if usage.wasted() > usage.allowance() { 1 } else { 0 }
+
+  if usage.excess_waste() == 0 { return }
+  @findings.push(finding(usage))
+  @findings.sort_by(each => rank(each))
+  if @findings.size > findings_per_notice {
+    @findings.truncate(findings_per_notice)
+    @left_out += 1
+  }
 }
 
 fn finding(usage: Usage) -> Finding {

@@ -20,6 +20,12 @@ fn usage(product: Str, runs: [Int], allowance: Int = 1) -> Usage {
   }
 }
 
+fn behind_a_drop(usages: [Usage]) -> List<Finding> {
+  var worst = Worst()
+  for each in usages { worst.add(each) }
+  worst.findings
+}
+
 test "a drop names the ten products that passed their allowance by most" {
   usages = List.filled_by(12, i => usage("{i}", [30], allowance: 12 - i))
   expect behind_a_drop(usages).map(each => each.product) == List.filled_by(10, i => "{11 - i}")

@@ -45,6 +45,20 @@ fn is_noise(judged: Judged) -> Bool {
     or (judged.verdict is :first_fetch | :changed and judged.attempt.outcome() == :refused)
 }
 
+// How far a day's products have passed their allowances, in all.
+pub type Excess { pub readonly waste: Int, noise: Int }
+
+pub fn Excess.new() -> Excess { Excess { waste: 0, noise: 0 } }
+
+pub fn Excess.add(edit self, usage: Usage) {
+  @waste += usage.excess_waste()
+  @noise += usage.excess_noise()
+}
+
+pub fn Excess.grade(self) -> Grade {
+  if @waste > tolerance { :wasteful } else if @noise > tolerance { :noisy } else { :clean }
+}
+
 pub fn grade(usages: [Usage]) -> Grade {
   // Polling no more often than suggested is clean, whatever the agency published or answered.
   claim if every usage in usages {
@@ -81,8 +95,15 @@ pub fn grade(usages: [Usage]) -> Grade {
     usages.sum(usage => beyond_allowance(usage, closed_in(usage))) <= 50
   }
 
-  if usages.sum(usage => usage.excess_waste()) > tolerance { return :wasteful }
-  if usages.sum(usage => usage.excess_noise()) > tolerance { :noisy } else { :clean }
+  var excess = Excess()
+  for done, usage in usages {
+    invariant excess.waste == usages[..done].sum(each => each.excess_waste())
+    invariant excess.noise == usages[..done].sum(each => each.excess_noise())
+
+    excess.add(usage)
+  }
+
+  excess.grade()
 }
 
 // The claims count for themselves, so that they don't share a slip with the code above.

@@ -59,6 +59,6 @@ pub fn report_reply(state: State, caller: MaybeStaff<Text>, key: Str, day: Date)
     day,
     grade: grading.grade(usages),
     findings: findings.worst_first(usages),
-    outages: evidence.outage_names(state, day, usages),
+    outages: evidence.outage_names(state, day, usages.map(usage => usage.product)),
   }
 }

@@ -4,7 +4,7 @@ import json { Json }
 import time { Date, Timestamp }
 import server/http { Request, Staff }
 import server/verbs { Verbs }
-import ./evidence
+import ./evidence { DayReader }
 import ./findings { Finding }
 import ./grading
 import ./notices { Notice }
@@ -18,6 +18,9 @@ pub fn add_routes(edit router: http.Router<Text>) {
 }
 
 const keys_per_batch = 100
+
+// A batch's keys share what was read of this many bytes of products, or over 100,000 hourly ones.
+const room_for_products = 256 << 20
 
 // A narrowed key's notices are read while other writers wait, so a batch ends once it has this
 // many.
@@ -84,29 +87,45 @@ type Assessment {
   claim every each in @findings { not each.examples.is_empty() and not each.poll_at.is_empty() }
 
 fn assess_batch(state: State, day: Date, after_key: Text?) -> List<Assessment> {
-  var reader = evidence.DayReader.new(day), batch = List<Assessment>(), notices_to_read = 0
+  var reader = DayReader(day, room_for_products), batch = List<Assessment>(), notices_to_read = 0
   for key in state.keys.all().after(after_key).limit(keys_per_batch).keys() {
-    usages = reader.usages(state, key)
-    grade = grading.grade(usages)
-    notice_count = state.notices.count_under(key)
-    is_narrowed = state.standing_of(key).level() != :good
-    named: List<Finding> = if grade == :wasteful { findings.behind_a_drop(usages) } else { [] }
-    batch.push(Assessment {
-      key,
-      day,
-      grade,
-      loads: state.loads,
-      notice_count,
-      findings: named,
-      left_out: usages.count(usage => usage.excess_waste() > 0) - named.size,
-      outages: if is_narrowed { evidence.outage_names(state, day, usages) } else { [] },
-    })
-
-    if is_narrowed { notices_to_read += notice_count }
+    assessment = assess(edit reader, state, key)
+    if state.standing_of(key).level() != :good { notices_to_read += assessment.notice_count }
+    batch.push(assessment)
     if notices_to_read >= notices_per_batch { break }
   }
 
   batch
+}
+
+// A key may have fetched the whole catalog, so this holds one product's usage at a time.
+fn assess(edit reader: DayReader, state: State, key: Str) -> Assessment {
+  proved require reader.agrees_with(state)
+  claim reader.agrees_with(state)
+
+  log = reader.read_log(state, key)
+  is_narrowed = state.standing_of(key).level() != :good
+  var excess = grading.Excess(), worst = findings.Worst(), products = List<Text>()
+  for product, _ in log.by_product {
+    invariant reader.agrees_with(state) and reader.day == old reader.day
+    invariant if excess.waste > 0 { not worst.findings.is_empty() }
+
+    usage = reader.usage(state, key, log, product) else continue
+    excess.add(usage)
+    worst.add(usage)
+    if is_narrowed { products.push(product) }
+  }
+
+  Assessment {
+    key,
+    day: reader.day,
+    grade: excess.grade(),
+    loads: state.loads,
+    notice_count: state.notices.count_under(key),
+    findings: worst.findings,
+    left_out: worst.left_out,
+    outages: evidence.outage_names(state, reader.day, products),
+  }
 }
 
 // Saves nothing and returns none if another review has sent one of these keys a notice since it was

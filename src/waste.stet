@@ -20,6 +20,8 @@ table outcome_of(status: Status) -> Outcome {
 
 pub fn Attempt.outcome(self) -> Outcome { outcome_of(@status) }
 
+pub fn Attempt.is_failure(self) -> Bool { @outcome() == :agency_failed }
+
 pub fn Attempt.found_product_closed(self) -> Bool { @status == 403 }
 
 pub table Verdict     | is_waste: Bool {
