@@ -254,7 +254,7 @@ data ProductDay {
   changes: List<Moment>,
   tag_changes: List<Moment>,  // These count for verdicts, but not for schedules.
   outages: List<Span>,
-  scheduled_requests: Int,
+  scheduled_requests: Size,
   next_schedule: Schedule,
 }
 

@@ -10,8 +10,8 @@ const tolerance = 50
 pub data Usage {
   product: Text,
   next_schedule: Schedule,
-  scheduled_requests: Int,  // the most polls and rechecks that it may have been given for the day
-  notice_requests: Int,     // the most that its notices about earlier days suggested
+  scheduled_requests: Size,  // the most polls and rechecks that it may have been given for the day
+  notice_requests: Int,      // the most that its notices about earlier days suggested
   requests: List<Judged>,
   cut_off_at: Moment? = none,  // where judging stopped, on a day with too many requests
 }

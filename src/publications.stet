@@ -36,7 +36,7 @@ fn add_batch(edit state: State, batch: [Publication], now: Moment) -> Int {
 
   products = Set.of<Text>(batch.map(publication => publication.product)).keys()
   was_served = Map.of(products, product => (product, served(state, product)))
-  old_tags = Map.of(products, product => (product, current_tag(state, product)))
+  old_tags = Map.of(products, product => (product, tag_at(state, product, was_served[product]?.at)))
   var added = 0, latest_new = Map<Text, Moment>()
   for index, publication in batch {
     invariant state.has_records_of(old state)
@@ -53,7 +53,7 @@ fn add_batch(edit state: State, batch: [Publication], now: Moment) -> Int {
   }
 
   for product, old_tag in old_tags {
-    if current_tag(state, product) == old_tag { continue }
+    if tag_at(state, product, served(state, product)?.at) == old_tag { continue }
     state.tag_changes.put((product, now.round_down(1s)), ())
   }
 
@@ -106,8 +106,8 @@ fn tag_of(version: Version, has_content: Bool) -> Text {
   if has_content { version } else { "{version}~" }
 }
 
-fn current_tag(state: State, product: Str) -> Text? {
-  (_, version) = try served_version(state, product)
+fn tag_at(state: State, product: Str, at: Moment?) -> Text? {
+  version = version_at(state, product, try at)
   tag_of(version, state.contents.has((product, version)))
 }
 
@@ -125,8 +125,8 @@ pub fn fetch(state: State, key: Str, product: Name) -> Publication {
   }
 
   access.check_may_fetch(state, key, product)
-  (at, version) =
-    served_version(state, product) else fail error.not_found("Nothing has been published yet.")
+  at = served(state, product)?.at else fail error.not_found("Nothing has been published yet.")
+  version = version_at(state, product, at)
   Publication {
     product,
     at: Timestamp.of(at),
@@ -135,9 +135,8 @@ pub fn fetch(state: State, key: Str, product: Name) -> Publication {
   }
 }
 
-fn served_version(state: State, product: Str) -> (Moment, Version)? {
-  at = (try served(state, product)).at
-  (at, state.publications.get((product, at)) else panic("what's served was loaded"))
+fn version_at(state: State, product: Str, at: Moment) -> Version {
+  state.publications.get((product, at)) else panic("what's served was loaded")
 }
 
 fn served(state: State, product: Str) -> Served? {

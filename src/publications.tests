@@ -10,9 +10,10 @@ test "a publication with no time of load gives way to an earlier one only while 
   // Earlier releases saved no more than this.
   var state = State {}
   state.products.put("alerts", Product { kind: :severe_warning })
+  state.keys.put("ann", ApiKey { holder: "Ann", secret_hash: "hash" })
   state.publications.put(("alerts", noon - 2h), "older")
   state.publications.put(("alerts", noon + old_at), "old")
-  expect served_version(state, "alerts")?.1 == some("old")
+  expect fetch(state, "ann", "alerts").version == "old"
 
   new = Publication {
     product: "alerts",
@@ -22,7 +23,7 @@ test "a publication with no time of load gives way to an earlier one only while 
   }
 
   expect add_batch(edit state, [new], noon) == 1
-  expect served_version(state, "alerts")?.1 == some(version)
+  expect fetch(state, "ann", "alerts").version == version
 }
 
 type Release = a | b

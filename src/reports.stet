@@ -15,9 +15,9 @@ import ./standing { Grade }
 import ./state { State, database }
 
 pub fn add_routes(edit router: http.Router<Text>) {
-  router.with(http.Options { time_limit: 5m, memory: evidence.memory_for_a_day }, group => {
-    group.read("GET /keys/:key/days/:day", show)
-  })
+  // A report may compute for 40 times `cpu` in all, and fits four schedules for each product.
+  options = http.Options { time_limit: 5m, cpu: 400ms, memory: evidence.memory_for_a_day }
+  router.with(options, group => { group.read("GET /keys/:key/days/:day", show) })
 }
 
 // A report reads a whole day's log, and the holders with the longest are those who poll in a loop.

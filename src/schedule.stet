@@ -38,7 +38,7 @@ pub fn for_day(kind: Kind, changes: [Moment], start: Moment) -> Schedule {
 
 // The most polls and rechecks that a holder may have been given for the day that begins at `start`.
 // They can read that schedule before the last day's changes are loaded, or the last two days'.
-pub fn most_requests(kind: Kind, changes: [Moment], start: Moment) -> Int {
+pub fn most_requests(kind: Kind, changes: [Moment], start: Moment) -> Size {
   var most = 0
   for days_missing in 0..=2 {
     given = for_day(kind, changes.filter(at => at < start - 24h * days_missing), start)

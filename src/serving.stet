@@ -12,7 +12,7 @@ pub fn Served.gives_way_to(self, new_at: Moment, now: Moment) -> Bool {
   claim if new_at > @at { result }
 
   // Nor by what's older on both clocks.
-  claim if new_at < @at and @loaded_at is some(loaded) and new_at <= loaded - 1s { not result }
+  claim if new_at < @at and @loaded_at is some(loaded) and loaded - new_at >= 1s { not result }
 
   // If its time is still ahead, it was loaded early, and this is the earliest that could have been.
   loaded = @loaded_at else if now < @at { @at - records.max_clock_skew } else { @at }
