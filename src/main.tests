@@ -1744,6 +1744,22 @@ test "of two warnings in one batch, the one with the later time is served" {
   })
 }
 
+test "of warnings that are loaded at once, the newest is served" {
+  with_server(() => {
+    ann = set_up()
+    publish_at(10h, [warning("Watch", 10h + 4m)])
+    move_clock_to(on(1, 10h + 3m))
+    warnings = [
+      warning("Take cover", 10h + 1m),
+      warning("All clear", 10h + 2m),
+      warning("Watch", 10h + 4m),
+    ]
+    statuses = simulate(only: [], () => tasks.map(warnings, each => publish([each]).status()))
+    expect statuses == [200, 200, 200]
+    expect ann.get("/feed/alerts").text_at("content") == "All clear"
+  })
+}
+
 // How far a publication's time is ahead of its load. Loads are a minute apart, so some repeat.
 const leads: List<Duration> = [-1h, -2m, -61s, -1m, -1s, 0s, 1s, 1m, 4m, 5m]
 type Lead = Int where 0 <= it < 10

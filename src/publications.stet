@@ -36,25 +36,33 @@ fn add_batch(edit state: State, batch: [Publication], now: Moment) -> Int {
 
   products = Set.of<Text>(batch.map(publication => publication.product)).keys()
   was_served = Map.of(products, product => (product, served(state, product)))
-  old_tags = Map.of(products, product => (product, tag_at(state, product, was_served[product]?.at)))
-  var added = 0, latest_new = Map<Text, Moment>()
+  var added = 0, latest_new = Map<Text, (Moment, Version)>(), new_contents = Set<(Text, Text)>()
   for index, publication in batch {
     invariant state.has_records_of(old state)
 
+    Publication { product, at, version, content } = publication
+    if content is not none and not state.contents.has((product, version)) {
+      new_contents.add((product, version))
+    }
+
     if not add(edit state, publication, "publications[{index}]", now) { continue }
     added += 1
-    at = publication.at.moment()
-    latest_new[publication.product] = max(at, latest_new.get(publication.product) else at)
+    if latest_new.get(product) is some((other, _)) and other > at.moment() { continue }
+    latest_new[product] = (at.moment(), version)
   }
 
-  for product, at in latest_new {
-    if was_served[product] is some(was) and not was.gives_way_to(at, now) { continue }
-    state.served.put(product, Served { at, loaded_at: now })
-  }
+  for product, was in was_served {
+    old_version = was.map(each => version_at(state, product, each.at))
+    var version = old_version
+    if latest_new.get(product) is some((at, new)) and (was?.gives_way_to(at, now) else true) {
+      state.served.put(product, Served { at, loaded_at: now })
+      version = new
+    }
 
-  for product, old_tag in old_tags {
-    if tag_at(state, product, served(state, product)?.at) == old_tag { continue }
-    state.tag_changes.put((product, now.round_down(1s)), ())
+    // Comparing the tags themselves would read every product's content while other writers wait.
+    if version != old_version or (version is some(same) and new_contents.has((product, same))) {
+      state.tag_changes.put((product, now.round_down(1s)), ())
+    }
   }
 
   added
@@ -93,8 +101,7 @@ fn feed(caller: SignedIn<Text>, request: Request, product: Name) -> Response {
   publication = database.read(request, state => fetch(state, key, product))
 
   // The tag is weak, since a reissue of the same version has another time.
-  tag = tag_of(publication.version, publication.content is not none)
-  current = http.Version { tag, weak: true }
+  current = http.Version { tag: publication.tag(), weak: true }
   condition = request.check_preconditions(current)
   if condition is not :full { return condition.empty_response(current) }
   http.json_of(200, publication).header("etag", current.etag())
@@ -102,13 +109,8 @@ fn feed(caller: SignedIn<Text>, request: Request, product: Name) -> Response {
 
 // A version's content may be loaded later, and those who fetched it before then need it too. No
 // version has a ~ in it.
-fn tag_of(version: Version, has_content: Bool) -> Text {
-  if has_content { version } else { "{version}~" }
-}
-
-fn tag_at(state: State, product: Str, at: Moment?) -> Text? {
-  version = version_at(state, product, try at)
-  tag_of(version, state.contents.has((product, version)))
+fn Publication.tag(self) -> Text {
+  if @content is none { "{@version}~" } else { @version }
 }
 
 pub fn fetch(state: State, key: Str, product: Name) -> Publication {

@@ -28,10 +28,12 @@ test "what was loaded is never changed or removed" {
   var before = State {}
   before.publications.put(("city", now), "a")
   before.contents.put(("city", "a"), "Sun")
+  before.tag_changes.put(("city", now), ())
   before.requests.put(("ann", now, "city", "1"), Answer { status: 503, bytes: 0 })
   expect allows_load(before, state => state.publications.put(("radar", now), "a"))
   expect not allows_load(before, state => state.publications.put(("city", now), "b"))
   expect not allows_load(before, state => state.contents.put(("city", "a"), "Rain"))
+  expect not allows_load(before, state => state.tag_changes.remove(("city", now)))
   expect not allows_load(before, state => state.requests.remove(("ann", now, "city", "1")))
 }
 
@@ -96,6 +98,7 @@ test "every load is counted" {
   expect not allows(before, state => state.publications.put(("city", now), "a"))
   expect not allows(before, state => state.requests.put(("ann", now, "city", "1"), answer))
   expect not allows(before, state => state.products.put("city", Product { kind: :standard }))
+  expect not allows(before, state => state.tag_changes.put(("city", now), ()))
   expect not allows(before, state => state.loads = 0)
 }
 
