@@ -7,7 +7,9 @@ A weather feed service that compares each key's requests with when forecasts rea
     export OPERATOR=$(python3 -c 'import secrets; print(secrets.token_hex(16))')
     OPERATOR_TOKENS=olga:$OPERATOR tmp/main &
 
-`OPERATOR_TOKENS` is a list of `name:token` pairs, with commas between. `HOST`, `PORT` and `DATA` default to 127.0.0.1, 8080 and the folder data/. Give it 2 GB of memory, and 500 MB more for each further key with a million requests a day whose report may be read at the same time.
+`OPERATOR_TOKENS` is a list of `name:token` pairs, with commas between. `HOST`, `PORT` and `DATA` default to 127.0.0.1, 8080 and the folder data/. Give it 2 GB of memory, and 500 MB more for each further key with a million requests a day whose report may be read at the same time, or for each further 100,000 products in such reports.
+
+A review fits in that memory however many products its keys fetched. **A report is limited** to about 16 s of computing and 1 GiB, and past those gets 500 or 507. That's enough for some 50,000 products that change every hour, depending on the machine. A day that's too large to report is still reviewed.
 
 Once it's listening, this has a key download one forecast 60 times in an hour, and shows its holder the warning:
 
@@ -124,7 +126,8 @@ The proofs take the store's word for what its tables do, and cover the calls tha
 
 ### Proved
 **The feed**
-- Every registered key gets the latest severe weather warning. Other products are open just as the table of levels says. No route removes a key, or makes a warning product another kind. Signing in and sending the reply, including when it's a 304, are only tested.
+- Every registered key gets the severe weather warning that's being served. Other products are open just as the table of levels says. No route removes a key, or makes a warning product another kind. Signing in and sending the reply, including when it's a 304, are only tested.
+- By the rule for replacing, a publication gives way to one whose `at` is later than its own, or no earlier than its saved time of load. It doesn't give way to one that's a second older than both. That a load applies this to its latest new publication, and that a replaced one stays replaced, are only tested.
 
 **Waste**
 - A request is waste only if the loaded records show that the key made it, had already got the forecast (for a refusal, in an earlier second), and the forecast hadn't changed since. That goes by the publications' times, and the saved seconds in which loads changed the ETag. That a load saves the right ones is only tested, and so is that they make no grade worse.
@@ -176,6 +179,8 @@ The proofs take the store's word for what its tables do, and cover the calls tha
 Only a day that has ended is graded, and a batch of a review doesn't grade a key again after its step. A change that breaks one of these saves nothing.
 
 ### Only tested
-Besides what's named above: that a log's ids don't change how much is waste, the times of a schedule's polls, rhythms and storms, which products and examples a notice picks, the limits on loads and reports, and reviews that overlap each other or a new outage, or meet crashes and disk faults.
+Besides what's named above: that a log's ids don't change how much is waste, the times of a schedule's polls, rhythms and storms, which products and examples a notice picks, the count in its message of those left out, the limits on loads, schedules and reports, a review's memory, and reviews that overlap each other or a new outage, or meet crashes and disk faults.
 
 Verdicts on stored records and outages, and whole histories of reviews, are compared with plain models. For privacy, a holder's replies are compared with and without another key's traffic and warning.
+
+test/mirror.py reviews a catalog of 10,000 products. Set `PRODUCTS=100000` and `DAYS=15` for a larger one, which takes minutes to load.
