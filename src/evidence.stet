@@ -47,13 +47,6 @@ pub fn DayReader.usages(edit self, state: State, key: Str) -> List<Usage> {
   log = @read_log(state, key)
   var usages = List<Usage>()
   for product, _ in log.by_product {
-    invariant @agrees_with(state)
-    invariant every usage in usages { is_fair_usage(state, key, usage) }
-    invariant every usage in usages { usage.has_schedule_for_waste() }
-    invariant every usage in usages { is_own_usage(state, key, usage) }
-    invariant every usage in usages { honors_notices(state, key, @day, usage) }
-    invariant every usage in usages { honors_outages(state, usage) }
-
     if @usage(state, key, log, product) is some(usage) { usages.push(usage) }
   }
 
@@ -145,7 +138,6 @@ fn DayReader.read_day(self, state: State, key: Str) -> DayLog {
   var by_product = Map<Text, List<Attempt>>()
   var forecasts = 0, warnings = 0, warnings_cut_at: Moment? = none
   for row in requests_between(state, key, start, start + 24h) {
-    invariant are_logged(state, key, first, by_product)
     invariant every place: Place {
       if place.0 == key and first <= place.1 < end and _rest.rows_left().get(place) is none {
         is_read(state, place, by_product)

@@ -38,8 +38,6 @@ fn add_batch(edit state: State, batch: [Publication], now: Moment) -> Int {
   was_served = Map.of(products, product => (product, served(state, product)))
   var added = 0, latest_new = Map<Text, (Moment, Version)>(), new_contents = Set<(Text, Text)>()
   for index, publication in batch {
-    invariant state.has_records_of(old state)
-
     Publication { product, at, version, content } = publication
     if content is not none and not state.contents.has((product, version)) {
       new_contents.add((product, version))

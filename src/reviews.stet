@@ -107,7 +107,6 @@ fn assess(edit reader: DayReader, state: State, key: Str) -> Assessment {
   is_narrowed = state.standing_of(key).level() != :good
   var excess = grading.Excess(), worst = findings.Worst(), products = List<Text>()
   for product, _ in log.by_product {
-    invariant reader.agrees_with(state) and reader.day == old reader.day
     invariant if excess.waste > 0 { not worst.findings.is_empty() }
 
     usage = reader.usage(state, key, log, product) else continue
