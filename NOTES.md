@@ -24,7 +24,7 @@
 18. A notice that I was sent never changes.
 19. A warning isn't hidden by one that was loaded before it was issued, and a replaced one doesn't come back.
 20. Counting a load as a change never adds to my waste or makes a day's grade worse.
-21. No other key's traffic can keep my day from being reviewed.
+21. No other key's traffic can keep my day from being reviewed. README.md gives the one known exception.
 
 ## Other rules
 - The notice period is 7 days, 5 clean days earn a step back, and a day may have 50 wasted requests beyond its allowances.

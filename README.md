@@ -9,7 +9,9 @@ A weather feed service that compares each key's requests with when forecasts rea
 
 `OPERATOR_TOKENS` is a list of `name:token` pairs, with commas between. `HOST`, `PORT` and `DATA` default to 127.0.0.1, 8080 and the folder data/. Give it 2 GB of memory, and 500 MB more for each further key with a million requests a day whose report may be read at the same time, or for each further 100,000 products in such reports.
 
-A review fits in that memory however many products its keys fetched. **A report is limited** to about 16 s of computing and 1 GiB, and past those gets 500 or 507. That's enough for some 50,000 products that change every hour, depending on the machine. A day that's too large to report is still reviewed.
+A review judges one product at a time, and takes about 400 MB for a key that fetched 100,000 hourly ones. It can still run out if one key fetches about a million products on the day, and each of them twice more in the five minutes before it.
+
+**A report is limited** to about 16 s of computing and 1 GiB, and past those gets 500 or 507. That's enough for some 50,000 products that change every hour, depending on the machine. A day that's too large to report is still reviewed.
 
 Once it's listening, this has a key download one forecast 60 times in an hour, and shows its holder the warning:
 

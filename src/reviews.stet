@@ -12,7 +12,8 @@ import ./standing { Grade, GradedDay, Level, Step, StepTaken }
 import ./state { Review, State, database, is_fair_move, run_is_counted }
 
 pub fn add_routes(edit router: http.Router<Text>) {
-  router.with(http.Options { time_limit: 2h, memory: evidence.memory_for_a_day }, group => {
+  memory = evidence.memory_for_a_day + room_for_products
+  router.with(http.Options { time_limit: 2h, memory }, group => {
     group.write("POST /reviews", review)
   })
 }
