@@ -101,59 +101,6 @@ fn open_products(holder: TestClient) -> Text {
     .join(" ")
 }
 
-test "the catalog survives a crash, and isn't shown to strangers" {
-  with_server(() => {
-    add_products()
-    kill()
-    start([])
-    expect operator().get("/products").json_at("products.1")
-      == `{"product":"city","kind":"essential"}`
-    expect anonymous().get("/products").status() == 401
-  })
-}
-
-test "any product's kind can be changed, except a severe weather warning's" {
-  with_server(() => {
-    add_products()
-    expect operator().put("/products/city", `{"kind":"standard"}`).status() == 200
-    expect operator().put("/products/alerts", `{"kind":"standard"}`).text_at("error")
-      == "always_open"
-  })
-}
-
-test "a holder sees their own key and no other, and can't act as an operator" {
-  with_server(() => {
-    (ann, olga) = (register("ann"), register("olga"))  // The operator is called olga too.
-    expect ann.get("/keys/ann").text_at("holder") == "ann Ltd"
-    expect olga.get("/keys/ann").status() == 404
-    expect olga.get("/keys").status() == 403
-    expect olga.post("/keys/ann/secret", "").status() == 403
-    expect operator().get("/keys").int_at("keys.size") == 2
-    expect operator().post("/keys", `{"key":"ann","holder":"Another"}`).status() == 409
-    expect operator().post("/keys", `{"key":"Ann","holder":"Another"}`).status() == 400
-  })
-}
-
-test "a key keeps its standing when its secret is replaced, or its name is registered again" {
-  with_server(() => {
-    _ = set_up()
-    _ = live_through(0, requests: 60)
-    before = operator().get("/keys/ann").body
-    expect operator().post("/keys/ann/secret", "").status() == 200
-    expect operator().post("/keys", `{"key":"ann","holder":"Another"}`).status() == 409
-    expect operator().get("/keys/ann").body == before
-  })
-}
-
-test "a replaced secret stops working" {
-  with_server(() => {
-    ann = register("ann")
-    renewed = bearer("ann", operator().post("/keys/ann/secret", "").text_at("secret"))
-    expect ann.get("/keys/ann").status() == 401
-    expect renewed.get("/keys/ann").status() == 200
-  })
-}
-
 test "the feed has the latest publication, in whatever order they were loaded" {
   with_server(() => {
     add_products()
@@ -214,67 +161,6 @@ test "a holder gets a 304 just when they have the current version and content" (
 fn forecast_in(reply: Reply) -> (Text, Text?) {
   published = json.decode<Published>(reply.body)
   (published.version, published.content)
-}
-
-test "one bad publication refuses its whole batch, and is named" {
-  with_server(() => {
-    add_products()
-    good = Published { product: "city", at: day(0), version: "a", content: "Sun" }
-    for (bad, status, field) in [
-      (Published { ..good, product: "tides" }, 400, "product"),
-      (Published { ..good, at: day(1) }, 400, "at"),
-      (Published { ..good, version: "b" }, 409, "version"),
-      (Published { ..good, at: day(0) + 1h, content: "Rain" }, 409, "content"),
-    ] {
-      reply = publish([good, bad])
-      expect reply.status() == status
-      expect reply.text_at("field") == "publications[1].{field}"
-    }
-
-    expect publish([good]).int_at("added") == 1
-  })
-}
-
-test "logs that overlap add each request once, even within one second" {
-  with_server(() => {
-    add_products()
-    _ = register("ann")
-    expect log(polls("ann", "city", day(0), 3, gap: 0s)).body == `{"added":3,"already_loaded":0}`
-    expect log(polls("ann", "city", day(0), 5, gap: 0s)).body == `{"added":2,"already_loaded":3}`
-  })
-}
-
-test "one bad log line refuses its whole batch, and is named" {
-  with_server(() => {
-    add_products()
-    _ = register("ann")
-    good = polls("ann", "city", day(0), 1)[0]
-    for (bad, status, field) in [
-      (Logged { ..good, key: "bo" }, 400, ".key"),
-      (Logged { ..good, product: "tides" }, 400, ".product"),
-      (Logged { ..good, at: day(1) }, 400, ".at"),
-      (Logged { ..good, status: 600 }, 400, ".status"),
-      (Logged { ..good, bytes: -1 }, 400, ".bytes"),
-      (Logged { ..good, status: 503 }, 409, ""),
-    ] {
-      reply = log([good, bad])
-      expect reply.status() == status
-      expect reply.text_at("field") == "requests[1]{field}"
-    }
-
-    expect log([good]).int_at("added") == 1
-  })
-}
-
-test "a record may be five minutes ahead of the server's clock, and no more" {
-  (ahead, status) = each((5m, 200), (5m + 1s, 400))
-  with_server(() => {
-    _ = set_up()
-    at = Clock.now().round_down(1ms) + ahead  // The server reads its clock in whole milliseconds.
-    expect log(polls("ann", "city", at, 1)).status() == status
-    published = Published { product: "city", at, version: "a" }
-    expect publish([published]).status() == status
-  })
 }
 
 test "a schedule follows the last two weeks' real changes" {

@@ -1,0 +1,137 @@
+// What the scenes in this folder share. A scene runs the real server on a simulated network, disk
+// and clock, and begins on March 1, 2027, just after 09:00 UTC.
+//
+// A helper that changes something expects the server to accept it. Its `try_` form returns the
+// reply instead, for a test that looks at that or expects a refusal.
+import json
+import time { Date }
+import server/scenarios { Reply, TestClient, as_user, kill, start }
+import ../main
+
+// ## The server and its callers
+
+const operator_token = "an-operator-token-for-tests"
+
+pub fn with_server(scene: fn()) {
+  scenarios.run(main.main, settings: ["OPERATOR_TOKENS=olga:{operator_token}"], scene)
+}
+
+pub fn restart() {
+  kill()
+  start([])
+}
+
+pub fn bearer(name: Str, token: Str) -> TestClient {
+  as_user(name).with_header("authorization", "Bearer {token}")
+}
+
+pub fn operator() -> TestClient { bearer("olga", operator_token) }
+
+// Returns the new key's holder.
+pub fn register(key: Str) -> TestClient {
+  reply =
+    operator().post("/keys", json.object().put("key", key).put("holder", "{key} Ltd").finish())
+  bearer(key, reply.text_at("secret"))
+}
+
+// ## Days and times
+// A day is named by its midnight, so `march(2)` is a day and `march(2) + 6h` is a time on it.
+
+pub fn january(date: Int) -> Moment { midnight(2027, 1, date) }
+
+pub fn february(date: Int) -> Moment { midnight(2027, 2, date) }
+
+pub fn march(date: Int) -> Moment { midnight(2027, 3, date) }
+
+fn midnight(year: Int, month: Int, date: Int) -> Moment {
+  (Date.of(year, month, date) else panic("there's no such day")).start_of_day()
+}
+
+// The clock moves by whole milliseconds, and mustn't stop short.
+pub fn move_clock_to(at: Moment) { scenarios.move_clock(at - Clock.now().round_down(1ms)) }
+
+// ## The catalog
+
+pub fn add_product(product: Str, kind: Str = "standard") {
+  body = json.object().put("kind", kind).finish()
+  expect operator().put("/products/{product}", body).status() == 200
+}
+
+// Adds a product of each kind.
+pub fn add_products() {
+  add_product("alerts", "severe_warning")
+  add_product("city", "essential")
+  add_product("radar", "standard")
+}
+
+// Adds those products, each published once, a month ago, and returns the holder of the key "ann".
+pub fn set_up() -> TestClient {
+  add_products()
+  publish(["alerts", "city", "radar"].map(product => Published {
+    product,
+    at: january(30),
+    version: "old",
+  }))
+
+  register("ann")
+}
+
+// ## Publications
+
+pub data Published is json.Json { product: Text, at: Moment, version: Text, content: Text? = none }
+
+pub fn try_publish(batch: List<Published>) -> Reply {
+  operator().post("/publications", json.object().put("publications", batch).finish())
+}
+
+pub fn publish(batch: List<Published>) { expect try_publish(batch).status() == 200 }
+
+// ## Requests
+
+pub data Logged is json.Json {
+  id: Text,
+  key: Text,
+  product: Text,
+  at: Moment,
+  status: Int,
+  bytes: Int,
+}
+
+// A key's requests for a product, at an even pace.
+pub fn polls(
+  key: Str,
+  product: Str,
+  first: Moment,
+  count: Int,
+  gap: Duration = 1m,
+  status: Int = 200,
+) -> List<Logged> {
+  bytes = if status == 200 { 1000 } else { 0 }
+  List.filled_by(count, i => Logged { id: "{i}", key, product, at: first + gap * i, status, bytes })
+}
+
+pub fn try_log(lines: List<Logged>) -> Reply {
+  operator().post("/requests", json.object().put("requests", lines).finish())
+}
+
+pub fn log(lines: List<Logged>) { expect try_log(lines).status() == 200 }
+
+// ## Reviews
+
+pub fn try_review(day: Moment) -> Reply {
+  operator().post("/reviews", json.object().put("day", time.date(day)).finish())
+}
+
+pub fn review(day: Moment) -> Reply {
+  reply = try_review(day)
+  expect reply.status() == 200
+  reply
+}
+
+// Moves the clock to the morning after a day on which Ann polled "city" this many times, and
+// reviews the day.
+pub fn live_through(day: Moment, requests: Int) -> Reply {
+  move_clock_to(day + 24h + 10h)
+  log(polls("ann", "city", day, requests))
+  review(day)
+}
