@@ -101,62 +101,7 @@ fn open_products(holder: TestClient) -> Text {
     .join(" ")
 }
 
-test "the feed has the latest publication, in whatever order they were loaded" {
-  with_server(() => {
-    add_products()
-    ann = register("ann")
-    expect ann.get("/feed/city").status() == 404
-
-    rain = Published { product: "city", at: day(0) + 6h, version: "b", content: "Rain" }
-    sun = Published { product: "city", at: day(0), version: "a", content: "Sun" }
-    expect publish([rain]).status() == 200
-    expect publish([rain, sun]).body == `{"added":1,"already_loaded":1}`
-
-    reply = ann.get("/feed/city")
-    expect reply.text_at("content") == "Rain"
-    expect ann.with_header("if-none-match", reply.header("etag")).get("/feed/city").status() == 304
-    expect anonymous().get("/feed/city").status() == 401
-    expect operator().get("/feed/city").text_at("error") == "not_a_key"
-  })
-}
-
-test "a warning's text reaches a holder who fetched it before the text was loaded" {
-  with_server(() => {
-    ann = set_up()
-    etag = ann.get("/feed/alerts").header("etag")
-    with_text = Published { product: "alerts", at: day(-30), version: "old", content: "Tornado" }
-    expect publish([with_text]).status() == 200
-    reply = ann.with_header("if-none-match", etag).get("/feed/alerts")
-    expect reply.status() == 200
-    expect reply.text_at("content") == "Tornado"
-  })
-}
-
 type Release = a | b
-type Releases = List<(Release, Bool)> where it.size <= 8
-
-// Each load is the latest publication, and comes with its content or without.
-test "a holder gets a 304 just when they have the current version and content" (loads: Releases) {
-  with_server(() => {
-    ann = set_up()
-    var held = ann.get("/feed/alerts")
-    for i, (release, has_content) in loads {
-      expect publish([
-        Published {
-          product: "alerts",
-          at: day(0) + 1m * i,
-          version: release.name,
-          content: if has_content { some("Storm {release}") } else { none },
-        },
-      ]).status() == 200
-
-      reply = ann.with_header("if-none-match", held.header("etag")).get("/feed/alerts")
-      is_current = forecast_in(held) == forecast_in(ann.get("/feed/alerts"))
-      expect reply.status() == if is_current { 304 } else { 200 }
-      if not is_current { held = reply }
-    }
-  })
-}
 
 fn forecast_in(reply: Reply) -> (Text, Text?) {
   published = json.decode<Published>(reply.body)
@@ -1571,113 +1516,14 @@ test "a notice from before there were rechecks reads as it did" {
   })
 }
 
-// ## Fast clocks and late loads
-
-// A warning with a time on March 1.
-fn warning(text: Str, since_midnight: Duration) -> Published {
-  Published {
-    product: "alerts",
-    at: on(1, since_midnight),
-    version: text.replace(" ", "-"),
-    content: text,
-  }
-}
-
 fn publish_at(since_midnight: Duration, batch: List<Published>) {
   move_clock_to(on(1, since_midnight))
   expect publish(batch).status() == 200
 }
 
-test "a warning from a fast clock gives way to a newer one, and doesn't come back" {
-  with_server(() => {
-    add_products()
-    ann = register("ann")
-    watch = warning("Watch", 10h + 4m)
-    publish_at(10h, [watch])
-    has_watch = ann.with_header("if-none-match", ann.get("/feed/alerts").header("etag"))
-    publish_at(10h + 1m, [warning("Take cover", 10h + 1m)])
-    expect ann.get("/feed/alerts").text_at("content") == "Take cover"
-    expect has_watch.get("/feed/alerts").status() == 200
-
-    move_clock_to(on(1, 10h + 5m))
-    expect has_watch.get("/feed/alerts").text_at("content") == "Take cover"
-    kill()
-    start([])
-    expect has_watch.get("/feed/alerts").text_at("content") == "Take cover"
-    expect publish([watch]).int_at("already_loaded") == 1
-    expect has_watch.get("/feed/alerts").text_at("content") == "Take cover"
-
-    publish_at(10h + 6m, [warning("All clear", 10h + 2m)])
-    expect ann.get("/feed/alerts").text_at("content") == "All clear"
-  })
-}
-
-test "a warning from a fast clock stays if the other is from before the second of its load" {
-  (issued, served) = each((10h, "Take cover"), (10h - 1s, "Watch"))
-  with_server(() => {
-    add_products()
-    publish_at(10h, [warning("Watch", 10h + 4m)])
-    publish_at(10h + 1m, [warning("Take cover", issued)])
-    expect register("ann").get("/feed/alerts").text_at("content") == served
-  })
-}
-
-test "of two warnings in one batch, the one with the later time is served" {
-  with_server(() => {
-    add_products()
-    publish_at(10h + 1m, [warning("Watch", 10h + 4m), warning("Take cover", 10h + 1m)])
-    expect register("ann").get("/feed/alerts").text_at("content") == "Watch"
-  })
-}
-
-test "of warnings that are loaded at once, the newest is served" {
-  with_server(() => {
-    ann = set_up()
-    publish_at(10h, [warning("Watch", 10h + 4m)])
-    move_clock_to(on(1, 10h + 3m))
-    warnings = [
-      warning("Take cover", 10h + 1m),
-      warning("All clear", 10h + 2m),
-      warning("Watch", 10h + 4m),
-    ]
-    statuses = simulate(only: [], () => tasks.map(warnings, each => publish([each]).status()))
-    expect statuses == [200, 200, 200]
-    expect ann.get("/feed/alerts").text_at("content") == "All clear"
-  })
-}
-
 // How far a publication's time is ahead of its load. Loads are a minute apart, so some repeat.
 const leads: List<Duration> = [-1h, -2m, -61s, -1m, -1s, 0s, 1s, 1m, 4m, 5m]
 type Lead = Int where 0 <= it < 10
-type Leads = List<Lead> where it.size <= 3
-type Batches = List<Leads> where it.size <= 8
-
-test "no warning is hidden by one loaded before it was issued, and none comes back" (
-  batches: Batches,
-) {
-  with_server(() => {
-    ann = set_up()
-    var load_times = Map.of_pairs([(day(-30), day(0))]), served: List<Moment> = [day(-30)]
-    for i, batch in batches {
-      now = on(1, 10h + 1m * i)
-      times = batch.map(lead => now + leads[lead])
-      publish_at(10h + 1m * i, times.map(at => Published {
-        product: "alerts",
-        at,
-        version: "{at}",
-      }))
-
-      new_times = times.filter(at => not load_times.has(at))
-      for at in new_times { load_times[at] = now }
-
-      shown = json.decode<Published>(ann.get("/feed/alerts").body).at
-      expect load_times[shown] == now or new_times.all(issued => issued < load_times[shown])
-      if served.last() == some(shown) { continue }
-      expect not served.has(shown)
-      served.push(shown)
-    }
-  })
-}
 
 fn forecast(version: Str, since_midnight: Duration, content: Text?) -> Published {
   Published { product: "city", at: on(1, since_midnight), version, content }

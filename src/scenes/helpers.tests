@@ -86,6 +86,23 @@ pub fn try_publish(batch: List<Published>) -> Reply {
 
 pub fn publish(batch: List<Published>) { expect try_publish(batch).status() == 200 }
 
+pub fn publish_at(now: Moment, batch: List<Published>) {
+  move_clock_to(now)
+  publish(batch)
+}
+
+// The version and the content that the feed sent.
+pub fn forecast_in(reply: Reply) -> (Text, Text?) {
+  published = json.decode<Published>(reply.body)
+  (published.version, published.content)
+}
+
+// For drawn publications. A lead is how far one's time is ahead of its load. Loads are a minute
+// apart, so some times repeat.
+pub const leads: List<Duration> = [-1h, -2m, -61s, -1m, -1s, 0s, 1s, 1m, 4m, 5m]
+pub type Lead = Int where 0 <= it < 10
+pub type Release = a | b
+
 // ## Requests
 
 pub data Logged is json.Json {
