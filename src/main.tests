@@ -101,13 +101,6 @@ fn open_products(holder: TestClient) -> Text {
     .join(" ")
 }
 
-type Release = a | b
-
-fn forecast_in(reply: Reply) -> (Text, Text?) {
-  published = json.decode<Published>(reply.body)
-  (published.version, published.content)
-}
-
 test "a schedule follows the last two weeks' real changes" {
   with_server(() => {
     add_products()
@@ -125,94 +118,6 @@ test "a schedule follows the last two weeks' real changes" {
     expect ann.get("/products/city/schedule?day=2027-02-20").json_at("poll_at") == `["03:01:00"]`
     expect ann.get("/products/alerts/schedule").text_at("error") == "always_open"
     expect ann.get("/products/tides/schedule").status() == 404
-  })
-}
-
-test "a report compares a day's requests with its real changes" {
-  with_server(() => {
-    ann = set_up()
-    _ = publish([
-      Published { product: "city", at: day(-2) + 1h, version: "a" },
-      Published { product: "city", at: day(-1) + 1h + 30s, version: "b" },
-      Published { product: "city", at: day(-1) + 90m + 30s, version: "b" },
-      Published { product: "city", at: day(-1) + 20h, version: "c" },
-    ])
-
-    _ = log(polls("ann", "alerts", day(-1), 100) + polls("ann", "city", day(-1), 120))
-    report = ann.get("/keys/ann/days/2027-02-28")
-    expect report.text_at("grade") == "wasteful"
-    expect report.json_at("findings.0.verdicts")
-      == `{"first_fetch":1,"repeated_download":118,"changed":1}`
-    expect report.int_at("findings.0.wasted_bytes") == 118_000
-    expect report.json_at("findings.0.rhythm") == `{"median_gap_seconds":60,"is_steady":true}`
-    expect [0, 1, 2].map(i => report.text_at("findings.0.examples.{i}.id")) == ["1", "60", "119"]
-    expect report.json_at("findings.0.poll_at") == `["01:01:00","20:01:00"]`
-    expect report.int_at("findings.0.allowance") == 3
-    expect report.json_at("findings.1.poll_at") == "[]"
-    expect report.json_at("findings.1.verdicts") == `{"severe_warning":100}`
-
-    for other in ["2027-02-27", "2027-03-01", "0000-01-01", "9999-12-31"] {
-      expect ann.get("/keys/ann/days/{other}").int_at("findings.size") == 0
-    }
-
-    expect register("bo").get("/keys/ann/days/2027-02-28").status() == 404
-  })
-}
-
-test "a failure just before midnight excuses retries on the next day" {
-  with_server(() => {
-    ann = set_up()
-    _ = log(
-      polls("ann", "city", day(-1) - 1s, 1, status: 503)
-        + polls("ann", "city", day(-1), 99, gap: 1s)
-    )
-    expect ann.get("/keys/ann/days/2027-02-28").json_at("findings.0.verdicts")
-      == `{"retry_after_failure":99}`
-  })
-}
-
-test "one failure doesn't make a clean day of hammering a closed product" {
-  with_server(() => {
-    _ = set_up()
-    _ = log(
-      polls("ann", "radar", day(-1), 1, status: 503)
-        + polls("ann", "radar", day(-1) + 1m, 1400, status: 403)
-    )
-    expect graded("ann", -1) == ("noisy", 0, 1)
-  })
-}
-
-test "retries that are throttled after a failure cost nothing" {
-  with_server(() => {
-    _ = set_up()
-    _ = log(
-      polls("ann", "radar", day(-1), 1, status: 503)
-        + polls("ann", "radar", day(-1) + 1m, 1400, status: 429)
-    )
-    expect graded("ann", -1) == ("clean", 0, 1)
-  })
-}
-
-test "a change counts even if it brings back an old version, or the log has rounded its time" {
-  with_server(() => {
-    ann = set_up()
-    _ = publish([
-      Published { product: "city", at: day(-1) + 30s, version: "new" },
-      Published { product: "city", at: day(-1) + 2m + 500ms, version: "old" },
-    ])
-
-    _ = log(polls("ann", "city", day(-1), 3))
-    expect ann.get("/keys/ann/days/2027-02-28").int_at("findings.0.verdicts.changed") == 2
-  })
-}
-
-test "a holder who has run out of reports can still fetch warnings, and others are unaffected" {
-  with_server(() => {
-    ann = set_up()
-    for _ in 0..120 { expect ann.get("/keys/ann/days/2027-02-28").status() == 200 }
-    expect ann.get("/keys/ann/days/2027-02-28").status() == 429
-    expect ann.get("/feed/alerts").status() == 200
-    expect register("bo").get("/keys/bo/days/2027-02-28").status() == 200
   })
 }
 
@@ -804,72 +709,6 @@ test "however reviews overlap, a key is credited with the days that its reports 
     newest_first.dedup()
     clean_days = newest_first.find_where(number => graded("cy", number).0 != "clean")
     expect clean_days == some(5 - cy.get("/keys/cy").int_at("clean_days_needed"))
-  })
-}
-
-// "city" changes at 00:00 and 02:00 on January 7. Loads a key's requests for it, each of which is
-// an id, a time since midnight and a status, and returns the report's count of each verdict.
-fn city_verdicts(key: Str, requests: [(Text, Duration, Int)]) -> Map<Text, Int> {
-  midnight = day(january(7))
-  publish_run("city", midnight, 2, 2h)
-  _ = register(key)
-  lines = requests.map(((id, since, status)) => Logged {
-    id,
-    key,
-    product: "city",
-    at: midnight + since,
-    status,
-    bytes: 0,
-  })
-
-  expect log(lines).status() == 200
-  json.decode<Map<Text, Int>>(report_on(key, january(7)).json_at("findings.0.verdicts"))
-}
-
-test "a download doesn't make waste of the refusals in its second, whatever their ids" {
-  (id, status) = (each("a", "z"), each(200, 304))
-  with_server(() => {
-    var requests: List<(Text, Duration, Int)> = [("first", 1h, 200), (id, 150m, status)]
-    for i in 0..60 { requests.push(("b{i}", 150m, 429)) }
-    expect city_verdicts("di", requests) == Map.of_pairs([("first_fetch", 1), ("changed", 61)])
-    expect graded("di", january(7)) == ("noisy", 0, 1)
-    expect review(january(7)).int_at("steps.size") == 0
-  })
-}
-
-test "a refused retry is excused in the second that the key recovers, and not in the next" {
-  with_server(() => {
-    verdicts = city_verdicts("ed", [
-      ("7", 3h, 200),
-      ("8", 4h, 503),
-      ("9", 5h, 429),
-      ("10", 5h, 200),
-      ("11", 5h + 1s, 429),
-    ])
-    expect verdicts == Map.of_pairs([
-      ("first_fetch", 1),
-      ("agency_failure", 1),
-      ("retry_after_failure", 2),
-      ("needless_retry", 1),
-    ])
-  })
-}
-
-test "sharing a second excuses neither a second download nor a refusal of what was already held" {
-  with_server(() => {
-    verdicts = city_verdicts("flo", [
-      ("6", 1h, 200),
-      ("7", 150m, 200),
-      ("8", 150m, 200),
-      ("9", 3h, 429),
-      ("10", 3h, 200),
-    ])
-    expect verdicts == Map.of_pairs([
-      ("first_fetch", 1),
-      ("changed", 1),
-      ("repeated_download", 2),
-      ("needless_retry", 1),
-    ])
   })
 }
 
@@ -1513,89 +1352,6 @@ test "a notice from before there were rechecks reads as it did" {
     kill()
     start(["OLD_NOTICE=1"])
     expect ann.get("/keys/ann/notices").body == `{"notices":[` + old_notice + `],"next":null}`
-  })
-}
-
-fn publish_at(since_midnight: Duration, batch: List<Published>) {
-  move_clock_to(on(1, since_midnight))
-  expect publish(batch).status() == 200
-}
-
-// How far a publication's time is ahead of its load. Loads are a minute apart, so some repeat.
-const leads: List<Duration> = [-1h, -2m, -61s, -1m, -1s, 0s, 1s, 1m, 4m, 5m]
-type Lead = Int where 0 <= it < 10
-
-fn forecast(version: Str, since_midnight: Duration, content: Text?) -> Published {
-  Published { product: "city", at: on(1, since_midnight), version, content }
-}
-
-// Ann fetches "city" from the feed at a time on March 1, and that's logged as it happened.
-fn download_at(ann: TestClient, since_midnight: Duration) -> Reply {
-  move_clock_to(on(1, since_midnight))
-  reply = ann.get("/feed/city")
-  expect log(polls("ann", "city", on(1, since_midnight), 1, status: reply.status())).status() == 200
-  reply
-}
-
-test "the first download after a load changes the feed isn't a repeat, and moves no poll" {
-  sun = forecast("a", 8h, "Sun")
-  (first, second, next_polls) = each(
-    (sun, forecast("b", 9h + 59m, "Rain"), "08:01 10:00"),
-    (sun, forecast("b", 10h + 4m, "Rain"), "08:01 10:05"),
-    (forecast("a", 8h, none), sun, "08:01"),
-  )
-
-  with_server(() => {
-    add_products()
-    ann = register("ann")
-    publish_at(8h, [first])
-    _ = download_at(ann, 10h)
-    publish_at(10h + 2s, [second])
-    _ = download_at(ann, 10h + 5s)
-    publish_at(10h + 7s, [second])
-    _ = download_at(ann, 10h + 10s)
-    kill()
-    start([])
-    expect verdicts_on(1, "city") == `{"first_fetch":1,"changed":1,"repeated_download":1}`
-    expect times_in(city_schedule(2)).0 == next_polls
-    expect times_in(report_on("ann", march(1)), "findings.0.").0 == next_polls
-  })
-}
-
-type Forecasts = List<(Lead, Release, Bool)> where it.size <= 3
-type Loads = List<Forecasts> where it.size <= 8
-
-// Ann downloads once after each batch. One that contradicts another is refused, and changes
-// nothing.
-test "a download is never waste if the feed sent something new" (batches: Loads) {
-  with_server(() => {
-    ann = set_up()
-    var held = forecast_in(download_at(ann, 10h - 30s))
-    for i, batch in batches {
-      now = 10h + 1m * i
-      move_clock_to(on(1, now))
-      _ = publish(batch.map(((lead, release, has_content)) => {
-        forecast(release.name, now + leads[lead], if has_content { some("Rain") } else { none })
-      }))
-
-      got = forecast_in(download_at(ann, now + 30s))
-      found = json.decode<Finding>(report_on("ann", march(1)).json_at("findings.0"))
-      last_waste = found.examples.last().map(example => example.at.moment())
-      if got != held { expect last_waste != some(on(1, now + 30s)) }
-      held = got
-    }
-  })
-}
-
-test "a product's first publication makes no waste before its time, though the feed serves it" {
-  status = each(200, 429)
-  with_server(() => {
-    add_products()
-    ann = register("ann")
-    publish_at(10h, [forecast("a", 10h + 4m, "Sun")])
-    _ = download_at(ann, 10h)
-    expect log(polls("ann", "city", on(1, 10h + 1s), 100, gap: 1s, status: status)).status() == 200
-    expect graded("ann", march(1)) == ("clean", 0, 1)
   })
 }
 

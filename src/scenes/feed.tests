@@ -3,7 +3,7 @@ import json
 import tasks
 import server/scenarios { anonymous }
 import ./helpers {
-  Release, leads, Lead, Published, add_products, forecast_in, january, march, move_clock_to,
+  Lead, Published, Release, add_products, forecast_in, january, leads, march, move_clock_to,
   operator, publish, publish_at, register, restart, set_up, try_publish, with_server,
 }
 
@@ -131,7 +131,6 @@ test "of warnings that are loaded at once, the newest is served" {
 }
 
 type Leads = List<Lead> where it.size <= 3
-
 type Batches = List<Leads> where it.size <= 8
 
 test "no warning is hidden by one loaded before it was issued, and none comes back" (

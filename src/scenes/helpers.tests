@@ -91,6 +91,11 @@ pub fn publish_at(now: Moment, batch: List<Published>) {
   publish(batch)
 }
 
+// Publishes a new version of each product at each of these times.
+pub fn change(products: [Text], times: [Moment]) {
+  publish(products.flat_map(product => times.map(at => Published { product, at, version: "{at}" })))
+}
+
 // The version and the content that the feed sent.
 pub fn forecast_in(reply: Reply) -> (Text, Text?) {
   published = json.decode<Published>(reply.body)
@@ -151,4 +156,48 @@ pub fn live_through(day: Moment, requests: Int) -> Reply {
   move_clock_to(day + 24h + 10h)
   log(polls("ann", "city", day, requests))
   review(day)
+}
+
+// ## Reports and schedules
+
+pub fn report_on(key: Str, day: Moment) -> Reply {
+  operator().get("/keys/{key}/days/{time.date(day)}")
+}
+
+// A day's grade, and its first product's waste and allowance.
+pub fn graded(key: Str, day: Moment) -> (Text, Int, Int) {
+  report = report_on(key, day)
+  (
+    report.text_at("grade"),
+    report.int_at("findings.0.wasted"),
+    report.int_at("findings.0.allowance"),
+  )
+}
+
+// Each verdict on a key's requests for a product, and how many had it, as JSON.
+pub fn verdicts_on(key: Str, day: Moment, product: Str) -> Text {
+  report = report_on(key, day)
+  for i in 0..report.int_at("findings.size") {
+    if report.text_at("findings.{i}.product") == product {
+      return report.json_at("findings.{i}.verdicts")
+    }
+  }
+
+  panic("the report doesn't have that product")
+}
+
+pub fn schedule_on(product: Str, day: Moment) -> Reply {
+  operator().get("/products/{product}/schedule?day={time.date(day)}")
+}
+
+// The polls and the rechecks under a path in a reply, as in ("06:01 18:01", "06:16").
+pub fn times_in(reply: Reply, path: Str = "") -> (Text, Text) {
+  (
+    without_seconds(reply.json_at("{path}poll_at")),
+    without_seconds(reply.json_at("{path}recheck_at")),
+  )
+}
+
+fn without_seconds(times: Str) -> Text {
+  json.decode<List<Text>>(times).map(at => at.trim_suffix(":00")).join(" ")
 }
