@@ -101,26 +101,6 @@ fn open_products(holder: TestClient) -> Text {
     .join(" ")
 }
 
-test "a schedule follows the last two weeks' real changes" {
-  with_server(() => {
-    add_products()
-    ann = register("ann")
-    _ = publish([
-      Published { product: "city", at: day(-15) + 3h, version: "too-old" },
-      Published { product: "city", at: day(-14) + 9h, version: "too-old" },
-      Published { product: "city", at: day(-2) + 6h + 10m, version: "a" },
-      Published { product: "city", at: day(-2) + 12h, version: "a" },
-      Published { product: "city", at: day(-1) + 6h, version: "b" },
-      Published { product: "radar", at: day(-1) + 20h, version: "c" },
-    ])
-
-    expect ann.get("/products/city/schedule").json_at("poll_at") == `["06:11:00"]`
-    expect ann.get("/products/city/schedule?day=2027-02-20").json_at("poll_at") == `["03:01:00"]`
-    expect ann.get("/products/alerts/schedule").text_at("error") == "always_open"
-    expect ann.get("/products/tides/schedule").status() == 404
-  })
-}
-
 test "a wasteful key is narrowed step by step, and earns each step back" {
   with_server(() => {
     (ann, bo) = (set_up(), register("bo"))
@@ -1164,111 +1144,6 @@ fn set_up_city(changes: [Moment]) -> TestClient {
   register("ann")
 }
 
-// The polls and the rechecks under a path in a reply.
-fn times_in(reply: Reply, path: Str = "") -> (Text, Text) {
-  (
-    without_seconds(reply.json_at("{path}poll_at")),
-    without_seconds(reply.json_at("{path}recheck_at")),
-  )
-}
-
-fn without_seconds(times: Str) -> Text {
-  json.decode<List<Text>>(times).map(at => at.trim_suffix(":00")).join(" ")
-}
-
-fn city_schedule(date: Int) -> Reply {
-  operator().get("/products/city/schedule?day={time.date(day(march(date)))}")
-}
-
-test "each poll has a recheck after 15 minutes, and another after 60" {
-  with_server(() => {
-    _ = set_up_city([on(1, 6h), on(1, 18h)])
-    expect city_schedule(2).body
-      == `{"product":"city","day":"2027-03-02","poll_at":["06:01:00","18:01:00"],`
-        + `"recheck_at":["06:16:00","07:01:00","18:16:00","19:01:00"]}`
-  })
-}
-
-test "a recheck comes strictly before the next poll" {
-  with_server(() => {
-    _ = set_up_city([6h, 6h + 15m, 6h + 31m, 7h + 31m, 8h + 32m].map(at => on(1, at)))
-    expect times_in(city_schedule(2))
-      == ("06:01 06:16 06:32 07:32 08:33", "06:31 06:47 07:47 08:32 08:48 09:33")
-  })
-}
-
-test "a recheck wraps around midnight, but doesn't pass the first poll" {
-  with_server(() => {
-    _ = set_up_city([on(1, 23h + 49m)])
-    expect times_in(city_schedule(2)) == ("23:50", "00:05 00:50")
-    change_city([on(1, 19m)])
-    expect times_in(city_schedule(2)) == ("00:20 23:50", "00:05 00:35 01:20")
-  })
-}
-
-test "a poll at midnight has rechecks, unless the product hasn't changed in 14 days" {
-  with_server(() => {
-    _ = set_up_city([on(1, 23h + 59m)])
-    move_clock_to(on(15, 10h))
-    expect times_in(city_schedule(15)) == ("00:00", "00:15 01:00")
-    expect times_in(city_schedule(16)) == ("00:00", "")
-  })
-}
-
-test "a product that changes every five minutes has no room for rechecks" {
-  with_server(() => {
-    _ = set_up_city(List.filled_by(288, i => on(1, 5m * i)))
-    expect city_schedule(2).int_at("poll_at.size") == 288
-    expect city_schedule(2).json_at("recheck_at") == "[]"
-  })
-}
-
-test "a severe weather warning has no rechecks" {
-  with_server(() => {
-    ann = set_up_city([])
-    expect publish([Published { product: "alerts", at: on(1, 6h), version: "a" }]).status() == 200
-    expect log(polls("ann", "alerts", on(2, 7h), 1)).status() == 200
-    expect times_in(report_on("ann", march(2)), "findings.0.") == ("", "")
-    expect ann.get("/products/alerts/schedule").status() == 409
-  })
-}
-
-test "a report and a drop's notice have the next day's rechecks, and the notice keeps them" {
-  with_server(() => {
-    ann = set_up_city([on(1, 6h), on(2, 6h + 40m)])
-    expect log(polls("ann", "city", on(2, 12h), 120)).status() == 200
-    expect steps_on(2) == ["dropped warned"]
-    suggested = ("06:01 06:41", "06:16 06:56 07:41")
-    expect times_in(report_on("ann", march(2)), "findings.0.") == suggested
-    sent = ann.get("/keys/ann/notices")
-    expect times_in(sent, "notices.0.findings.0.") == suggested
-    expect sent.text_at("notices.0.message")
-      .ends_with("earn a step back. If a poll finds nothing new, try again at the recheck times.")
-
-    kill()
-    start([])
-    expect ann.get("/keys/ann/notices").body == sent.body
-    change_city([on(2, 20h)])
-    expect steps_on(2) == []
-    expect ann.get("/keys/ann/notices").body == sent.body
-    expect times_in(report_on("ann", march(2)), "findings.0.")
-      == ("06:01 06:41 20:01", "06:16 06:56 07:41 20:16 21:01")
-  })
-}
-
-test "a request at a recheck time gets its verdict like any other" {
-  with_server(() => {
-    _ = set_up_city([on(1, 6h), on(2, 6h + 40m)])
-    _ = register("bob")
-    for (at, status) in [(5h, 200), (6h + 1m, 304), (6h + 16m, 304), (7h + 1m, 200)] {
-      expect log(polls("bob", "city", on(2, at), 1, status: status)).status() == 200
-    }
-
-    expect report_on("bob", march(2)).json_at("findings.0.verdicts")
-      == `{"first_fetch":1,"needless_check":2,"changed":1}`
-  })
-}
-
 // "sea" changes every 20 minutes on January 1, and never again. Returns how many requests it takes
 // to follow the schedule for January 2 on a day when no poll or recheck finds anything.
 fn set_up_stalled_sea() -> Int {
@@ -1441,23 +1316,6 @@ test "a key that follows ten schedules still has 50 requests to spare" {
     expect log(polls("bob", towns[0], on(2, 12h), more, status: status)).status() == 200
     expect report_on("bob", march(2)).text_at("grade") == grade
     expect steps_on(2).is_empty() == (grade != "wasteful")
-  })
-}
-
-test "there's no schedule for a day after tomorrow, and the other refusals come first" {
-  with_server(() => {
-    ann = set_up()
-    move_clock_to(on(3, -1s))
-    expect city_schedule(3).status() == 200
-    for refused in [city_schedule(4), ann.get("/products/city/schedule?day=9999-12-31")] {
-      expect refused.status() == 409
-      expect refused.text_at("error") == "too_far_ahead"
-    }
-
-    move_clock_to(on(3, 0s))
-    expect city_schedule(4).status() == 200
-    expect ann.get("/products/tides/schedule?day=2027-03-20").status() == 404
-    expect ann.get("/products/alerts/schedule?day=2027-03-20").text_at("error") == "always_open"
   })
 }
 

@@ -47,6 +47,11 @@ fn midnight(year: Int, month: Int, date: Int) -> Moment {
   (Date.of(year, month, date) else panic("there's no such day")).start_of_day()
 }
 
+// This many times, at an even pace.
+pub fn spaced(first: Moment, count: Int, gap: Duration) -> List<Moment> {
+  List.filled_by(count, i => first + gap * i)
+}
+
 // The clock moves by whole milliseconds, and mustn't stop short.
 pub fn move_clock_to(at: Moment) { scenarios.move_clock(at - Clock.now().round_down(1ms)) }
 
@@ -148,6 +153,14 @@ pub fn review(day: Moment) -> Reply {
   reply = try_review(day)
   expect reply.status() == 200
   reply
+}
+
+// Reviews a day, and returns each step with the level that it led to.
+pub fn steps_on(day: Moment) -> List<Text> {
+  reply = review(day)
+  List.filled_by(reply.int_at("steps.size"), i => {
+    "{reply.text_at("steps.{i}.step")} {reply.text_at("steps.{i}.level")}"
+  })
 }
 
 // Moves the clock to the morning after a day on which Ann polled "city" this many times, and
