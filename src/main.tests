@@ -593,66 +593,6 @@ fn publish_run(product: Str, first: Moment, count: Int, gap: Duration) {
   expect publish(times.map(at => Published { product, at, version: "{at}" })).status() == 200
 }
 
-// "sea" changes four times a day, but every ten minutes on December 22. Ann is warned for January
-// 1, while that storm still shapes the schedule. Returns the notice's times, since midnight.
-fn warn_after_a_storm() -> List<Duration> {
-  publish_run("sea", day(january(-18)), 26 * 4, 6h)
-  publish_run("sea", day(january(-9)), 144, 10m)
-  ann = register("ann")
-  _ = log(polls("ann", "sea", day(january(1)), 1440))
-  expect review(january(1)).text_at("steps.0.level") == "warned"
-  suggested = ann.get("/keys/ann/notices").json_at("notices.0.findings.0.poll_at")
-  json.decode<List<time.TimeOfDay>>(suggested).map(at => Duration.from_ms(at.ms_since_midnight()))
-}
-
-fn fetch_sea_at(key: Str, number: Int, times: [Duration]) {
-  expect log(times.flat_map(since => polls(key, "sea", day(number) + since, 1))).status() == 200
-}
-
-test "a key that obeys its notice is restored, and keeps that allowance" {
-  (requests, grade) = each((195, "clean"), (196, "wasteful"))
-  with_server(() => {
-    suggested = warn_after_a_storm()
-    expect suggested.size == 141
-    expect operator().get("/keys/ann/notices").int_at("notices.0.findings.0.recheck_at.size") == 3
-    for date in 2..=6 {
-      fetch_sea_at("ann", january(date), suggested)
-      expect review(january(date)).int_at("wasteful") == 0
-      expect report_on("ann", january(date)).text_at("grade") == "clean"
-    }
-
-    expect operator().get("/keys/ann").text_at("level") == "good"
-    expect report_on("ann", january(5)).int_at("findings.0.allowance") == 144
-    expect graded("ann", january(6)) == ("clean", 137, 144)
-    expect report_on("ann", january(6)).int_at("findings.0.poll_at.size") == 4
-
-    _ = log(polls("ann", "sea", day(january(7)) + 1m, requests))
-    expect graded("ann", january(7)) == (grade, requests - 1, 144)
-  })
-}
-
-test "a notice does nothing for another key" {
-  with_server(() => {
-    suggested = warn_after_a_storm()
-    _ = register("bo")
-    fetch_sea_at("bo", january(6), suggested)
-    expect graded("bo", january(6)) == ("wasteful", 137, 12)
-    expect review(january(6)).json_at("steps") == `[{"key":"bo","step":"dropped","level":"warned"}]`
-  })
-}
-
-test "a notice doesn't excuse the day that it's about" {
-  with_server(() => {
-    publish_run("bay", day(january(1)), 144, 10m)
-    cy = register("cy")
-    _ = log(polls("cy", "bay", day(january(1)) + 1m, 60, gap: 1s))
-    expect review(january(1)).text_at("steps.0.level") == "warned"
-    expect cy.get("/keys/cy/notices").int_at("notices.0.findings.0.poll_at.size") == 144
-    expect review(january(1)).int_at("steps.size") == 0
-    expect graded("cy", january(1)) == ("wasteful", 59, 1)
-  })
-}
-
 test "a review counts a notice that's issued while it runs" {
   with_server(() => {
     publish_run("bay", day(january(1)), 144, 10m)
@@ -1144,45 +1084,6 @@ fn set_up_city(changes: [Moment]) -> TestClient {
   register("ann")
 }
 
-// "sea" changes every 20 minutes on January 1, and never again. Returns how many requests it takes
-// to follow the schedule for January 2 on a day when no poll or recheck finds anything.
-fn set_up_stalled_sea() -> Int {
-  publish_run("sea", day(january(1)), 72, 20m)
-  _ = register("ann")
-  found = operator().get("/products/sea/schedule?day=2027-01-02")
-  found.int_at("poll_at.size") + found.int_at("recheck_at.size")
-}
-
-test "a key that makes every recheck in the day's schedule is clean" {
-  status = each(200, 304, 403)
-  with_server(() => {
-    expect set_up_stalled_sea() == 144
-    expect log(polls("ann", "sea", day(january(2)), 144, status: status)).status() == 200
-    expect report_on("ann", january(2)).text_at("grade") == "clean"
-    expect review(january(2)).int_at("steps.size") == 0
-  })
-}
-
-test "a key that makes every recheck in its notice is restored, though nothing is published" {
-  with_server(() => {
-    suggested = set_up_stalled_sea()
-    expect log(polls("ann", "sea", day(january(1)), 1440)).status() == 200
-    expect review(january(1)).text_at("steps.0.level") == "warned"
-
-    // By now the day's own schedule is one poll, and no recheck.
-    for date in 20..25 {
-      expect log(polls("ann", "sea", day(january(date)), suggested)).status() == 200
-      expect graded("ann", january(date)) == ("clean", 143, 144)
-      expect review(january(date)).int_at("wasteful") == 0
-    }
-
-    expect operator().get("/keys/ann").text_at("level") == "good"
-    _ = register("bo")
-    expect log(polls("bo", "sea", day(january(20)), suggested)).status() == 200
-    expect graded("bo", january(20)) == ("wasteful", 143, 1)
-  })
-}
-
 // As the last release without rechecks sent it.
 const old_notice = `{"issued_at":"2027-01-08T19:41:53.944Z","day":"2027-01-04","step":"dropped",`
   + `"level":"warned","message":"This key wasted too many requests on 2027-01-04. It's warned, `
@@ -1230,8 +1131,6 @@ test "a notice from before there were rechecks reads as it did" {
   })
 }
 
-// ## Allowances
-
 // Adds this many essential products, and returns their names.
 fn add_towns(count: Int) -> List<Text> {
   towns = List.filled_by(count, i => "town-{i.zero_pad(2)}")
@@ -1248,118 +1147,9 @@ fn change_all(products: [Text], times: [Moment]) {
   expect publish(changes).status() == 200
 }
 
-// Every poll and recheck in a product's schedule for a date in March, in order.
-fn read_schedule(holder: TestClient, product: Str, date: Int) -> List<Moment> {
-  reply = holder.get("/products/{product}/schedule?day={time.date(on(date, 0s))}")
-  ["poll_at", "recheck_at"]
-    .flat_map(field => json.decode<List<time.TimeOfDay>>(reply.json_at(field)))
-    .map(at => on(date, Duration.from_ms(at.ms_since_midnight())))
-    .sorted()
-}
-
-// Ann gets a 200 for each product at the first of these times, and a 304 at the rest.
-fn follow(products: [Text], times: [Moment]) {
-  lines = products.flat_map(product => {
-    times.flat_map(
-      at => polls("ann", product, at, 1, status: if at == times[0] { 200 } else { 304 })
-    )
-  })
-
-  expect log(lines).status() == 200
-}
-
 // Each finding's waste and allowance.
 fn waste_in(reply: Reply, path: Str = "findings") -> List<(Int, Int)> {
   json.decode<List<Finding>>(reply.json_at(path)).map(each => (each.wasted, each.allowance))
-}
-
-test "a key is safe in following a schedule that the day before's publications then shortened" {
-  with_server(() => {
-    (towns, ann) = (add_towns(10), register("ann"))
-    move_clock_to(on(2, 10h))
-    change_all(towns, List.filled_by(24, hour => on(1, 1h * hour + 1m * (hour % 2))))
-    times = read_schedule(ann, towns[0], 3)
-    expect times.size == 60
-
-    move_clock_to(on(6, 10h))
-    change_all(towns, List.filled_by(24, hour => on(2, 1h * hour + 1m)))
-    expect read_schedule(ann, towns[0], 3).size == 48
-    for later in 0..3 { follow(towns, times.map(at => at + 24h * later)) }
-    expect steps_on(3) == []
-    expect report_on("ann", march(3)).text_at("grade") == "clean"
-    for (date, allowance) in [(3, 60), (4, 60), (5, 48)] {
-      expect waste_in(report_on("ann", march(date))) == List.filled(10, (59, allowance))
-    }
-  })
-}
-
-test "a key that follows ten schedules still has 50 requests to spare" {
-  (status, count, more, grade) = each(
-    (200, 14, 0, "clean"),
-    (200, 18, 0, "clean"),
-    (200, 18, 1, "wasteful"),
-    (403, 17, 0, "clean"),
-    (403, 17, 1, "noisy"),
-  )
-
-  with_server(() => {
-    towns = add_towns(10)
-    _ = register("bob")
-    move_clock_to(on(3, 10h))
-    change_all(towns, List.filled_by(4, i => on(1, 6h * i)))
-    expect log(towns.flat_map(town => polls("bob", town, on(2, 0s), count, status: status)))
-        .status()
-      == 200
-    wasted = if status == 200 { count - 1 } else { 0 }
-    expect waste_in(report_on("bob", march(2))) == List.filled(10, (wasted, 12))
-
-    expect log(polls("bob", towns[0], on(2, 12h), more, status: status)).status() == 200
-    expect report_on("bob", march(2)).text_at("grade") == grade
-    expect steps_on(2).is_empty() == (grade != "wasteful")
-  })
-}
-
-// Minutes past an hour of the morning, which are near enough to share a poll or to part one.
-const minutes_past: List<Int> = [0, 1, 14, 29, 45]
-type MinutePick = Int where 0 <= it < 5
-type MorningHour = Int where 0 <= it < 3
-type Morning = List<(MorningHour, MinutePick)> where it.size <= 4
-type Mornings = List<Morning> where it.size <= 4
-
-// Each day's publications are loaded the next morning. Ann may read a day's schedule on that day or
-// the one before, and on either side of that morning's load.
-test "whenever a key read its schedule, it may follow it and make 50 more requests" (
-  mornings: Mornings,
-) {
-  with_server(() => {
-    (towns, ann) = (add_towns(2), register("ann"))
-    change_all(towns, [day(-30)])
-    last = 2 + mornings.size
-    var longest = List<Moment>()
-    for date in 2..=last {
-      move_clock_to(on(date, 10h))
-      for has_loaded in [false, true] {
-        if has_loaded and date > 2 {
-          change_all(
-            towns,
-            mornings[date - 3].map(
-              ((hour, pick)) => on(date - 1, 1h * hour + 1m * minutes_past[pick])
-            ),
-          )
-        }
-
-        if date < last - 1 { continue }
-        times = read_schedule(ann, towns[0], last)
-        if times.size > longest.size { longest = times }
-      }
-    }
-
-    // She had the forecasts before midnight, so every one of these is waste.
-    move_clock_to(on(last + 1, 10h))
-    follow(towns, [on(last, -1m)] + longest)
-    expect log(polls("ann", towns[0], on(last, 12h + 30s), 50)).status() == 200
-    expect report_on("ann", march(last)).text_at("grade") == "clean"
-  })
 }
 
 test "a notice says how many products it left out" {

@@ -6,6 +6,7 @@
 import json
 import time { Date }
 import server/scenarios { Reply, TestClient, as_user, kill, start }
+import ../findings { Finding }
 import ../main
 
 // ## The server and its callers
@@ -37,6 +38,8 @@ pub fn register(key: Str) -> TestClient {
 // ## Days and times
 // A day is named by its midnight, so `march(2)` is a day and `march(2) + 6h` is a time on it.
 
+pub fn december(date: Int) -> Moment { midnight(2026, 12, date) }
+
 pub fn january(date: Int) -> Moment { midnight(2027, 1, date) }
 
 pub fn february(date: Int) -> Moment { midnight(2027, 2, date) }
@@ -62,6 +65,13 @@ pub fn add_product(product: Str, kind: Str = "standard") {
   expect operator().put("/products/{product}", body).status() == 200
 }
 
+// Adds this many essential products, and returns their names.
+pub fn add_towns(count: Int) -> List<Text> {
+  towns = List.filled_by(count, i => "town-{i.zero_pad(2)}")
+  for town in towns { add_product(town, "essential") }
+  towns
+}
+
 // Adds a product of each kind.
 pub fn add_products() {
   add_product("alerts", "severe_warning")
@@ -69,7 +79,8 @@ pub fn add_products() {
   add_product("radar", "standard")
 }
 
-// Adds those products, each published once, a month ago, and returns the holder of the key "ann".
+// Adds a product of each kind, each published once, a month ago, and returns the holder of the key
+// "ann".
 pub fn set_up() -> TestClient {
   add_products()
   publish(["alerts", "city", "radar"].map(product => Published {
@@ -135,6 +146,11 @@ pub fn polls(
 ) -> List<Logged> {
   bytes = if status == 200 { 1000 } else { 0 }
   List.filled_by(count, i => Logged { id: "{i}", key, product, at: first + gap * i, status, bytes })
+}
+
+// A key's requests for a product, one at each of these times.
+pub fn polls_at(key: Str, product: Str, times: [Moment], status: Int = 200) -> List<Logged> {
+  times.flat_map(at => polls(key, product, at, 1, status: status))
 }
 
 pub fn try_log(lines: List<Logged>) -> Reply {
@@ -213,4 +229,15 @@ pub fn times_in(reply: Reply, path: Str = "") -> (Text, Text) {
 
 fn without_seconds(times: Str) -> Text {
   json.decode<List<Text>>(times).map(at => at.trim_suffix(":00")).join(" ")
+}
+
+// The times of day at a path in a reply, since midnight.
+pub fn offsets_in(reply: Reply, path: Str) -> List<Duration> {
+  json.decode<List<time.TimeOfDay>>(reply.json_at(path))
+    .map(at => Duration.from_ms(at.ms_since_midnight()))
+}
+
+// Each finding's waste and allowance.
+pub fn waste_in(reply: Reply, path: Str = "findings") -> List<(Int, Int)> {
+  json.decode<List<Finding>>(reply.json_at(path)).map(each => (each.wasted, each.allowance))
 }
