@@ -8,7 +8,6 @@ import server/request_search
 import server/rules
 import server/scenarios { Reply, TestClient, anonymous, as_user, kill, start }
 import server/two_worlds
-import ./findings { Finding }
 import ./notices { Notice }
 import ./plain_key { PlainKey, Told }
 import ./state { Review }
@@ -101,90 +100,6 @@ fn open_products(holder: TestClient) -> Text {
     .join(" ")
 }
 
-test "a wasteful key is narrowed step by step, and earns each step back" {
-  with_server(() => {
-    (ann, bo) = (set_up(), register("bo"))
-    var story = List<Text>()
-    for number in 0..45 {
-      reply = live_through(number, requests: if number < 28 { 60 } else { 1 })
-      if reply.int_at("steps.size") > 0 {
-        story.push("{number} {reply.text_at("steps.0.level")}: {open_products(ann)}")
-        expect open_products(bo) == "alerts city radar"
-      }
-    }
-
-    expect story == [
-      "0 warned: alerts city radar",
-      "9 confined: alerts city",
-      "18 suspended: alerts",
-      "32 confined: alerts city",
-      "37 warned: alerts city radar",
-      "42 good: alerts city radar",
-    ]
-  })
-}
-
-test "a backlog of wasteful weeks costs one step" {
-  with_server(() => {
-    ann = set_up()
-    for number in [-30, -20, -10, -1] {
-      _ = log(polls("ann", "city", day(number), 60))
-      expect review(number).int_at("wasteful") == 1
-    }
-
-    expect ann.get("/keys/ann").text_at("level") == "warned"
-  })
-}
-
-test "a day can't be reviewed before it ends, and reviewing it again earns nothing" {
-  with_server(() => {
-    _ = set_up()
-    expect review(0).text_at("error") == "day_not_over"
-    _ = live_through(0, requests: 60)
-    _ = live_through(1, requests: 0)
-    for _ in 0..5 { expect review(1).int_at("steps.size") == 0 }
-    for number in -6..0 { expect review(number).int_at("steps.size") == 0 }
-    expect operator().post("/reviews", `{"day":"0000-01-01"}`).int_at("steps.size") == 0
-    expect operator().post("/reviews", `{"day":"9999-12-31"}`).text_at("error") == "day_not_over"
-  })
-}
-
-test "a review reaches the keys past its first batch" {
-  with_server(() => {
-    _ = set_up()
-    for number in 0..100 { _ = register("a{number}") }
-    reply = live_through(0, requests: 60)
-    expect reply.int_at("keys") == 101
-    next = operator().get("/keys?limit=100").text_at("next")
-    expect operator().get("/keys?from={next}").text_at("keys.0.level") == "warned"
-    expect reply.json_at("steps") == `[{"key":"ann","step":"dropped","level":"warned"}]`
-  })
-}
-
-test "a holder is shown why they were warned, how to get back, and when they have" {
-  with_server(() => {
-    ann = set_up()
-    _ = publish([Published { product: "city", at: day(0) + 6h, version: "a" }])
-    _ = live_through(0, requests: 60)
-    warning = ann.get("/keys/ann/notices")
-    expect warning.json_at("notices.0.findings.0.poll_at") == `["06:01:00"]`
-    expect warning.text_at("notices.0.findings.0.examples.0.at") == "2027-03-01T00:01:00Z"
-    expect warning.text_at("notices.0.findings.0.examples.0.why").contains("2027-03-01T00:00:00Z")
-    expect ann.get("/keys/ann").text_at("notice_ends").starts_with("2027-03-09T10:00")
-
-    for number in 1..=5 {
-      expect ann.get("/keys/ann").int_at("clean_days_needed") == 6 - number
-      _ = live_through(number, requests: 1)
-    }
-
-    newest = ann.get("/keys/ann/notices?limit=1")
-    expect newest.text_at("notices.0.step") == "restored"
-    expect newest.int_at("notices.0.clean_days.size") == 5
-    expect ann.get("/keys/ann/notices?from={newest.text_at("next")}").body == warning.body
-    expect register("bo").get("/keys/ann/notices").status() == 404
-  })
-}
-
 // These changes explain all of the requests that `live_through(0, requests: 60)` logs.
 fn publish_every_minute() -> Reply {
   publish(List.filled_by(60, i => Published {
@@ -192,18 +107,6 @@ fn publish_every_minute() -> Reply {
     at: day(0) + 1m * i + 30s,
     version: "{i}",
   }))
-}
-
-test "a warning is withdrawn when late publications show that the forecast had changed" {
-  with_server(() => {
-    ann = set_up()
-    expect live_through(0, requests: 60).text_at("steps.0.level") == "warned"
-    expect publish_every_minute().status() == 200
-    expect review(0).text_at("steps.0.step") == "withdrawn"
-    expect ann.get("/keys/ann").text_at("level") == "good"
-    expect ann.get("/keys/ann/notices").text_at("notices.0.message")
-      == "2027-03-01 was graded again and wasn't wasteful. It's in good standing."
-  })
 }
 
 // Loads a failure that explains the waste in `live_through(number, requests: 53)`.
@@ -1128,52 +1031,6 @@ test "a notice from before there were rechecks reads as it did" {
     kill()
     start(["OLD_NOTICE=1"])
     expect ann.get("/keys/ann/notices").body == `{"notices":[` + old_notice + `],"next":null}`
-  })
-}
-
-// Adds this many essential products, and returns their names.
-fn add_towns(count: Int) -> List<Text> {
-  towns = List.filled_by(count, i => "town-{i.zero_pad(2)}")
-  for town in towns {
-    expect operator().put("/products/{town}", `{"kind":"essential"}`).status() == 200
-  }
-
-  towns
-}
-
-fn change_all(products: [Text], times: [Moment]) {
-  changes =
-    products.flat_map(product => times.map(at => Published { product, at, version: "{at}" }))
-  expect publish(changes).status() == 200
-}
-
-// Each finding's waste and allowance.
-fn waste_in(reply: Reply, path: Str = "findings") -> List<(Int, Int)> {
-  json.decode<List<Finding>>(reply.json_at(path)).map(each => (each.wasted, each.allowance))
-}
-
-test "a notice says how many products it left out" {
-  with_server(() => {
-    (towns, ann, bob) = (add_towns(11), register("ann"), register("bob"))
-    move_clock_to(on(21, 10h))
-    change_all(towns, [on(1, 0s)])
-    for i, town in towns {
-      anns = polls("ann", town, on(2, 0s), 100) + polls("ann", town, on(20, 0s), 1)
-      expect log(anns + polls("bob", town, on(2, 0s), if i < 10 { 100 } else { 4 })).status() == 200
-    }
-
-    expect steps_on(2) == ["dropped warned", "dropped warned"]
-    sent = ann.get("/keys/ann/notices")
-    expect waste_in(sent, "notices.0.findings") == List.filled(10, (99, 3))
-    expect sent.text_at("notices.0.message").ends_with(
-      "recheck times. Products left out of this notice: 1. The report for 2027-03-02 has them all."
-    )
-
-    expect waste_in(report_on("ann", march(2))) == List.filled(11, (99, 3))
-    expect waste_in(report_on("ann", march(20))) == [(0, 1)] + List.filled(10, (0, 3))
-    expect report_on("ann", march(20)).text_at("findings.0.product") == towns[10]
-    expect not sent.contains(towns[10])
-    expect bob.get("/keys/bob/notices").text_at("notices.0.message").ends_with("recheck times.")
   })
 }
 

@@ -187,6 +187,18 @@ pub fn live_through(day: Moment, requests: Int) -> Reply {
   review(day)
 }
 
+// These changes explain all of the requests that `live_through(day, requests: 60)` logs.
+pub fn publish_every_minute(day: Moment) { change(["city"], spaced(day + 30s, 60, 1m)) }
+
+// ## Standings
+
+// Which of the products from `add_products` the feed gives a holder.
+pub fn open_products(holder: TestClient) -> Text {
+  ["alerts", "city", "radar"]
+    .filter(product => holder.get("/feed/{product}").status() == 200)
+    .join(" ")
+}
+
 // ## Reports and schedules
 
 pub fn report_on(key: Str, day: Moment) -> Reply {
