@@ -9,7 +9,6 @@ import server/rules
 import server/scenarios { Reply, TestClient, anonymous, as_user, kill, start }
 import server/two_worlds
 import ./notices { Notice }
-import ./plain_key { PlainKey, Told }
 import ./state { Review }
 
 with scenarios
@@ -114,19 +113,6 @@ fn excuse(number: Int) {
   expect log(polls("ann", "city", day(number) + 30s, 1, status: 503)).status() == 200
 }
 
-test "a corrected day that's the fifth clean one both withdraws its drop and earns a step" {
-  with_server(() => {
-    ann = set_up()
-    for number in [0, 9] { _ = live_through(number, requests: 53) }
-    for number in 10..14 { _ = live_through(number, requests: 1) }
-    excuse(9)
-    reply = review(9)
-    expect ann.get("/keys/ann").text_at("level") == "good"
-    expect [0, 1].map(i => reply.text_at("steps.{i}.step")) == ["withdrawn", "restored"]
-    expect reply.int_at("keys") == 1
-  })
-}
-
 // The number that `day` and `review` take for a date in March 2027.
 fn march(date: Int) -> Int { date - 1 }
 
@@ -148,11 +134,6 @@ fn steps_on(date: Int) -> List<Text> {
   })
 }
 
-fn correct(date: Int) -> List<Text> {
-  excuse(march(date))
-  steps_on(date)
-}
-
 // Ann's level, and the clean days that she needs.
 fn narrowed() -> (Text, Int) {
   reply = operator().get("/keys/ann")
@@ -166,102 +147,6 @@ fn listed_dates() -> List<Int> {
 }
 
 fn number_of(date: time.Date) -> Int { date.day_number() - time.date(day(0)).day_number() }
-
-test "a correction that completes five clean days earns a step, whatever came after them" {
-  with_server(() => {
-    _ = set_up()
-    live_from(1, "wccwccw")
-    expect narrowed() == ("warned", 5)
-    expect correct(4) == ["restored good"]
-    expect listed_dates() == [6, 5, 4, 3, 2]
-  })
-}
-
-test "clean days earn back an earlier drop, and leave a later one in force" {
-  with_server(() => {
-    ann = set_up()
-    live_from(1, "wccwcc---w")
-    expect narrowed() == ("confined", 5)
-    notice_ends = ann.get("/keys/ann").text_at("notice_ends")
-    expect correct(4) == ["restored warned"]
-    expect narrowed() == ("warned", 5)
-    expect ann.get("/keys/ann").text_at("notice_ends") == notice_ends
-    expect correct(1) == []
-    expect correct(10) == ["withdrawn good"]
-  })
-}
-
-test "a correction that makes nine clean days spends the oldest five, and keeps the rest" {
-  with_server(() => {
-    _ = set_up()
-    live_from(1, "w--------wccccwcccc")
-    expect narrowed() == ("confined", 1)
-    expect correct(15) == ["restored warned"]
-    expect narrowed() == ("warned", 1)
-    expect listed_dates() == [15, 14, 13, 12, 11]
-    expect live_through(march(20), requests: 0).text_at("steps.0.level") == "good"
-    expect listed_dates() == [20, 19, 18, 17, 16]
-  })
-}
-
-test "spent days neither count nor break a run" {
-  with_server(() => {
-    _ = set_up()
-    live_from(1, "w--------w--------wccwccccccc")
-    expect narrowed() == ("confined", 3)
-    expect listed_dates() == [27, 26, 25, 24, 23]
-    expect correct(22) == ["restored warned"]
-    expect listed_dates() == [29, 28, 22, 21, 20]
-    expect narrowed() == ("warned", 5)
-  })
-}
-
-test "a disproved drop that was earned back lifts the earlier one, once" {
-  with_server(() => {
-    ann = set_up()
-    live_from(1, "w--------wccccc")
-    expect narrowed() == ("warned", 5)
-    expect correct(10) == ["withdrawn good"]
-    newest = ann.get("/keys/ann/notices")
-    expect newest.text_at("notices.0.day") == "2027-03-10"
-    expect newest.text_at("notices.0.message")
-      .contains("now count against the earlier drop, for 2027-03-01")
-    expect steps_on(10) == []
-  })
-}
-
-test "a day earns one withdrawal, however often its grade changes" {
-  with_server(() => {
-    _ = set_up()
-    live_from(1, "w--------w--------wccccc")
-    expect narrowed() == ("confined", 5)
-    expect correct(19) == ["withdrawn warned"]
-    expect narrowed() == ("warned", 4)
-
-    noon = day(march(19)) + 12h
-    expect log(polls("ann", "city", noon, 5)).status() == 200
-    expect steps_on(19) == []
-    expect narrowed() == ("warned", 5)
-
-    expect log(polls("ann", "city", noon + 30s, 1, status: 503)).status() == 200
-    expect steps_on(19) == []
-    expect narrowed() == ("warned", 4)
-
-    // Its drop was lifted in place of the 19th's, so it counts as earned back.
-    expect correct(10) == ["withdrawn good"]
-  })
-}
-
-test "a disproved drop that was earned back doesn't lift a later one" {
-  with_server(() => {
-    ann = set_up()
-    live_from(1, "wccccc---w")
-    before = ann.get("/keys/ann/notices").body
-    expect correct(1) == []
-    expect ann.get("/keys/ann/notices").body == before
-    expect narrowed() == ("warned", 5)
-  })
-}
 
 // Ann's steps back, newest first.
 fn steps_back() -> List<Text> {
@@ -377,98 +262,6 @@ test "whatever fails, two reviews at once and a retry warn a key just once" {
     expect review(-1).status() == 200
     expect ann.get("/keys/ann").text_at("level") == "warned"
     expect ann.get("/keys/ann/notices").int_at("notices.size") == 1
-  })
-}
-
-// `excused` loads failures that explain the waste of the latest wasteful day, and reviews it again.
-// `first_excused` does that for the oldest.
-type Event =
-  | wasteful_day
-  | noisy_day
-  | clean_day
-  | four_clean_days
-  | unreviewed_week
-  | excused
-  | first_excused
-
-type Events = List<Event> where it.size <= 10
-
-// A review leaves no step for a repeat of it to take.
-fn review_twice(number: Int) {
-  expect review(number).status() == 200
-  expect review(number).json_at("steps") == "[]"
-}
-
-test "a key's standing, notices and feed agree with a plain model" (events: Events) {
-  set_time_limit(120s)
-  expect_plain_history(events)
-}
-
-// Drawn histories seldom correct the drop of a key that has had others.
-test "a drop is corrected as in the model, at any level and between any clean days" {
-  set_time_limit(120s)
-  (earlier_drops, (before, after)) =
-    (each(0..3), each((0, 3), (0, 4), (0, 5), (2, 2), (4, 0), (4, 4), (4, 9)))
-  var events = List<Event>()
-  for _ in 0..earlier_drops { events += [:wasteful_day, :unreviewed_week] }
-  events += List.filled(before, Event.clean_day) + [:wasteful_day]
-  events += List.filled(after, Event.clean_day) + [:excused, :noisy_day]
-  expect_plain_history(events)
-}
-
-fn expect_plain_history(events: [Event]) {
-  with_server(() => {
-    ann = set_up()
-    var model = PlainKey {}, today = 0
-    for event in events {
-      days: List<(Text, Int, Int)> = match event {
-        :wasteful_day => [("wasteful", 53, 200)]
-        :noisy_day => [("noisy", 53, 403)]
-        :clean_day => [("clean", 52, 200)]
-        :four_clean_days => List.filled(4, ("clean", 0, 200))
-        :unreviewed_week | :excused | :first_excused => []
-      }
-
-      if event == :unreviewed_week { today += 8 }
-      for (grade, count, status) in days {
-        today += 1
-        scenarios.move_clock(day(today) + 10h - Clock.now())
-        expect log(polls("ann", "city", day(today - 1), count, status: status)).status() == 200
-        review_twice(today - 1)
-        model.review(today - 1, grade, today)
-      }
-
-      corrected = match event {
-        :excused => model.wasteful_days().max()
-        :first_excused => model.wasteful_days().min()
-        else => none
-      }
-
-      if corrected is some(number) {
-        excuse(number)
-        review_twice(number)
-        model.review(number, "clean", today)
-      }
-
-      expect ann.get("/keys/ann").text_at("level") == model.level()
-      if not model.drops.is_empty() { expect narrowed().1 == model.clean_days_needed() }
-      expect open_products(ann)
-        == ["alerts", "city", "radar"].first_items(min(4 - model.drops.size, 3)).join(" ")
-    }
-
-    reply = ann.get("/keys/ann/notices")
-    told = List.filled_by(reply.int_at("notices.size"), i => {
-      expect reply.text_at("notices.{i}.message").contains(reply.text_at("notices.{i}.level"))
-      clean_days = json.decode<List<time.Date>>(reply.json_at("notices.{i}.clean_days"))
-      Told {
-        day: number_of(json.decode<time.Date>(reply.json_at("notices.{i}.day"))),
-        step: reply.text_at("notices.{i}.step"),
-        level: reply.text_at("notices.{i}.level"),
-        clean_days: clean_days.map(date => number_of(date)),
-      }
-    })
-
-    expect told == model.notices
   })
 }
 

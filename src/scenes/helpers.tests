@@ -50,6 +50,11 @@ fn midnight(year: Int, month: Int, date: Int) -> Moment {
   (Date.of(year, month, date) else panic("there's no such day")).start_of_day()
 }
 
+// The days in a list of dates, at a path in a reply.
+pub fn days_in(reply: Reply, path: Str) -> List<Moment> {
+  json.decode<List<Date>>(reply.json_at(path)).map(date => date.start_of_day())
+}
+
 // This many times, at an even pace.
 pub fn spaced(first: Moment, count: Int, gap: Duration) -> List<Moment> {
   List.filled_by(count, i => first + gap * i)
@@ -187,6 +192,18 @@ pub fn live_through(day: Moment, requests: Int) -> Reply {
   review(day)
 }
 
+// Lives through the days from `first` on, with a letter for each: `w` is wasteful, `c` is clean and
+// `-` is never reviewed.
+pub fn live_from(first: Moment, days: Str) {
+  for i, letter in days.bytes {
+    if letter == '-' { continue }
+    _ = live_through(first + 24h * i, requests: if letter == 'w' { 53 } else { 0 })
+  }
+}
+
+// Loads a failure that explains the waste on one of `live_from`'s wasteful days.
+pub fn excuse(day: Moment) { log(polls("ann", "city", day + 30s, 1, status: 503)) }
+
 // These changes explain all of the requests that `live_through(day, requests: 60)` logs.
 pub fn publish_every_minute(day: Moment) { change(["city"], spaced(day + 30s, 60, 1m)) }
 
@@ -197,6 +214,17 @@ pub fn open_products(holder: TestClient) -> Text {
   ["alerts", "city", "radar"]
     .filter(product => holder.get("/feed/{product}").status() == 200)
     .join(" ")
+}
+
+// Ann's level, and the clean days that she needs.
+pub fn narrowed() -> (Text, Int) {
+  reply = operator().get("/keys/ann")
+  (reply.text_at("level"), reply.int_at("clean_days_needed"))
+}
+
+// The clean days that Ann's newest notice lists.
+pub fn listed_days() -> List<Moment> {
+  days_in(operator().get("/keys/ann/notices"), "notices.0.clean_days")
 }
 
 // ## Reports and schedules
