@@ -5,11 +5,8 @@ import tasks
 import time
 import server/access_test { Customer }
 import server/request_search
-import server/rules
 import server/scenarios { Reply, TestClient, anonymous, as_user, kill, start }
 import server/two_worlds
-import ./notices { Notice }
-import ./state { Review }
 
 with scenarios
 
@@ -108,11 +105,6 @@ fn publish_every_minute() -> Reply {
   }))
 }
 
-// Loads a failure that explains the waste in `live_through(number, requests: 53)`.
-fn excuse(number: Int) {
-  expect log(polls("ann", "city", day(number) + 30s, 1, status: 503)).status() == 200
-}
-
 // The number that `day` and `review` take for a date in March 2027.
 fn march(date: Int) -> Int { date - 1 }
 
@@ -148,126 +140,6 @@ fn listed_dates() -> List<Int> {
 
 fn number_of(date: time.Date) -> Int { date.day_number() - time.date(day(0)).day_number() }
 
-// Ann's steps back, newest first.
-fn steps_back() -> List<Text> {
-  reply = operator().get("/keys/ann/notices")
-  List
-    .filled_by(reply.int_at("notices.size"), i => reply.text_at("notices.{i}.step"))
-    .filter(step => step != "dropped")
-}
-
-test "whatever fails, two reviews of a correction at once and a retry take each step once" {
-  set_time_limit(5m)
-  with_server(() => {
-    _ = set_up()
-    live_from(1, "w--------w--------wcccc")
-    excuse(march(19))
-    _ = simulate(() => tasks.map_index(2, _ => review(march(19))))
-    expect review(march(19)).status() == 200
-    expect steps_back() == ["restored", "withdrawn"]
-    expect listed_dates() == [23, 22, 21, 20, 19]
-    expect narrowed() == ("warned", 5)
-  })
-}
-
-test "two corrections that are reviewed at once complete one run between them" {
-  with_server(() => {
-    _ = set_up()
-    live_from(1, "w--------wcwcwcw")
-    dates = [12, 14]
-    for date in dates { excuse(march(date)) }
-    statuses = simulate(only: [], () => tasks.map(dates, date => review(march(date)).status()))
-    expect statuses == [200, 200]
-    expect steps_back() == ["restored"]
-    expect listed_dates() == [15, 14, 13, 12, 11]
-  })
-}
-
-// Saves clean grades for March 20 to 30, and takes no step for them. Earlier releases left keys
-// with such days.
-fn save_owed_days() {
-  with saved_state.Store = saved_state_disk.open(database) {
-    database.change(rules.no_caller(), (saved, _) => {
-      for date in 20..=30 {
-        saved.reviews.put(("ann", time.date(day(march(date)))), Review {
-          grade: :clean,
-          loads: saved.loads,
-        })
-      }
-    })
-  }
-}
-
-fn main_with_owed_steps() -> u8 {
-  if Env.get("OWED") is not none {
-    save_owed_days() catch _ { return 1 }
-  }
-
-  main()
-}
-
-test "one review takes every step that a key is owed, and repeating it moves nobody" {
-  scenarios.run(main_with_owed_steps, settings: ["OPERATOR_TOKENS=olga:{operator_token}"], () => {
-    _ = set_up()
-    live_from(1, "w--------w--------w")
-    scenarios.move_clock(day(march(32)) + 10h - Clock.now())
-    kill()
-    start(["OWED=1"])
-    expect narrowed() == ("suspended", 0)
-
-    expect log(polls("ann", "city", day(march(31)), 53)).status() == 200
-    expect steps_on(31) == ["restored confined", "restored warned", "dropped confined"]
-    expect steps_on(31) == []
-  })
-}
-
-test "a slow review doesn't overrule one that saw more records" {
-  with_server(() => {
-    ann = set_up()
-    _ = log(polls("ann", "city", day(0), 60))
-    scenarios.move_clock(24h)
-    statuses = simulate(only: [], () => tasks.map_index(2, i => {
-      if i == 0 { _ = publish_every_minute() }
-      review(0).status()
-    }))
-
-    expect statuses == [200, 200]
-    expect ann.get("/keys/ann").text_at("level") == "good"
-  })
-}
-
-test "a slow review doesn't overrule one that saw a product become a warning" {
-  with_server(() => {
-    ann = set_up()
-    _ = log(polls("ann", "city", day(-1), 60))
-    statuses = simulate(only: [], () => tasks.map_index(2, i => {
-      if i == 0 {
-        _ = operator().put("/products/city", `{"kind":"severe_warning"}`)
-      }
-
-      review(-1).status()
-    }))
-
-    expect statuses == [200, 200]
-    expect ann.get("/keys/ann").text_at("level") == "good"
-  })
-}
-
-test "whatever fails, two reviews at once and a retry warn a key just once" {
-  set_time_limit(5m)
-  with_server(() => {
-    ann = set_up()
-    _ = log(polls("ann", "city", day(-1), 60))
-    _ = simulate(() => tasks.map_index(2, _ => review(-1)))
-    expect review(-1).status() == 200
-    expect ann.get("/keys/ann").text_at("level") == "warned"
-    expect ann.get("/keys/ann/notices").int_at("notices.size") == 1
-  })
-}
-
-// The number that `day` and `review` take for a date in January 2027. December 31 is its 0th.
-fn january(date: Int) -> Int { date - 60 }
-
 fn report_on(key: Str, number: Int) -> Reply {
   operator().get("/keys/{key}/days/{time.date(day(number))}")
 }
@@ -287,45 +159,6 @@ fn publish_run(product: Str, first: Moment, count: Int, gap: Duration) {
   expect operator().put("/products/{product}", `{"kind":"standard"}`).status() == 200
   times = List.filled_by(count, i => first + gap * i)
   expect publish(times.map(at => Published { product, at, version: "{at}" })).status() == 200
-}
-
-test "a review counts a notice that's issued while it runs" {
-  with_server(() => {
-    publish_run("bay", day(january(1)), 144, 10m)
-    cy = register("cy")
-    _ = log(polls("cy", "bay", day(january(1)) + 1m, 60, gap: 1s))
-    _ = log(polls("cy", "bay", day(january(20)), 60))
-    statuses =
-      simulate(only: [], () => tasks.map_index(2, i => review(january([1, 20][i])).status()))
-    expect statuses == [200, 200]
-
-    // Whichever review is saved first warns the key. A notice about the 1st makes the 20th clean.
-    is_excused = cy.get("/keys/cy/notices").text_at("notices.0.day") == "2027-01-01"
-    expect graded("cy", january(20))
-      == if is_excused { ("clean", 59, 144) } else { ("wasteful", 59, 1) }
-    expect cy.get("/keys/cy").int_at("clean_days_needed") == if is_excused { 4 } else { 5 }
-  })
-}
-
-type Week = Int where 0 <= it < 3
-
-test "however reviews overlap, a key is credited with the days that its reports call clean" (
-  weeks: [Week; 2],
-) {
-  set_time_limit(120s)
-  with_server(() => {
-    publish_run("bay", day(january(1)), 60, 10m)
-    cy = register("cy")
-    numbers: List<Int> = [january(1)] + weeks.map(week => january(20) + 7 * week)
-    for number in numbers { _ = log(polls("cy", "bay", day(number) + 1m, 60, gap: 1s)) }
-    statuses = simulate(only: [], () => tasks.map(numbers, number => review(number).status()))
-    expect statuses == [200, 200, 200]
-
-    var newest_first = numbers.sorted().reversed()
-    newest_first.dedup()
-    clean_days = newest_first.find_where(number => graded("cy", number).0 != "clean")
-    expect clean_days == some(5 - cy.get("/keys/cy").int_at("clean_days_needed"))
-  })
 }
 
 // ## Outages
@@ -763,67 +596,6 @@ test "an outage may be at either end of the calendar" {
     expect reply.text_at("ends") == "{date}T{clock}Z"
     expect dates_to_review(reply) == []
     expect names_in(operator().get("/outages?day={date}")) == ["works"]
-  })
-}
-
-// Loads a new version of "city" at each of these times.
-fn change_city(times: [Moment]) {
-  changes = times.map(at => Published { product: "city", at, version: "{at}" })
-  expect publish(changes).status() == 200
-}
-
-// Adds the products, of which only "city" has been published, and returns Ann on March 3.
-fn set_up_city(changes: [Moment]) -> TestClient {
-  add_products()
-  move_clock_to(on(3, 10h))
-  change_city(changes)
-  register("ann")
-}
-
-// As the last release without rechecks sent it.
-const old_notice = `{"issued_at":"2027-01-08T19:41:53.944Z","day":"2027-01-04","step":"dropped",`
-  + `"level":"warned","message":"This key wasted too many requests on 2027-01-04. It's warned, `
-  + `and may fetch every product. Poll at the suggested times: every 5 clean days in a row `
-  + `earn a step back.","findings":[{"product":"city","requests":60,"wasted":59,`
-  + `"wasted_bytes":53100,"allowance":1,"verdicts":{"first_fetch":1,"repeated_download":59},`
-  + `"rhythm":{"median_gap_seconds":60,"is_steady":true},"storms":0,"largest_storms":[],`
-  + `"examples":[{"id":"01","at":"2027-01-04T07:01:00Z","status":200,`
-  + `"verdict":"repeated_download","why":"The key already had this forecast at `
-  + `2027-01-04T07:00:00Z, and it hadn't changed since."},{"id":"30",`
-  + `"at":"2027-01-04T07:30:00Z","status":200,"verdict":"repeated_download","why":"The key `
-  + `already had this forecast at 2027-01-04T07:29:00Z, and it hadn't changed since."},`
-  + `{"id":"59","at":"2027-01-04T07:59:00Z","status":200,"verdict":"repeated_download",`
-  + `"why":"The key already had this forecast at 2027-01-04T07:58:00Z, and it hadn't changed `
-  + `since."}],"poll_at":["06:01:00"]}],"clean_days":[]}`
-
-fn main_with_old_notice() -> u8 {
-  if Env.get("OLD_NOTICE") is not none {
-    save_old_notice() catch _ { return 1 }
-  }
-
-  main()
-}
-
-fn save_old_notice() {
-  notice = json.decode<Notice>(old_notice)
-  with saved_state.Store = saved_state_disk.open(database) {
-    database.change(rules.no_caller(), (saved, tx) => {
-      saved.reviews.put(("ann", notice.day), Review { grade: :wasteful, loads: saved.loads })
-      saved.notices.insert(("ann", 0), notice)
-      _ = saved.keys.update("ann", key => {
-        key.standing.strikes = [notice.day]
-        key.standing.notice_ends = tx.now + 168h
-      })
-    })
-  }
-}
-
-test "a notice from before there were rechecks reads as it did" {
-  scenarios.run(main_with_old_notice, settings: ["OPERATOR_TOKENS=olga:{operator_token}"], () => {
-    ann = set_up_city([day(january(4)) + 6h])
-    kill()
-    start(["OLD_NOTICE=1"])
-    expect ann.get("/keys/ann/notices").body == `{"notices":[` + old_notice + `],"next":null}`
   })
 }
 

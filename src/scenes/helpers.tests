@@ -12,9 +12,10 @@ import ../main
 // ## The server and its callers
 
 const operator_token = "an-operator-token-for-tests"
+pub const operators_setting: Text = "OPERATOR_TOKENS=olga:{operator_token}"
 
 pub fn with_server(scene: fn()) {
-  scenarios.run(main.main, settings: ["OPERATOR_TOKENS=olga:{operator_token}"], scene)
+  scenarios.run(main.main, settings: [operators_setting], scene)
 }
 
 pub fn restart() {
