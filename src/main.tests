@@ -193,169 +193,8 @@ fn dates_to_review(reply: Reply) -> List<Int> {
   json.decode<List<time.Date>>(reply.json_at("days_to_review")).map(date => number_of(date) + 1)
 }
 
-test "an outage is saved in whole seconds, with its products sorted and each once" {
-  with_server(() => {
-    _ = set_up_with_sea()
-    outage = Declared { starts: on(2, 6h + 900ms), ends: on(2, 6h + 100ms), reason: "Works" }
-    expect declare("all", outage).body
-      == `{"outage":"all","starts":"2027-03-02T06:00:00Z","ends":"2027-03-02T06:00:00Z",`
-        + `"reason":"Works","days_to_review":[]}`
-    expect declare("two", Declared { ..outage, products: ["sea", "city", "sea"] })
-        .json_at("products")
-      == `["city","sea"]`
-  })
-}
-
-test "an outage lasts from one second to seven days, and a bad one isn't saved" {
-  with_server(() => {
-    ann = set_up()
-    second = Declared { starts: on(2, 6h), ends: on(2, 6h) }
-    for (bad, field) in [
-      (Declared { ..second, ends: on(9, 6h + 1s) }, "ends"),
-      (Declared { ..second, ends: on(2, 6h - 1ms) }, "ends"),
-      (Declared { ..second, products: ["city", "tides"] }, "products[1]"),
-      (Declared { ..second, products: [] }, "products"),
-      (Declared { ..second, reason: "" }, "reason"),
-      (Declared { ..second, reason: "é".repeat(250) + "." }, "reason"),
-    ] {
-      reply = declare("works", bad)
-      expect reply.status() == 400
-      expect reply.text_at("field") == field
-    }
-
-    expect ann.put("/outages/works", json.encode(second)).status() == 403
-    expect operator().delete("/outages/works").status() == 404
-    expect declare("Works", second).status() == 404
-
-    expect declare("works", Declared { ..second, reason: "é".repeat(250) }).status() == 200
-    expect declare("week", Declared { ..second, ends: on(9, 6h + 999ms) }).status() == 200
-    expect ann.delete("/outages/works").status() == 403
-  })
-}
-
-fn is_refused_as_begun(reply: Reply) -> Bool {
-  reply.status() == 409 and reply.text_at("error") == "outage_begun"
-}
-
-test "an outage that has begun may grow or end early, and takes nothing back" {
-  with_server(() => {
-    _ = set_up_with_sea()
-    move_clock_to(on(10, 12h))
-    var works = Declared { starts: on(10, 11h), ends: on(10, 15h), products: ["city", "sea"] }
-    expect declare("works", works).status() == 200
-    saved = operator().get("/outages").body
-    for refused in [
-      Declared { ..works, starts: on(10, 11h + 30m) },
-      Declared { ..works, products: ["city"] },
-      Declared { ..works, products: ["city", "radar"] },
-      Declared { ..works, ends: on(10, 12h - 1s) },
-    ] {
-      expect is_refused_as_begun(declare("works", refused))
-    }
-
-    expect is_refused_as_begun(operator().delete("/outages/works"))
-    expect operator().get("/outages").body == saved
-
-    works.ends = on(10, 12h + 30m)
-    expect declare("works", works).status() == 200
-    works.starts = on(10, 10h)
-    expect declare("works", works).status() == 200
-    works.reason = "The works found a fault."
-    expect declare("works", works).status() == 200
-    works.products = ["radar", "sea", "city"]
-    expect declare("works", works).status() == 200
-    works.products = none
-    expect declare("works", works).status() == 200
-    works.products = ["alerts", "city", "radar", "sea"]
-    expect is_refused_as_begun(declare("works", works))
-  })
-}
-
-test "an outage that hasn't begun may be moved, narrowed and deleted" {
-  with_server(() => {
-    _ = set_up()
-    move_clock_to(on(10, 12h))
-    expect declare("plan", Declared { starts: on(11, 6h), ends: on(11, 8h) }).status() == 200
-    moved = Declared { starts: on(12, 6h), ends: on(12, 8h) }
-    expect declare("plan", moved).status() == 200
-    expect declare("plan", Declared { ..moved, products: ["city"] }).status() == 200
-    expect operator().delete("/outages/plan").status() == 204
-    expect operator().delete("/outages/plan").status() == 404
-  })
-}
-
-test "an outage begins with its first second, and may end with the current one" {
-  with_server(() => {
-    works = Declared { starts: on(2, 6h), ends: on(2, 8h) }
-    for name in ["a", "b"] { expect declare(name, works).status() == 200 }
-    move_clock_to(on(2, 6h - 500ms))
-    expect operator().delete("/outages/a").status() == 204
-    move_clock_to(on(2, 6h))
-    expect is_refused_as_begun(operator().delete("/outages/b"))
-
-    move_clock_to(on(2, 7h + 500ms))
-    expect is_refused_as_begun(declare("b", Declared { ..works, ends: on(2, 7h - 1s) }))
-    expect declare("b", Declared { ..works, ends: on(2, 7h) }).status() == 200
-
-    // Once it's over, its end may only stay or move later.
-    move_clock_to(on(3, 0s))
-    expect declare("b", Declared { ..works, ends: on(2, 7h) }).status() == 200
-    expect declare("b", works).status() == 200
-    expect is_refused_as_begun(declare("b", Declared { ..works, ends: on(2, 7h) }))
-  })
-}
-
 fn names_in(page: Reply) -> List<Text> {
   List.filled_by(page.int_at("outages.size"), i => page.text_at("outages.{i}.outage"))
-}
-
-test "outages outlast a restart, and even a suspended key's holder reads them in pages" {
-  with_server(() => {
-    ann = set_up()
-    live_from(1, "w--------w--------w")
-    expect narrowed().0 == "suspended"
-    tied = Declared { starts: on(2, 6h), ends: on(2, 7h), reason: "Works" }
-    expect declare("y", Declared { ..tied, products: ["radar", "city"] }).status() == 200
-    expect declare("z", Declared { starts: on(5, 6h), ends: on(5, 7h) }).status() == 200
-    expect declare("x", tied).status() == 200
-    kill()
-    start([])
-
-    first = ann.get("/outages?limit=2")
-    expect names_in(first) == ["z", "x"]
-    expect first.json_at("outages.1")
-      == `{"outage":"x","starts":"2027-03-02T06:00:00Z","ends":"2027-03-02T07:00:00Z",`
-        + `"reason":"Works"}`
-    expect ann.get("/outages?limit=2&from={first.text_at("next")}").body
-      == `{"outages":[{"outage":"y","starts":"2027-03-02T06:00:00Z","ends":"2027-03-02T07:00:00Z",`
-        + `"reason":"Works","products":["city","radar"]}],"next":null}`
-    expect anonymous().get("/outages").status() == 401
-  })
-}
-
-test "a day's outages are those that cover any of it, or of the five minutes before it" {
-  with_server(() => {
-    for (name, starts, ends) in [
-      ("too-late", on(11, 0s), on(11, 0s)),
-      ("last-second", on(11, -1s), on(12, 0s)),
-      ("too-early", on(10, -1h), on(10, -5m - 1s)),
-      ("week-before", on(3, -5m), on(10, -5m)),
-      ("week-too-early", on(3, -5m - 1s), on(10, -5m - 1s)),
-    ] {
-      expect declare(name, Declared { starts, ends }).status() == 200
-    }
-
-    first = operator().get("/outages?day=2027-03-10&limit=1")
-    expect names_in(first) == ["last-second"]
-    rest = operator().get("/outages?day=2027-03-10&limit=1&from={first.text_at("next")}")
-    expect names_in(rest) == ["week-before"]
-    expect rest.json_at("next") == "null"
-    for other in ["0000-01-01", "9999-12-31"] {
-      expect names_in(operator().get("/outages?day={other}")) == []
-    }
-
-    expect operator().get("/outages?day=soon").status() == 400
-  })
 }
 
 fn bad_file() -> Declared {
@@ -567,35 +406,6 @@ test "whatever fails, a slow review doesn't overrule one that saw an outage" {
     if not to_review("works", outage).is_empty() { expect review(-1).status() == 200 }
     expect to_review("works", outage) == []
     expect ann.get("/keys/ann").text_at("level") == "good"
-  })
-}
-
-test "of two operators who widen an outage at once, neither undoes the other" {
-  with_server(() => {
-    _ = set_up()
-    works = Declared { starts: day(-1), ends: day(1), products: ["city"] }
-    expect declare("works", works).status() == 200
-    lists: List<List<Text>> = [["alerts", "city"], ["city", "radar"]]
-    statuses = simulate(only: [], () => tasks.map(lists, products => {
-      declare("works", Declared { ..works, products }).status()
-    }))
-
-    expect statuses.sorted() == [200, 409]
-    expect operator().get("/outages").json_at("outages.0.products")
-      == json.encode(lists[if statuses[0] == 200 { 0 } else { 1 }])
-  })
-}
-
-test "an outage may be at either end of the calendar" {
-  (date, clock) =
-    each(("0000-01-01", "00:00:00"), ("1969-12-31", "23:59:59"), ("9999-12-31", "23:59:59"))
-  with_server(() => {
-    at = "{date}T{clock}.9999999Z"
-    body = json.object().put("starts", at).put("ends", at).put("reason", "Works").finish()
-    reply = operator().put("/outages/works", body)
-    expect reply.text_at("ends") == "{date}T{clock}Z"
-    expect dates_to_review(reply) == []
-    expect names_in(operator().get("/outages?day={date}")) == ["works"]
   })
 }
 

@@ -208,6 +208,25 @@ pub fn excuse(day: Moment) { log(polls("ann", "city", day + 30s, 1, status: 503)
 // These changes explain all of the requests that `live_through(day, requests: 60)` logs.
 pub fn publish_every_minute(day: Moment) { change(["city"], spaced(day + 30s, 60, 1m)) }
 
+// ## Outages
+
+pub data Declared is json.Json {
+  starts: Moment,
+  ends: Moment,
+  products: List<Text>? = none,
+  reason: Text = "A broken file was served.",
+}
+
+pub fn try_declare(name: Str, outage: Declared) -> Reply {
+  operator().put("/outages/{name}", json.encode(outage))
+}
+
+pub fn declare(name: Str, outage: Declared) { expect try_declare(name, outage).status() == 200 }
+
+pub fn outage_names(page: Reply) -> List<Text> {
+  List.filled_by(page.int_at("outages.size"), i => page.text_at("outages.{i}.outage"))
+}
+
 // ## Standings
 
 // Which of the products from `add_products` the feed gives a holder.
