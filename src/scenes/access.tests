@@ -49,16 +49,19 @@ test "no sequence of requests breaks a rule" (seed: request_search.Seed) {
 }
 
 // This leaves out a holder's tries at loading logs, since varying each field of these batches takes
-// gigabytes. The test above checks that holders are refused there.
+// gigabytes. The first test checks that holders are refused there.
 test "a holder can't tell that another key made requests and was warned" {
   set_time_limit(5m)
   two_worlds.run(with_server, except: ["POST /requests"], scene: worlds => {
     (ann, anna) = (set_up(), register("anna"))
     log(polls("anna", "city", february(28), 60))
     _ = worlds.secretly(owner: ann, outsiders: [anna, anonymous()], () => {
-      try_log(
+      loaded = try_log(
         polls("ann", "city", february(28), 60) + polls("ann", "radar", february(28), 1, status: 503)
       )
+
+      expect loaded.status() == 200
+      loaded
     })
 
     _ = review(february(28))
@@ -77,4 +80,8 @@ test "another key's cursor doesn't lead to its notices" {
     cursor = ann.get("/keys/ann/notices?limit=1").text_at("next")
     expect other.get("/keys/{name}/notices?from={cursor}").body == `{"notices":[],"next":null}`
   })
+}
+
+test "anyone may ask whether the server is up" {
+  with_server(() => { expect anonymous().get("/healthz").status() == 200 })
 }

@@ -4,7 +4,8 @@ import tasks
 import server/scenarios { anonymous }
 import ./helpers {
   Lead, Published, Release, add_products, forecast_in, january, leads, march, move_clock_to,
-  operator, publish, publish_at, register, restart, set_up, try_publish, with_server,
+  operator, publish, publish_at, register, restart, schedule_on, set_up, times_in, try_publish,
+  with_server,
 }
 
 with scenarios
@@ -37,6 +38,28 @@ test "a warning's text reaches a holder who fetched it before the text was loade
     reply = ann.with_header("if-none-match", etag).get("/feed/alerts")
     expect reply.status() == 200
     expect reply.text_at("content") == "Tornado"
+  })
+}
+
+test "a version that's published again has a new time, but keeps its ETag and adds no poll" {
+  with_server(() => {
+    add_products()
+    ann = register("ann")
+    first = Published { product: "city", at: march(2) + 6h, version: "a", content: "Sun" }
+    publish_at(march(2) + 6h, [first])
+    etag = ann.get("/feed/city").header("etag")
+
+    publish_at(march(2) + 12h, [Published { ..first, at: march(2) + 12h }])
+    expect ann.with_header("if-none-match", etag).get("/feed/city").status() == 304
+    again = ann.get("/feed/city")
+    expect again.status() == 200
+    expect again.text_at("at") == "2027-03-02T12:00:00Z"
+
+    head = ann.call("HEAD", "/feed/city", "")
+    expect head.status() == 200
+    expect head.header("etag") == etag
+    expect head.body == ""
+    expect times_in(schedule_on("city", march(3))).0 == "06:01"
   })
 }
 

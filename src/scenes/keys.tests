@@ -57,3 +57,28 @@ test "a replaced secret stops working" {
     expect renewed.get("/keys/ann").status() == 200
   })
 }
+
+test "a page of keys, notices or outages has a limit of 1 to 200" {
+  with_server(() => {
+    _ = register("ann")
+    for path in ["/keys", "/keys/ann/notices", "/outages"] {
+      for (limit, status) in [(0, 400), (1, 200), (200, 200), (201, 400)] {
+        expect operator().get("{path}?limit={limit}").status() == status
+      }
+    }
+  })
+}
+
+test "a page has 50 keys unless it's asked for another number" {
+  with_server(() => {
+    _ = register("ann")
+    for number in 0..50 { _ = register("k{number.zero_pad(2)}") }
+    first = operator().get("/keys")
+    expect first.int_at("keys.size") == 50
+
+    rest = operator().get("/keys?from={first.text_at("next")}")
+    expect rest.int_at("keys.size") == 1
+    expect rest.text_at("keys.0.key") == "k49"
+    expect rest.json_at("next") == "null"
+  })
+}

@@ -1,8 +1,8 @@
 // Loading batches of publications and of requests.
 import server/scenarios
 import ./helpers {
-  Logged, Published, add_products, march, polls, register, set_up, try_log, try_publish,
-  with_server,
+  Logged, Published, add_products, change, february, march, move_clock_to, operator, polls,
+  register, report_on, set_up, try_log, try_publish, with_server,
 }
 
 with scenarios
@@ -34,6 +34,35 @@ test "logs that overlap add each request once, even within one second" {
       == `{"added":3,"already_loaded":0}`
     expect try_log(polls("ann", "city", march(1), 5, gap: 0s)).body
       == `{"added":2,"already_loaded":3}`
+  })
+}
+
+test "a log line is the same in any time zone, and may leave out its bytes" {
+  with_server(() => {
+    add_products()
+    change(["city"], [february(1)])
+    _ = register("ann")
+    move_clock_to(march(4))
+    line = `{"id":"1","key":"ann","product":"city","at":"TIME","status":200}`
+    lines = ["2027-03-03T01:00:00+02:00", "2027-03-02T23:00:00Z", "2027-03-02T23:30:00Z"].map(
+      at => line.replace("TIME", at)
+    )
+    expect operator().post("/requests", `{"requests":[` + lines.join(",") + "]}").body
+      == `{"added":2,"already_loaded":1}`
+
+    report = report_on("ann", march(2))
+    expect ["requests", "wasted", "wasted_bytes"].map(field => report.int_at("findings.0.{field}"))
+      == [2, 1, 0]
+    expect report_on("ann", march(3)).json_at("findings") == "[]"
+  })
+}
+
+test "an empty batch is accepted, and adds nothing" {
+  with_server(() => {
+    for reply in [try_log([]), try_publish([])] {
+      expect reply.status() == 200
+      expect reply.body == `{"added":0,"already_loaded":0}`
+    }
   })
 }
 

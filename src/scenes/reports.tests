@@ -1,6 +1,9 @@
 // A key's daily report.
 import server/scenarios
-import ./helpers { Published, february, log, polls, publish, register, set_up, with_server }
+import ./helpers {
+  Published, add_product, change, february, log, march, move_clock_to, polls, publish, register,
+  set_up, steps_on, waste_in, with_server,
+}
 
 with scenarios
 
@@ -32,6 +35,27 @@ test "a report compares a day's requests with its real changes" {
     }
 
     expect register("bo").get("/keys/ann/days/2027-02-28").status() == 404
+  })
+}
+
+test "products that tie are in the order of their first requests, and then of their names" {
+  with_server(() => {
+    ann = register("ann")
+    move_clock_to(march(3) + 10h)
+    for (product, since) in [("sea", 6h), ("city", 7h), ("bay", 7h)] {
+      add_product(product)
+      change([product], [february(1)])
+      log(polls("ann", product, march(2) + since, 30))
+    }
+
+    expect steps_on(march(2)) == ["dropped warned"]
+    for (reply, path) in [
+      (ann.get("/keys/ann/days/2027-03-02"), "findings"),
+      (ann.get("/keys/ann/notices"), "notices.0.findings"),
+    ] {
+      expect waste_in(reply, path) == List.filled(3, (29, 1))
+      expect [0, 1, 2].map(i => reply.text_at("{path}.{i}.product")) == ["sea", "bay", "city"]
+    }
   })
 }
 

@@ -2,9 +2,9 @@
 import time
 import server/scenarios
 import ./helpers {
-  Published, add_towns, change, february, january, live_through, log, march, move_clock_to,
-  open_products, operator, polls, publish, publish_every_minute, register, report_on, review,
-  set_up, spaced, steps_on, try_review, waste_in, with_server,
+  Published, add_products, add_towns, change, february, january, live_through, log, march,
+  move_clock_to, open_products, operator, polls, publish, publish_every_minute, register, report_on,
+  review, set_up, spaced, steps_on, try_review, waste_in, with_server,
 }
 
 with scenarios
@@ -29,6 +29,25 @@ test "a wasteful key is narrowed step by step, and earns each step back" {
       "2027-04-07 warned: alerts city radar",
       "2027-04-12 good: alerts city radar",
     ]
+  })
+}
+
+test "a narrowed key is told what's closed to it and why, and can still read schedules" {
+  with_server(() => {
+    add_products()
+    change(["city", "radar"], [february(1)])
+    ann = register("ann")
+    for date in [1, 10] { _ = live_through(march(date), requests: 60) }
+    expect ann.get("/feed/radar").status() == 403
+    expect ann.get("/feed/radar").text_at("error") == "confined"
+    expect ann.get("/keys/ann").json_at("may_fetch") == `["severe_warning","essential"]`
+
+    _ = live_through(march(19), requests: 60)
+    expect ann.get("/feed/city").status() == 403
+    expect ann.get("/feed/city").text_at("error") == "suspended"
+    expect ann.get("/keys/ann").json_at("may_fetch") == `["severe_warning"]`
+    expect ann.get("/products/city/schedule").status() == 200
+    expect ann.get("/feed/tides").status() == 404
   })
 }
 

@@ -22,6 +22,24 @@ test "a failure just before midnight excuses retries on the next day" {
   })
 }
 
+test "the last download or 304 before midnight makes a repeat of the next day's first" {
+  with_server(() => {
+    add_products()
+    change(["city"], [february(1)])
+    _ = register("ann")
+    move_clock_to(march(3))
+    for (since, status) in [(-4m, 200), (-2m, 304), (-1m, 429), (10m, 200)] {
+      log(polls("ann", "city", march(2) + since, 1, status: status))
+    }
+
+    report = report_on("ann", march(2))
+    expect report.int_at("findings.0.requests") == 1
+    expect verdicts_on("ann", march(2), "city") == `{"repeated_download":1}`
+    expect report.text_at("findings.0.examples.0.why")
+      == "The key already had this forecast at 2027-03-01T23:58:00Z, and it hadn't changed since."
+  })
+}
+
 test "one failure doesn't make a clean day of hammering a closed product" {
   with_server(() => {
     _ = set_up()
