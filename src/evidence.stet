@@ -34,25 +34,6 @@ pub fn DayReader.new(day: Date, room: Int = 0) -> DayReader {
   DayReader { day, max_requests: max_requests_judged, room }
 }
 
-// This holds every product's usage at once. For a key of any size, take one `usage` at a time.
-pub fn DayReader.usages(edit self, state: State, key: Str) -> List<Usage> {
-  proved require @agrees_with(state)
-  claim @agrees_with(state) and @day == old @day
-  claim every usage in result { is_fair_usage(state, key, usage) }
-  claim every usage in result { usage.has_schedule_for_waste() }
-  claim every usage in result { is_own_usage(state, key, usage) }
-  claim every usage in result { honors_notices(state, key, @day, usage) }
-  claim every usage in result { honors_outages(state, usage) }
-
-  log = @read_log(state, key)
-  var usages = List<Usage>()
-  for product, _ in log.by_product {
-    if @usage(state, key, log, product) is some(usage) { usages.push(usage) }
-  }
-
-  usages
-}
-
 // Judges one of the log's products. Returns none if all of its requests were cut off.
 pub fn DayReader.usage(edit self, state: State, key: Str, log: DayLog, product: Str) -> Usage? {
   proved require @agrees_with(state) and log.agrees_with(state, key, @day)

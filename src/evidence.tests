@@ -1,6 +1,19 @@
 import ./catalog { Product }
 import ./downtime { Outage }
+import ./findings
 import ./records { Answer }
+import ./tally
+
+// Every product's usage at once, so that a test can look at each verdict.
+fn DayReader.usages(edit self, state: State, key: Str) -> List<Usage> {
+  log = @read_log(state, key)
+  var usages = List<Usage>()
+  for product, _ in log.by_product {
+    if @usage(state, key, log, product) is some(usage) { usages.push(usage) }
+  }
+
+  usages
+}
 
 test "a flood is judged up to a whole second, so that no retry is parted from its failure" {
   day = Date.from_day_number(20_000)
@@ -271,7 +284,10 @@ fn expect_plain_verdicts(
       max_warnings: warnings,
     }
 
-    for usage in reader.usages(state, key.name) {
+    usages = reader.usages(state, key.name)
+    expect tally.add_up(edit reader, state, key.name, :report).findings
+      == findings.worst_first(usages.map(usage => findings.finding(usage)))
+    for usage in usages {
       for judged in usage.requests {
         (is_waste, is_covered) = (judged.verdict.is_waste, judged.verdict == :during_outage)
         found.push((judged.attempt.id, key.name, usage.product, is_waste, is_covered))
@@ -374,8 +390,8 @@ test "a new ETag at any edge excuses just what it should, of just its product" {
 // Ann's grade, as a number that's higher when it's worse, and her waste of each product.
 fn harm(state: State) -> List<Int> {
   var reader = DayReader.new(judged_day)
-  usages = reader.usages(state, "ann")
-  usages.map(usage => usage.wasted()) + [Int(grading.grade(usages))]
+  grade = tally.add_up(edit reader, state, "ann", :review).grade()
+  reader.usages(state, "ann").map(usage => usage.wasted()) + [Int(grade)]
 }
 
 type Bursts = List<(ProductName, NearEdge, Pick)> where it.size <= 10

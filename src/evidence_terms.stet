@@ -61,7 +61,7 @@ spec fn is_judged_by_outages(state: State, product: Str, judged: Judged) -> Bool
 }
 
 // The key may poll and recheck as often as any of its stored notices about an earlier day said.
-spec fn honors_notices(state: State, key: Str, day: Date, usage: Usage) -> Bool {
+pub spec fn honors_notices(state: State, key: Str, day: Date, usage: Usage) -> Bool {
   every number: Int {
     if state.notices.row((key, number)) is some(notice) and notice.day < day {
       every finding in notice.findings {

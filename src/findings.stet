@@ -6,7 +6,6 @@ import ./habits { Rhythm, Storm }
 import ./waste { Judged, Verdict }
 
 const storms_shown = 5
-const findings_per_notice = 10
 
 pub data Finding is Json {
   product: Text,
@@ -28,40 +27,13 @@ pub fn Finding.polls_and_rechecks(self) -> Int { @poll_at.size + (@recheck_at?.s
 
 pub data Example is Json { id: Text, at: Timestamp, status: Int, verdict: Verdict, why: Text }
 
-// The products whose waste passed their allowance by most come first.
-pub fn worst_first(usages: [Usage]) -> List<Finding> {
-  var all = usages.map(usage => finding(usage))
-  all.sort_by(each => rank(each))
+// The products whose waste passed their allowance by most come first, and ties keep their order.
+pub fn worst_first(take all: List<Finding>) -> List<Finding> {
+  all.sort_by(each => (each.wasted == 0, each.allowance - each.wasted))
   all
 }
 
-fn rank(found: Finding) -> (Bool, Int) { (found.wasted == 0, found.allowance - found.wasted) }
-
-// The worst of the products whose waste counted against a day, for a drop's notice, and how many
-// others did.
-pub type Worst { pub readonly findings: List<Finding>, pub readonly left_out: Int }
-  claim every each in @findings { not each.examples.is_empty() and not each.poll_at.is_empty() }
-  claim @findings.size <= 10 and (@left_out == 0 or @findings.size == 10)
-
-pub fn Worst.new() -> Worst { Worst { findings: [], left_out: 0 } }
-
-pub fn Worst.add(edit self, usage: Usage) {
-  proved require usage.has_schedule_for_waste()
-
-  // A product that passed its allowance is either named or counted, and no other is.
-  claim @findings.size + @left_out - (old @findings.size + old @left_out)
-    == if usage.wasted() > usage.allowance() { 1 } else { 0 }
-
-  if usage.excess_waste() == 0 { return }
-  @findings.push(finding(usage))
-  @findings.sort_by(each => rank(each))
-  if @findings.size > findings_per_notice {
-    @findings.truncate(findings_per_notice)
-    @left_out += 1
-  }
-}
-
-fn finding(usage: Usage) -> Finding {
+pub fn finding(usage: Usage) -> Finding {
   claim result.wasted == usage.wasted() and result.allowance == usage.allowance()
   claim result.examples.is_empty() == (result.wasted == 0)
   claim result.poll_at == usage.next_schedule.polls

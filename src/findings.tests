@@ -2,7 +2,7 @@ import ./schedule { Schedule }
 import ./waste { Attempt }
 
 // One download of a product that doesn't change, and then runs of refusals an hour apart.
-fn usage(product: Str, runs: [Int], allowance: Int = 1) -> Usage {
+pub fn usage(product: Str, runs: [Int], allowance: Int = 1) -> Usage {
   var attempts: List<Attempt> = [Attempt { id: "", at: Moment.epoch() + 1s, status: 200, bytes: 0 }]
   for hour, size in runs {
     for second in 0..size {
@@ -18,27 +18,6 @@ fn usage(product: Str, runs: [Int], allowance: Int = 1) -> Usage {
     notice_requests: 0,
     requests: waste.judge(:standard, [Moment.epoch()], attempts),
   }
-}
-
-fn behind_a_drop(usages: [Usage]) -> List<Finding> {
-  var worst = Worst()
-  for each in usages { worst.add(each) }
-  worst.findings
-}
-
-test "a drop names the ten products that passed their allowance by most" {
-  usages = List.filled_by(12, i => usage("{i}", [30], allowance: 12 - i))
-  expect behind_a_drop(usages).map(each => each.product) == List.filled_by(10, i => "{11 - i}")
-}
-
-test "a drop doesn't name a product that kept within its allowance" {
-  usages = [usage("within", [99], allowance: 99), usage("over", [2]), usage("once", [])]
-  expect behind_a_drop(usages).map(each => each.product) == ["over"]
-}
-
-test "a drop doesn't name a product that kept within its polls and rechecks" {
-  usages = [Usage { ..usage("within", [9]), notice_requests: 9 }, usage("over", [2])]
-  expect behind_a_drop(usages).map(each => each.product) == ["over"]
 }
 
 test "a finding counts every storm, and shows the five largest" {

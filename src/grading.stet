@@ -45,68 +45,59 @@ fn is_noise(judged: Judged) -> Bool {
     or (judged.verdict is :first_fetch | :changed and judged.attempt.outcome() == :refused)
 }
 
-// How far a day's products have passed their allowances, in all.
-pub type Excess { pub readonly waste: Int, noise: Int }
+// How far a day's products have passed their allowances, in all. Only the claims see `usages`,
+// which are the products that have been added.
+pub type Excess { pub readonly waste: Int, noise: Int, pub readonly usages: ProofOnly<List<Usage>> }
+  claim @waste == waste_beyond_allowances(@usages)
+  claim @noise == noise_beyond_allowances(@usages)
 
-pub fn Excess.new() -> Excess { Excess { waste: 0, noise: 0 } }
+pub fn Excess.new() -> Excess { Excess { waste: 0, noise: 0, usages: proof_only([]) } }
 
 pub fn Excess.add(edit self, usage: Usage) {
+  claim identical(@usages, old @usages + [usage])
+
   @waste += usage.excess_waste()
   @noise += usage.excess_noise()
+  @usages = proof_only(@usages + [usage])
 }
 
 pub fn Excess.grade(self) -> Grade {
-  if @waste > tolerance { :wasteful } else if @noise > tolerance { :noisy } else { :clean }
-}
+  claim is_grade_of(result, @usages)
 
-pub fn grade(usages: [Usage]) -> Grade {
-  // Polling no more often than suggested is clean, whatever the agency published or answered.
-  claim if every usage in usages {
-    usage.requests.size <= usage.scheduled_requests or usage.requests.size <= usage.notice_requests
-  } {
+  // Polling no more often than suggested is clean, whatever the agency published or answered. So is
+  // making up to 50 more requests, however they're spread.
+  claim if @usages.sum(usage => {
+    max(usage.requests.size - max(usage.scheduled_requests, usage.notice_requests), 0)
+  }) <= 50 {
     result == :clean
   }
-
-  // So is making up to 50 more requests than the schedules have, however they're spread.
-  claim if usages.sum(usage => { max(usage.requests.size - usage.scheduled_requests, 0) }) <= 50 {
-    result == :clean
-  }
-
-  // Only waste makes a day wasteful, and it takes more than 50 requests.
-  claim if result == :wasteful {
-    usages.sum(usage => usage.requests.count(judged => judged.verdict.is_waste)) > 50
-  }
-
-  // Waste that passes the allowances by more than 50 in all is always wasteful, and less never is.
-  claim (result == :wasteful)
-    == (usages.sum(usage => beyond_allowance(usage, waste_in(usage))) > 50)
-
-  claim if result == :wasteful {
-    any usage in usages { usage.excess_waste() > 0 }
-  }
-
-  // Refused requests for what the key lacks are all that can keep another day from being clean.
-  claim (result == :clean)
-    == (usages.sum(usage => beyond_allowance(usage, waste_in(usage) + other_refusals_in(usage)))
-      <= 50)
 
   // Nothing but a declared outage makes a clean day of hammering a closed product.
   claim if result == :clean {
-    usages.sum(usage => beyond_allowance(usage, closed_in(usage))) <= 50
+    @usages.sum(usage => beyond_allowance(usage, closed_in(usage))) <= 50
   }
 
-  var excess = Excess()
-  for done, usage in usages {
-    invariant excess.waste == usages[..done].sum(each => each.excess_waste())
-    invariant excess.noise == usages[..done].sum(each => each.excess_noise())
-
-    excess.add(usage)
-  }
-
-  excess.grade()
+  if @waste > tolerance { :wasteful } else if @noise > tolerance { :noisy } else { :clean }
 }
 
-// The claims count for themselves, so that they don't share a slip with the code above.
+// ## Terms for the claims
+// These count for themselves, so that they don't share a slip with the code above.
+
+// Waste that passes the allowances by more than 50 in all is always wasteful, and less never is.
+// Refused requests for what the key lacks are all that can keep another day from being clean.
+pub spec fn is_grade_of(grade: Grade, usages: [Usage]) -> Bool {
+  (grade == :wasteful) == (waste_beyond_allowances(usages) > 50)
+    and (grade == :clean) == (noise_beyond_allowances(usages) <= 50)
+}
+
+spec fn waste_beyond_allowances(usages: [Usage]) -> Int {
+  usages.sum(usage => beyond_allowance(usage, waste_in(usage)))
+}
+
+spec fn noise_beyond_allowances(usages: [Usage]) -> Int {
+  usages.sum(usage => beyond_allowance(usage, waste_in(usage) + other_refusals_in(usage)))
+}
+
 spec fn beyond_allowance(usage: Usage, count: Int) -> Int {
   max(min(count - usage.scheduled_requests, count - usage.notice_requests), 0)
 }

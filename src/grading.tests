@@ -19,6 +19,12 @@ fn usage(count: Int, status: Int, kind: Kind = :standard) -> Usage {
   }
 }
 
+fn grade(usages: [Usage]) -> Grade {
+  var excess = Excess()
+  for each in usages { excess.add(each) }
+  excess.grade()
+}
+
 test "a day may have its first fetch, its allowance and 50 more" {
   status = each(200, 304)
   expect grade([usage(55, status)]) == :clean

@@ -13,6 +13,7 @@ import ./findings { Finding }
 import ./grading { Usage }
 import ./standing { Grade }
 import ./state { State, database }
+import ./tally
 
 pub fn add_routes(edit router: http.Router<Text>) {
   // A report may compute for 40 times `cpu` in all, and fits four schedules for each product.
@@ -46,19 +47,16 @@ pub fn report_reply(state: State, caller: MaybeStaff<Text>, key: Str, day: Date)
     any usages: List<Usage> {
       (every usage in usages { evidence.is_own_usage(state, key, usage) })
         and (every usage in usages { evidence.honors_outages(state, usage) })
-        and result.grade == grading.grade(usages)
-        and identical(result.findings, findings.worst_first(usages))
+        and grading.is_grade_of(result.grade, usages)
+        and identical(
+          result.findings,
+          findings.worst_first(usages.map(each => findings.finding(each))),
+        )
     }
   }
 
   _ = access.visible_key(state, caller, key)
   var reader = evidence.DayReader.new(day)
-  usages = reader.usages(state, key)
-  Report {
-    key,
-    day,
-    grade: grading.grade(usages),
-    findings: findings.worst_first(usages),
-    outages: evidence.outage_names(state, day, usages.map(usage => usage.product)),
-  }
+  total = tally.add_up(edit reader, state, key, :report)
+  Report { key, day, grade: total.grade(), findings: total.findings, outages: total.outages }
 }

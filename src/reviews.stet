@@ -5,11 +5,10 @@ import time { Date, Timestamp }
 import server/http { Request, Staff }
 import server/verbs { Verbs }
 import ./evidence { DayReader }
-import ./findings { Finding }
-import ./grading
 import ./notices { Notice }
 import ./standing { Grade, GradedDay, Level, Step, StepTaken }
 import ./state { Review, State, database, is_fair_move, run_is_counted }
+import ./tally { Tally, add_up }
 
 pub fn add_routes(edit router: http.Router<Text>) {
   memory = evidence.memory_for_a_day + room_for_products
@@ -48,7 +47,7 @@ fn review(operator: Staff<Text>, request: Request, wanted: Wanted) -> Summary {
     if not take_steps(operator, batch, edit summary.steps) { continue }
     last_key = last.key
     summary.keys += batch.size
-    summary.wasteful += batch.count(assessment => assessment.grade == :wasteful)
+    summary.wasteful += batch.count(assessment => assessment.tally.grade() == :wasteful)
   }
 
   summary
@@ -73,19 +72,8 @@ fn take_steps(operator: Staff<Text>, batch: [Assessment], edit steps: List<Moved
 }
 
 // `loads` and `notice_count` say which records and which of the key's notices it saw.
-type Assessment {
-  key: Text,
-  day: Date,
-  grade: Grade,
-  loads: Int,
-  notice_count: Int,
-  findings: List<Finding>,
-  left_out: Int = 0,         // how many other products passed their allowance
-  outages: List<Text> = [],  // that the day's report lists, if the key has a drop to withdraw
-}
-  // So a drop can always be explained.
-  claim if @grade == :wasteful { not @findings.is_empty() }
-  claim every each in @findings { not each.examples.is_empty() and not each.poll_at.is_empty() }
+type Assessment { key: Text, day: Date, tally: Tally, loads: Int, notice_count: Int }
+  claim @tally.purpose == :review
 
 fn assess_batch(state: State, day: Date, after_key: Text?) -> List<Assessment> {
   var reader = DayReader(day, room_for_products), batch = List<Assessment>(), notices_to_read = 0
@@ -99,32 +87,17 @@ fn assess_batch(state: State, day: Date, after_key: Text?) -> List<Assessment> {
   batch
 }
 
-// A key may have fetched the whole catalog, so this holds one product's usage at a time.
 fn assess(edit reader: DayReader, state: State, key: Str) -> Assessment {
   proved require reader.agrees_with(state)
   claim reader.agrees_with(state)
-
-  log = reader.read_log(state, key)
-  is_narrowed = state.standing_of(key).level() != :good
-  var excess = grading.Excess(), worst = findings.Worst(), products = List<Text>()
-  for product, _ in log.by_product {
-    invariant if excess.waste > 0 { not worst.findings.is_empty() }
-
-    usage = reader.usage(state, key, log, product) else continue
-    excess.add(usage)
-    worst.add(usage)
-    if is_narrowed { products.push(product) }
-  }
+  claim result.tally.is_of(state, result.key, result.day)
 
   Assessment {
     key,
     day: reader.day,
-    grade: excess.grade(),
+    tally: add_up(edit reader, state, key, :review),
     loads: state.loads,
     notice_count: state.notices.count_under(key),
-    findings: worst.findings,
-    left_out: worst.left_out,
-    outages: evidence.outage_names(state, reader.day, products),
   }
 }
 
@@ -190,7 +163,7 @@ fn apply(edit state: State, assessment: Assessment, now: Moment) -> Moved? {
   spec is_fresh = not ((old state).reviews.row((name, assessment.day)) is some(saved)
     and saved.loads > assessment.loads)
   claim if is_fresh {
-    state.grade_of(name, assessment.day) == some(assessment.grade)
+    state.grade_of(name, assessment.day) == some(assessment.tally.grade())
   }
 
   // A key's latest day narrows it, if that's wasteful and began after its notice period.
@@ -201,7 +174,7 @@ fn apply(edit state: State, assessment: Assessment, now: Moment) -> Moved? {
   spec has_had_notice =
     not (from.notice_ends is some(ends) and (now < ends or assessment.day.start_of_day() < ends))
   claim if is_fresh
-      and assessment.grade == :wasteful
+      and assessment.tally.grade() == :wasteful
       and is_latest
       and has_had_notice
       and result?.step != some(:restored) {
@@ -214,7 +187,7 @@ fn apply(edit state: State, assessment: Assessment, now: Moment) -> Moved? {
     and (from.strikes.has(assessment.day)
       or ((old state).was_told(name, :dropped, assessment.day)
         and any strike in from.strikes { strike < assessment.day }))
-  claim if is_fresh and assessment.grade != :wasteful and is_owed {
+  claim if is_fresh and assessment.tally.grade() != :wasteful and is_owed {
     result?.step == some(:withdrawn)
       and state.standing_of(name).strikes.size == from.strikes.size - 1
   }
@@ -239,7 +212,8 @@ fn apply(edit state: State, assessment: Assessment, now: Moment) -> Moved? {
     }
   }
 
-  Assessment { key, day, grade, loads, notice_count, .. } = assessment
+  Assessment { key, day, tally, loads, notice_count } = assessment
+  grade = tally.grade()
   if state.notices.count_under(key) != notice_count { panic("a batch has each key once") }
 
   // Another review of this day may have overtaken this one, with records that it didn't see.
@@ -268,8 +242,8 @@ fn apply(edit state: State, assessment: Assessment, now: Moment) -> Moved? {
     day,
     step,
     level,
-    message: notices.message(taken, day, level, assessment.outages, assessment.left_out),
-    findings: if step == :dropped { assessment.findings } else { [] },
+    message: notices.message(taken, day, level, tally.outages, tally.left_out),
+    findings: if step == :dropped { tally.findings } else { [] },
     clean_days,
   })
 

@@ -2,6 +2,8 @@ import random
 import server/saved_state
 import ./catalog { Product }
 import ./downtime { Outage, Span }
+import ./findings
+import ./grading
 import ./plain_key { PlainKey }
 import ./records { Answer }
 import ./schedule { Schedule }
@@ -14,7 +16,7 @@ test "an assessment that saw fewer records than the saved one is dropped" {
   publish(edit state, :sea, day, 1)
   fetch(edit state, :ann, :sea, day, 60)
   wasteful = assess_batch(state, day, none)[0]
-  fresh = Assessment { ..wasteful, grade: :clean, loads: 2, findings: [] }
+  fresh = Assessment { ..wasteful, tally: tally_of(:clean), loads: 2 }
   expect apply(edit state, fresh, now) is none
   expect apply(edit state, Assessment { ..wasteful, loads: 1 }, now) is none
   expect apply(edit state, Assessment { ..wasteful, loads: 3 }, now)?.level == some(:warned)
@@ -66,10 +68,17 @@ fn publish(edit state: State, product: ProductName, day: Date, count: Count) {
   }
 }
 
-fn fetch(edit state: State, key: KeyName, product: ProductName, day: Date, count: Count) {
+fn fetch(
+  edit state: State,
+  key: KeyName,
+  product: ProductName,
+  day: Date,
+  count: Count,
+  status: Int = 200,
+) {
   for i in 0..count {
     at = day.start_of_day() + 1m + 1s * i
-    state.requests.put((key.name, at, product.name, "id"), Answer { status: 200, bytes: 0 })
+    state.requests.put((key.name, at, product.name, "id"), Answer { status, bytes: 0 })
   }
 }
 
@@ -93,7 +102,7 @@ fn Told.notice(self) -> Notice {
     step: @step,
     level: :warned,
     message: "",
-    findings: if @step == :dropped { findings.worst_first(usages) } else { [] },
+    findings: if @step == :dropped { usages.map(usage => findings.finding(usage)) } else { [] },
     clean_days: [],
   }
 }
@@ -124,11 +133,12 @@ test "whatever is published, a key may poll as often as any of its earlier notic
     }
   }
 
-  expect assess_batch(state, day, none).map(assessment => assessment.grade) == [:clean, :clean]
+  expect assess_batch(state, day, none).map(assessment => assessment.tally.grade())
+    == [:clean, :clean]
 
   var reader = evidence.DayReader.new(day), shown = Map<(KeyName, Text), Int>()
   for key in KeyName.all {
-    for finding in findings.worst_first(reader.usages(state, key.name)) {
+    for finding in add_up(edit reader, state, key.name, :report).findings {
       shown[(key, finding.product)] = finding.allowance
     }
   }
@@ -160,7 +170,7 @@ test "a notice's rechecks are safe after its day, and one from before rechecks s
 
   state.notices.insert(("ann", 0), notice)
   fetch(edit state, :ann, :sea, nth_day(1), 144)
-  expect assess_batch(state, nth_day(1), none)[0].grade == grade
+  expect assess_batch(state, nth_day(1), none)[0].tally.grade() == grade
 }
 
 // Each product is published once, long ago, so its allowance is 1, and a third download passes it.
@@ -189,17 +199,24 @@ const first_day = 20_000
 
 fn date(number: Int) -> Date { Date.from_day_number(first_day + number) }
 
-// The findings behind a drop.
-fn some_findings() -> List<Finding> {
+// The tally of some day that has this grade.
+fn tally_of(grade: Grade) -> Tally {
   var state = with_keys_and_products()
   publish(edit state, :sea, date(0), 1)
-  fetch(edit state, :ann, :sea, date(0), 60)
-  assess_batch(state, date(0), none)[0].findings
+  match grade {
+    :clean => {}
+    :noisy => fetch(edit state, :ann, :sea, date(0), 60, status: 403)
+    :wasteful => fetch(edit state, :ann, :sea, date(0), 60)
+  }
+
+  tally = assess_batch(state, date(0), none)[0].tally
+  expect tally.grade() == grade
+  tally
 }
 
 // Saves Ann's grade on the morning of `today`, again and again until she stays where she is. Each
 // change has to pass the rules.
-fn settle(edit state: State, day: Int, grade: Grade, today: Int, evidence: List<Finding>) {
+fn settle(edit state: State, day: Int, tally: Tally, today: Int) {
   now = date(today).start_of_day() + 10h
   loop {
     var before = copy state, tx = saved_state.fake_tx("", now)
@@ -208,10 +225,9 @@ fn settle(edit state: State, day: Int, grade: Grade, today: Int, evidence: List<
       Assessment {
         key: "ann",
         day: date(day),
-        grade,
+        tally,
         loads: 0,
         notice_count: before.notices.count_under("ann"),
-        findings: if grade == :wasteful { evidence } else { [] },
       },
       now,
     )
@@ -236,14 +252,14 @@ fn told_to_ann(state: State) -> List<plain_key.Told> {
 test "a key that's owed steps gets them all at its next review, before any drop" {
   grade = each(Grade.all)
   var state = with_keys_and_products()
-  for day in [0, 9, 18] { settle(edit state, day, :wasteful, day + 1, some_findings()) }
+  for day in [0, 9, 18] { settle(edit state, day, tally_of(:wasteful), day + 1) }
   for day in 19..30 {
     state.reviews.put(("ann", date(day)), Review { grade: :clean, loads: 0 })
   }
 
   expect state.clean_days_needed("ann") == 0
 
-  settle(edit state, 30, grade, 31, some_findings())
+  settle(edit state, 30, tally_of(grade), 31)
   issued = state.notices_to("ann")
   expect issued[3..5].map(notice => notice.clean_days[0]) == [date(23), date(28)]
   expect issued[3..5].all(notice => notice.step == :restored and notice.findings.is_empty())
@@ -253,7 +269,7 @@ test "a key that's owed steps gets them all at its next review, before any drop"
 
 test "a narrowed key with a long history ends its batch, and the next batch goes on from it" {
   var state = with_keys_and_products()
-  settle(edit state, 0, :wasteful, 1, some_findings())
+  settle(edit state, 0, tally_of(:wasteful), 1)
   expect assess_batch(state, date(1), none).size == 2
 
   notice = state.notices_to("ann")[0]
@@ -286,10 +302,10 @@ fn draw_reviews(edit rng: random.Rng, model: PlainKey, edit today: Int) -> List<
 // These histories are longer than the ones that go through the server.
 test "whenever its days are graded, a key moves as the plain model does" (seed: u64) {
   var rng = random.new(seed), state = with_keys_and_products(), model = PlainKey {}, today = 1
-  evidence = some_findings()
+  tallies = Map.of(Grade.all, grade => (grade, tally_of(grade)))
   for _ in 0..50 {
     for (day, grade) in draw_reviews(edit rng, model, edit today) {
-      settle(edit state, day, grade, today, evidence)
+      settle(edit state, day, tallies[grade], today)
       model.review(day, grade.name, today)
       if not model.drops.is_empty() {
         expect state.clean_days_needed("ann") == model.clean_days_needed()
