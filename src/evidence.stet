@@ -3,14 +3,13 @@ part evidence_terms
 
 import time { Date }
 import server/store
-import ./catalog { Kind }
-import ./downtime { Span }
+import ./changes { is_change }
 import ./findings { Finding }
 import ./grading { Usage }
 import ./notices { Notice }
-import ./records { Answer, Version }
-import ./schedule { Schedule }
-import ./state { State, is_in_reach }
+import ./product_days { ProductCache, ProductDay }
+import ./records { Answer, to_second }
+import ./state { State }
 import ./waste { Attempt, Judged }
 
 // A key's day is judged in memory. Only this many of its requests are read, so that a flood from
@@ -26,12 +25,11 @@ pub type DayReader {
   pub readonly day: Date,
   max_requests: Int,
   max_warnings: Int = max_warnings_shown,
-  products: Map<Text, ProductDay> = Map(),
-  room: Int = 0,  // in bytes
+  products: ProductCache = ProductCache(0),
 }
 
 pub fn DayReader.new(day: Date, room: Int = 0) -> DayReader {
-  DayReader { day, max_requests: max_requests_judged, room }
+  DayReader { day, max_requests: max_requests_judged, products: ProductCache(room) }
 }
 
 // Judges one of the log's products. Returns none if all of its requests were cut off.
@@ -45,7 +43,7 @@ pub fn DayReader.usage(edit self, state: State, key: Str, log: DayLog, product: 
   claim if result is some(usage) { honors_outages(state, usage) }
 
   start = @day.start_of_day()
-  known = @read_product(state, product)
+  known = @products.read(state, product, @day)
   cut_off_at = if known.kind == :severe_warning {
     log.warnings_cut_at
   } else {
@@ -67,20 +65,6 @@ pub fn DayReader.usage(edit self, state: State, key: Str, log: DayLog, product: 
     requests,
     cut_off_at,
   }
-}
-
-fn DayReader.read_product(edit self, state: State, product: Str) -> ProductDay {
-  proved require @agrees_with(state)
-  claim @agrees_with(state) and @day == old @day and result.agrees_with(state, product, @day)
-
-  if @products.get(product) is some(known) { return known }
-  found = product_day(state, product, @day) else panic("a logged product is in the catalog")
-  if found.estimated_bytes() <= @room {
-    @room -= found.estimated_bytes()
-    @products[product] = found
-  }
-
-  found
 }
 
 // A key's attempts and notices and, if there were too many attempts, the first second that wasn't
@@ -212,157 +196,4 @@ fn requests_between(
   }
 
   state.requests.all().under(key).from((key, first)).before((key, end))
-}
-
-// The names of the outages that reach a day for any of these products, sorted.
-pub fn outage_names(state: State, day: Date, products: [Text]) -> List<Text> {
-  if products.is_empty() { return [] }
-  state.outages_on(day, products).map(((name, _)) => name).sorted()
-}
-
-// What requests for a product are compared with on one day.
-data ProductDay {
-  kind: Kind,
-  // those that bear on the day, and one to show that there were earlier ones
-  changes: List<Moment>,
-  tag_changes: List<Moment>,  // These count for verdicts, but not for schedules.
-  outages: List<Span>,
-  scheduled_requests: Size,
-  next_schedule: Schedule,
-}
-
-fn ProductDay.estimated_bytes(self) -> Int {
-  times_of_day = @next_schedule.polls.size + @next_schedule.rechecks.size
-  512 + 8 * (@changes.size + @tag_changes.size) + 16 * @outages.size + 32 * times_of_day
-}
-
-fn product_day(state: State, product: Str, day: Date) -> ProductDay? {
-  claim if result is some(found) { found.agrees_with(state, product, day) }
-
-  kind = (try state.products.get(product)).kind
-  start = day.start_of_day()
-  changes = changes_between(state, product, start - schedule.history, start + 24h)
-  first = start - waste.retry_grace
-  ProductDay {
-    kind,
-    changes: changes.filter(at => at >= first or at == changes[0]),
-    tag_changes: tag_changes_between(state, product, first, start + 24h),
-    outages: outages_of(state, product, day),
-    scheduled_requests: schedule.most_requests(kind, changes, start),
-    next_schedule: schedule.for_day(kind, changes, start + 24h),
-  }
-}
-
-pub fn schedule_of(state: State, product: Str, kind: Kind, day: Date) -> Schedule {
-  start = day.start_of_day()
-  schedule.for_day(kind, changes_between(state, product, start - schedule.history, start), start)
-}
-
-fn outages_of(state: State, product: Str, day: Date) -> List<Span> {
-  claim are_outages_of(state, product, day, result)
-
-  state.outages_on(day, [product]).map(((_, span)) => span)
-}
-
-fn tag_changes_between(state: State, product: Str, start: Moment, end: Moment) -> List<Moment> {
-  claim every at: Moment {
-    result.has(at) == (start <= at < end and state.tag_changes.row((product, at)) is not none)
-  }
-
-  state.tag_changes.all().from((product, start)).before((product, end)).keys().map(((_, at)) => at)
-}
-
-// Returns when a product changed. The list begins with the publication that was current at `start`.
-// Publishing the same version again isn't a change.
-fn changes_between(state: State, product: Str, start: Moment, end: Moment) -> List<Moment> {
-  claim every at: Moment {
-    if start <= at < end and is_change(state, product, at) { result.has(to_second(at)) }
-  }
-
-  all = published(state, product, start, end)
-  var changes = List<Moment>(), current: Text? = none
-  for done, ((_, at), version) in all {
-    invariant current == if done == 0 { none } else { some(all[done - 1].1) }
-    invariant every i in 0..done {
-      if is_change(state, product, all[i].0.1) { changes.has(to_second(all[i].0.1)) }
-    }
-
-    if current != some(version) { changes.push(to_second(at)) }
-    current = version
-  }
-
-  changes
-}
-
-// Returns a product's publications in a span of time, after the one that was current at its start.
-fn published(
-  state: State,
-  product: Str,
-  start: Moment,
-  end: Moment,
-) -> List<((Text, Moment), Version)> {
-  claim every ((_, at), version) in result {
-    state.publications.row((product, at)) == some(version)
-  }
-
-  claim every i in 1..result.size {
-    is_previous(state, product, result[i - 1].0.1, result[i].0.1)
-  }
-
-  claim every at: Moment {
-    if start <= at < end and state.publications.row((product, at)) is not none {
-      any i in 0..result.size { result[i].0.1 == at }
-    }
-  }
-
-  earlier =
-    state.publications.all().under(product).before((product, start)).reversed().limit(1).to_list()
-  prove earlier.size <= 1
-  prove every row in earlier { row.0.0 == product and row.0.1 < start }
-  prove every at: Moment {
-    if at < start and state.publications.row((product, at)) is not none {
-      earlier.size == 1 and at <= earlier[0].0.1
-    }
-  }
-
-  within = state.publications.all().from((product, start)).before((product, end)).to_list()
-  prove every row in within { row.0.0 == product and start <= row.0.1 < end }
-  prove every j in 0..within.size {
-    every i in 0..j { within[i].0 < within[j].0 }
-  }
-
-  prove every j in 0..within.size {
-    every i in 0..j { within[i].0.1 < within[j].0.1 }
-  }
-
-  prove every at: Moment {
-    if start <= at < end and state.publications.row((product, at)) is not none {
-      within.map(row => row.0).has((product, at))
-    }
-  }
-
-  prove every at: Moment {
-    if start <= at < end and state.publications.row((product, at)) is not none {
-      any i in 0..within.size { within[i].0.1 == at }
-    }
-  }
-
-  prove every i in 1..within.size {
-    is_previous(state, product, within[i - 1].0.1, within[i].0.1)
-  }
-
-  prove if earlier.size == 1 and within.size > 0 {
-    is_previous(state, product, earlier[0].0.1, within[0].0.1)
-  }
-
-  earlier + within
-}
-
-// Many logs keep only whole seconds. With anything finer, a request just after a change could seem
-// to have come just before it.
-fn to_second(at: Moment) -> Moment {
-  claim 0s <= at - result < 1s
-  claim if at >= Moment.epoch() { result.micros() % 1_000_000 == 0 }
-
-  at.round_down(1s)
 }

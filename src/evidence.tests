@@ -1,6 +1,6 @@
-import ./catalog { Product }
-import ./downtime { Outage }
-import ./findings
+import ./catalog { Kind, Product }
+import ./downtime { Outage, Span }
+import ./products { schedule_of }
 import ./records { Answer }
 import ./tally
 
@@ -329,7 +329,8 @@ test "a reader judges alike, however much room it has to keep products" (
       expect keeping.usages(state, key.name) == plain.usages(state, key.name)
     }
 
-    expect plain.products.is_empty() and keeping.products.size <= room / 512
+    expect product_days.count_in(plain.products) == 0
+    expect product_days.count_in(keeping.products) <= room / 512
   }
 }
 

@@ -88,63 +88,7 @@ pub spec fn is_own_usage(state: State, key: Str, usage: Usage) -> Bool {
     })
 }
 
-// ## Publications
-
-// Whether something was published at this time, other than the version just before it.
-spec fn is_change(state: State, product: Str, at: Moment) -> Bool {
-  state.publications.row((product, at)) is some(version) and every earlier: Moment {
-    if is_previous(state, product, earlier, at) {
-      state.publications.row((product, earlier)) != some(version)
-    }
-  }
-}
-
-spec fn is_previous(state: State, product: Str, earlier: Moment, at: Moment) -> Bool {
-  earlier < at and every between: Moment {
-    if earlier < between < at { state.publications.row((product, between)) is none }
-  }
-}
-
-// Whether what a reader has kept of the products is true of this state.
-pub spec fn DayReader.agrees_with(self, state: State) -> Bool {
-  every product, known in @products { known.agrees_with(state, product, @day) }
-}
-
-spec fn ProductDay.agrees_with(self, state: State, product: Str, day: Date) -> Bool {
-  state.products.row(product)?.kind == some(@kind)
-    and (@kind == :severe_warning or not @next_schedule.polls.is_empty())
-    and every at: Moment {
-      if day.start_of_day() - 5m <= at < day.start_of_day() + 24h
-          and is_change(state, product, at) {
-        @changes.has(to_second(at))
-      }
-    }
-    and every at: Moment {
-      if day.start_of_day() - 5m <= at < day.start_of_day() + 24h
-          and state.tag_changes.row((product, at)) is not none {
-        @tag_changes.has(at)
-      }
-    }
-    and are_outages_of(state, product, day, @outages)
-}
-
-// Whether these are times of the product's stored outages, with all that reach the day.
-spec fn are_outages_of(state: State, product: Str, day: Date, spans: [Span]) -> Bool {
-  (every span in spans {
-    any name: Text {
-      state.outages.row(name) is some(outage)
-        and outage.span == span
-        and outage.covers(product, span.starts)
-    }
-  })
-    and every name: Text {
-      if state.outages.row(name) is some(outage)
-          and outage.covers(product, outage.span.starts)
-          and is_in_reach(outage, day) {
-        spans.has(outage.span)
-      }
-    }
-}
+pub spec fn DayReader.agrees_with(self, state: State) -> Bool { @products.agrees_with(state, @day) }
 
 // ## Requests
 

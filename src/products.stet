@@ -5,8 +5,9 @@ import time { Date, TimeOfDay }
 import server/http { Request, Response, SignedIn, Staff }
 import server/verbs { Verbs }
 import ./catalog { Kind, Name, Product }
-import ./evidence
-import ./state { database }
+import ./changes { changes_between }
+import ./schedule { Schedule }
+import ./state { State, database }
 
 pub fn add_routes(edit router: http.Router<Text>) {
   router.read("GET /products", list)
@@ -69,7 +70,12 @@ fn show_schedule(
       fail error.conflict("Schedules go no further than tomorrow.", code: "too_far_ahead")
     }
 
-    found = evidence.schedule_of(state, product, kind, day)
+    found = schedule_of(state, product, kind, day)
     ScheduleView { product, day, poll_at: found.polls, recheck_at: found.rechecks }
   })
+}
+
+pub fn schedule_of(state: State, product: Str, kind: Kind, day: Date) -> Schedule {
+  start = day.start_of_day()
+  schedule.for_day(kind, changes_between(state, product, start - schedule.history, start), start)
 }

@@ -37,3 +37,12 @@ pub fn contradiction(field: Str) -> error.Error {
     field,
   )
 }
+
+// Many logs keep only whole seconds. With anything finer, a request just after a change could seem
+// to have come just before it.
+pub fn to_second(at: Moment) -> Moment {
+  claim 0s <= at - result < 1s
+  claim if at >= Moment.epoch() { result.micros() % 1_000_000 == 0 }
+
+  at.round_down(1s)
+}

@@ -5,6 +5,7 @@ import ./downtime { Outage, Span }
 import ./findings
 import ./grading
 import ./plain_key { PlainKey }
+import ./products
 import ./records { Answer }
 import ./schedule { Schedule }
 import ./state { ApiKey }
@@ -125,7 +126,7 @@ test "whatever is published, a key may poll as often as any of its earlier notic
   for key in KeyName.all {
     drops = history.filter(told => told.key == key and told.day < number and told.step == :dropped)
     for product in ProductName.all {
-      scheduled = evidence.schedule_of(state, product.name, :standard, day)
+      scheduled = products.schedule_of(state, product.name, :standard, day)
       suggested = drops.filter_map(told => told.polls.get(product)).max() else 0
       allowance = max(scheduled.polls.size + scheduled.rechecks.size, suggested)
       allowances[(key, product.name)] = allowance

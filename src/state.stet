@@ -265,6 +265,12 @@ pub fn State.outages_on(self, day: Date, products: [Text]) -> List<(Text, Span)>
   found
 }
 
+// The names of those outages, sorted.
+pub fn State.outage_names(self, day: Date, products: [Text]) -> List<Text> {
+  if products.is_empty() { return [] }
+  @outages_on(day, products).map(((name, _)) => name).sorted()
+}
+
 spec fn is_wanted(outage: Outage, day: Date, products: [Text]) -> Bool {
   is_in_reach(outage, day)
     and any product in products { outage.covers(product, outage.span.starts) }

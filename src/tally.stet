@@ -59,7 +59,7 @@ pub fn add_up(edit reader: DayReader, state: State, key: Str, purpose: Purpose) 
   }
 
   if purpose == :report { tally.findings = worst_first(tally.findings) }
-  tally.outages = evidence.outage_names(state, reader.day, products)
+  tally.outages = state.outage_names(reader.day, products)
   tally
 }
 
