@@ -1,35 +1,32 @@
-// Reads the loaded records and the notices that bear on one day. Days are in UTC.
-part evidence_terms
-
+// Judges a key's requests for each product against the stored records that bear on one day.
 import time { Date }
-import server/store
 import ./changes { is_change }
+import ./day_logs { DayLog, Limits, Place, are_all_read, are_logged, is_logged }
 import ./findings { Finding }
 import ./grading { Usage }
-import ./notices { Notice }
+import ./notices
 import ./product_days { ProductCache, ProductDay }
-import ./records { Answer, to_second }
+import ./records { to_second }
 import ./state { State }
 import ./waste { Attempt, Judged }
-
-// A key's day is judged in memory. Only this many of its requests are read, so that a flood from
-// one key can't stop the review of all the others, or its own. Those for warnings are never waste,
-// so they're counted apart, and can't crowd out the rest.
-const max_requests_judged = 1_000_000
-const max_warnings_shown = 100_000
-pub const memory_for_a_day = 1 << 30
 
 // Reads keys' requests on one day. While it has room, it keeps what it read of each product for the
 // next key, so give it the same state each time.
 pub type DayReader {
   pub readonly day: Date,
-  max_requests: Int,
-  max_warnings: Int = max_warnings_shown,
+  limits: Limits = Limits {},
   products: ProductCache = ProductCache(0),
 }
 
+// `room` is in bytes.
 pub fn DayReader.new(day: Date, room: Int = 0) -> DayReader {
-  DayReader { day, max_requests: max_requests_judged, products: ProductCache(room) }
+  DayReader { day, products: ProductCache(room) }
+}
+
+pub fn DayReader.read_log(self, state: State, key: Str) -> DayLog {
+  claim result.by_product.is_empty() or result.agrees_with(state, key, @day)
+
+  day_logs.read_log(state, key, @day, @limits)
 }
 
 // Judges one of the log's products. Returns none if all of its requests were cut off.
@@ -44,12 +41,7 @@ pub fn DayReader.usage(edit self, state: State, key: Str, log: DayLog, product: 
 
   start = @day.start_of_day()
   known = @products.read(state, product, @day)
-  cut_off_at = if known.kind == :severe_warning {
-    log.warnings_cut_at
-  } else {
-    log.forecasts_cut_at
-  }
-
+  cut_off_at = log.cut_off_at(known.kind)
   end = cut_off_at else (start + 24h)
   attempts = log.by_product[product]
   var requests = waste.judge(known.kind, known.changes, attempts, known.outages, known.tag_changes)
@@ -67,133 +59,160 @@ pub fn DayReader.usage(edit self, state: State, key: Str, log: DayLog, product: 
   }
 }
 
-// A key's attempts and notices and, if there were too many attempts, the first second that wasn't
-// read in full.
-pub type DayLog {
-  pub readonly by_product: Map<Text, List<Attempt>>,
-  forecasts_cut_at: Moment?,
-  warnings_cut_at: Moment?,
-  issued: List<Notice> = [],
-}
+// ## Terms for the claims
+// These describe the stored rows themselves, so the claims cover finding the records as well as
+// judging them.
 
-pub fn DayReader.read_log(self, state: State, key: Str) -> DayLog {
-  claim result.by_product.is_empty() or result.agrees_with(state, key, @day)
+pub spec fn DayReader.agrees_with(self, state: State) -> Bool { @products.agrees_with(state, @day) }
 
-  var log = @read_day(state, key)
-  if log.by_product.is_empty() { return log }
-  add_last_minutes(edit log.by_product, state, key, @day)
-  log.issued = state.notices_to(key)
-  log
-}
-
-fn DayReader.read_day(self, state: State, key: Str) -> DayLog {
-  spec first = @day.start_of_day()
-  spec end = @day.start_of_day() + 24h
-  claim result.is_cut_by(end)
-
-  // Nothing is made up, and no request for a forecast is lost before the cut.
-  claim are_logged(state, key, first, result.by_product)
-  claim every place: Place {
-    if place.0 == key and first <= place.1 < (result.forecasts_cut_at else end) {
-      is_read(state, place, result.by_product)
-    }
+pub spec fn is_fair_usage(state: State, key: Str, usage: Usage) -> Bool {
+  every judged in usage.requests {
+    if judged.verdict.is_waste { is_borne_out(state, key, usage.product, judged) }
   }
+}
 
-  start = @day.start_of_day()
-  var by_product = Map<Text, List<Attempt>>()
-  var forecasts = 0, warnings = 0, warnings_cut_at: Moment? = none
-  for row in requests_between(state, key, start, start + 24h) {
-    invariant every place: Place {
-      if place.0 == key and first <= place.1 < end and _rest.rows_left().get(place) is none {
-        is_read(state, place, by_product)
+// For a request to be waste, the records have to show that the key made it and already had the
+// forecast. They can have no change or new ETag since then, and no failure since then or in the
+// last five minutes.
+spec fn is_borne_out(state: State, key: Str, product: Str, judged: Judged) -> Bool {
+  held = judged.held_since else return false
+  asked = judged.attempt.at
+  state.products.row(product)?.kind != some(:severe_warning)
+    and is_logged(state, key, product, judged.attempt)
+    and (if judged.attempt.status >= 400 { held < asked } else { held <= asked })
+    and was_delivered(state, key, product, held)
+    and (every at: Moment {
+      not (is_change(state, product, at) and held <= to_second(at) <= asked)
+    })
+    and (every at: Moment {
+      if held <= at <= asked { state.tag_changes.row((product, at)) is none }
+    })
+    and every place: Place {
+      if place.0 == key and place.2 == product and is_failure(state, place) {
+        not (min(held, asked - 5m) <= to_second(place.1) <= asked)
       }
     }
+}
 
-    (_, at, product, id) = row.key()
-    answer = row.value()
-    attempt = Attempt { id, at: to_second(at), status: answer.status, bytes: answer.bytes }
-    if state.products.get(product)?.kind == some(:severe_warning) {
-      if warnings == @max_warnings {
-        warnings_cut_at = warnings_cut_at else attempt.at
-        continue
-      }
+pub spec fn honors_outages(state: State, usage: Usage) -> Bool {
+  every judged in usage.requests { is_judged_by_outages(state, usage.product, judged) }
+}
 
-      warnings += 1
-    } else {
-      if forecasts == @max_requests {
-        return DayLog {
-          by_product,
-          forecasts_cut_at: attempt.at,
-          warnings_cut_at: warnings_cut_at else attempt.at,
+// A request for a forecast has an outage's verdict exactly when a stored one covers it. And it's
+// only waste if no outage covers a moment since the key got the forecast, or in the last five
+// minutes.
+spec fn is_judged_by_outages(state: State, product: Str, judged: Judged) -> Bool {
+  asked = judged.attempt.at
+  (judged.verdict == :during_outage)
+      == (state.products.row(product)?.kind != some(:severe_warning) and any name: Text {
+        state.outages.row(name) is some(outage) and outage.covers(product, asked)
+      })
+    and if judged.verdict.is_waste {
+      judged.held_since is some(held) and every name: Text {
+        every at: Moment {
+          if state.outages.row(name) is some(outage) and outage.covers(product, at) {
+            not (min(held, asked - 5m) <= at <= asked)
+          }
         }
       }
-
-      forecasts += 1
     }
-
-    by_product.get_or_insert(product, []).push(attempt)
-  }
-
-  DayLog { by_product, forecasts_cut_at: none, warnings_cut_at }
 }
 
-// A download or a failure in the five minutes before midnight bears on the day's first requests.
-// These count toward no limit, so this adds just the last of each, for just the day's products.
-fn add_last_minutes(edit by_product: Map<Text, List<Attempt>>, state: State, key: Str, day: Date) {
-  spec first = day.start_of_day() - 5m
-  proved require are_logged(state, key, first, by_product)
-  claim are_logged(state, key, first, by_product) and adds_to(old by_product, by_product)
-  claim every place: Place {
-    if place.0 == key and first <= place.1 < day.start_of_day() {
-      is_stood_for(state, place, day, by_product)
-    }
-  }
-
-  start = day.start_of_day()
-  for row in requests_between(state, key, start - waste.retry_grace, start).reversed() {
-    invariant are_logged(state, key, first, by_product) and adds_to(old by_product, by_product)
-    invariant every place: Place {
-      if place.0 == key and first <= place.1 < start and _rest.rows_left().get(place) is none {
-        is_stood_for(state, place, day, by_product)
+// The key may poll and recheck as often as any of its stored notices about an earlier day said.
+pub spec fn honors_notices(state: State, key: Str, day: Date, usage: Usage) -> Bool {
+  every number: Int {
+    if state.notices.row((key, number)) is some(notice) and notice.day < day {
+      every finding in notice.findings {
+        if finding.product == usage.product { times_in(finding) <= usage.notice_requests }
       }
     }
-
-    (_, at, product, id) = row.key()
-    answer = row.value()
-    attempt = Attempt { id, at: to_second(at), status: answer.status, bytes: answer.bytes }
-    if attempt.outcome() is :refused | :inconclusive { continue }
-    edit attempts = by_product.get(product) else continue
-    has_later = attempts.first_items(2).any(later => {
-      attempt.at <= later.at < start and later.is_failure() == attempt.is_failure()
-    })
-
-    if not has_later { attempts.insert(0, attempt) }
   }
 }
 
-fn requests_between(
+spec fn times_in(finding: Finding) -> Int {
+  match finding.recheck_at {
+    some(rechecks) => finding.poll_at.size + rechecks.size
+    none => finding.poll_at.size
+  }
+}
+
+// The requests are in the key's own log, and only a notice of its own lets it make more.
+pub spec fn is_own_usage(state: State, key: Str, usage: Usage) -> Bool {
+  (every judged in usage.requests { is_logged(state, key, usage.product, judged.attempt) })
+    and (usage.notice_requests == 0 or any number: Int {
+      state.notices.row((key, number)) is some(notice) and any finding in notice.findings {
+        finding.product == usage.product and times_in(finding) == usage.notice_requests
+      }
+    })
+}
+
+spec fn was_delivered(state: State, key: Str, product: Str, second: Moment) -> Bool {
+  any got: Attempt {
+    got.at == second and got.status is 200 | 304 and is_logged(state, key, product, got)
+  }
+}
+
+spec fn is_failure(state: State, place: Place) -> Bool {
+  state.requests.row(place) is some(answer) and answer.status >= 500
+}
+
+// ## Lemmas
+
+// What `waste.judge` promises of a product's attempts is true of the stored records too.
+proof fn verdicts_are_borne_out(
   state: State,
   key: Str,
-  first: Moment,
+  product: Str,
+  day: Date,
+  known: ProductDay,
+  by_product: Map<Text, List<Attempt>>,
   end: Moment,
-) -> store.Iter<Place, Answer, store.OnDisk> {
-  claim not result.has_started
-  claim every place: Place {
-    identical(
-      result.plan.rows.get(place),
-      if place.0 == key and first <= place.1 < end { state.requests.row(place) } else { none },
-    )
+  all: [Judged],
+) {
+  spec first = day.start_of_day() - 5m
+  spec attempts = by_product.get(product) else []
+
+  require known.agrees_with(state, product, day)
+  require are_logged(state, key, first, by_product)
+  require if known.kind != :severe_warning {
+    end == to_second(end)
+      and end <= day.start_of_day() + 24h
+      and are_all_read(state, key, day, end, by_product)
   }
 
-  prove every place: Place {
-    if place.0 == key {
-      starts_after((key, first), place) == (place.1 < first)
-        and starts_after((key, end), place) == (place.1 < end)
+  require every judged in all { waste.heeds_tag_changes(judged, known.tag_changes) }
+  require all.size == attempts.size
+  require every i in 0..all.size {
+    all[i].attempt == attempts[i] and waste.is_fair(all[i], i, known.kind, known.changes, attempts)
+  }
+
+  claim every judged in all {
+    is_logged(state, key, product, judged.attempt)
+      and if judged.verdict.is_waste and day.start_of_day() <= judged.attempt.at < end {
+        is_borne_out(state, key, product, judged)
+      }
+  }
+}
+
+// What `waste.judge` promises of a product's outages is true of the stored ones too.
+proof fn outages_are_heeded(
+  state: State,
+  product: Str,
+  day: Date,
+  known: ProductDay,
+  all: [Judged],
+) {
+  require known.agrees_with(state, product, day)
+  require every judged in all { waste.heeds_outages(judged, known.kind, known.outages) }
+  require every judged in all {
+    if judged.verdict.is_waste {
+      judged.held_since is some(held) and day.start_of_day() - 5m <= held
     }
-  } by {
-    bounds_by_time(key, first, place)
-    bounds_by_time(key, end, place)
   }
 
-  state.requests.all().under(key).from((key, first)).before((key, end))
+  claim every judged in all {
+    if day.start_of_day() <= judged.attempt.at < day.start_of_day() + 24h {
+      is_judged_by_outages(state, product, judged)
+    }
+  }
 }

@@ -25,7 +25,8 @@ test "a flood is judged up to a whole second, so that no retry is parted from it
     state.requests.put(("ann", start + since, "city", "{id}"), Answer { status, bytes: 0 })
   }
 
-  var short = DayReader { day, max_requests: 3 }, enough = DayReader { day, max_requests: 4 }
+  var short = DayReader { day, limits: Limits { max_requests: 3 } }
+  var enough = DayReader { day, limits: Limits { max_requests: 4 } }
   cut = short.usages(state, "ann")[0]
   expect cut.requests.map(judged => judged.verdict) == [:first_fetch, :repeated_download]
   expect cut.cut_off_at == some(start + 2s)
@@ -48,7 +49,7 @@ fn verdicts_after_flood(product: Str, since_midnight: Duration) -> List<waste.Ve
     state.requests.put(("ann", start + 12h, "sea", id), download)
   }
 
-  var reader = DayReader { day: judged_day, max_requests: 3 }
+  var reader = DayReader { day: judged_day, limits: Limits { max_requests: 3 } }
   reader.usages(state, "ann")
     .filter(usage => usage.product == "sea")
     .flat_map(usage => usage.requests.map(judged => judged.verdict))
@@ -72,7 +73,7 @@ test "requests for warnings have a limit too, and so do those before midnight" {
   }
 
   state.requests.put(("ann", start + 1h, "sea", "1"), Answer { status: 304, bytes: 0 })
-  var reader = DayReader { day: judged_day, max_requests: 1, max_warnings: 3 }
+  var reader = DayReader { day: judged_day, limits: Limits { max_requests: 1, max_warnings: 3 } }
   expect reader.read_log(state, "ann").by_product["sea"].map(each => each.status) == [200, 503, 304]
   expect reader.usages(state, "ann").map(usage => (usage.requests.size, usage.cut_off_at))
     == [(3, some(start + 3s)), (1, none)]
@@ -280,8 +281,7 @@ fn expect_plain_verdicts(
     warnings = own.count(line => line.product == :alerts)
     var reader = DayReader {
       day: judged_day,
-      max_requests: own.size - warnings,
-      max_warnings: warnings,
+      limits: Limits { max_requests: own.size - warnings, max_warnings: warnings },
     }
 
     usages = reader.usages(state, key.name)

@@ -8,6 +8,7 @@ import server/slots
 import server/verbs { Verbs }
 import ./access
 import ./catalog { Name }
+import ./day_logs
 import ./evidence
 import ./findings { Finding }
 import ./grading { Usage }
@@ -17,7 +18,7 @@ import ./tally
 
 pub fn add_routes(edit router: http.Router<Text>) {
   // A report may compute for 40 times `cpu` in all, and fits four schedules for each product.
-  options = http.Options { time_limit: 5m, cpu: 400ms, memory: evidence.memory_for_a_day }
+  options = http.Options { time_limit: 5m, cpu: 400ms, memory: day_logs.memory_for_a_day }
   router.with(options, group => { group.read("GET /keys/:key/days/:day", show) })
 }
 

@@ -4,6 +4,7 @@ import json { Json }
 import time { Date, Timestamp }
 import server/http { Request, Staff }
 import server/verbs { Verbs }
+import ./day_logs
 import ./evidence { DayReader }
 import ./notices { Notice }
 import ./standing { Grade, GradedDay, Level, Step, StepTaken }
@@ -11,7 +12,7 @@ import ./state { Review, State, database, is_fair_move, run_is_counted }
 import ./tally { Tally, add_up }
 
 pub fn add_routes(edit router: http.Router<Text>) {
-  memory = evidence.memory_for_a_day + room_for_products
+  memory = day_logs.memory_for_a_day + room_for_products
   router.with(http.Options { time_limit: 2h, memory }, group => {
     group.write("POST /reviews", review)
   })

@@ -20,6 +20,8 @@ table outcome_of(status: Status) -> Outcome {
 
 pub fn Attempt.outcome(self) -> Outcome { outcome_of(@status) }
 
+pub fn Attempt.is_delivery(self) -> Bool { @outcome() is :downloaded | :not_modified }
+
 pub fn Attempt.is_failure(self) -> Bool { @outcome() == :agency_failed }
 
 pub fn Attempt.found_product_closed(self) -> Bool { @status == 403 }
@@ -116,7 +118,7 @@ pub fn judge(
     verdict =
       verdict_for(kind, attempt, held_since, last_change, last_tag, last_failure, outage_ends)
     all.push(Judged { attempt, verdict, held_since })
-    if attempt.outcome() is :downloaded | :not_modified { last_delivery = attempt.at }
+    if attempt.is_delivery() { last_delivery = attempt.at }
   }
 
   all
