@@ -41,10 +41,10 @@ pub fn DayReader.usage(edit self, state: State, key: Str, log: DayLog, product: 
 
   start = @day.start_of_day()
   known = @products.read(state, product, @day)
-  cut_off_at = log.cut_off_at(known.kind)
+  cut_off_at = log.cut_off_at(known.timeline.kind)
   end = cut_off_at else (start + 24h)
   attempts = log.by_product[product]
-  var requests = waste.judge(known.kind, known.changes, attempts, known.outages, known.tag_changes)
+  var requests = waste.judge(known.timeline, attempts)
   proof verdicts_are_borne_out(state, key, product, @day, known, log.by_product, end, requests)
   proof outages_are_heeded(state, product, @day, known, requests)
   requests.retain(judged => start <= judged.attempt.at < end)
@@ -174,16 +174,16 @@ proof fn verdicts_are_borne_out(
 
   require known.agrees_with(state, product, day)
   require are_logged(state, key, first, by_product)
-  require if known.kind != :severe_warning {
+  require if known.timeline.kind != :severe_warning {
     end == to_second(end)
       and end <= day.start_of_day() + 24h
       and are_all_read(state, key, day, end, by_product)
   }
 
-  require every judged in all { waste.heeds_tag_changes(judged, known.tag_changes) }
+  require every judged in all { waste.heeds_tag_changes(judged, known.timeline) }
   require all.size == attempts.size
   require every i in 0..all.size {
-    all[i].attempt == attempts[i] and waste.is_fair(all[i], i, known.kind, known.changes, attempts)
+    all[i].attempt == attempts[i] and waste.is_fair(all[i], i, known.timeline, attempts)
   }
 
   claim every judged in all {
@@ -203,7 +203,7 @@ proof fn outages_are_heeded(
   all: [Judged],
 ) {
   require known.agrees_with(state, product, day)
-  require every judged in all { waste.heeds_outages(judged, known.kind, known.outages) }
+  require every judged in all { waste.heeds_outages(judged, known.timeline) }
   require every judged in all {
     if judged.verdict.is_waste {
       judged.held_since is some(held) and day.start_of_day() - 5m <= held

@@ -1,5 +1,5 @@
 import ./schedule { Schedule }
-import ./waste { Attempt }
+import ./waste { Attempt, Timeline }
 
 // One download of a product that doesn't change, and then runs of refusals an hour apart.
 pub fn usage(product: Str, runs: [Int], allowance: Int = 1) -> Usage {
@@ -16,7 +16,7 @@ pub fn usage(product: Str, runs: [Int], allowance: Int = 1) -> Usage {
     next_schedule: Schedule { polls: [TimeOfDay.from_ms_since_midnight(0)] },
     scheduled_requests: allowance,
     notice_requests: 0,
-    requests: waste.judge(:standard, [Moment.epoch()], attempts),
+    requests: waste.judge(Timeline { kind: :standard, changes: [Moment.epoch()] }, attempts),
   }
 }
 

@@ -1,5 +1,5 @@
 import ./catalog { Kind }
-import ./waste { Attempt }
+import ./waste { Attempt, Timeline }
 
 // Requests a minute apart for a product that doesn't change, and whose schedule has four polls.
 fn usage(count: Int, status: Int, kind: Kind = :standard) -> Usage {
@@ -15,7 +15,7 @@ fn usage(count: Int, status: Int, kind: Kind = :standard) -> Usage {
     next_schedule: Schedule {},
     scheduled_requests: 4,
     notice_requests: 0,
-    requests: waste.judge(kind, [Moment.epoch()], attempts),
+    requests: waste.judge(Timeline { kind, changes: [Moment.epoch()] }, attempts),
   }
 }
 

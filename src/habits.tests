@@ -1,4 +1,4 @@
-import ./waste
+import ./waste { Timeline }
 
 // Each run is a count of requests, the gap before each, and their status.
 fn traffic(runs: [(Int, Duration, Int)]) -> List<Judged> {
@@ -10,7 +10,7 @@ fn traffic(runs: [(Int, Duration, Int)]) -> List<Judged> {
     }
   }
 
-  waste.judge(:standard, [Moment.epoch()], attempts)
+  waste.judge(Timeline { kind: :standard, changes: [Moment.epoch()] }, attempts)
 }
 
 test "a timer is steady despite jitter and a pause" {

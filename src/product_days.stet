@@ -1,22 +1,13 @@
 // What requests for a product are compared with on one day, and a cache of that for a review.
 import time { Date }
-import ./catalog { Kind }
 import ./changes { changes_between, is_change, tag_changes_between }
 import ./downtime { Span }
 import ./records { to_second }
 import ./schedule { Schedule }
 import ./state { State, is_in_reach }
-import ./waste
+import ./waste { Timeline }
 
-pub data ProductDay {
-  kind: Kind,
-  // those that bear on the day, and one to show that there were earlier ones
-  changes: List<Moment>,
-  tag_changes: List<Moment>,  // These count for verdicts, but not for schedules.
-  outages: List<Span>,
-  scheduled_requests: Size,
-  next_schedule: Schedule,
-}
+pub data ProductDay { timeline: Timeline, scheduled_requests: Size, next_schedule: Schedule }
 
 fn product_day(state: State, product: Str, day: Date) -> ProductDay? {
   claim if result is some(found) { found.agrees_with(state, product, day) }
@@ -25,11 +16,18 @@ fn product_day(state: State, product: Str, day: Date) -> ProductDay? {
   start = day.start_of_day()
   changes = changes_between(state, product, start - schedule.history, start + 24h)
   first = start - waste.retry_grace
-  ProductDay {
+
+  // This has the changes that bear on the day, and one to show that there were earlier ones.
+  timeline = Timeline {
     kind,
     changes: changes.filter(at => at >= first or at == changes[0]),
     tag_changes: tag_changes_between(state, product, first, start + 24h),
     outages: outages_of(state, product, day),
+  }
+
+  // A load's change of ETag counts for verdicts, but not for schedules.
+  ProductDay {
+    timeline,
     scheduled_requests: schedule.most_requests(kind, changes, start),
     next_schedule: schedule.for_day(kind, changes, start + 24h),
   }
@@ -72,8 +70,8 @@ const overhead_bytes = 512
 
 fn ProductDay.estimated_bytes(self) -> Int {
   overhead_bytes
-    + moment_bytes * (@changes.size + @tag_changes.size)
-    + span_bytes * @outages.size
+    + moment_bytes * (@timeline.changes.size + @timeline.tag_changes.size)
+    + span_bytes * @timeline.outages.size
     + time_of_day_bytes * (@next_schedule.polls.size + @next_schedule.rechecks.size)
 }
 
@@ -85,21 +83,21 @@ pub spec fn ProductCache.agrees_with(self, state: State, day: Date) -> Bool {
 }
 
 pub spec fn ProductDay.agrees_with(self, state: State, product: Str, day: Date) -> Bool {
-  state.products.row(product)?.kind == some(@kind)
-    and (@kind == :severe_warning or not @next_schedule.polls.is_empty())
+  state.products.row(product)?.kind == some(@timeline.kind)
+    and (@timeline.kind == :severe_warning or not @next_schedule.polls.is_empty())
     and every at: Moment {
       if day.start_of_day() - 5m <= at < day.start_of_day() + 24h
           and is_change(state, product, at) {
-        @changes.has(to_second(at))
+        @timeline.changes.has(to_second(at))
       }
     }
     and every at: Moment {
       if day.start_of_day() - 5m <= at < day.start_of_day() + 24h
           and state.tag_changes.row((product, at)) is not none {
-        @tag_changes.has(at)
+        @timeline.tag_changes.has(at)
       }
     }
-    and are_outages_of(state, product, day, @outages)
+    and are_outages_of(state, product, day, @timeline.outages)
 }
 
 // Whether these are times of the product's stored outages, with all that reach the day.

@@ -45,36 +45,36 @@ pub Verdict is Json
 // a refusal, it's in an earlier second.
 pub data Judged { attempt: Attempt, verdict: Verdict, held_since: Moment? }
 
-// Judges one key's attempts at one product. `changes` is when its publications say that it changed,
-// `outages` is when operators say that it failed, and `tag_changes` is when a load changed its
-// ETag.
-pub fn judge(
+// What a product's requests are judged against. The lists may be in any order.
+pub data Timeline {
   kind: Kind,
-  changes: [Moment],
-  attempts: [Attempt],
-  outages: [Span] = [],
-  tag_changes: [Moment] = [],
-) -> List<Judged> {
+  changes: List<Moment>,           // when its publications say that it changed
+  tag_changes: List<Moment> = [],  // when a load changed its ETag
+  outages: List<Span> = [],        // when operators say that it failed
+}
+
+// Judges one key's attempts at one product.
+pub fn judge(timeline: Timeline, attempts: [Attempt]) -> List<Judged> {
   require every i in 1..attempts.size { attempts[i - 1].at <= attempts[i].at }
   claim result.size == attempts.size
   claim every i in 0..result.size { result[i].attempt == attempts[i] }
-  claim every i in 0..result.size { is_fair(result[i], i, kind, changes, attempts) }
-  claim every judged in result { heeds_outages(judged, kind, outages) }
-  claim every judged in result { heeds_tag_changes(judged, tag_changes) }
+  claim every i in 0..result.size { is_fair(result[i], i, timeline, attempts) }
+  claim every judged in result { heeds_outages(judged, timeline) }
+  claim every judged in result { heeds_tag_changes(judged, timeline) }
 
   // Every plain repeat is found.
   claim every i in 0..result.size {
     every got in 0..i {
-      if is_repeat(attempts[i], attempts[got], kind, changes, attempts)
-          and is_clear_of(outages, attempts[got].at, attempts[i].at)
-          and has_none_between(tag_changes, attempts[got].at, attempts[i].at) {
+      if is_repeat(attempts[i], attempts[got], timeline, attempts)
+          and is_clear_of(timeline.outages, attempts[got].at, attempts[i].at)
+          and has_none_between(timeline.tag_changes, attempts[got].at, attempts[i].at) {
         result[i].verdict.is_waste
       }
     }
   }
 
-  change_times = changes.sorted()
-  tag_times = tag_changes.sorted()
+  change_times = timeline.changes.sorted()
+  tag_times = timeline.tag_changes.sorted()
   failure_times =
     attempts.filter(each => each.outcome() == :agency_failed).map(each => each.at).sorted()
   prove every other in attempts {
@@ -85,7 +85,7 @@ pub fn judge(
     any other in attempts { other.status >= 500 and other.at == failed }
   }
 
-  spans = outermost(outages)
+  spans = outermost(timeline.outages)
   var all = List<Judged>(), last_delivery: Moment? = none, earlier_delivery: Moment? = none
   for done, attempt in attempts {
     invariant if last_delivery is some(held) {
@@ -111,12 +111,14 @@ pub fn judge(
     if last_delivery != some(attempt.at) { earlier_delivery = last_delivery }
     held_since = if attempt.outcome() == :refused { earlier_delivery } else { last_delivery }
 
-    last_change = latest(change_times, attempt.at)
-    last_tag = latest(tag_times, attempt.at)
-    last_failure = latest(failure_times, attempt.at)
-    outage_ends = last_to_end(spans, attempt.at)
-    verdict =
-      verdict_for(kind, attempt, held_since, last_change, last_tag, last_failure, outage_ends)
+    verdict = verdict_for(timeline.kind, attempt, Past {
+      held_since,
+      last_change: latest(change_times, attempt.at),
+      last_tag_change: latest(tag_times, attempt.at),
+      last_failure: latest(failure_times, attempt.at),
+      outage_ends: last_to_end(spans, attempt.at),
+    })
+
     all.push(Judged { attempt, verdict, held_since })
     if attempt.is_delivery() { last_delivery = attempt.at }
   }
@@ -126,22 +128,19 @@ pub fn judge(
 
 // Declaring an outage, or lengthening one, makes no request waste that wasn't. Nothing calls this.
 pub fn outages_add_no_waste(
-  kind: Kind,
-  changes: [Moment],
+  timeline: Timeline,
   attempts: [Attempt],
-  before: [Span],
-  after: [Span],
-  tag_changes: [Moment],
+  after: List<Span>,
 ) -> ProofOnly<Bool> {
   require every i in 1..attempts.size { attempts[i - 1].at <= attempts[i].at }
-  require every span in before {
+  require every span in timeline.outages {
     any outer in after { outer.starts <= span.starts and span.ends <= outer.ends }
   }
 
   claim result
 
-  was = judge(kind, changes, attempts, before, tag_changes)
-  now = judge(kind, changes, attempts, after, tag_changes)
+  was = judge(timeline, attempts)
+  now = judge(Timeline { ..timeline, outages: after }, attempts)
   proof_only(every i in 0..now.size { not now[i].verdict.is_waste or was[i].verdict.is_waste })
 }
 
@@ -152,19 +151,18 @@ pub fn outages_add_no_waste(
 pub spec fn is_fair(
   judged: Judged,
   position: Int,
-  kind: Kind,
-  changes: [Moment],
+  timeline: Timeline,
   attempts: [Attempt],
 ) -> Bool {
   if judged.verdict.is_waste {
-    kind != :severe_warning
+    timeline.kind != :severe_warning
       and judged.held_since is some(held)
       and held <= judged.attempt.at
       and (if 400 <= judged.attempt.status <= 499 { held < judged.attempt.at })
       and was_delivered(attempts, position, held)
-      and (any change in changes { change < held })
+      and (any change in timeline.changes { change < held })
       and judged.attempt.status is 200 | 304 | 400..=499
-      and (every change in changes { not (held <= change <= judged.attempt.at) })
+      and (every change in timeline.changes { not (held <= change <= judged.attempt.at) })
       and (every other in attempts {
         not (other.status >= 500 and held <= other.at <= judged.attempt.at)
       })
@@ -178,19 +176,21 @@ pub spec fn is_fair(
 
 // Just the requests for a forecast that an outage covers have its verdict, and it's never waste to
 // ask again until one that has begun is well over.
-pub spec fn heeds_outages(judged: Judged, kind: Kind, outages: [Span]) -> Bool {
+pub spec fn heeds_outages(judged: Judged, timeline: Timeline) -> Bool {
   asked = judged.attempt.at
   (judged.verdict == :during_outage)
-      == (kind != :severe_warning and any span in outages { span.starts <= asked <= span.ends })
+      == (timeline.kind != :severe_warning
+        and any span in timeline.outages { span.starts <= asked <= span.ends })
     and if judged.verdict.is_waste {
-      judged.held_since is some(held) and is_clear_of(outages, held, asked)
+      judged.held_since is some(held) and is_clear_of(timeline.outages, held, asked)
     }
 }
 
 // A request is never waste if a load has changed the ETag since the key got the forecast.
-pub spec fn heeds_tag_changes(judged: Judged, tag_changes: [Moment]) -> Bool {
+pub spec fn heeds_tag_changes(judged: Judged, timeline: Timeline) -> Bool {
   if judged.verdict.is_waste {
-    judged.held_since is some(held) and has_none_between(tag_changes, held, judged.attempt.at)
+    judged.held_since is some(held)
+      and has_none_between(timeline.tag_changes, held, judged.attempt.at)
   }
 }
 
@@ -208,18 +208,12 @@ spec fn is_clear_of(outages: [Span], held: Moment, asked: Moment) -> Bool {
 
 // What the agency is promised. Whether `again` asks for the published forecast that `got`
 // delivered, with no change or failure to excuse it.
-spec fn is_repeat(
-  again: Attempt,
-  got: Attempt,
-  kind: Kind,
-  changes: [Moment],
-  attempts: [Attempt],
-) -> Bool {
-  kind != :severe_warning
+spec fn is_repeat(again: Attempt, got: Attempt, timeline: Timeline, attempts: [Attempt]) -> Bool {
+  timeline.kind != :severe_warning
     and got.status is 200 | 304
     and (again.status is 200 | 304 or (again.status is 400..=499 and got.at < again.at))
-    and (any change in changes { change < got.at })
-    and (every change in changes { not (got.at <= change <= again.at) })
+    and (any change in timeline.changes { change < got.at })
+    and (every change in timeline.changes { not (got.at <= change <= again.at) })
     and (every other in attempts {
       if other.status >= 500 and other.at <= again.at {
         other.at < got.at and again.at - other.at > 5m
@@ -237,17 +231,18 @@ spec fn was_delivered(attempts: [Attempt], count: Int, at: Moment) -> Bool {
 // A client's workers may each retry, so a failure excuses more than the first retry that succeeds.
 pub const retry_grace = 5m
 
-fn verdict_for(
-  kind: Kind,
-  attempt: Attempt,
+// What had happened by the second of an attempt.
+data Past {
   held_since: Moment?,
   last_change: Moment?,
-  last_tag: Moment?,
+  last_tag_change: Moment?,
   last_failure: Moment?,
-  outage_ends: Moment?,
-) -> Verdict {
+  outage_ends: Moment?,  // the latest end of those that had begun, which may be still to come
+}
+
+fn verdict_for(kind: Kind, attempt: Attempt, past: Past) -> Verdict {
   if kind == :severe_warning { return :severe_warning }
-  if outage_ends is some(ends) and attempt.at <= ends { return :during_outage }
+  if past.outage_ends is some(ends) and attempt.at <= ends { return :during_outage }
   if_unexcused: Verdict = match attempt.outcome() {
     :agency_failed => return :agency_failure
     :inconclusive => return :unjudged
@@ -257,23 +252,23 @@ fn verdict_for(
   }
 
   // An outage that's over counts as a failure in its last second.
-  if excuses(last_failure, attempt, held_since) or excuses(outage_ends, attempt, held_since) {
+  if past.excuses(attempt, past.last_failure) or past.excuses(attempt, past.outage_ends) {
     return :retry_after_failure
   }
 
-  held = held_since else return :first_fetch
-  has_new_tag = last_tag is some(loaded) and loaded >= held
+  held = past.held_since else return :first_fetch
+  has_new_tag = past.last_tag_change is some(loaded) and loaded >= held
 
   // With no earlier publication to compare it with, a load mustn't make it count against the key,
   // as a repeat would, or a refusal of a changed forecast.
-  change = last_change
+  change = past.last_change
     else return if has_new_tag and attempt.outcome() != :refused { :changed } else { :unjudged }
   if change >= held or has_new_tag { :changed } else { if_unexcused }
 }
 
-fn excuses(failure: Moment?, attempt: Attempt, held_since: Moment?) -> Bool {
+fn Past.excuses(self, attempt: Attempt, failure: Moment?) -> Bool {
   failed = failure else return false
-  has_recovered = held_since is some(got) and got > failed
+  has_recovered = @held_since is some(got) and got > failed
   not has_recovered or attempt.at - failed <= retry_grace
 }
 

@@ -10,10 +10,14 @@ fn verdicts(
 ) -> List<Verdict> {
   attempts =
     requests.map(((seconds, status)) => Attempt { id: "", at: at(seconds), status, bytes: 0 })
-  spans = outages.map(((first, last)) => Span { starts: at(first), ends: at(last) })
-  tag_times = tag_changes.map(seconds => at(seconds))
-  judge(kind, changes.map(seconds => at(seconds)), attempts, spans, tag_times)
-    .map(judged => judged.verdict)
+  timeline = Timeline {
+    kind,
+    changes: changes.map(seconds => at(seconds)),
+    tag_changes: tag_changes.map(seconds => at(seconds)),
+    outages: outages.map(((first, last)) => Span { starts: at(first), ends: at(last) }),
+  }
+
+  judge(timeline, attempts).map(judged => judged.verdict)
 }
 
 test "asking again is waste until the forecast changes" {
