@@ -12,6 +12,7 @@ import ./access
 import ./privacy
 import ./products
 import ./api_keys
+import ./feed
 import ./publications
 import ./request_logs
 import ./outages
@@ -22,6 +23,7 @@ import ./state { database }
 fn add_routes(edit router: http.Router<Text>) {
   products.add_routes(edit router)
   api_keys.add_routes(edit router)
+  feed.add_routes(edit router)
   publications.add_routes(edit router)
   request_logs.add_routes(edit router)
   outages.add_routes(edit router)

@@ -5,7 +5,7 @@ import time { Date }
 import server/http { MaybeStaff }
 import ./api_keys { Paging }
 import ./catalog { Name }
-import ./publications
+import ./feed
 import ./reports
 import ./state { State }
 
@@ -93,7 +93,7 @@ pub fn feed_ignores_other_keys(one: State, other: State, key: Str, product: Name
     fails nothing {
   claim result
 
-  first = outcome(() => publications.fetch(one, key, product))
-  second = outcome(() => publications.fetch(other, key, product))
+  first = outcome(() => feed.fetch(one, key, product))
+  second = outcome(() => feed.fetch(other, key, product))
   proof_only(not agree_on(one, other, key) or identical(first, second))
 }

@@ -1,4 +1,6 @@
+import time { Timestamp }
 import ./catalog { Product }
+import ./feed { fetch }
 import ./state { ApiKey }
 
 const noon = Moment.from_seconds(1_800_014_400)

@@ -1,6 +1,8 @@
 // What operators load. Records are only ever added, so loading one twice does no harm.
 import error
 import json { Json }
+import time { Timestamp }
+import ./catalog { Name }
 
 // Names a forecast's content, as a checksum does. The feed's ETag is made from it.
 pub type Version = Text where is_token(it), "must be 1 to 128 letters, digits or any of -_.:+/="
@@ -9,6 +11,8 @@ pub type RequestId = Text where is_token(it), "must be 1 to 128 letters, digits 
 fn is_token(text: Str) -> Bool {
   1 <= text.size <= 128 and text.bytes.all(c => c.is_letter() or c.is_digit() or "-_.:+/=".has(c))
 }
+
+pub data Publication is Json { product: Name, at: Timestamp, version: Version, content: Text? }
 
 pub type Status = Int where 100 <= it <= 599
 pub type ByteCount = Int where 0 <= it <= 100_000_000_000
