@@ -1,5 +1,5 @@
-// The stored data, and the rules that every change to it has to follow.
-part state_history
+// The stored data. Its parts have the rules that every change has to follow, and its lookups.
+part state_rules, state_history
 
 import error
 import time { Date }
@@ -94,130 +94,6 @@ pub spec fn State.grade_of(self, key: Str, day: Date) -> Grade? { @reviews.row((
 
 pub spec fn State.has_notice(self, key: Str, notice: Notice) -> Bool {
   any number: Int { identical(@notices.row((key, number)), some(notice)) }
-}
-
-pub State is saved_state.Stored {
-  fn check_caller(self, user: saved_state.AppUser, _now: Moment) {
-    hash = user.key_hash else return
-    if @keys.find(it => it.secret_hash, hash) is none {
-      fail error.new(401, code: "secret_replaced")
-    }
-  }
-
-  fn rules(before: State, after: State, edit tx: Tx) {
-    // A new table won't compile until it's listed here. Give it a rule, or write `name: _`.
-    State {
-      products,
-      keys,
-      publications,
-      contents,
-      served: _,
-      tag_changes,
-      requests,
-      outages,
-      loads,
-      reviews,
-      notices: issued,
-    } = after
-
-    // Otherwise, changing a product's kind would close warnings to suspended keys.
-    still_warnings = products.all_changes(before.products, (_, was, now) => {
-      was?.kind != some(:severe_warning) or now?.kind == some(:severe_warning)
-    })
-
-    kept_warnings = tx.keeps_rule("a severe weather warning stays one", still_warnings)
-    proved require kept_warnings
-
-    records_stay = publications.all_old_rows(before.publications, _ => false)
-      and contents.all_old_rows(before.contents, _ => false)
-      and tag_changes.all_old_rows(before.tag_changes, _ => false)
-      and requests.all_old_rows(before.requests, _ => false)
-
-    kept_records = tx.keeps_rule("what was loaded is never changed or removed", records_stay)
-    proved require kept_records
-
-    past_stays = outages.all_changes(before.outages, (_, was, now) => {
-      earlier = was else return true
-      keeps_the_past(earlier, now, tx.now)
-    })
-
-    kept_past = tx.keeps_rule("an outage never takes back a second that has passed", past_stays)
-    proved require kept_past
-
-    // A review tells from this count whether another one saw more records.
-    has_same_records = products.all_changes(before.products, (_, _, _) => false)
-      and publications.all_changes(before.publications, (_, _, _) => false)
-      and tag_changes.all_changes(before.tag_changes, (_, _, _) => false)
-      and requests.all_changes(before.requests, (_, _, _) => false)
-
-    loads_counted = loads > before.loads or (loads == before.loads and has_same_records)
-    kept_loads_counted = tx.keeps_rule("every load is counted", loads_counted)
-    proved require kept_loads_counted
-
-    outages_counted = outages.all_changes(before.outages, (_, was, now) => {
-      outage = now else return true
-      (was is some(earlier) and outage == Outage { ..earlier, reason: outage.reason })
-        or before.loads < outage.loads <= loads
-    })
-
-    kept_outages_counted =
-      tx.keeps_rule("an outage's new times or products count as a load", outages_counted)
-    proved require kept_outages_counted
-
-    grades_stay = reviews.all_changes(before.reviews, (_, was, now) => {
-      now is some(review) and not (was is some(earlier) and review.loads < earlier.loads)
-    })
-
-    kept_grades =
-      tx.keeps_rule("a grade stays, until one that saw as many records replaces it", grades_stay)
-    proved require kept_grades
-
-    days_ended = reviews.all_changes(before.reviews, ((_, day), _, _) => day < time.date(tx.now))
-    tx.guard_rule("only a day that has ended is graded", days_ended)
-
-    fair_drops = keys.all_changes(before.keys, (_, was, now) => {
-      key = now else return false
-      is_fair_move(was?.standing else Standing {}, key.standing, tx.now)
-    })
-
-    kept_fair_drops =
-      tx.keeps_rule("a key stays, and drops at most a step per notice period", fair_drops)
-    proved require kept_fair_drops
-
-    steps_announced = keys.all_changes(before.keys, (name, _, _) => {
-      after.standing_of(name) == before.standing_of(name)
-        or issued.count_under(name) > before.notices.count_under(name)
-    })
-
-    kept_steps_announced = tx.keeps_rule("every step has a notice", steps_announced)
-    proved require kept_steps_announced
-
-    notices_tell = issued.all_changes(before.notices, ((name, number), was, now) => {
-      was is none
-        and number == before.notices.count_under(name)
-        and now is some(notice)
-        and notice.tells_step(before.standing_of(name), after.standing_of(name))
-    })
-
-    kept_notices_tell =
-      tx.keeps_rule("a notice tells the step that was taken, and is never changed", notices_tell)
-    proved require kept_notices_tell
-
-    steps_earned = issued.all_changes(before.notices, ((name, _), _, now) => {
-      now is some(notice) and after.has_grades_for(name, notice, before)
-    })
-
-    kept_steps_earned = tx.keeps_rule("a step rests on the key's saved grades", steps_earned)
-    proved require kept_steps_earned
-
-    drops_explained = issued.all_changes(before.notices, (_, _, now) => {
-      now is some(notice) and (notice.step != :dropped or notice.has_examples_and_schedules())
-    })
-
-    kept_drops_explained =
-      tx.keeps_rule("a drop's notice has examples and a schedule", drops_explained)
-    proved require kept_drops_explained
-  }
 }
 
 pub fn State.standing_of(self, key: Str) -> Standing { @keys.get(key)?.standing else Standing {} }
@@ -354,34 +230,4 @@ pub spec fn State.is_clean_run(self, key: Str, days: [Date], before: State) -> B
         grade == :clean and (days.has(day) or before.is_spent(key, day))
       }
     }
-}
-
-// Whether all that an outage covered up to the current second is still covered. `to` is none if it
-// was removed.
-fn keeps_the_past(from: Outage, to: Outage?, now: Moment) -> Bool {
-  claim every product: Text {
-    every second: Moment {
-      if result and second <= now.round_down(1s) and from.covers(product, second) {
-        to is some(new) and new.covers(product, second)
-      }
-    }
-  }
-
-  last_second = min(from.span.ends, now.round_down(1s))
-  if now < from.span.starts { return true }
-  new = to else return false
-  new.span.starts <= from.span.starts and last_second <= new.span.ends and match new.products {
-    some(kept) => from.products is some(listed) and listed.all(product => kept.has(product))
-    none => true
-  }
-}
-
-// A drop is one step, comes after the last notice period and starts another. Nothing shortens one.
-pub fn is_fair_move(from: Standing, to: Standing, now: Moment) -> Bool {
-  if from.notice_ends is some(ends) and not to.is_protected_until(ends) { return false }
-  steps_down = Int(to.level()) - Int(from.level())
-  if steps_down <= 0 { return true }
-  steps_down == 1
-    and not from.is_on_notice(now)
-    and to.is_protected_until(now + standing.notice_period)
 }
