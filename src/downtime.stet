@@ -36,11 +36,6 @@ pub fn Outage.is_for(self, product: Str) -> Bool {
   listed.has(product)
 }
 
-// For claims. `second` is a whole one.
-pub spec fn Outage.covers(self, product: Str, second: Moment) -> Bool {
-  @span.starts <= second <= @span.ends and if @products is some(listed) { listed.has(product) }
-}
-
 pub fn Outage.has_begun(self, now: Moment) -> Bool { now >= @span.starts }
 
 // Holders may have relied on an outage that has begun, so it only gives up seconds still to come.
@@ -55,4 +50,11 @@ pub fn Outage.may_become(self, new: Outage, now: Moment) -> Bool {
   keeps_products
     and new.span.starts <= @span.starts
     and new.span.ends >= min(@span.ends, now.round_down(1s))
+}
+
+// ## Terms for the claims
+
+// `second` is a whole one.
+pub spec fn Outage.covers(self, product: Str, second: Moment) -> Bool {
+  @span.starts <= second <= @span.ends and if @products is some(listed) { listed.has(product) }
 }

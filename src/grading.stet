@@ -20,12 +20,6 @@ pub data Usage {
 // may waste as many requests as a schedule or a notice told it to make.
 pub fn Usage.allowance(self) -> Int { max(@scheduled_requests, @notice_requests) }
 
-pub spec fn Usage.has_schedule_for_waste(self) -> Bool {
-  every judged in @requests {
-    if judged.verdict.is_waste { not @next_schedule.polls.is_empty() }
-  }
-}
-
 pub fn Usage.wasted(self) -> Int { @requests.count(judged => judged.verdict.is_waste) }
 
 pub fn Usage.excess_waste(self) -> Int { @excess(@wasted()) }
@@ -122,4 +116,10 @@ spec fn closed_in(usage: Usage) -> Int {
   usage.requests.count(judged => {
     judged.attempt.status == 403 and judged.verdict is not :severe_warning | :during_outage
   })
+}
+
+pub spec fn Usage.has_schedule_for_waste(self) -> Bool {
+  every judged in @requests {
+    if judged.verdict.is_waste { not @next_schedule.polls.is_empty() }
+  }
 }

@@ -20,10 +20,6 @@ fn is_holder_of(caller: MaybeStaff<Text>, key: Str) -> Bool {
   caller.staff is none and caller.caller.id == "holder:{key}"
 }
 
-spec fn is_not_found<T>(got: Outcome<T>) -> Bool {
-  got is :refused(refusal) and identical(refusal, error.not_found())
-}
-
 // A holder who asks about any other name gets the same 404, whatever is stored.
 pub fn other_keys_are_not_found(
   state: State,
@@ -42,17 +38,6 @@ pub fn other_keys_are_not_found(
   proof_only(is_not_found(shown) and is_not_found(notices) and is_not_found(report))
 }
 
-// Whether two states have the same catalog and publications, and the same row and grades for this
-// key. They may differ in any way in their other keys, and in all requests and notices.
-spec fn agree_on(one: State, other: State, key: Str) -> Bool {
-  identical(one.products, other.products)
-    and identical(one.publications, other.publications)
-    and identical(one.contents, other.contents)
-    and identical(one.served, other.served)
-    and identical(one.keys.row(key), other.keys.row(key))
-    and every day: Date { one.grade_of(key, day) == other.grade_of(key, day) }
-}
-
 pub fn own_standing_ignores_other_keys(
   one: State,
   other: State,
@@ -69,12 +54,40 @@ pub fn own_standing_ignores_other_keys(
   )
 }
 
+pub fn feed_ignores_other_keys(one: State, other: State, key: Str, product: Name) -> ProofOnly<Bool>
+    fails nothing {
+  claim result
+
+  first = outcome(() => feed.fetch(one, key, product))
+  second = outcome(() => feed.fetch(other, key, product))
+  proof_only(not agree_on(one, other, key) or identical(first, second))
+}
+
+// ## Terms for the claims
+
+spec fn is_not_found<T>(got: Outcome<T>) -> Bool {
+  got is :refused(refusal) and identical(refusal, error.not_found())
+}
+
+// Whether two states have the same catalog and publications, and the same row and grades for this
+// key. They may differ in any way in their other keys, and in all requests and notices.
+spec fn agree_on(one: State, other: State, key: Str) -> Bool {
+  identical(one.products, other.products)
+    and identical(one.publications, other.publications)
+    and identical(one.contents, other.contents)
+    and identical(one.served, other.served)
+    and identical(one.keys.row(key), other.keys.row(key))
+    and every day: Date { one.grade_of(key, day) == other.grade_of(key, day) }
+}
+
 // A key's own notices say which of its days are spent.
 spec fn agree_on_notices(one: State, other: State, key: Str) -> Bool {
   every number: Int {
     identical(one.notices.row((key, number)), other.notices.row((key, number)))
   }
 }
+
+// ## Lemmas
 
 proof fn same_unspent_run(one: State, other: State, key: Str, ours: Set<Date>, theirs: Set<Date>) {
   about agree_on(one, other, key), one.is_unspent_run(key, ours), other.is_unspent_run(key, theirs)
@@ -87,13 +100,4 @@ proof fn same_unspent_run(one: State, other: State, key: Str, ours: Set<Date>, t
   prove every day: Date {
     one.is_in_latest_run(key, day) == other.is_in_latest_run(key, day)
   }
-}
-
-pub fn feed_ignores_other_keys(one: State, other: State, key: Str, product: Name) -> ProofOnly<Bool>
-    fails nothing {
-  claim result
-
-  first = outcome(() => feed.fetch(one, key, product))
-  second = outcome(() => feed.fetch(other, key, product))
-  proof_only(not agree_on(one, other, key) or identical(first, second))
 }

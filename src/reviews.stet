@@ -296,6 +296,8 @@ spec fn is_untouched(before: State, after: State, key: Str) -> Bool {
     }
 }
 
+// ## Lemmas
+
 proof fn is_first_step(first: State, earlier: State, later: State, key: Str, number: Int) {
   require notices_of(earlier, key) == notices_of(first, key)
   require earlier.standing_of(key) == first.standing_of(key)

@@ -145,23 +145,6 @@ fn Standing.withdrawal(self, reviewed: GradedDay, history: History) -> StepTaken
   StepTaken { step: :withdrawn, drop: try @drop_before(reviewed.day) }
 }
 
-// Whether five clean days in a row begin at this position, after a drop that's in force.
-pub spec fn earns_step(standing: Standing, counted: [GradedDay], first: Int) -> Bool {
-  0 <= first <= counted.size - 5
-    and (every i in first..first + 5 { counted[i].grade == :clean })
-    and any strike in standing.strikes { strike < counted[first].day }
-}
-
-pub spec fn is_restoration(standing: Standing, counted: [GradedDay], taken: StepTaken) -> Bool {
-  any first in 0..counted.size {
-    earns_step(standing, counted, first)
-      and (every earlier in 0..first { not earns_step(standing, counted, earlier) })
-      and taken.clean_days.size == 5
-      and (every i in 0..5 { taken.clean_days[i] == counted[first + 4 - i].day })
-      and standing.drop_before(counted[first].day) == some(taken.drop)
-  }
-}
-
 // The step that's earned by the oldest five clean days in a row that have a drop before them.
 fn Standing.restoration(self, counted: [GradedDay]) -> StepTaken? {
   claim (result is not none) == any i in 0..counted.size { earns_step(self, counted, i) }
@@ -192,4 +175,23 @@ fn Standing.may_drop_for(self, day: Date, history: History, now: Moment) -> Bool
     and not @is_on_notice(now)
     and not @is_on_notice(day.start_of_day())
     and not history.has_later_grade
+}
+
+// ## Terms for the claims
+
+// Whether five clean days in a row begin at this position, after a drop that's in force.
+pub spec fn earns_step(standing: Standing, counted: [GradedDay], first: Int) -> Bool {
+  0 <= first <= counted.size - 5
+    and (every i in first..first + 5 { counted[i].grade == :clean })
+    and any strike in standing.strikes { strike < counted[first].day }
+}
+
+pub spec fn is_restoration(standing: Standing, counted: [GradedDay], taken: StepTaken) -> Bool {
+  any first in 0..counted.size {
+    earns_step(standing, counted, first)
+      and (every earlier in 0..first { not earns_step(standing, counted, earlier) })
+      and taken.clean_days.size == 5
+      and (every i in 0..5 { taken.clean_days[i] == counted[first + 4 - i].day })
+      and standing.drop_before(counted[first].day) == some(taken.drop)
+  }
 }

@@ -126,108 +126,6 @@ pub fn judge(timeline: Timeline, attempts: [Attempt]) -> List<Judged> {
   all
 }
 
-// Declaring an outage, or lengthening one, makes no request waste that wasn't. Nothing calls this.
-pub fn outages_add_no_waste(
-  timeline: Timeline,
-  attempts: [Attempt],
-  after: List<Span>,
-) -> ProofOnly<Bool> {
-  require every i in 1..attempts.size { attempts[i - 1].at <= attempts[i].at }
-  require every span in timeline.outages {
-    any outer in after { outer.starts <= span.starts and span.ends <= outer.ends }
-  }
-
-  claim result
-
-  was = judge(timeline, attempts)
-  now = judge(Timeline { ..timeline, outages: after }, attempts)
-  proof_only(every i in 0..now.size { not now[i].verdict.is_waste or was[i].verdict.is_waste })
-}
-
-// What a holder is promised. For a request to be waste, it isn't for a severe weather warning, the
-// key had the forecast, and since then the forecast hasn't changed and the agency hasn't failed.
-// Nor has it failed in the last five minutes. A refusal may have come before a delivery with the
-// same time, so it takes an earlier one.
-pub spec fn is_fair(
-  judged: Judged,
-  position: Int,
-  timeline: Timeline,
-  attempts: [Attempt],
-) -> Bool {
-  if judged.verdict.is_waste {
-    timeline.kind != :severe_warning
-      and judged.held_since is some(held)
-      and held <= judged.attempt.at
-      and (if 400 <= judged.attempt.status <= 499 { held < judged.attempt.at })
-      and was_delivered(attempts, position, held)
-      and (any change in timeline.changes { change < held })
-      and judged.attempt.status is 200 | 304 | 400..=499
-      and (every change in timeline.changes { not (held <= change <= judged.attempt.at) })
-      and (every other in attempts {
-        not (other.status >= 500 and held <= other.at <= judged.attempt.at)
-      })
-      and (every other in attempts {
-        not (other.status >= 500 and 0s <= judged.attempt.at - other.at <= 5m)
-      })
-  } else {
-    true
-  }
-}
-
-// Just the requests for a forecast that an outage covers have its verdict, and it's never waste to
-// ask again until one that has begun is well over.
-pub spec fn heeds_outages(judged: Judged, timeline: Timeline) -> Bool {
-  asked = judged.attempt.at
-  (judged.verdict == :during_outage)
-      == (timeline.kind != :severe_warning
-        and any span in timeline.outages { span.starts <= asked <= span.ends })
-    and if judged.verdict.is_waste {
-      judged.held_since is some(held) and is_clear_of(timeline.outages, held, asked)
-    }
-}
-
-// A request is never waste if a load has changed the ETag since the key got the forecast.
-pub spec fn heeds_tag_changes(judged: Judged, timeline: Timeline) -> Bool {
-  if judged.verdict.is_waste {
-    judged.held_since is some(held)
-      and has_none_between(timeline.tag_changes, held, judged.attempt.at)
-  }
-}
-
-spec fn has_none_between(times: [Moment], held: Moment, asked: Moment) -> Bool {
-  every at in times { not (held <= at <= asked) }
-}
-
-// Whether each outage that had begun when the key asked had ended before the key got the forecast,
-// and over five minutes before it asked.
-spec fn is_clear_of(outages: [Span], held: Moment, asked: Moment) -> Bool {
-  every span in outages {
-    if span.starts <= asked { span.ends < held and asked - span.ends > 5m }
-  }
-}
-
-// What the agency is promised. Whether `again` asks for the published forecast that `got`
-// delivered, with no change or failure to excuse it.
-spec fn is_repeat(again: Attempt, got: Attempt, timeline: Timeline, attempts: [Attempt]) -> Bool {
-  timeline.kind != :severe_warning
-    and got.status is 200 | 304
-    and (again.status is 200 | 304 or (again.status is 400..=499 and got.at < again.at))
-    and (any change in timeline.changes { change < got.at })
-    and (every change in timeline.changes { not (got.at <= change <= again.at) })
-    and (every other in attempts {
-      if other.status >= 500 and other.at <= again.at {
-        other.at < got.at and again.at - other.at > 5m
-      }
-    })
-}
-
-// Whether one of the first `count` attempts got or confirmed the forecast at this time.
-spec fn was_delivered(attempts: [Attempt], count: Int, at: Moment) -> Bool {
-  any i, got in attempts {
-    i < count and got.at == at and (got.status == 200 or got.status == 304)
-  }
-}
-
 // A client's workers may each retry, so a failure excuses more than the first retry that succeeds.
 pub const retry_grace = 5m
 
@@ -314,14 +212,6 @@ fn outermost(spans: [Span]) -> List<Span> {
   kept
 }
 
-spec fn are_in_order(spans: [Span]) -> Bool {
-  every i in 0..spans.size {
-    every j in 0..i {
-      spans[j].starts <= spans[i].starts and spans[j].ends <= spans[i].ends
-    }
-  }
-}
-
 // Returns the latest end of the spans that have begun by `limit`.
 fn last_to_end(spans: [Span], limit: Moment) -> Moment? {
   proved require are_in_order(spans)
@@ -334,4 +224,118 @@ fn last_to_end(spans: [Span], limit: Moment) -> Moment? {
   }
 
   spans.get(spans.partition_point(span => span.starts <= limit) - 1)?.ends
+}
+
+// ## Terms for the claims
+
+// What a holder is promised. For a request to be waste, it isn't for a severe weather warning, the
+// key had the forecast, and since then the forecast hasn't changed and the agency hasn't failed.
+// Nor has it failed in the last five minutes. A refusal may have come before a delivery with the
+// same time, so it takes an earlier one.
+pub spec fn is_fair(
+  judged: Judged,
+  position: Int,
+  timeline: Timeline,
+  attempts: [Attempt],
+) -> Bool {
+  if judged.verdict.is_waste {
+    timeline.kind != :severe_warning
+      and judged.held_since is some(held)
+      and held <= judged.attempt.at
+      and (if 400 <= judged.attempt.status <= 499 { held < judged.attempt.at })
+      and was_delivered(attempts, position, held)
+      and (any change in timeline.changes { change < held })
+      and judged.attempt.status is 200 | 304 | 400..=499
+      and (every change in timeline.changes { not (held <= change <= judged.attempt.at) })
+      and (every other in attempts {
+        not (other.status >= 500 and held <= other.at <= judged.attempt.at)
+      })
+      and (every other in attempts {
+        not (other.status >= 500 and 0s <= judged.attempt.at - other.at <= 5m)
+      })
+  } else {
+    true
+  }
+}
+
+// What the agency is promised. Whether `again` asks for the published forecast that `got`
+// delivered, with no change or failure to excuse it.
+spec fn is_repeat(again: Attempt, got: Attempt, timeline: Timeline, attempts: [Attempt]) -> Bool {
+  timeline.kind != :severe_warning
+    and got.status is 200 | 304
+    and (again.status is 200 | 304 or (again.status is 400..=499 and got.at < again.at))
+    and (any change in timeline.changes { change < got.at })
+    and (every change in timeline.changes { not (got.at <= change <= again.at) })
+    and (every other in attempts {
+      if other.status >= 500 and other.at <= again.at {
+        other.at < got.at and again.at - other.at > 5m
+      }
+    })
+}
+
+// Whether one of the first `count` attempts got or confirmed the forecast at this time.
+spec fn was_delivered(attempts: [Attempt], count: Int, at: Moment) -> Bool {
+  any i, got in attempts {
+    i < count and got.at == at and (got.status == 200 or got.status == 304)
+  }
+}
+
+// Just the requests for a forecast that an outage covers have its verdict, and it's never waste to
+// ask again until one that has begun is well over.
+pub spec fn heeds_outages(judged: Judged, timeline: Timeline) -> Bool {
+  asked = judged.attempt.at
+  (judged.verdict == :during_outage)
+      == (timeline.kind != :severe_warning
+        and any span in timeline.outages { span.starts <= asked <= span.ends })
+    and if judged.verdict.is_waste {
+      judged.held_since is some(held) and is_clear_of(timeline.outages, held, asked)
+    }
+}
+
+// Whether each outage that had begun when the key asked had ended before the key got the forecast,
+// and over five minutes before it asked.
+spec fn is_clear_of(outages: [Span], held: Moment, asked: Moment) -> Bool {
+  every span in outages {
+    if span.starts <= asked { span.ends < held and asked - span.ends > 5m }
+  }
+}
+
+// A request is never waste if a load has changed the ETag since the key got the forecast.
+pub spec fn heeds_tag_changes(judged: Judged, timeline: Timeline) -> Bool {
+  if judged.verdict.is_waste {
+    judged.held_since is some(held)
+      and has_none_between(timeline.tag_changes, held, judged.attempt.at)
+  }
+}
+
+spec fn has_none_between(times: [Moment], held: Moment, asked: Moment) -> Bool {
+  every at in times { not (held <= at <= asked) }
+}
+
+spec fn are_in_order(spans: [Span]) -> Bool {
+  every i in 0..spans.size {
+    every j in 0..i {
+      spans[j].starts <= spans[i].starts and spans[j].ends <= spans[i].ends
+    }
+  }
+}
+
+// ## Lemmas
+
+// Declaring an outage, or lengthening one, makes no request waste that wasn't. Nothing calls this.
+pub fn outages_add_no_waste(
+  timeline: Timeline,
+  attempts: [Attempt],
+  after: List<Span>,
+) -> ProofOnly<Bool> {
+  require every i in 1..attempts.size { attempts[i - 1].at <= attempts[i].at }
+  require every span in timeline.outages {
+    any outer in after { outer.starts <= span.starts and span.ends <= outer.ends }
+  }
+
+  claim result
+
+  was = judge(timeline, attempts)
+  now = judge(Timeline { ..timeline, outages: after }, attempts)
+  proof_only(every i in 0..now.size { not now[i].verdict.is_waste or was[i].verdict.is_waste })
 }
