@@ -9,6 +9,7 @@ import server/verbs { Verbs }
 import ./access
 import ./catalog { Kind, Name }
 import ./notices { Notice }
+import ./queries { Paging }
 import ./standing { Level }
 import ./state { ApiKey, Holder, State, database }
 
@@ -40,9 +41,6 @@ fn view(state: State, name: Str, key: ApiKey) -> KeyView {
     clean_days_needed: if level == :good { none } else { state.clean_days_needed(name) },
   }
 }
-
-pub type PageSize = Int where 1 <= it <= 200
-pub data Paging is http.Query { from: Text = "", limit: PageSize = 50 }
 
 data KeyPage { keys: List<KeyView>, next: Text? }
 KeyPage is Json { writes_null = true }

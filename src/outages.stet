@@ -5,9 +5,9 @@ import json { Json }
 import time { Date, Timestamp }
 import server/http { Request, Response, SignedIn, Staff }
 import server/verbs { Verbs }
-import ./api_keys { Paging }
 import ./catalog { Name }
 import ./downtime { Outage, Reason }
+import ./queries { Paging, WantedDay }
 import ./records
 import ./state { State, database }
 
@@ -16,9 +16,7 @@ pub fn add_routes(edit router: http.Router<Text>) {
   router.write("DELETE /outages/:outage", delete)
 
   // An outage may list much of a large catalog.
-  router.with(http.Options { max_body: records.max_batch_bytes, time_limit: 2m }, group => {
-    group.write("PUT /outages/:outage", put)
-  })
+  router.with(records.large_body(), group => { group.write("PUT /outages/:outage", put) })
 }
 
 data OutageView is Json {
@@ -39,7 +37,6 @@ fn view(name: Str, outage: Outage) -> OutageView {
   }
 }
 
-data WantedDay is http.Query { day: Date? }
 data OutagePage { outages: List<OutageView>, next: Text? }
 OutagePage is Json { writes_null = true }
 

@@ -3,9 +3,10 @@
 import error
 import time { Date }
 import server/http { MaybeStaff }
-import ./api_keys { Paging }
+import ./api_keys
 import ./catalog { Name }
 import ./feed
+import ./queries { Paging }
 import ./reports
 import ./state { State }
 

@@ -6,6 +6,7 @@ import server/http { Request, Response, SignedIn, Staff }
 import server/verbs { Verbs }
 import ./catalog { Kind, Name, Product }
 import ./changes { changes_between }
+import ./queries { WantedDay }
 import ./schedule { Schedule }
 import ./state { State, database }
 
@@ -38,8 +39,6 @@ fn put(operator: Staff<Text>, request: Request, product: Name, new: NewProduct) 
     http.json_of(200, ProductView { product, kind: new.kind })
   })
 }
-
-data WantedDay is http.Query { day: Date? }
 
 data ScheduleView is Json {
   product: Text,

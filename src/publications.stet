@@ -7,9 +7,7 @@ import ./serving { Additions }
 import ./state { State, database }
 
 pub fn add_routes(edit router: http.Router<Text>) {
-  router.with(http.Options { max_body: records.max_batch_bytes, time_limit: 2m }, group => {
-    group.write("POST /publications", load)
-  })
+  router.with(records.large_body(), group => { group.write("POST /publications", load) })
 }
 
 type Publications = List<Publication> where it.size <= records.max_batch

@@ -2,6 +2,7 @@
 import error
 import json { Json }
 import time { Timestamp }
+import server/http
 import ./catalog { Name }
 
 // Names a forecast's content, as a checksum does. The feed's ETag is made from it.
@@ -22,7 +23,9 @@ pub data Answer { status: Status, bytes: ByteCount }
 
 // Other writers wait while a batch is saved.
 pub const max_batch = 10_000
-pub const max_batch_bytes = 8 << 20
+
+// The options of a route that takes a batch, or a body as large as one.
+pub fn large_body() -> http.Options { http.Options { max_body: 8 << 20, time_limit: 2m } }
 
 pub data Loaded is Json { added: Int, already_loaded: Int }
 

@@ -8,9 +8,7 @@ import ./records { Answer, ByteCount, Loaded, RequestId, Status }
 import ./state { State, database }
 
 pub fn add_routes(edit router: http.Router<Text>) {
-  router.with(http.Options { max_body: records.max_batch_bytes, time_limit: 2m }, group => {
-    group.write("POST /requests", load)
-  })
+  router.with(records.large_body(), group => { group.write("POST /requests", load) })
 }
 
 // `id` tells a line that's loaded twice from two requests in the same second.

@@ -47,10 +47,12 @@ pub fn Standing.level(self) -> Level {
   }
 }
 
+// Whether a moment is inside the notice period. At `notice_ends` it's over, and the key may drop.
 pub fn Standing.is_on_notice(self, at: Moment) -> Bool { @notice_ends is some(ends) and at < ends }
 
-pub fn Standing.is_protected_until(self, at: Moment) -> Bool {
-  @notice_ends is some(ends) and at <= ends
+// This compares two ends, and not a moment with an end, so a period that ends just then is enough.
+pub fn Standing.notice_lasts_until(self, end: Moment) -> Bool {
+  @notice_ends is some(ends) and end <= ends
 }
 
 // The latest drop in force for a day before this one.

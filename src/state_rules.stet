@@ -168,12 +168,12 @@ fn keys_move_fairly(before: State, after: State, now: Moment) -> Bool {
 
 // A drop is one step, comes after the last notice period and starts another. Nothing shortens one.
 pub fn is_fair_move(from: Standing, to: Standing, now: Moment) -> Bool {
-  if from.notice_ends is some(ends) and not to.is_protected_until(ends) { return false }
+  if from.notice_ends is some(ends) and not to.notice_lasts_until(ends) { return false }
   steps_down = Int(to.level()) - Int(from.level())
   if steps_down <= 0 { return true }
   steps_down == 1
     and not from.is_on_notice(now)
-    and to.is_protected_until(now + standing.notice_period)
+    and to.notice_lasts_until(now + standing.notice_period)
 }
 
 fn steps_have_notices(before: State, after: State) -> Bool {
