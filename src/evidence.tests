@@ -4,6 +4,8 @@ import ./products { schedule_of }
 import ./records { Answer }
 import ./tally
 
+const judged_day = Date.from_day_number(20_000)
+
 // Every product's usage at once, so that a test can look at each verdict.
 fn DayReader.usages(edit self, state: State, key: Str) -> List<Usage> {
   log = @read_log(state, key)
@@ -16,8 +18,7 @@ fn DayReader.usages(edit self, state: State, key: Str) -> List<Usage> {
 }
 
 test "a flood is judged up to a whole second, so that no retry is parted from its failure" {
-  day = Date.from_day_number(20_000)
-  start = day.start_of_day()
+  start = judged_day.start_of_day()
   var state = State {}
   state.products.put("city", Product { kind: :standard })
   state.publications.put(("city", start - 1h), "a")
@@ -25,8 +26,8 @@ test "a flood is judged up to a whole second, so that no retry is parted from it
     state.requests.put(("ann", start + since, "city", "{id}"), Answer { status, bytes: 0 })
   }
 
-  var short = DayReader { day, limits: Limits { max_requests: 3 } }
-  var enough = DayReader { day, limits: Limits { max_requests: 4 } }
+  var short = DayReader { day: judged_day, limits: Limits { max_requests: 3 } }
+  var enough = DayReader { day: judged_day, limits: Limits { max_requests: 4 } }
   cut = short.usages(state, "ann")[0]
   expect cut.requests.map(judged => judged.verdict) == [:first_fetch, :repeated_download]
   expect cut.cut_off_at == some(start + 2s)
@@ -40,7 +41,7 @@ test "a flood is judged up to a whole second, so that no retry is parted from it
 fn verdicts_after_flood(product: Str, since_midnight: Duration) -> List<waste.Verdict> {
   start = judged_day.start_of_day()
   download = Answer { status: 200, bytes: 0 }
-  var state = store_records([Published { product: :sea, edge: 0, version: :a }], [])
+  var state = store_records([DrawnPublication { product: :sea, edge: 0, version: :a }], [])
   for i in 0..3 {
     state.requests.put(("ann", start + since_midnight + 1s * i, product, "1"), download)
   }
@@ -85,17 +86,16 @@ const statuses: List<Int> = [200, 200, 304, 206, 403, 429, 503]
 
 type Offset = Int where 0 <= it < 5
 type Pick = Int where 0 <= it < 7
-data Drawn { offset: Offset, pick: Pick, id: u8, other_id: u8 }
-type Lines = List<Drawn> where it.size <= 12
+data DrawnLine { offset: Offset, pick: Pick, id: u8, other_id: u8 }
+type Lines = List<DrawnLine> where it.size <= 12
 
 // Returns how many of a log's requests are waste, and the verdicts on its refusals.
 fn judge_log(
   changes: [Offset],
   log: Lines,
-  id_of: fn(Drawn) -> Int,
+  id_of: fn(DrawnLine) -> Int,
 ) -> (Int, Map<waste.Verdict, Int>) {
-  day = Date.from_day_number(20_000)
-  start = day.start_of_day()
+  start = judged_day.start_of_day()
   var state = State {}
   state.products.put("city", Product { kind: :standard })
   state.publications.put(("city", start - 1h), "old")
@@ -108,7 +108,7 @@ fn judge_log(
     state.requests.put(place, Answer { status: statuses[line.pick], bytes: 0 })
   }
 
-  var reader = DayReader.new(day), refusals = Map<waste.Verdict, Int>()
+  var reader = DayReader.new(judged_day), refusals = Map<waste.Verdict, Int>()
   all = reader.usages(state, "ann").flat_map(usage => usage.requests)
   for judged in all {
     if judged.attempt.status is 403 | 429 { refusals.increment(judged.verdict) }
@@ -149,37 +149,35 @@ const edges: List<Duration> = [
 ]
 
 type Edge = Int where 0 <= it < 14
-data Published { product: ProductName, edge: Edge, version: Release }
-data Logged { key: KeyName, product: ProductName, edge: Edge, pick: Pick }
+data DrawnPublication { product: ProductName, edge: Edge, version: Release }
+data DrawnRequest { key: KeyName, product: ProductName, edge: Edge, pick: Pick }
 
 // A load that changed an ETag.
-data Retagged { product: ProductName, edge: Edge }
+data DrawnTagChange { product: ProductName, edge: Edge }
 
 // An outage between two edges near the day, of one product or of all.
 type NearEdge = Int where 2 <= it < 14
-data Declared { one_end: NearEdge, other_end: NearEdge, product: ProductName? }
+data DrawnOutage { one_end: NearEdge, other_end: NearEdge, product: ProductName? }
 
 // Its first and last seconds.
-fn Declared.seconds(self) -> (Int, Int) {
+fn DrawnOutage.seconds(self) -> (Int, Int) {
   (second_of(min(@one_end, @other_end)), second_of(max(@one_end, @other_end)))
 }
 
-fn Declared.is_for(self, product: ProductName) -> Bool { (@product else product) == product }
+fn DrawnOutage.is_for(self, product: ProductName) -> Bool { (@product else product) == product }
 
-fn Declared.covers(self, line: Logged) -> Bool {
+fn DrawnOutage.covers(self, line: DrawnRequest) -> Bool {
   (first, last) = @seconds()
   @is_for(line.product) and first <= second_of(line.edge) <= last
 }
 
-const judged_day = Date.from_day_number(20_000)
-
 fn second_of(edge: Edge) -> Int { edges[edge].ms().floor_div(1000) }
 
 fn store_records(
-  published: [Published],
-  log: [Logged],
-  outages: [Declared] = [],
-  retagged: [Retagged] = [],
+  published: [DrawnPublication],
+  log: [DrawnRequest],
+  outages: [DrawnOutage] = [],
+  retagged: [DrawnTagChange] = [],
 ) -> State {
   start = judged_day.start_of_day()
   var state = State {}
@@ -215,7 +213,7 @@ fn store_records(
 }
 
 // The seconds in which a product got a version other than the one before.
-fn plain_changes(published: [Published], product: ProductName) -> List<Int> {
+fn plain_changes(published: [DrawnPublication], product: ProductName) -> List<Int> {
   var seconds = List<Int>(), current: Release? = none
   for edge in 0..edges.size {
     each = published.last_where(each => each.product == product and each.edge == edge) else continue
@@ -229,10 +227,10 @@ fn plain_changes(published: [Published], product: ProductName) -> List<Int> {
 // Whether a line of the log is waste, by README.md's words and a search of all the records.
 fn is_plain_waste(
   position: Int,
-  published: [Published],
-  log: [Logged],
-  outages: [Declared],
-  retagged: [Retagged],
+  published: [DrawnPublication],
+  log: [DrawnRequest],
+  outages: [DrawnOutage],
+  retagged: [DrawnTagChange],
 ) -> Bool {
   line = log[position]
   (now, status) = (second_of(line.edge), statuses[line.pick])
@@ -268,10 +266,10 @@ fn is_plain_waste(
 
 // Every request of the day is judged once, for its own key and product, as a plain search would.
 fn expect_plain_verdicts(
-  published: [Published],
-  log: [Logged],
-  outages: [Declared] = [],
-  retagged: [Retagged] = [],
+  published: [DrawnPublication],
+  log: [DrawnRequest],
+  outages: [DrawnOutage] = [],
+  retagged: [DrawnTagChange] = [],
 ) {
   state = store_records(published, log, outages, retagged)
   var found = List<(Text, Text, Text, Bool, Bool)>()
@@ -307,10 +305,10 @@ fn expect_plain_verdicts(
 }
 
 test "the stored records are judged as a search of all of them would" (
-  published: List<Published>,
-  log: List<Logged>,
-  outages: List<Declared>,
-  retagged: List<Retagged>,
+  published: List<DrawnPublication>,
+  log: List<DrawnRequest>,
+  outages: List<DrawnOutage>,
+  retagged: List<DrawnTagChange>,
 ) {
   expect_plain_verdicts(published, log)
   expect_plain_verdicts(published, log, outages)
@@ -318,9 +316,9 @@ test "the stored records are judged as a search of all of them would" (
 }
 
 test "a reader judges alike, however much room it has to keep products" (
-  published: List<Published>,
-  log: List<Logged>,
-  outages: List<Declared>,
+  published: List<DrawnPublication>,
+  log: List<DrawnRequest>,
+  outages: List<DrawnOutage>,
 ) {
   state = store_records(published, log, outages)
   for room in [600, 1 << 20] {
@@ -336,26 +334,26 @@ test "a reader judges alike, however much room it has to keep products" (
 
 // So the limits on a day's requests bound the memory that reading it takes.
 test "whatever else is logged, at most three attempts are kept for each of the day's requests" (
-  log: List<Logged>,
+  log: List<DrawnRequest>,
 ) {
   kept = DayReader.new(judged_day).read_log(store_records([], log), "ann")
   in_day = log.count(line => line.key == :ann and 0 <= second_of(line.edge) < 86_400)
   expect kept.by_product.values().sum(attempts => attempts.size) <= 3 * in_day
 }
 
-// Drawn logs are seldom busy enough for one record to decide a verdict. Here both keys download at
-// every edge, and there's one publication and one failure, each at any edge.
+// DrawnLine logs are seldom busy enough for one record to decide a verdict. Here both keys download
+// at every edge, and there's one publication and one failure, each at any edge.
 test "no change or failure is lost or made up, at any edge" {
   downloads = KeyName.all.flat_map(key => {
-    List.filled_by(edges.size, edge => Logged { key, product: :sea, edge, pick: 0 })
+    List.filled_by(edges.size, edge => DrawnRequest { key, product: :sea, edge, pick: 0 })
   })
 
-  first = Published { product: :sea, edge: 0, version: :a }
+  first = DrawnPublication { product: :sea, edge: 0, version: :a }
   version = each(Release.all)
   for published_at in 1..edges.size {
     for failed_at in 0..edges.size {
-      failure = Logged { key: :ann, product: :sea, edge: failed_at, pick: 6 }
-      published = [first, Published { product: :sea, edge: published_at, version }]
+      failure = DrawnRequest { key: :ann, product: :sea, edge: failed_at, pick: 6 }
+      published = [first, DrawnPublication { product: :sea, edge: published_at, version }]
       expect_plain_verdicts(published, downloads + [failure])
     }
   }
@@ -363,27 +361,28 @@ test "no change or failure is lost or made up, at any edge" {
 
 test "an outage between any two edges excuses just what it should, of just its products" {
   downloads = ProductName.all.flat_map(product => {
-    List.filled_by(edges.size, edge => Logged { key: :ann, product, edge, pick: 0 })
+    List.filled_by(edges.size, edge => DrawnRequest { key: :ann, product, edge, pick: 0 })
   })
 
-  published = ProductName.all.map(product => Published { product, edge: 0, version: :a })
+  published = ProductName.all.map(product => DrawnPublication { product, edge: 0, version: :a })
   product = each(none, some(ProductName.sea))
   for one_end in 2..edges.size {
     for other_end in one_end..edges.size {
-      expect_plain_verdicts(published, downloads, [Declared { one_end, other_end, product }])
+      expect_plain_verdicts(published, downloads, [DrawnOutage { one_end, other_end, product }])
     }
   }
 }
 
 test "a new ETag at any edge excuses just what it should, of just its product" {
   downloads = ProductName.all.flat_map(product => {
-    List.filled_by(edges.size, edge => Logged { key: :ann, product, edge, pick: 0 })
+    List.filled_by(edges.size, edge => DrawnRequest { key: :ann, product, edge, pick: 0 })
   })
 
   for first in 0..edges.size {
-    published = ProductName.all.map(product => Published { product, edge: first, version: :a })
+    published =
+      ProductName.all.map(product => DrawnPublication { product, edge: first, version: :a })
     for edge in 0..edges.size {
-      expect_plain_verdicts(published, downloads, [], [Retagged { product: :sea, edge }])
+      expect_plain_verdicts(published, downloads, [], [DrawnTagChange { product: :sea, edge }])
     }
   }
 }
@@ -396,17 +395,18 @@ fn harm(state: State) -> List<Int> {
 }
 
 type Bursts = List<(ProductName, NearEdge, Pick)> where it.size <= 10
-type Outages = List<Declared> where it.size <= 4
+type Outages = List<DrawnOutage> where it.size <= 4
 
 // Lengthening or widening an outage is like declaring another that holds it.
 test "another outage never adds to a key's waste or makes its grade worse" (
-  changes: List<Published>,
+  changes: List<DrawnPublication>,
   bursts: Bursts,
   outages: Outages,
 ) {
-  published = ProductName.all.map(product => Published { product, edge: 0, version: :a }) + changes
+  published =
+    ProductName.all.map(product => DrawnPublication { product, edge: 0, version: :a }) + changes
   log = bursts.flat_map(((product, edge, pick)) => {
-    List.filled(30, Logged { key: :ann, product, edge, pick })
+    List.filled(30, DrawnRequest { key: :ann, product, edge, pick })
   })
 
   var before = harm(store_records(published, log))
@@ -421,11 +421,11 @@ test "another outage never adds to a key's waste or makes its grade worse" (
 test "a load's new ETag never adds to a key's waste or makes its grade worse" (
   first: Edge,
   bursts: Bursts,
-  retagged: List<Retagged>,
+  retagged: List<DrawnTagChange>,
 ) {
-  published = ProductName.all.map(product => Published { product, edge: first, version: :a })
+  published = ProductName.all.map(product => DrawnPublication { product, edge: first, version: :a })
   log = bursts.flat_map(((product, edge, pick)) => {
-    List.filled(60, Logged { key: :ann, product, edge, pick })
+    List.filled(60, DrawnRequest { key: :ann, product, edge, pick })
   })
 
   before = harm(store_records(published, log))

@@ -51,7 +51,7 @@ test "a product costs only what passes its polls and rechecks" {
   expect grade(List.filled(51, with_rechecks(13, 403))) == :noisy
 }
 
-// An outage or a late record can excuse a request, and so take a product back within its rechecks.
+// An outage or a late record can excuse any request, whether or not it was past the allowance.
 test "excusing one more request never makes a grade worse" {
   status = each(304, 403)
   var day = List.filled(10, with_rechecks(20, status)), before = grade(day)
@@ -71,7 +71,7 @@ test "knocking on a closed product is noisy" {
   expect grade([usage(each(55, 1000), 403)]) == :noisy
 }
 
-test "silence, an outage and any amount of polling for warnings are clean" {
+test "silence, the agency's failures and any amount of polling for warnings are clean" {
   expect grade([]) == :clean
   expect grade([usage(1000, 503)]) == :clean
   expect grade([usage(1000, each(200, 403, 429), :severe_warning)]) == :clean

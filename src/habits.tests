@@ -31,7 +31,7 @@ test "a storm takes ten requests, each soon after an error" {
   expect storms([]).is_empty()
 }
 
-test "a storm in an outage has no waste, and one against refusals does" {
+test "a storm against the agency's failures has no waste, and one against refusals does" {
   found = storms(traffic([(12, 1s, 503), (1, 1s, 200), (1, 1h, 429), (19, 1s, 429)]))
   expect found.map(storm => (storm.requests, storm.agency_failures, storm.wasted))
     == [(13, 12, 0), (20, 0, 20)]

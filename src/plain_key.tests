@@ -1,13 +1,13 @@
 // A key's standing by README.md's words, for tests to compare with. Days are numbered.
 
-pub data Told { day: Int, step: Text, level: Text, clean_days: List<Int> }
+pub data PlainNotice { day: Int, step: Text, level: Text, clean_days: List<Int> }
 
 pub data PlainKey {
   drops: List<Int> = [],        // in force
   earned_back: List<Int> = [],  // and not disproved since
   safe_through: Int = -1,
   grades: Map<Int, Text> = Map(),
-  notices: List<Told> = [],  // newest first
+  notices: List<PlainNotice> = [],  // newest first
 }
 
 pub fn PlainKey.level(self) -> Text { ["good", "warned", "confined", "suspended"][@drops.size] }
@@ -69,5 +69,5 @@ fn PlainKey.earn_back_before(edit self, day: Int) -> Bool {
 }
 
 fn PlainKey.tell(edit self, day: Int, step: Text, clean_days: List<Int>) {
-  @notices.insert(0, Told { day, step, level: @level(), clean_days })
+  @notices.insert(0, PlainNotice { day, step, level: @level(), clean_days })
 }

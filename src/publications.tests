@@ -30,10 +30,10 @@ test "a publication with no time of load gives way to an earlier one only while 
 
 type Release = a | b
 type Minutes = Int where -3 <= it <= 5
-type Drawn = List<(Minutes, Release, Bool)> where it.size <= 3
+type DrawnBatch = List<(Minutes, Release, Bool)> where it.size <= 3
 
 test "a second is saved just when its load changes the version or content that's served" (
-  batches: List<Drawn>,
+  batches: List<DrawnBatch>,
 ) {
   var state = State {}, expected = List<(Text, Moment)>(), last: (Text, Text?)? = none
   state.products.put("city", Product { kind: :essential })

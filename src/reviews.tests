@@ -4,7 +4,7 @@ import ./catalog { Product }
 import ./downtime { Outage, Span }
 import ./findings
 import ./grading
-import ./plain_key { PlainKey }
+import ./plain_key { PlainKey, PlainNotice }
 import ./products
 import ./records { Answer }
 import ./schedule { Schedule }
@@ -84,9 +84,9 @@ fn fetch(
 }
 
 // A stored notice. If it's for a drop, it suggests so many polls for each of these products.
-data Told { key: KeyName, day: DayNumber, step: Step, polls: Map<ProductName, Count> }
+data DrawnNotice { key: KeyName, day: DayNumber, step: Step, polls: Map<ProductName, Count> }
 
-fn Told.notice(self) -> Notice {
+fn DrawnNotice.notice(self) -> Notice {
   usages = @polls.map((product, count) => grading.Usage {
     product: product.name,
     next_schedule: Schedule {
@@ -112,7 +112,7 @@ type Runs = List<(ProductName, DayNumber, Count)> where it.size <= 4
 
 test "whatever is published, a key may poll as often as any of its earlier notices suggested" (
   runs: Runs,
-  history: List<Told>,
+  history: List<DrawnNotice>,
   number: DayNumber,
 ) {
   var state = with_keys_and_products()
@@ -158,7 +158,7 @@ test "a notice's rechecks are safe after its day, and one from before rechecks s
 
   var state = with_keys_and_products()
   state.publications.put(("sea", Moment.epoch()), "a")
-  var notice = Told {
+  var notice = DrawnNotice {
     key: :ann,
     day: told_on,
     step: :dropped,
@@ -239,8 +239,8 @@ fn settle(edit state: State, day: Int, tally: Tally, today: Int) {
   }
 }
 
-fn told_to_ann(state: State) -> List<plain_key.Told> {
-  state.notices.all().under("ann").reversed().values().map(notice => plain_key.Told {
+fn told_to_ann(state: State) -> List<PlainNotice> {
+  state.notices.all().under("ann").reversed().values().map(notice => PlainNotice {
     day: notice.day.day_number() - first_day,
     step: notice.step.name,
     level: notice.level.name,

@@ -16,7 +16,7 @@ test "a drop doesn't name a product that kept within its allowance" {
   expect behind_a_drop(usages).map(each => each.product) == ["over"]
 }
 
-test "a drop doesn't name a product that kept within its polls and rechecks" {
+test "a drop doesn't name a product that kept within what a notice suggested" {
   usages = [Usage { ..usage("within", [9]), notice_requests: 9 }, usage("over", [2])]
   expect behind_a_drop(usages).map(each => each.product) == ["over"]
 }

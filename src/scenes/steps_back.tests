@@ -2,7 +2,7 @@
 import json
 import time { Date }
 import server/scenarios
-import ../plain_key { PlainKey, Told }
+import ../plain_key { PlainKey, PlainNotice }
 import ./helpers {
   days_in, excuse, listed_days, live_from, live_through, log, march, move_clock_to, narrowed,
   open_products, polls, review, set_up, steps_on, with_server,
@@ -211,7 +211,7 @@ fn expect_plain_history(events: [Event]) {
     reply = ann.get("/keys/ann/notices")
     told = List.filled_by(reply.int_at("notices.size"), i => {
       expect reply.text_at("notices.{i}.message").contains(reply.text_at("notices.{i}.level"))
-      Told {
+      PlainNotice {
         day: json.decode<Date>(reply.json_at("notices.{i}.day")).day_number(),
         step: reply.text_at("notices.{i}.step"),
         level: reply.text_at("notices.{i}.level"),
