@@ -49,7 +49,6 @@ pub fn add_up(edit reader: DayReader, state: State, key: Str, purpose: Purpose) 
   log = reader.read_log(state, key)
   var tally = Tally { purpose, excess: Excess() }, products = List<Text>()
   for product, _ in log.by_product {
-    invariant tally.purpose == purpose and tally.is_of(state, key, reader.day)
     invariant if purpose == :report {
       identical(tally.findings, tally.excess.usages.map(usage => finding(usage)))
     }

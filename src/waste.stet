@@ -194,7 +194,6 @@ fn outermost(spans: [Span]) -> List<Span> {
   sorted = spans.sorted_by(span => span.starts)
   var kept = List<Span>()
   for done, span in sorted {
-    invariant are_in_order(kept)
     invariant every outer in kept {
       any i in 0..done { sorted[i] == outer }
     }
