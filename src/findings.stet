@@ -42,7 +42,7 @@ pub fn finding(usage: Usage) -> Finding {
   var verdicts = Map<Text, Int>()
   for judged in usage.requests { verdicts.increment(judged.verdict.name) }
 
-  wasted = usage.requests.filter(judged => judged.verdict.is_waste)
+  wasted = positions_of_waste(usage.requests)
   var storms = habits.storms(usage.requests)
   storms.sort_by(storm => -storm.requests)
   Finding {
@@ -50,26 +50,38 @@ pub fn finding(usage: Usage) -> Finding {
     requests: usage.requests.size,
     cut_off_at: usage.cut_off_at.map(at => Timestamp.of(at)),
     wasted: wasted.size,
-    wasted_bytes: wasted.sum(judged => judged.attempt.bytes),
+    wasted_bytes: wasted.sum(position => usage.requests[position].attempt.bytes),
     allowance: usage.allowance(),
     verdicts,
     rhythm: habits.rhythm(usage.requests),
     storms: storms.size,
     largest_storms: storms.first_items(storms_shown),
-    examples: examples(wasted),
+    examples: examples(usage.requests, wasted),
     poll_at: usage.next_schedule.polls,
     recheck_at: usage.next_schedule.rechecks,
   }
 }
 
+// A day may have a million requests, so these aren't copied.
+fn positions_of_waste(requests: [Judged]) -> List<Int> {
+  claim result.size == requests.count(judged => judged.verdict.is_waste)
+
+  var positions = List<Int>()
+  for position, judged in requests {
+    if judged.verdict.is_waste { positions.push(position) }
+  }
+
+  positions
+}
+
 // The first, the middle and the last show whether it was one burst or went on all day.
-fn examples(wasted: [Judged]) -> List<Example> {
+fn examples(requests: [Judged], wasted: [Int]) -> List<Example> {
   claim result.is_empty() == wasted.is_empty()
 
   if wasted.is_empty() { return [] }
-  var positions: List<Int> = [0, wasted.size / 2, wasted.size - 1]
-  positions.dedup()
-  positions.map(position => example(wasted[position]))
+  var picks: List<Int> = [0, wasted.size / 2, wasted.size - 1]
+  picks.dedup()
+  picks.map(pick => example(requests[wasted[pick]]))
 }
 
 fn example(judged: Judged) -> Example {

@@ -17,7 +17,9 @@ pub type Tally {
   pub readonly excess: Excess,
   pub readonly findings: List<Finding> = [],
   pub readonly left_out: Int = 0,
-  pub readonly outages: List<Text> = [],  // the names of those that reach the day for its products
+  // The names of those that reach the day for its products. A review needs them only for a key
+  // that has a drop to withdraw.
+  pub readonly outages: List<Text> = [],
 }
   // So a drop can always be explained.
   claim if @purpose == :review {
@@ -44,7 +46,6 @@ pub fn add_up(edit reader: DayReader, state: State, key: Str, purpose: Purpose) 
     identical(result.findings, worst_first(result.excess.usages.map(usage => finding(usage))))
   }
 
-  // Of the notices, only a withdrawal's names outages, and that takes a drop.
   names_outages = purpose == :report or state.standing_of(key).level() != :good
   log = reader.read_log(state, key)
   var tally = Tally { purpose, excess: Excess() }, products = List<Text>()
